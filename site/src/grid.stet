@@ -1,0 +1,61 @@
+// The yard is a grid of cells, each of which holds a stack of leaves. Air and walls are kept more
+// coarsely, in patches of two cells by two. Both are numbered in rows, from the north-west corner.
+// A point in the yard is a Vec2, measured in cells, with y running south.
+import shading { Vec2, vec2 }
+
+pub const columns = 176
+pub const rows = 96
+pub const cell_count = columns * rows
+pub const patch_columns = columns / 2
+pub const patch_rows = rows / 2
+pub const patch_count = patch_columns * patch_rows
+
+pub const extent = vec2(F32(columns), F32(rows))
+
+pub type Cell = Int where 0 <= it < cell_count
+pub type Patch = Int where 0 <= it < patch_count
+
+// Past an edge, this is the nearest cell inside.
+pub fn cell(column: Int, row: Int) -> Cell {
+  row.clamp(0, rows - 1) * columns + column.clamp(0, columns - 1)
+}
+
+pub fn cell_at(point: Vec2) -> Cell {
+  point.y.to_int_clamped(0, rows - 1) * columns + point.x.to_int_clamped(0, columns - 1)
+}
+
+// The cell that's this far east and south of another.
+pub fn beside(from: Cell, east: Int, south: Int) -> Cell {
+  cell(from % columns + east, from / columns + south)
+}
+
+pub fn center(of: Cell) -> Vec2 { vec2(F32(of % columns) + 0.5, F32(of / columns) + 0.5) }
+
+pub fn patch_of(of: Cell) -> Patch { of / columns / 2 * patch_columns + of % columns / 2 }
+
+pub fn patch_at(point: Vec2) -> Patch { patch_of(cell_at(point)) }
+
+// The outermost ring of patches is the countryside, where the weather comes from.
+pub fn is_rim(patch: Patch) -> Bool {
+  patch < patch_columns
+    or patch >= patch_count - patch_columns
+    or patch % patch_columns == 0
+    or patch % patch_columns == patch_columns - 1
+}
+
+// Calls `visit` with each cell whose center is within `radius` of a point.
+pub fn each_cell_near(point: Vec2, radius: F32, visit: fn(Cell)) {
+  (first, last) = (cell_at(point - vec2(radius, radius)), cell_at(point + vec2(radius, radius)))
+  for row in first / columns..=last / columns {
+    for column in first % columns..=last % columns {
+      if (center(cell(column, row)) - point).length() <= radius { visit(cell(column, row)) }
+    }
+  }
+}
+
+test "a cell's center is in that cell" (any_cell: Cell) {
+  expect cell_at(center(any_cell)) == any_cell
+}
+
+expect patch_of(cell(5, 3)) == patch_columns + 2
+expect beside(cell(0, 7), -1, 1) == cell(0, 8)

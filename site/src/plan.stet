@@ -1,0 +1,82 @@
+// What stands where in the yard. The air, the leaves and the picture all go by this one plan.
+import shading { Vec2, vec2 }
+import ./grid { Cell, Patch, patch_columns, patch_count, patch_rows }
+
+// Leaves only lie on the lawn. Air gets through a fence, but not through a wall.
+pub type Ground = lawn | fence | wall | countryside
+
+pub table Build | ground: Ground {
+  pickets       | :fence
+  stonework     | :wall
+  shed          | :wall
+  trunk         | :wall
+}
+
+// Something that's built on a rectangle of patches.
+pub data Fixture { build: Build, left: u8, top: u8, width: u8, height: u8 }
+
+pub fn Fixture.size(self) -> Vec2 { vec2(F32(@width), F32(@height)) * 2.0 }
+
+pub fn Fixture.center(self) -> Vec2 { vec2(F32(@left), F32(@top)) * 2.0 + @size() * 0.5 }
+
+fn Fixture.covers(self, patch: Patch) -> Bool {
+  0 <= patch % patch_columns - @left < @width and 0 <= patch / patch_columns - @top < @height
+}
+
+pub fn fixture(build: Build, left: u8, top: u8, width: u8, height: u8) -> Fixture {
+  Fixture { build, left, top, width, height }
+}
+
+pub const boundary = [
+  fixture(:pickets, 1, 1, patch_columns - 2, 1),
+  fixture(:pickets, 1, patch_rows - 2, patch_columns - 2, 1),
+  fixture(:pickets, 1, 1, 1, patch_rows - 2),
+  fixture(:pickets, patch_columns - 2, 1, 1, patch_rows - 2),
+]
+
+const buildings = [
+  fixture(:pickets, 64, 32, 1, 15),
+  fixture(:stonework, 25, 31, 1, 9),
+  fixture(:stonework, 25, 30, 14, 1),
+  fixture(:stonework, 50, 1, 1, 13),
+  fixture(:shed, 75, 1, 12, 9),
+]
+
+// There's one for each tree.
+pub const trunks = [
+  fixture(:trunk, 13, 11, 2, 2),
+  fixture(:trunk, 37, 10, 2, 2),
+  fixture(:trunk, 62, 13, 2, 2),
+  fixture(:trunk, 11, 35, 2, 2),
+  fixture(:trunk, 75, 33, 2, 2),
+]
+
+pub fn fixtures() -> List<Fixture> { boundary[..] + buildings[..] + trunks[..] }
+
+pub type Plan { grounds: List<Ground> } where grounds.size == patch_count
+
+// Where fixtures overlap, the later one counts.
+pub fn Plan.new(built: [Fixture]) -> Plan {
+  Plan {
+    grounds: List.filled_by(patch_count, patch => {
+      if grid.is_rim(patch) { return Ground.countryside }
+      built.last_where(one => one.covers(patch))?.build.ground else :lawn
+    }),
+  }
+}
+
+pub fn Plan.ground(self, patch: Patch) -> Ground { @grounds[patch] }
+
+pub fn Plan.is_wall(self, patch: Patch) -> Bool { @grounds[patch] == :wall }
+
+pub fn Plan.is_lawn(self, cell: Cell) -> Bool { @grounds[grid.patch_of(cell)] == :lawn }
+
+// Whether a straight line between two points misses every wall.
+pub fn Plan.is_clear(self, from: Vec2, to: Vec2) -> Bool {
+  strides = ((to - from).length() * 2.0).to_int_clamped(0, 1000) + 1
+  for stride in 0..=strides {
+    if @is_wall(grid.patch_at(from.mix(to, F32(stride) / F32(strides)))) { return false }
+  }
+
+  true
+}

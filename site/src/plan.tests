@@ -1,0 +1,24 @@
+test "the lawn is fenced off from the countryside" {
+  plan = Plan(fixtures())
+  for cell in 0..grid.cell_count {
+    if not plan.is_lawn(cell) { continue }
+    for (east, south) in [(1, 0), (-1, 0), (0, 1), (0, -1)] {
+      expect plan.ground(grid.patch_of(grid.beside(cell, east, south))) != :countryside
+    }
+  }
+}
+
+test "a fixture covers just the cells of its rectangle" {
+  wall = fixture(:stonework, 10, 20, 3, 1)
+  plan = Plan([wall])
+  expect wall.center() == vec2(23.0, 41.0) and wall.size() == vec2(6.0, 2.0)
+  expect not plan.is_lawn(grid.cell(20, 40)) and not plan.is_lawn(grid.cell(25, 41))
+  expect plan.is_lawn(grid.cell(19, 40)) and plan.is_lawn(grid.cell(26, 41))
+  expect plan.is_lawn(grid.cell(20, 39)) and plan.is_lawn(grid.cell(25, 42))
+}
+
+test "a line is stopped by a wall, and not by a fence" {
+  plan = Plan([fixture(:stonework, 10, 10, 1, 5), fixture(:pickets, 20, 10, 1, 5)])
+  expect not plan.is_clear(vec2(15.0, 25.0), vec2(25.0, 25.0))
+  expect plan.is_clear(vec2(35.0, 25.0), vec2(45.0, 25.0))
+}
