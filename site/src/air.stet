@@ -1,0 +1,222 @@
+// The air over the yard, in whole numbers. It's kept as the flow through the east and the south
+// side of each patch. Air that crowds into a patch raises the pressure there, and pressure pushes
+// it out again, which is what turns a jet around a corner and leaves an eddy behind a wall.
+import shading { Vec2, vec2 }
+import ./grid { Patch, patch_columns, patch_count, patch_rows }
+import ./plan { Ground, Plan }
+
+// A flow of `full_flow` crosses one patch in each step, which is 120 cells a second.
+pub const full_flow = 4096
+const most_pressure = 1_000_000
+const rounds_per_step = 3
+
+pub type Flow = Int where -full_flow <= it <= full_flow
+type Pressure = Int where -most_pressure <= it <= most_pressure
+
+pub data Wind { east: Flow = 0, south: Flow = 0 }
+
+pub fn Wind.of(cells_per_second: Vec2) -> Wind {
+  flow = cells_per_second * (F32(full_flow) / 120.0)
+  Wind {
+    east: flow.x.to_int_clamped(-full_flow, full_flow),
+    south: flow.y.to_int_clamped(-full_flow, full_flow),
+  }
+}
+
+// In cells a second.
+pub fn Wind.velocity(self) -> Vec2 { vec2(F32(@east), F32(@south)) * (120.0 / F32(full_flow)) }
+
+// In cells a second. Whole numbers get within an eighth of the true length, and never under it.
+pub fn Wind.speed(self) -> Size {
+  claim if @east == 0 and @south == 0 { result == 0 }
+
+  (east, south) = (@east.abs(), @south.abs())
+  (max(east, south) + min(east, south) / 2) * 120 / full_flow
+}
+
+pub type Air {
+  pub readonly plan: Plan,
+  pub readonly east: List<Flow>,
+  pub readonly south: List<Flow>,
+  pub readonly pressure: List<Pressure>,
+} where east.size == patch_count and south.size == patch_count and pressure.size == patch_count
+  // No air goes into or out of a wall, by any of its four sides.
+  claim every patch in 0..patch_count {
+    if @plan.is_wall(patch) or @plan.is_wall(east_of(patch)) { @east[patch] == 0 }
+  }
+  claim every patch in 0..patch_count {
+    if @plan.is_wall(patch) or @plan.is_wall(south_of(patch)) { @south[patch] == 0 }
+  }
+
+// A room is any set of patches that has nothing but walls around it.
+spec fn is_walled_in(plan: Plan, room: Set<Int>) -> Bool {
+  every patch in 0..patch_count {
+    if room.has(patch) {
+      not grid.is_rim(patch)
+        and (room.has(patch + 1) or plan.is_wall(patch + 1))
+        and (room.has(patch - 1) or plan.is_wall(patch - 1))
+        and (room.has(patch + patch_columns) or plan.is_wall(patch + patch_columns))
+        and (room.has(patch - patch_columns) or plan.is_wall(patch - patch_columns))
+    }
+  }
+}
+
+spec fn is_still(air: Air, room: Set<Int>) -> Bool {
+  every patch in 0..patch_count {
+    if room.has(patch) {
+      air.east[patch] == 0 and air.south[patch] == 0 and air.pressure[patch] == 0
+    }
+  }
+}
+
+pub fn Air.new(take plan: Plan) -> Air {
+  claim every room: Set<Int> { is_still(result, room) }
+
+  Air {
+    plan,
+    east: List.filled(patch_count, 0),
+    south: List.filled(patch_count, 0),
+    pressure: List.filled(patch_count, 0),
+  }
+}
+
+// The mean of the flows through a patch's own sides, so nothing is felt from across a wall.
+pub fn Air.wind(self, patch: Patch) -> Wind {
+  claim every room: Set<Int> {
+    if is_walled_in(@plan, room) and is_still(self, room) and room.has(patch) { result == Wind {} }
+  }
+
+  Wind {
+    east: (@east[west_of(patch)] + @east[patch]) / 2,
+    south: (@south[north_of(patch)] + @south[patch]) / 2,
+  }
+}
+
+// Brings the air that leaves a patch halfway to this wind, as a fan there would.
+pub fn Air.fan(edit self, patch: Patch, wind: Wind) {
+  claim @plan == old @plan
+  claim every room: Set<Int> {
+    if is_walled_in(@plan, room) and is_still(old self, room) and not room.has(patch) {
+      is_still(self, room)
+    }
+  }
+
+  if is_open(@plan, patch, east_of(patch)) { @east[patch] = (@east[patch] + wind.east) / 2 }
+  if is_open(@plan, patch, south_of(patch)) { @south[patch] = (@south[patch] + wind.south) / 2 }
+}
+
+// Moves the air on by a sixtieth of a second. `breeze` is what's blowing in the open country.
+pub fn Air.step(edit self, breeze: Wind) {
+  // Whatever blows outside a walled room, the air inside it stays still.
+  claim @plan == old @plan
+  claim every room: Set<Int> {
+    if is_walled_in(@plan, room) and is_still(old self, room) { is_still(self, room) }
+  }
+
+  @drift()
+  for _ in 0..rounds_per_step {
+    invariant @plan == old @plan
+    invariant every room: Set<Int> {
+      if is_walled_in(@plan, room) and is_still(old self, room) { is_still(self, room) }
+    }
+
+    @relieve(breeze)
+  }
+}
+
+// The air carries its own motion downwind, and loses some to the ground and the fences.
+fn Air.drift(edit self) {
+  claim @plan == old @plan
+  claim every room: Set<Int> {
+    if is_walled_in(@plan, room) and is_still(old self, room) { is_still(self, room) }
+  }
+
+  east = List.filled_by(patch_count, patch => {
+    next = east_of(patch)
+    if not is_open(@plan, patch, next) { return Flow(0) }
+    across = (@south[patch] + @south[next] + @south[north_of(patch)] + @south[north_of(next)]) / 4
+    slowed(upwind(@east, patch, @east[patch], across), @plan.ground(patch))
+  })
+
+  south = List.filled_by(patch_count, patch => {
+    next = south_of(patch)
+    if not is_open(@plan, patch, next) { return Flow(0) }
+    across = (@east[patch] + @east[next] + @east[west_of(patch)] + @east[west_of(next)]) / 4
+    slowed(upwind(@south, patch, across, @south[patch]), @plan.ground(patch))
+  })
+
+  (@east, @south) = (east, south)
+}
+
+// The flow at the place that this wind has come from in one step.
+fn upwind(flows: [Flow], patch: Patch, east: Flow, south: Flow) -> Flow {
+  require flows.size == patch_count
+  claim if east == 0 and south == 0 { result == flows[patch] }
+
+  beside = if east > 0 { west_of(patch) } else { east_of(patch) }
+  behind = if south > 0 { north_of(patch) } else { south_of(patch) }
+  corner = if south > 0 { north_of(beside) } else { south_of(beside) }
+  near = blend(flows[patch], flows[beside], east.abs())
+  far = blend(flows[behind], flows[corner], east.abs())
+  limited(blend(near, far, south.abs()))
+}
+
+fn blend(from: Int, to: Int, share: Int) -> Int { from + (to - from) * share / full_flow }
+
+fn slowed(flow: Flow, ground: Ground) -> Flow {
+  if ground == :fence { flow * 5 / 8 } else { flow * 253 / 256 }
+}
+
+// One round in which crowding raises the pressure, and the pressure pushes on the air.
+fn Air.relieve(edit self, breeze: Wind) {
+  claim @plan == old @plan
+  claim every room: Set<Int> {
+    if is_walled_in(@plan, room) and is_still(old self, room) { is_still(self, room) }
+  }
+
+  pressure = List.filled_by(patch_count, patch => {
+    if grid.is_rim(patch) { return country_pressure(patch, breeze) }
+    inflow = @east[west_of(patch)] - @east[patch] + @south[north_of(patch)] - @south[patch]
+    Pressure((@pressure[patch] + inflow).clamp(-most_pressure, most_pressure))
+  })
+
+  // Looking a little ahead of the pressure damps its ringing.
+  ahead = List.filled_by(patch_count, patch => {
+    pressure[patch] + (pressure[patch] - @pressure[patch]) / 4
+  })
+
+  @east = List.filled_by(patch_count, patch => {
+    if not is_open(@plan, patch, east_of(patch)) { return Flow(0) }
+    limited(@east[patch] + (ahead[patch] - ahead[east_of(patch)]) / 4)
+  })
+
+  @south = List.filled_by(patch_count, patch => {
+    if not is_open(@plan, patch, south_of(patch)) { return Flow(0) }
+    limited(@south[patch] + (ahead[patch] - ahead[south_of(patch)]) / 4)
+  })
+
+  @pressure = pressure
+}
+
+// A breeze is higher pressure on one side of the yard than on the other.
+fn country_pressure(patch: Patch, breeze: Wind) -> Pressure {
+  west = patch_columns / 2 - patch % patch_columns
+  north = patch_rows / 2 - patch / patch_columns
+  (west * breeze.east + north * breeze.south) / 24
+}
+
+// Whether air can pass between two neighbors. The flow around the rim isn't kept.
+fn is_open(plan: Plan, here: Patch, there: Patch) -> Bool {
+  (a, b) = (plan.ground(here), plan.ground(there))
+  a != :wall and b != :wall and (a != :countryside or b != :countryside)
+}
+
+fn limited(flow: Int) -> Flow { flow.clamp(-full_flow, full_flow) }
+
+fn east_of(patch: Patch) -> Patch { min(patch + 1, patch_count - 1) }
+
+fn west_of(patch: Patch) -> Patch { max(patch - 1, 0) }
+
+fn south_of(patch: Patch) -> Patch { min(patch + patch_columns, patch_count - 1) }
+
+fn north_of(patch: Patch) -> Patch { max(patch - patch_columns, 0) }
