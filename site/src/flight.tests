@@ -1,0 +1,33 @@
+import shading { vec2 }
+import ./air { Wind }
+import ./plan { Plan, fixture }
+
+test "the wind carries a dry leaf farther than a wet one" {
+  var air = Air(Plan([]))
+  for _ in 0..120 { air.step(Wind.of(vec2(40.0, 0.0))) }
+
+  var dry = Flight(vec2(40.0, 48.0), 1.0, 7), wet = Flight(vec2(40.0, 48.0), 1.0, 7)
+  while dry.height > 0 and dry.at.x < 150 { dry.step(air, 0.0, 7) }
+  while wet.height > 0 { wet.step(air, 1.0, 7) }
+  expect 40 < wet.at.x < dry.at.x - 3
+}
+
+test "a low leaf is stopped by a wall or a fence, however fast it's going" (seed: u8) {
+  air = Air(Plan([fixture(each(:stonework, :pickets), 30, 1, 1, 46)]))
+  var flight = Flight(vec2(57.0, 48.0), 3.0, seed)
+  for _ in 0..20 {
+    flight.velocity = vec2(120.0, 0.0)
+    flight.step(air, 0.0, seed)
+    expect flight.at.x < 60
+  }
+}
+
+test "a leaf that falls on a wall flutters off it" (seed: u8) {
+  air = Air(Plan([fixture(:stonework, 30, 1, 1, 46)]))
+  var flight = Flight(vec2(61.0, 48.0), 5.2, seed)
+  for _ in 0..300 {
+    if flight.height > 0 { flight.step(air, 0.0, seed) }
+  }
+
+  expect flight.height <= 0 and air.plan.is_lawn(grid.cell_at(flight.at))
+}
