@@ -1,0 +1,180 @@
+// Where every leaf is. Other modules can only move a leaf through these methods, so the rules here
+// hold whatever the wind, the tools or the weather ask for.
+import ./air { Air }
+import ./flight { Flight }
+import ./grid { Cell, cell_count }
+import ./grip { Dampness }
+import ./plan { Plan }
+
+pub const tree_count = 5
+pub const leaves_per_tree = 20_000
+pub const leaf_count = tree_count * leaves_per_tree
+
+// A leaf is known by its number. The first tree has the first 20,000, and so on.
+pub type Leaf = Int where 0 <= it < leaf_count
+pub type Tree = Int where 0 <= it < tree_count
+pub type Tally = Int where 0 <= it <= leaves_per_tree
+
+pub fn tree_of(leaf: Leaf) -> Tree { leaf / leaves_per_tree }
+
+pub data Flier { leaf: Leaf, flight: Flight }
+
+// A tree drops its highest numbers first, so `hanging` says which leaves it has as well as how
+// many. Each stack runs from the grass upward. `bagged` counts the bags' contents for each tree.
+pub type Leaves {
+  pub readonly plan: Plan,
+  pub readonly hanging: List<Tally>,
+  pub readonly stacks: List<List<Leaf>>,
+  pub readonly aloft: List<Flier>,
+  pub readonly in_bags: List<Leaf>,
+  pub readonly bagged: List<Size>,
+  pub readonly dampness: List<Dampness>,
+}
+  where hanging.size == tree_count
+    and stacks.size == cell_count
+    and bagged.size == tree_count
+    and dampness.size == leaf_count
+  // Each tree's leaves are all on its branches, in the yard or in a bag.
+  claim every tree in 0..tree_count {
+    @hanging[tree]
+        + @stacks.sum(stack => stack.count(leaf => tree_of(leaf) == tree))
+        + @aloft.count(flier => tree_of(flier.leaf) == tree)
+        + @bagged[tree]
+      == leaves_per_tree
+  }
+  claim every tree in 0..tree_count {
+    @bagged[tree] == @in_bags.count(leaf => tree_of(leaf) == tree)
+  }
+  // No leaf is ever lost, or in two places at once.
+  claim every one in 0..leaf_count {
+    (if one % leaves_per_tree < @hanging[one / leaves_per_tree] { 1 } else { 0 })
+        + @stacks.sum(stack => stack.count(leaf => leaf == one))
+        + @aloft.count(flier => flier.leaf == one)
+        + @in_bags.count(leaf => leaf == one)
+      == 1
+  }
+  // No leaf lies in a wall or a fence, or out in the countryside.
+  claim every cell in 0..cell_count { @plan.is_lawn(cell) or @stacks[cell].is_empty() }
+  // A leaf never gets out of its bag, or back onto its tree.
+  claim every method { (old @in_bags).is_prefix_of(@in_bags) }
+  claim every method {
+    every tree in 0..tree_count { @hanging[tree] <= (old @hanging)[tree] }
+  }
+  // Only `lift` takes a leaf from the ground into the air.
+  claim every method except [lift] {
+    every flier in @aloft {
+      flier.leaf % leaves_per_tree < (old @hanging)[tree_of(flier.leaf)]
+        or any before in old @aloft { before.leaf == flier.leaf }
+    }
+  }
+
+pub fn Leaves.new(take plan: Plan) -> Leaves {
+  Leaves {
+    plan,
+    hanging: List.filled(tree_count, leaves_per_tree),
+    stacks: List.filled(cell_count, List<Leaf>()),
+    aloft: [],
+    in_bags: [],
+    bagged: List.filled(tree_count, 0),
+    dampness: List.filled(leaf_count, 0),
+  }
+}
+
+pub fn Leaves.depth(self, cell: Cell) -> Size { @stacks[cell].size }
+
+// How many of a tree's leaves are on the ground or in the air.
+pub fn Leaves.in_yard(self, tree: Tree) -> Int {
+  claim result
+    == @stacks.sum(stack => stack.count(leaf => tree_of(leaf) == tree))
+      + @aloft.count(flier => tree_of(flier.leaf) == tree)
+
+  leaves_per_tree - @hanging[tree] - @bagged[tree]
+}
+
+// Lets go of a tree's next leaf, if it has one. `start` says where that leaf's fall begins.
+pub fn Leaves.shed(edit self, tree: Tree, start: pure fn(Leaf) -> Flight) {
+  claim @hanging[tree] == max(old @hanging[tree] - 1, 0)
+
+  if @hanging[tree] == 0 { return }
+  @hanging[tree] -= 1
+  leaf = tree * leaves_per_tree + @hanging[tree]
+  @aloft.push(Flier { leaf, flight: start(leaf) })
+}
+
+// Has the air take the top leaf of a stack, if it's strong enough. Returns whether it was.
+pub fn Leaves.lift(edit self, cell: Cell, air: Air, take flight: Flight) -> Bool {
+  spec stack = old @stacks[cell]
+
+  claim result
+    == (stack.size > 0 and grip.felt_wind(old @stacks, air, cell) > grip.hold(stack, old @dampness))
+  claim if not result { identical(self, old self) }
+
+  // A leaf lifts only when it's uppermost and the wind beats its dampness.
+  claim if result {
+    uppermost = stack[stack.size - 1]
+    air.wind(grid.patch_of(cell)).speed() > old @dampness[uppermost]
+      and @stacks[cell] == stack[..stack.size - 1]
+      and @aloft.size == old @aloft.size + 1
+      and @aloft[@aloft.size - 1].leaf == uppermost
+  }
+
+  claim every other in 0..cell_count { other == cell or @stacks[other] == (old @stacks)[other] }
+
+  leaf = @stacks[cell].last() else return false
+  if grip.felt_wind(@stacks, air, cell) <= grip.hold(@stacks[cell], @dampness) { return false }
+  _ = @stacks[cell].pop()
+  @aloft.push(Flier { leaf, flight })
+  true
+}
+
+// Moves each leaf that's in the air.
+pub fn Leaves.fly(edit self, air: Air) {
+  for slot in 0..@aloft.size {
+    leaf = @aloft[slot].leaf
+    @aloft[slot].flight.step(air, F32(@dampness[leaf]) / F32(grip.sodden), leaf)
+  }
+}
+
+// Puts a flier on top of a stack, unless that cell isn't lawn. The last flier takes over its slot.
+pub fn Leaves.land(edit self, slot: Size, cell: Cell) {
+  require slot < @aloft.size
+  claim if @plan.is_lawn(cell) { @stacks[cell] == old @stacks[cell] + [old @aloft[slot].leaf] }
+
+  if not @plan.is_lawn(cell) { return }
+  flier = @aloft.swap_remove(slot)
+  @stacks[cell].push(flier.leaf)
+}
+
+// Drags the top leaf of one stack along the ground, onto another. Returns whether there was a leaf
+// to move, and lawn to move it to.
+pub fn Leaves.slide(edit self, from: Cell, to: Cell) -> ignorable Bool {
+  claim result == (from != to and old @stacks[from].size > 0 and @plan.is_lawn(to))
+  claim if result {
+    @stacks[from] + [@stacks[to][@stacks[to].size - 1]] == old @stacks[from]
+      and @stacks[to][..@stacks[to].size - 1] == old @stacks[to]
+  }
+
+  if from == to or not @plan.is_lawn(to) { return false }
+  leaf = @stacks[from].pop() else return false
+  @stacks[to].push(leaf)
+  true
+}
+
+// Puts the top leaf of a stack in the bag. Returns whether there was one.
+pub fn Leaves.bag(edit self, cell: Cell) -> ignorable Bool {
+  claim result == (old @stacks[cell].size > 0)
+  claim @in_bags.size == old @in_bags.size + (if result { 1 } else { 0 })
+  claim if result {
+    @stacks[cell] + [@in_bags[@in_bags.size - 1]] == old @stacks[cell]
+  }
+
+  leaf = @stacks[cell].pop() else return false
+  @in_bags.push(leaf)
+  @bagged[tree_of(leaf)] += 1
+  true
+}
+
+// A negative amount dries it.
+pub fn Leaves.dampen(edit self, leaf: Leaf, amount: i8) {
+  @dampness[leaf] = (@dampness[leaf] + amount).clamp(0, grip.sodden)
+}
