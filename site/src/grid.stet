@@ -33,6 +33,11 @@ pub fn center(of: Cell) -> Vec2 { vec2(F32(of % columns) + 0.5, F32(of / columns
 
 pub fn patch_of(of: Cell) -> Patch { of / columns / 2 * patch_columns + of % columns / 2 }
 
+pub fn cells_of(patch: Patch) -> [Cell; 4] {
+  first = patch / patch_columns * 2 * columns + patch % patch_columns * 2
+  [first, first + 1, first + columns, first + columns + 1]
+}
+
 pub fn patch_at(point: Vec2) -> Patch { patch_of(cell_at(point)) }
 
 // The outermost ring of patches is the countryside, where the weather comes from.
@@ -55,6 +60,10 @@ pub fn each_cell_near(point: Vec2, radius: F32, visit: fn(Cell)) {
 
 test "a cell's center is in that cell" (any_cell: Cell) {
   expect cell_at(center(any_cell)) == any_cell
+}
+
+test "a patch's cells are in that patch" (patch: Patch) {
+  expect cells_of(patch).all(one => patch_of(one) == patch)
 }
 
 expect patch_of(cell(5, 3)) == patch_columns + 2

@@ -1,0 +1,69 @@
+// What leaves do when they're left alone: the air peels them off their stacks, they land again
+// downwind, and piles that grow too steep slump.
+import shading { Vec2, random, vec2 }
+import ./air { Air }
+import ./dice { Dice }
+import ./flight { Flight }
+import ./grid { Cell }
+import ./grip
+import ./leaves { Leaf, Leaves }
+
+// A stack can stand this many leaves above its neighbor. Matted leaves hold a steeper slope.
+const dry_slope = 3
+const matted_slope = 6
+
+// The steps to a cell's neighbors. The last four are diagonal.
+const steps: [(Int, Int); 8] = [
+  (1, 0), (0, 1), (-1, 0), (0, -1), (1, 1), (-1, 1), (-1, -1), (1, -1),
+]
+
+// Each leaf has its own place within whatever cell it's in, so that the grid doesn't show.
+pub fn resting_place(leaf: Leaf, cell: Cell) -> Vec2 {
+  grid.center(cell) + vec2(random(leaf * 2) - 0.5, random(leaf * 2 + 1) - 0.5) * 0.98
+}
+
+// How high the top of a stack is, in cells. Deep piles pack down.
+fn surface(leaves: Leaves, cell: Cell) -> F32 { min(F32(leaves.depth(cell)) * 0.1, 3.4) }
+
+// The harder the air blows on a stack, the more often it has a try at the top leaf.
+pub fn peel(edit leaves: Leaves, air: Air, edit dice: Dice) {
+  for patch in 0..grid.patch_count {
+    speed = air.wind(patch).speed()
+    if speed <= grip.dry_hold { continue }
+    eagerness = (F32(speed) / 62).powi(4)
+    for cell in grid.cells_of(patch) {
+      if not dice.chance(eagerness) { continue }
+      leaf = leaves.stacks[cell].last() else continue
+      start = Flight(resting_place(leaf, cell), surface(leaves, cell) + 0.5, dice.below(1000))
+      _ = leaves.lift(cell, air, start)
+    }
+  }
+}
+
+// A flier lands when it sinks to the ground, or runs into the side of a pile.
+pub fn settle(edit leaves: Leaves) {
+  for slot in reverse 0..leaves.aloft.size {
+    cell = grid.cell_at(leaves.aloft[slot].flight.at)
+    if leaves.aloft[slot].flight.height <= surface(leaves, cell) { leaves.land(slot, cell) }
+  }
+}
+
+// Each stack is compared with just one of its neighbors, which changes from step to step.
+pub fn slump(edit leaves: Leaves, edit dice: Dice) {
+  var way = dice.below(8)
+  for cell in 0..grid.cell_count {
+    if leaves.depth(cell) <= dry_slope { continue }
+    way = (way + 3) % 8
+    (east, south) = steps[way]
+    below = grid.beside(cell, east, south)
+    drop = leaves.depth(cell) - leaves.depth(below)
+    if drop <= dry_slope { continue }
+    slope = if grip.is_matted(leaves.stacks[cell], leaves.dampness) {
+      matted_slope
+    } else {
+      dry_slope
+    }
+
+    if drop > (if way < 4 { slope } else { slope * 3 / 2 }) { leaves.slide(cell, below) }
+  }
+}

@@ -1,0 +1,49 @@
+import ./helpers { east_wind, heap }
+import ./plan { Plan, fixture }
+
+fn blow_for(edit leaves: Leaves, air: Air, seconds: Int) {
+  var dice = Dice(1)
+  for _ in 0..seconds * 60 {
+    peel(edit leaves, air, edit dice)
+    leaves.fly(air)
+    settle(edit leaves)
+  }
+}
+
+// How many leaves lie in these columns.
+fn count_between(leaves: Leaves, from: Int, to: Int) -> Int {
+  var count = 0
+  for cell in 0..grid.cell_count {
+    if from <= cell % grid.columns < to { count += leaves.depth(cell) }
+  }
+
+  count
+}
+
+test "the wind hands dry leaves downwind, and leaves the wet ones under them" {
+  var leaves = Leaves(Plan([]))
+  heap(edit leaves, grid.cell(20, 48), 4, dampness: 50)
+  heap(edit leaves, grid.cell(20, 48), 30)
+  blow_for(edit leaves, east_wind(leaves.plan, 45.0), 3)
+  expect count_between(leaves, 0, 25) == 4 and leaves.depth(grid.cell(20, 48)) == 4
+}
+
+test "a fence collects a drift" {
+  var leaves = Leaves(Plan([fixture(:pickets, 30, 1, 1, 46)]))
+  for row in 30..60 { heap(edit leaves, grid.cell(45, row), 3) }
+  blow_for(edit leaves, east_wind(leaves.plan, 35.0), 6)
+  expect count_between(leaves, 55, 60) + leaves.aloft.size == 90
+  expect count_between(leaves, 55, 60) > 45
+}
+
+fn height_after_slumping(dampness: i8) -> Int {
+  var leaves = Leaves(Plan([])), dice = Dice(1)
+  heap(edit leaves, grid.cell(60, 40), 200, dampness: dampness)
+  for _ in 0..300 { slump(edit leaves, edit dice) }
+  leaves.depth(grid.cell(60, 40))
+}
+
+test "a tower slumps into a pile, which stands higher if it's matted" {
+  expect 8 <= height_after_slumping(0) <= 15
+  expect 16 <= height_after_slumping(50) <= 25
+}
