@@ -1,0 +1,95 @@
+// The five trees: how their limbs spread, where each leaf hangs, and where the first ones fell.
+import math { tau }
+import shading { Vec2, direction, noise, random, smoothstep, vec2 }
+import ./dice { Dice }
+import ./flight { Flight }
+import ./grid
+import ./leaves { Leaf, Leaves, Tree }
+import ./plan
+
+// They're in the same order as the trunks in the plan.
+pub table Species | title: Str  | reach: F32 {
+  red_maple       | "Red maple" | 17.0
+  ginkgo          | "Ginkgo"    | 14.0
+  oak             | "Oak"       | 17.0
+  birch           | "Birch"     | 14.0
+  sweetgum        | "Sweetgum"  | 15.0
+}
+
+pub const crown_height: F32 = 14
+
+// When the player arrives, each tree has this many leaves left.
+pub const last_leaves = 2400
+
+pub fn trunk(tree: Tree) -> Vec2 { plan.trunks[tree].center() }
+
+// A straight piece of a branch, as it's seen from above. It tapers toward `to`.
+pub data Limb { from: Vec2, to: Vec2, radius: F32, is_twig: Bool }
+
+pub type Crown { pub readonly limbs: List<Limb>, twigs: List<Limb> }
+
+pub fn Crown.new(tree: Tree) -> Crown {
+  var limbs = List<Limb>(), dice = Dice(u32(tree) + 11)
+  for bough in 0..6 {
+    angle = (F32(bough) + dice.roll() * 0.6) * tau / 6
+    length = Species.all[tree].reach * dice.between(0.27, 0.36)
+    grow(edit limbs, edit dice, trunk(tree), angle, length, forks: 4)
+  }
+
+  twigs = limbs.filter(limb => limb.is_twig)
+  Crown { limbs, twigs }
+}
+
+fn grow(
+  edit limbs: List<Limb>,
+  edit dice: Dice,
+  from: Vec2,
+  angle: F32,
+  length: F32,
+  forks: Int = 0,
+) {
+  to = from + direction(angle) * length
+  limbs.push(Limb { from, to, radius: 0.085 * F32(1.75).powi(forks), is_twig: forks < 3 })
+  if forks <= 0 { return }
+  for side in [F32(-1), 1] {
+    turned = angle + side * dice.between(0.15, 0.75)
+    grow(edit limbs, edit dice, to, turned, length * dice.between(0.6, 0.9), forks: forks - 1)
+  }
+}
+
+// Where a leaf hangs. It's always over the yard, so that it has somewhere to fall.
+pub fn Crown.perch(self, leaf: Leaf) -> Vec2 {
+  twig = @twigs[(random(leaf + 300_000) * F32(@twigs.size)).to_int_clamped(0, @twigs.size - 1)]
+  offset = direction(random(leaf + 400_000) * tau) * (0.3 + random(leaf + 500_000) * 1.2)
+  (twig.to + offset).max(vec2(4.5, 4.5)).min(grid.extent - vec2(4.5, 4.5))
+}
+
+pub fn crowns() -> List<Crown> { List.filled_by(leaves.tree_count, tree => Crown(tree)) }
+
+pub fn drop_leaf(edit fallen: Leaves, tree: Tree, crown: Crown) {
+  fallen.shed(tree, leaf => Flight(crown.perch(leaf), crown_height, leaf))
+}
+
+// Lays down the leaves that fell before the player came. The trees take turns, so that their colors
+// mingle where they meet.
+pub fn drop_early_leaves(edit fallen: Leaves, edit dice: Dice) {
+  streaks = vec2(dice.roll(), dice.roll()) * 100
+  for _ in last_leaves..leaves.leaves_per_tree {
+    for tree in 0..leaves.tree_count {
+      at = early_landing(fallen, tree, streaks, edit dice)
+      fallen.shed(tree, leaf => Flight(at, 0, leaf))
+      if fallen.aloft.size > 0 { fallen.land(fallen.aloft.size - 1, grid.cell_at(at)) }
+    }
+  }
+}
+
+// Most leaves lie near their tree, in streaks that past winds have combed. A few have strayed far.
+fn early_landing(fallen: Leaves, tree: Tree, streaks: Vec2, edit dice: Dice) -> Vec2 {
+  loop {
+    spread = Species.all[tree].reach * (if dice.chance(0.12) { 2.4 } else { 0.95 })
+    at = trunk(tree) + vec2(3, 4) + dice.scatter(spread)
+    if not fallen.plan.is_lawn(grid.cell_at(at)) { continue }
+    combed = noise(vec2(at.x * 0.05 + at.y * 0.03, at.y * 0.11 - at.x * 0.04) + streaks)
+    if dice.chance(0.08 + smoothstep(0.25, 0.7, combed)) { return at }
+  }
+}
