@@ -1,0 +1,80 @@
+import shading { Vec2, vec2 }
+import test_tabs { BrowserTab, TestColor, css, open_blank_tab, wait }
+import ./grid
+import ./picture/framing { Framing }
+
+with test_tabs
+
+const width = 800
+const height = 500
+
+// The GPU is drawn in software, which is slow, so once the page has made its textures, it
+// only draws when a test asks to `look`.
+fn open_yard() -> BrowserTab {
+  tab = open_blank_tab()
+  tab.add_gpu()
+  tab.resize(width, height)
+  tab.set_frame_rate(15)
+  tab.visit("/")
+  tab.set_gpu_drawing(false)
+  tab
+}
+
+fn look(tab: BrowserTab) {
+  tab.set_gpu_drawing(true)
+  wait(67ms)
+  tab.set_gpu_drawing(false)
+}
+
+// The pixel that shows a point in the yard.
+fn on_screen(point: Vec2) -> (F64, F64) {
+  camera = Framing(F32(width), F32(height)).camera
+  uv = (point - camera.top_left) / camera.size
+  (F64(uv.x) * F64(width), F64(uv.y) * F64(height))
+}
+
+fn color_of(tab: BrowserTab, point: Vec2) -> TestColor {
+  (x, y) = on_screen(point)
+  tab.color_at(css("canvas"), x, y)
+}
+
+// How many of nine points around this one have a color that passes.
+fn count_near(tab: BrowserTab, point: Vec2, passes: fn(TestColor) -> Bool) -> Int {
+  List.filled_by(9, k => color_of(tab, point + vec2(F32(k % 3 - 1), F32(k / 3 - 1)))).count(passes)
+}
+
+// The place nearest the middle of the south lawn that starts with no leaves close to it.
+fn bare_spot() -> Vec2 {
+  fallen = Yard(1).leaves
+  bare = List.filled_by(grid.cell_count, cell => grid.center(cell)).filter(point => {
+    var is_bare = true
+    grid.each_cell_near(point, 3, cell => {
+      if fallen.depth(cell) > 0 or not fallen.plan.is_lawn(cell) { is_bare = false }
+    })
+
+    is_bare
+  })
+
+  bare.min_by(point => (point - vec2(80, 80)).length()) else panic("the lawn has a bare spot")
+}
+
+fn is_grass(color: TestColor) -> Bool { color.g > color.r and color.g > color.b + 15 }
+
+fn is_red(color: TestColor) -> Bool { color.r > color.g * 2 and color.r > 80 }
+
+fn is_yellow(color: TestColor) -> Bool { color.r > color.g > color.r * 2 / 3 > color.b }
+
+test "the first screen has red leaves under the maple, yellow ones under the ginkgo, and grass" {
+  set_time_limit(120s)
+  tab = open_yard()
+  wait(200ms)
+  look(tab)
+  expect count_near(tab, vec2(14, 14), is_red) >= 7
+  expect count_near(tab, vec2(78, 30), is_yellow) >= 7
+  expect count_near(tab, bare_spot(), is_grass) == 9
+  expect tab.browser_messages() == []
+}
+
+test "the page says so when there's no GPU" {
+  expect test_tabs.open_tab("/").is_visible("This page needs WebGPU.")
+}

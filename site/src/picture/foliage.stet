@@ -1,0 +1,157 @@
+// Draws the leaves. The yard says where each one is, and the GPU adds how it turns and tumbles.
+import gpu
+import graphics as g
+import math { tau }
+import shading { Rgb, Rgba, Vec2, Vec4, direction, mix, noise, random, smoothstep, srgb, vec2 }
+import shading
+import ../leaves { Leaves, leaf_count, leaves_per_tree, tree_count }
+import ../outlines
+import ../trees { Crown, Species }
+import ./light { Light }
+import ./quads
+import ./roster
+
+// A leaf's quad is this much wider than the leaf, to leave room for its shadow.
+const margin: F32 = 1.3
+
+// Each tree's leaves run from the first color to the second, and the third tints their edges.
+const palettes: [[Rgb; 3]; tree_count] = [
+  [srgb(0xb0161c), srgb(0xe8481e), srgb(0x98101e)],
+  [srgb(0xf0b414), srgb(0xffe24a), srgb(0xf4c020)],
+  [srgb(0x9a4a1a), srgb(0xdc8a30), srgb(0x8a3c14)],
+  [srgb(0xee8c12), srgb(0xf8c838), srgb(0xe0700e)],
+  [srgb(0x861c38), srgb(0xf0602a), srgb(0xb01830)],
+]
+
+const withered = srgb(0x84542a)
+
+// How a leaf is shown. `roll` is its angle about its midrib, which is 0 when it lies flat.
+data Pose { at: Vec2, height: F32, turn: F32, roll: F32 = 0, wetness: F32 = 0 }
+
+pub type Foliage { atlas: g.Texture, poses: gpu.Buffer<Pose> }
+
+pub fn Foliage.new(all: Leaves, crowns: [Crown]) -> Foliage {
+  words = roster.places(all)
+  poses = List.filled_by(leaf_count, leaf => {
+    turn = random(leaf + 600_000) * tau
+    if words[leaf] != 0 {
+      return Pose { at: roster.unpack(words[leaf]).at, height: 0, turn }
+    }
+
+    Pose { at: crowns[leaves.tree_of(leaf)].perch(leaf), height: trees.crown_height, turn }
+  })
+
+  Foliage { atlas: draw_atlas(), poses: gpu.Buffer.of(poses) }
+}
+
+// The five leaves, side by side. Red is the leaf itself, green its veins, blue its shadow, and
+// alpha how near the edge is.
+fn draw_atlas() -> g.Texture {
+  sampler = g.Sampler { repeats: false, srgb: false, most_mipmaps: 5 }
+  g.create_texture_by_drawing(
+    128 * tree_count,
+    128,
+    shading.transparent,
+    format: :rgba8,
+    sampler: sampler,
+    (edit pass) => {
+      pass.fill_with_alpha(:replace, pixel => {
+        column = pixel.uv.x * F32(tree_count)
+        point = (vec2(shading.fract(column), pixel.uv.y) * 2 - vec2(1, 1)) * margin
+        leaf = outlines.outline(Species.all[column.to_int_clamped(0, tree_count - 1)], point)
+        shading.rgba(
+          smoothstep(0.015, -0.015, leaf.outside),
+          smoothstep(0.04, 0.008, leaf.from_vein),
+          smoothstep(0.34, -0.1, leaf.outside) * smoothstep(margin, 0.95, point.length()),
+          smoothstep(-0.26, 0, leaf.outside + (noise(point * 4) - 0.5) * 0.2),
+        )
+      })
+    },
+  )
+}
+
+// Each pose glides after its leaf, which hides the jump from one cell to the next.
+pub fn Foliage.follow(edit self, all: Leaves, seconds: F32) {
+  words = gpu.Buffer.of(roster.places(all))
+  share = 1 - (seconds * -22).exp()
+  @poses.each((leaf, edit pose) => {
+    word = words.items()[leaf]
+    if word == 0 { return }
+    place = roster.unpack(word)
+    stride = (place.at - pose.at) * share
+    spin = random(leaf + 700_000) - 0.5
+    pose.at += stride
+    pose.height = mix(pose.height, place.height, share)
+    pose.wetness = place.wetness
+    pose.turn = shading.modulo(pose.turn + stride.length() * spin * 1.1, tau)
+    if place.height > 0 {
+      pose.roll = shading.modulo(pose.roll + seconds * (4 + spin * 4) + stride.length() * 0.2, tau)
+    } else {
+      pose.roll -= (pose.roll * 2).sin() * share * 0.4
+    }
+  })
+}
+
+// What a leaf's corners pass to its pixels. `across` runs from -1 to 1 over the midrib, and `fold`
+// is how much brighter one half is than the other.
+data Corner { uv: Vec2, across: F32, heart: Rgb, edge: Rgb, fold: F32 }
+
+// Draws these leaves in order. Each one darkens what's just under it.
+pub fn Foliage.draw(
+  self,
+  edit pass: g.RenderPass,
+  order: gpu.Buffer<u32>,
+  light: Light,
+  tint: Rgb,
+) {
+  camera = pass.camera
+  pass.draw(
+    :triangles,
+    order.size * quads.corners_each,
+    1,
+    :premultiplied,
+    (number, _) => {
+      entry = try order.items().get(number / quads.corners_each)
+      leaf = roster.leaf_of(entry)
+      shaded = tint * (1 - roster.burial_of(entry) * 0.11)
+      pose = try @poses.items().get(leaf)
+      local = quads.corner(number)
+      (camera.project(pose.at + pose.reach(leaf, local)), pose.corner(leaf, local, light, shaded))
+    },
+    (pixel, corner, _) => corner.color(pixel.sample(@atlas, corner.uv)),
+  )
+}
+
+// How far a corner of the leaf's quad is from its middle. Higher leaves look larger.
+fn Pose.reach(self, leaf: Int, local: Vec2) -> Vec2 {
+  radius = (0.85 + random(leaf + 800_000) * 0.45) * (1 + @height.abs().sqrt() * 0.09) * margin
+  narrowing = 0.25 + @roll.cos().abs() * (0.55 + random(leaf + 900_000) * 0.2)
+  vec2(local.x, local.y * narrowing).rotate(direction(@turn)) * radius
+}
+
+fn Pose.corner(self, leaf: Int, local: Vec2, light: Light, tint: Rgb) -> Corner {
+  tree = (leaf / leaves_per_tree).clamp(0, tree_count - 1)
+  (low, high, rim) = (palettes[tree][0], palettes[tree][1], palettes[tree][2])
+
+  // The first leaves to fall have the highest numbers, and have had longest to wither.
+  age = F32(leaf % leaves_per_tree) / F32(leaves_per_tree)
+  decay = random(leaf + 1_100_000).powi(5) * age * 0.9
+  facing = direction(@turn).perpendicular().dot(light.toward_sun())
+  shade = tint * (
+    (0.82 + random(leaf + 1_200_000) * 0.3 + (@roll * 2).sin() * facing * 0.3)
+      * (1 - @wetness * 0.45)
+  )
+  heart = low.mix(high, random(leaf + 1_000_000))
+  Corner {
+    uv: vec2((F32(tree) + local.x * 0.5 + 0.5) / F32(tree_count), local.y * 0.5 + 0.5),
+    across: local.y,
+    heart: heart.mix(withered, decay) * shade,
+    edge: heart.mix(rim, 0.6).mix(withered, decay) * shade,
+    fold: facing * 0.2,
+  }
+}
+
+fn Corner.color(self, texel: Rgba) -> Rgba {
+  shade = (1 + @fold * (@across * 12).clamp(-1, 1)) * (1 - texel.g * 0.3)
+  (@heart.mix(@edge, texel.a) * (shade * texel.r)).with_alpha(mix(texel.b * 0.5, 1, texel.r))
+}

@@ -1,0 +1,34 @@
+// Fits the yard to the window. In a tall window it's turned on its side, to fill it better.
+import shading { Camera2d, Vec2, vec2 }
+import ../grid
+
+// What always has to show: the yard, with room for the readouts above it and the lane below.
+const needed = vec2(178, 113)
+const middle = vec2(grid.extent.x / 2, 51)
+
+pub data Framing { camera: Camera2d, is_turned: Bool }
+
+pub fn Framing.new(width: F32, height: F32) -> Framing {
+  aspect = max(width, height) / max(min(width, height), 1)
+  size = vec2(aspect, 1) * max(needed.y, needed.x / aspect)
+  Framing { camera: Camera2d { top_left: middle - size * 0.5, size }, is_turned: height > width }
+}
+
+// The place in the camera's picture for a place in the window. Both run from (0, 0) to (1, 1).
+pub fn Framing.unturn(self, uv: Vec2) -> Vec2 {
+  if @is_turned { vec2(uv.y, 1 - uv.x) } else { uv }
+}
+
+pub fn Framing.point_at(self, uv: Vec2) -> Vec2 { @camera.top_left + @unturn(uv) * @camera.size }
+
+test "the whole yard shows, and isn't stretched, in any window" (width: u16, height: u16) {
+  if width == 0 or height == 0 { return }
+  framing = Framing(F32(width), F32(height))
+  (first, last) = (framing.point_at(vec2(0, 0)), framing.point_at(vec2(1, 1)))
+  expect first.min(last).max(Vec2.zero()) == Vec2.zero()
+  expect first.max(last).min(grid.extent) == grid.extent
+
+  across = (framing.point_at(vec2(1, 0)) - first).length() / F32(width)
+  down = (framing.point_at(vec2(0, 1)) - first).length() / F32(height)
+  expect (across / down).is_near(1, 0.001)
+}

@@ -1,0 +1,77 @@
+// What the GPU is told about the leaves in each frame. It's packed into plain words, since a page
+// can send those far faster than it can records.
+import shading { Vec2, vec2 }
+import ../drifts
+import ../grid
+import ../grip { Dampness }
+import ../leaves { Leaf, Leaves, leaf_count }
+
+// Leaves that are deeper in a stack than this can't be seen.
+const visible_depth = 7
+const highest_level = 127
+
+// Where a leaf is. Its height is 0 if it's lying down, and its wetness runs from 0 to 1.
+pub data Place { at: Vec2, height: F32, wetness: F32 }
+
+// Points are kept to an eighth of a cell, and heights to a half. No leaf packs to 0.
+fn pack(at: Vec2, height: F32, dampness: Dampness) -> u32 {
+  x = u32((at.x * 8).to_int_clamped(1, 2047))
+  y = u32((at.y * 8).to_int_clamped(0, 1023))
+  halves = u32((height * 2).ceil().to_int_clamped(0, 31))
+  x | (y << 11) | (halves << 21) | (u32(dampness) << 26)
+}
+
+pub fn unpack(word: u32) -> Place {
+  Place {
+    at: vec2(F32(word & 2047), F32((word >> 11) & 1023)) / 8,
+    height: F32((word >> 21) & 31) / 2,
+    wetness: F32(word >> 26) / F32(grip.sodden),
+  }
+}
+
+// A word for each leaf, which is 0 if it isn't in the yard.
+pub fn places(all: Leaves) -> List<u32> {
+  var words = List.filled(leaf_count, u32(0))
+  for cell in 0..grid.cell_count {
+    for leaf in all.stacks[cell] {
+      words[leaf] = pack(drifts.resting_place(leaf, cell), 0, all.dampness[leaf])
+    }
+  }
+
+  for flier in all.aloft {
+    words[flier.leaf] = pack(flier.flight.at, flier.flight.height, all.dampness[flier.leaf])
+  }
+
+  words
+}
+
+// An entry in a list to draw has a leaf's number, and how many others lie on top of it.
+fn entry(leaf: Leaf, burial: Int) -> u32 { u32(leaf + (burial << 20)) }
+
+pub fn leaf_of(word: u32) -> Int { Int(word & 0xfffff) }
+
+pub fn burial_of(word: u32) -> F32 { F32(word >> 20) }
+
+// The lying leaves that can be seen, from the lowest level to the highest. It's a counting sort.
+pub fn lying(all: Leaves) -> List<u32> {
+  var next = List.filled(highest_level + 1, 0), total = 0
+  for stack in all.stacks {
+    for level in max(stack.size - visible_depth, 0)..stack.size {
+      next[min(level, highest_level)] += 1
+    }
+  }
+
+  for edit count in next { total += replace(edit count, total) }
+
+  var order = List.filled(total, u32(0))
+  for stack in all.stacks {
+    for level in max(stack.size - visible_depth, 0)..stack.size {
+      order[next[min(level, highest_level)]] = entry(stack[level], stack.size - 1 - level)
+      next[min(level, highest_level)] += 1
+    }
+  }
+
+  order
+}
+
+pub fn flying(all: Leaves) -> List<u32> { all.aloft.map(flier => entry(flier.leaf, 0)) }

@@ -1,0 +1,18 @@
+import ../helpers { heap }
+import ../plan { Plan }
+
+test "a place comes back from its word" (cell: grid.Cell, dampness: Dampness) {
+  word = pack(grid.center(cell), 3.5, dampness)
+  expect word != 0
+  expect unpack(word) == Place { at: grid.center(cell), height: 3.5, wetness: F32(dampness) / 60 }
+}
+
+test "higher leaves are drawn later, and deeply buried ones aren't drawn" {
+  var all = Leaves(Plan([]))
+  heap(edit all, grid.cell(10, 10), 9)
+  heap(edit all, grid.cell(11, 10), 3, tree: 1)
+  expect lying(all).map(leaf_of)
+    == [39_999, 39_998, 19_997, 39_997, 19_996, 19_995, 19_994, 19_993, 19_992, 19_991]
+  expect lying(all).map(burial_of) == [2.0, 1.0, 6.0, 0.0, 5.0, 4.0, 3.0, 2.0, 1.0, 0.0]
+  expect places(all).count(word => word != 0) == 12
+}
