@@ -60,11 +60,15 @@ fn bare_spot() -> Vec2 {
 
 fn is_grass(color: TestColor) -> Bool { color.g > color.r and color.g > color.b + 15 }
 
+fn is_stone(color: TestColor) -> Bool { color.b * 3 > max(color.r, color.g) * 2 and color.b > 30 }
+
+fn is_white(color: TestColor) -> Bool { is_stone(color) and color.b > 120 }
+
 fn is_red(color: TestColor) -> Bool { color.r > color.g * 2 and color.r > 80 }
 
 fn is_yellow(color: TestColor) -> Bool { color.r > color.g > color.r * 2 / 3 > color.b }
 
-test "the first screen has red leaves under the maple, yellow ones under the ginkgo, and grass" {
+test "the first screen has red and yellow leaves, grass, and what's built on it" {
   set_time_limit(120s)
   tab = open_yard()
   wait(200ms)
@@ -72,6 +76,9 @@ test "the first screen has red leaves under the maple, yellow ones under the gin
   expect count_near(tab, vec2(14, 14), is_red) >= 7
   expect count_near(tab, vec2(78, 30), is_yellow) >= 7
   expect count_near(tab, bare_spot(), is_grass) == 9
+  expect count_near(tab, vec2(163, 6), is_stone) >= 7
+  expect count_near(tab, vec2(64, 61), is_stone) >= 6
+  expect count_near(tab, vec2(88.7, 93), is_white) >= 2
   expect tab.browser_messages() == []
 }
 

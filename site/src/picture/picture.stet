@@ -3,7 +3,10 @@ import browser
 import gpu
 import graphics as g
 import shading { Rgb, vec2 }
+import ../plan { Fixture }
 import ../yard { Yard }
+import ./buildings
+import ./shadows { Shadows }
 import ./foliage { Foliage }
 import ./framing { Framing }
 import ./lawn
@@ -11,10 +14,14 @@ import ./light { Light }
 import ./roster
 
 // What's kept on the GPU from one frame to the next.
-pub type Picture { grass: g.Texture, foliage: Foliage }
+pub type Picture { grass: g.Texture, foliage: Foliage, fixtures: gpu.Buffer<Fixture> }
 
 pub fn Picture.new(yard: Yard) -> Picture {
-  Picture { grass: lawn.grow_grass(), foliage: Foliage(yard.leaves, yard.crowns) }
+  Picture {
+    grass: lawn.grow_grass(),
+    foliage: Foliage(yard.leaves, yard.crowns),
+    fixtures: gpu.Buffer.of(plan.fixtures()),
+  }
 }
 
 // `seconds` is how long it's been since the last frame.
@@ -25,9 +32,16 @@ pub fn Picture.draw(edit self, canvas: HTMLCanvasElement, yard: Yard, seconds: F
   view = Framing(F32(frame.width), F32(frame.height))
   (width, height) = (max(frame.width, frame.height), min(frame.width, frame.height))
   daylight = Light(0, view.camera.size.x / F32(width))
+  shade = Shadows(
+    edit frame,
+    view.camera,
+    daylight,
+    yard.leaves,
+    (edit pass) => @cast_shadows(edit pass, daylight),
+  )
   scene = frame.render_to_texture(width, height, shading.transparent, (edit pass) => {
     pass.camera = view.camera
-    @draw_scene(edit pass, yard, daylight)
+    @draw_scene(edit pass, yard, shade)
   })
 
   frame.render_to_screen(shading.black, (edit pass) => pass.fill(pixel => {
@@ -36,10 +50,28 @@ pub fn Picture.draw(edit self, canvas: HTMLCanvasElement, yard: Yard, seconds: F
   }))
 }
 
-fn Picture.draw_scene(self, edit pass: g.RenderPass, yard: Yard, daylight: Light) {
+fn Picture.cast_shadows(self, edit pass: g.RenderPass, daylight: Light) {
+  pass.draw_quads(
+    @fixtures,
+    :max,
+    fixture => buildings.shadow_quad(fixture, daylight),
+    (pixel, fixture) => shadows.low(buildings.shadow(fixture, pixel.position_2d(), daylight)),
+  )
+}
+
+fn Picture.draw_scene(self, edit pass: g.RenderPass, yard: Yard, shade: Shadows) {
+  daylight = shade.light
+
+  // The grass and the leaves on it are drawn in their own colors, and then lit all at once.
   pass.fill(pixel => lawn.color(pixel, @grass))
   @foliage.draw(edit pass, gpu.Buffer.of(roster.lying(yard.leaves)), daylight, shading.white)
-  pass.fill_with_alpha(:multiply, _ => daylight.falling(1).opaque())
+  pass.fill_with_alpha(:multiply, pixel => shade.on_ground(pixel.position_2d()).opaque())
+
+  pass.draw_quads(@fixtures, :premultiplied, buildings.quad, (pixel, fixture) => {
+    at = pixel.position_2d()
+    buildings.paint(fixture, at, daylight).under(shade.on_top(at))
+  })
+
   @foliage.draw(edit pass, gpu.Buffer.of(roster.flying(yard.leaves)), daylight, daylight.falling(1))
 }
 
