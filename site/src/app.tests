@@ -1,6 +1,7 @@
 import shading { Vec2, vec2 }
 import test_tabs { BrowserTab, TestColor, css, open_blank_tab, wait }
 import ./grid
+import ./trees
 import ./picture/framing { Framing }
 
 with test_tabs
@@ -68,7 +69,7 @@ fn is_red(color: TestColor) -> Bool { color.r > color.g * 2 and color.r > 80 }
 
 fn is_yellow(color: TestColor) -> Bool { color.r > color.g > color.r * 2 / 3 > color.b }
 
-test "the first screen has red and yellow leaves, grass, and what's built on it" {
+test "the first screen has red and yellow leaves, grass, trees and buildings" {
   set_time_limit(120s)
   tab = open_yard()
   wait(200ms)
@@ -79,6 +80,7 @@ test "the first screen has red and yellow leaves, grass, and what's built on it"
   expect count_near(tab, vec2(163, 6), is_stone) >= 7
   expect count_near(tab, vec2(64, 61), is_stone) >= 6
   expect count_near(tab, vec2(88.7, 93), is_white) >= 2
+  expect count_near(tab, trees.trunk(3), is_white) >= 3
   expect tab.browser_messages() == []
 }
 

@@ -16,51 +16,75 @@ pub table Species | title: Str  | reach: F32 {
   sweetgum        | "Sweetgum"  | 15.0
 }
 
+// The limbs rise from the top of the trunk to the twigs, and each is thinner than the last.
+pub const fork_height: F32 = 9
 pub const crown_height: F32 = 14
+pub const taper: F32 = 0.6
+const forks_per_bough = 4
 
 // When the player arrives, each tree has this many leaves left.
-pub const last_leaves = 2400
+pub const last_leaves = 1600
 
 pub fn trunk(tree: Tree) -> Vec2 { plan.trunks[tree].center() }
 
 // A straight piece of a branch, as it's seen from above. It tapers toward `to`.
-pub data Limb { from: Vec2, to: Vec2, radius: F32, is_twig: Bool }
+pub data Limb {
+  species: Species,
+  from: Vec2,
+  to: Vec2,
+  from_height: F32,
+  to_height: F32,
+  radius: F32,
+}
 
 pub type Crown { pub readonly limbs: List<Limb>, twigs: List<Limb> }
 
 pub fn Crown.new(tree: Tree) -> Crown {
   var limbs = List<Limb>(), dice = Dice(u32(tree) + 11)
-  for bough in 0..6 {
-    angle = (F32(bough) + dice.roll() * 0.6) * tau / 6
-    length = Species.all[tree].reach * dice.between(0.27, 0.36)
-    grow(edit limbs, edit dice, trunk(tree), angle, length, forks: 4)
+  species = Species.all[tree]
+  for bough in 0..10 {
+    // Every third bough climbs steeply, so from above it looks short, and fills the crown's middle.
+    length = if bough % 3 == 1 { dice.between(0.12, 0.17) } else { dice.between(0.25, 0.35) }
+    span = direction((F32(bough) + dice.roll() * 0.6) * tau / 10) * (species.reach * length)
+    first = Limb {
+      species,
+      from: trunk(tree),
+      to: trunk(tree) + span,
+      from_height: fork_height,
+      to_height: fork_height + 1,
+      radius: 0.85,
+    }
+
+    grow(edit limbs, edit dice, first, forks_per_bough)
   }
 
-  twigs = limbs.filter(limb => limb.is_twig)
+  twigs = limbs.filter(limb => limb.radius < 0.2)
   Crown { limbs, twigs }
 }
 
-fn grow(
-  edit limbs: List<Limb>,
-  edit dice: Dice,
-  from: Vec2,
-  angle: F32,
-  length: F32,
-  forks: Int = 0,
-) {
-  to = from + direction(angle) * length
-  limbs.push(Limb { from, to, radius: 0.085 * F32(1.75).powi(forks), is_twig: forks < 3 })
-  if forks <= 0 { return }
+// Adds a limb, and all that forks from it.
+fn grow(edit limbs: List<Limb>, edit dice: Dice, limb: Limb, forks: Size) {
+  limbs.push(limb)
+  if forks == 0 { return }
   for side in [F32(-1), 1] {
-    turned = angle + side * dice.between(0.15, 0.75)
-    grow(edit limbs, edit dice, to, turned, length * dice.between(0.6, 0.9), forks: forks - 1)
+    turned = (limb.to - limb.from).rotate(direction(side * dice.between(0.15, 0.75)))
+    next = Limb {
+      ..limb,
+      from: limb.to,
+      to: limb.to + turned * dice.between(0.6, 0.9),
+      from_height: limb.to_height,
+      to_height: limb.to_height + 1,
+      radius: limb.radius * taper,
+    }
+
+    grow(edit limbs, edit dice, next, forks - 1)
   }
 }
 
 // Where a leaf hangs. It's always over the yard, so that it has somewhere to fall.
 pub fn Crown.perch(self, leaf: Leaf) -> Vec2 {
   twig = @twigs[(random(leaf + 300_000) * F32(@twigs.size)).to_int_clamped(0, @twigs.size - 1)]
-  offset = direction(random(leaf + 400_000) * tau) * (0.3 + random(leaf + 500_000) * 1.2)
+  offset = direction(random(leaf + 400_000) * tau) * random(leaf + 500_000) * 1.3
   (twig.to + offset).max(vec2(4.5, 4.5)).min(grid.extent - vec2(4.5, 4.5))
 }
 

@@ -8,7 +8,7 @@ fn lying(yard: Yard) -> Int { yard.leaves.stacks.sum(stack => stack.size) }
 
 test "the yard starts with most of its leaves down, and each tree's lie thickest around it" {
   yard = Yard(1)
-  expect lying(yard) == 88_000 and yard.leaves.hanging.all(count => count == 2400)
+  expect lying(yard) == 92_000 and yard.leaves.hanging.all(count => count == 1600)
   for tree in 0..leaves.tree_count {
     var own = 0, all = 0
     grid.each_cell_near(trees.trunk(tree), 12, cell => {
@@ -23,6 +23,6 @@ test "the yard starts with most of its leaves down, and each tree's lie thickest
 test "the last leaves come down a few at a time" {
   var yard = Yard(1)
   run_for(edit yard, 8)
-  expect yard.leaves.hanging.all(count => 2300 < count < 2400)
-  expect lying(yard) > 88_000 and yard.leaves.aloft.size > 0
+  expect yard.leaves.hanging.all(count => 1500 < count < 1600)
+  expect lying(yard) > 92_000 and yard.leaves.aloft.size > 0
 }

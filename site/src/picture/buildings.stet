@@ -1,6 +1,7 @@
 // Draws the fences, the walls and the shed, and their shadows.
 import shading { Quad, Rgba, Vec2, fract, noise, smoothstep, srgb, vec2 }
 import ../plan { Fixture }
+import ../trees
 import ./light { Light }
 import ./shapes { Paint }
 
@@ -10,7 +11,7 @@ fn height_of(fixture: Fixture) -> F32 {
   match fixture.build {
     :pickets | :stonework => 3.4
     :shed => 7
-    :trunk => 11
+    :trunk => trees.fork_height
   }
 }
 

@@ -4,12 +4,14 @@ import graphics as g
 import math { tau }
 import shading { Rgb, Rgba, Vec2, Vec4, direction, mix, noise, random, smoothstep, srgb, vec2 }
 import shading
-import ../leaves { Leaves, leaf_count, leaves_per_tree, tree_count }
+import ../leaves { Leaf, Leaves, leaf_count, leaves_per_tree, tree_count, tree_of }
 import ../outlines
 import ../trees { Crown, Species }
 import ./light { Light }
 import ./quads
 import ./roster
+import ./shadows
+import ./treetops { Treetops }
 
 // A leaf's quad is this much wider than the leaf, to leave room for its shadow.
 const margin: F32 = 1.3
@@ -38,7 +40,7 @@ pub fn Foliage.new(all: Leaves, crowns: [Crown]) -> Foliage {
       return Pose { at: roster.unpack(words[leaf]).at, height: 0, turn }
     }
 
-    Pose { at: crowns[leaves.tree_of(leaf)].perch(leaf), height: trees.crown_height, turn }
+    Pose { at: crowns[tree_of(leaf)].perch(leaf), height: trees.crown_height, turn }
   })
 
   Foliage { atlas: draw_atlas(), poses: gpu.Buffer.of(poses) }
@@ -94,7 +96,7 @@ pub fn Foliage.follow(edit self, all: Leaves, seconds: F32) {
 
 // What a leaf's corners pass to its pixels. `across` runs from -1 to 1 over the midrib, and `fold`
 // is how much brighter one half is than the other.
-data Corner { uv: Vec2, across: F32, heart: Rgb, edge: Rgb, fold: F32 }
+data Corner { uv: Vec2, across: F32, heart: Rgb, edge: Rgb, fold: F32, opacity: F32 = 1 }
 
 // Draws these leaves in order. Each one darkens what's just under it.
 pub fn Foliage.draw(
@@ -103,6 +105,7 @@ pub fn Foliage.draw(
   order: gpu.Buffer<u32>,
   light: Light,
   tint: Rgb,
+  tops: Treetops,
 ) {
   camera = pass.camera
   pass.draw(
@@ -112,25 +115,62 @@ pub fn Foliage.draw(
     :premultiplied,
     (number, _) => {
       entry = try order.items().get(number / quads.corners_each)
-      leaf = roster.leaf_of(entry)
-      shaded = tint * (1 - roster.burial_of(entry) * 0.11)
-      pose = try @poses.items().get(leaf)
-      local = quads.corner(number)
-      (camera.project(pose.at + pose.reach(leaf, local)), pose.corner(leaf, local, light, shaded))
+      (leaf, local) = (roster.leaf_of(entry), quads.corner(number))
+      pose = @poses.items()[leaf].swaying(tops)
+      in_crown = smoothstep(11, trees.crown_height, pose.height)
+      shade = mix(1, treetops.dome_shade(tree_of(leaf), pose.at, light), in_crown)
+      corner = pose.corner(leaf, local, light, tint * (shade - roster.burial_of(entry) * 0.11))
+      opacity = mix(1, tops.opacity(pose.at), in_crown)
+      (camera.project(pose.at + pose.reach(leaf, local)), Corner { ..corner, opacity })
     },
-    (pixel, corner, _) => corner.color(pixel.sample(@atlas, corner.uv)),
+    (pixel, corner, _) => corner.color(pixel.sample(@atlas, corner.uv)) * corner.opacity,
   )
 }
 
+// Draws the shadows of leaves that are off the ground.
+pub fn Foliage.cast(
+  self,
+  edit pass: g.RenderPass,
+  order: gpu.Buffer<u32>,
+  light: Light,
+  tops: Treetops,
+) {
+  camera = pass.camera
+  pass.draw(
+    :triangles,
+    order.size * quads.corners_each,
+    1,
+    :max,
+    (number, _) => {
+      leaf = roster.leaf_of(try order.items().get(number / quads.corners_each))
+      (pose, local) = (@poses.items()[leaf].swaying(tops), quads.corner(number))
+      at = pose.at + pose.reach(leaf, local) * 0.8 + light.shadow * pose.height
+      (camera.project(at), atlas_uv(leaf, local))
+    },
+    (pixel, uv, _) => shadows.high(pixel.sample(@atlas, uv).b * 0.9),
+  )
+}
+
+fn atlas_uv(leaf: Leaf, local: Vec2) -> Vec2 {
+  vec2((F32(tree_of(leaf)) + local.x * 0.5 + 0.5) / F32(tree_count), local.y * 0.5 + 0.5)
+}
+
+// A leaf on a twig moves with it, and trembles.
+fn Pose.swaying(self, tops: Treetops) -> Pose {
+  on_twig = smoothstep(trees.crown_height - 1, trees.crown_height, @height)
+  tremble = (tops.time * 5 + @turn * 40).sin() * on_twig * (0.12 + tops.wind.length() * 0.016)
+  Pose { ..self, at: tops.swayed(@at, @height), turn: @turn + tremble, roll: @roll + tremble * 1.5 }
+}
+
 // How far a corner of the leaf's quad is from its middle. Higher leaves look larger.
-fn Pose.reach(self, leaf: Int, local: Vec2) -> Vec2 {
+fn Pose.reach(self, leaf: Leaf, local: Vec2) -> Vec2 {
   radius = (0.85 + random(leaf + 800_000) * 0.45) * (1 + @height.abs().sqrt() * 0.09) * margin
   narrowing = 0.25 + @roll.cos().abs() * (0.55 + random(leaf + 900_000) * 0.2)
   vec2(local.x, local.y * narrowing).rotate(direction(@turn)) * radius
 }
 
-fn Pose.corner(self, leaf: Int, local: Vec2, light: Light, tint: Rgb) -> Corner {
-  tree = (leaf / leaves_per_tree).clamp(0, tree_count - 1)
+fn Pose.corner(self, leaf: Leaf, local: Vec2, light: Light, tint: Rgb) -> Corner {
+  tree = tree_of(leaf)
   (low, high, rim) = (palettes[tree][0], palettes[tree][1], palettes[tree][2])
 
   // The first leaves to fall have the highest numbers, and have had longest to wither.
@@ -143,7 +183,7 @@ fn Pose.corner(self, leaf: Int, local: Vec2, light: Light, tint: Rgb) -> Corner 
   )
   heart = low.mix(high, random(leaf + 1_000_000))
   Corner {
-    uv: vec2((F32(tree) + local.x * 0.5 + 0.5) / F32(tree_count), local.y * 0.5 + 0.5),
+    uv: atlas_uv(leaf, local),
     across: local.y,
     heart: heart.mix(withered, decay) * shade,
     edge: heart.mix(rim, 0.6).mix(withered, decay) * shade,
@@ -153,5 +193,5 @@ fn Pose.corner(self, leaf: Int, local: Vec2, light: Light, tint: Rgb) -> Corner 
 
 fn Corner.color(self, texel: Rgba) -> Rgba {
   shade = (1 + @fold * (@across * 12).clamp(-1, 1)) * (1 - texel.g * 0.3)
-  (@heart.mix(@edge, texel.a) * (shade * texel.r)).with_alpha(mix(texel.b * 0.5, 1, texel.r))
+  (@heart.mix(@edge, texel.a) * (shade * texel.r)).with_alpha(mix(texel.b * 0.6, 1, texel.r))
 }

@@ -2,77 +2,127 @@
 import browser
 import gpu
 import graphics as g
-import shading { Rgb, vec2 }
+import shading { Rgb, smoothstep, vec2 }
 import ../plan { Fixture }
+import ../trees { Limb }
 import ../yard { Yard }
 import ./buildings
-import ./shadows { Shadows }
 import ./foliage { Foliage }
 import ./framing { Framing }
 import ./lawn
 import ./light { Light }
 import ./roster
+import ./shadows { Shadows }
+import ./treetops { Treetops }
 
 // What's kept on the GPU from one frame to the next.
-pub type Picture { grass: g.Texture, foliage: Foliage, fixtures: gpu.Buffer<Fixture> }
+pub type Picture {
+  grass: g.Texture,
+  foliage: Foliage,
+  fixtures: gpu.Buffer<Fixture>,
+  limbs: gpu.Buffer<Limb>,
+  time: F32 = 0,
+}
+
+// What one frame's passes share.
+data Scene { light: Light, tops: Treetops, flying: gpu.Buffer<u32>, hanging: gpu.Buffer<u32> }
 
 pub fn Picture.new(yard: Yard) -> Picture {
   Picture {
     grass: lawn.grow_grass(),
     foliage: Foliage(yard.leaves, yard.crowns),
     fixtures: gpu.Buffer.of(plan.fixtures()),
+    limbs: gpu.Buffer.of(yard.crowns.flat_map(crown => crown.limbs)),
   }
 }
 
 // `seconds` is how long it's been since the last frame.
 pub fn Picture.draw(edit self, canvas: HTMLCanvasElement, yard: Yard, seconds: F32) {
+  @time += seconds
   @foliage.follow(yard.leaves, seconds)
 
   var frame = g.Frame.new(canvas)
   view = Framing(F32(frame.width), F32(frame.height))
   (width, height) = (max(frame.width, frame.height), min(frame.width, frame.height))
-  daylight = Light(0, view.camera.size.x / F32(width))
+  scene = Scene {
+    light: Light(@time, view.camera.size.x / F32(width)),
+    tops: Treetops { time: @time, wind: vec2(6, 2), gap: vec2(-99, -99) },
+    flying: gpu.Buffer.of(roster.flying(yard.leaves)),
+    hanging: gpu.Buffer.of(roster.hanging(yard.leaves)),
+  }
+
   shade = Shadows(
     edit frame,
     view.camera,
-    daylight,
+    scene.light,
     yard.leaves,
-    (edit pass) => @cast_shadows(edit pass, daylight),
+    (edit pass) => @cast_shadows(edit pass, scene),
   )
-  scene = frame.render_to_texture(width, height, shading.transparent, (edit pass) => {
+  layers = frame.render_to_texture(width, height, shading.transparent, (edit pass) => {
     pass.camera = view.camera
-    @draw_scene(edit pass, yard, shade)
+    @draw_ground(edit pass, yard, scene, shade)
+    @draw_standing(edit pass, shade)
+    @draw_overhead(edit pass, scene)
   })
 
   frame.render_to_screen(shading.black, (edit pass) => pass.fill(pixel => {
     vignette = 1.08 - (pixel.uv - vec2(0.5, 0.5)).length_squared() * 0.6
-    develop(pixel.sample(scene, view.unturn(pixel.uv)).rgb() * vignette)
+    develop(pixel.sample(layers, view.unturn(pixel.uv)).rgb() * vignette)
   }))
 }
 
-fn Picture.cast_shadows(self, edit pass: g.RenderPass, daylight: Light) {
+fn Picture.cast_shadows(self, edit pass: g.RenderPass, scene: Scene) {
+  (sun, tops) = (scene.light, scene.tops)
   pass.draw_quads(
     @fixtures,
     :max,
-    fixture => buildings.shadow_quad(fixture, daylight),
-    (pixel, fixture) => shadows.low(buildings.shadow(fixture, pixel.position_2d(), daylight)),
+    fixture => buildings.shadow_quad(fixture, sun),
+    (pixel, fixture) => shadows.low(buildings.shadow(fixture, pixel.position_2d(), sun)),
   )
+
+  pass.draw_quads(
+    @limbs,
+    :max,
+    limb => treetops.quad(treetops.shadow_of(tops.bend(limb), sun)),
+    (pixel, limb) => {
+      outside = treetops.distance_to(treetops.shadow_of(tops.bend(limb), sun), pixel.position_2d())
+      shadows.high(smoothstep(0.4, -0.4, outside))
+    },
+  )
+
+  @foliage.cast(edit pass, scene.hanging, sun, tops)
+  @foliage.cast(edit pass, scene.flying, sun, tops)
 }
 
-fn Picture.draw_scene(self, edit pass: g.RenderPass, yard: Yard, shade: Shadows) {
-  daylight = shade.light
-
-  // The grass and the leaves on it are drawn in their own colors, and then lit all at once.
+// The grass and the leaves on it are drawn in their own colors, and then lit all at once.
+fn Picture.draw_ground(self, edit pass: g.RenderPass, yard: Yard, scene: Scene, shade: Shadows) {
   pass.fill(pixel => lawn.color(pixel, @grass))
-  @foliage.draw(edit pass, gpu.Buffer.of(roster.lying(yard.leaves)), daylight, shading.white)
+  lying = gpu.Buffer.of(roster.lying(yard.leaves))
+  @foliage.draw(edit pass, lying, scene.light, shading.white, scene.tops)
   pass.fill_with_alpha(:multiply, pixel => shade.on_ground(pixel.position_2d()).opaque())
+}
 
+fn Picture.draw_standing(self, edit pass: g.RenderPass, shade: Shadows) {
   pass.draw_quads(@fixtures, :premultiplied, buildings.quad, (pixel, fixture) => {
     at = pixel.position_2d()
-    buildings.paint(fixture, at, daylight).under(shade.on_top(at))
+    buildings.paint(fixture, at, shade.light).under(shade.on_top(at))
   })
+}
 
-  @foliage.draw(edit pass, gpu.Buffer.of(roster.flying(yard.leaves)), daylight, daylight.falling(1))
+fn Picture.draw_overhead(self, edit pass: g.RenderPass, scene: Scene) {
+  (sun, tops) = (scene.light, scene.tops)
+  @foliage.draw(edit pass, scene.flying, sun, sun.falling(1.15), tops)
+  pass.draw_quads(
+    @limbs,
+    :premultiplied,
+    limb => treetops.quad(tops.bend(limb)),
+    (pixel, limb) => {
+      at = pixel.position_2d()
+      treetops.paint(tops.bend(limb), at, sun).under(sun.falling(0.8)) * tops.opacity(at)
+    },
+  )
+
+  @foliage.draw(edit pass, scene.hanging, sun, sun.falling(1.5), tops)
 }
 
 // Rolls bright colors off gently, as film does, and leaves the dark ones as they are.

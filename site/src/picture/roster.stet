@@ -48,7 +48,7 @@ pub fn places(all: Leaves) -> List<u32> {
 // An entry in a list to draw has a leaf's number, and how many others lie on top of it.
 fn entry(leaf: Leaf, burial: Int) -> u32 { u32(leaf + (burial << 20)) }
 
-pub fn leaf_of(word: u32) -> Int { Int(word & 0xfffff) }
+pub fn leaf_of(word: u32) -> Leaf { min(Int(word & 0xfffff), leaf_count - 1) }
 
 pub fn burial_of(word: u32) -> F32 { F32(word >> 20) }
 
@@ -75,3 +75,15 @@ pub fn lying(all: Leaves) -> List<u32> {
 }
 
 pub fn flying(all: Leaves) -> List<u32> { all.aloft.map(flier => entry(flier.leaf, 0)) }
+
+// The leaves that will fall last are innermost, so they're drawn first and are the most shaded.
+pub fn hanging(all: Leaves) -> List<u32> {
+  var order = List<u32>()
+  for tree, count in all.hanging {
+    for k in 0..count {
+      order.push(entry(tree * leaves.leaves_per_tree + k, min((count - k) / 400, 4)))
+    }
+  }
+
+  order
+}

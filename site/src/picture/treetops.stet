@@ -1,0 +1,57 @@
+// Draws the trees' limbs, and says how everything up there sways.
+import shading { Quad, Vec2, noise, smoothstep, srgb, vec2 }
+import ../leaves { Tree }
+import ../trees { Limb }
+import ./light { Light }
+import ./shapes { Paint }
+
+// `wind` is the breeze, in cells a second. The treetops are see-through around `gap`, so that they
+// don't hide the work.
+pub data Treetops { time: F32, wind: Vec2, gap: Vec2 }
+
+// Where a point is pushed to, at this height. The trunks stand still, and the twigs move most.
+pub fn Treetops.swayed(self, point: Vec2, height: F32) -> Vec2 {
+  phase = @time * 1.9 + point.x * 0.13 + point.y * 0.09
+  rocking = vec2(phase.sin(), (phase * 0.77 + 1).cos()) * (0.16 + @wind.length() * 0.014)
+  point + (rocking + @wind * 0.025) * smoothstep(trees.fork_height, trees.crown_height, height)
+}
+
+pub fn Treetops.opacity(self, point: Vec2) -> F32 {
+  0.12 + 0.88 * smoothstep(12, 26, (point - @gap).length())
+}
+
+// A crown is a dome, so the leaves on its sunny side are brighter.
+pub fn dome_shade(tree: Tree, at: Vec2, light: Light) -> F32 {
+  offset = (at - trees.trunk(tree)) / 16
+  1.12 + offset.dot(light.toward_sun()) * 0.42 - offset.length_squared() * 0.15
+}
+
+pub fn Treetops.bend(self, limb: Limb) -> Limb {
+  Limb { ..limb, from: @swayed(limb.from, limb.from_height), to: @swayed(limb.to, limb.to_height) }
+}
+
+// The limb's shadow, as another limb that lies on the ground.
+pub fn shadow_of(limb: Limb, light: Light) -> Limb {
+  Limb {
+    ..limb,
+    from: limb.from + light.shadow * limb.from_height,
+    to: limb.to + light.shadow * limb.to_height,
+  }
+}
+
+pub fn quad(limb: Limb) -> Quad { Quad.stroke(limb.from, limb.to, limb.radius + 0.8) }
+
+pub fn distance_to(limb: Limb, at: Vec2) -> F32 {
+  radius = limb.radius * (1 - shapes.along(at, limb.from, limb.to) * (1 - trees.taper))
+  shapes.stroke(at, limb.from, limb.to, radius)
+}
+
+pub fn paint(limb: Limb, at: Vec2, light: Light) -> Paint {
+  outside = distance_to(limb, at)
+  sunward = (distance_to(limb, at + light.toward_sun() * 0.2) - outside) / 0.2
+  bark = srgb(if limb.species == :birch { 0xb8b0a0 } else { 0x54402e })
+    * (0.75 + noise(at * 2.2) * 0.4 + sunward * 0.35)
+  var paint = Paint { pixel: light.pixel }
+  paint.cover(outside, bark)
+  paint
+}
