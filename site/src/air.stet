@@ -105,6 +105,17 @@ pub fn Air.fan(edit self, patch: Patch, wind: Wind) {
   if is_open(@plan, patch, south_of(patch)) { @south[patch] = (@south[patch] + wind.south) / 2 }
 }
 
+// Forces air in from above, as a blower does. Without it, a jet would suck in all that's behind it.
+pub fn Air.pump(edit self, patch: Patch, amount: Flow) {
+  claim @plan == old @plan
+  claim every room: Set<Int> {
+    if is_still(old self, room) and not room.has(patch) { is_still(self, room) }
+  }
+
+  if @plan.is_wall(patch) { return }
+  @pressure[patch] = (@pressure[patch] + amount).clamp(-most_pressure, most_pressure)
+}
+
 // Moves the air on by a sixtieth of a second. `breeze` is what's blowing in the open country.
 pub fn Air.step(edit self, breeze: Wind) {
   // Whatever blows outside a walled room, the air inside it stays still.
@@ -158,13 +169,16 @@ fn upwind(flows: [Flow], patch: Patch, east: Flow, south: Flow) -> Flow {
   corner = if south > 0 { north_of(beside) } else { south_of(beside) }
   near = blend(flows[patch], flows[beside], east.abs())
   far = blend(flows[behind], flows[corner], east.abs())
-  limited(blend(near, far, south.abs()))
+  blend(near, far, south.abs())
 }
 
-fn blend(from: Int, to: Int, share: Int) -> Int { from + (to - from) * share / full_flow }
+fn blend(from: Flow, to: Flow, share: Flow) -> Flow {
+  limited(from + (to - from) * share / full_flow)
+}
 
+// Fast air loses a larger share, which keeps a jet from crossing the whole yard.
 fn slowed(flow: Flow, ground: Ground) -> Flow {
-  if ground == :fence { flow * 5 / 8 } else { flow * 253 / 256 }
+  if ground == :fence { flow * 5 / 8 } else { flow * (254 - flow.abs() / 400) / 256 }
 }
 
 // One round in which crowding raises the pressure, and the pressure pushes on the air.

@@ -2,6 +2,9 @@
 import browser
 import gpu
 import graphics
+import shading { vec2 }
+import ./gardener { Request }
+import ./picture/framing { Framing }
 import ./picture/picture { Picture }
 import ./yard { Yard }
 
@@ -9,6 +12,13 @@ const step_seconds = 1.0 / 60.0
 
 var screen: HTMLCanvasElement? = none
 var has_gpu: Bool? = none
+var request = Request { at: vec2(84, 67) }
+
+fn follow(event: PointerEvent, is_pressed: Bool) {
+  (width, height) = (F32(max(event.width, 1.0)), F32(max(event.height, 1.0)))
+  at = Framing(width, height).point_at(vec2(F32(event.x) / width, F32(event.y) / height))
+  @request = Request { at, is_pressed }
+}
 
 // A browser may take its GPU away, as after a long sleep, and then have none for a while.
 task find_gpu {
@@ -36,7 +46,7 @@ task play {
     last_frame = now
     unspent += seconds
     while unspent >= step_seconds {
-      autumn.step()
+      autumn.step(@request)
       unspent -= step_seconds
     }
 
@@ -51,6 +61,10 @@ view Page() {
       role="img"
       aria-label="A yard full of red and yellow leaves"
       on.mount={@screen = element}
+      on.pointerdown={follow(event, true)}
+      on.pointermove={follow(event, @request.is_pressed)}
+      on.pointerup={follow(event, false)}
+      on.pointercancel={@request.is_pressed = false}
     ></canvas>
     if @has_gpu == false { <p>"This page needs WebGPU."</p> }
   </main>

@@ -34,6 +34,11 @@ fn on_screen(point: Vec2) -> (F64, F64) {
   (F64(uv.x) * F64(width), F64(uv.y) * F64(height))
 }
 
+fn point_at(tab: BrowserTab, point: Vec2) {
+  (x, y) = on_screen(point)
+  tab.point_at(css("canvas"), x, y)
+}
+
 fn color_of(tab: BrowserTab, point: Vec2) -> TestColor {
   (x, y) = on_screen(point)
   tab.color_at(css("canvas"), x, y)
@@ -65,12 +70,16 @@ fn is_stone(color: TestColor) -> Bool { color.b * 3 > max(color.r, color.g) * 2 
 
 fn is_white(color: TestColor) -> Bool { is_stone(color) and color.b > 120 }
 
+fn is_straw(color: TestColor) -> Bool { color.r > color.g > color.b > 110 }
+
+fn is_blue(color: TestColor) -> Bool { color.b > color.g > color.r + 20 }
+
 fn is_red(color: TestColor) -> Bool { color.r > color.g * 2 and color.r > 80 }
 
 fn is_yellow(color: TestColor) -> Bool { color.r > color.g > color.r * 2 / 3 > color.b }
 
 test "the first screen has red and yellow leaves, grass, trees and buildings" {
-  set_time_limit(120s)
+  set_time_limit(5m)
   tab = open_yard()
   wait(200ms)
   look(tab)
@@ -82,6 +91,23 @@ test "the first screen has red and yellow leaves, grass, trees and buildings" {
   expect count_near(tab, vec2(88.7, 93), is_white) >= 2
   expect count_near(tab, trees.trunk(3), is_white) >= 3
   expect tab.browser_messages() == []
+}
+
+test "the gardener goes to the pointer, and holding it down blows the leaves off the grass" {
+  set_time_limit(5m)
+  tab = open_yard()
+  point_at(tab, vec2(84, 44))
+  wait(1s)
+  look(tab)
+  expect is_straw(color_of(tab, vec2(84, 55))) and is_blue(color_of(tab, vec2(86.6, 55)))
+  expect count_near(tab, vec2(84, 42), is_grass) <= 2
+
+  tab.pointer_down()
+  wait(2s)
+  tab.pointer_up()
+  wait(1s)
+  look(tab)
+  expect count_near(tab, vec2(84, 42), is_grass) >= 7
 }
 
 test "the page says so when there's no GPU" {

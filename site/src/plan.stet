@@ -34,12 +34,14 @@ pub const boundary = [
   fixture(:pickets, patch_columns - 2, 1, 1, patch_rows - 2),
 ]
 
+pub const shed = fixture(:shed, 75, 1, 12, 9)
+
 const buildings = [
   fixture(:pickets, 64, 32, 1, 15),
   fixture(:stonework, 25, 31, 1, 9),
   fixture(:stonework, 25, 30, 14, 1),
   fixture(:stonework, 50, 1, 1, 13),
-  fixture(:shed, 75, 1, 12, 9),
+  shed,
 ]
 
 // There's one for each tree.

@@ -113,6 +113,7 @@ fn early_landing(fallen: Leaves, tree: Tree, streaks: Vec2, edit dice: Dice) -> 
     spread = Species.all[tree].reach * (if dice.chance(0.12) { 2.4 } else { 0.95 })
     at = trunk(tree) + vec2(3, 4) + dice.scatter(spread)
     if not fallen.plan.is_lawn(grid.cell_at(at)) { continue }
+    if dice.chance(F32(fallen.depth(grid.cell_at(at)) - 8) / 18) { continue }
     combed = noise(vec2(at.x * 0.055 + at.y * 0.03, at.y * 0.14 - at.x * 0.05) + streaks)
     if dice.chance(0.025 + smoothstep(0.36, 0.75, combed)) { return at }
   }

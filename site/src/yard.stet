@@ -1,6 +1,8 @@
 // The whole yard, and one step of its life. Nothing here draws.
 import shading { vec2 }
 import ./air { Air, Wind }
+import ./blower
+import ./gardener { Gardener, Request }
 import ./dice { Dice }
 import ./drifts
 import ./leaves { Leaves }
@@ -11,6 +13,7 @@ pub type Yard {
   pub readonly air: Air,
   pub readonly leaves: Leaves,
   pub readonly crowns: List<Crown>,
+  pub readonly gardener: Gardener,
   dice: Dice,
 }
 
@@ -18,12 +21,20 @@ pub fn Yard.new(seed: u32) -> Yard {
   layout = Plan(plan.fixtures())
   var dice = Dice(seed), fallen = Leaves(layout)
   trees.drop_early_leaves(edit fallen, edit dice)
-  Yard { air: Air(layout), leaves: fallen, crowns: trees.crowns(), dice }
+  Yard {
+    air: Air(layout),
+    leaves: fallen,
+    crowns: trees.crowns(),
+    gardener: Gardener(vec2(84, 78), vec2(0, -1)),
+    dice,
+  }
 }
 
 // Moves the yard on by a sixtieth of a second.
-pub fn Yard.step(edit self) {
-  @air.step(Wind.of(vec2(6, 2)))
+pub fn Yard.step(edit self, request: Request) {
+  @gardener.step(request)
+  blower.blow(edit @air, @gardener)
+  @air.step(Wind.of(vec2(2, 1)))
   @shake_trees()
   drifts.peel(edit @leaves, @air, edit @dice)
   @leaves.fly(@air)

@@ -1,7 +1,8 @@
+import shading { Vec2 }
 import ./grid
 
 fn run_for(edit yard: Yard, seconds: Int) {
-  for _ in 0..seconds * 60 { yard.step() }
+  for _ in 0..seconds * 60 { yard.step(Request { at: yard.gardener.hand }) }
 }
 
 fn lying(yard: Yard) -> Int { yard.leaves.stacks.sum(stack => stack.size) }
@@ -25,4 +26,19 @@ test "the last leaves come down a few at a time" {
   run_for(edit yard, 8)
   expect yard.leaves.hanging.all(count => 1500 < count < 1600)
   expect lying(yard) > 92_000 and yard.leaves.aloft.size > 0
+}
+
+fn leaves_near(yard: Yard, point: Vec2, radius: F32) -> Int {
+  var count = 0
+  grid.each_cell_near(point, radius, cell => count += yard.leaves.depth(cell))
+  count
+}
+
+test "the blower clears the grass ahead of it, and leaves what's behind the gardener" {
+  var yard = Yard(1)
+  for _ in 0..60 { yard.step(Request { at: vec2(84, 44) }) }
+  (ahead, behind) = (leaves_near(yard, vec2(84, 42), 3), leaves_near(yard, vec2(90, 62), 5))
+  for _ in 0..120 { yard.step(Request { at: vec2(84, 44), is_pressed: true }) }
+  expect ahead > 50 and leaves_near(yard, vec2(84, 42), 3) < 3
+  expect behind > 50 and leaves_near(yard, vec2(90, 62), 5) >= behind
 }

@@ -3,10 +3,13 @@ import browser
 import gpu
 import graphics as g
 import shading { Rgb, smoothstep, vec2 }
+import ../gardener { Gardener }
 import ../plan { Fixture }
 import ../trees { Limb }
 import ../yard { Yard }
 import ./buildings
+import ./figure
+import ./wisps { Wisps }
 import ./foliage { Foliage }
 import ./framing { Framing }
 import ./lawn
@@ -21,11 +24,18 @@ pub type Picture {
   foliage: Foliage,
   fixtures: gpu.Buffer<Fixture>,
   limbs: gpu.Buffer<Limb>,
+  wisps: Wisps = Wisps(),
   time: F32 = 0,
 }
 
 // What one frame's passes share.
-data Scene { light: Light, tops: Treetops, flying: gpu.Buffer<u32>, hanging: gpu.Buffer<u32> }
+data Scene {
+  light: Light,
+  tops: Treetops,
+  people: gpu.Buffer<Gardener>,
+  flying: gpu.Buffer<u32>,
+  hanging: gpu.Buffer<u32>,
+}
 
 pub fn Picture.new(yard: Yard) -> Picture {
   Picture {
@@ -40,13 +50,15 @@ pub fn Picture.new(yard: Yard) -> Picture {
 pub fn Picture.draw(edit self, canvas: HTMLCanvasElement, yard: Yard, seconds: F32) {
   @time += seconds
   @foliage.follow(yard.leaves, seconds)
+  @wisps.step(yard.air, yard.gardener, seconds)
 
   var frame = g.Frame.new(canvas)
   view = Framing(F32(frame.width), F32(frame.height))
   (width, height) = (max(frame.width, frame.height), min(frame.width, frame.height))
   scene = Scene {
     light: Light(@time, view.camera.size.x / F32(width)),
-    tops: Treetops { time: @time, wind: vec2(6, 2), gap: vec2(-99, -99) },
+    tops: Treetops { time: @time, wind: vec2(6, 2), gap: yard.gardener.hand },
+    people: gpu.Buffer.of([yard.gardener]),
     flying: gpu.Buffer.of(roster.flying(yard.leaves)),
     hanging: gpu.Buffer.of(roster.hanging(yard.leaves)),
   }
@@ -61,7 +73,7 @@ pub fn Picture.draw(edit self, canvas: HTMLCanvasElement, yard: Yard, seconds: F
   layers = frame.render_to_texture(width, height, shading.transparent, (edit pass) => {
     pass.camera = view.camera
     @draw_ground(edit pass, yard, scene, shade)
-    @draw_standing(edit pass, shade)
+    @draw_standing(edit pass, scene, shade)
     @draw_overhead(edit pass, scene)
   })
 
@@ -90,6 +102,10 @@ fn Picture.cast_shadows(self, edit pass: g.RenderPass, scene: Scene) {
     },
   )
 
+  pass.draw_quads(scene.people, :max, figure.quad, (pixel, person) => {
+    shadows.low(figure.shadow(person, pixel.position_2d(), sun))
+  })
+
   @foliage.cast(edit pass, scene.hanging, sun, tops)
   @foliage.cast(edit pass, scene.flying, sun, tops)
 }
@@ -102,15 +118,21 @@ fn Picture.draw_ground(self, edit pass: g.RenderPass, yard: Yard, scene: Scene, 
   pass.fill_with_alpha(:multiply, pixel => shade.on_ground(pixel.position_2d()).opaque())
 }
 
-fn Picture.draw_standing(self, edit pass: g.RenderPass, shade: Shadows) {
+fn Picture.draw_standing(self, edit pass: g.RenderPass, scene: Scene, shade: Shadows) {
   pass.draw_quads(@fixtures, :premultiplied, buildings.quad, (pixel, fixture) => {
     at = pixel.position_2d()
     buildings.paint(fixture, at, shade.light).under(shade.on_top(at))
+  })
+
+  pass.draw_quads(scene.people, :premultiplied, figure.quad, (pixel, person) => {
+    at = pixel.position_2d()
+    figure.paint(person, at, shade.light).under(shade.on_top(at))
   })
 }
 
 fn Picture.draw_overhead(self, edit pass: g.RenderPass, scene: Scene) {
   (sun, tops) = (scene.light, scene.tops)
+  @wisps.draw(edit pass, sun.falling(1))
   @foliage.draw(edit pass, scene.flying, sun, sun.falling(1.15), tops)
   pass.draw_quads(
     @limbs,

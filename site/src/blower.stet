@@ -1,0 +1,28 @@
+// The blower. It only stirs the air in front of its nozzle, and the air does the rest.
+import shading { Vec2 }
+import ./air { Air, Wind }
+import ./gardener { Gardener }
+import ./grid
+
+pub const nozzle_length: F32 = 6.5
+
+// In cells a second.
+const jet_speed: F32 = 105
+
+pub fn nozzle(holder: Gardener) -> Vec2 { holder.at + holder.aim * nozzle_length }
+
+// The jet widens as it leaves the nozzle. A patch is skipped if there's a wall between it and the
+// gardener, so the nozzle can't be poked through one.
+pub fn blow(edit air: Air, holder: Gardener) {
+  if holder.effort < 0.2 { return }
+  grid.each_cell_near(nozzle(holder) + holder.aim * 2, 4.5, cell => {
+    patch = grid.patch_of(cell)
+    offset = grid.center(cell) - holder.at
+    (ahead, aside) = (offset.dot(holder.aim), offset.cross(holder.aim).abs())
+    if ahead < nozzle_length - 1 or aside > ahead * 0.27 { return }
+    if not air.plan.is_clear(holder.at, grid.center(cell)) { return }
+    heading = holder.aim.mix(offset.normalize_or_zero(), 0.6)
+    air.fan(patch, Wind.of(heading * (jet_speed * holder.effort)))
+    air.pump(patch, (holder.effort * 1100).to_int_clamped(0, 1100))
+  })
+}

@@ -1,0 +1,33 @@
+import shading { direction, vec2 }
+import ./plan { Plan, fixture }
+
+fn blow_for_a_second(edit air: Air, at: Vec2, aim: Vec2) {
+  for _ in 0..60 {
+    blow(edit air, Gardener { ..Gardener(at, aim), effort: 1 })
+    air.step(Wind {})
+  }
+}
+
+test "the jet goes the way that the gardener faces, whichever that is" {
+  aim = direction(F32(each(0..7)) * 0.9)
+  var air = Air(Plan([]))
+  blow_for_a_second(edit air, vec2(88, 48), aim)
+  expect air.wind(grid.patch_at(vec2(88, 48) + aim * 25)).velocity().dot(aim) > 40
+  expect air.wind(grid.patch_at(vec2(88, 48) - aim * 15)).speed() < 15
+}
+
+test "no air gets into a walled garden, however close to it the blower is held" {
+  var air = Air(Plan([
+    fixture(:stonework, 30, 20, 8, 1),
+    fixture(:stonework, 30, 27, 8, 1),
+    fixture(:stonework, 30, 20, 1, 8),
+    fixture(:stonework, 37, 20, 1, 8),
+  ]))
+
+  blow_for_a_second(
+    edit air,
+    vec2(F32(each(52, 55, 58, 60, 61)), 47),
+    direction(F32(each(-1, 0, 1)) * 0.6),
+  )
+  grid.each_cell_near(vec2(68, 48), 6, cell => { expect air.wind(grid.patch_of(cell)) == Wind {} })
+}

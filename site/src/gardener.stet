@@ -1,0 +1,66 @@
+// The gardener, who follows the pointer at arm's length and holds the tool toward it.
+import shading { Vec2, direction, mix, vec2 }
+import ./grid
+import ./plan
+
+pub table Tool | title: Str {
+  blower       | "Blower"
+}
+
+// What the gardener is being asked to do, and where.
+pub data Request { at: Vec2, tool: Tool = :blower, is_pressed: Bool = false }
+
+pub const arms_length: F32 = 11
+
+// A tool that's in use moves no more than this many cells in a step.
+const longest_stroke: F32 = 2
+
+// `hand` is the place that's being worked on, and `aim` is the direction of it. `effort` rises to 1
+// while the tool is in use. `walked` is the distance so far, which times the legs.
+pub data Gardener {
+  at: Vec2,
+  hand: Vec2,
+  aim: Vec2,
+  tool: Tool = :blower,
+  is_working: Bool = false,
+  effort: F32 = 0,
+  walked: F32 = 0,
+}
+
+pub fn Gardener.new(at: Vec2, aim: Vec2) -> Gardener {
+  Gardener { at, hand: at + aim * arms_length, aim }
+}
+
+pub fn Gardener.step(edit self, request: Request) {
+  goal = request.at.max(vec2(-6, -3)).min(grid.extent + vec2(6, 6))
+
+  // A finger that lands somewhere new hasn't swept over the lawn on its way there.
+  if not @is_working or request.tool != @tool { @hand = goal }
+  gap = goal - @hand
+  @hand += gap.normalize_or_zero() * min(gap.length() * 0.4, longest_stroke)
+
+  (@tool, @is_working) = (request.tool, request.is_pressed)
+  @effort = mix(@effort, if @is_working { 1 } else { 0 }, 0.14)
+  @follow_hand()
+}
+
+// While the hand is within reach, the gardener only turns, so a small movement sweeps the tool from
+// side to side.
+fn Gardener.follow_hand(edit self) {
+  offset = @hand - @at
+  if offset.length() < 1 { return }
+  wanted = offset.normalize_or_zero()
+  @aim =
+    @aim.rotate(direction(@aim.cross(wanted).atan2(@aim.dot(wanted)) * 0.3)).normalize() else wanted
+
+  stride = min(max(offset.length() - arms_length, 0) * 0.2, 3)
+  @at = outside_shed(@at + wanted * stride)
+  @walked += min(stride, 0.5)
+}
+
+// The gardener steps over walls and fences, but has to go around the shed.
+fn outside_shed(point: Vec2) -> Vec2 {
+  offset = point - plan.shed.center()
+  depth = (offset / (plan.shed.size() * 0.5 + vec2(2.5, 2.5))).max_abs_component()
+  if 0 < depth < 1 { plan.shed.center() + offset / depth } else { point }
+}

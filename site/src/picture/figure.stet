@@ -1,0 +1,68 @@
+// Draws the gardener from above: a straw hat, a blue coat, and the tool in hand.
+import shading { Quad, Vec2, smoothstep, srgb, vec2 }
+import ../blower
+import ../gardener { Gardener }
+import ./light { Light }
+import ./shapes { Paint, stroke }
+
+const coat = srgb(0x2a6aa8)
+const gloves = srgb(0xf0e2c4)
+
+pub fn quad(figure: Gardener) -> Quad { Quad.stroke(figure.at, figure.hand, 13) }
+
+pub fn paint(figure: Gardener, point: Vec2, light: Light) -> Paint {
+  // From here on, x is ahead of the gardener and y is to the right.
+  unturn = vec2(figure.aim.x, -figure.aim.y)
+  (at, sun) = ((point - figure.at).rotate(unturn), light.toward_sun().rotate(unturn))
+  var paint = Paint { pixel: light.pixel }
+  paint.darken(shapes.stroke(at, vec2(0, -1.6), vec2(0, 1.6), 1.9), 1.6)
+  paint_boots(edit paint, at, figure.walked)
+  paint_blower(edit paint, at + vec2(0, (light.time * 70).sin() * figure.effort * 0.05), sun)
+  paint_body(edit paint, at, sun)
+  paint
+}
+
+fn paint_boots(edit paint: Paint, at: Vec2, walked: F32) {
+  swing = (walked * 0.6).sin() * at.y.sign() * 1.9
+  paint.cover(
+    stroke(vec2(at.x, at.y.abs()), vec2(swing, 1.1), vec2(swing + 1, 1.2), 0.72),
+    srgb(0x23361f),
+  )
+}
+
+fn paint_blower(edit paint: Paint, at: Vec2, sun: Vec2) {
+  tube = stroke(at, vec2(3, 0.5), vec2(blower.nozzle_length, 0), 0.55)
+  motor = stroke(at, vec2(1.9, 0.8), vec2(3.2, 0.6), 1.05)
+  paint.darken(min(tube, motor), 0.8)
+  paint.cover(tube, srgb(0x30343a) * (1 + smoothstep(-0.3, -0.55, tube) * 2))
+  paint.cover(max(tube - 0.1, blower.nozzle_length - 0.5 - at.x), srgb(0xe8f0f0))
+  paint.cover(motor, srgb(0x20b8b0) * (0.85 + (at - vec2(2.6, 0.7)).dot(sun) * 0.25))
+}
+
+fn paint_body(edit paint: Paint, at: Vec2, sun: Vec2) {
+  side = vec2(at.x, at.y.abs())
+  cloth = coat * (0.9 + at.dot(sun) * 0.12)
+  paint.cover((side - vec2(3, 0.9)).length() - 0.58, gloves)
+  paint.cover(stroke(side, vec2(0, 2.3), vec2(1.6, 2.2), 0.8), cloth * 0.8)
+  paint.cover(stroke(side, vec2(1.6, 2.2), vec2(2.4, 1.4), 0.66), cloth * 0.9)
+  paint.cover(stroke(at, vec2(-0.4, -1.7), vec2(-0.4, 1.7), 1.45), cloth)
+
+  from_crown = at.length()
+  straw = srgb(0xf2dca0) * (0.92 + (from_crown * 16).sin() * 0.07)
+  paint.darken(from_crown - 2, 0.5)
+  paint.cover(
+    from_crown - 2.05,
+    straw * (1 - smoothstep(1.6, 0.9, (at + sun * 0.7).length()) * 0.45),
+  )
+  paint.cover(from_crown - 1.28, srgb(0x1c3a5c))
+  paint.cover(from_crown - 1.02, straw * (1 + at.dot(sun) * 0.25))
+}
+
+// How dark the gardener's shadow is at a point, from 0 to 1.
+pub fn shadow(figure: Gardener, point: Vec2, light: Light) -> F32 {
+  at = point - figure.at
+  body = stroke(at, Vec2.zero(), light.shadow * 5, 1.7)
+  hat = (at - light.shadow * 7).length() - 2
+  tool = stroke(at - light.shadow * 2, Vec2.zero(), figure.aim * blower.nozzle_length, 0.5)
+  smoothstep(0.4, -0.4, min(min(body, hat), tool))
+}
