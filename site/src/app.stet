@@ -1,71 +1,64 @@
-// The page: it steps the yard 60 times a second, and draws it on each frame.
+// The page: the yard fills the window, and the controls float over it.
 import browser
-import gpu
-import graphics
-import shading { vec2 }
-import ./gardener { Request }
-import ./picture/framing { Framing }
-import ./picture/picture { Picture }
-import ./yard { Yard }
+import icons { Icon }
+import widgets/shortcuts { Command }
+import widgets/tooltips
+import ./gardener { Tool }
+import ./session
 
-const step_seconds = 1.0 / 60.0
+const commands: List<Command<Tool>> = [
+  Command { id: Tool.blower, label: "Blower", keys: "1" },
+  Command { id: Tool.rake, label: "Rake", keys: "2" },
+]
 
-var screen: HTMLCanvasElement? = none
-var has_gpu: Bool? = none
-var request = Request { at: vec2(84, 67) }
-
-fn follow(event: PointerEvent, is_pressed: Bool) {
-  (width, height) = (F32(max(event.width, 1.0)), F32(max(event.height, 1.0)))
-  at = Framing(width, height).point_at(vec2(F32(event.x) / width, F32(event.y) / height))
-  @request = Request { at, is_pressed }
-}
-
-// A browser may take its GPU away, as after a long sleep, and then have none for a while.
-task find_gpu {
-  loop {
-    @has_gpu = await gpu.start()
-    if @has_gpu == true {
-      await gpu.lost()
-      @has_gpu = none
-    }
-
-    await sleep(2s)
-  }
-}
-
-task play {
-  run while @has_gpu == true and @screen is some(canvas)
-
-  var autumn = Yard(1), shown = Picture(autumn)
-  var last_frame = await Window.next_frame(), unspent = step_seconds / 4.0
-  loop {
-    now = await Window.next_frame()
-
-    // Steps are all the same length. A hidden tab gets no frames, so the gap is limited.
-    seconds = min((now - last_frame) / 1000.0, 4.0 * step_seconds)
-    last_frame = now
-    unspent += seconds
-    while unspent >= step_seconds {
-      autumn.step(@request)
-      unspent -= step_seconds
-    }
-
-    graphics.resize_to_display(canvas)
-    shown.draw(canvas, autumn, F32(seconds))
-  }
+table hint(tool: Tool) -> Str {
+  :blower => "Hold to blow, and sweep from side to side. Wet leaves hang on."
+  :rake   => "Drag to push leaves along. It shifts the wet ones too."
 }
 
 view Page() {
-  <main>
+  var keys = shortcuts.Listener()
+
+  <main
+    class="dark"
+    on.keydown={if @keys.press(event, commands) is some(tool) { session.choose(tool) }}
+  >
     <canvas
       role="img"
-      aria-label="A yard full of red and yellow leaves"
-      on.mount={@screen = element}
-      on.pointerdown={follow(event, true)}
-      on.pointermove={follow(event, @request.is_pressed)}
-      on.pointerup={follow(event, false)}
-      on.pointercancel={@request.is_pressed = false}
+      aria-label="A fenced yard under five trees, full of red and yellow leaves"
+      on.mount={await session.play(element)}
+      on.pointerdown={session.follow(event, true)}
+      on.pointermove={session.follow(event, session.request.is_pressed)}
+      on.pointerup={session.follow(event, false)}
+      on.pointercancel={session.let_go()}
     ></canvas>
-    if @has_gpu == false { <p>"This page needs WebGPU."</p> }
+    if session.has_gpu == false {
+      <p class="notice">"This page needs WebGPU."</p>
+    } else {
+      <Toolbar/>
+    }
+    <tooltips.Tooltips/>
   </main>
+}
+
+view Toolbar() {
+  <footer class="toolbar">
+    <p class="hint">{hint(session.request.tool)}</p>
+    <div class="segmented" role="group" aria-label="Tool">
+      for tool in Tool.all {
+        <button
+          aria-pressed={session.request.tool == tool}
+          data-tip={tool.title}
+          data-tip-keys="{Int(tool) + 1}"
+          on.click={session.choose(tool)}
+        >
+          match tool {
+            :blower => <Icon name={icons.wind}/>
+            :rake => <Icon name={icons.brush_cleaning}/>
+          }
+          {tool.title}
+        </button>
+      }
+    </div>
+  </footer>
 }

@@ -2,6 +2,7 @@ import shading { Vec2, vec2 }
 import test_tabs { BrowserTab, TestColor, css, open_blank_tab, wait }
 import ./grid
 import ./trees
+import ./yard { Yard }
 import ./picture/framing { Framing }
 
 with test_tabs
@@ -74,6 +75,8 @@ fn is_straw(color: TestColor) -> Bool { color.r > color.g > color.b > 110 }
 
 fn is_blue(color: TestColor) -> Bool { color.b > color.g > color.r + 20 }
 
+fn is_steel(color: TestColor) -> Bool { min(color.g, color.b) > color.r + 15 > 130 }
+
 fn is_red(color: TestColor) -> Bool { color.r > color.g * 2 and color.r > 80 }
 
 fn is_yellow(color: TestColor) -> Bool { color.r > color.g > color.r * 2 / 3 > color.b }
@@ -108,6 +111,45 @@ test "the gardener goes to the pointer, and holding it down blows the leaves off
   wait(1s)
   look(tab)
   expect count_near(tab, vec2(84, 42), is_grass) >= 7
+}
+
+// Drags the pointer from one point to another in a second, and leaves it held down.
+fn drag(tab: BrowserTab, from: Vec2, to: Vec2) {
+  point_at(tab, from)
+  wait(400ms)
+  tab.pointer_down()
+  for k in 1..=15 {
+    wait(67ms)
+    point_at(tab, from.mix(to, F32(k) / 15))
+  }
+
+  wait(400ms)
+}
+
+test "the 2 key takes up the rake, which leaves a green path behind it" {
+  set_time_limit(5m)
+  tab = open_yard()
+  tab.press("2")
+  expect tab.attribute("Rake", "aria-pressed") == "true"
+  expect tab.is_visible("Drag to push leaves along. It shifts the wet ones too.")
+
+  drag(tab, vec2(20, 52), vec2(62, 52))
+  look(tab)
+  expect count_near(tab, vec2(38, 52), is_grass) >= 7
+  expect count_near(tab, vec2(38, 65), is_grass) <= 2
+  expect is_steel(color_of(tab, vec2(60.5, 52)))
+}
+
+test "the picture comes back after the GPU is lost, with the work that was done" {
+  set_time_limit(5m)
+  tab = open_yard()
+  tab.click("Rake")
+  drag(tab, vec2(20, 52), vec2(62, 52))
+  tab.lose_gpu(missing_for: 1s)
+  wait(1900ms)
+  tab.set_gpu_drawing(true)
+  wait(300ms)
+  expect count_near(tab, vec2(38, 52), is_grass) >= 7 and count_near(tab, vec2(14, 14), is_red) >= 7
 }
 
 test "the page says so when there's no GPU" {

@@ -19,9 +19,9 @@ pub fn blow(edit air: Air, holder: Gardener) {
     patch = grid.patch_of(cell)
     offset = grid.center(cell) - holder.at
     (ahead, aside) = (offset.dot(holder.aim), offset.cross(holder.aim).abs())
-    if ahead < nozzle_length - 1 or aside > ahead * 0.27 { return }
+    if ahead < nozzle_length - 1 or aside > ahead * 0.3 { return }
     if not air.plan.is_clear(holder.at, grid.center(cell)) { return }
-    heading = holder.aim.mix(offset.normalize_or_zero(), 0.6)
+    heading = holder.aim.mix(offset.normalize_or_zero(), 2)
     air.fan(patch, Wind.of(heading * (jet_speed * holder.effort)))
     air.pump(patch, (holder.effort * 1100).to_int_clamped(0, 1100))
   })

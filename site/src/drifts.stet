@@ -10,7 +10,7 @@ import ./leaves { Leaf, Leaves }
 
 // A stack can stand this many leaves above its neighbor. Matted leaves hold a steeper slope.
 const dry_slope = 3
-const matted_slope = 6
+const matted_slope = 7
 
 // The steps to a cell's neighbors. The last four are diagonal.
 const steps: [(Int, Int); 8] = [
@@ -48,8 +48,9 @@ pub fn settle(edit leaves: Leaves) {
   }
 }
 
-// Each stack is compared with just one of its neighbors, which changes from step to step.
-pub fn slump(edit leaves: Leaves, edit dice: Dice) {
+// Each stack is compared with just one of its neighbors, which changes from step to step. Nothing
+// slumps into a cell that's barred.
+pub fn slump(edit leaves: Leaves, edit dice: Dice, is_barred: fn(Cell) -> Bool) {
   var way = dice.below(8)
   for cell in 0..grid.cell_count {
     if leaves.depth(cell) <= dry_slope { continue }
@@ -57,13 +58,14 @@ pub fn slump(edit leaves: Leaves, edit dice: Dice) {
     (east, south) = steps[way]
     below = grid.beside(cell, east, south)
     drop = leaves.depth(cell) - leaves.depth(below)
-    if drop <= dry_slope { continue }
+    if drop <= dry_slope or is_barred(below) { continue }
     slope = if grip.is_matted(leaves.stacks[cell], leaves.dampness) {
       matted_slope
     } else {
       dry_slope
     }
 
-    if drop > (if way < 4 { slope } else { slope * 3 / 2 }) { leaves.slide(cell, below) }
+    excess = drop - (if way < 4 { slope } else { slope * 3 / 2 })
+    for _ in 0..(excess + 2) / 3 { leaves.slide(cell, below) }
   }
 }

@@ -39,11 +39,11 @@ test "a fence collects a drift" {
 fn height_after_slumping(dampness: i8) -> Int {
   var leaves = Leaves(Plan([])), dice = Dice(1)
   heap(edit leaves, grid.cell(60, 40), 200, dampness: dampness)
-  for _ in 0..300 { slump(edit leaves, edit dice) }
+  for _ in 0..300 { slump(edit leaves, edit dice, _ => false) }
   leaves.depth(grid.cell(60, 40))
 }
 
 test "a tower slumps into a pile, which stands higher if it's matted" {
-  expect 8 <= height_after_slumping(0) <= 15
-  expect 16 <= height_after_slumping(50) <= 25
+  expect 8 <= height_after_slumping(0) <= 11
+  expect 14 <= height_after_slumping(50) <= 19
 }

@@ -5,6 +5,7 @@ import ./plan
 
 pub table Tool | title: Str {
   blower       | "Blower"
+  rake         | "Rake"
 }
 
 // What the gardener is being asked to do, and where.
@@ -15,12 +16,14 @@ pub const arms_length: F32 = 11
 // A tool that's in use moves no more than this many cells in a step.
 const longest_stroke: F32 = 2
 
-// `hand` is the place that's being worked on, and `aim` is the direction of it. `effort` rises to 1
+// `hand` is the place that's being worked on, and `aim` is the direction of it. `heading` is the
+// way that the hand is moving. `effort` rises to 1
 // while the tool is in use. `walked` is the distance so far, which times the legs.
 pub data Gardener {
   at: Vec2,
   hand: Vec2,
   aim: Vec2,
+  heading: Vec2,
   tool: Tool = :blower,
   is_working: Bool = false,
   effort: F32 = 0,
@@ -28,8 +31,10 @@ pub data Gardener {
 }
 
 pub fn Gardener.new(at: Vec2, aim: Vec2) -> Gardener {
-  Gardener { at, hand: at + aim * arms_length, aim }
+  Gardener { at, hand: at + aim * arms_length, aim, heading: aim }
 }
+
+pub fn Gardener.is_using(self, tool: Tool) -> Bool { @is_working and @tool == tool }
 
 pub fn Gardener.step(edit self, request: Request) {
   goal = request.at.max(vec2(-6, -3)).min(grid.extent + vec2(6, 6))
@@ -38,6 +43,7 @@ pub fn Gardener.step(edit self, request: Request) {
   if not @is_working or request.tool != @tool { @hand = goal }
   gap = goal - @hand
   @hand += gap.normalize_or_zero() * min(gap.length() * 0.4, longest_stroke)
+  @heading = turned(@heading, if @is_working { gap } else { @aim }, min(gap.length() + 0.1, 0.4))
 
   (@tool, @is_working) = (request.tool, request.is_pressed)
   @effort = mix(@effort, if @is_working { 1 } else { 0 }, 0.14)
@@ -50,12 +56,17 @@ fn Gardener.follow_hand(edit self) {
   offset = @hand - @at
   if offset.length() < 1 { return }
   wanted = offset.normalize_or_zero()
-  @aim =
-    @aim.rotate(direction(@aim.cross(wanted).atan2(@aim.dot(wanted)) * 0.3)).normalize() else wanted
-
+  @aim = turned(@aim, wanted, 0.3)
   stride = min(max(offset.length() - arms_length, 0) * 0.2, 3)
   @at = outside_shed(@at + wanted * stride)
   @walked += min(stride, 0.5)
+}
+
+// Swings a direction this share of the way toward another.
+fn turned(from: Vec2, toward: Vec2, share: F32) -> Vec2 {
+  if toward.length() < 0.01 { return from }
+  angle = from.cross(toward).atan2(from.dot(toward))
+  from.rotate(direction(angle * share)).normalize() else from
 }
 
 // The gardener steps over walls and fences, but has to go around the shed.

@@ -25,3 +25,9 @@ pub fn east_wind(plan: Plan, speed: F32) -> Air {
 
   air
 }
+
+pub fn leaves_near(leaves: Leaves, point: Vec2, radius: F32) -> Int {
+  var count = 0
+  grid.each_cell_near(point, radius, cell => count += leaves.depth(cell))
+  count
+}

@@ -7,6 +7,7 @@ import ./dice { Dice }
 import ./drifts
 import ./leaves { Leaves }
 import ./plan { Plan }
+import ./rake
 import ./trees { Crown }
 
 pub type Yard {
@@ -32,14 +33,26 @@ pub fn Yard.new(seed: u32) -> Yard {
 
 // Moves the yard on by a sixtieth of a second.
 pub fn Yard.step(edit self, request: Request) {
-  @gardener.step(request)
-  blower.blow(edit @air, @gardener)
+  @work(request)
   @air.step(Wind.of(vec2(2, 1)))
   @shake_trees()
   drifts.peel(edit @leaves, @air, edit @dice)
   @leaves.fly(@air)
   drifts.settle(edit @leaves)
-  drifts.slump(edit @leaves, edit @dice)
+
+  // A rake that's held down keeps its load from falling back over it.
+  (is_raking, head, heading) = (@gardener.is_using(:rake), @gardener.hand, @gardener.heading)
+  drifts.slump(edit @leaves, edit @dice, cell => is_raking and rake.is_under(head, heading, cell))
+}
+
+fn Yard.work(edit self, request: Request) {
+  before = @gardener
+  @gardener.step(request)
+  match @gardener.tool {
+    :blower => blower.blow(edit @air, @gardener)
+    :rake if before.is_using(:rake) => rake.drag(edit @leaves, before.hand, @gardener.hand)
+    :rake => {}
+  }
 }
 
 fn Yard.shake_trees(edit self) {

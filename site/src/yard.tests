@@ -1,5 +1,5 @@
-import shading { Vec2 }
 import ./grid
+import ./helpers { leaves_near }
 
 fn run_for(edit yard: Yard, seconds: Int) {
   for _ in 0..seconds * 60 { yard.step(Request { at: yard.gardener.hand }) }
@@ -28,17 +28,39 @@ test "the last leaves come down a few at a time" {
   expect lying(yard) > 92_000 and yard.leaves.aloft.size > 0
 }
 
-fn leaves_near(yard: Yard, point: Vec2, radius: F32) -> Int {
-  var count = 0
-  grid.each_cell_near(point, radius, cell => count += yard.leaves.depth(cell))
-  count
-}
-
 test "the blower clears the grass ahead of it, and leaves what's behind the gardener" {
   var yard = Yard(1)
   for _ in 0..60 { yard.step(Request { at: vec2(84, 44) }) }
-  (ahead, behind) = (leaves_near(yard, vec2(84, 42), 3), leaves_near(yard, vec2(90, 62), 5))
+  (ahead, behind) =
+    (leaves_near(yard.leaves, vec2(84, 42), 3), leaves_near(yard.leaves, vec2(90, 62), 5))
   for _ in 0..120 { yard.step(Request { at: vec2(84, 44), is_pressed: true }) }
-  expect ahead > 50 and leaves_near(yard, vec2(84, 42), 3) < 3
-  expect behind > 50 and leaves_near(yard, vec2(90, 62), 5) >= behind
+  expect ahead > 50 and leaves_near(yard.leaves, vec2(84, 42), 3) < 3
+  expect behind > 50 and leaves_near(yard.leaves, vec2(90, 62), 5) >= behind
+}
+
+test "the rake only moves leaves while it's held down, and not on its way to a new touch" {
+  var yard = Yard(1)
+  before = leaves_near(yard.leaves, vec2(38, 54), 3)
+  for x in 10..50 { yard.step(Request { at: vec2(F32(x), 54), tool: :rake }) }
+  for _ in 0..30 {
+    yard.step(Request { at: vec2(10, 54), tool: :rake, is_pressed: true })
+  }
+
+  expect leaves_near(yard.leaves, vec2(38, 54), 3) * 10 > before * 9 > 500
+
+  for x in 10..70 {
+    yard.step(Request { at: vec2(F32(x), 54), tool: :rake, is_pressed: true })
+  }
+
+  expect leaves_near(yard.leaves, vec2(38, 54), 3) * 10 < before
+}
+
+test "a deep load stays ahead of the rake" {
+  var yard = Yard(1)
+  for k in 0..200 {
+    yard.step(Request { at: vec2(10 + F32(k) * 0.35, 50), tool: :rake, is_pressed: true })
+  }
+
+  expect leaves_near(yard.leaves, vec2(70, 50), 5) < 15
+  expect leaves_near(yard.leaves, vec2(84, 50), 7) > 2000
 }

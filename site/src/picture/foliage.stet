@@ -96,7 +96,7 @@ pub fn Foliage.follow(edit self, all: Leaves, seconds: F32) {
 
 // What a leaf's corners pass to its pixels. `across` runs from -1 to 1 over the midrib, and `fold`
 // is how much brighter one half is than the other.
-data Corner { uv: Vec2, across: F32, heart: Rgb, edge: Rgb, fold: F32, opacity: F32 = 1 }
+data Corner { uv: Vec2, across: F32, heart: Rgb, edge: Rgb, fold: F32 }
 
 // Draws these leaves in order. Each one darkens what's just under it.
 pub fn Foliage.draw(
@@ -120,10 +120,11 @@ pub fn Foliage.draw(
       in_crown = smoothstep(11, trees.crown_height, pose.height)
       shade = mix(1, treetops.dome_shade(tree_of(leaf), pose.at, light), in_crown)
       corner = pose.corner(leaf, local, light, tint * (shade - roster.burial_of(entry) * 0.11))
-      opacity = mix(1, tops.opacity(pose.at), in_crown)
-      (camera.project(pose.at + pose.reach(leaf, local)), Corner { ..corner, opacity })
+      size =
+        mix(1, smoothstep(0, 0.25, tops.opacity(pose.at) * 1.3 - random(leaf) - 0.05), in_crown)
+      (camera.project(pose.at + pose.reach(leaf, local) * size), corner)
     },
-    (pixel, corner, _) => corner.color(pixel.sample(@atlas, corner.uv)) * corner.opacity,
+    (pixel, corner, _) => corner.color(pixel.sample(@atlas, corner.uv)),
   )
 }
 

@@ -124,6 +124,9 @@ fn Picture.draw_standing(self, edit pass: g.RenderPass, scene: Scene, shade: Sha
     buildings.paint(fixture, at, shade.light).under(shade.on_top(at))
   })
 
+  // The gardener wades through the flying leaves, and isn't lost under them.
+  @wisps.draw(edit pass, scene.light.falling(1))
+  @foliage.draw(edit pass, scene.flying, scene.light, scene.light.falling(1.25), scene.tops)
   pass.draw_quads(scene.people, :premultiplied, figure.quad, (pixel, person) => {
     at = pixel.position_2d()
     figure.paint(person, at, shade.light).under(shade.on_top(at))
@@ -132,15 +135,14 @@ fn Picture.draw_standing(self, edit pass: g.RenderPass, scene: Scene, shade: Sha
 
 fn Picture.draw_overhead(self, edit pass: g.RenderPass, scene: Scene) {
   (sun, tops) = (scene.light, scene.tops)
-  @wisps.draw(edit pass, sun.falling(1))
-  @foliage.draw(edit pass, scene.flying, sun, sun.falling(1.15), tops)
   pass.draw_quads(
     @limbs,
     :premultiplied,
     limb => treetops.quad(tops.bend(limb)),
     (pixel, limb) => {
       at = pixel.position_2d()
-      treetops.paint(tops.bend(limb), at, sun).under(sun.falling(0.8)) * tops.opacity(at)
+      treetops.paint(tops.bend(limb), at, sun).under(sun.falling(0.8))
+        * (0.4 + tops.opacity(at) * 0.6)
     },
   )
 

@@ -17,7 +17,7 @@ pub fn Treetops.swayed(self, point: Vec2, height: F32) -> Vec2 {
 }
 
 pub fn Treetops.opacity(self, point: Vec2) -> F32 {
-  0.12 + 0.88 * smoothstep(12, 26, (point - @gap).length())
+  0.1 + 0.9 * smoothstep(13, 28, (point - @gap).length())
 }
 
 // A crown is a dome, so the leaves on its sunny side are brighter.

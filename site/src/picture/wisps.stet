@@ -55,7 +55,7 @@ pub fn Wisps.draw(self, edit pass: g.RenderPass, light: Rgb) {
     (pixel, wisp) => {
       body = 4 * pixel.uv.x * (1 - pixel.uv.x) * smoothstep(0.5, 0.1, (pixel.uv.y - 0.5).abs())
       fade = smoothstep(0, 0.1, wisp.age) * smoothstep(lifetime, 0.3, wisp.age)
-      light.with_alpha(body * fade * smoothstep(14, 60, wisp.velocity.length()) * 0.4)
+      light.with_alpha(body * fade * smoothstep(14, 60, wisp.velocity.length()) * 0.2)
     },
   )
 }

@@ -1,0 +1,57 @@
+// The rake. It drags leaves along the ground without lifting them, so dampness doesn't hinder it.
+import shading { Vec2, random }
+import ./grid { Cell }
+import ./grip
+import ./leaves { Leaves }
+
+pub const half_width: F32 = 7.5
+
+// The head curves forward at its ends by this much, which keeps its load from spilling.
+pub const cupping: F32 = 2.2
+
+// The head moves in strides this short, so that it can't skip a cell.
+const longest_stride: F32 = 0.8
+
+// How far ahead of the rake's middle its teeth are, this far to one side.
+pub fn curve(aside: F32) -> F32 { (aside / half_width).powi(2) * cupping }
+
+// Whether the rake's head covers a cell.
+pub fn is_under(head: Vec2, heading: Vec2, cell: Cell) -> Bool {
+  offset = grid.center(cell) - head
+  aside = heading.cross(offset)
+  aside.abs() <= half_width and -1.6 < offset.dot(heading) - curve(aside) < 0.6
+}
+
+// Drags the head from one point to another, pushing the leaves ahead of it.
+pub fn drag(edit all: Leaves, from: Vec2, to: Vec2) {
+  heading = (to - from).normalize() else return
+  strides = ((to - from).length() / longest_stride).ceil().to_int_clamped(1, 20)
+  for stride in 1..=strides {
+    head = from.mix(to, F32(stride) / F32(strides))
+    grid.each_cell_near(head, half_width + 1, cell => {
+      if not is_under(head, heading, cell) { return }
+      aside = heading.cross(grid.center(cell) - head)
+      inward = heading.perpendicular() * (aside * -0.05)
+      comb(edit all, cell, heading + inward)
+    })
+  }
+}
+
+// Moves a stack forward. Each leaf goes a little its own way, so that on the whole they follow the
+// heading and not the grid. None goes over two cells, so none can cross a wall or a fence.
+fn comb(edit all: Leaves, cell: Cell, heading: Vec2) {
+  for _ in 0..all.depth(cell) {
+    leaf = all.stacks[cell].last() else return
+    if slips(all, cell) { return }
+    wobble = Vec2 { x: random(leaf + cell) - 0.5, y: random(leaf - cell) - 0.5 }
+    step = (heading * 1.4 + wobble).map(shading.round)
+    to = grid.beside(cell, step.x.to_int_clamped(-2, 2), step.y.to_int_clamped(-2, 2))
+    if not all.slide(cell, to) { return }
+  }
+}
+
+// Now and then the last leaf slips between the teeth, but only if it's dry.
+fn slips(all: Leaves, cell: Cell) -> Bool {
+  [leaf] = all.stacks[cell] else return false
+  all.dampness[leaf] < grip.wet and random(leaf * 3 + cell) < 0.025
+}

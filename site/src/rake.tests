@@ -1,0 +1,36 @@
+import shading { direction, vec2 }
+import ./helpers { heap, leaves_near }
+import ./plan { Plan, fixture }
+
+fn stroke(edit all: Leaves, from: Vec2, to: Vec2) {
+  for k in 0..30 {
+    drag(edit all, from.mix(to, F32(k) / 30), from.mix(to, F32(k + 1) / 30))
+  }
+}
+
+test "a stroke in any direction carries a wet mat to its end, and lifts nothing" {
+  (middle, way) = (vec2(88, 48), direction(F32(each(0..7)) * 0.9))
+  var all = Leaves(Plan([]))
+  grid.each_cell_near(middle, 5, cell => heap(edit all, cell, 3, dampness: 60))
+  count = leaves_near(all, middle, 6)
+
+  stroke(edit all, middle - way * 12, middle + way * 20)
+  expect leaves_near(all, middle + way * 22, 8) == count and all.aloft.is_empty()
+}
+
+test "a few dry leaves slip through the teeth, and those beside the stroke aren't touched" {
+  var all = Leaves(Plan([]))
+  grid.each_cell_near(vec2(88, 48), 15, cell => heap(edit all, cell, 3))
+  beside = leaves_near(all, vec2(88, 59), 2)
+
+  stroke(edit all, vec2(70, 48), vec2(110, 48))
+  expect 0 < leaves_near(all, vec2(88, 48), 7) < 20
+  expect leaves_near(all, vec2(88, 59), 2) == beside
+}
+
+test "the rake can't drag leaves through a wall or a fence" {
+  var all = Leaves(Plan([fixture(each(:stonework, :pickets), 50, 1, 1, 46)]))
+  grid.each_cell_near(vec2(90, 48), 6, cell => heap(edit all, cell, 5))
+  stroke(edit all, vec2(80, F32(each(36, 48))), vec2(125, 50))
+  expect every cell in 0..grid.cell_count { cell % grid.columns < 100 or all.depth(cell) == 0 }
+}

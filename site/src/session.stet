@@ -1,0 +1,73 @@
+// The page's state: it passes what the player asks for to the yard, steps that 60 times a second,
+// and draws it on each frame.
+import browser
+import gpu
+import graphics
+import shading { vec2 }
+import ./gardener { Request, Tool }
+import ./picture/framing { Framing }
+import ./picture/picture { Picture }
+import ./yard { Yard }
+
+const step_seconds = 1.0 / 60.0
+
+pub var has_gpu: Bool? = none
+pub var request = Request { at: vec2(84, 67) }
+
+// A picture only works on the GPU that made it, so it has to know when that one has gone.
+var gpus_lost = 0
+
+pub fn follow(event: PointerEvent, is_pressed: Bool) {
+  (width, height) = (F32(max(event.width, 1.0)), F32(max(event.height, 1.0)))
+  @request.at = Framing(width, height).point_at(vec2(F32(event.x) / width, F32(event.y) / height))
+  @request.is_pressed = is_pressed
+}
+
+pub fn let_go() { @request.is_pressed = false }
+
+pub fn choose(tool: Tool) { @request.tool = tool }
+
+// A browser may take its GPU away, as after a long sleep, and then have none for a while.
+task find_gpu {
+  loop {
+    @has_gpu = await gpu.start()
+    if @has_gpu == true {
+      await gpu.lost()
+      @has_gpu = none
+      @gpus_lost += 1
+    }
+
+    await sleep(2s)
+  }
+}
+
+// The yard isn't kept on the GPU, so the work so far outlasts the loss of one.
+pub fn play(canvas: HTMLCanvasElement) {
+  var autumn = Yard(1)
+  loop {
+    await until @has_gpu == true
+    await play_on_this_gpu(canvas, edit autumn)
+  }
+}
+
+fn play_on_this_gpu(canvas: HTMLCanvasElement, edit autumn: Yard) {
+  lost_before = @gpus_lost
+  var shown = Picture(autumn)
+  var last_frame = await Window.next_frame(), unspent = step_seconds / 4.0
+  loop {
+    now = await Window.next_frame()
+    if @gpus_lost != lost_before { return }
+
+    // Steps are all the same length. A hidden tab gets no frames, so the gap is limited.
+    seconds = min((now - last_frame) / 1000.0, 4.0 * step_seconds)
+    last_frame = now
+    unspent += seconds
+    while unspent >= step_seconds {
+      autumn.step(@request)
+      unspent -= step_seconds
+    }
+
+    graphics.resize_to_display(canvas)
+    shown.draw(canvas, autumn, F32(seconds))
+  }
+}
