@@ -12,3 +12,20 @@ canvas { position: fixed; inset: 0; width: 100%; height: 100%; touch-action: non
 .toolbar button { pointer-events: auto; }
 .toolbar [aria-pressed="true"] { background: var(--primary); color: var(--primary-foreground); }
 .hint { margin: 0; max-width: 15rem; font-size: 0.8rem; line-height: 1.25; text-align: end; text-shadow: 0 1px 3px black, 0 0 8px black; }
+
+.readouts { position: fixed; inset: 0 0 auto; display: flex; flex-wrap: wrap; gap: 0.2rem 1.5rem; align-items: center; padding: 0.45rem 1rem 0.8rem; font-size: 0.85rem; font-variant-numeric: tabular-nums; text-shadow: 0 1px 3px black; background: linear-gradient(#0009, transparent); pointer-events: none; }
+.readouts h1 { margin: 0 auto 0 0; font-size: 1.25rem; font-weight: normal; font-style: italic; }
+.readouts p { margin: 0; }
+.total { min-width: 11rem; text-align: end; }
+
+.trees { display: flex; gap: 0.6rem; margin: 0; padding: 0; list-style: none; font-size: 0.7rem; pointer-events: auto; }
+.trees li { width: 4.2rem; margin: 0; }
+.tree-red_maple { --leaf: #e0391e; }
+.tree-ginkgo { --leaf: #f8d22e; }
+.tree-oak { --leaf: #c87428; }
+.tree-birch { --leaf: #f6a81e; }
+.tree-sweetgum { --leaf: #d23c44; }
+.bar { display: flex; height: 5px; overflow: hidden; border-radius: 3px; }
+.bar .hanging { background: var(--cream); }
+.bar .in-yard { background: var(--leaf); }
+.bar .bagged { background: #6c9c48; }

@@ -4,16 +4,19 @@ import icons { Icon }
 import widgets/shortcuts { Command }
 import widgets/tooltips
 import ./gardener { Tool }
+import ./readouts { Readouts }
 import ./session
 
 const commands: List<Command<Tool>> = [
   Command { id: Tool.blower, label: "Blower", keys: "1" },
   Command { id: Tool.rake, label: "Rake", keys: "2" },
+  Command { id: Tool.bag, label: "Bag", keys: "3" },
 ]
 
 table hint(tool: Tool) -> Str {
   :blower => "Hold to blow, and sweep from side to side. Wet leaves hang on."
   :rake   => "Drag to push leaves along. It shifts the wet ones too."
+  :bag    => "Press to carry the bag. Put it down by a pile, and herd the leaves in."
 }
 
 view Page() {
@@ -35,6 +38,7 @@ view Page() {
     if session.has_gpu == false {
       <p class="notice">"This page needs WebGPU."</p>
     } else {
+      <Readouts report={session.latest}/>
       <Toolbar/>
     }
     <tooltips.Tooltips/>
@@ -55,6 +59,7 @@ view Toolbar() {
           match tool {
             :blower => <Icon name={icons.wind}/>
             :rake => <Icon name={icons.brush_cleaning}/>
+            :bag => <Icon name={icons.shopping_bag}/>
           }
           {tool.title}
         </button>

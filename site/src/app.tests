@@ -1,6 +1,7 @@
 import shading { Vec2, vec2 }
 import test_tabs { BrowserTab, TestColor, css, open_blank_tab, wait }
 import ./grid
+import ./picture/sacks
 import ./trees
 import ./yard { Yard }
 import ./picture/framing { Framing }
@@ -77,6 +78,10 @@ fn is_blue(color: TestColor) -> Bool { color.b > color.g > color.r + 20 }
 
 fn is_steel(color: TestColor) -> Bool { min(color.g, color.b) > color.r + 15 > 130 }
 
+fn is_burlap(color: TestColor) -> Bool {
+  color.r > color.g > color.b > color.r * 2 / 5 and color.r > 160
+}
+
 fn is_red(color: TestColor) -> Bool { color.r > color.g * 2 and color.r > 80 }
 
 fn is_yellow(color: TestColor) -> Bool { color.r > color.g > color.r * 2 / 3 > color.b }
@@ -138,6 +143,36 @@ test "the 2 key takes up the rake, which leaves a green path behind it" {
   expect count_near(tab, vec2(38, 52), is_grass) >= 7
   expect count_near(tab, vec2(38, 65), is_grass) <= 2
   expect is_steel(color_of(tab, vec2(60.5, 52)))
+}
+
+fn number_in(text: Str) -> Int {
+  text.cut(' ').0.replace(",", "").to_int() else panic("{text} doesn't start with a number")
+}
+
+test "leaves that are bagged are counted for their tree, and a full bag goes out to the lane" {
+  set_time_limit(5m)
+  tab = open_yard()
+  tab.click("Bag")
+  for place in [vec2(150, 84), vec2(164, 84), vec2(164, 70), vec2(140, 78)] {
+    point_at(tab, place)
+    tab.pointer_down()
+    wait(400ms)
+    tab.pointer_up()
+    wait(1500ms)
+  }
+
+  total = tab.texts(css(".total"))[0]
+  expect total.ends_with(" of 100,000 bagged") and 4000 < number_in(total) < 8000
+  summary = tab.attribute(css(".tree-sweetgum"), "data-tip") else ""
+  [hanging, in_yard, bagged] =
+    summary.split_text(", ").list().map(number_in) else panic("a tree has three counts")
+  expect 1500 < hanging <= 1600 and bagged > 4000 and hanging + in_yard + bagged == 20_000
+
+  wait(1500ms)
+  look(tab)
+  expect is_burlap(color_of(tab, vec2(134.2, 77)))
+  expect is_burlap(color_of(tab, sacks.place_in_lane(0) - vec2(1.4, 0.8)))
+  expect not is_burlap(color_of(tab, sacks.place_in_lane(1) - vec2(1.4, 0.8)))
 }
 
 test "the picture comes back after the GPU is lost, with the work that was done" {

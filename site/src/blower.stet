@@ -9,6 +9,10 @@ pub const nozzle_length: F32 = 6.5
 // In cells a second.
 const jet_speed: F32 = 105
 
+// About as much air is pumped in as the jet carries off, so it doesn't draw leaves back at its
+// sides.
+const intake = 1700
+
 pub fn nozzle(holder: Gardener) -> Vec2 { holder.at + holder.aim * nozzle_length }
 
 // The jet widens as it leaves the nozzle. A patch is skipped if there's a wall between it and the
@@ -21,8 +25,8 @@ pub fn blow(edit air: Air, holder: Gardener) {
     (ahead, aside) = (offset.dot(holder.aim), offset.cross(holder.aim).abs())
     if ahead < nozzle_length - 1 or aside > ahead * 0.3 { return }
     if not air.plan.is_clear(holder.at, grid.center(cell)) { return }
-    heading = holder.aim.mix(offset.normalize_or_zero(), 2)
+    heading = offset.normalize_or_zero()
     air.fan(patch, Wind.of(heading * (jet_speed * holder.effort)))
-    air.pump(patch, (holder.effort * 1100).to_int_clamped(0, 1100))
+    air.pump(patch, (holder.effort * F32(intake)).to_int_clamped(0, intake))
   })
 }

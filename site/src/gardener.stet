@@ -6,6 +6,7 @@ import ./plan
 pub table Tool | title: Str {
   blower       | "Blower"
   rake         | "Rake"
+  bag          | "Bag"
 }
 
 // What the gardener is being asked to do, and where.

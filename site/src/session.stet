@@ -7,11 +7,13 @@ import shading { vec2 }
 import ./gardener { Request, Tool }
 import ./picture/framing { Framing }
 import ./picture/picture { Picture }
+import ./report { Report }
 import ./yard { Yard }
 
 const step_seconds = 1.0 / 60.0
 
 pub var has_gpu: Bool? = none
+pub var latest = Report {}
 pub var request = Request { at: vec2(84, 67) }
 
 // A picture only works on the GPU that made it, so it has to know when that one has gone.
@@ -67,6 +69,7 @@ fn play_on_this_gpu(canvas: HTMLCanvasElement, edit autumn: Yard) {
       unspent -= step_seconds
     }
 
+    @latest = Report.of(autumn)
     graphics.resize_to_display(canvas)
     shown.draw(canvas, autumn, F32(seconds))
   }

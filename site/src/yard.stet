@@ -1,6 +1,7 @@
 // The whole yard, and one step of its life. Nothing here draws.
 import shading { vec2 }
 import ./air { Air, Wind }
+import ./bag { Bag }
 import ./blower
 import ./gardener { Gardener, Request }
 import ./dice { Dice }
@@ -15,6 +16,7 @@ pub type Yard {
   pub readonly leaves: Leaves,
   pub readonly crowns: List<Crown>,
   pub readonly gardener: Gardener,
+  pub readonly bag: Bag = Bag { at: vec2(66, 78) },
   dice: Dice,
 }
 
@@ -51,8 +53,10 @@ fn Yard.work(edit self, request: Request) {
   match @gardener.tool {
     :blower => blower.blow(edit @air, @gardener)
     :rake if before.is_using(:rake) => rake.drag(edit @leaves, before.hand, @gardener.hand)
-    :rake => {}
+    :rake | :bag => {}
   }
+
+  @bag.step(edit @leaves, edit @dice, @gardener)
 }
 
 fn Yard.shake_trees(edit self) {

@@ -22,6 +22,10 @@ pub fn paint(figure: Gardener, point: Vec2, light: Light) -> Paint {
     :blower =>
       paint_blower(edit paint, at + vec2(0, (light.time * 70).sin() * figure.effort * 0.05), sun)
     :rake => paint_rake(edit paint, figure, point)
+    :bag => paint.cover(
+      stroke(vec2(at.x, at.y.abs()), vec2(3, 0.9), vec2(3 + figure.effort * 2, 1.6), 0.22),
+      gloves,
+    )
   }
 
   paint_body(edit paint, at, sun)
@@ -96,6 +100,7 @@ pub fn shadow(figure: Gardener, point: Vec2, light: Light) -> F32 {
       (handle, head) = rake_parts(figure, point - light.shadow * (2.5 - figure.effort * 2))
       min(handle, head)
     }
+    :bag => body
   }
 
   smoothstep(0.4, -0.4, min(min(body, hat), tool))

@@ -27,6 +27,11 @@ const palettes: [[Rgb; 3]; tree_count] = [
 
 const withered = srgb(0x84542a)
 
+// `shade` runs from 0 to 1.
+pub fn color_of(tree: leaves.Tree, shade: F32) -> Rgb {
+  palettes[tree][0].mix(palettes[tree][1], shade)
+}
+
 // How a leaf is shown. `roll` is its angle about its midrib, which is 0 when it lies flat.
 data Pose { at: Vec2, height: F32, turn: F32, roll: F32 = 0, wetness: F32 = 0 }
 
@@ -172,7 +177,6 @@ fn Pose.reach(self, leaf: Leaf, local: Vec2) -> Vec2 {
 
 fn Pose.corner(self, leaf: Leaf, local: Vec2, light: Light, tint: Rgb) -> Corner {
   tree = tree_of(leaf)
-  (low, high, rim) = (palettes[tree][0], palettes[tree][1], palettes[tree][2])
 
   // The first leaves to fall have the highest numbers, and have had longest to wither.
   age = F32(leaf % leaves_per_tree) / F32(leaves_per_tree)
@@ -182,12 +186,12 @@ fn Pose.corner(self, leaf: Leaf, local: Vec2, light: Light, tint: Rgb) -> Corner
     (0.82 + random(leaf + 1_200_000) * 0.3 + (@roll * 2).sin() * facing * 0.3)
       * (1 - @wetness * 0.45)
   )
-  heart = low.mix(high, random(leaf + 1_000_000))
+  heart = color_of(tree, random(leaf + 1_000_000))
   Corner {
     uv: atlas_uv(leaf, local),
     across: local.y,
     heart: heart.mix(withered, decay) * shade,
-    edge: heart.mix(rim, 0.6).mix(withered, decay) * shade,
+    edge: heart.mix(palettes[tree][2], 0.6).mix(withered, decay) * shade,
     fold: facing * 0.2,
   }
 }

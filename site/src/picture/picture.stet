@@ -15,6 +15,7 @@ import ./framing { Framing }
 import ./lawn
 import ./light { Light }
 import ./roster
+import ./sacks { Sack, Sacks }
 import ./shadows { Shadows }
 import ./treetops { Treetops }
 
@@ -24,6 +25,7 @@ pub type Picture {
   foliage: Foliage,
   fixtures: gpu.Buffer<Fixture>,
   limbs: gpu.Buffer<Limb>,
+  sacks: Sacks,
   wisps: Wisps = Wisps(),
   time: F32 = 0,
 }
@@ -32,6 +34,7 @@ pub type Picture {
 data Scene {
   light: Light,
   tops: Treetops,
+  sacks: gpu.Buffer<Sack>,
   people: gpu.Buffer<Gardener>,
   flying: gpu.Buffer<u32>,
   hanging: gpu.Buffer<u32>,
@@ -43,6 +46,7 @@ pub fn Picture.new(yard: Yard) -> Picture {
     foliage: Foliage(yard.leaves, yard.crowns),
     fixtures: gpu.Buffer.of(plan.fixtures()),
     limbs: gpu.Buffer.of(yard.crowns.flat_map(crown => crown.limbs)),
+    sacks: Sacks(yard.leaves),
   }
 }
 
@@ -50,6 +54,7 @@ pub fn Picture.new(yard: Yard) -> Picture {
 pub fn Picture.draw(edit self, canvas: HTMLCanvasElement, yard: Yard, seconds: F32) {
   @time += seconds
   @foliage.follow(yard.leaves, seconds)
+  @sacks.step(yard.leaves, yard.bag, seconds)
   @wisps.step(yard.air, yard.gardener, seconds)
 
   var frame = g.Frame.new(canvas)
@@ -58,6 +63,7 @@ pub fn Picture.draw(edit self, canvas: HTMLCanvasElement, yard: Yard, seconds: F
   scene = Scene {
     light: Light(@time, view.camera.size.x / F32(width)),
     tops: Treetops { time: @time, wind: vec2(6, 2), gap: yard.gardener.hand },
+    sacks: gpu.Buffer.of(@sacks.list(yard.leaves, yard.bag)),
     people: gpu.Buffer.of([yard.gardener]),
     flying: gpu.Buffer.of(roster.flying(yard.leaves)),
     hanging: gpu.Buffer.of(roster.hanging(yard.leaves)),
@@ -102,6 +108,13 @@ fn Picture.cast_shadows(self, edit pass: g.RenderPass, scene: Scene) {
     },
   )
 
+  pass.draw_quads(
+    scene.sacks,
+    :max,
+    sack => sack.shadow_quad(sun),
+    (pixel, sack) => { shadows.low(sack.shadow(pixel.position_2d(), sun)) },
+  )
+
   pass.draw_quads(scene.people, :max, figure.quad, (pixel, person) => {
     shadows.low(figure.shadow(person, pixel.position_2d(), sun))
   })
@@ -123,6 +136,16 @@ fn Picture.draw_standing(self, edit pass: g.RenderPass, scene: Scene, shade: Sha
     at = pixel.position_2d()
     buildings.paint(fixture, at, shade.light).under(shade.on_top(at))
   })
+
+  pass.draw_quads(
+    scene.sacks,
+    :premultiplied,
+    sack => sack.quad(),
+    (pixel, sack) => {
+      at = pixel.position_2d()
+      sack.paint(at, shade.light).under(shade.on_top(at))
+    },
+  )
 
   // The gardener wades through the flying leaves, and isn't lost under them.
   @wisps.draw(edit pass, scene.light.falling(1))

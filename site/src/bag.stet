@@ -1,0 +1,47 @@
+// The open bag, which swallows whatever is raked or blown into its mouth. Each time it fills, it's
+// tied up and put out in the lane, and an empty one takes its place.
+import shading { Vec2, vec2 }
+import ./dice { Dice }
+import ./flight
+import ./gardener { Gardener }
+import ./grid
+import ./leaves { Leaves, leaf_count }
+
+pub const capacity = 4000
+pub const most_bags = leaf_count / capacity
+pub const radius: F32 = 6
+
+// `raised` goes from 0 on the ground to 1 in the gardener's hands.
+pub data Bag { at: Vec2, raised: F32 = 0 }
+
+// These come from the leaves' own record, so the bags can't disagree with it.
+pub fn full_bags(all: Leaves) -> Size { all.in_bags.size / capacity }
+
+pub fn in_open_bag(all: Leaves) -> Size { all.in_bags.size % capacity }
+
+pub fn Bag.step(edit self, edit all: Leaves, edit dice: Dice, holder: Gardener) {
+  if holder.is_using(:bag) {
+    @raised = min(@raised + 0.15, 1)
+    @at = @at.mix(holder.hand.max(vec2(7, 7)).min(grid.extent - vec2(7, 7)), 0.25)
+  } else {
+    @raised = max(@raised - 0.06, 0)
+  }
+
+  if @raised == 0 { @swallow(edit all, edit dice) }
+}
+
+fn Bag.swallow(self, edit all: Leaves, edit dice: Dice) {
+  for slot in reverse 0..all.aloft.size {
+    (at, height) = (all.aloft[slot].flight.at, all.aloft[slot].flight.height)
+    if height < flight.wall_height and (at - @at).length() < radius - 1 {
+      all.land(slot, grid.cell_at(at))
+    }
+  }
+
+  // A deep stack goes in faster.
+  grid.each_cell_near(@at, radius, cell => {
+    for _ in 0..=all.depth(cell) / 12 {
+      if dice.chance(0.4) { all.bag(cell) }
+    }
+  })
+}

@@ -1,0 +1,40 @@
+import ./flight { Flight }
+import ./gardener { Request }
+import ./helpers { heap, leaves_near }
+import ./plan { Plan }
+
+fn run_for_a_second(edit open: Bag, edit all: Leaves, request: Request) {
+  var dice = Dice(1), holder = Gardener(vec2(80, 80), vec2(0, -1))
+  for _ in 0..60 {
+    holder.step(request)
+    open.step(edit all, edit dice, holder)
+  }
+}
+
+test "the bag takes what's in its mouth, on the ground or in the air, and nothing else" {
+  var all = Leaves(Plan([])), open = Bag { at: vec2(50, 50) }
+  heap(edit all, grid.cell(53, 50), 8)
+  heap(edit all, grid.cell(57, 50), 5)
+  all.shed(1, leaf => Flight(vec2(49, 49), 3, leaf))
+  all.shed(2, leaf => Flight(vec2(49, 49), 12, leaf))
+  run_for_a_second(edit open, edit all, Request { at: vec2(80, 70) })
+  expect all.bagged == [8, 1, 0, 0, 0] and all.depth(grid.cell(57, 50)) == 5
+}
+
+test "the bag takes nothing while it's carried, and starts again where it's put down" {
+  var all = Leaves(Plan([])), open = Bag { at: vec2(50, 50) }
+  grid.each_cell_near(vec2(100, 30), 3, cell => heap(edit all, cell, 2))
+  run_for_a_second(edit open, edit all, Request { at: vec2(100, 30), tool: :bag, is_pressed: true })
+  expect all.in_bags.is_empty() and (open.at - vec2(100, 30)).length() < 0.1
+
+  run_for_a_second(edit open, edit all, Request { at: vec2(20, 20), tool: :bag })
+  expect all.in_bags.size == 64 and leaves_near(all, vec2(100, 30), 3) == 0
+}
+
+test "a bag is full at 4,000 leaves" {
+  (count, full, left) = each((3999, 0, 3999), (4000, 1, 0), (8001, 2, 1))
+  var all = Leaves(Plan([]))
+  heap(edit all, grid.cell(50, 50), count)
+  while all.bag(grid.cell(50, 50)) {}
+  expect (full_bags(all), in_open_bag(all)) == (full, left)
+}

@@ -1,0 +1,124 @@
+// Draws the open bag on the lawn, and the full ones that are tossed out into the lane.
+import math { pi }
+import shading { Quad, Vec2, direction, fract, mix, noise, random, smoothstep, srgb, vec2 }
+import ../bag { Bag }
+import ../leaves { Leaves }
+import ./foliage
+import ./light { Light }
+import ./shapes { Paint }
+
+const burlap = srgb(0xc8a878)
+const toss_seconds: F32 = 1.3
+
+// `fill` runs from 0 to 1, at which the sack is tied. `tree` is where its top leaf is from.
+pub data Sack {
+  at: Vec2,
+  radius: F32,
+  height: F32,
+  fill: F32,
+  tree: leaves.Tree = 0,
+  seed: F32 = 0,
+}
+
+data Toss { from: Vec2, progress: F32 = 0 }
+
+// There's a toss for each bag that has been filled.
+pub type Sacks { tosses: List<Toss> }
+
+pub fn Sacks.new(all: Leaves) -> Sacks {
+  Sacks { tosses: List.filled(bag.full_bags(all), Toss { from: Vec2.zero(), progress: 1 }) }
+}
+
+pub fn Sacks.step(edit self, all: Leaves, open: Bag, seconds: F32) {
+  for edit toss in @tosses {
+    toss.progress = min(toss.progress + seconds / toss_seconds, 1)
+  }
+
+  while @tosses.size < bag.full_bags(all) { @tosses.push(Toss { from: open.at }) }
+}
+
+// The full bags stand in two staggered rows.
+pub fn place_in_lane(number: Size) -> Vec2 {
+  vec2(5 + F32(number) * 3.3, 99.6 + F32(number % 2) * 4.2 + random(number) * 0.5)
+}
+
+pub fn Sacks.list(self, all: Leaves, open: Bag) -> List<Sack> {
+  var sacks = [
+    Sack {
+      at: open.at,
+      radius: bag.radius * (1 + open.raised * 0.12),
+      height: 2.5 + open.raised * 4,
+      fill: F32(bag.in_open_bag(all)) / F32(bag.capacity),
+      tree: leaves.tree_of(all.in_bags.last() else 0),
+    },
+  ].list()
+
+  for number, toss in @tosses {
+    (along, arc) = (smoothstep(0, 1, toss.progress), (toss.progress * pi).sin())
+    sacks.push(Sack {
+      at: toss.from.mix(place_in_lane(number), along),
+      radius: mix(5, 2.9, along) + arc * 2,
+      height: 2.5 + arc * 14,
+      fill: 1,
+      seed: F32(number) * 2.4 + along * 5,
+    })
+  }
+
+  sacks
+}
+
+pub fn Sack.quad(self) -> Quad { Quad.square(@at, @radius + 2) }
+
+pub fn Sack.paint(self, point: Vec2, light: Light) -> Paint {
+  var paint = Paint { pixel: light.pixel }
+  paint.darken((point - @at).length() - @radius, 1.2)
+  if @fill < 1 {
+    @paint_open(edit paint, point - @at, light.toward_sun())
+  } else {
+    @paint_tied(edit paint, point - @at, light.toward_sun())
+  }
+
+  paint
+}
+
+// The leaves rise toward the rim as it fills, and a pale band creeps around the rim to show how
+// far.
+fn Sack.paint_open(self, edit paint: Paint, at: Vec2, sun: Vec2) {
+  (from_middle, angle) = (at.length(), at.x.atan2(0.0001 - at.y))
+  folds = noise(direction(angle) * 5) * 0.5
+  paint.cover(
+    from_middle - @radius,
+    burlap * (0.06 + from_middle * 0.03 + folds * 0.15 - at.dot(sun) * 0.02),
+  )
+
+  heap = from_middle - @radius * 0.85 * @fill.sqrt() + noise(at * 1.7) * 0.8 - 0.2
+  leaf = foliage.color_of(@tree, noise(at * 1.3))
+    * (0.15 + smoothstep(0.25, 0.6, noise(at * 2.1)) * (0.3 + @fill * 0.6))
+  paint.cover(heap, leaf)
+
+  rim = (from_middle - @radius + 0.45).abs() - 0.62
+  paint.cover(rim, burlap * (0.7 + folds * 0.6 + at.dot(sun) * 0.03))
+  if fract(angle / (2 * pi)) < @fill { paint.cover(rim + 0.34, srgb(0x2a6aa8)) }
+}
+
+// The cloth is gathered in pleats toward the knot.
+fn Sack.paint_tied(self, edit paint: Paint, offset: Vec2, sun: Vec2) {
+  at = offset / @radius
+  (from_middle, angle) = (at.length(), at.y.atan2(at.x + 0.0001) + @seed)
+  lumps = noise(direction(angle) * 1.3 + vec2(@seed.floor(), 0)) * 0.16
+  pleats = (angle * 9).sin() * smoothstep(0.9, 0.2, from_middle) * 0.2
+  paint.cover(
+    (from_middle - 0.9 - lumps) * @radius,
+    burlap * (0.85 + at.dot(sun) * 0.45 + pleats - from_middle.powi(4) * 0.25),
+  )
+  paint.cover((from_middle - 0.3) * @radius, srgb(0x8a2a1c))
+  paint.cover((from_middle - 0.2 - (angle * 5).sin() * 0.04) * @radius, burlap * 1.2)
+}
+
+pub fn Sack.shadow_quad(self, light: Light) -> Quad {
+  Quad.square(@at + light.shadow * @height, @radius + 1)
+}
+
+pub fn Sack.shadow(self, point: Vec2, light: Light) -> F32 {
+  smoothstep(0.6, -0.6, (point - @at - light.shadow * @height).length() - @radius * 0.95)
+}
