@@ -29,3 +29,6 @@ canvas { position: fixed; inset: 0; width: 100%; height: 100%; touch-action: non
 .bar .hanging { background: var(--cream); }
 .bar .in-yard { background: var(--leaf); }
 .bar .bagged { background: #6c9c48; }
+.gust { display: flex; gap: 0.4rem; align-items: center; min-width: 8.5rem; }
+.gust span { display: flex; transition: rotate 1s; }
+.gust.soon { color: #ffc44e; font-weight: 600; }

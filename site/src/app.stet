@@ -38,7 +38,7 @@ view Page() {
     if session.has_gpu == false {
       <p class="notice">"This page needs WebGPU."</p>
     } else {
-      <Readouts report={session.latest}/>
+      if session.latest is some(report) { <Readouts report={report}/> }
       <Toolbar/>
     }
     <tooltips.Tooltips/>

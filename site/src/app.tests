@@ -175,6 +175,15 @@ test "leaves that are bagged are counted for their tree, and a full bag goes out
   expect not is_burlap(color_of(tab, sacks.place_in_lane(1) - vec2(1.4, 0.8)))
 }
 
+test "the page counts down to the gust" {
+  set_time_limit(5m)
+  tab = open_yard()
+  wait(500ms)
+  expect tab.is_visible("Next gust in 45 s")
+  wait(3s)
+  expect tab.is_visible("Next gust in 42 s")
+}
+
 test "the picture comes back after the GPU is lost, with the work that was done" {
   set_time_limit(5m)
   tab = open_yard()

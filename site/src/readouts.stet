@@ -1,4 +1,5 @@
 // The line of figures above the yard.
+import icons { Icon }
 import ./leaves { leaf_count, leaves_per_tree }
 import ./report { Report, TreeCount }
 
@@ -8,6 +9,14 @@ pub view Readouts(report: Report) {
     <ul class="trees" aria-label="Where each tree's leaves are">
       for count in report.trees { <TreeBar count={count}/> }
     </ul>
+    <p class="gust" class.soon={report.seconds_to_gust <= 5}>
+      <span style.rotate="{report.gust_degrees}deg"><Icon name={icons.move_right}/></span>
+      if report.seconds_to_gust > 0 {
+        "Next gust in {report.seconds_to_gust} s"
+      } else {
+        "Here it comes!"
+      }
+    </p>
     <p class="total">"{report.bagged.with_commas()} of {leaf_count.with_commas()} bagged"</p>
   </header>
 }

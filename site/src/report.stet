@@ -1,12 +1,11 @@
 // What the page says about the yard.
-import ./bag
 import ./leaves { tree_count }
 import ./trees { Species }
 import ./yard { Yard }
 
 pub data TreeCount { key species: Species, hanging: Int, in_yard: Int, bagged: Int }
 
-pub data Report { trees: List<TreeCount> = [], bagged: Int = 0, full_bags: Int = 0 }
+pub data Report { trees: List<TreeCount>, bagged: Int, seconds_to_gust: Int, gust_degrees: F32 }
 
 pub fn Report.of(autumn: Yard) -> Report {
   all = autumn.leaves
@@ -18,6 +17,7 @@ pub fn Report.of(autumn: Yard) -> Report {
       bagged: all.bagged[tree],
     }),
     bagged: all.in_bags.size,
-    full_bags: bag.full_bags(all),
+    seconds_to_gust: autumn.gusts.seconds_left().ceil().to_int_clamped(),
+    gust_degrees: autumn.gusts.angle().to_degrees().round(),
   }
 }

@@ -13,7 +13,7 @@ import ./yard { Yard }
 const step_seconds = 1.0 / 60.0
 
 pub var has_gpu: Bool? = none
-pub var latest = Report {}
+pub var latest: Report? = none
 pub var request = Request { at: vec2(84, 67) }
 
 // A picture only works on the GPU that made it, so it has to know when that one has gone.

@@ -6,6 +6,8 @@ import ./blower
 import ./gardener { Gardener, Request }
 import ./dice { Dice }
 import ./drifts
+import ./flight { step_seconds }
+import ./gusts { Gusts }
 import ./leaves { Leaves }
 import ./plan { Plan }
 import ./rake
@@ -17,6 +19,7 @@ pub type Yard {
   pub readonly crowns: List<Crown>,
   pub readonly gardener: Gardener,
   pub readonly bag: Bag = Bag { at: vec2(66, 78) },
+  pub readonly gusts: Gusts,
   dice: Dice,
 }
 
@@ -29,6 +32,7 @@ pub fn Yard.new(seed: u32) -> Yard {
     leaves: fallen,
     crowns: trees.crowns(),
     gardener: Gardener(vec2(84, 78), vec2(0, -1)),
+    gusts: Gusts { number: seed *% 100 },
     dice,
   }
 }
@@ -36,7 +40,9 @@ pub fn Yard.new(seed: u32) -> Yard {
 // Moves the yard on by a sixtieth of a second.
 pub fn Yard.step(edit self, request: Request) {
   @work(request)
-  @air.step(Wind.of(vec2(2, 1)))
+  @gusts.step(step_seconds)
+  @gusts.whirl(edit @air)
+  @air.step(Wind.of(@gusts.wind()))
   @shake_trees()
   drifts.peel(edit @leaves, @air, edit @dice)
   @leaves.fly(@air)
@@ -61,6 +67,8 @@ fn Yard.work(edit self, request: Request) {
 
 fn Yard.shake_trees(edit self) {
   for tree in 0..leaves.tree_count {
-    if @dice.chance(0.06) { trees.drop_leaf(edit @leaves, tree, @crowns[tree]) }
+    if @dice.chance(0.025 + @gusts.strength() * 0.5) {
+      trees.drop_leaf(edit @leaves, tree, @crowns[tree])
+    }
   }
 }

@@ -64,3 +64,13 @@ test "a deep load stays ahead of the rake" {
   expect leaves_near(yard.leaves, vec2(70, 50), 5) < 15
   expect leaves_near(yard.leaves, vec2(84, 50), 7) > 2000
 }
+
+test "a gust fills the air with leaves and strips the trees faster, and the calm does neither" {
+  var yard = Yard(1)
+  yard.gusts.clock = 40
+  run_for(edit yard, 5)
+  expect yard.leaves.aloft.size < 100 and yard.leaves.hanging.sum() > 7900
+
+  run_for(edit yard, 5)
+  expect yard.leaves.aloft.size > 3000 and yard.leaves.hanging.sum() < 7600
+}

@@ -62,7 +62,7 @@ pub fn Picture.draw(edit self, canvas: HTMLCanvasElement, yard: Yard, seconds: F
   (width, height) = (max(frame.width, frame.height), min(frame.width, frame.height))
   scene = Scene {
     light: Light(@time, view.camera.size.x / F32(width)),
-    tops: Treetops { time: @time, wind: vec2(6, 2), gap: yard.gardener.hand },
+    tops: Treetops { time: @time, wind: yard.gusts.wind(), gap: yard.gardener.hand },
     sacks: gpu.Buffer.of(@sacks.list(yard.leaves, yard.bag)),
     people: gpu.Buffer.of([yard.gardener]),
     flying: gpu.Buffer.of(roster.flying(yard.leaves)),

@@ -1,0 +1,61 @@
+// The wind from outside: a light breeze, and now and then a gust with a whirlwind in it.
+import math { pi }
+import shading { Vec2, direction, noise, random, smoothstep, vec2 }
+import ./air { Air, Wind }
+import ./grid
+
+const calm_seconds: F32 = 45
+const gust_seconds: F32 = 11
+
+// In cells a second.
+const breeze_speed: F32 = 2.5
+const gust_speed: F32 = 22
+const whirl_speed: F32 = 66
+
+const whirl_radius: F32 = 9
+
+// `number` counts the gusts, and decides what each is like. `clock` starts again after each.
+pub data Gusts { number: u32, clock: F32 = 0 }
+
+pub fn Gusts.step(edit self, seconds: F32) {
+  @clock += seconds
+  if @clock >= calm_seconds + gust_seconds { (@number, @clock) = (@number +% 1, 0) }
+}
+
+// This is 0 during a gust.
+pub fn Gusts.seconds_left(self) -> F32 { max(calm_seconds - @clock, 0) }
+
+// How far the gust has got, from 0 to 1.
+fn Gusts.progress(self) -> F32 { max(@clock - calm_seconds, 0) / gust_seconds }
+
+pub fn Gusts.strength(self) -> F32 {
+  smoothstep(0, 0.25, @progress()) * smoothstep(1, 0.55, @progress())
+}
+
+// The way that this gust blows, or the coming one will. They're from the west and east by turns.
+pub fn Gusts.angle(self) -> F32 { F32(@number % 2) * pi + (random(@number) - 0.5) * 1.7 }
+
+// The wind in the open country. A gust veers as it goes.
+pub fn Gusts.wind(self) -> Vec2 {
+  veer = (noise(vec2(@clock * 0.5, 3)) - 0.5) * 0.9
+  direction(@angle() + veer) * (breeze_speed + gust_speed * @strength())
+}
+
+// The whirlwind wanders downwind through the yard.
+pub fn Gusts.eye(self) -> Vec2 {
+  along = (@progress() - 0.45) * 130
+  aside = (@progress() * 7 + F32(@number % 100)).sin() * 14
+  grid.extent * 0.5 + vec2(along, aside).rotate(direction(@angle())) * vec2(1, 0.7)
+}
+
+// Spins the air about the eye and draws it in, as far as any wall.
+pub fn Gusts.whirl(self, edit air: Air) {
+  if @strength() < 0.3 { return }
+  eye = @eye()
+  grid.each_cell_near(eye, whirl_radius, cell => {
+    patch = grid.patch_of(cell)
+    if cell != grid.cells_of(patch)[3] or not air.plan.is_clear(eye, grid.center(cell)) { return }
+    offset = (grid.center(cell) - eye) / whirl_radius
+    air.fan(patch, Wind.of((offset.perpendicular() - offset * 0.3) * (whirl_speed * @strength())))
+  })
+}
