@@ -79,7 +79,7 @@ fn is_blue(color: TestColor) -> Bool { color.b > color.g > color.r + 20 }
 fn is_steel(color: TestColor) -> Bool { min(color.g, color.b) > color.r + 15 > 130 }
 
 fn is_burlap(color: TestColor) -> Bool {
-  color.r > color.g > color.b > color.r * 2 / 5 and color.r > 160
+  color.r > color.g > color.b > color.r * 2 / 5 and color.r > color.b + 55
 }
 
 fn is_red(color: TestColor) -> Bool { color.r > color.g * 2 and color.r > 80 }

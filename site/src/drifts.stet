@@ -25,7 +25,8 @@ pub fn resting_place(leaf: Leaf, cell: Cell) -> Vec2 {
 // How high the top of a stack is, in cells. Deep piles pack down.
 fn surface(leaves: Leaves, cell: Cell) -> F32 { min(F32(leaves.depth(cell)) * 0.1, 3.4) }
 
-// The harder the air blows on a stack, the more often it has a try at the top leaf.
+// The harder the air blows on a stack, the more often it has a try at the top leaf. A leaf that
+// holds on is dried a little, so a patient blower gets it in the end.
 pub fn peel(edit leaves: Leaves, air: Air, edit dice: Dice) {
   for patch in 0..grid.patch_count {
     speed = air.wind(patch).speed()
@@ -35,7 +36,7 @@ pub fn peel(edit leaves: Leaves, air: Air, edit dice: Dice) {
       if not dice.chance(eagerness) { continue }
       leaf = leaves.stacks[cell].last() else continue
       start = Flight(resting_place(leaf, cell), surface(leaves, cell) + 0.5, dice.below(1000))
-      _ = leaves.lift(cell, air, start)
+      if not leaves.lift(cell, air, start) and dice.chance(0.5) { leaves.dampen(leaf, -1) }
     }
   }
 }

@@ -22,10 +22,17 @@ fn count_between(leaves: Leaves, from: Int, to: Int) -> Int {
 
 test "the wind hands dry leaves downwind, and leaves the wet ones under them" {
   var leaves = Leaves(Plan([]))
-  heap(edit leaves, grid.cell(20, 48), 4, dampness: 50)
+  heap(edit leaves, grid.cell(20, 48), 4, dampness: 60)
   heap(edit leaves, grid.cell(20, 48), 30)
   blow_for(edit leaves, east_wind(leaves.plan, 45.0), 3)
   expect count_between(leaves, 0, 25) == 4 and leaves.depth(grid.cell(20, 48)) == 4
+}
+
+test "wind that goes on long enough dries a wet mat, and peels it off" {
+  var leaves = Leaves(Plan([]))
+  heap(edit leaves, grid.cell(20, 48), 3, dampness: 60)
+  blow_for(edit leaves, east_wind(leaves.plan, 60.0), 5)
+  expect leaves.depth(grid.cell(20, 48)) == 0
 }
 
 test "a fence collects a drift" {

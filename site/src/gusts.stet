@@ -9,7 +9,7 @@ const gust_seconds: F32 = 11
 
 // In cells a second.
 const breeze_speed: F32 = 2.5
-const gust_speed: F32 = 22
+const gust_speed: F32 = 26
 const whirl_speed: F32 = 66
 
 const whirl_radius: F32 = 9

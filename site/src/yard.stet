@@ -4,6 +4,8 @@ import ./air { Air, Wind }
 import ./bag { Bag }
 import ./blower
 import ./gardener { Gardener, Request }
+import ./day { Day }
+import ./dew
 import ./dice { Dice }
 import ./drifts
 import ./flight { step_seconds }
@@ -20,6 +22,7 @@ pub type Yard {
   pub readonly gardener: Gardener,
   pub readonly bag: Bag = Bag { at: vec2(66, 78) },
   pub readonly gusts: Gusts,
+  pub readonly today: Day = day.mid_morning,
   dice: Dice,
 }
 
@@ -27,6 +30,7 @@ pub fn Yard.new(seed: u32) -> Yard {
   layout = Plan(plan.fixtures())
   var dice = Dice(seed), fallen = Leaves(layout)
   trees.drop_early_leaves(edit fallen, edit dice)
+  dew.soak(edit fallen, day.mid_morning.dew())
   Yard {
     air: Air(layout),
     leaves: fallen,
@@ -40,6 +44,8 @@ pub fn Yard.new(seed: u32) -> Yard {
 // Moves the yard on by a sixtieth of a second.
 pub fn Yard.step(edit self, request: Request) {
   @work(request)
+  @today.step(step_seconds)
+  dew.step(edit @leaves, edit @dice, @today.dew())
   @gusts.step(step_seconds)
   @gusts.whirl(edit @air)
   @air.step(Wind.of(@gusts.wind()))

@@ -100,17 +100,19 @@ pub fn Foliage.follow(edit self, all: Leaves, seconds: F32) {
 }
 
 // What a leaf's corners pass to its pixels. `across` runs from -1 to 1 over the midrib, and `fold`
-// is how much brighter one half is than the other.
-data Corner { uv: Vec2, across: F32, heart: Rgb, edge: Rgb, fold: F32 }
+// is how much brighter one half is than the other. `gloss` is the shine on a wet leaf's brighter
+// half.
+data Corner { uv: Vec2, across: F32, heart: Rgb, edge: Rgb, fold: F32, gloss: Rgb }
 
-// Draws these leaves in order. Each one darkens what's just under it.
+// Draws these leaves in order. `tint` gives the light at a point. Each leaf darkens what's just
+// under it.
 pub fn Foliage.draw(
   self,
   edit pass: g.RenderPass,
   order: gpu.Buffer<u32>,
   light: Light,
-  tint: Rgb,
   tops: Treetops,
+  tint: pure fn(Vec2) -> Rgb,
 ) {
   camera = pass.camera
   pass.draw(
@@ -124,7 +126,8 @@ pub fn Foliage.draw(
       pose = @poses.items()[leaf].swaying(tops)
       in_crown = smoothstep(11, trees.crown_height, pose.height)
       shade = mix(1, treetops.dome_shade(tree_of(leaf), pose.at, light), in_crown)
-      corner = pose.corner(leaf, local, light, tint * (shade - roster.burial_of(entry) * 0.11))
+      corner =
+        pose.corner(leaf, local, light, tint(pose.at) * (shade - roster.burial_of(entry) * 0.11))
       size =
         mix(1, smoothstep(0, 0.25, tops.opacity(pose.at) * 1.3 - random(leaf) - 0.05), in_crown)
       (camera.project(pose.at + pose.reach(leaf, local) * size), corner)
@@ -193,10 +196,13 @@ fn Pose.corner(self, leaf: Leaf, local: Vec2, light: Light, tint: Rgb) -> Corner
     heart: heart.mix(withered, decay) * shade,
     edge: heart.mix(palettes[tree][2], 0.6).mix(withered, decay) * shade,
     fold: facing * 0.2,
+    gloss: tint * (@wetness * facing.powi(4) * 0.16),
   }
 }
 
 fn Corner.color(self, texel: Rgba) -> Rgba {
-  shade = (1 + @fold * (@across * 12).clamp(-1, 1)) * (1 - texel.g * 0.3)
-  (@heart.mix(@edge, texel.a) * (shade * texel.r)).with_alpha(mix(texel.b * 0.6, 1, texel.r))
+  tilt = @fold * (@across * 12).clamp(-1, 1)
+  blade = @heart.mix(@edge, texel.a) * ((1 + tilt) * (1 - texel.g * 0.3))
+  shine = @gloss * (max(tilt, 0) * 5 * (1 - texel.a))
+  ((blade + shine) * texel.r).with_alpha(mix(texel.b * 0.6, 1, texel.r))
 }

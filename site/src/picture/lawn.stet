@@ -4,6 +4,7 @@ import math { tau }
 import shading { Rgb, Rgba, Vec2, direction, fract, noise, random, rgb, smoothstep, srgb, vec2 }
 import shading
 import ../grid
+import ./light { Light }
 import ./quads
 
 // The grass is drawn once, on a tile that's this many cells wide and repeats.
@@ -55,7 +56,7 @@ fn blade(copy_number: Size) -> Blade {
   }
 }
 
-pub fn color(pixel: g.Fragment, grass: g.Texture) -> Rgb {
+pub fn color(pixel: g.Fragment, grass: g.Texture, light: Light) -> Rgb {
   at = pixel.position_2d()
   tuft = pixel.sample(grass, at / tile_cells)
   patches = noise(at * 0.07) * 0.6 + noise(at * 0.23) * 0.4
@@ -65,11 +66,22 @@ pub fn color(pixel: g.Fragment, grass: g.Texture) -> Rgb {
 
   from_middle = (at - grid.extent * 0.5).abs() - grid.extent * 0.5
   green = mown.mix(meadow, smoothstep(-3.5, -2.5, max(from_middle.x, from_middle.y))) * tuft.r
+    + dewdrops(at, tuft.r, light)
 
   // The grass straggles over the lane's edges.
   on_lane = min(at.y - lane_top, lane_bottom - at.y) - tuft.r + 0.5
   if on_lane < 0 { return green }
   green.mix(paving(at), smoothstep(0, 0.25, on_lane))
+}
+
+// Dew silvers the tips of the blades, and a few drops twinkle.
+fn dewdrops(at: Vec2, brightness: F32, light: Light) -> Rgb {
+  square = at.map(shading.floor)
+  seed = (square.x + square.y * 300).to_int_clamped(-99_999, 99_999)
+  drop = square + vec2(random(seed), random(seed + 1)) * 0.6 + vec2(0.2, 0.2)
+  glint = (light.time * 1.3 + random(seed + 2) * 90).sin() * random(seed + 3)
+  twinkle = smoothstep(0.2, 0.04, (at - drop).length()) * smoothstep(0.8, 1, glint)
+  rgb(0.8, 0.95, 1) * (light.dew * (smoothstep(0.6, 1, brightness) * 0.12 + twinkle * 0.9))
 }
 
 // Rows of bricks, in which every other row is shifted by half a brick.

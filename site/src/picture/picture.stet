@@ -12,6 +12,7 @@ import ./figure
 import ./wisps { Wisps }
 import ./foliage { Foliage }
 import ./framing { Framing }
+import ./lanterns
 import ./lawn
 import ./light { Light }
 import ./roster
@@ -61,7 +62,7 @@ pub fn Picture.draw(edit self, canvas: HTMLCanvasElement, yard: Yard, seconds: F
   view = Framing(F32(frame.width), F32(frame.height))
   (width, height) = (max(frame.width, frame.height), min(frame.width, frame.height))
   scene = Scene {
-    light: Light(@time, view.camera.size.x / F32(width)),
+    light: Light(yard.today, yard.gardener.hand, @time, view.camera.size.x / F32(width)),
     tops: Treetops { time: @time, wind: yard.gusts.wind(), gap: yard.gardener.hand },
     sacks: gpu.Buffer.of(@sacks.list(yard.leaves, yard.bag)),
     people: gpu.Buffer.of([yard.gardener]),
@@ -83,9 +84,11 @@ pub fn Picture.draw(edit self, canvas: HTMLCanvasElement, yard: Yard, seconds: F
     @draw_overhead(edit pass, scene)
   })
 
+  daylight = scene.light
   frame.render_to_screen(shading.black, (edit pass) => pass.fill(pixel => {
     vignette = 1.08 - (pixel.uv - vec2(0.5, 0.5)).length_squared() * 0.6
-    develop(pixel.sample(layers, view.unturn(pixel.uv)).rgb() * vignette)
+    color = pixel.sample(layers, view.unturn(pixel.uv)).rgb()
+    develop(daylight.through_mist(color, view.point_at(pixel.uv)) * vignette)
   }))
 }
 
@@ -125,9 +128,9 @@ fn Picture.cast_shadows(self, edit pass: g.RenderPass, scene: Scene) {
 
 // The grass and the leaves on it are drawn in their own colors, and then lit all at once.
 fn Picture.draw_ground(self, edit pass: g.RenderPass, yard: Yard, scene: Scene, shade: Shadows) {
-  pass.fill(pixel => lawn.color(pixel, @grass))
+  pass.fill(pixel => lawn.color(pixel, @grass, scene.light))
   lying = gpu.Buffer.of(roster.lying(yard.leaves))
-  @foliage.draw(edit pass, lying, scene.light, shading.white, scene.tops)
+  @foliage.draw(edit pass, lying, scene.light, scene.tops, _ => shading.white)
   pass.fill_with_alpha(:multiply, pixel => shade.on_ground(pixel.position_2d()).opaque())
 }
 
@@ -135,6 +138,10 @@ fn Picture.draw_standing(self, edit pass: g.RenderPass, scene: Scene, shade: Sha
   pass.draw_quads(@fixtures, :premultiplied, buildings.quad, (pixel, fixture) => {
     at = pixel.position_2d()
     buildings.paint(fixture, at, shade.light).under(shade.on_top(at))
+  })
+
+  pass.draw_quads(gpu.Buffer.of(lanterns.places), :premultiplied, lanterns.quad, (pixel, place) => {
+    lanterns.color(place, pixel.position_2d(), shade.light)
   })
 
   pass.draw_quads(
@@ -148,8 +155,14 @@ fn Picture.draw_standing(self, edit pass: g.RenderPass, scene: Scene, shade: Sha
   )
 
   // The gardener wades through the flying leaves, and isn't lost under them.
-  @wisps.draw(edit pass, scene.light.falling(1))
-  @foliage.draw(edit pass, scene.flying, scene.light, scene.light.falling(1.25), scene.tops)
+  @wisps.draw(edit pass, scene.light.sky + scene.light.sun)
+  @foliage.draw(
+    edit pass,
+    scene.flying,
+    scene.light,
+    scene.tops,
+    at => scene.light.falling(at, 1.25),
+  )
   pass.draw_quads(scene.people, :premultiplied, figure.quad, (pixel, person) => {
     at = pixel.position_2d()
     figure.paint(person, at, shade.light).under(shade.on_top(at))
@@ -164,12 +177,12 @@ fn Picture.draw_overhead(self, edit pass: g.RenderPass, scene: Scene) {
     limb => treetops.quad(tops.bend(limb)),
     (pixel, limb) => {
       at = pixel.position_2d()
-      treetops.paint(tops.bend(limb), at, sun).under(sun.falling(0.8))
+      treetops.paint(tops.bend(limb), at, sun).under(sun.falling(at, 0.8))
         * (0.4 + tops.opacity(at) * 0.6)
     },
   )
 
-  @foliage.draw(edit pass, scene.hanging, sun, sun.falling(1.5), tops)
+  @foliage.draw(edit pass, scene.hanging, sun, tops, at => sun.falling(at, 1.5))
 }
 
 // Rolls bright colors off gently, as film does, and leaves the dark ones as they are.

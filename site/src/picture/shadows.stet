@@ -62,7 +62,7 @@ fn Shadows.depth(self, point: Vec2) -> F32 { @relief.sample(point / grid.extent)
 
 // The light on something that stands above the leaves.
 pub fn Shadows.on_top(self, point: Vec2) -> Rgb {
-  @light.falling(1 - @at(point + @light.shadow * 3).g * 0.75)
+  @light.falling(point, 1 - @at(point + @light.shadow * 3).g * 0.75)
 }
 
 // The light on the grass, or on the top of a stack.
@@ -72,5 +72,5 @@ pub fn Shadows.on_ground(self, point: Vec2) -> Rgb {
   behind_pile = smoothstep(3, 12, @depth(point - @light.shadow * 5) - depth)
   facing = 1 + (slope * 0.22).tanh() * (if slope > 0 { 0.5 } else { 0.85 })
   open = (1 - saturate(cast.r)) * (1 - cast.g) * (1 - behind_pile * 0.7)
-  @light.falling(open * facing) * (0.94 + smoothstep(4, 40, depth) * 0.2 - cast.g * 0.2)
+  @light.falling(point, open * facing) * (0.94 + smoothstep(4, 40, depth) * 0.2 - cast.g * 0.2)
 }
