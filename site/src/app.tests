@@ -171,6 +171,7 @@ test "leaves that are bagged are counted for their tree, and a full bag goes out
   wait(1500ms)
   look(tab)
   expect is_burlap(color_of(tab, vec2(134.2, 77)))
+  expect count_near(tab, vec2(140, 78), is_red) >= 6
   expect is_burlap(color_of(tab, sacks.place_in_lane(0) - vec2(1.4, 0.8)))
   expect not is_burlap(color_of(tab, sacks.place_in_lane(1) - vec2(1.4, 0.8)))
 }

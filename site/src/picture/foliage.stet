@@ -4,6 +4,7 @@ import graphics as g
 import math { tau }
 import shading { Rgb, Rgba, Vec2, Vec4, direction, mix, noise, random, smoothstep, srgb, vec2 }
 import shading
+import ../bag { Bag }
 import ../leaves { Leaf, Leaves, leaf_count, leaves_per_tree, tree_count, tree_of }
 import ../outlines
 import ../trees { Crown, Species }
@@ -28,7 +29,7 @@ const palettes: [[Rgb; 3]; tree_count] = [
 const withered = srgb(0x84542a)
 
 // `shade` runs from 0 to 1.
-pub fn color_of(tree: leaves.Tree, shade: F32) -> Rgb {
+fn color_of(tree: leaves.Tree, shade: F32) -> Rgb {
   palettes[tree][0].mix(palettes[tree][1], shade)
 }
 
@@ -37,8 +38,8 @@ data Pose { at: Vec2, height: F32, turn: F32, roll: F32 = 0, wetness: F32 = 0 }
 
 pub type Foliage { atlas: g.Texture, poses: gpu.Buffer<Pose> }
 
-pub fn Foliage.new(all: Leaves, crowns: [Crown]) -> Foliage {
-  words = roster.places(all)
+pub fn Foliage.new(all: Leaves, open: Bag, crowns: [Crown]) -> Foliage {
+  words = roster.places(all, open)
   poses = List.filled_by(leaf_count, leaf => {
     turn = random(leaf + 600_000) * tau
     if words[leaf] != 0 {
@@ -78,8 +79,8 @@ fn draw_atlas() -> g.Texture {
 }
 
 // Each pose glides after its leaf, which hides the jump from one cell to the next.
-pub fn Foliage.follow(edit self, all: Leaves, seconds: F32) {
-  words = gpu.Buffer.of(roster.places(all))
+pub fn Foliage.follow(edit self, all: Leaves, open: Bag, seconds: F32) {
+  words = gpu.Buffer.of(roster.places(all, open))
   share = 1 - (seconds * -22).exp()
   @poses.each((leaf, edit pose) => {
     word = words.items()[leaf]

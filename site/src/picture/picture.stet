@@ -37,6 +37,7 @@ data Scene {
   tops: Treetops,
   sacks: gpu.Buffer<Sack>,
   people: gpu.Buffer<Gardener>,
+  bagged: gpu.Buffer<u32>,
   flying: gpu.Buffer<u32>,
   hanging: gpu.Buffer<u32>,
 }
@@ -44,7 +45,7 @@ data Scene {
 pub fn Picture.new(yard: Yard) -> Picture {
   Picture {
     grass: lawn.grow_grass(),
-    foliage: Foliage(yard.leaves, yard.crowns),
+    foliage: Foliage(yard.leaves, yard.bag, yard.crowns),
     fixtures: gpu.Buffer.of(plan.fixtures()),
     limbs: gpu.Buffer.of(yard.crowns.flat_map(crown => crown.limbs)),
     sacks: Sacks(yard.leaves),
@@ -54,7 +55,7 @@ pub fn Picture.new(yard: Yard) -> Picture {
 // `seconds` is how long it's been since the last frame.
 pub fn Picture.draw(edit self, canvas: HTMLCanvasElement, yard: Yard, seconds: F32) {
   @time += seconds
-  @foliage.follow(yard.leaves, seconds)
+  @foliage.follow(yard.leaves, yard.bag, seconds)
   @sacks.step(yard.leaves, yard.bag, seconds)
   @wisps.step(yard.air, yard.gardener, seconds)
 
@@ -66,6 +67,7 @@ pub fn Picture.draw(edit self, canvas: HTMLCanvasElement, yard: Yard, seconds: F
     tops: Treetops { time: @time, wind: yard.gusts.wind(), gap: yard.gardener.hand },
     sacks: gpu.Buffer.of(@sacks.list(yard.leaves, yard.bag)),
     people: gpu.Buffer.of([yard.gardener]),
+    bagged: gpu.Buffer.of(roster.bagged(yard.leaves)),
     flying: gpu.Buffer.of(roster.flying(yard.leaves)),
     hanging: gpu.Buffer.of(roster.hanging(yard.leaves)),
   }
@@ -153,6 +155,8 @@ fn Picture.draw_standing(self, edit pass: g.RenderPass, scene: Scene, shade: Sha
       sack.paint(at, shade.light).under(shade.on_top(at))
     },
   )
+
+  @foliage.draw(edit pass, scene.bagged, scene.light, scene.tops, at => shade.on_top(at))
 
   // The gardener wades through the flying leaves, and isn't lost under them.
   @wisps.draw(edit pass, scene.light.sky + scene.light.sun)

@@ -1,6 +1,8 @@
 // What the GPU is told about the leaves in each frame. It's packed into plain words, since a page
 // can send those far faster than it can records.
-import shading { Vec2, vec2 }
+import math { tau }
+import shading { Vec2, direction, random, vec2 }
+import ../bag { Bag }
 import ../drifts
 import ../grid
 import ../grip { Dampness }
@@ -29,8 +31,8 @@ pub fn unpack(word: u32) -> Place {
   }
 }
 
-// A word for each leaf, which is 0 if it isn't in the yard.
-pub fn places(all: Leaves) -> List<u32> {
+// A word for each leaf, which is 0 unless it's in the yard or at the top of the open bag.
+pub fn places(all: Leaves, open: Bag) -> List<u32> {
   var words = List.filled(leaf_count, u32(0))
   for cell in 0..grid.cell_count {
     for leaf in all.stacks[cell] {
@@ -42,8 +44,20 @@ pub fn places(all: Leaves) -> List<u32> {
     words[flier.leaf] = pack(flier.flight.at, flier.flight.height, all.dampness[flier.leaf])
   }
 
+  spread = 1.5 + F32(bag.in_open_bag(all)) / F32(bag.capacity) * (bag.radius - 3.2)
+  for leaf in top_of_bag(all) {
+    offset = direction(random(leaf) * tau) * (random(leaf + 1).sqrt() * spread)
+    words[leaf] = pack(open.at + offset, 0, 0)
+  }
+
   words
 }
+
+fn top_of_bag(all: Leaves) -> [Leaf] {
+  all.in_bags[all.in_bags.size - min(bag.in_open_bag(all), 400)..]
+}
+
+pub fn bagged(all: Leaves) -> List<u32> { top_of_bag(all).map(leaf => entry(leaf, 1)) }
 
 // An entry in a list to draw has a leaf's number, and how many others lie on top of it.
 fn entry(leaf: Leaf, burial: Int) -> u32 { u32(leaf + (burial << 20)) }

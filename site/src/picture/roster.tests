@@ -14,5 +14,14 @@ test "higher leaves are drawn later, and deeply buried ones aren't drawn" {
   expect lying(all).map(leaf_of)
     == [39_999, 39_998, 19_997, 39_997, 19_996, 19_995, 19_994, 19_993, 19_992, 19_991]
   expect lying(all).map(burial_of) == [2.0, 1.0, 6.0, 0.0, 5.0, 4.0, 3.0, 2.0, 1.0, 0.0]
-  expect places(all).count(word => word != 0) == 12
+  expect places(all, Bag { at: vec2(50, 50) }).count(word => word != 0) == 12
+}
+
+test "bagged leaves are shown in the open bag, until it's full and taken away" {
+  var all = Leaves(Plan([]))
+  heap(edit all, grid.cell(10, 10), bag.capacity + 3)
+  while all.bag(grid.cell(10, 10)) {}
+  words = places(all, Bag { at: vec2(50, 50) })
+  expect bagged(all).size == 3
+  expect bagged(all).all(one => (unpack(words[leaf_of(one)]).at - vec2(50, 50)).length() < 2)
 }

@@ -3,22 +3,14 @@ import math { pi }
 import shading { Quad, Vec2, direction, fract, mix, noise, random, smoothstep, srgb, vec2 }
 import ../bag { Bag }
 import ../leaves { Leaves }
-import ./foliage
 import ./light { Light }
 import ./shapes { Paint }
 
 const burlap = srgb(0xc8a878)
 const toss_seconds: F32 = 1.3
 
-// `fill` runs from 0 to 1, at which the sack is tied. `tree` is where its top leaf is from.
-pub data Sack {
-  at: Vec2,
-  radius: F32,
-  height: F32,
-  fill: F32,
-  tree: leaves.Tree = 0,
-  seed: F32 = 0,
-}
+// `fill` runs from 0 to 1, at which the sack is tied.
+pub data Sack { at: Vec2, radius: F32, height: F32, fill: F32, seed: F32 = 0 }
 
 data Toss { from: Vec2, progress: F32 = 0 }
 
@@ -49,7 +41,6 @@ pub fn Sacks.list(self, all: Leaves, open: Bag) -> List<Sack> {
       radius: bag.radius * (1 + open.raised * 0.12),
       height: 2.5 + open.raised * 4,
       fill: F32(bag.in_open_bag(all)) / F32(bag.capacity),
-      tree: leaves.tree_of(all.in_bags.last() else 0),
     },
   ].list()
 
@@ -81,23 +72,20 @@ pub fn Sack.paint(self, point: Vec2, light: Light) -> Paint {
   paint
 }
 
-// The leaves rise toward the rim as it fills, and a pale band creeps around the rim to show how
-// far.
+// A blue band creeps around the rolled rim, to show how full it is.
 fn Sack.paint_open(self, edit paint: Paint, at: Vec2, sun: Vec2) {
-  (from_middle, angle) = (at.length(), at.x.atan2(0.0001 - at.y))
-  folds = noise(direction(angle) * 5) * 0.5
-  paint.cover(
-    from_middle - @radius,
-    burlap * (0.06 + from_middle * 0.03 + folds * 0.15 - at.dot(sun) * 0.02),
-  )
+  angle = at.x.atan2(0.0001 - at.y)
+  folds = noise(direction(angle) * 6 + vec2(at.length() * 0.3, 0))
+  outside = at.length() - @radius + (angle * 4 + 1).cos() * 0.28 + folds * 0.3 - 0.2
+  handles = ((vec2(at.x.abs(), at.y) - vec2(@radius + 0.1, 0)).length() - 1.3).abs() - 0.22
+  paint.cover(handles, srgb(0x2a6aa8))
 
-  heap = from_middle - @radius * 0.85 * @fill.sqrt() + noise(at * 1.7) * 0.8 - 0.2
-  leaf = foliage.color_of(@tree, noise(at * 1.3))
-    * (0.15 + smoothstep(0.25, 0.6, noise(at * 2.1)) * (0.3 + @fill * 0.6))
-  paint.cover(heap, leaf)
+  depth = smoothstep(0, -3.5, outside)
+  paint.cover(outside, burlap * max(0.24 + folds * 0.16 - depth * 0.24 - at.dot(sun) * 0.025, 0.02))
 
-  rim = (from_middle - @radius + 0.45).abs() - 0.62
-  paint.cover(rim, burlap * (0.7 + folds * 0.6 + at.dot(sun) * 0.03))
+  rim = (outside + 0.45).abs() - 0.62
+  weave = noise(at * 5) * 0.2
+  paint.cover(rim, burlap * (0.55 + folds * 0.3 + weave - rim * 0.4 + at.dot(sun) * 0.03))
   if fract(angle / (2 * pi)) < @fill { paint.cover(rim + 0.34, srgb(0x2a6aa8)) }
 }
 
