@@ -32,3 +32,5 @@ canvas { position: fixed; inset: 0; width: 100%; height: 100%; touch-action: non
 .gust { display: flex; gap: 0.4rem; align-items: center; min-width: 8.5rem; }
 .gust span { display: flex; transition: rotate 1s; }
 .gust.soon { color: #ffc44e; font-weight: 600; }
+
+.toasts { --toasts-inset: auto 1rem 4rem auto; }

@@ -2,6 +2,7 @@
 import browser
 import icons { Icon }
 import widgets/shortcuts { Command }
+import widgets/toasts
 import widgets/tooltips
 import ./gardener { Tool }
 import ./readouts { Readouts }
@@ -41,6 +42,7 @@ view Page() {
       if session.latest is some(report) { <Readouts report={report}/> }
       <Toolbar/>
     }
+    <toasts.ToastList/>
     <tooltips.Tooltips/>
   </main>
 }

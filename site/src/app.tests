@@ -82,6 +82,10 @@ fn is_burlap(color: TestColor) -> Bool {
   color.r > color.g > color.b > color.r * 2 / 5 and color.r > color.b + 55
 }
 
+fn is_blanched(color: TestColor) -> Bool { (color.r - color.g).abs() < 20 and color.b > 80 }
+
+fn is_bare(color: TestColor) -> Bool { is_grass(color) or is_blanched(color) }
+
 fn is_red(color: TestColor) -> Bool { color.r > color.g * 2 and color.r > 80 }
 
 fn is_yellow(color: TestColor) -> Bool { color.r > color.g > color.r * 2 / 3 > color.b }
@@ -108,14 +112,14 @@ test "the gardener goes to the pointer, and holding it down blows the leaves off
   wait(1s)
   look(tab)
   expect is_straw(color_of(tab, vec2(84, 55))) and is_blue(color_of(tab, vec2(86.6, 55)))
-  expect count_near(tab, vec2(84, 42), is_grass) <= 2
+  expect count_near(tab, vec2(84, 42), is_bare) <= 2
 
   tab.pointer_down()
   wait(2s)
   tab.pointer_up()
   wait(1s)
   look(tab)
-  expect count_near(tab, vec2(84, 42), is_grass) >= 7
+  expect count_near(tab, vec2(84, 42), is_bare) >= 7
 }
 
 // Drags the pointer from one point to another in a second, and leaves it held down.
@@ -174,6 +178,22 @@ test "leaves that are bagged are counted for their tree, and a full bag goes out
   expect count_near(tab, vec2(140, 78), is_red) >= 6
   expect is_burlap(color_of(tab, sacks.place_in_lane(0) - vec2(1.4, 0.8)))
   expect not is_burlap(color_of(tab, sacks.place_in_lane(1) - vec2(1.4, 0.8)))
+}
+
+test "raking over a figure uncovers its pale shape, and the page says so" {
+  set_time_limit(5m)
+  tab = open_yard()
+  tab.click("Rake")
+  for y in [F32(36), 46, 56] {
+    drag(tab, vec2(72, y), vec2(118, y))
+    tab.pointer_up()
+  }
+
+  wait(1s)
+  expect tab.is_visible("You've uncovered a pale ginkgo leaf. That's 1 of 5.")
+  look(tab)
+  expect count_near(tab, vec2(91, 44), is_blanched) >= 7
+  expect count_near(tab, vec2(103, 55), is_blanched) == 0
 }
 
 test "the page counts down to the gust" {

@@ -5,7 +5,13 @@ import ./yard { Yard }
 
 pub data TreeCount { key species: Species, hanging: Int, in_yard: Int, bagged: Int }
 
-pub data Report { trees: List<TreeCount>, bagged: Int, seconds_to_gust: Int, gust_degrees: F32 }
+pub data Report {
+  trees: List<TreeCount>,
+  bagged: Int,
+  seconds_to_gust: Int,
+  gust_degrees: F32,
+  found: List<Species>,
+}
 
 pub fn Report.of(autumn: Yard) -> Report {
   all = autumn.leaves
@@ -19,5 +25,6 @@ pub fn Report.of(autumn: Yard) -> Report {
     bagged: all.in_bags.size,
     seconds_to_gust: autumn.gusts.seconds_left().ceil().to_int_clamped(),
     gust_degrees: autumn.gusts.angle().to_degrees().round(),
+    found: autumn.marks.found.map(tree => Species.all[tree]),
   }
 }

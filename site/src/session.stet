@@ -4,17 +4,19 @@ import browser
 import gpu
 import graphics
 import shading { vec2 }
+import widgets/toasts
 import ./gardener { Request, Tool }
 import ./picture/framing { Framing }
 import ./picture/picture { Picture }
 import ./report { Report }
+import ./trees { Species }
 import ./yard { Yard }
 
 const step_seconds = 1.0 / 60.0
 
 pub var has_gpu: Bool? = none
 pub var latest: Report? = none
-pub var request = Request { at: vec2(84, 67) }
+pub var request = Request { at: vec2(84, 65) }
 
 // A picture only works on the GPU that made it, so it has to know when that one has gone.
 var gpus_lost = 0
@@ -69,8 +71,17 @@ fn play_on_this_gpu(canvas: HTMLCanvasElement, edit autumn: Yard) {
       unspent -= step_seconds
     }
 
-    @latest = Report.of(autumn)
+    publish(Report.of(autumn))
     graphics.resize_to_display(canvas)
     shown.draw(canvas, autumn, F32(seconds))
   }
+}
+
+fn publish(now: Report) {
+  for k in (@latest?.found.size else 0)..now.found.size {
+    name = now.found[k].title.lower_ascii()
+    toasts.show("You've uncovered a pale {name} leaf. That's {k + 1} of {Species.all.size}.")
+  }
+
+  @latest = now
 }

@@ -3,7 +3,7 @@ import math { tau }
 import shading { Vec2, direction, noise, random, smoothstep, vec2 }
 import ./dice { Dice }
 import ./flight { Flight }
-import ./grid
+import ./grid { Cell }
 import ./leaves { Leaf, Leaves, Tree }
 import ./plan
 
@@ -98,23 +98,30 @@ pub fn drop_leaf(edit fallen: Leaves, tree: Tree, crown: Crown) {
 // mingle where they meet.
 pub fn drop_early_leaves(edit fallen: Leaves, edit dice: Dice) {
   streaks = vec2(dice.roll(), dice.roll()) * 100
-  for _ in last_leaves..leaves.leaves_per_tree {
+  for _ in 0..leaves.leaves_per_tree {
     for tree in 0..leaves.tree_count {
-      at = early_landing(fallen, tree, streaks, edit dice)
-      fallen.shed(tree, leaf => Flight(at, 0, leaf))
-      if fallen.aloft.size > 0 { fallen.land(fallen.aloft.size - 1, grid.cell_at(at)) }
+      if fallen.hanging[tree] <= last_leaves { continue }
+      drop_on(edit fallen, tree, early_landing(fallen, tree, streaks, edit dice))
     }
   }
 }
 
+// Takes a leaf from a tree straight to a cell.
+pub fn drop_on(edit fallen: Leaves, tree: Tree, cell: Cell) {
+  slot = fallen.aloft.size
+  fallen.shed(tree, leaf => Flight(grid.center(cell), 0, leaf))
+  if slot < fallen.aloft.size { fallen.land(slot, cell) }
+}
+
 // Most leaves lie near their tree, in streaks that past winds have combed. A few have strayed far.
-fn early_landing(fallen: Leaves, tree: Tree, streaks: Vec2, edit dice: Dice) -> Vec2 {
+fn early_landing(fallen: Leaves, tree: Tree, streaks: Vec2, edit dice: Dice) -> Cell {
   loop {
     spread = Species.all[tree].reach * (if dice.chance(0.12) { 2.4 } else { 0.95 })
     at = trunk(tree) + vec2(3, 4) + dice.scatter(spread)
-    if not fallen.plan.is_lawn(grid.cell_at(at)) { continue }
-    if dice.chance(F32(fallen.depth(grid.cell_at(at)) - 8) / 18) { continue }
+    cell = grid.cell_at(at)
+    if not fallen.plan.is_lawn(cell) { continue }
+    if dice.chance(F32(fallen.depth(cell) - 8) / 18) { continue }
     combed = noise(vec2(at.x * 0.055 + at.y * 0.03, at.y * 0.14 - at.x * 0.05) + streaks)
-    if dice.chance(0.025 + smoothstep(0.36, 0.75, combed)) { return at }
+    if dice.chance(0.025 + smoothstep(0.36, 0.75, combed)) { return cell }
   }
 }

@@ -8,9 +8,11 @@ import ./day { Day }
 import ./dew
 import ./dice { Dice }
 import ./drifts
+import ./figures
 import ./flight { step_seconds }
 import ./gusts { Gusts }
 import ./leaves { Leaves }
+import ./marks { Marks }
 import ./plan { Plan }
 import ./rake
 import ./trees { Crown }
@@ -20,22 +22,26 @@ pub type Yard {
   pub readonly leaves: Leaves,
   pub readonly crowns: List<Crown>,
   pub readonly gardener: Gardener,
-  pub readonly bag: Bag = Bag { at: vec2(66, 78) },
+  pub readonly bag: Bag = Bag { at: vec2(89, 85) },
   pub readonly gusts: Gusts,
   pub readonly today: Day = day.mid_morning,
+  pub readonly marks: Marks,
+  steps: u32 = 0,
   dice: Dice,
 }
 
 pub fn Yard.new(seed: u32) -> Yard {
   layout = Plan(plan.fixtures())
   var dice = Dice(seed), fallen = Leaves(layout)
+  figures.lay_out(edit fallen)
   trees.drop_early_leaves(edit fallen, edit dice)
   dew.soak(edit fallen, day.mid_morning.dew())
   Yard {
     air: Air(layout),
+    marks: Marks(fallen),
     leaves: fallen,
     crowns: trees.crowns(),
-    gardener: Gardener(vec2(84, 78), vec2(0, -1)),
+    gardener: Gardener(vec2(84, 76), vec2(0, -1)),
     gusts: Gusts { number: seed *% 100 },
     dice,
   }
@@ -44,6 +50,8 @@ pub fn Yard.new(seed: u32) -> Yard {
 // Moves the yard on by a sixtieth of a second.
 pub fn Yard.step(edit self, request: Request) {
   @work(request)
+  @steps = @steps +% 1
+  if @steps % 60 == 0 { @marks.tick(@leaves) }
   @today.step(step_seconds)
   dew.step(edit @leaves, edit @dice, @today.dew())
   @gusts.step(step_seconds)

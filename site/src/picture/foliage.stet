@@ -5,6 +5,8 @@ import math { tau }
 import shading { Rgb, Rgba, Vec2, Vec4, direction, mix, noise, random, smoothstep, srgb, vec2 }
 import shading
 import ../bag { Bag }
+import ../drifts
+import ../grid
 import ../leaves { Leaf, Leaves, leaf_count, leaves_per_tree, tree_count, tree_of }
 import ../outlines
 import ../trees { Crown, Species }
@@ -41,7 +43,7 @@ pub type Foliage { atlas: g.Texture, poses: gpu.Buffer<Pose> }
 pub fn Foliage.new(all: Leaves, open: Bag, crowns: [Crown]) -> Foliage {
   words = roster.places(all, open)
   poses = List.filled_by(leaf_count, leaf => {
-    turn = random(leaf + 600_000) * tau
+    turn = first_turn(leaf)
     if words[leaf] != 0 {
       return Pose { at: roster.unpack(words[leaf]).at, height: 0, turn }
     }
@@ -128,7 +130,7 @@ pub fn Foliage.draw(
       in_crown = smoothstep(11, trees.crown_height, pose.height)
       shade = mix(1, treetops.dome_shade(tree_of(leaf), pose.at, light), in_crown)
       corner =
-        pose.corner(leaf, local, light, tint(pose.at) * (shade - roster.burial_of(entry) * 0.11))
+        pose.corner(leaf, local, light, tint(pose.at) * (shade - roster.count_of(entry) * 0.11))
       size =
         mix(1, smoothstep(0, 0.25, tops.opacity(pose.at) * 1.3 - random(leaf) - 0.05), in_crown)
       (camera.project(pose.at + pose.reach(leaf, local) * size), corner)
@@ -160,6 +162,32 @@ pub fn Foliage.cast(
     (pixel, uv, _) => shadows.high(pixel.sample(@atlas, uv).b * 0.9),
   )
 }
+
+// Draws the outline that a leaf has left in each cell, as bright as the grass there is pale.
+pub fn Foliage.press(self, edit pass: g.RenderPass, prints: gpu.Buffer<u32>) {
+  camera = pass.camera
+  pass.draw(
+    :triangles,
+    grid.cell_count * quads.corners_each,
+    1,
+    :max,
+    (number, _) => {
+      cell = try grid.Cell.of(number / quads.corners_each)
+      entry = try prints.items().get(cell)
+      (leaf, seconds, local) = (roster.leaf_of(entry), roster.count_of(entry), quads.corner(number))
+      pose = Pose { at: drifts.resting_place(leaf, cell), height: 0, turn: first_turn(leaf) }
+
+      // Some leaves lay flatter than others, so these marks are a scatter of single outlines. Solid
+      // marks are drawn by the lawn, and outlines would only fray their edges.
+      flatness = random(leaf + cell).powi(6) * 0.8 + 0.2
+      pallor = flatness * seconds / (seconds + 330) * smoothstep(1700, 1200, seconds)
+      (camera.project(pose.at + pose.reach(leaf, local)), (atlas_uv(leaf, local), pallor))
+    },
+    (pixel, corner, _) => shading.gray(pixel.sample(@atlas, corner.0).r * corner.1).opaque(),
+  )
+}
+
+fn first_turn(leaf: Leaf) -> F32 { random(leaf + 600_000) * tau }
 
 fn atlas_uv(leaf: Leaf, local: Vec2) -> Vec2 {
   vec2((F32(tree_of(leaf)) + local.x * 0.5 + 0.5) / F32(tree_count), local.y * 0.5 + 0.5)

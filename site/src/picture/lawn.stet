@@ -1,4 +1,5 @@
 // The ground under the leaves: mown grass inside the fence, a meadow beyond it, and a lane.
+import gpu
 import graphics as g
 import math { tau }
 import shading { Rgb, Rgba, Vec2, direction, fract, noise, random, rgb, smoothstep, srgb, vec2 }
@@ -6,6 +7,7 @@ import shading
 import ../grid
 import ./light { Light }
 import ./quads
+import ./roster
 
 // The grass is drawn once, on a tile that's this many cells wide and repeats.
 const tile_cells: F32 = 44
@@ -56,22 +58,39 @@ fn blade(copy_number: Size) -> Blade {
   }
 }
 
-pub fn color(pixel: g.Fragment, grass: g.Texture, light: Light) -> Rgb {
+pub fn color(pixel: g.Fragment, grass: g.Texture, pallor: g.Texture, light: Light) -> Rgb {
   at = pixel.position_2d()
   tuft = pixel.sample(grass, at / tile_cells)
   patches = noise(at * 0.07) * 0.6 + noise(at * 0.23) * 0.4
   stripe = smoothstep(-0.25, 0.25, ((at.x + at.y * 0.35) * 0.33).sin())
   mown = srgb(0x4a7a30).mix(srgb(0x7a9a38), patches * 0.7 + tuft.g * 0.6) * (0.9 + stripe * 0.2)
+  blanched = mown.mix(srgb(0xdcdc92), shading.saturate(pallor.sample(at / grid.extent).r) * 0.85)
   meadow = srgb(0x2c4a2a).mix(srgb(0x70743a), patches.powi(2) + tuft.g * 0.5)
 
   from_middle = (at - grid.extent * 0.5).abs() - grid.extent * 0.5
-  green = mown.mix(meadow, smoothstep(-3.5, -2.5, max(from_middle.x, from_middle.y))) * tuft.r
+  green = blanched.mix(meadow, smoothstep(-3.5, -2.5, max(from_middle.x, from_middle.y))) * tuft.r
     + dewdrops(at, tuft.r, light)
 
   // The grass straggles over the lane's edges.
   on_lane = min(at.y - lane_top, lane_bottom - at.y) - tuft.r + 0.5
   if on_lane < 0 { return green }
   green.mix(paving(at), smoothstep(0, 0.25, on_lane))
+}
+
+// Where leaves have lain very long, their prints have run together into one pale shape. Blending
+// the four nearest cells gives it a smooth edge.
+pub fn solid_pallor(prints: gpu.Buffer<u32>, at: Vec2) -> F32 {
+  first = grid.cell_at(at - vec2(0.5, 0.5))
+  toward = (at - vec2(0.5, 0.5)).map(fract)
+  var seconds: F32 = 0
+  for south in 0..2 {
+    for east in 0..2 {
+      weight = (F32(1 - east) - toward.x).abs() * (F32(1 - south) - toward.y).abs()
+      seconds += roster.count_of(prints.items()[grid.beside(first, east, south)]) * weight
+    }
+  }
+
+  smoothstep(1000, 1700, seconds) * (0.72 + noise(at * 0.8) * 0.28)
 }
 
 // Dew silvers the tips of the blades, and a few drops twinkle.

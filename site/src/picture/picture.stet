@@ -4,6 +4,7 @@ import gpu
 import graphics as g
 import shading { Rgb, smoothstep, vec2 }
 import ../gardener { Gardener }
+import ../grid
 import ../plan { Fixture }
 import ../trees { Limb }
 import ../yard { Yard }
@@ -79,9 +80,10 @@ pub fn Picture.draw(edit self, canvas: HTMLCanvasElement, yard: Yard, seconds: F
     yard.leaves,
     (edit pass) => @cast_shadows(edit pass, scene),
   )
+  pallor = @draw_pallor(edit frame, yard)
   layers = frame.render_to_texture(width, height, shading.transparent, (edit pass) => {
     pass.camera = view.camera
-    @draw_ground(edit pass, yard, scene, shade)
+    @draw_ground(edit pass, yard, scene, shade, pallor)
     @draw_standing(edit pass, scene, shade)
     @draw_overhead(edit pass, scene)
   })
@@ -128,9 +130,26 @@ fn Picture.cast_shadows(self, edit pass: g.RenderPass, scene: Scene) {
   @foliage.cast(edit pass, scene.flying, sun, tops)
 }
 
+fn Picture.draw_pallor(self, edit frame: g.Frame, yard: Yard) -> g.Texture {
+  (width, height) = (grid.columns * 8, grid.rows * 8)
+  frame.render_to_texture(width, height, shading.transparent, format: :r8, (edit pass) => {
+    pass.camera = shading.Camera2d { top_left: vec2(0, 0), size: grid.extent }
+    prints = gpu.Buffer.of(roster.prints(yard.marks))
+    pass.fill(pixel => shading.gray(lawn.solid_pallor(prints, pixel.position_2d())))
+    @foliage.press(edit pass, prints)
+  })
+}
+
 // The grass and the leaves on it are drawn in their own colors, and then lit all at once.
-fn Picture.draw_ground(self, edit pass: g.RenderPass, yard: Yard, scene: Scene, shade: Shadows) {
-  pass.fill(pixel => lawn.color(pixel, @grass, scene.light))
+fn Picture.draw_ground(
+  self,
+  edit pass: g.RenderPass,
+  yard: Yard,
+  scene: Scene,
+  shade: Shadows,
+  pallor: g.Texture,
+) {
+  pass.fill(pixel => lawn.color(pixel, @grass, pallor, scene.light))
   lying = gpu.Buffer.of(roster.lying(yard.leaves))
   @foliage.draw(edit pass, lying, scene.light, scene.tops, _ => shading.white)
   pass.fill_with_alpha(:multiply, pixel => shade.on_ground(pixel.position_2d()).opaque())

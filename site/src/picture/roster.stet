@@ -7,6 +7,7 @@ import ../drifts
 import ../grid
 import ../grip { Dampness }
 import ../leaves { Leaf, Leaves, leaf_count }
+import ../marks { Marks }
 
 // Leaves that are deeper in a stack than this can't be seen.
 const visible_depth = 7
@@ -59,12 +60,13 @@ fn top_of_bag(all: Leaves) -> [Leaf] {
 
 pub fn bagged(all: Leaves) -> List<u32> { top_of_bag(all).map(leaf => entry(leaf, 1)) }
 
-// An entry in a list to draw has a leaf's number, and how many others lie on top of it.
-fn entry(leaf: Leaf, burial: Int) -> u32 { u32(leaf + (burial << 20)) }
+// An entry in a list to draw has a leaf's number, and a count. That's usually how many
+// others lie on top of it.
+fn entry(leaf: Leaf, count: Int) -> u32 { u32(leaf + (count << 20)) }
 
 pub fn leaf_of(word: u32) -> Leaf { min(Int(word & 0xfffff), leaf_count - 1) }
 
-pub fn burial_of(word: u32) -> F32 { F32(word >> 20) }
+pub fn count_of(word: u32) -> F32 { F32(word >> 20) }
 
 // The lying leaves that can be seen, from the lowest level to the highest. It's a counting sort.
 pub fn lying(all: Leaves) -> List<u32> {
@@ -101,3 +103,6 @@ pub fn hanging(all: Leaves) -> List<u32> {
 
   order
 }
+
+// A word for each cell, with the leaf that has left its print there, and for how many seconds.
+pub fn prints(lawn: Marks) -> List<u32> { lawn.cells.map(mark => entry(mark.print, mark.covered)) }

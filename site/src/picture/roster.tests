@@ -13,7 +13,7 @@ test "higher leaves are drawn later, and deeply buried ones aren't drawn" {
   heap(edit all, grid.cell(11, 10), 3, tree: 1)
   expect lying(all).map(leaf_of)
     == [39_999, 39_998, 19_997, 39_997, 19_996, 19_995, 19_994, 19_993, 19_992, 19_991]
-  expect lying(all).map(burial_of) == [2.0, 1.0, 6.0, 0.0, 5.0, 4.0, 3.0, 2.0, 1.0, 0.0]
+  expect lying(all).map(count_of) == [2.0, 1.0, 6.0, 0.0, 5.0, 4.0, 3.0, 2.0, 1.0, 0.0]
   expect places(all, Bag { at: vec2(50, 50) }).count(word => word != 0) == 12
 }
 
