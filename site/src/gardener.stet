@@ -37,13 +37,14 @@ pub fn Gardener.new(at: Vec2, aim: Vec2) -> Gardener {
 
 pub fn Gardener.is_using(self, tool: Tool) -> Bool { @is_working and @tool == tool }
 
-pub fn Gardener.step(edit self, request: Request) {
+// `ease` is the share of its top speed that the hand can reach.
+pub fn Gardener.step(edit self, request: Request, ease: F32 = 1) {
   goal = request.at.max(vec2(-6, -3)).min(grid.extent + vec2(6, 6))
 
   // A finger that lands somewhere new hasn't swept over the lawn on its way there.
   if not @is_working or request.tool != @tool { @hand = goal }
   gap = goal - @hand
-  @hand += gap.normalize_or_zero() * min(gap.length() * 0.4, longest_stroke)
+  @hand += gap.normalize_or_zero() * min(gap.length() * 0.4, longest_stroke * ease)
   @heading = turned(@heading, if @is_working { gap } else { @aim }, min(gap.length() + 0.1, 0.4))
 
   (@tool, @is_working) = (request.tool, request.is_pressed)

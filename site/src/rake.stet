@@ -22,6 +22,13 @@ pub fn is_under(head: Vec2, heading: Vec2, cell: Cell) -> Bool {
   aside.abs() <= half_width and -1.6 < offset.dot(heading) - curve(aside) < 0.6
 }
 
+// How much of its speed the rake keeps, from 0 to 1, against the leaves that are heaped before it.
+pub fn ease(all: Leaves, head: Vec2, heading: Vec2) -> F32 {
+  var load = 0
+  grid.each_cell_near(head + heading * 3, half_width, cell => load += all.depth(cell))
+  max(1 / (1 + (F32(load) / 2500).powi(2)), 0.1)
+}
+
 // Drags the head from one point to another, pushing the leaves ahead of it.
 pub fn drag(edit all: Leaves, from: Vec2, to: Vec2) {
   heading = (to - from).normalize() else return

@@ -69,7 +69,8 @@ pub fn Yard.step(edit self, request: Request) {
 
 fn Yard.work(edit self, request: Request) {
   before = @gardener
-  @gardener.step(request)
+  ease = if before.is_using(:rake) { rake.ease(@leaves, before.hand, before.heading) } else { 1 }
+  @gardener.step(request, ease: ease)
   match @gardener.tool {
     :blower => blower.blow(edit @air, @gardener)
     :rake if before.is_using(:rake) => rake.drag(edit @leaves, before.hand, @gardener.hand)

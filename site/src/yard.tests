@@ -55,10 +55,22 @@ test "the rake only moves leaves while it's held down, and not on its way to a n
   expect leaves_near(yard.leaves, vec2(38, 54), 3) * 10 < before
 }
 
+test "a deep load slows the rake, which is quick over bare grass" {
+  (y, is_slowed) = each((F32(12), true), (F32(101), false))
+  var yard = Yard(1)
+  yard.step(Request { at: vec2(5, y), tool: :rake, is_pressed: true })
+  for _ in 0..60 {
+    yard.step(Request { at: vec2(170, y), tool: :rake, is_pressed: true })
+  }
+
+  expect (yard.gardener.hand.x < 90) == is_slowed
+}
+
 test "a deep load stays ahead of the rake" {
   var yard = Yard(1)
-  for k in 0..200 {
-    yard.step(Request { at: vec2(10 + F32(k) * 0.35, 50), tool: :rake, is_pressed: true })
+  yard.step(Request { at: vec2(10, 50), tool: :rake, is_pressed: true })
+  for _ in 0..360 {
+    yard.step(Request { at: vec2(80, 50), tool: :rake, is_pressed: true })
   }
 
   expect leaves_near(yard.leaves, vec2(70, 50), 5) < 15
