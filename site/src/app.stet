@@ -8,16 +8,23 @@ import ./gardener { Tool }
 import ./readouts { Readouts }
 import ./session
 
-const commands: List<Command<Tool>> = [
-  Command { id: Tool.blower, label: "Blower", keys: "1" },
-  Command { id: Tool.rake, label: "Rake", keys: "2" },
-  Command { id: Tool.bag, label: "Bag", keys: "3" },
-]
+// The player either holds a tool, or watches the gardener work.
+table Choice | label: Str | tool: Tool? | hint: Str {
+  blower     | "Blower"   | Tool.blower | "Hold to blow, and sweep from side to side. Wet leaves hang on."
+  rake       | "Rake"     | Tool.rake   | "Drag to push leaves along. It shifts the wet ones too."
+  bag        | "Bag"      | Tool.bag    | "Press to carry the bag. Put it down by a pile, and herd the leaves in."
+  watch      | "Watch"    | none        | "The gardener is working alone. Press in the yard to take over."
+}
 
-table hint(tool: Tool) -> Str {
-  :blower => "Hold to blow, and sweep from side to side. Wet leaves hang on."
-  :rake   => "Drag to push leaves along. It shifts the wet ones too."
-  :bag    => "Press to carry the bag. Put it down by a pile, and herd the leaves in."
+const commands =
+  Choice.all.map(choice => Command { id: choice, label: choice.label, keys: "{Int(choice) + 1}" })
+
+live chosen = Choice.all.first_where(
+  choice => not session.is_watching and choice.tool == session.request.tool
+) else Choice.watch
+
+fn choose(choice: Choice) {
+  if choice.tool is some(tool) { session.choose(tool) } else { session.watch() }
 }
 
 view Page() {
@@ -25,7 +32,7 @@ view Page() {
 
   <main
     class="dark"
-    on.keydown={if @keys.press(event, commands) is some(tool) { session.choose(tool) }}
+    on.keydown={if @keys.press(event, commands) is some(choice) { choose(choice) }}
   >
     <canvas
       role="img"
@@ -49,21 +56,22 @@ view Page() {
 
 view Toolbar() {
   <footer class="toolbar">
-    <p class="hint">{hint(session.request.tool)}</p>
+    <p class="hint">{@chosen.hint}</p>
     <div class="segmented" role="group" aria-label="Tool">
-      for tool in Tool.all {
+      for choice in Choice.all {
         <button
-          aria-pressed={session.request.tool == tool}
-          data-tip={tool.title}
-          data-tip-keys="{Int(tool) + 1}"
-          on.click={session.choose(tool)}
+          aria-pressed={@chosen == choice}
+          data-tip={choice.label}
+          data-tip-keys="{Int(choice) + 1}"
+          on.click={choose(choice)}
         >
-          match tool {
+          match choice {
             :blower => <Icon name={icons.wind}/>
             :rake => <Icon name={icons.brush_cleaning}/>
             :bag => <Icon name={icons.shopping_bag}/>
+            :watch => <Icon name={icons.coffee}/>
           }
-          {tool.title}
+          {choice.label}
         </button>
       }
     </div>

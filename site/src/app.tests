@@ -196,6 +196,24 @@ test "raking over a figure uncovers its pale shape, and the page says so" {
   expect count_near(tab, vec2(103, 55), is_blanched) == 0
 }
 
+test "the gardener starts alone for an idle visitor, and stops when the yard is pressed" {
+  set_time_limit(5m)
+  tab = open_yard()
+  wait(3s)
+  expect tab.attribute("Blower", "aria-pressed") == "true"
+  wait(6s)
+  expect tab.is_visible("The gardener is working alone. Press in the yard to take over.")
+  expect number_in(tab.texts(css(".total"))[0]) > 1000
+
+  point_at(tab, vec2(84, 60))
+  tab.pointer_down()
+  tab.pointer_up()
+  wait(5s)
+  expect tab.attribute("Blower", "aria-pressed") == "true"
+  tab.press("4")
+  expect tab.attribute("Watch", "aria-pressed") == "true"
+}
+
 test "the page counts down to the gust" {
   set_time_limit(5m)
   tab = open_yard()

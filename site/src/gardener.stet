@@ -3,11 +3,7 @@ import shading { Vec2, direction, mix, vec2 }
 import ./grid
 import ./plan
 
-pub table Tool | title: Str {
-  blower       | "Blower"
-  rake         | "Rake"
-  bag          | "Bag"
-}
+pub type Tool = blower | rake | bag
 
 // What the gardener is being asked to do, and where.
 pub data Request { at: Vec2, tool: Tool = :blower, is_pressed: Bool = false }

@@ -9,6 +9,7 @@ import ./gardener { Request, Tool }
 import ./picture/framing { Framing }
 import ./picture/picture { Picture }
 import ./report { Report }
+import ./routine { Routine }
 import ./trees { Species }
 import ./yard { Yard }
 
@@ -18,6 +19,10 @@ pub var has_gpu: Bool? = none
 pub var latest: Report? = none
 pub var request = Request { at: vec2(84, 65) }
 
+// While the player is watching, the gardener works alone.
+pub var is_watching = false
+var has_played = false
+
 // A picture only works on the GPU that made it, so it has to know when that one has gone.
 var gpus_lost = 0
 
@@ -25,11 +30,28 @@ pub fn follow(event: PointerEvent, is_pressed: Bool) {
   (width, height) = (F32(max(event.width, 1.0)), F32(max(event.height, 1.0)))
   @request.at = Framing(width, height).point_at(vec2(F32(event.x) / width, F32(event.y) / height))
   @request.is_pressed = is_pressed
+  if is_pressed { take_over() }
 }
 
 pub fn let_go() { @request.is_pressed = false }
 
-pub fn choose(tool: Tool) { @request.tool = tool }
+pub fn choose(tool: Tool) {
+  @request.tool = tool
+  take_over()
+}
+
+fn take_over() { (@is_watching, @has_played) = (false, true) }
+
+pub fn watch() { @is_watching = true }
+
+// If a visitor does nothing at first, the gardener shows how it's done.
+task begin_alone {
+  run while @latest is not none and not @has_played
+  restart on @request
+
+  await sleep(4s)
+  watch()
+}
 
 // A browser may take its GPU away, as after a long sleep, and then have none for a while.
 task find_gpu {
@@ -56,7 +78,7 @@ pub fn play(canvas: HTMLCanvasElement) {
 
 fn play_on_this_gpu(canvas: HTMLCanvasElement, edit autumn: Yard) {
   lost_before = @gpus_lost
-  var shown = Picture(autumn)
+  var shown = Picture(autumn), alone = Routine(autumn)
   var last_frame = await Window.next_frame(), unspent = step_seconds / 4.0
   loop {
     now = await Window.next_frame()
@@ -67,7 +89,8 @@ fn play_on_this_gpu(canvas: HTMLCanvasElement, edit autumn: Yard) {
     last_frame = now
     unspent += seconds
     while unspent >= step_seconds {
-      autumn.step(@request)
+      if not @is_watching { alone = Routine(autumn) }
+      autumn.step(if @is_watching { alone.next_request(autumn) } else { @request })
       unspent -= step_seconds
     }
 
