@@ -18,9 +18,11 @@ const steps: [(Int, Int); 8] = [
 ]
 
 // Each leaf has its own place within whatever cell it's in, so that the grid doesn't show.
-pub fn resting_place(leaf: Leaf, cell: Cell) -> Vec2 {
-  grid.center(cell) + vec2(random(leaf * 2) - 0.5, random(leaf * 2 + 1) - 0.5) * 0.98
+pub fn offset_in_cell(leaf: Leaf) -> Vec2 {
+  vec2(random(leaf * 2) - 0.5, random(leaf * 2 + 1) - 0.5) * 0.98
 }
+
+pub fn resting_place(leaf: Leaf, cell: Cell) -> Vec2 { grid.center(cell) + offset_in_cell(leaf) }
 
 // How high the top of a stack is, in cells. Deep piles pack down.
 fn surface(leaves: Leaves, cell: Cell) -> F32 { min(F32(leaves.depth(cell)) * 0.1, 3.4) }

@@ -45,7 +45,7 @@ pub fn Foliage.new(all: Leaves, open: Bag, crowns: [Crown]) -> Foliage {
   poses = List.filled_by(leaf_count, leaf => {
     turn = first_turn(leaf)
     if words[leaf] != 0 {
-      return Pose { at: roster.unpack(words[leaf]).at, height: 0, turn }
+      return Pose { at: roster.place_of(leaf, words[leaf]).at, height: 0, turn }
     }
 
     Pose { at: crowns[tree_of(leaf)].perch(leaf), height: trees.crown_height, turn }
@@ -87,7 +87,7 @@ pub fn Foliage.follow(edit self, all: Leaves, open: Bag, seconds: F32) {
   @poses.each((leaf, edit pose) => {
     word = words.items()[leaf]
     if word == 0 { return }
-    place = roster.unpack(word)
+    place = roster.place_of(leaf, word)
     stride = (place.at - pose.at) * share
     spin = random(leaf + 700_000) - 0.5
     pose.at += stride

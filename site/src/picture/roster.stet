@@ -21,10 +21,12 @@ fn pack(at: Vec2, height: F32, dampness: Dampness) -> u32 {
   x = u32((at.x * 8).to_int_clamped(1, 2047))
   y = u32((at.y * 8).to_int_clamped(0, 1023))
   halves = u32((height * 2).ceil().to_int_clamped(0, 31))
-  x | (y << 11) | (halves << 21) | (u32(dampness) << 26)
+  x | (y << 11) | (halves << 21) | pack_dampness(dampness)
 }
 
-pub fn unpack(word: u32) -> Place {
+fn pack_dampness(dampness: Dampness) -> u32 { u32(dampness) << 26 }
+
+fn unpack(word: u32) -> Place {
   Place {
     at: vec2(F32(word & 2047), F32((word >> 11) & 1023)) / 8,
     height: F32((word >> 21) & 31) / 2,
@@ -32,13 +34,23 @@ pub fn unpack(word: u32) -> Place {
   }
 }
 
+// A lying leaf's word only has the middle of its cell. The rest is left to the GPU, since working
+// it out for every leaf would be a third of the page's work in each frame.
+pub fn place_of(leaf: Leaf, word: u32) -> Place {
+  place = unpack(word)
+  if place.height > 0 {
+    place
+  } else {
+    Place { ..place, at: place.at + drifts.offset_in_cell(leaf) }
+  }
+}
+
 // A word for each leaf, which is 0 unless it's in the yard or at the top of the open bag.
 pub fn places(all: Leaves, open: Bag) -> List<u32> {
   var words = List.filled(leaf_count, u32(0))
   for cell in 0..grid.cell_count {
-    for leaf in all.stacks[cell] {
-      words[leaf] = pack(drifts.resting_place(leaf, cell), 0, all.dampness[leaf])
-    }
+    in_cell = pack(grid.center(cell), 0, 0)
+    for leaf in all.stacks[cell] { words[leaf] = in_cell | pack_dampness(all.dampness[leaf]) }
   }
 
   for flier in all.aloft {

@@ -25,3 +25,11 @@ test "bagged leaves are shown in the open bag, until it's full and taken away" {
   expect bagged(all).size == 3
   expect bagged(all).all(one => (unpack(words[leaf_of(one)]).at - vec2(50, 50)).length() < 2)
 }
+
+test "a lying leaf is shown where it would be lifted from" {
+  var all = Leaves(Plan([]))
+  heap(edit all, grid.cell(30, 20), 1, dampness: 30)
+  place = place_of(19_999, places(all, Bag { at: vec2(50, 50) })[19_999])
+  expect place
+    == Place { at: drifts.resting_place(19_999, grid.cell(30, 20)), height: 0, wetness: 0.5 }
+}
