@@ -34,3 +34,7 @@ canvas { position: fixed; inset: 0; width: 100%; height: 100%; touch-action: non
 .gust.soon { color: #ffc44e; font-weight: 600; }
 
 .toasts { --toasts-inset: auto 1rem 4rem auto; }
+
+.ending { position: fixed; inset: 11% 0 auto; width: fit-content; margin: 0 auto; padding: 1rem 2rem 1.2rem; border-radius: 0.8rem; text-align: center; background: #201a12dd; }
+.ending h2 { margin: 0; font-weight: normal; font-style: italic; }
+.ending p { margin: 0.3rem 0 0.8rem; }

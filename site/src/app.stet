@@ -47,6 +47,7 @@ view Page() {
       <p class="notice">"This page needs WebGPU."</p>
     } else {
       if session.latest is some(report) { <Readouts report={report}/> }
+      if session.latest?.tidy_after is some(time) { <Ending time={time}/> }
       <Toolbar/>
     }
     <toasts.ToastList/>
@@ -76,4 +77,12 @@ view Toolbar() {
       }
     </div>
   </footer>
+}
+
+view Ending(time: Str) {
+  <section class="ending" role="status">
+    <h2>"Every leaf is in a bag."</h2>
+    <p>"It took {time}."</p>
+    <button class="primary" on.click={session.next_autumn()}>"Next autumn"</button>
+  </section>
 }

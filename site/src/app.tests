@@ -238,3 +238,29 @@ test "the picture comes back after the GPU is lost, with the work that was done"
 test "the page says so when there's no GPU" {
   expect test_tabs.open_tab("/").is_visible("This page needs WebGPU.")
 }
+
+// This is too slow to be a test, so slow/whole_autumn.sh runs it.
+fn watch_whole_autumn() {
+  tab = open_yard()
+  tab.click("Watch")
+  wait(1s)
+  while number_in(tab.texts(css(".total"))[0]) < 99_880 { wait(2s) }
+  save_picture(tab, "strays")
+
+  while not tab.is_visible("Every leaf is in a bag.") { wait(2s) }
+  expect tab.texts(css(".total")) == ["100,000 of 100,000 bagged"]
+  wait(2s)
+  save_picture(tab, "tidy")
+
+  tab.click("Next autumn")
+  wait(500ms)
+  expect not tab.is_visible("Every leaf is in a bag.") and tab.is_visible("Next gust in 45 s")
+  expect number_in(tab.texts(css(".total"))[0]) < 1000
+}
+
+fn save_picture(tab: BrowserTab, name: Str) {
+  tab.set_gpu_drawing(true)
+  wait(134ms)
+  tab.screenshot(name)
+  tab.set_gpu_drawing(false)
+}

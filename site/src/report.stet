@@ -11,6 +11,7 @@ pub data Report {
   seconds_to_gust: Int,
   gust_degrees: F32,
   found: List<Species>,
+  tidy_after: Text?,
 }
 
 pub fn Report.of(autumn: Yard) -> Report {
@@ -26,5 +27,12 @@ pub fn Report.of(autumn: Yard) -> Report {
     seconds_to_gust: autumn.gusts.seconds_left().ceil().to_int_clamped(),
     gust_degrees: autumn.gusts.angle().to_degrees().round(),
     found: autumn.marks.found.map(tree => Species.all[tree]),
+    tidy_after: if autumn.is_tidy() { in_words(autumn.seconds_worked) } else { none },
   }
 }
+
+fn in_words(seconds: Int) -> Text {
+  "{(seconds / 60).with_noun("minute", "minutes")} and {(seconds % 60).with_noun("second", "seconds")}"
+}
+
+expect in_words(661) == "11 minutes and 1 second"

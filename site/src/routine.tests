@@ -7,9 +7,14 @@ test "left alone, the gardener uses every tool, finds every figure and bags ever
     request = alone.next_request(autumn)
     if request.is_pressed { used.add(request.tool) }
     autumn.step(request)
-    if autumn.leaves.in_bags.size == leaf_count { break }
+    if autumn.is_tidy() { break }
   }
 
   expect autumn.leaves.in_bags.sorted() == List.filled_by(leaf_count, leaf => leaves.Leaf(leaf))
   expect used.size == 3 and autumn.marks.found.size == 5
+
+  // The clock stops when the work is done.
+  worked = autumn.seconds_worked
+  for _ in 0..120 { autumn.step(alone.next_request(autumn)) }
+  expect autumn.seconds_worked == worked > 300
 }

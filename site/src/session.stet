@@ -23,6 +23,9 @@ pub var request = Request { at: vec2(84, 65) }
 pub var is_watching = false
 var has_played = false
 
+// Each year's leaves fall differently.
+var year: u32 = 1
+
 // A picture only works on the GPU that made it, so it has to know when that one has gone.
 var gpus_lost = 0
 
@@ -43,6 +46,16 @@ pub fn choose(tool: Tool) {
 fn take_over() { (@is_watching, @has_played) = (false, true) }
 
 pub fn watch() { @is_watching = true }
+
+pub fn next_autumn() { (@year, @latest) = (@year +% 1, none) }
+
+// Somebody who's only watching needn't press anything to see another year.
+task go_on_alone {
+  run while @is_watching and @latest?.tidy_after is not none
+
+  await sleep(30s)
+  next_autumn()
+}
 
 // If a visitor does nothing at first, the gardener shows how it's done.
 task begin_alone {
@@ -69,20 +82,23 @@ task find_gpu {
 
 // The yard isn't kept on the GPU, so the work so far outlasts the loss of one.
 pub fn play(canvas: HTMLCanvasElement) {
-  var autumn = Yard(1)
   loop {
-    await until @has_gpu == true
-    await play_on_this_gpu(canvas, edit autumn)
+    this_year = @year
+    var autumn = Yard(this_year)
+    while @year == this_year {
+      await until @has_gpu == true
+      await play_on_this_gpu(canvas, edit autumn, this_year)
+    }
   }
 }
 
-fn play_on_this_gpu(canvas: HTMLCanvasElement, edit autumn: Yard) {
+fn play_on_this_gpu(canvas: HTMLCanvasElement, edit autumn: Yard, this_year: u32) {
   lost_before = @gpus_lost
   var shown = Picture(autumn), alone = Routine(autumn)
   var last_frame = await Window.next_frame(), unspent = step_seconds / 4.0
   loop {
     now = await Window.next_frame()
-    if @gpus_lost != lost_before { return }
+    if @gpus_lost != lost_before or @year != this_year { return }
 
     // Steps are all the same length. A hidden tab gets no frames, so the gap is limited.
     seconds = min((now - last_frame) / 1000.0, 4.0 * step_seconds)

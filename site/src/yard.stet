@@ -26,6 +26,7 @@ pub type Yard {
   pub readonly gusts: Gusts,
   pub readonly today: Day = day.mid_morning,
   pub readonly marks: Marks,
+  pub readonly seconds_worked: u32 = 0,
   steps: u32 = 0,
   dice: Dice,
 }
@@ -47,11 +48,13 @@ pub fn Yard.new(seed: u32) -> Yard {
   }
 }
 
+pub fn Yard.is_tidy(self) -> Bool { @leaves.in_bags.size == leaves.leaf_count }
+
 // Moves the yard on by a sixtieth of a second.
 pub fn Yard.step(edit self, request: Request) {
   @work(request)
   @steps = @steps +% 1
-  if @steps % 60 == 0 { @marks.tick(@leaves) }
+  if @steps % 60 == 0 { @pass_second() }
   @today.step(step_seconds)
   dew.step(edit @leaves, edit @dice, @today.dew())
   @gusts.step(step_seconds)
@@ -65,6 +68,11 @@ pub fn Yard.step(edit self, request: Request) {
   // A rake that's held down keeps its load from falling back over it.
   (is_raking, head, heading) = (@gardener.is_using(:rake), @gardener.hand, @gardener.heading)
   drifts.slump(edit @leaves, edit @dice, cell => is_raking and rake.is_under(head, heading, cell))
+}
+
+fn Yard.pass_second(edit self) {
+  @marks.tick(@leaves)
+  if not @is_tidy() { @seconds_worked = @seconds_worked +% 1 }
 }
 
 fn Yard.work(edit self, request: Request) {

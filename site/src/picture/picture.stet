@@ -19,6 +19,7 @@ import ./light { Light }
 import ./roster
 import ./sacks { Sack, Sacks }
 import ./shadows { Shadows }
+import ./strays
 import ./treetops { Treetops }
 
 // What's kept on the GPU from one frame to the next.
@@ -86,6 +87,7 @@ pub fn Picture.draw(edit self, canvas: HTMLCanvasElement, yard: Yard, seconds: F
     @draw_ground(edit pass, yard, scene, shade, pallor)
     @draw_standing(edit pass, scene, shade)
     @draw_overhead(edit pass, scene)
+    strays.draw(edit pass, yard.leaves, @time)
   })
 
   daylight = scene.light
