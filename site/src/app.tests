@@ -86,11 +86,13 @@ fn is_blanched(color: TestColor) -> Bool { (color.r - color.g).abs() < 20 and co
 
 fn is_bare(color: TestColor) -> Bool { is_grass(color) or is_blanched(color) }
 
+fn is_brown(color: TestColor) -> Bool { color.r > color.g > color.b > color.r * 2 / 5 }
+
 fn is_red(color: TestColor) -> Bool { color.r > color.g * 2 and color.r > 80 }
 
 fn is_yellow(color: TestColor) -> Bool { color.r > color.g > color.r * 2 / 3 > color.b }
 
-test "the first screen has red and yellow leaves, grass, trees and buildings" {
+test "the first screen has red and yellow leaves, grass, trees, buildings and a hedgehog" {
   set_time_limit(5m)
   tab = open_yard()
   wait(200ms)
@@ -102,6 +104,7 @@ test "the first screen has red and yellow leaves, grass, trees and buildings" {
   expect count_near(tab, vec2(64, 61), is_stone) >= 6
   expect count_near(tab, vec2(88.7, 93), is_white) >= 2
   expect count_near(tab, trees.trunk(3), is_white) >= 3
+  expect count_near(tab, Yard(1).hedgehog.at, is_brown) >= 6
   expect tab.browser_messages() == []
 }
 

@@ -11,6 +11,7 @@ import ./drifts
 import ./figures
 import ./flight { step_seconds }
 import ./gusts { Gusts }
+import ./hedgehog { Hedgehog }
 import ./leaves { Leaves }
 import ./marks { Marks }
 import ./plan { Plan }
@@ -23,6 +24,7 @@ pub type Yard {
   pub readonly crowns: List<Crown>,
   pub readonly gardener: Gardener,
   pub readonly bag: Bag = Bag { at: vec2(89, 85) },
+  pub readonly hedgehog: Hedgehog = Hedgehog { at: vec2(77, 68), angle: 1.6 },
   pub readonly gusts: Gusts,
   pub readonly today: Day = day.mid_morning,
   pub readonly marks: Marks,
@@ -61,6 +63,7 @@ pub fn Yard.step(edit self, request: Request) {
   @gusts.whirl(edit @air)
   @air.step(Wind.of(@gusts.wind()))
   @shake_trees()
+  @hedgehog.step(edit @leaves, @air, if @gardener.is_working { @gardener.hand } else { none })
   drifts.peel(edit @leaves, @air, edit @dice)
   @leaves.fly(@air)
   drifts.settle(edit @leaves)

@@ -19,6 +19,7 @@ import ./light { Light }
 import ./roster
 import ./sacks { Sack, Sacks }
 import ./shadows { Shadows }
+import ./spines
 import ./strays
 import ./treetops { Treetops }
 
@@ -85,6 +86,7 @@ pub fn Picture.draw(edit self, canvas: HTMLCanvasElement, yard: Yard, seconds: F
   layers = frame.render_to_texture(width, height, shading.transparent, (edit pass) => {
     pass.camera = view.camera
     @draw_ground(edit pass, yard, scene, shade, pallor)
+    spines.draw(edit pass, yard.hedgehog, shade)
     @draw_standing(edit pass, scene, shade)
     @draw_overhead(edit pass, scene)
     strays.draw(edit pass, yard.leaves, @time)

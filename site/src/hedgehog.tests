@@ -1,0 +1,34 @@
+import ./helpers { east_wind, heap, leaves_near }
+import ./plan { Plan }
+
+test "the hedgehog roams the lawn, and never leaves it" {
+  var all = Leaves(Plan(plan.fixtures()))
+  var hog = Hedgehog { at: vec2(60, 66), angle: F32(each(0..6)) }
+  var visited = Set<Int>()
+  calm = Air(all.plan)
+  for _ in 0..5 * 60 * 60 {
+    hog.step(edit all, calm, none)
+    expect all.plan.is_lawn(grid.cell_at(hog.at))
+    visited.add(grid.cell_at(hog.at))
+  }
+
+  expect visited.size > 400
+}
+
+test "the hedgehog ploughs a furrow" {
+  var all = Leaves(Plan([])), hog = Hedgehog { at: vec2(88, 48), angle: 0 }
+  grid.each_cell_near(hog.at, 20, cell => heap(edit all, cell, 2))
+  for _ in 0..180 { hog.step(edit all, Air(all.plan), none) }
+  expect (hog.at - vec2(88, 48)).length() > 3 and leaves_near(all, hog.at, 1) == 0
+}
+
+test "wind or a tool makes it curl up and keep still, and it uncurls when they've gone" {
+  (speed, tool_at) = each<(F32, Vec2?)>((40, none), (0, vec2(93, 48)))
+  var all = Leaves(Plan([])), hog = Hedgehog { at: vec2(88, 48), angle: 0 }
+  (air, calm) = (east_wind(all.plan, speed), Air(all.plan))
+  for _ in 0..60 { hog.step(edit all, air, tool_at) }
+  expect hog.curl > 0.99 and hog.at == vec2(88, 48)
+
+  for _ in 0..300 { hog.step(edit all, calm, none) }
+  expect hog.curl < 0.01
+}
