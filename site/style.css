@@ -38,3 +38,20 @@ canvas { position: fixed; inset: 0; width: 100%; height: 100%; touch-action: non
 .ending { position: fixed; inset: 11% 0 auto; width: fit-content; margin: 0 auto; padding: 1rem 2rem 1.2rem; border-radius: 0.8rem; text-align: center; background: #201a12dd; }
 .ending h2 { margin: 0; font-weight: normal; font-style: italic; }
 .ending p { margin: 0.3rem 0 0.8rem; }
+
+@media (max-width: 62rem) {
+  .readouts { gap: 0.2rem 0.8rem; justify-content: space-between; padding-top: 0.2rem; }
+  .readouts h1 { display: none; }
+  .hint { max-width: 12rem; font-size: 0.7rem; }
+}
+
+@media (max-width: 46rem) {
+  .trees { order: 1; width: 100%; }
+  .trees li { flex: 1; }
+  .toolbar { inset-inline: 0.5rem; justify-content: center; }
+  .hint { max-width: none; width: 100%; text-align: center; }
+  .toasts { --toasts-inset: auto 1rem 5.5rem auto; }
+}
+
+/* In a tall window the yard is turned on its side, so the wind's arrow turns with it. */
+@media (orientation: portrait) { .gust svg { rotate: 90deg; } }

@@ -38,10 +38,10 @@ view Page() {
       role="img"
       aria-label="A fenced yard under five trees, full of red and yellow leaves"
       on.mount={await session.play(element)}
-      on.pointerdown={session.follow(event, true)}
-      on.pointermove={session.follow(event, session.request.is_pressed)}
-      on.pointerup={session.follow(event, false)}
-      on.pointercancel={session.let_go()}
+      on.pointerdown={session.press(event)}
+      on.pointermove={session.follow(event)}
+      on.pointerup={session.let_go(event)}
+      on.pointercancel={session.let_go(event)}
     ></canvas>
     if session.has_gpu == false {
       <p class="notice">"This page needs WebGPU."</p>

@@ -156,6 +156,12 @@ fn number_in(text: Str) -> Int {
   text.cut(' ').0.replace(",", "").to_int() else panic("{text} doesn't start with a number")
 }
 
+// How many of a tree's leaves the page says are on it, in the yard and bagged.
+fn counts_of(tab: BrowserTab, species: Str) -> List<Int> {
+  summary = tab.attribute(css(".tree-{species}"), "data-tip") else panic("each tree has a tip")
+  summary.split_text(", ").list().map(number_in)
+}
+
 test "leaves that are bagged are counted for their tree, and a full bag goes out to the lane" {
   set_time_limit(5m)
   tab = open_yard()
@@ -170,9 +176,7 @@ test "leaves that are bagged are counted for their tree, and a full bag goes out
 
   total = tab.texts(css(".total"))[0]
   expect total.ends_with(" of 100,000 bagged") and 4000 < number_in(total) < 8000
-  summary = tab.attribute(css(".tree-sweetgum"), "data-tip") else ""
-  [hanging, in_yard, bagged] =
-    summary.split_text(", ").list().map(number_in) else panic("a tree has three counts")
+  [hanging, in_yard, bagged] = counts_of(tab, "sweetgum") else panic("a tree has three counts")
   expect 1500 < hanging <= 1600 and bagged > 4000 and hanging + in_yard + bagged == 20_000
 
   wait(1500ms)
@@ -215,6 +219,35 @@ test "the gardener starts alone for an idle visitor, and stops when the yard is 
   expect tab.attribute("Blower", "aria-pressed") == "true"
   tab.press("4")
   expect tab.attribute("Watch", "aria-pressed") == "true"
+}
+
+test "on a phone the yard is turned, the controls fit, and a second finger is ignored" {
+  set_time_limit(5m)
+  tab = open_blank_tab()
+  tab.add_gpu()
+  tab.add_touch_screen()
+  tab.resize(390, 800)
+  tab.set_frame_rate(15)
+  tab.visit("/")
+  tab.set_gpu_drawing(false)
+  wait(200ms)
+  for part in [css(".segmented"), css(".trees"), css(".total")] {
+    box = tab.bounding_box(part)
+    expect box.x >= 0.0 and box.x + box.width <= 390.0 and box.y + box.height <= 800.0
+  }
+
+  // The first finger takes the bag to the maple's corner, and the second is by the sweetgum.
+  tab.tap("Bag")
+  tab.finger_down(css("canvas"), 330.0, 150.0)
+  tab.finger_down(css("canvas"), 90.0, 660.0, finger: 2)
+  tab.finger_move(css("canvas"), 92.0, 662.0, finger: 2)
+  wait(600ms)
+  tab.finger_up()
+  wait(1500ms)
+  expect counts_of(tab, "red_maple")[2] > 300 and counts_of(tab, "sweetgum")[2] < 50
+
+  look(tab)
+  expect is_stone(tab.color_at(css("canvas"), 345.0, 660.0))
 }
 
 test "the page counts down to the gust" {

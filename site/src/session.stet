@@ -15,9 +15,13 @@ import ./yard { Yard }
 
 const step_seconds = 1.0 / 60.0
 
+// Each pixel is drawn over many times, so a very fine screen gets fewer than it has.
+const most_pixels = 2_500_000
+
 pub var has_gpu: Bool? = none
 pub var latest: Report? = none
 pub var request = Request { at: vec2(84, 65) }
+var pressed_by = 0
 
 // While the player is watching, the gardener works alone.
 pub var is_watching = false
@@ -29,14 +33,23 @@ var year: u32 = 1
 // A picture only works on the GPU that made it, so it has to know when that one has gone.
 var gpus_lost = 0
 
-pub fn follow(event: PointerEvent, is_pressed: Bool) {
-  (width, height) = (F32(max(event.width, 1.0)), F32(max(event.height, 1.0)))
-  @request.at = Framing(width, height).point_at(vec2(F32(event.x) / width, F32(event.y) / height))
-  @request.is_pressed = is_pressed
-  if is_pressed { take_over() }
+// Only the main button works a tool, and a second finger doesn't take it from the first.
+pub fn press(event: PointerEvent) {
+  if event.button != 0 or @request.is_pressed { return }
+  follow(event)
+  (@request.is_pressed, @pressed_by) = (true, event.id)
+  take_over()
 }
 
-pub fn let_go() { @request.is_pressed = false }
+pub fn follow(event: PointerEvent) {
+  if @request.is_pressed and event.id != @pressed_by { return }
+  (width, height) = (F32(max(event.width, 1.0)), F32(max(event.height, 1.0)))
+  @request.at = Framing(width, height).point_at(vec2(F32(event.x) / width, F32(event.y) / height))
+}
+
+pub fn let_go(event: PointerEvent) {
+  if event.id == @pressed_by { @request.is_pressed = false }
+}
 
 pub fn choose(tool: Tool) {
   @request.tool = tool
@@ -111,7 +124,7 @@ fn play_on_this_gpu(canvas: HTMLCanvasElement, edit autumn: Yard, this_year: u32
     }
 
     publish(Report.of(autumn))
-    graphics.resize_to_display(canvas)
+    graphics.resize_to_display(canvas, most_pixels: most_pixels)
     shown.draw(canvas, autumn, F32(seconds))
   }
 }
