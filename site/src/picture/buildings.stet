@@ -1,11 +1,30 @@
 // Draws the fences, the walls and the shed, and their shadows.
-import shading { Quad, Rgba, Vec2, fract, noise, smoothstep, srgb, vec2 }
+import gpu
+import graphics as g
+import shading { Quad, Vec2, fract, noise, smoothstep, srgb, vec2 }
 import ../plan { Fixture }
 import ../trees
 import ./light { Light }
+import ./shadows { Shadows }
 import ./shapes { Paint }
 
 const picket_spacing: F32 = 1.5
+
+pub fn draw(edit pass: g.RenderPass, fixtures: gpu.Buffer<Fixture>, shade: Shadows) {
+  pass.draw_quads(fixtures, :premultiplied, quad, (pixel, fixture) => {
+    at = pixel.position_2d()
+    paint_fixture(fixture, at, shade.light).under(shade.on_top(at))
+  })
+}
+
+pub fn cast(edit pass: g.RenderPass, fixtures: gpu.Buffer<Fixture>, light: Light) {
+  pass.draw_quads(
+    fixtures,
+    :max,
+    fixture => shadow_quad(fixture, light),
+    (pixel, fixture) => shadows.low(shadow(fixture, pixel.position_2d(), light)),
+  )
+}
 
 fn height_of(fixture: Fixture) -> F32 {
   match fixture.build {
@@ -15,7 +34,7 @@ fn height_of(fixture: Fixture) -> F32 {
   }
 }
 
-pub fn quad(fixture: Fixture) -> Quad {
+fn quad(fixture: Fixture) -> Quad {
   Quad.rectangle(fixture.center(), fixture.size() + vec2(4, 4), 0)
 }
 
@@ -24,7 +43,7 @@ fn lengthwise(fixture: Fixture, offset: Vec2) -> Vec2 {
   if fixture.height > fixture.width { vec2(offset.y, offset.x) } else { offset }
 }
 
-pub fn paint(fixture: Fixture, point: Vec2, light: Light) -> Paint {
+fn paint_fixture(fixture: Fixture, point: Vec2, light: Light) -> Paint {
   at = lengthwise(fixture, point - fixture.center())
   half = lengthwise(fixture, fixture.size()) * 0.5
   sun = lengthwise(fixture, light.toward_sun())
@@ -90,13 +109,13 @@ fn paint_trunk(edit paint: Paint, at: Vec2, sun: Vec2) {
   paint.cover(outside, srgb(0x4c3a2c) * (0.75 + at.dot(sun) * 0.14 + (angle * 21).sin() * 0.12))
 }
 
-pub fn shadow_quad(fixture: Fixture, light: Light) -> Quad {
+fn shadow_quad(fixture: Fixture, light: Light) -> Quad {
   reach = light.shadow * height_of(fixture)
   Quad.rectangle(fixture.center() + reach * 0.5, fixture.size() + reach.abs() + vec2(3, 3), 0)
 }
 
 // How dark the fixture's shadow is at a point, from 0 to 1.
-pub fn shadow(fixture: Fixture, point: Vec2, light: Light) -> F32 {
+fn shadow(fixture: Fixture, point: Vec2, light: Light) -> F32 {
   at = lengthwise(fixture, point - fixture.center())
   half = lengthwise(fixture, fixture.size()) * 0.5
   reach = lengthwise(fixture, light.shadow * height_of(fixture))

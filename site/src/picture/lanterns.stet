@@ -1,4 +1,6 @@
 // The pumpkin lanterns that sit on the walls and fences, and are lit at dusk.
+import gpu
+import graphics as g
 import shading { Quad, Rgb, Rgba, Vec2, black, rgb, smoothstep, srgb, vec2 }
 import ./light { Light }
 import ./shapes { Paint }
@@ -27,9 +29,16 @@ pub fn glow(point: Vec2, time: F32) -> Rgb {
   sum
 }
 
-pub fn quad(place: Vec2) -> Quad { Quad.square(place, 4) }
+pub fn draw(edit pass: g.RenderPass, light: Light) {
+  pass.draw_quads(
+    gpu.Buffer.of(places),
+    :premultiplied,
+    place => Quad.square(place, 4),
+    (pixel, place) => color(place, pixel.position_2d(), light),
+  )
+}
 
-pub fn color(place: Vec2, point: Vec2, light: Light) -> Rgba {
+fn color(place: Vec2, point: Vec2, light: Light) -> Rgba {
   at = point - place
   (from_middle, angle) = (at.length(), at.y.atan2(at.x + 0.0001) + place.x)
   ribs = (angle * 4.5).sin().abs()

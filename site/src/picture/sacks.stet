@@ -1,9 +1,12 @@
 // Draws the open bag on the lawn, and the full ones that are tossed out into the lane.
+import gpu
+import graphics as g
 import math { pi }
 import shading { Quad, Vec2, direction, fract, mix, noise, random, smoothstep, srgb, vec2 }
 import ../bag { Bag }
 import ../leaves { Leaves }
 import ./light { Light }
+import ./shadows { Shadows }
 import ./shapes { Paint }
 
 const burlap = srgb(0xc8a878)
@@ -58,9 +61,30 @@ pub fn Sacks.list(self, all: Leaves, open: Bag) -> List<Sack> {
   sacks
 }
 
-pub fn Sack.quad(self) -> Quad { Quad.square(@at, @radius + 2) }
+pub fn draw(edit pass: g.RenderPass, sacks: gpu.Buffer<Sack>, shade: Shadows) {
+  pass.draw_quads(
+    sacks,
+    :premultiplied,
+    sack => sack.quad(),
+    (pixel, sack) => {
+      at = pixel.position_2d()
+      sack.paint(at, shade.light).under(shade.on_top(at))
+    },
+  )
+}
 
-pub fn Sack.paint(self, point: Vec2, light: Light) -> Paint {
+pub fn cast(edit pass: g.RenderPass, sacks: gpu.Buffer<Sack>, light: Light) {
+  pass.draw_quads(
+    sacks,
+    :max,
+    sack => sack.shadow_quad(light),
+    (pixel, sack) => shadows.low(sack.shadow(pixel.position_2d(), light)),
+  )
+}
+
+fn Sack.quad(self) -> Quad { Quad.square(@at, @radius + 2) }
+
+fn Sack.paint(self, point: Vec2, light: Light) -> Paint {
   var paint = Paint { pixel: light.pixel }
   paint.darken((point - @at).length() - @radius, 1.2)
   if @fill < 1 {
@@ -103,10 +127,10 @@ fn Sack.paint_tied(self, edit paint: Paint, offset: Vec2, sun: Vec2) {
   paint.cover((from_middle - 0.2 - (angle * 5).sin() * 0.04) * @radius, burlap * 1.2)
 }
 
-pub fn Sack.shadow_quad(self, light: Light) -> Quad {
+fn Sack.shadow_quad(self, light: Light) -> Quad {
   Quad.square(@at + light.shadow * @height, @radius + 1)
 }
 
-pub fn Sack.shadow(self, point: Vec2, light: Light) -> F32 {
+fn Sack.shadow(self, point: Vec2, light: Light) -> F32 {
   smoothstep(0.6, -0.6, (point - @at - light.shadow * @height).length() - @radius * 0.95)
 }

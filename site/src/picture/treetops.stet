@@ -1,8 +1,11 @@
 // Draws the trees' limbs, and says how everything up there sways.
+import gpu
+import graphics as g
 import shading { Quad, Vec2, noise, smoothstep, srgb, vec2 }
 import ../leaves { Tree }
 import ../trees { Limb }
 import ./light { Light }
+import ./shadows
 import ./shapes { Paint }
 
 // `wind` is the breeze, in cells a second. The treetops are see-through around `gap`, so that they
@@ -26,12 +29,36 @@ pub fn dome_shade(tree: Tree, at: Vec2, light: Light) -> F32 {
   1.12 + offset.dot(light.toward_sun()) * 0.42 - offset.length_squared() * 0.15
 }
 
-pub fn Treetops.bend(self, limb: Limb) -> Limb {
+pub fn Treetops.draw(self, edit pass: g.RenderPass, limbs: gpu.Buffer<Limb>, light: Light) {
+  pass.draw_quads(
+    limbs,
+    :premultiplied,
+    limb => quad(@bend(limb)),
+    (pixel, limb) => {
+      at = pixel.position_2d()
+      paint_limb(@bend(limb), at, light).under(light.falling(at, 0.8)) * (0.4 + @opacity(at) * 0.6)
+    },
+  )
+}
+
+pub fn Treetops.cast(self, edit pass: g.RenderPass, limbs: gpu.Buffer<Limb>, light: Light) {
+  pass.draw_quads(
+    limbs,
+    :max,
+    limb => quad(shadow_of(@bend(limb), light)),
+    (pixel, limb) => {
+      outside = distance_to(shadow_of(@bend(limb), light), pixel.position_2d())
+      shadows.high(smoothstep(0.4, -0.4, outside))
+    },
+  )
+}
+
+fn Treetops.bend(self, limb: Limb) -> Limb {
   Limb { ..limb, from: @swayed(limb.from, limb.from_height), to: @swayed(limb.to, limb.to_height) }
 }
 
 // The limb's shadow, as another limb that lies on the ground.
-pub fn shadow_of(limb: Limb, light: Light) -> Limb {
+fn shadow_of(limb: Limb, light: Light) -> Limb {
   Limb {
     ..limb,
     from: limb.from + light.shadow * limb.from_height,
@@ -39,14 +66,14 @@ pub fn shadow_of(limb: Limb, light: Light) -> Limb {
   }
 }
 
-pub fn quad(limb: Limb) -> Quad { Quad.stroke(limb.from, limb.to, limb.radius + 0.8) }
+fn quad(limb: Limb) -> Quad { Quad.stroke(limb.from, limb.to, limb.radius + 0.8) }
 
-pub fn distance_to(limb: Limb, at: Vec2) -> F32 {
+fn distance_to(limb: Limb, at: Vec2) -> F32 {
   radius = limb.radius * (1 - shapes.along(at, limb.from, limb.to) * (1 - trees.taper))
   shapes.stroke(at, limb.from, limb.to, radius)
 }
 
-pub fn paint(limb: Limb, at: Vec2, light: Light) -> Paint {
+fn paint_limb(limb: Limb, at: Vec2, light: Light) -> Paint {
   outside = distance_to(limb, at)
   sunward = (distance_to(limb, at + light.toward_sun() * 0.2) - outside) / 0.2
   bark = srgb(if limb.species == :birch { 0xb8b0a0 } else { 0x54402e })

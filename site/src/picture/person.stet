@@ -1,29 +1,45 @@
 // Draws the gardener from above: a straw hat, a blue coat, and the tool in hand.
+import gpu
+import graphics as g
 import shading { Quad, Vec2, fract, smoothstep, srgb, vec2 }
 import ../blower
 import ../gardener { Gardener }
 import ../rake
 import ./light { Light }
+import ./shadows { Shadows }
 import ./shapes { Paint, stroke }
 
 const coat = srgb(0x2a6aa8)
 const gloves = srgb(0xf0e2c4)
 
-pub fn quad(figure: Gardener) -> Quad { Quad.stroke(figure.at, figure.hand, 16) }
+pub fn draw(edit pass: g.RenderPass, worker: Gardener, shade: Shadows) {
+  pass.draw_quads(gpu.Buffer.of([worker]), :premultiplied, quad, (pixel, person) => {
+    at = pixel.position_2d()
+    paint_gardener(person, at, shade.light).under(shade.on_top(at))
+  })
+}
 
-pub fn paint(figure: Gardener, point: Vec2, light: Light) -> Paint {
+pub fn cast(edit pass: g.RenderPass, worker: Gardener, light: Light) {
+  pass.draw_quads(gpu.Buffer.of([worker]), :max, quad, (pixel, person) => {
+    shadows.low(shadow(person, pixel.position_2d(), light))
+  })
+}
+
+fn quad(person: Gardener) -> Quad { Quad.stroke(person.at, person.hand, 16) }
+
+fn paint_gardener(person: Gardener, point: Vec2, light: Light) -> Paint {
   // From here on, x is ahead of the gardener and y is to the right.
-  unturn = vec2(figure.aim.x, -figure.aim.y)
-  (at, sun) = ((point - figure.at).rotate(unturn), light.toward_sun().rotate(unturn))
+  unturn = vec2(person.aim.x, -person.aim.y)
+  (at, sun) = ((point - person.at).rotate(unturn), light.toward_sun().rotate(unturn))
   var paint = Paint { pixel: light.pixel }
   paint.darken(shapes.stroke(at, vec2(0, -1.6), vec2(0, 1.6), 1.9), 1.6)
-  paint_boots(edit paint, at, figure.walked)
-  match figure.tool {
+  paint_boots(edit paint, at, person.walked)
+  match person.tool {
     :blower =>
-      paint_blower(edit paint, at + vec2(0, (light.time * 70).sin() * figure.effort * 0.05), sun)
-    :rake => paint_rake(edit paint, figure, point)
+      paint_blower(edit paint, at + vec2(0, (light.time * 70).sin() * person.effort * 0.05), sun)
+    :rake => paint_rake(edit paint, person, point)
     :bag => paint.cover(
-      stroke(vec2(at.x, at.y.abs()), vec2(3, 0.9), vec2(3 + figure.effort * 2, 1.6), 0.22),
+      stroke(vec2(at.x, at.y.abs()), vec2(3, 0.9), vec2(3 + person.effort * 2, 1.6), 0.22),
       gloves,
     )
   }
@@ -49,25 +65,25 @@ fn paint_blower(edit paint: Paint, at: Vec2, sun: Vec2) {
   paint.cover(motor, srgb(0x20b8b0) * (0.85 + (at - vec2(2.6, 0.7)).dot(sun) * 0.25))
 }
 
-fn paint_rake(edit paint: Paint, figure: Gardener, point: Vec2) {
-  (handle, head) = rake_parts(figure, point)
+fn paint_rake(edit paint: Paint, person: Gardener, point: Vec2) {
+  (handle, head) = rake_parts(person, point)
   paint.darken(min(handle, head), 0.6)
   paint.cover(head, srgb(0x9ed8e0))
   paint.cover(handle, srgb(0xe0b878))
 }
 
 // The distances to the rake's handle and to its head, which swivels to face the way it's going.
-fn rake_parts(figure: Gardener, point: Vec2) -> (F32, F32) {
-  offset = point - figure.hand
-  (ahead, aside) = (offset.dot(figure.heading), offset.cross(figure.heading).abs())
+fn rake_parts(person: Gardener, point: Vec2) -> (F32, F32) {
+  offset = point - person.hand
+  (ahead, aside) = (offset.dot(person.heading), offset.cross(person.heading).abs())
   behind_teeth = rake.curve(aside) - ahead
   past_end = aside - rake.half_width
   bar = max((behind_teeth - 1.5).abs() - 0.32, past_end)
   teeth =
     max((fract(aside / 1.05) - 0.5).abs() - 0.16, max((behind_teeth - 0.6).abs() - 1, past_end))
-  socket = figure.hand - figure.heading * 3.6
+  socket = person.hand - person.heading * 3.6
   brace = stroke(vec2(ahead, aside), vec2(-3.6, 0), vec2(-1.1, 3.4), 0.18)
-  (stroke(point, figure.at, socket, 0.34), min(min(bar, teeth), brace))
+  (stroke(point, person.at, socket, 0.34), min(min(bar, teeth), brace))
 }
 
 fn paint_body(edit paint: Paint, at: Vec2, sun: Vec2) {
@@ -90,14 +106,14 @@ fn paint_body(edit paint: Paint, at: Vec2, sun: Vec2) {
 }
 
 // How dark the gardener's shadow is at a point, from 0 to 1.
-pub fn shadow(figure: Gardener, point: Vec2, light: Light) -> F32 {
-  at = point - figure.at
+fn shadow(person: Gardener, point: Vec2, light: Light) -> F32 {
+  at = point - person.at
   body = stroke(at, Vec2.zero(), light.shadow * 5, 1.7)
   hat = (at - light.shadow * 7).length() - 2
-  tool = match figure.tool {
-    :blower => stroke(at - light.shadow * 2, Vec2.zero(), figure.aim * blower.nozzle_length, 0.5)
+  tool = match person.tool {
+    :blower => stroke(at - light.shadow * 2, Vec2.zero(), person.aim * blower.nozzle_length, 0.5)
     :rake => {
-      (handle, head) = rake_parts(figure, point - light.shadow * (2.5 - figure.effort * 2))
+      (handle, head) = rake_parts(person, point - light.shadow * (2.5 - person.effort * 2))
       min(handle, head)
     }
     :bag => body
