@@ -4,8 +4,8 @@ import icons { Icon }
 import widgets/shortcuts { Command }
 import widgets/toasts
 import widgets/tooltips
-import ./gardener { Tool }
 import ./readouts { Readouts }
+import ./rules/gardener { Tool }
 import ./session
 
 // The player either holds a tool, or watches the gardener work.

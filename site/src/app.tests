@@ -1,10 +1,10 @@
 import shading { Vec2, vec2 }
 import test_tabs { BrowserTab, TestColor, css, open_blank_tab, wait }
-import ./grid
-import ./picture/sacks
-import ./trees
-import ./yard { Yard }
 import ./picture/framing { Framing }
+import ./picture/sacks
+import ./rules/grid
+import ./rules/trees
+import ./rules/yard { Yard }
 
 with test_tabs
 

@@ -1,7 +1,7 @@
 // The line of figures above the yard.
 import icons { Icon }
-import ./leaves { leaf_count, leaves_per_tree }
 import ./report { Report, TreeCount }
+import ./rules/leaves { leaf_count, leaves_per_tree }
 
 pub view Readouts(report: Report) {
   <header class="readouts">

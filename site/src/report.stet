@@ -1,7 +1,7 @@
 // What the page says about the yard.
-import ./leaves { tree_count }
-import ./trees { Species }
-import ./yard { Yard }
+import ./rules/leaves { tree_count }
+import ./rules/trees { Species }
+import ./rules/yard { Yard }
 
 pub data TreeCount { key species: Species, hanging: Int, in_yard: Int, bagged: Int }
 

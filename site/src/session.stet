@@ -5,13 +5,13 @@ import gpu
 import graphics
 import shading { vec2 }
 import widgets/toasts
-import ./gardener { Request, Tool }
 import ./picture/framing { Framing }
 import ./picture/picture { Picture }
 import ./report { Report }
-import ./routine { Routine }
-import ./trees { Species }
-import ./yard { Yard }
+import ./rules/gardener { Request, Tool }
+import ./rules/routine { Routine }
+import ./rules/trees { Species }
+import ./rules/yard { Yard }
 
 const step_seconds = 1.0 / 60.0
 

@@ -1,9 +1,9 @@
 // A texture with a picture of each tree's leaf.
 import graphics as g
 import shading { Rgba, Vec2, fract, noise, rgba, smoothstep, vec2 }
-import ../leaves { Leaf, tree_count, tree_of }
-import ../outlines
-import ../trees { Species }
+import ../rules/leaves { Leaf, tree_count, tree_of }
+import ../rules/outlines
+import ../rules/trees { Species }
 
 // A leaf's quad is this much wider than the leaf, to leave room for its shadow.
 pub const margin: F32 = 1.3

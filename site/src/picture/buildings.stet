@@ -2,8 +2,8 @@
 import gpu
 import graphics as g
 import shading { Quad, Vec2, fract, noise, smoothstep, srgb, vec2 }
-import ../plan { Fixture }
-import ../trees
+import ../rules/plan { Fixture }
+import ../rules/trees
 import ./light { Light }
 import ./shadows { Shadows }
 import ./shapes { Paint }

@@ -1,6 +1,6 @@
 // The color of a leaf, from its tree, its age, its dampness and the way it faces.
 import shading { Rgb, Rgba, Vec2, direction, mix, srgb }
-import ../leaves { Leaf, leaves_per_tree, tree_count, tree_of }
+import ../rules/leaves { Leaf, leaves_per_tree, tree_count, tree_of }
 import ./atlas
 import ./light { Light }
 import ./pose { Pose, quirk }

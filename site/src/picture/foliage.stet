@@ -2,11 +2,11 @@
 import gpu
 import graphics as g
 import shading { Rgb, Vec2, mix, random, smoothstep }
-import ../bag { Bag }
-import ../drifts
-import ../grid
-import ../leaves { Leaf, Leaves, leaf_count, tree_of }
-import ../trees { Crown }
+import ../rules/bag { Bag }
+import ../rules/drifts
+import ../rules/grid
+import ../rules/leaves { Leaf, Leaves, leaf_count, tree_of }
+import ../rules/trees { Crown }
 import ./atlas
 import ./coloring { Corner }
 import ./light { Light }

@@ -1,6 +1,6 @@
 // Fits the yard to the window. In a tall window it's turned on its side, to fill it better.
 import shading { Camera2d, Vec2, vec2 }
-import ../grid
+import ../rules/grid
 
 // What always has to show: the yard, with room for the readouts above it and the lane below.
 const needed = vec2(178, 113)

@@ -3,8 +3,7 @@ import gpu
 import graphics as g
 import math { tau }
 import shading { Rgb, Rgba, Vec2, direction, fract, noise, random, rgb, smoothstep, srgb, vec2 }
-import shading
-import ../grid
+import ../rules/grid
 import ./light { Light }
 import ./quads
 import ./roster

@@ -1,7 +1,7 @@
 // The light that everything in the picture is colored by, from dawn to moonlight.
 import math { pi }
 import shading { Rgb, Vec2, direction, mix, noise, rgb, smoothstep, vec2 }
-import ../day { Day, sunset }
+import ../rules/day { Day, sunset }
 import ./lanterns
 
 // At night, `sun` is the moon. `shadow` is how far a shadow falls from its cause, for each cell of

@@ -2,9 +2,9 @@
 import gpu
 import graphics as g
 import shading { Quad, Vec2, fract, smoothstep, srgb, vec2 }
-import ../blower
-import ../gardener { Gardener }
-import ../rake
+import ../rules/blower
+import ../rules/gardener { Gardener }
+import ../rules/rake
 import ./light { Light }
 import ./shadows { Shadows }
 import ./shapes { Paint, stroke }

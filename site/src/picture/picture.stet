@@ -3,10 +3,10 @@ import browser
 import gpu
 import graphics as g
 import shading { Rgb, Vec2, vec2 }
-import ../grid
-import ../plan { Fixture }
-import ../trees { Limb }
-import ../yard { Yard }
+import ../rules/grid
+import ../rules/plan { Fixture }
+import ../rules/trees { Limb }
+import ../rules/yard { Yard }
 import ./buildings
 import ./foliage { Foliage }
 import ./framing { Framing }

@@ -1,8 +1,8 @@
 // How a leaf is shown. The yard says where it is, and this adds how it turns and tumbles.
 import math { tau }
 import shading { Vec2, direction, mix, modulo, random, smoothstep, vec2 }
-import ../leaves { Leaf, leaf_count }
-import ../trees
+import ../rules/leaves { Leaf, leaf_count }
+import ../rules/trees
 import ./atlas
 import ./roster { Place }
 import ./treetops { Treetops }

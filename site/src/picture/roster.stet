@@ -2,12 +2,12 @@
 // can send those far faster than it can records.
 import math { tau }
 import shading { Vec2, direction, random, vec2 }
-import ../bag { Bag }
-import ../drifts
-import ../grid
-import ../grip { Dampness }
-import ../leaves { Leaf, Leaves, leaf_count }
-import ../marks { Marks }
+import ../rules/bag { Bag }
+import ../rules/drifts
+import ../rules/grid
+import ../rules/grip { Dampness }
+import ../rules/leaves { Leaf, Leaves, leaf_count }
+import ../rules/marks { Marks }
 
 // Leaves that are deeper in a stack than this can't be seen.
 const visible_depth = 7

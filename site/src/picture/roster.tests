@@ -1,5 +1,5 @@
-import ../helpers { heap }
-import ../plan { Plan }
+import ../rules/helpers { heap }
+import ../rules/plan { Plan }
 
 test "a place comes back from its word" (cell: grid.Cell, dampness: Dampness) {
   word = pack(grid.center(cell), 3.5, dampness)

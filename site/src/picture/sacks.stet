@@ -3,8 +3,8 @@ import gpu
 import graphics as g
 import math { pi }
 import shading { Quad, Vec2, direction, fract, mix, noise, random, smoothstep, srgb, vec2 }
-import ../bag { Bag }
-import ../leaves { Leaves }
+import ../rules/bag { Bag }
+import ../rules/leaves { Leaves }
 import ./light { Light }
 import ./shadows { Shadows }
 import ./shapes { Paint }

@@ -3,8 +3,8 @@
 import gpu
 import graphics as g
 import shading { Camera2d, Rgb, Rgba, Vec2, noise, rgba, saturate, smoothstep, vec2 }
-import ../grid
-import ../leaves { Leaves }
+import ../rules/grid
+import ../rules/leaves { Leaves }
 import ./light { Light }
 
 // In `map`, red is the shadow of low things, which only falls on the ground, and green is that of

@@ -2,7 +2,7 @@
 import gpu
 import graphics as g
 import shading { Quad, Vec2, direction, fract, mix, noise, smoothstep, srgb, vec2 }
-import ../hedgehog { Hedgehog }
+import ../rules/hedgehog { Hedgehog }
 import ./light { Light }
 import ./shadows { Shadows }
 import ./shapes { Paint }

@@ -2,9 +2,9 @@
 import gpu
 import graphics as g
 import shading { Quad, Vec2, fract, rgb, smoothstep }
-import ../drifts
-import ../grid
-import ../leaves { Leaves, leaf_count }
+import ../rules/drifts
+import ../rules/grid
+import ../rules/leaves { Leaves, leaf_count }
 
 const most_strays = 150
 

@@ -1,5 +1,5 @@
-import ../helpers { heap }
-import ../plan { Plan }
+import ../rules/helpers { heap }
+import ../rules/plan { Plan }
 
 test "leaves are only ringed once there are few left" {
   var all = Leaves(Plan([]))

@@ -2,8 +2,8 @@
 import gpu
 import graphics as g
 import shading { Quad, Vec2, noise, smoothstep, srgb, vec2 }
-import ../leaves { Tree }
-import ../trees { Limb }
+import ../rules/leaves { Tree }
+import ../rules/trees { Limb }
 import ./light { Light }
 import ./shadows
 import ./shapes { Paint }

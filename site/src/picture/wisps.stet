@@ -2,11 +2,11 @@
 import gpu
 import graphics as g
 import shading { Quad, Rgb, Vec2, smoothstep, vec2 }
-import ../air { Air }
-import ../blower
-import ../dice { Dice }
-import ../gardener { Gardener }
-import ../grid
+import ../rules/air { Air }
+import ../rules/blower
+import ../rules/dice { Dice }
+import ../rules/gardener { Gardener }
+import ../rules/grid
 
 const wisp_count = 360
 const lifetime: F32 = 0.9

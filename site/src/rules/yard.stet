@@ -3,13 +3,13 @@ import shading { vec2 }
 import ./air { Air, Wind }
 import ./bag { Bag }
 import ./blower
-import ./gardener { Gardener, Request }
 import ./day { Day }
 import ./dew
 import ./dice { Dice }
 import ./drifts
 import ./figures
 import ./flight { step_seconds }
+import ./gardener { Gardener, Request }
 import ./gusts { Gusts }
 import ./hedgehog { Hedgehog }
 import ./leaves { Leaves }
