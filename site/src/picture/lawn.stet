@@ -70,9 +70,12 @@ pub fn color(pixel: g.Fragment, grass: g.Texture, pallor: g.Texture, light: Ligh
   green = blanched.mix(meadow, smoothstep(-3.5, -2.5, max(from_middle.x, from_middle.y))) * tuft.r
     + dewdrops(at, tuft.r, light)
 
+  wild = smoothstep(0.5, 5, max(from_middle.x, from_middle.y))
+  flowering = if wild > 0 { in_flower(green, at, wild) } else { green }
+
   // The grass straggles over the lane's edges.
   on_lane = min(at.y - lane_top, lane_bottom - at.y) - tuft.r + 0.5
-  if on_lane < 0 { return green }
+  if on_lane < 0 { return flowering }
   green.mix(paving(at), smoothstep(0, 0.25, on_lane))
 }
 
@@ -90,6 +93,27 @@ pub fn solid_pallor(prints: gpu.Buffer<u32>, at: Vec2) -> F32 {
   }
 
   smoothstep(1000, 1700, seconds) * (0.72 + noise(at * 0.8) * 0.28)
+}
+
+// Asters grow in drifts in the meadow, on two grids at odd angles that hide each other's rows.
+fn in_flower(meadow: Rgb, at: Vec2, wildness: F32) -> Rgb {
+  plenty = wildness * smoothstep(0.5, 0.85, noise(at * 0.12)) * 0.55
+  first = with_asters(meadow, at.rotate(direction(0.5)), plenty)
+  with_asters(first, at.rotate(direction(2.7)) * 1.2, plenty)
+}
+
+// There's at most one aster in each square of a grid, and `plenty` is the chance of it.
+fn with_asters(meadow: Rgb, at: Vec2, plenty: F32) -> Rgb {
+  square = (at / 1.7).map(shading.floor)
+  seed = (square.x * 4 + square.y * 2000).to_int_clamped(-999_999, 999_999)
+  if random(seed) >= plenty { return meadow }
+
+  offset = at - (square + vec2(random(seed + 1), random(seed + 2)) * 0.36 + vec2(0.32, 0.32)) * 1.7
+  petals = offset.length() - 0.42 - (offset.y.atan2(offset.x + 0.0001) * 7).sin() * 0.08
+  tint = srgb(0x7058b8).mix(srgb(0xc8c0dc), random(seed + 3).powi(3))
+  meadow
+    .mix(tint * 0.7, smoothstep(0.06, -0.06, petals))
+    .mix(srgb(0xc89c28), smoothstep(0.2, 0.1, offset.length()))
 }
 
 // Dew silvers the tips of the blades, and a few drops twinkle.

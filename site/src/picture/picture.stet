@@ -89,7 +89,12 @@ pub fn Picture.draw(edit self, canvas: HTMLCanvasElement, yard: Yard, seconds: F
 fn Picture.scene(self, yard: Yard, pixel: F32) -> Scene {
   Scene {
     light: Light(yard.today, yard.gardener.hand, @time, pixel),
-    tops: Treetops { time: @time, wind: yard.gusts.wind(), gap: yard.gardener.hand },
+    tops: Treetops {
+      time: @time,
+      wind: yard.gusts.wind(),
+      hand: yard.gardener.hand,
+      bag: yard.bag.at,
+    },
     sacks: gpu.Buffer.of(@sacks.list(yard.leaves, yard.bag)),
     flying: gpu.Buffer.of(roster.flying(yard.leaves)),
     hanging: gpu.Buffer.of(roster.hanging(yard.leaves)),

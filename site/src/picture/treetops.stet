@@ -8,9 +8,9 @@ import ./light { Light }
 import ./shadows
 import ./shapes { Paint }
 
-// `wind` is the breeze, in cells a second. The treetops are see-through around `gap`, so that they
-// don't hide the work.
-pub data Treetops { time: F32, wind: Vec2, gap: Vec2 }
+// `wind` is the breeze, in cells a second. The treetops are see-through around `hand` and `bag`, so
+// that they don't hide the work.
+pub data Treetops { time: F32, wind: Vec2, hand: Vec2, bag: Vec2 }
 
 // Where a point is pushed to, at this height. The trunks stand still, and the twigs move most.
 pub fn Treetops.swayed(self, point: Vec2, height: F32) -> Vec2 {
@@ -20,7 +20,7 @@ pub fn Treetops.swayed(self, point: Vec2, height: F32) -> Vec2 {
 }
 
 pub fn Treetops.opacity(self, point: Vec2) -> F32 {
-  0.1 + 0.9 * smoothstep(13, 28, (point - @gap).length())
+  0.1 + 0.9 * smoothstep(13, 28, min((point - @hand).length(), (point - @bag).length() + 8))
 }
 
 // A crown is a dome, so the leaves on its sunny side are brighter.
@@ -81,4 +81,10 @@ fn paint_limb(limb: Limb, at: Vec2, light: Light) -> Paint {
   var paint = Paint { pixel: light.pixel }
   paint.cover(outside, bark)
   paint
+}
+
+test "the treetops open over the hand and the bag, and nowhere else" {
+  tops = Treetops { time: 0, wind: Vec2.zero(), hand: vec2(30, 20), bag: vec2(150, 70) }
+  expect tops.opacity(vec2(35, 20)) < 0.2 and tops.opacity(vec2(150, 74)) < 0.2
+  expect tops.opacity(vec2(76, 22)) == 1
 }
