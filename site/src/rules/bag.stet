@@ -11,6 +11,9 @@ pub const capacity = 4000
 pub const most_bags = leaf_count / capacity
 pub const radius: F32 = 6
 
+// A jet fans its leaves out, so the bag also catches those that fly close by its rim.
+const catching_radius: F32 = 8.5
+
 // `raised` goes from 0 on the ground to 1 in the gardener's hands.
 pub data Bag { at: Vec2, raised: F32 = 0 }
 
@@ -33,8 +36,9 @@ pub fn Bag.step(edit self, edit all: Leaves, edit dice: Dice, holder: Gardener) 
 fn Bag.swallow(self, edit all: Leaves, edit dice: Dice) {
   for slot in reverse 0..all.aloft.size {
     (at, height) = (all.aloft[slot].flight.at, all.aloft[slot].flight.height)
-    if height < flight.wall_height and (at - @at).length() < radius - 1 {
+    if height < flight.wall_height and (at - @at).length() < catching_radius {
       all.land(slot, grid.cell_at(at))
+      all.bag(grid.cell_at(at))
     }
   }
 

@@ -1,6 +1,7 @@
+import ./drifts
 import ./flight { Flight }
 import ./gardener { Request }
-import ./helpers { heap, leaves_near }
+import ./helpers { east_wind, heap, leaves_near }
 import ./plan { Plan }
 
 fn run_for_a_second(edit open: Bag, edit all: Leaves, request: Request) {
@@ -37,4 +38,19 @@ test "a bag is full at 4,000 leaves" {
   heap(edit all, grid.cell(50, 50), count)
   while all.bag(grid.cell(50, 50)) {}
   expect (full_bags(all), in_open_bag(all)) == (full, left)
+}
+
+test "leaves that are blown at the bag's edge are caught" {
+  var all = Leaves(Plan([])), open = Bag { at: vec2(60, 50) }, dice = Dice(1)
+  grid.each_cell_near(vec2(46, 55), 3, cell => heap(edit all, cell, 5))
+  count = leaves_near(all, vec2(46, 55), 3)
+  gale = east_wind(all.plan, 80)
+  for _ in 0..90 {
+    open.step(edit all, edit dice, Gardener(vec2(80, 80), vec2(0, -1)))
+    drifts.peel(edit all, gale, edit dice)
+    all.fly(gale)
+    drifts.settle(edit all)
+  }
+
+  expect all.in_bags.size * 10 > count * 9
 }
