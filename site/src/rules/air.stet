@@ -26,12 +26,28 @@ pub fn Wind.of(cells_per_second: Vec2) -> Wind {
 // In cells a second.
 pub fn Wind.velocity(self) -> Vec2 { vec2(F32(@east), F32(@south)) * (120.0 / F32(full_flow)) }
 
-// In cells a second. Whole numbers get within an eighth of the true length, and never under it.
+// In cells a second. It's worked out without a square root, so it may be an eighth over the true
+// length, and it's rounded down.
 pub fn Wind.speed(self) -> Size {
-  claim if @east == 0 and @south == 0 { result == 0 }
+  spec flow = result * full_flow
 
-  (east, south) = (@east.abs(), @south.abs())
-  (max(east, south) + min(east, south) / 2) * 120 / full_flow
+  claim 4 * flow * flow <= 5 * (@east * @east + @south * @south) * 120 * 120
+  claim flow + full_flow > max(@east.abs(), @south.abs()) * 120
+
+  (longer, shorter) = (max(@east.abs(), @south.abs()), min(@east.abs(), @south.abs()))
+  speed = (longer + shorter / 2) * 120 / full_flow
+  proof at_most_an_eighth_over(longer, shorter, speed * full_flow)
+  prove longer * longer + shorter * shorter == @east * @east + @south * @south
+  speed
+}
+
+proof fn at_most_an_eighth_over(longer: Int, shorter: Int, flow: Int) {
+  require 0 <= 2 * flow <= (2 * longer + shorter) * 120
+  claim 4 * flow * flow <= 5 * (longer * longer + shorter * shorter) * 120 * 120
+
+  spec bound = (2 * longer + shorter) * 120
+  prove (bound - 2 * flow) * (bound + 2 * flow) >= 0
+  prove (longer - 2 * shorter) * (longer - 2 * shorter) >= 0
 }
 
 pub type Air {
