@@ -1,6 +1,7 @@
-import shading { Vec2, vec2 }
+import shading { Vec2, direction, vec2 }
 import test_tabs { BrowserTab, TestColor, css, open_blank_tab, wait }
 import ./picture/framing { Framing }
+import ./picture/lanterns
 import ./picture/sacks
 import ./rules/grid
 import ./rules/trees
@@ -88,6 +89,8 @@ fn is_bare(color: TestColor) -> Bool { is_grass(color) or is_blanched(color) }
 
 fn is_brown(color: TestColor) -> Bool { color.r > color.g > color.b > color.r * 2 / 5 }
 
+fn is_orange(color: TestColor) -> Bool { color.r * 3 / 4 > color.g > color.r / 3 > color.b }
+
 fn is_red(color: TestColor) -> Bool { color.r > color.g * 2 and color.r > 80 }
 
 fn is_yellow(color: TestColor) -> Bool { color.r > color.g > color.r * 2 / 3 > color.b }
@@ -105,7 +108,49 @@ test "the first screen has red and yellow leaves, grass, trees, buildings and a 
   expect count_near(tab, vec2(88.7, 93), is_white) >= 2
   expect count_near(tab, trees.trunk(3), is_white) >= 3
   expect count_near(tab, Yard(1).hedgehog.at, is_brown) >= 6
+  expect is_orange(color_of(tab, lanterns.places[4] + vec2(1.2, -1)))
   expect tab.browser_messages() == []
+
+  // The morning sun throws the gardener's shadow to the south-west.
+  expect color_of(tab, vec2(81, 80.5)).g + 25 < color_of(tab, vec2(88, 72)).g
+}
+
+// How many of the birch's forty thinner boughs can be seen.
+fn boughs_showing(tab: BrowserTab) -> Int {
+  boughs = trees.Crown(3).limbs.filter(limb => 0.25 < limb.radius < 0.4)
+  boughs.count(limb => is_white(color_of(tab, limb.from.mix(limb.to, 0.3))))
+}
+
+test "most of the birch's boughs are hidden by its leaves" {
+  set_time_limit(5m)
+  tab = open_yard()
+  wait(200ms)
+  look(tab)
+  expect 0 < boughs_showing(tab) < 20
+}
+
+// A lantern is drawn over the leaves on the ground, and under those in the air.
+fn leaves_over_lantern(tab: BrowserTab) -> Int {
+  List
+    .filled_by(12, k => lanterns.places[1] + direction(F32(k) * 0.52) * 1.7)
+    .count(point => is_yellow(color_of(tab, point)))
+}
+
+test "leaves that are blown past a lantern are seen flying over it" {
+  set_time_limit(5m)
+  tab = open_yard()
+  for place in [vec2(70, 40), vec2(88, 32)] {
+    point_at(tab, place)
+    wait(600ms)
+  }
+
+  look(tab)
+  expect leaves_over_lantern(tab) == 0
+
+  tab.pointer_down()
+  wait(1s)
+  look(tab)
+  expect leaves_over_lantern(tab) >= 4
 }
 
 test "the gardener goes to the pointer, and holding it down blows the leaves off the grass" {

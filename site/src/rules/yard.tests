@@ -86,3 +86,39 @@ test "a gust fills the air with leaves and strips the trees faster, and the calm
   run_for(edit yard, 5)
   expect yard.leaves.aloft.size > 3000 and yard.leaves.hanging.sum() < 7600
 }
+
+// Counts the leaves one at a time, without trusting the yard's own totals.
+fn times_seen(all: Leaves) -> List<Int> {
+  var seen = List.filled(leaves.leaf_count, 0)
+  for tree, count in all.hanging {
+    for k in 0..count { seen[tree * leaves.leaves_per_tree + k] += 1 }
+  }
+
+  for stack in all.stacks {
+    for leaf in stack { seen[leaf] += 1 }
+  }
+
+  for flier in all.aloft { seen[flier.leaf] += 1 }
+  for leaf in all.in_bags { seen[leaf] += 1 }
+  seen
+}
+
+data Move { x: i16, y: i16, tool: gardener.Tool, is_pressed: Bool }
+
+test "wild play in a gust loses no leaf, and carries none out of the yard" (moves: [Move; 6]) {
+  set_time_limit(10m)
+  var yard = Yard(1)
+  yard.gusts.clock = 48
+  for move in moves {
+    request = Request {
+      at: vec2(F32(move.x % 250), F32(move.y % 150)),
+      tool: move.tool,
+      is_pressed: move.is_pressed,
+    }
+
+    for _ in 0..8 { yard.step(request) }
+  }
+
+  expect times_seen(yard.leaves).all(count => count == 1)
+  expect yard.leaves.aloft.all(flier => flight.is_inside_boundary(flier.flight.at))
+}
