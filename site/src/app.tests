@@ -112,7 +112,7 @@ test "the first screen has red and yellow leaves, grass, trees, buildings and a 
   expect tab.browser_messages() == []
 
   // The morning sun throws the gardener's shadow to the south-west.
-  expect color_of(tab, vec2(81, 80.5)).g + 25 < color_of(tab, vec2(88, 72)).g
+  expect count_near(tab, vec2(81, 81), color => is_grass(color) and color.g < 90) >= 6
 }
 
 // How many of the birch's forty thinner boughs can be seen.
