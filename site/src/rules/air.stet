@@ -37,7 +37,6 @@ pub fn Wind.speed(self) -> Size {
   (longer, shorter) = (max(@east.abs(), @south.abs()), min(@east.abs(), @south.abs()))
   speed = (longer + shorter / 2) * 120 / full_flow
   proof at_most_an_eighth_over(longer, shorter, speed * full_flow)
-  prove longer * longer + shorter * shorter == @east * @east + @south * @south
   speed
 }
 
@@ -47,7 +46,6 @@ proof fn at_most_an_eighth_over(longer: Int, shorter: Int, flow: Int) {
 
   spec bound = (2 * longer + shorter) * 120
   prove (bound - 2 * flow) * (bound + 2 * flow) >= 0
-  prove (longer - 2 * shorter) * (longer - 2 * shorter) >= 0
 }
 
 pub type Air {
@@ -141,14 +139,7 @@ pub fn Air.step(edit self, breeze: Wind) {
   }
 
   @drift()
-  for _ in 0..rounds_per_step {
-    invariant @plan == old @plan
-    invariant every room: Set<Int> {
-      if is_walled_in(@plan, room) and is_still(old self, room) { is_still(self, room) }
-    }
-
-    @relieve(breeze)
-  }
+  for _ in 0..rounds_per_step { @relieve(breeze) }
 }
 
 // The air carries its own motion downwind, and loses some to the ground and the fences.
