@@ -44,6 +44,7 @@ These are only tested:
 
 - That the blower can't be poked through a wall, and that neither the rake nor the wind takes a low
   leaf across a wall or a fence.
+- That the air which lifts the leaves is the air that the blower and the gusts stir.
 - How much it takes to lift a leaf: matting, shelter behind piles and fences, dew and drying.
 - How the air turns corners, how leaves fly and piles slump, the gusts, and the hedgehog.
 - Where the grass is pale. It's proved only that one cell's mark grows while it's covered, and never
