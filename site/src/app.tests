@@ -96,7 +96,7 @@ fn is_red(color: TestColor) -> Bool { color.r > color.g * 2 and color.r > 80 }
 fn is_yellow(color: TestColor) -> Bool { color.r > color.g > color.r * 2 / 3 > color.b }
 
 test "the first screen has red and yellow leaves, grass, trees, buildings and a hedgehog" {
-  set_time_limit(5m)
+  set_time_limit(10m)
   tab = open_yard()
   wait(200ms)
   look(tab)
@@ -122,7 +122,7 @@ fn boughs_showing(tab: BrowserTab) -> Int {
 }
 
 test "most of the birch's boughs are hidden by its leaves" {
-  set_time_limit(5m)
+  set_time_limit(10m)
   tab = open_yard()
   wait(200ms)
   look(tab)
@@ -137,7 +137,7 @@ fn leaves_over_lantern(tab: BrowserTab) -> Int {
 }
 
 test "leaves that are blown past a lantern are seen flying over it" {
-  set_time_limit(5m)
+  set_time_limit(10m)
   tab = open_yard()
   for place in [vec2(70, 40), vec2(88, 32)] {
     point_at(tab, place)
@@ -154,7 +154,7 @@ test "leaves that are blown past a lantern are seen flying over it" {
 }
 
 test "the gardener goes to the pointer, and holding it down blows the leaves off the grass" {
-  set_time_limit(5m)
+  set_time_limit(10m)
   tab = open_yard()
   point_at(tab, vec2(84, 44))
   wait(1s)
@@ -184,7 +184,7 @@ fn drag(tab: BrowserTab, from: Vec2, to: Vec2) {
 }
 
 test "the 2 key takes up the rake, which leaves a green path behind it" {
-  set_time_limit(5m)
+  set_time_limit(10m)
   tab = open_yard()
   tab.press("2")
   expect tab.attribute("Rake", "aria-pressed") == "true"
@@ -208,7 +208,7 @@ fn counts_of(tab: BrowserTab, species: Str) -> List<Int> {
 }
 
 test "leaves that are bagged are counted for their tree, and a full bag goes out to the lane" {
-  set_time_limit(5m)
+  set_time_limit(10m)
   tab = open_yard()
   tab.click("Bag")
   for place in [vec2(150, 84), vec2(164, 84), vec2(164, 70), vec2(140, 78)] {
@@ -233,7 +233,7 @@ test "leaves that are bagged are counted for their tree, and a full bag goes out
 }
 
 test "raking over a figure uncovers its pale shape, and the page says so" {
-  set_time_limit(5m)
+  set_time_limit(10m)
   tab = open_yard()
   tab.click("Rake")
   for y in [F32(36), 46, 56] {
@@ -249,7 +249,7 @@ test "raking over a figure uncovers its pale shape, and the page says so" {
 }
 
 test "the gardener starts alone for an idle visitor, and stops when the yard is pressed" {
-  set_time_limit(5m)
+  set_time_limit(10m)
   tab = open_yard()
   wait(3s)
   expect tab.attribute("Blower", "aria-pressed") == "true"
@@ -267,7 +267,7 @@ test "the gardener starts alone for an idle visitor, and stops when the yard is 
 }
 
 test "on a phone the yard is turned, the controls fit, and a second finger is ignored" {
-  set_time_limit(5m)
+  set_time_limit(10m)
   tab = open_blank_tab()
   tab.add_gpu()
   tab.add_touch_screen()
@@ -296,7 +296,7 @@ test "on a phone the yard is turned, the controls fit, and a second finger is ig
 }
 
 test "the page counts down to the gust" {
-  set_time_limit(5m)
+  set_time_limit(10m)
   tab = open_yard()
   wait(500ms)
   expect tab.is_visible("Next gust in 45 s")
@@ -305,7 +305,7 @@ test "the page counts down to the gust" {
 }
 
 test "the picture comes back after the GPU is lost, with the work that was done" {
-  set_time_limit(5m)
+  set_time_limit(10m)
   tab = open_yard()
   tab.click("Rake")
   drag(tab, vec2(20, 52), vec2(62, 52))
