@@ -31,3 +31,25 @@ test "no air gets into a walled garden, however close to it the blower is held" 
   )
   grid.each_cell_near(vec2(68, 48), 6, cell => { expect air.wind(grid.patch_of(cell)) == Wind {} })
 }
+
+// It covers 62 to 74 east and 42 to 54 south. Its walls only touch at their corners.
+fn garden_without_posts() -> Plan {
+  Plan([
+    fixture(:stonework, 31, 20, 6, 1),
+    fixture(:stonework, 31, 27, 6, 1),
+    fixture(:stonework, 30, 21, 1, 6),
+    fixture(:stonework, 37, 21, 1, 6),
+  ])
+}
+
+fn is_garden_still(air: Air) -> Bool {
+  every row in 42..54 {
+    every column in 62..74 { air.wind(grid.patch_of(grid.cell(column, row))) == Wind {} }
+  }
+}
+
+test "the blower can't be poked between two walls that meet at a corner" {
+  var air = Air(garden_without_posts())
+  blow_for_a_second(edit air, vec2(58, 38), vec2(1, 1).normalize_or_zero())
+  expect is_garden_still(air)
+}
