@@ -63,7 +63,7 @@ pub type Air {
   }
 
 // A room is any set of patches that has nothing but walls around it.
-spec fn is_walled_in(plan: Plan, room: Set<Int>) -> Bool {
+pub spec fn is_walled_in(plan: Plan, room: Set<Int>) -> Bool {
   every patch in 0..patch_count {
     if room.has(patch) {
       not grid.is_rim(patch)
@@ -75,7 +75,7 @@ spec fn is_walled_in(plan: Plan, room: Set<Int>) -> Bool {
   }
 }
 
-spec fn is_still(air: Air, room: Set<Int>) -> Bool {
+pub spec fn is_still(air: Air, room: Set<Int>) -> Bool {
   every patch in 0..patch_count {
     if room.has(patch) {
       air.east[patch] == 0 and air.south[patch] == 0 and air.pressure[patch] == 0

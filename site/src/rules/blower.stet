@@ -1,8 +1,8 @@
 // The blower. It only stirs the air in front of its nozzle, and the air does the rest.
 import shading { Vec2 }
-import ./air { Air, Wind }
+import ./air { Air, Wind, is_still, is_walled_in }
 import ./gardener { Gardener }
-import ./grid
+import ./grid { Patch }
 
 pub const nozzle_length: F32 = 6.5
 
@@ -15,11 +15,33 @@ const intake = 1700
 
 pub fn nozzle(holder: Gardener) -> Vec2 { holder.at + holder.aim * nozzle_length }
 
+// Whether a room is walled in and still, and this patch is neither in it nor on a wall.
+spec fn is_shut_out(air: Air, room: Set<Int>, patch: Patch) -> Bool {
+  is_walled_in(air.plan, room)
+    and is_still(air, room)
+    and not room.has(patch)
+    and not air.plan.is_wall(patch)
+}
+
 // The jet widens as it leaves the nozzle. A patch is skipped if there's a wall between it and the
 // gardener, so the nozzle can't be poked through one.
 pub fn blow(edit air: Air, holder: Gardener) {
+  spec before = old air
+  spec feet = grid.patch_at(holder.at)
+
+  // A gardener who's outside a walled room, and not on top of a wall, can't stir the air in it.
+  claim air.plan == before.plan
+  claim every room: Set<Int> {
+    if is_shut_out(before, room, feet) { is_still(air, room) }
+  }
+
   if holder.effort < 0.2 { return }
   grid.each_cell_near(nozzle(holder) + holder.aim * 2, 4.5, cell => {
+    invariant air.plan == before.plan
+    invariant every room: Set<Int> {
+      if is_shut_out(before, room, feet) { is_still(air, room) }
+    }
+
     patch = grid.patch_of(cell)
     offset = grid.center(cell) - holder.at
     (ahead, aside) = (offset.dot(holder.aim), offset.cross(holder.aim).abs())

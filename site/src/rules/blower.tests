@@ -1,4 +1,6 @@
+import math { tau }
 import shading { direction, vec2 }
+import ./dice { Dice }
 import ./plan { Plan, fixture }
 
 fn blow_for_a_second(edit air: Air, at: Vec2, aim: Vec2) {
@@ -51,5 +53,18 @@ fn is_garden_still(air: Air) -> Bool {
 test "the blower can't be poked between two walls that meet at a corner" {
   var air = Air(garden_without_posts())
   blow_for_a_second(edit air, vec2(58, 38), vec2(1, 1).normalize_or_zero())
+  expect is_garden_still(air)
+}
+
+test "a walled garden stays still, wherever outside it the gardener stands and faces" (seed: u32) {
+  var air = Air(garden_without_posts()), dice = Dice(seed)
+  for _ in 0..2000 {
+    at = vec2(dice.between(46, 90), dice.between(26, 70))
+    is_inside = 62 <= at.x < 74 and 42 <= at.y < 54
+    if is_inside or air.plan.is_wall(grid.patch_at(at)) { continue }
+    blow(edit air, Gardener { ..Gardener(at, direction(dice.roll() * tau)), effort: 1 })
+  }
+
+  air.step(Wind {})
   expect is_garden_still(air)
 }
