@@ -38,12 +38,14 @@ two modules, so they hold whatever a tool or the weather does.
   speed is never counted as more than an eighth over the true one. Raking and bagging take leaves
   from the top too, but need no wind.
 - **No air blows through a solid wall.** The flow through every side of a wall is always zero. If a
-  space is walled in and its air is still, then it stays still, whatever blows outside.
+  space is walled in and its air is still, then it stays still, whatever blows outside. Nor can a
+  gardener on the ground outside poke the blower into it, which is proved in
+  [blower.stet](site/src/rules/blower.stet).
 
 These are only tested:
 
-- That the blower can't be poked through a wall, and that neither the rake nor the wind takes a low
-  leaf across a wall or a fence.
+- That the blower can't be poked through a wall which doesn't close a space in, and that neither the
+  rake nor the wind takes a low leaf across a wall or a fence.
 - That the air which lifts the leaves is the air that the blower and the gusts stir.
 - How much it takes to lift a leaf: matting, shelter behind piles and fences, dew and drying.
 - How the air turns corners, how leaves fly and piles slump, the gusts, and the hedgehog.

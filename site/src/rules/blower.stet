@@ -3,6 +3,7 @@ import shading { Vec2 }
 import ./air { Air, Wind, is_still, is_walled_in }
 import ./gardener { Gardener }
 import ./grid { Patch }
+import ./plan { Plan }
 
 pub const nozzle_length: F32 = 6.5
 
@@ -42,13 +43,37 @@ pub fn blow(edit air: Air, holder: Gardener) {
       if is_shut_out(before, room, feet) { is_still(air, room) }
     }
 
-    patch = grid.patch_of(cell)
-    offset = grid.center(cell) - holder.at
+    point = grid.center(cell)
+    (patch, offset) = (grid.patch_at(point), point - holder.at)
     (ahead, aside) = (offset.dot(holder.aim), offset.cross(holder.aim).abs())
     if ahead < nozzle_length - 1 or aside > ahead * 0.3 { return }
-    if not air.plan.is_clear(holder.at, grid.center(cell)) { return }
+    if not is_in_sight(air.plan, holder.at, point) { return }
     heading = offset.normalize_or_zero()
     air.fan(patch, Wind.of(heading * (jet_speed * holder.effort)))
     air.pump(patch, (holder.effort * F32(intake)).to_int_clamped(0, intake))
   })
+}
+
+// Whether a straight line misses every wall, and doesn't squeeze between two that touch.
+fn is_in_sight(plan: Plan, from: Vec2, to: Vec2) -> Bool {
+  claim every room: Set<Int> {
+    if result and is_walled_in(plan, room) and room.has(grid.patch_at(to)) {
+      room.has(grid.patch_at(from))
+    }
+  }
+
+  path = grid.crossings(from, to)
+  for k, crossing in path {
+    invariant every room: Set<Int> {
+      if k > 0 and is_walled_in(plan, room) and room.has(path[k - 1].patch) {
+        room.has(path[0].patch)
+      }
+    }
+
+    invariant k == 0 or not plan.is_wall(path[k - 1].patch)
+
+    if plan.is_wall(crossing.patch) { return false }
+  }
+
+  true
 }

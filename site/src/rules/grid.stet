@@ -58,12 +58,63 @@ pub fn each_cell_near(point: Vec2, radius: F32, visit: fn(Cell)) {
   }
 }
 
+// A patch that a line passes through, and how far along the line it's entered.
+pub data Crossing { patch: Patch, distance: F32 }
+
+// Every patch on a straight line, in order. Each shares a side with the last, so a line through a
+// corner takes in one of the patches beside that.
+pub fn crossings(from: Vec2, to: Vec2) -> List<Crossing> {
+  claim is_path(result, patch_at(from), patch_at(to))
+
+  (way, last) = ((to - from).normalize_or_zero(), patch_at(to))
+  var patch = patch_at(from), path: List<Crossing> = [Crossing { patch, distance: 0 }]
+  while patch != last {
+    invariant is_path(path, patch_at(from), patch)
+
+    (column, row) = (patch % patch_columns, patch / patch_columns)
+    east = (last % patch_columns - column).clamp(-1, 1)
+    south = (last / patch_columns - row).clamp(-1, 1)
+    to_next_column = (F32(column * 2 + 1 + east) - from.x) / way.x
+    to_next_row = (F32(row * 2 + 1 + south) - from.y) / way.y
+    if south == 0 or (east != 0 and to_next_column < to_next_row) {
+      patch += east
+      path.push(Crossing { patch, distance: to_next_column })
+    } else {
+      patch += south * patch_columns
+      path.push(Crossing { patch, distance: to_next_row })
+    }
+  }
+
+  path
+}
+
+spec fn is_path(path: [Crossing], first: Patch, last: Patch) -> Bool {
+  path.size > 0
+    and path[0].patch == first
+    and path[path.size - 1].patch == last
+    and every k in 1..path.size {
+      (path[k].patch - path[k - 1].patch).abs() == 1
+        or (path[k].patch - path[k - 1].patch).abs() == patch_columns
+    }
+}
+
 test "a cell's center is in that cell" (any_cell: Cell) {
   expect cell_at(center(any_cell)) == any_cell
 }
 
 test "a patch's cells are in that patch" (patch: Patch) {
   expect cells_of(patch).all(one => patch_of(one) == patch)
+}
+
+test "each point of a line is in the patch that was last entered" (from: Cell, to: Cell) {
+  (start, end) = (center(from), center(to))
+  path = crossings(start, end)
+  for k, crossing in path {
+    left_at = path.get(k + 1)?.distance else (end - start).length()
+    halfway = start + (end - start).normalize_or_zero() * ((crossing.distance + left_at) / 2)
+    expect left_at - crossing.distance > -0.001
+    expect left_at - crossing.distance < 0.05 or patch_at(halfway) == crossing.patch
+  }
 }
 
 expect patch_of(cell(5, 3)) == patch_columns + 2

@@ -73,7 +73,8 @@ pub fn Plan.is_wall(self, patch: Patch) -> Bool { @grounds[patch] == :wall }
 
 pub fn Plan.is_lawn(self, cell: Cell) -> Bool { @grounds[grid.patch_of(cell)] == :lawn }
 
-// Whether a straight line between two points misses every wall.
+// Whether a straight line between two points misses every wall. It's tried every half cell, so it
+// may clip a corner. `grid.crossings` is exact.
 pub fn Plan.is_clear(self, from: Vec2, to: Vec2) -> Bool {
   strides = ((to - from).length() * 2.0).to_int_clamped(0, 1000) + 1
   for stride in 0..=strides {
