@@ -170,6 +170,23 @@ test "the gardener goes to the pointer, and holding it down blows the leaves off
   expect count_near(tab, vec2(84, 42), is_bare) >= 7
 }
 
+test "a gardener who has stopped on the long wall blows the leaves beyond it off the grass" {
+  set_time_limit(10m)
+  tab = open_yard()
+  point_at(tab, vec2(56, 54))
+  wait(1s)
+  look(tab)
+  expect is_straw(color_of(tab, vec2(64.6, 60.8)))
+  expect count_near(tab, vec2(55, 53), is_bare) <= 2
+
+  tab.pointer_down()
+  wait(3s)
+  tab.pointer_up()
+  wait(1s)
+  look(tab)
+  expect count_near(tab, vec2(55, 53), is_bare) >= 7
+}
+
 // Drags the pointer from one point to another in a second, and leaves it held down.
 fn drag(tab: BrowserTab, from: Vec2, to: Vec2) {
   point_at(tab, from)

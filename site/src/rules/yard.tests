@@ -1,3 +1,4 @@
+import shading { Vec2 }
 import ./grid
 import ./helpers { leaves_near }
 
@@ -36,6 +37,35 @@ test "the blower clears the grass ahead of it, and leaves what's behind the gard
   for _ in 0..120 { yard.step(Request { at: vec2(84, 44), is_pressed: true }) }
   expect ahead > 50 and leaves_near(yard.leaves, vec2(84, 42), 3) < 3
   expect behind > 50 and leaves_near(yard.leaves, vec2(90, 62), 5) >= behind
+}
+
+// A first autumn in which the blower has been held for a second, with the pointer 10 cells ahead.
+fn after_blowing(at: Vec2, aim: Vec2) -> Yard {
+  var yard = Yard(1)
+  yard.gardener = Gardener(at, aim)
+  for _ in 0..60 { yard.step(Request { at: at + aim * 10, is_pressed: true }) }
+  yard
+}
+
+fn wind_at(yard: Yard, x: F32, y: F32) -> Int { yard.air.wind(grid.patch_at(vec2(x, y))).speed() }
+
+test "from on top of the long wall, the blower blows the lawn ahead and not behind" {
+  yard = after_blowing(vec2(64, 61), vec2(0, -1))
+  expect wind_at(yard, 64, 49) >= 60 and wind_at(yard, 64, 65) < 15
+}
+
+test "from on top of a trunk, the blower blows the lawn ahead" {
+  expect wind_at(after_blowing(vec2(28, 24), vec2(1, 0)), 40, 24) >= 60
+}
+
+test "close to the long wall, the blower's air spreads along the near side" {
+  yard = after_blowing(vec2(64, F32(each(63, 64, 66, 67))), vec2(0, -1))
+  expect wind_at(yard, 58, 63) > 15 and wind_at(yard, 70, 63) > 15 and wind_at(yard, 64, 57) < 15
+}
+
+test "a few steps back from the long wall, the blower's air spreads along it" {
+  yard = after_blowing(vec2(64, 76), vec2(0, -1))
+  expect wind_at(yard, 58, 63) > 100 and wind_at(yard, 70, 63) > 100 and wind_at(yard, 64, 57) < 15
 }
 
 test "the rake only moves leaves while it's held down, and not on its way to a new touch" {
