@@ -1,6 +1,7 @@
 import math { tau }
 import shading { direction, vec2 }
 import ./dice { Dice }
+import ./gardener { Request }
 import ./plan { Plan, fixture }
 
 fn blow_for_a_second(edit air: Air, at: Vec2, aim: Vec2) {
@@ -67,4 +68,111 @@ test "a walled garden stays still, wherever outside it the gardener stands and f
 
   air.step(Wind {})
   expect is_garden_still(air)
+}
+
+fn still_yard() -> Air { Air(Plan(plan.fixtures())) }
+
+fn after_holding(take air: Air, holder: Gardener, steps: Int) -> Air {
+  for _ in 0..steps {
+    blow(edit air, Gardener { ..holder, effort: 1 })
+    air.step(Wind {})
+  }
+
+  air
+}
+
+fn moves_air(still: Air, holder: Gardener) -> Bool {
+  air = after_holding(still, holder, 1)
+  any patch in 0..grid.patch_count { air.wind(patch).speed() > 15 }
+}
+
+fn walk_toward(edit holder: Gardener, pointer: Vec2) {
+  for _ in 0..150 { holder.step(Request { at: pointer }) }
+}
+
+fn place_where(edit dice: Dice, suits: fn(Vec2) -> Bool) -> Vec2 {
+  loop {
+    place = vec2(dice.between(-8, 184), dice.between(-8, 104))
+    if suits(place) { return place }
+  }
+}
+
+test "the blower moves air at each of 3,000 places on the lawn in turn" {
+  set_time_limit(2m)
+  still = still_yard()
+  var holder = Gardener(vec2(84, 76), vec2(0, -1)), dice = Dice(1), dead = 0
+  for _ in 0..3000 {
+    walk_toward(
+      edit holder,
+      place_where(edit dice, place => still.plan.is_lawn(grid.cell_at(place))),
+    )
+    if not moves_air(still, holder) { dead += 1 }
+  }
+
+  expect dead == 0
+}
+
+// A long walk always ends at arm's length. These short ones start anywhere that the pointer can
+// lead the gardener, even outside the fence, and end at the lawn's edges, where there's least room.
+test "the blower moves air at the lawn's edges, wherever the gardener has come from" (seed: u32) {
+  still = still_yard()
+  var holder = Gardener(vec2(84, 76), vec2(0, -1)), dice = Dice(seed)
+  for _ in 0..50 {
+    pointer = place_where(edit dice, place => {
+      still.plan.is_lawn(grid.cell_at(place))
+        and [vec2(2, 2), vec2(-2, 2), vec2(2, -2), vec2(-2, -2)].any(
+          step => not still.plan.is_lawn(grid.cell_at(place + step))
+        )
+    })
+
+    for _ in 0..2 { walk_toward(edit holder, pointer + dice.scatter(12)) }
+    walk_toward(edit holder, pointer)
+    expect moves_air(still, holder)
+  }
+}
+
+test "from on top of any wall or trunk, the jet goes to the lawn that's faced" (seed: u32) {
+  still = still_yard()
+  var dice = Dice(seed)
+  loop {
+    at = place_where(edit dice, place => still.plan.is_wall(grid.patch_at(place)))
+    aim = direction(dice.roll() * tau)
+    faces_lawn = every k in 8..40 { still.plan.is_lawn(grid.cell_at(at + aim * (F32(k) / 2))) }
+    is_on_shed = at.x >= 150 and at.y < 20
+    if is_on_shed or not faces_lawn { continue }
+
+    air = after_holding(still, Gardener(at, aim), 30)
+    expect air.wind(grid.patch_at(at + aim * 12)).speed() >= 60
+    expect air.wind(grid.patch_at(at - aim * 5)).velocity().dot(aim) > -15
+    return
+  }
+}
+
+test "facing a wall from close by, on any side, the air stays on the near side" (seed: u32) {
+  var dice = Dice(seed)
+  toward = [vec2(1, 0), vec2(0, 1), vec2(-1, 0), vec2(0, -1)][dice.below(4)]
+  wall = if toward.x == 0 {
+    fixture(:stonework, 30, 24, 29, 1)
+  } else {
+    fixture(:stonework, 44, 10, 1, 29)
+  }
+
+  holder = Gardener(
+    wall.center() - toward * dice.between(1.01, 9),
+    toward.rotate(direction(dice.between(-1, 1))),
+  )
+  air = after_holding(Air(Plan([wall])), holder, 30)
+
+  line = List.filled_by(25, k => wall.center() + toward.perpendicular() * F32(k - 12))
+  expect line.any(point => air.wind(grid.patch_at(point - toward * 2)).speed() >= 40)
+  expect line.all(point => air.wind(grid.patch_at(point + toward * 2)).speed() < 15)
+}
+
+test "the blower moves air when the gardener has come round the back of the shed" {
+  var holder = Gardener(vec2(176, 40), vec2(0, -1))
+  walk_toward(edit holder, vec2(182, -3))
+  walk_toward(edit holder, each(vec2(170, 21), vec2(149, 5)))
+  still = still_yard()
+  expect still.plan.ground(grid.patch_at(holder.at)) == :countryside
+  expect moves_air(still, holder)
 }
