@@ -10,6 +10,9 @@ five giant leaf shapes are waiting to be uncovered. Mind the hedgehog.
 The gardener follows the pointer. Choose with the buttons, or the keys 1 to 4:
 
 - **Blower.** Hold to blow, and sweep from side to side. Wet leaves hang on until the air dries them.
+  From on top of a wall or a trunk, it blows the side that's faced, and along a wall, the nearer
+  side. Close up to one, the nozzle is held short and the air spreads along the near side. From
+  behind the shed, the air comes round the nearest corner.
 - **Rake.** Drag to push leaves along, wet or dry. A big load is slow.
 - **Bag.** Press to carry it, and let go to put it down. It takes whatever is raked or blown into it,
   and each full one goes out to the lane.
@@ -44,6 +47,8 @@ two modules, so they hold whatever a tool or the weather does.
 
 These are only tested:
 
+- That the blower always moves air once the gardener has reached a pointer on the lawn, and which
+  side of a wall that air comes out on.
 - That the blower can't be poked through a wall which doesn't close a space in, and that neither the
   rake nor the wind takes a low leaf across a wall or a fence.
 - That the air which lifts the leaves is the air that the blower and the gusts stir.

@@ -3,7 +3,7 @@ import gpu
 import graphics as g
 import shading { Quad, Rgb, Vec2, smoothstep, vec2 }
 import ../rules/air { Air }
-import ../rules/blower
+import ../rules/blower { Jet }
 import ../rules/dice { Dice }
 import ../rules/gardener { Gardener }
 import ../rules/grid
@@ -25,15 +25,15 @@ pub fn Wisps.new() -> Wisps {
   }
 }
 
-// While the blower runs, about a third of them start at its nozzle.
+// While the blower runs, about a third of them start at the mouth of its jet.
 pub fn Wisps.step(edit self, air: Air, holder: Gardener, seconds: F32) {
-  blowing = if holder.tool == :blower { holder.effort } else { 0 }
+  jet = if holder.tool == :blower { Jet.of(air.plan, holder) } else { none }
   for edit wisp in @all {
     wisp.age += seconds
     if wisp.age > lifetime {
       anywhere = vec2(@dice.roll(), @dice.roll()) * grid.extent
-      at = if @dice.chance(blowing * 0.35) {
-        blower.nozzle(holder) + @dice.scatter(0.8)
+      at = if @dice.chance(holder.effort * 0.35) and jet is some(blowing) {
+        blowing.mouth() + @dice.scatter(0.8)
       } else {
         anywhere
       }

@@ -1,11 +1,17 @@
 // The blower. It only stirs the air in front of its nozzle, and the air does the rest.
 import shading { Vec2 }
 import ./air { Air, Wind, is_still, is_walled_in }
-import ./gardener { Gardener }
-import ./grid { Patch }
+import ./gardener { Gardener, arms_length }
+import ./grid { Crossing, Patch }
 import ./plan { Plan }
 
 pub const nozzle_length: F32 = 6.5
+
+// The nozzle is held this far back from whatever is in its way, which leaves room for the jet.
+const clearance: F32 = 1.5
+
+// Two walls are at least a patch apart, so less grass than this is only the inside of a bend.
+const narrowest_gap: F32 = 1.99
 
 // In cells a second.
 const jet_speed: F32 = 105
@@ -14,18 +20,79 @@ const jet_speed: F32 = 105
 // sides.
 const intake = 1700
 
-pub fn nozzle(holder: Gardener) -> Vec2 { holder.at + holder.aim * nozzle_length }
+// The jet is part of a cone, which starts a nozzle's length from its `apex`. It only reaches the
+// air that's in sight of `source`.
+pub type Jet { apex: Vec2, aim: Vec2, source: Vec2 }
 
-// Whether a room is walled in and still, and this patch is neither in it nor on a wall.
-spec fn is_shut_out(air: Air, room: Set<Int>, patch: Patch) -> Bool {
-  is_walled_in(air.plan, room)
-    and is_still(air, room)
-    and not room.has(patch)
-    and not air.plan.is_wall(patch)
+pub fn Jet.mouth(self) -> Vec2 { @apex + @aim * nozzle_length }
+
+// This is none only if the gardener is far out of the yard.
+pub fn Jet.of(plan: Plan, holder: Gardener) -> Jet? {
+  spec feet = grid.patch_at(holder.at)
+  claim every room: Set<Int> {
+    if result is some(jet) and is_outside(plan, room, feet) {
+      not room.has(grid.patch_at(jet.source))
+    }
+  }
+
+  (opening, reach) = look_ahead(plan, holder)
+  is_on_wall = plan.is_wall(grid.patch_at(holder.at))
+  if opening is some(first) {
+    // From on top of a wall, the air goes down on the side that's faced.
+    source = if is_on_wall { grid.center(grid.cells_of(first.patch)[0]) } else { holder.at }
+    return Jet { apex: holder.at + holder.aim * (reach - nozzle_length), aim: holder.aim, source }
+  }
+
+  // The nozzle lies along the top of a wall, or is outside the fence, as it is behind the shed. So
+  // the air comes out at the nearest place that it can get to. There's one within arm's length
+  // whenever the pointer is on the lawn.
+  nozzle = holder.at + holder.aim * reach
+  var outlets = List<Vec2>()
+  grid.each_cell_near(nozzle, arms_length + 1, cell => {
+    invariant every outlet in outlets {
+      plan.is_open_yard(grid.patch_at(outlet))
+        and (is_on_wall or grid.is_beside_rim(grid.patch_at(outlet)))
+    }
+
+    patch = grid.patch_at(grid.center(cell))
+    if plan.is_open_yard(patch) and (is_on_wall or grid.is_beside_rim(patch)) {
+      outlets.push(grid.center(cell))
+    }
+  })
+
+  source = try outlets.min_by(outlet => (outlet - nozzle).length())
+  Jet { apex: source - holder.aim * nozzle_length, aim: holder.aim, source }
+}
+
+// Where the gardener's aim first meets air that can be stirred, and how far the nozzle can go. A
+// wall stops it, and so does the countryside, unless that's what the gardener is standing on.
+fn look_ahead(plan: Plan, holder: Gardener) -> (Crossing?, F32) {
+  underfoot = plan.ground(grid.patch_at(holder.at))
+  var opening: Crossing? = none
+  for crossing in grid.crossings(holder.at, holder.at + holder.aim * (nozzle_length + clearance)) {
+    if plan.is_open_yard(crossing.patch) {
+      if opening is none { opening = crossing }
+      continue
+    }
+
+    has_stepped_off = opening is some(first) and crossing.distance - first.distance > narrowest_gap
+    if has_stepped_off or plan.ground(crossing.patch) != underfoot {
+      return (opening, crossing.distance - clearance)
+    }
+
+    opening = none
+  }
+
+  (opening, nozzle_length)
+}
+
+// Whether a room is walled in, and this patch is neither in it nor on a wall.
+spec fn is_outside(plan: Plan, room: Set<Int>, patch: Patch) -> Bool {
+  is_walled_in(plan, room) and not room.has(patch) and not plan.is_wall(patch)
 }
 
 // The jet widens as it leaves the nozzle. A patch is skipped if there's a wall between it and the
-// gardener, so the nozzle can't be poked through one.
+// jet's source, so the nozzle can't be poked through one.
 pub fn blow(edit air: Air, holder: Gardener) {
   spec before = old air
   spec feet = grid.patch_at(holder.at)
@@ -33,21 +100,22 @@ pub fn blow(edit air: Air, holder: Gardener) {
   // A gardener who's outside a walled room, and not on top of a wall, can't stir the air in it.
   claim air.plan == before.plan
   claim every room: Set<Int> {
-    if is_shut_out(before, room, feet) { is_still(air, room) }
+    if is_outside(before.plan, room, feet) and is_still(before, room) { is_still(air, room) }
   }
 
   if holder.effort < 0.2 { return }
-  grid.each_cell_near(nozzle(holder) + holder.aim * 2, 4.5, cell => {
+  jet = Jet.of(air.plan, holder) else return
+  grid.each_cell_near(jet.mouth() + holder.aim * 2, 4.5, cell => {
     invariant air.plan == before.plan
     invariant every room: Set<Int> {
-      if is_shut_out(before, room, feet) { is_still(air, room) }
+      if is_outside(before.plan, room, feet) and is_still(before, room) { is_still(air, room) }
     }
 
     point = grid.center(cell)
-    (patch, offset) = (grid.patch_at(point), point - holder.at)
+    (patch, offset) = (grid.patch_at(point), point - jet.apex)
     (ahead, aside) = (offset.dot(holder.aim), offset.cross(holder.aim).abs())
     if ahead < nozzle_length - 1 or aside > ahead * 0.3 { return }
-    if not is_in_sight(air.plan, holder.at, point) { return }
+    if not is_in_sight(air.plan, jet.source, point) { return }
     heading = offset.normalize_or_zero()
     air.fan(patch, Wind.of(heading * (jet_speed * holder.effort)))
     air.pump(patch, (holder.effort * F32(intake)).to_int_clamped(0, intake))

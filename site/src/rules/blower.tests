@@ -19,20 +19,41 @@ test "the jet goes the way that the gardener faces, whichever that is" {
   expect air.wind(grid.patch_at(vec2(88, 48) - aim * 15)).speed() < 15
 }
 
-test "no air gets into a walled garden, however close to it the blower is held" {
-  var air = Air(Plan([
+// Its west wall covers 60 to 62 east.
+fn walled_garden() -> Plan {
+  Plan([
     fixture(:stonework, 30, 20, 8, 1),
     fixture(:stonework, 30, 27, 8, 1),
     fixture(:stonework, 30, 20, 1, 8),
     fixture(:stonework, 37, 20, 1, 8),
-  ]))
+  ])
+}
+
+test "no air gets into a walled garden, however close to it the blower is held" {
+  var air = Air(walled_garden())
 
   blow_for_a_second(
     edit air,
-    vec2(F32(each(52, 55, 58, 60, 61)), 47),
+    vec2(each(F32(52), 55, 58, 59, 59.99), 47),
     direction(F32(each(-1, 0, 1)) * 0.6),
   )
   grid.each_cell_near(vec2(68, 48), 6, cell => { expect air.wind(grid.patch_of(cell)) == Wind {} })
+}
+
+test "from on top of a garden's wall, the blower blows into it and not behind" {
+  var air = Air(walled_garden())
+  blow_for_a_second(edit air, vec2(F32(each(60, 61)), 47), direction(F32(each(-1, 0, 1)) * 0.6))
+  expect air.wind(grid.patch_at(vec2(69, 47))).speed() > 15
+  expect air.wind(grid.patch_at(vec2(57, 47))) == Wind {}
+}
+
+test "facing along a wall from on top of it, the air falls on one side" {
+  var air = Air(Plan([fixture(:stonework, 20, 24, 49, 1)]))
+  at = vec2(88, each(F32(48), 48.5, 49, 49.5, 49.99))
+  aim = vec2(F32(each(-1, 1)), 0)
+  blow_for_a_second(edit air, at, aim)
+  sides = [F32(47), 51].map(y => air.wind(grid.patch_at(vec2(88 + aim.x * 12, y))).speed())
+  expect max(sides[0], sides[1]) >= 60 and min(sides[0], sides[1]) < 15
 }
 
 // It covers 62 to 74 east and 42 to 54 south. Its walls only touch at their corners.
@@ -146,6 +167,25 @@ test "from on top of any wall or trunk, the jet goes to the lawn that's faced" (
     expect air.wind(grid.patch_at(at - aim * 5)).velocity().dot(aim) > -15
     return
   }
+}
+
+test "from the bend of the long wall, the jet isn't caught by the grass in its inside corner" {
+  (at, aim) =
+    each((vec2(51.98, 62.24), vec2(0.207, -0.978)), (vec2(52.65, 61.96), vec2(-0.847, 0.532)))
+  air = after_holding(still_yard(), Gardener(at, aim), 30)
+  expect air.wind(grid.patch_at(at + aim * 12)).speed() >= 60
+  expect air.wind(grid.patch_at(vec2(55, 65))).speed() < 15
+}
+
+test "from on top of one wall, the blower can't be poked through another" {
+  var air = Air(Plan([fixture(:stonework, 28, 20, 1, 8), fixture(:stonework, 30, 1, 1, 46)]))
+  blow_for_a_second(
+    edit air,
+    vec2(each(F32(56.1), 57, 57.9), 47),
+    direction(F32(each(-1, 0, 1)) * 0.6),
+  )
+  expect air.wind(grid.patch_at(vec2(59, 43))).speed() > 15
+  expect air.wind(grid.patch_at(vec2(65, 47))).speed() < 15
 }
 
 test "facing a wall from close by, on any side, the air stays on the near side" (seed: u32) {

@@ -48,6 +48,11 @@ pub fn is_rim(patch: Patch) -> Bool {
     or patch % patch_columns == patch_columns - 1
 }
 
+pub fn is_beside_rim(patch: Patch) -> Bool {
+  (column, row) = (patch % patch_columns, patch / patch_columns)
+  column == 1 or column == patch_columns - 2 or row == 1 or row == patch_rows - 2
+}
+
 // Calls `visit` with each cell whose center is within `radius` of a point.
 pub fn each_cell_near(point: Vec2, radius: F32, visit: fn(Cell)) {
   (first, last) = (cell_at(point - vec2(radius, radius)), cell_at(point + vec2(radius, radius)))

@@ -56,6 +56,9 @@ pub const trunks = [
 pub fn fixtures() -> List<Fixture> { boundary[..] + buildings[..] + trunks[..] }
 
 pub type Plan { grounds: List<Ground> } where grounds.size == patch_count
+  claim every patch in 0..patch_count {
+    if grid.is_rim(patch) { @grounds[patch] == :countryside }
+  }
 
 // Where fixtures overlap, the later one counts.
 pub fn Plan.new(built: [Fixture]) -> Plan {
@@ -70,6 +73,9 @@ pub fn Plan.new(built: [Fixture]) -> Plan {
 pub fn Plan.ground(self, patch: Patch) -> Ground { @grounds[patch] }
 
 pub fn Plan.is_wall(self, patch: Patch) -> Bool { @grounds[patch] == :wall }
+
+// Whether a patch has air that can be stirred, which neither a wall nor the countryside does.
+pub fn Plan.is_open_yard(self, patch: Patch) -> Bool { @grounds[patch] is :lawn | :fence }
 
 pub fn Plan.is_lawn(self, cell: Cell) -> Bool { @grounds[grid.patch_of(cell)] == :lawn }
 
