@@ -187,6 +187,33 @@ test "a gardener who has stopped on the long wall blows the leaves beyond it off
   expect count_near(tab, vec2(55, 53), is_bare) >= 7
 }
 
+// How many of ten points on a line at 64 east show the white tip of the nozzle.
+fn nozzle_tips(tab: BrowserTab, from_y: F32, to_y: F32) -> Int {
+  List.filled_by(10, k => vec2(64, shading.mix(from_y, to_y, F32(k) / 9))).count(point => {
+    color = color_of(tab, point)
+    is_white(color) and color.b >= color.r - 25
+  })
+}
+
+test "the nozzle is drawn short of a wall that the gardener is close to, and not beyond it" {
+  set_time_limit(10m)
+  tab = open_yard()
+  for place in [vec2(53, 76), vec2(64, 56)] {
+    point_at(tab, place)
+    wait(1s)
+  }
+
+  look(tab)
+  expect is_straw(color_of(tab, vec2(64, 67)))
+  expect nozzle_tips(tab, 62.8, 64) > 0
+
+  point_at(tab, vec2(64, 53))
+  wait(1s)
+  look(tab)
+  expect is_straw(color_of(tab, vec2(64, 64)))
+  expect nozzle_tips(tab, 56.5, 59.3) == 0
+}
+
 // Drags the pointer from one point to another in a second, and leaves it held down.
 fn drag(tab: BrowserTab, from: Vec2, to: Vec2) {
   point_at(tab, from)
