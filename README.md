@@ -59,7 +59,8 @@ These are only tested:
 - That the gardener, left alone, bags every leaf.
 - The picture and the page's figures. The tests open the page on a GPU, and look for leaves on the
   ground, in the air, on a tree and in the bag, for the gardener, the rake, the bags, the buildings,
-  a lantern, a shadow, a pale shape and the hedgehog. Only the slow script sees the ending.
+  a lantern, a shadow, a pale shape, the hedgehog, and a nozzle that stops short of a wall. Only the
+  slow script sees the ending.
 
 Some of the picture has only been looked at: night and mist, the streaks of wind, the rings around
 the last leaves, and the meadow. It has only been run on a GPU that's drawn in software, so its

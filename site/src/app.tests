@@ -191,7 +191,7 @@ test "a gardener who has stopped on the long wall blows the leaves beyond it off
 fn nozzle_tips(tab: BrowserTab, from_y: F32, to_y: F32) -> Int {
   List.filled_by(10, k => vec2(64, shading.mix(from_y, to_y, F32(k) / 9))).count(point => {
     color = color_of(tab, point)
-    is_white(color) and color.b >= color.r - 25
+    min(min(color.r, color.g), color.b) > 190
   })
 }
 

@@ -4,6 +4,7 @@ import graphics as g
 import shading { Quad, Vec2, fract, smoothstep, srgb, vec2 }
 import ../rules/blower
 import ../rules/gardener { Gardener }
+import ../rules/plan { Plan }
 import ../rules/rake
 import ./light { Light }
 import ./shadows { Shadows }
@@ -12,22 +13,30 @@ import ./shapes { Paint, stroke }
 const coat = srgb(0x2a6aa8)
 const gloves = srgb(0xf0e2c4)
 
-pub fn draw(edit pass: g.RenderPass, worker: Gardener, shade: Shadows) {
+pub fn draw(edit pass: g.RenderPass, worker: Gardener, plan: Plan, shade: Shadows) {
+  share = foreshortening(worker, plan)
   pass.draw_quads(gpu.Buffer.of([worker]), :premultiplied, quad, (pixel, person) => {
     at = pixel.position_2d()
-    paint_gardener(person, at, shade.light).under(shade.on_top(at))
+    paint_gardener(person, share, at, shade.light).under(shade.on_top(at))
   })
 }
 
-pub fn cast(edit pass: g.RenderPass, worker: Gardener, light: Light) {
+pub fn cast(edit pass: g.RenderPass, worker: Gardener, plan: Plan, light: Light) {
+  share = foreshortening(worker, plan)
   pass.draw_quads(gpu.Buffer.of([worker]), :max, quad, (pixel, person) => {
-    shadows.low(shadow(person, pixel.position_2d(), light))
+    shadows.low(shadow(person, share, pixel.position_2d(), light))
   })
+}
+
+// Close to a wall the blower is tipped down, so it and the arms only reach this share of the way.
+fn foreshortening(worker: Gardener, plan: Plan) -> F32 {
+  if worker.tool != :blower { return 1 }
+  max(blower.nozzle_reach(plan, worker), 0) / blower.nozzle_length
 }
 
 fn quad(person: Gardener) -> Quad { Quad.stroke(person.at, person.hand, 16) }
 
-fn paint_gardener(person: Gardener, point: Vec2, light: Light) -> Paint {
+fn paint_gardener(person: Gardener, share: F32, point: Vec2, light: Light) -> Paint {
   // From here on, x is ahead of the gardener and y is to the right.
   unturn = vec2(person.aim.x, -person.aim.y)
   (at, sun) = ((point - person.at).rotate(unturn), light.toward_sun().rotate(unturn))
@@ -35,8 +44,12 @@ fn paint_gardener(person: Gardener, point: Vec2, light: Light) -> Paint {
   paint.darken(shapes.stroke(at, vec2(0, -1.6), vec2(0, 1.6), 1.9), 1.6)
   paint_boots(edit paint, at, person.walked)
   match person.tool {
-    :blower =>
-      paint_blower(edit paint, at + vec2(0, (light.time * 70).sin() * person.effort * 0.05), sun)
+    :blower => paint_blower(
+      edit paint,
+      at + vec2(0, (light.time * 70).sin() * person.effort * 0.05),
+      share,
+      sun,
+    )
     :rake => paint_rake(edit paint, person, point)
     :bag => paint.cover(
       stroke(vec2(at.x, at.y.abs()), vec2(3, 0.9), vec2(3 + person.effort * 2, 1.6), 0.22),
@@ -44,7 +57,7 @@ fn paint_gardener(person: Gardener, point: Vec2, light: Light) -> Paint {
     )
   }
 
-  paint_body(edit paint, at, sun)
+  paint_body(edit paint, at, share, sun)
   paint
 }
 
@@ -56,13 +69,14 @@ fn paint_boots(edit paint: Paint, at: Vec2, walked: F32) {
   )
 }
 
-fn paint_blower(edit paint: Paint, at: Vec2, sun: Vec2) {
-  tube = stroke(at, vec2(3, 0.5), vec2(blower.nozzle_length, 0), 0.55)
-  motor = stroke(at, vec2(1.9, 0.8), vec2(3.2, 0.6), 1.05)
+fn paint_blower(edit paint: Paint, at: Vec2, share: F32, sun: Vec2) {
+  tip = blower.nozzle_length * share
+  tube = stroke(at, vec2(3 * share, 0.5), vec2(tip, 0), 0.55)
+  motor = stroke(at, vec2(1.9 * share, 0.8), vec2(3.2 * share, 0.6), 1.05)
   paint.darken(min(tube, motor), 0.8)
   paint.cover(tube, srgb(0x30343a) * (1 + smoothstep(-0.3, -0.55, tube) * 2))
-  paint.cover(max(tube - 0.1, blower.nozzle_length - 0.5 - at.x), srgb(0xe8f0f0))
-  paint.cover(motor, srgb(0x20b8b0) * (0.85 + (at - vec2(2.6, 0.7)).dot(sun) * 0.25))
+  paint.cover(max(tube - 0.1, tip - 0.5 - at.x), srgb(0xe8f0f0))
+  paint.cover(motor, srgb(0x20b8b0) * (0.85 + (at - vec2(2.6 * share, 0.7)).dot(sun) * 0.25))
 }
 
 fn paint_rake(edit paint: Paint, person: Gardener, point: Vec2) {
@@ -86,12 +100,13 @@ fn rake_parts(person: Gardener, point: Vec2) -> (F32, F32) {
   (stroke(point, person.at, socket, 0.34), min(min(bar, teeth), brace))
 }
 
-fn paint_body(edit paint: Paint, at: Vec2, sun: Vec2) {
+fn paint_body(edit paint: Paint, at: Vec2, share: F32, sun: Vec2) {
   side = vec2(at.x, at.y.abs())
   cloth = coat * (0.9 + at.dot(sun) * 0.12)
-  paint.cover((side - vec2(3, 0.9)).length() - 0.58, gloves)
-  paint.cover(stroke(side, vec2(0, 2.3), vec2(1.6, 2.2), 0.8), cloth * 0.8)
-  paint.cover(stroke(side, vec2(1.6, 2.2), vec2(2.4, 1.4), 0.66), cloth * 0.9)
+  elbow = vec2(1.6 * share, 2.2)
+  paint.cover((side - vec2(3 * share, 0.9)).length() - 0.58, gloves)
+  paint.cover(stroke(side, vec2(0, 2.3), elbow, 0.8), cloth * 0.8)
+  paint.cover(stroke(side, elbow, vec2(2.4 * share, 1.4), 0.66), cloth * 0.9)
   paint.cover(stroke(at, vec2(-0.4, -1.7), vec2(-0.4, 1.7), 1.45), cloth)
 
   from_crown = at.length()
@@ -106,12 +121,13 @@ fn paint_body(edit paint: Paint, at: Vec2, sun: Vec2) {
 }
 
 // How dark the gardener's shadow is at a point, from 0 to 1.
-fn shadow(person: Gardener, point: Vec2, light: Light) -> F32 {
+fn shadow(person: Gardener, share: F32, point: Vec2, light: Light) -> F32 {
   at = point - person.at
   body = stroke(at, Vec2.zero(), light.shadow * 5, 1.7)
   hat = (at - light.shadow * 7).length() - 2
   tool = match person.tool {
-    :blower => stroke(at - light.shadow * 2, Vec2.zero(), person.aim * blower.nozzle_length, 0.5)
+    :blower =>
+      stroke(at - light.shadow * 2, Vec2.zero(), person.aim * (blower.nozzle_length * share), 0.5)
     :rake => {
       (handle, head) = rake_parts(person, point - light.shadow * (2.5 - person.effort * 2))
       min(handle, head)

@@ -104,7 +104,7 @@ fn Picture.scene(self, yard: Yard, pixel: F32) -> Scene {
 fn Picture.cast_shadows(self, edit pass: g.RenderPass, yard: Yard, scene: Scene) {
   buildings.cast(edit pass, @fixtures, scene.light)
   sacks.cast(edit pass, scene.sacks, scene.light)
-  person.cast(edit pass, yard.gardener, scene.light)
+  person.cast(edit pass, yard.gardener, yard.air.plan, scene.light)
   scene.tops.cast(edit pass, @limbs, scene.light)
   @foliage.cast(edit pass, scene.hanging, scene.light, scene.tops)
   @foliage.cast(edit pass, scene.flying, scene.light, scene.tops)
@@ -139,7 +139,7 @@ fn Picture.draw_standing(self, edit pass: g.RenderPass, yard: Yard, scene: Scene
   // The gardener wades through the flying leaves, and isn't lost under them.
   @wisps.draw(edit pass, daylight.sky + daylight.sun)
   @foliage.draw(edit pass, scene.flying, daylight, tops, at => daylight.falling(at, 1.25))
-  person.draw(edit pass, yard.gardener, shade)
+  person.draw(edit pass, yard.gardener, yard.air.plan, shade)
 }
 
 fn Picture.draw_overhead(self, edit pass: g.RenderPass, yard: Yard, scene: Scene) {

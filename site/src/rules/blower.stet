@@ -64,6 +64,9 @@ pub fn Jet.of(plan: Plan, holder: Gardener) -> Jet? {
   Jet { apex: source - holder.aim * nozzle_length, aim: holder.aim, source }
 }
 
+// How far ahead of the gardener the nozzle is held. It's below 0 right up against a wall.
+pub fn nozzle_reach(plan: Plan, holder: Gardener) -> F32 { look_ahead(plan, holder).1 }
+
 // Where the gardener's aim first meets air that can be stirred, and how far the nozzle can go. A
 // wall stops it, and so does the countryside, unless that's what the gardener is standing on.
 fn look_ahead(plan: Plan, holder: Gardener) -> (Crossing?, F32) {
