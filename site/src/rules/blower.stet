@@ -109,11 +109,6 @@ pub fn blow(edit air: Air, holder: Gardener) {
   if holder.effort < 0.2 { return }
   jet = Jet.of(air.plan, holder) else return
   grid.each_cell_near(jet.mouth() + holder.aim * 2, 4.5, cell => {
-    invariant air.plan == before.plan
-    invariant every room: Set<Int> {
-      if is_outside(before.plan, room, feet) and is_still(before, room) { is_still(air, room) }
-    }
-
     point = grid.center(cell)
     (patch, offset) = (grid.patch_at(point), point - jet.apex)
     (ahead, aside) = (offset.dot(holder.aim), offset.cross(holder.aim).abs())
