@@ -11,8 +11,8 @@ The gardener follows the pointer. Choose with the buttons, or the keys 1 to 4:
 
 - **Blower.** Hold to blow, and sweep from side to side. Wet leaves hang on until the air dries them.
   From on top of a wall or a trunk, it blows the side that's faced, and along a wall, the nearer
-  side. Close up to one, the nozzle is held short and the air spreads along the near side. From
-  behind the shed, the air comes round the nearest corner.
+  side. Close up to one, the nozzle is held short and the air spreads along the near side. It's held
+  short at the yard's outer fence too. From behind the shed, the air comes round the nearest corner.
 - **Rake.** Drag to push leaves along, wet or dry. A big load is slow.
 - **Bag.** Press to carry it, and let go to put it down. It takes whatever is raked or blown into it,
   and each full one goes out to the lane.
