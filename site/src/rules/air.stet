@@ -3,7 +3,7 @@
 // it out again, which is what turns a jet around a corner and leaves an eddy behind a wall.
 import shading { Vec2, vec2 }
 import ./grid { Patch, patch_columns, patch_count, patch_rows }
-import ./plan { Ground, Plan }
+import ./plan { Ground, Plan, is_walled_in }
 
 // A flow of `full_flow` crosses one patch in each step, which is 120 cells a second.
 pub const full_flow = 4096
@@ -61,19 +61,6 @@ pub type Air {
   claim every patch in 0..patch_count {
     if @plan.is_wall(patch) or @plan.is_wall(south_of(patch)) { @south[patch] == 0 }
   }
-
-// A room is any set of patches that has nothing but walls around it.
-pub spec fn is_walled_in(plan: Plan, room: Set<Int>) -> Bool {
-  every patch in 0..patch_count {
-    if room.has(patch) {
-      not grid.is_rim(patch)
-        and (room.has(patch + 1) or plan.is_wall(patch + 1))
-        and (room.has(patch - 1) or plan.is_wall(patch - 1))
-        and (room.has(patch + patch_columns) or plan.is_wall(patch + patch_columns))
-        and (room.has(patch - patch_columns) or plan.is_wall(patch - patch_columns))
-    }
-  }
-}
 
 pub spec fn is_still(air: Air, room: Set<Int>) -> Bool {
   every patch in 0..patch_count {

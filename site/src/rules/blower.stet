@@ -1,9 +1,9 @@
 // The blower. It only stirs the air in front of its nozzle, and the air does the rest.
 import shading { Vec2 }
-import ./air { Air, Wind, is_still, is_walled_in }
+import ./air { Air, Wind, is_still }
 import ./gardener { Gardener, arms_length }
-import ./grid { Crossing, Patch }
-import ./plan { Plan }
+import ./grid { Crossing }
+import ./plan { Plan, is_outside }
 
 pub const nozzle_length: F32 = 6.5
 
@@ -89,11 +89,6 @@ fn look_ahead(plan: Plan, holder: Gardener) -> (Crossing?, F32) {
   (opening, nozzle_length)
 }
 
-// Whether a room is walled in, and this patch is neither in it nor on a wall.
-spec fn is_outside(plan: Plan, room: Set<Int>, patch: Patch) -> Bool {
-  is_walled_in(plan, room) and not room.has(patch) and not plan.is_wall(patch)
-}
-
 // The jet widens as it leaves the nozzle. A patch is skipped if there's a wall between it and the
 // jet's source, so the nozzle can't be poked through one.
 pub fn blow(edit air: Air, holder: Gardener) {
@@ -113,33 +108,9 @@ pub fn blow(edit air: Air, holder: Gardener) {
     (patch, offset) = (grid.patch_at(point), point - jet.apex)
     (ahead, aside) = (offset.dot(holder.aim), offset.cross(holder.aim).abs())
     if ahead < nozzle_length - 1 or aside > ahead * 0.3 { return }
-    if not is_in_sight(air.plan, jet.source, point) { return }
+    if not air.plan.is_clear(jet.source, point) { return }
     heading = offset.normalize_or_zero()
     air.fan(patch, Wind.of(heading * (jet_speed * holder.effort)))
     air.pump(patch, (holder.effort * F32(intake)).to_int_clamped(0, intake))
   })
-}
-
-// Whether a straight line misses every wall, and doesn't squeeze between two that touch.
-fn is_in_sight(plan: Plan, from: Vec2, to: Vec2) -> Bool {
-  claim every room: Set<Int> {
-    if result and is_walled_in(plan, room) and room.has(grid.patch_at(to)) {
-      room.has(grid.patch_at(from))
-    }
-  }
-
-  path = grid.crossings(from, to)
-  for k, crossing in path {
-    invariant every room: Set<Int> {
-      if k > 0 and is_walled_in(plan, room) and room.has(path[k - 1].patch) {
-        room.has(path[0].patch)
-      }
-    }
-
-    invariant k == 0 or not plan.is_wall(path[k - 1].patch)
-
-    if plan.is_wall(crossing.patch) { return false }
-  }
-
-  true
 }

@@ -1,8 +1,9 @@
 // The wind from outside: a light breeze, and now and then a gust with a whirlwind in it.
 import math { pi }
 import shading { Vec2, direction, noise, random, smoothstep, vec2 }
-import ./air { Air, Wind }
+import ./air { Air, Wind, is_still }
 import ./grid
+import ./plan { is_walled_in }
 
 const calm_seconds: F32 = 45
 const gust_seconds: F32 = 11
@@ -50,12 +51,25 @@ pub fn Gusts.eye(self) -> Vec2 {
 
 // Spins the air about the eye and draws it in, as far as any wall.
 pub fn Gusts.whirl(self, edit air: Air) {
+  spec before = old air
+
+  // It can't stir a walled room unless its eye is in there.
+  claim air.plan == before.plan
+  claim every room: Set<Int> {
+    if is_walled_in(before.plan, room)
+        and not room.has(grid.patch_at(@eye()))
+        and is_still(before, room) {
+      is_still(air, room)
+    }
+  }
+
   if @strength() < 0.3 { return }
   eye = @eye()
   grid.each_cell_near(eye, whirl_radius, cell => {
-    patch = grid.patch_of(cell)
-    if cell != grid.cells_of(patch)[3] or not air.plan.is_clear(eye, grid.center(cell)) { return }
-    offset = (grid.center(cell) - eye) / whirl_radius
+    point = grid.center(cell)
+    patch = grid.patch_at(point)
+    if cell != grid.cells_of(patch)[3] or not air.plan.is_clear(eye, point) { return }
+    offset = (point - eye) / whirl_radius
     air.fan(patch, Wind.of((offset.perpendicular() - offset * 0.3) * (whirl_speed * @strength())))
   })
 }

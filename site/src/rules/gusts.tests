@@ -1,4 +1,4 @@
-import ./plan { Plan }
+import ./plan { Plan, fixture }
 
 fn after(seconds: Int) -> Gusts {
   var gusts = Gusts { number: 0 }
@@ -24,4 +24,43 @@ test "the whirlwind turns the air around its eye" {
   for offset in [vec2(6, 0), vec2(0, 6), vec2(-6, 0), vec2(0, -6)] {
     expect offset.cross(air.wind(grid.patch_at(gusts.eye() + offset)).velocity()) > 6 * 25
   }
+}
+
+// It's six patches each way inside, and its walls only touch at their corners.
+fn garden_at(left: Int, top: Int) -> Plan {
+  Plan([
+    fixture(:stonework, u8(left), u8(top - 1), 6, 1),
+    fixture(:stonework, u8(left), u8(top + 6), 6, 1),
+    fixture(:stonework, u8(left - 1), u8(top), 1, 6),
+    fixture(:stonework, u8(left + 6), u8(top), 1, 6),
+  ])
+}
+
+fn is_in_garden(point: Vec2, top: Int) -> Bool {
+  80 <= point.x < 92 and F32(top * 2) <= point.y < F32(top * 2 + 12)
+}
+
+test "the whirlwind stirs a walled garden while its eye is inside, and never from outside" {
+  top = each(16..26)
+  still = Air(garden_at(40, top))
+  var times_inside = 0
+  for number in u32(0)..8 {
+    for moment in 0..120 {
+      gusts = Gusts { number, clock: 48 + F32(moment) / 30 }
+      var air = copy still
+      gusts.whirl(edit air)
+
+      var is_stirred = false
+      grid.each_cell_near(vec2(86, F32(top * 2 + 6)), 9, cell => {
+        if is_in_garden(grid.center(cell), top) and air.wind(grid.patch_of(cell)) != Wind {} {
+          is_stirred = true
+        }
+      })
+
+      expect is_stirred == is_in_garden(gusts.eye(), top)
+      if is_stirred { times_inside += 1 }
+    }
+  }
+
+  expect times_inside > 0
 }

@@ -79,12 +79,43 @@ pub fn Plan.is_open_yard(self, patch: Patch) -> Bool { @grounds[patch] is :lawn 
 
 pub fn Plan.is_lawn(self, cell: Cell) -> Bool { @grounds[grid.patch_of(cell)] == :lawn }
 
-// Whether a straight line between two points misses every wall. It's tried every half cell, so it
-// may clip a corner. `grid.crossings` is exact.
+// A room is any set of patches that has nothing but walls around it.
+pub spec fn is_walled_in(plan: Plan, room: Set<Int>) -> Bool {
+  every patch in 0..patch_count {
+    if room.has(patch) {
+      not grid.is_rim(patch)
+        and (room.has(patch + 1) or plan.is_wall(patch + 1))
+        and (room.has(patch - 1) or plan.is_wall(patch - 1))
+        and (room.has(patch + patch_columns) or plan.is_wall(patch + patch_columns))
+        and (room.has(patch - patch_columns) or plan.is_wall(patch - patch_columns))
+    }
+  }
+}
+
+// Whether a room is walled in, and this patch is neither in it nor on a wall.
+pub spec fn is_outside(plan: Plan, room: Set<Int>, patch: Patch) -> Bool {
+  is_walled_in(plan, room) and not room.has(patch) and not plan.is_wall(patch)
+}
+
+// Whether a straight line misses every wall, and doesn't squeeze between two that touch.
 pub fn Plan.is_clear(self, from: Vec2, to: Vec2) -> Bool {
-  strides = ((to - from).length() * 2.0).to_int_clamped(0, 1000) + 1
-  for stride in 0..=strides {
-    if @is_wall(grid.patch_at(from.mix(to, F32(stride) / F32(strides)))) { return false }
+  claim every room: Set<Int> {
+    if result and is_walled_in(self, room) and room.has(grid.patch_at(to)) {
+      room.has(grid.patch_at(from))
+    }
+  }
+
+  path = grid.crossings(from, to)
+  for k, crossing in path {
+    invariant every room: Set<Int> {
+      if k > 0 and is_walled_in(self, room) and room.has(path[k - 1].patch) {
+        room.has(path[0].patch)
+      }
+    }
+
+    invariant k == 0 or not @is_wall(path[k - 1].patch)
+
+    if @is_wall(crossing.patch) { return false }
   }
 
   true

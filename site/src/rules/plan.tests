@@ -22,3 +22,10 @@ test "a line is stopped by a wall, and not by a fence" {
   expect not plan.is_clear(vec2(15.0, 25.0), vec2(25.0, 25.0))
   expect plan.is_clear(vec2(35.0, 25.0), vec2(45.0, 25.0))
 }
+
+test "a line is stopped by the very corner of a wall, and by two that only touch" {
+  plan = Plan([fixture(:stonework, 10, 10, 1, 1), fixture(:stonework, 11, 11, 1, 1)])
+  expect not plan.is_clear(vec2(17, 23.1), vec2(23.1, 17))
+  expect plan.is_clear(vec2(17, 22.9), vec2(22.9, 17))
+  expect not plan.is_clear(vec2(20.9, 23.1), vec2(23.1, 20.9))
+}

@@ -1,6 +1,6 @@
 // The whole yard, and one step of its life. Nothing here draws.
 import shading { vec2 }
-import ./air { Air, Wind }
+import ./air { Air, Wind, is_still }
 import ./bag { Bag }
 import ./blower
 import ./day { Day }
@@ -11,10 +11,11 @@ import ./figures
 import ./flight { step_seconds }
 import ./gardener { Gardener, Request }
 import ./gusts { Gusts }
+import ./grid
 import ./hedgehog { Hedgehog }
 import ./leaves { Leaves }
 import ./marks { Marks }
-import ./plan { Plan }
+import ./plan { Plan, is_outside }
 import ./rake
 import ./trees { Crown }
 
@@ -54,6 +55,15 @@ pub fn Yard.is_tidy(self) -> Bool { @leaves.in_bags.size == leaves.leaf_count }
 
 // Moves the yard on by a sixtieth of a second.
 pub fn Yard.step(edit self, request: Request) {
+  // Still air in a walled room stays still, as long as the gardener and the whirlwind are outside.
+  claim every room: Set<Int> {
+    if is_still(old @air, room)
+      and is_outside(old @air.plan, room, grid.patch_at(@gardener.at))
+      and not room.has(grid.patch_at(@gusts.eye())) {
+      is_still(@air, room)
+    }
+  }
+
   @work(request)
   @steps = @steps +% 1
   if @steps % 60 == 0 { @pass_second() }

@@ -1,5 +1,4 @@
 import shading { Vec2 }
-import ./grid
 import ./helpers { leaves_near }
 
 fn run_for(edit yard: Yard, seconds: Int) {
