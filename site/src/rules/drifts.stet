@@ -30,6 +30,8 @@ fn surface(leaves: Leaves, cell: Cell) -> F32 { min(F32(leaves.depth(cell)) * 0.
 // The harder the air blows on a stack, the more often it has a try at the top leaf. A leaf that
 // holds on is dried a little, so a patient blower gets it in the end.
 pub fn peel(edit leaves: Leaves, air: Air, edit dice: Dice) {
+  proved require air.plan == leaves.plan
+
   for patch in 0..grid.patch_count {
     speed = air.wind(patch).speed()
     if speed <= grip.dry_hold { continue }

@@ -103,6 +103,7 @@ pub fn Leaves.shed(edit self, tree: Tree, start: pure fn(Leaf) -> Flight) {
 
 // Has the air take the top leaf of a stack, if it's strong enough. Returns whether it was.
 pub fn Leaves.lift(edit self, cell: Cell, air: Air, take flight: Flight) -> Bool {
+  proved require air.plan == @plan
   spec stack = old @stacks[cell]
 
   claim result
@@ -129,6 +130,8 @@ pub fn Leaves.lift(edit self, cell: Cell, air: Air, take flight: Flight) -> Bool
 
 // Moves each leaf that's in the air.
 pub fn Leaves.fly(edit self, air: Air) {
+  proved require air.plan == @plan
+
   for slot in 0..@aloft.size {
     leaf = @aloft[slot].leaf
     @aloft[slot].flight.step(air, F32(@dampness[leaf]) / F32(grip.sodden), leaf)

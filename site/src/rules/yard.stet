@@ -33,6 +33,31 @@ pub type Yard {
   steps: u32 = 0,
   dice: Dice,
 }
+  // The air and the leaves meet the same walls, and those never move.
+  claim @air.plan == @leaves.plan
+  claim every pub method { @air.plan == old @air.plan }
+  // Still air in a walled room stays still, as long as the gardener and the whirlwind are outside.
+  claim every pub method {
+    every room: Set<Int> {
+      if is_still(old @air, room)
+          and is_outside(old @air.plan, room, grid.patch_at(@gardener.at))
+          and not room.has(grid.patch_at(@gusts.eye())) {
+        is_still(@air, room)
+      }
+    }
+  }
+  // Leaves are only lifted and carried by the yard's own air, as the step leaves it.
+  claim every pub method {
+    every Leaves.lift(_, _, lifting, _) returned _ { identical(lifting, @air) }
+  }
+  claim every pub method {
+    every Leaves.fly(_, carrying) returned _ { identical(carrying, @air) }
+  }
+  // The leaves aren't swapped for others: the bags keep what they have, and no tree gets any back.
+  claim every pub method { (old @leaves.in_bags).is_prefix_of(@leaves.in_bags) }
+  claim every pub method {
+    every tree in 0..leaves.tree_count { @leaves.hanging[tree] <= (old @leaves.hanging)[tree] }
+  }
 
 pub fn Yard.new(seed: u32) -> Yard {
   layout = Plan(plan.fixtures())
@@ -55,15 +80,6 @@ pub fn Yard.is_tidy(self) -> Bool { @leaves.in_bags.size == leaves.leaf_count }
 
 // Moves the yard on by a sixtieth of a second.
 pub fn Yard.step(edit self, request: Request) {
-  // Still air in a walled room stays still, as long as the gardener and the whirlwind are outside.
-  claim every room: Set<Int> {
-    if is_still(old @air, room)
-      and is_outside(old @air.plan, room, grid.patch_at(@gardener.at))
-      and not room.has(grid.patch_at(@gusts.eye())) {
-      is_still(@air, room)
-    }
-  }
-
   @work(request)
   @steps = @steps +% 1
   if @steps % 60 == 0 { @pass_second() }
