@@ -1,4 +1,4 @@
-import ./helpers { east_wind, heap }
+import ./helpers { east_wind, heap, heap_west_of_slant, leaves_beyond_slant, slantwise }
 import ./plan { Plan, fixture }
 
 fn blow_for(edit leaves: Leaves, air: Air, seconds: Int) {
@@ -53,4 +53,11 @@ fn height_after_slumping(dampness: i8) -> Int {
 test "a tower slumps into a pile, which stands higher if it's matted" {
   expect 8 <= height_after_slumping(0) <= 11
   expect 14 <= height_after_slumping(50) <= 19
+}
+
+test "a pile slumps away from a wall or a fence, and not through it, even at a corner" {
+  var leaves = Leaves(slantwise(each(:stonework, :pickets))), dice = Dice(1)
+  heap_west_of_slant(edit leaves, 60)
+  for _ in 0..300 { slump(edit leaves, edit dice, _ => false) }
+  expect leaves_beyond_slant(leaves) == 0 and leaves.depth(grid.cell(78, 56)) > 0
 }

@@ -1,4 +1,6 @@
-import ./helpers { east_wind, heap, leaves_near }
+import ./helpers {
+  east_wind, heap, leaves_near, heap_west_of_slant, leaves_beyond_slant, slantwise,
+}
 import ./plan { Plan }
 
 test "the hedgehog roams the lawn, and never leaves it" {
@@ -31,4 +33,18 @@ test "wind or a tool makes it curl up and keep still, and it uncurls when they'v
 
   for _ in 0..300 { hog.step(edit all, calm, none) }
   expect hog.curl < 0.01
+}
+
+test "the hedgehog shoulders no leaf through a wall or a fence, even at a corner" {
+  var all = Leaves(slantwise(each(:stonework, :pickets)))
+  heap_west_of_slant(edit all, 20)
+  before = copy all.stacks
+
+  // It's put closer to the wall than it would choose to walk.
+  for k in 0..16 {
+    hog = Hedgehog { at: vec2(86.5, 48.5), angle: F32(k) * 0.4 }
+    hog.shoulder_aside(edit all, direction(hog.angle))
+  }
+
+  expect leaves_beyond_slant(all) == 0 and all.stacks != before
 }

@@ -4,7 +4,7 @@ import ./air { Air, Wind }
 import ./flight { Flight }
 import ./grid { Cell }
 import ./leaves { Leaves, Tree }
-import ./plan { Plan }
+import ./plan { Build, Plan, fixture }
 
 // Drops leaves from a tree straight onto a cell.
 pub fn heap(edit leaves: Leaves, cell: Cell, count: Int, dampness: i8 = 0, tree: Tree = 0) {
@@ -29,5 +29,31 @@ pub fn east_wind(plan: Plan, speed: F32) -> Air {
 pub fn leaves_near(leaves: Leaves, point: Vec2, radius: F32) -> Int {
   var count = 0
   grid.each_cell_near(point, radius, cell => count += leaves.depth(cell))
+  count
+}
+
+// A wall or a fence runs slantwise across the whole yard, in patches that only touch at their
+// corners, as those at 88 east and 48 south do.
+pub fn slantwise(build: Build) -> Plan {
+  Plan(List.filled_by(grid.patch_rows, row => fixture(build, u8(row + 20), u8(row), 1, 1)))
+}
+
+pub fn is_west_of_slant(cell: Cell) -> Bool {
+  cell % grid.columns / 2 < cell / grid.columns / 2 + 20
+}
+
+// Covers the lawn on the slant's west side, around its middle.
+pub fn heap_west_of_slant(edit leaves: Leaves, depth: Int) {
+  grid.each_cell_near(vec2(88, 48), 9, cell => {
+    if is_west_of_slant(cell) { heap(edit leaves, cell, depth) }
+  })
+}
+
+pub fn leaves_beyond_slant(leaves: Leaves) -> Int {
+  var count = leaves.aloft.count(flier => not is_west_of_slant(grid.cell_at(flier.flight.at)))
+  for cell in 0..grid.cell_count {
+    if not is_west_of_slant(cell) { count += leaves.depth(cell) }
+  }
+
   count
 }

@@ -149,15 +149,16 @@ pub fn Leaves.land(edit self, slot: Size, cell: Cell) {
 }
 
 // Drags the top leaf of one stack along the ground, onto another. Returns whether there was a leaf
-// to move, and lawn to move it to.
+// to move, and a way over the lawn for it.
 pub fn Leaves.slide(edit self, from: Cell, to: Cell) -> ignorable Bool {
-  claim result == (from != to and old @stacks[from].size > 0 and @plan.is_lawn(to))
+  claim result == (from != to and old @stacks[from].size > 0 and @plan.has_way(from, to))
+  claim if not result { identical(self, old self) }
   claim if result {
     @stacks[from] + [@stacks[to][@stacks[to].size - 1]] == old @stacks[from]
       and @stacks[to][..@stacks[to].size - 1] == old @stacks[to]
   }
 
-  if from == to or not @plan.is_lawn(to) { return false }
+  if from == to or not @plan.has_way(from, to) { return false }
   leaf = @stacks[from].pop() else return false
   @stacks[to].push(leaf)
   true

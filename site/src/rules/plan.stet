@@ -120,3 +120,34 @@ pub fn Plan.is_clear(self, from: Vec2, to: Vec2) -> Bool {
 
   true
 }
+
+// A pen is any set of lawn patches that has no other lawn beside it. So if one part of the lawn is
+// a pen, the rest is too.
+pub spec fn is_pen(plan: Plan, pen: Set<Int>) -> Bool {
+  every patch in 0..patch_count {
+    if pen.has(patch) {
+      plan.ground(patch) == :lawn
+        and (pen.has(patch + 1) or plan.ground(patch + 1) != :lawn)
+        and (pen.has(patch - 1) or plan.ground(patch - 1) != :lawn)
+        and (pen.has(patch + patch_columns) or plan.ground(patch + patch_columns) != :lawn)
+        and (pen.has(patch - patch_columns) or plan.ground(patch - patch_columns) != :lawn)
+    }
+  }
+}
+
+// Whether a leaf can get from one cell to another in one move, without leaving the lawn. It goes no
+// farther than a neighboring patch, and to a diagonal one only if there's lawn to go round by.
+pub fn Plan.has_way(self, from: Cell, to: Cell) -> Bool {
+  claim if result { @is_lawn(from) and @is_lawn(to) }
+  claim every pen: Set<Int> {
+    if result and is_pen(self, pen) and pen.has(grid.patch_of(from)) { pen.has(grid.patch_of(to)) }
+  }
+
+  (here, there) = (grid.patch_of(from), grid.patch_of(to))
+  east = there % patch_columns - here % patch_columns
+  south = there / patch_columns - here / patch_columns
+  if east.abs() > 1 or south.abs() > 1 { return false }
+  @grounds[here] == :lawn
+    and @grounds[there] == :lawn
+    and (@grounds[here + east] == :lawn or @grounds[there - east] == :lawn)
+}

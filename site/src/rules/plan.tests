@@ -29,3 +29,18 @@ test "a line is stopped by the very corner of a wall, and by two that only touch
   expect plan.is_clear(vec2(17, 22.9), vec2(22.9, 17))
   expect not plan.is_clear(vec2(20.9, 23.1), vec2(23.1, 20.9))
 }
+
+test "a leaf has a way to any neighboring patch of open lawn, and no farther" {
+  plan = Plan([])
+  for to in 0..grid.cell_count {
+    is_near = 58 <= to % grid.columns < 64 and 38 <= to / grid.columns < 44
+    expect plan.has_way(grid.cell(60, 41), to) == is_near
+  }
+}
+
+test "a leaf has a way round one corner, but not between two" {
+  (first, second) = (fixture(:stonework, 10, 10, 1, 1), fixture(:pickets, 11, 11, 1, 1))
+  (from, to) = (grid.cell(21, 22), grid.cell(22, 21))
+  expect Plan([first]).has_way(from, to) and Plan([second]).has_way(from, to)
+  expect not Plan([first, second]).has_way(from, to) and not Plan([first, second]).has_way(to, from)
+}

@@ -45,7 +45,8 @@ pub fn drag(edit all: Leaves, from: Vec2, to: Vec2) {
 }
 
 // Moves a stack forward. Each leaf goes a little its own way, so that on the whole they follow the
-// heading and not the grid. None goes over two cells, so none can cross a wall or a fence.
+// heading and not the grid. None goes over two cells, since a leaf can only slide as far as the
+// next patch.
 fn comb(edit all: Leaves, cell: Cell, heading: Vec2) {
   for _ in 0..all.depth(cell) {
     leaf = all.stacks[cell].last() else return

@@ -1,5 +1,5 @@
 import shading { direction, vec2 }
-import ./helpers { heap, leaves_near }
+import ./helpers { heap, leaves_near, heap_west_of_slant, leaves_beyond_slant, slantwise }
 import ./plan { Plan, fixture }
 
 fn stroke(edit all: Leaves, from: Vec2, to: Vec2) {
@@ -33,4 +33,12 @@ test "the rake can't drag leaves through a wall or a fence" {
   grid.each_cell_near(vec2(90, 48), 6, cell => heap(edit all, cell, 5))
   stroke(edit all, vec2(80, F32(each(36, 48))), vec2(125, 50))
   expect every cell in 0..grid.cell_count { cell % grid.columns < 100 or all.depth(cell) == 0 }
+}
+
+test "the rake can't drag leaves between walls or fences that only touch at a corner" {
+  var all = Leaves(slantwise(each(:stonework, :pickets)))
+  heap_west_of_slant(edit all, 5)
+  way = direction(F32(each(0..5)) * -0.4)
+  stroke(edit all, vec2(88, 48) - way * 12, vec2(88, 48) + way * 12)
+  expect leaves_beyond_slant(all) == 0
 }
