@@ -14,12 +14,31 @@ test "the wind carries a dry leaf farther than a wet one" {
 
 test "a low leaf is stopped by a wall or a fence, however fast it's going" (seed: u8) {
   air = Air(Plan([fixture(each(:stonework, :pickets), 30, 1, 1, 46)]))
+  speed = each(F32(120), 160, 400)
   var flight = Flight(vec2(57.0, 48.0), 3.0, seed)
   for _ in 0..20 {
-    flight.velocity = vec2(120.0, 0.0)
+    flight.velocity = vec2(speed, 0.0)
     flight.step(air, 0.0, seed)
     expect flight.at.x < 60
   }
+}
+
+test "a leaf that's going too fast isn't stopped on open lawn" (seed: u8) {
+  var flight = Flight(vec2(57.5, 48.0), 3.0, seed)
+  flight.velocity = vec2(400.0, -400.0)
+  flight.step(Air(Plan([])), 0.0, seed)
+  expect flight.at == vec2(59.5, 46.0)
+}
+
+test "a leaf from a tree goes over a wall" (seed: u8) {
+  air = Air(Plan([fixture(:stonework, 30, 1, 1, 46)]))
+  var flight = Flight(vec2(57.0, 48.0), 8.0, seed)
+  for _ in 0..10 {
+    flight.velocity = vec2(60.0, 0.0)
+    flight.step(air, 0.0, seed)
+  }
+
+  expect flight.at.x > 62
 }
 
 test "a leaf that falls on a wall flutters off it" (seed: u8) {

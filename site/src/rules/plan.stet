@@ -139,6 +139,7 @@ pub spec fn is_pen(plan: Plan, pen: Set<Int>) -> Bool {
 // farther than a neighboring patch, and to a diagonal one only if there's lawn to go round by.
 pub fn Plan.has_way(self, from: Cell, to: Cell) -> Bool {
   claim if result { @is_lawn(from) and @is_lawn(to) }
+  claim if @is_lawn(from) and from == to { result }
   claim every pen: Set<Int> {
     if result and is_pen(self, pen) and pen.has(grid.patch_of(from)) { pen.has(grid.patch_of(to)) }
   }
