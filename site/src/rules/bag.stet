@@ -5,7 +5,7 @@ import ./dice { Dice }
 import ./flight
 import ./gardener { Gardener }
 import ./grid
-import ./leaves { Leaves, leaf_count }
+import ./leaves { Leaves, keeps_pens, leaf_count }
 
 pub const capacity = 4000
 pub const most_bags = leaf_count / capacity
@@ -23,6 +23,8 @@ pub fn full_bags(all: Leaves) -> Size { all.in_bags.size / capacity }
 pub fn in_open_bag(all: Leaves) -> Size { all.in_bags.size % capacity }
 
 pub fn Bag.step(edit self, edit all: Leaves, edit dice: Dice, holder: Gardener) {
+  claim keeps_pens(old all, all)
+
   if holder.is_using(:bag) {
     @raised = min(@raised + 0.15, 1)
     @at = @at.mix(holder.hand.max(vec2(7, 7)).min(grid.extent - vec2(7, 7)), 0.25)
@@ -37,7 +39,7 @@ fn Bag.swallow(self, edit all: Leaves, edit dice: Dice) {
   for slot in reverse 0..all.aloft.size {
     (at, height) = (all.aloft[slot].flight.at, all.aloft[slot].flight.height)
     if height < flight.wall_height and (at - @at).length() < catching_radius {
-      all.land(slot, grid.cell_at(at))
+      all.land(slot)
       all.bag(grid.cell_at(at))
     }
   }

@@ -2,7 +2,7 @@
 import ./dice { Dice }
 import ./grid { Cell }
 import ./grip { Dampness }
-import ./leaves { Leaves }
+import ./leaves { Leaves, keeps_pens }
 
 // Each stack is looked at once in this many steps, and its leaves change by one each time.
 const steps_per_round = 24
@@ -35,6 +35,8 @@ pub fn soak(edit all: Leaves, dew: F32) {
 }
 
 pub fn step(edit all: Leaves, edit dice: Dice, dew: F32) {
+  claim keeps_pens(old all, all)
+
   for cell in dice.below(steps_per_round)..grid.cell_count by steps_per_round {
     weather(edit all, cell, dew, 1)
   }

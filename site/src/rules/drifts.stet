@@ -6,7 +6,7 @@ import ./dice { Dice }
 import ./flight { Flight }
 import ./grid { Cell }
 import ./grip
-import ./leaves { Leaf, Leaves }
+import ./leaves { Leaf, Leaves, keeps_pens }
 
 // A stack can stand this many leaves above its neighbor. Matted leaves hold a steeper slope.
 const dry_slope = 3
@@ -31,6 +31,7 @@ fn surface(leaves: Leaves, cell: Cell) -> F32 { min(F32(leaves.depth(cell)) * 0.
 // holds on is dried a little, so a patient blower gets it in the end.
 pub fn peel(edit leaves: Leaves, air: Air, edit dice: Dice) {
   proved require air.plan == leaves.plan
+  claim keeps_pens(old leaves, leaves)
 
   for patch in 0..grid.patch_count {
     speed = air.wind(patch).speed()
@@ -47,15 +48,19 @@ pub fn peel(edit leaves: Leaves, air: Air, edit dice: Dice) {
 
 // A flier lands when it sinks to the ground, or runs into the side of a pile.
 pub fn settle(edit leaves: Leaves) {
+  claim keeps_pens(old leaves, leaves)
+
   for slot in reverse 0..leaves.aloft.size {
-    cell = grid.cell_at(leaves.aloft[slot].flight.at)
-    if leaves.aloft[slot].flight.height <= surface(leaves, cell) { leaves.land(slot, cell) }
+    cell = leaves.aloft[slot].flight.cell()
+    if leaves.aloft[slot].flight.height <= surface(leaves, cell) { leaves.land(slot) }
   }
 }
 
 // Each stack is compared with just one of its neighbors, which changes from step to step. Nothing
 // slumps into a cell that's barred.
 pub fn slump(edit leaves: Leaves, edit dice: Dice, is_barred: fn(Cell) -> Bool) {
+  claim keeps_pens(old leaves, leaves)
+
   var way = dice.below(8)
   for cell in 0..grid.cell_count {
     if leaves.depth(cell) <= dry_slope { continue }

@@ -61,3 +61,17 @@ test "a pile slumps away from a wall or a fence, and not through it, even at a c
   for _ in 0..300 { slump(edit leaves, edit dice, _ => false) }
   expect leaves_beyond_slant(leaves) == 0 and leaves.depth(grid.cell(78, 56)) > 0
 }
+
+// `Leaves.lift` panics if a flight starts anywhere else.
+test "every leaf rests well inside its cell, and is lifted from lower than the walls" {
+  corners = [0, grid.columns - 1, grid.cell_count - grid.columns, grid.cell_count - 1]
+  for leaf in 0..leaves.leaf_count {
+    expect offset_in_cell(leaf).max_abs_component() < 0.495
+    expect corners.all(cell => grid.cell_at(resting_place(leaf, cell)) == cell)
+  }
+
+  var all = Leaves(Plan([])), dice = Dice(1)
+  heap(edit all, grid.cell(60, 40), 5000)
+  peel(edit all, east_wind(all.plan, 100), edit dice)
+  expect all.aloft.size == 1 and not all.aloft[0].flight.is_above_walls()
+}

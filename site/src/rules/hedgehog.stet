@@ -3,7 +3,7 @@ import shading { Vec2, direction, mix, noise, vec2 }
 import ./air { Air }
 import ./flight { step_seconds }
 import ./grid
-import ./leaves { Leaves }
+import ./leaves { Leaves, keeps_pens }
 
 // In cells a second.
 const trotting_speed: F32 = 4.5
@@ -16,6 +16,8 @@ pub data Hedgehog { at: Vec2, angle: F32, clock: F32 = 0, fright: F32 = 0, curl:
 
 // `tool_at` is where the gardener is working, if anywhere.
 pub fn Hedgehog.step(edit self, edit all: Leaves, air: Air, tool_at: Vec2?) {
+  claim keeps_pens(old all, all)
+
   wind = air.wind(grid.patch_at(@at))
   is_tool_near = tool_at is some(point) and (point - @at).length() < 9
   @fright = if is_tool_near or wind.speed() > frightening_wind {

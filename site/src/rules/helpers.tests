@@ -12,7 +12,7 @@ pub fn heap(edit leaves: Leaves, cell: Cell, count: Int, dampness: i8 = 0, tree:
     leaves.shed(tree, leaf => Flight(grid.center(cell), 0.0, leaf))
     slot = leaves.aloft.size - 1
     leaves.dampen(leaves.aloft[slot].leaf, dampness)
-    leaves.land(slot, cell)
+    leaves.land(slot)
   }
 }
 

@@ -1,10 +1,10 @@
 // Where every leaf is. Other modules can only move a leaf through these methods, so the rules here
 // hold whatever the wind, the tools or the weather ask for.
 import ./air { Air }
-import ./flight { Flight }
+import ./flight { Flight, is_low_in }
 import ./grid { Cell, cell_count }
 import ./grip { Dampness }
-import ./plan { Plan }
+import ./plan { Plan, is_pen }
 
 pub const tree_count = 5
 pub const leaves_per_tree = 20_000
@@ -67,6 +67,28 @@ pub type Leaves {
         or any before in old @aloft { before.leaf == flier.leaf }
     }
   }
+  // No low leaf crosses a wall or a fence.
+  claim every method { keeps_pens(old self, self) }
+
+// Whether a leaf has left its tree, and is lying in this pen, flying low over it, or bagged.
+pub spec fn is_penned(all: Leaves, pen: Set<Int>, leaf: Leaf) -> Bool {
+  leaf % leaves_per_tree >= all.hanging[tree_of(leaf)]
+    and (every cell in 0..cell_count {
+      if all.stacks[cell].has(leaf) { pen.has(grid.patch_of(cell)) }
+    })
+    and every flier in all.aloft {
+      if flier.leaf == leaf { is_low_in(flier.flight, pen) }
+    }
+}
+
+pub spec fn keeps_pens(before: Leaves, after: Leaves) -> Bool {
+  opaque
+  every pen: Set<Int> {
+    every leaf: Leaf {
+      if is_pen(before.plan, pen) and is_penned(before, pen, leaf) { is_penned(after, pen, leaf) }
+    }
+  }
+}
 
 pub fn Leaves.new(take plan: Plan) -> Leaves {
   Leaves {
@@ -102,7 +124,9 @@ pub fn Leaves.shed(edit self, tree: Tree, start: pure fn(Leaf) -> Flight) {
 }
 
 // Has the air take the top leaf of a stack, if it's strong enough. Returns whether it was.
+// Its flight has to start low, and over the stack.
 pub fn Leaves.lift(edit self, cell: Cell, air: Air, take flight: Flight) -> Bool {
+  require flight.cell() == cell and not flight.is_above_walls()
   proved require air.plan == @plan
   spec stack = old @stacks[cell]
 
@@ -138,11 +162,20 @@ pub fn Leaves.fly(edit self, air: Air) {
   }
 }
 
-// Puts a flier on top of a stack, unless that cell isn't lawn. The last flier takes over its slot.
-pub fn Leaves.land(edit self, slot: Size, cell: Cell) {
+// Puts a flier on top of the stack that it's over, if that's on the lawn. The last flier takes over
+// its slot.
+pub fn Leaves.land(edit self, slot: Size) {
   require slot < @aloft.size
-  claim if @plan.is_lawn(cell) { @stacks[cell] == old @stacks[cell] + [old @aloft[slot].leaf] }
+  spec landing = old @aloft[slot]
+  spec under = landing.flight.cell()
 
+  claim if @plan.is_lawn(under) {
+    @stacks[under] == (old @stacks)[under] + [landing.leaf]
+  } else {
+    identical(self, old self)
+  }
+
+  cell = @aloft[slot].flight.cell()
   if not @plan.is_lawn(cell) { return }
   flier = @aloft.swap_remove(slot)
   @stacks[cell].push(flier.leaf)

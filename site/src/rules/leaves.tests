@@ -48,6 +48,14 @@ test "a fence shelters the leaves on both of its sides" {
   expect lifts(edit leaves, 20.0) == not is_sheltered
 }
 
+test "a flier lands on the cell under it, and not on a wall" {
+  var leaves = Leaves(Plan([fixture(:stonework, 31, 20, 1, 1)]))
+  leaves.shed(0, leaf => Flight(grid.center(spot + 2), 0.0, leaf))
+  leaves.shed(1, leaf => Flight(grid.center(spot), 0.0, leaf))
+  for slot in reverse 0..2 { leaves.land(slot) }
+  expect leaves.stacks[spot].map(tree_of) == [1] and leaves.aloft.size == 1
+}
+
 test "a leaf is counted on its tree, then in the yard, and then in a bag" {
   var leaves = Leaves(Plan([]))
   heap(edit leaves, spot, 3, tree: 2)

@@ -2,7 +2,7 @@
 import shading { Vec2, random }
 import ./grid { Cell }
 import ./grip
-import ./leaves { Leaves }
+import ./leaves { Leaves, keeps_pens }
 
 pub const half_width: F32 = 7.5
 
@@ -31,11 +31,17 @@ pub fn ease(all: Leaves, head: Vec2, heading: Vec2) -> F32 {
 
 // Drags the head from one point to another, pushing the leaves ahead of it.
 pub fn drag(edit all: Leaves, from: Vec2, to: Vec2) {
+  claim keeps_pens(old all, all)
+
   heading = (to - from).normalize() else return
   strides = ((to - from).length() / longest_stride).ceil().to_int_clamped(1, 20)
   for stride in 1..=strides {
+    invariant keeps_pens(old all, all)
+
     head = from.mix(to, F32(stride) / F32(strides))
     grid.each_cell_near(head, half_width + 1, cell => {
+      invariant keeps_pens(old all, all)
+
       if not is_under(head, heading, cell) { return }
       aside = heading.cross(grid.center(cell) - head)
       inward = heading.perpendicular() * (aside * -0.05)
@@ -48,6 +54,8 @@ pub fn drag(edit all: Leaves, from: Vec2, to: Vec2) {
 // heading and not the grid. None goes over two cells, since a leaf can only slide as far as the
 // next patch.
 fn comb(edit all: Leaves, cell: Cell, heading: Vec2) {
+  claim keeps_pens(old all, all)
+
   for _ in 0..all.depth(cell) {
     leaf = all.stacks[cell].last() else return
     if slips(all, cell) { return }

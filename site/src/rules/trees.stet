@@ -110,7 +110,7 @@ pub fn drop_early_leaves(edit fallen: Leaves, edit dice: Dice) {
 pub fn drop_on(edit fallen: Leaves, tree: Tree, cell: Cell) {
   slot = fallen.aloft.size
   fallen.shed(tree, leaf => Flight(grid.center(cell), 0, leaf))
-  if slot < fallen.aloft.size { fallen.land(slot, cell) }
+  if slot < fallen.aloft.size { fallen.land(slot) }
 }
 
 // Most leaves lie near their tree, in streaks that past winds have combed. A few have strayed far.

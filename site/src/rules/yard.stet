@@ -13,7 +13,7 @@ import ./gardener { Gardener, Request }
 import ./gusts { Gusts }
 import ./grid
 import ./hedgehog { Hedgehog }
-import ./leaves { Leaves }
+import ./leaves { Leaves, keeps_pens }
 import ./marks { Marks }
 import ./plan { Plan, is_outside }
 import ./rake
@@ -53,6 +53,8 @@ pub type Yard {
   claim every pub method {
     every Leaves.fly(_, carrying) returned _ { identical(carrying, @air) }
   }
+  // No low leaf crosses a wall or a fence, whatever the tools, the wind and the hedgehog do.
+  claim every pub method { keeps_pens(old @leaves, @leaves) }
   // The leaves aren't swapped for others: the bags keep what they have, and no tree gets any back.
   claim every pub method { (old @leaves.in_bags).is_prefix_of(@leaves.in_bags) }
   claim every pub method {
@@ -105,6 +107,8 @@ fn Yard.pass_second(edit self) {
 }
 
 fn Yard.work(edit self, request: Request) {
+  claim keeps_pens(old @leaves, @leaves)
+
   before = @gardener
   ease = if before.is_using(:rake) { rake.ease(@leaves, before.hand, before.heading) } else { 1 }
   @gardener.step(request, ease: ease)
@@ -118,6 +122,8 @@ fn Yard.work(edit self, request: Request) {
 }
 
 fn Yard.shake_trees(edit self) {
+  claim keeps_pens(old @leaves, @leaves)
+
   for tree in 0..leaves.tree_count {
     if @dice.chance(0.025 + @gusts.strength() * 0.5) {
       trees.drop_leaf(edit @leaves, tree, @crowns[tree])
