@@ -1,5 +1,6 @@
 import shading { Vec2 }
-import ./helpers { leaves_near }
+import ./helpers { heap_west_of_slant, is_west_of_slant, leaves_near, slantwise }
+import ./plan { fixture }
 
 fn run_for(edit yard: Yard, seconds: Int) {
   for _ in 0..seconds * 60 { yard.step(Request { at: yard.gardener.hand }) }
@@ -150,4 +151,70 @@ test "wild play in a gust loses no leaf, and carries none out of the yard" (move
 
   expect times_seen(yard.leaves).all(count => count == 1)
   expect yard.leaves.aloft.all(flier => flight.is_inside_boundary(flier.flight.at))
+}
+
+// A yard with nothing on the ground yet, where the first gust is getting up.
+fn bare_yard(layout: Plan) -> Yard {
+  fallen = Leaves(layout)
+  Yard {
+    air: Air(layout),
+    marks: Marks(fallen),
+    leaves: fallen,
+    crowns: trees.crowns(),
+    gardener: Gardener(vec2(84, 76), vec2(0, -1)),
+    gusts: Gusts { number: 0, clock: 48 },
+    dice: Dice(1),
+  }
+}
+
+test "no tool, gust, hedgehog or slump takes a fallen leaf across a wall or a fence" (seed: u32) {
+  set_time_limit(10m)
+  var dice = Dice(seed)
+  var yard = bare_yard(slantwise(if dice.chance(0.5) { :stonework } else { :pickets }))
+  heap_west_of_slant(edit yard.leaves, 30)
+  yard.hedgehog.at = vec2(82, 52)
+  (start, first_fallen) = (copy yard.leaves.stacks, Int(yard.leaves.hanging[0]))
+  is_watched = List.filled_by(leaves.leaf_count, leaf => first_fallen <= leaf < 20_000)
+
+  for _ in 0..6 {
+    request = Request {
+      at: vec2(88, 48) + dice.scatter(10),
+      tool: if dice.chance(0.5) { :rake } else { :blower },
+      is_pressed: dice.chance(0.8),
+    }
+
+    for _ in 0..15 { yard.step(request) }
+  }
+
+  expect yard.leaves.stacks != start
+  for cell, stack in yard.leaves.stacks {
+    expect is_west_of_slant(cell) or not stack.any(leaf => is_watched[leaf])
+  }
+
+  for flier in yard.leaves.aloft {
+    expect is_west_of_slant(flier.flight.cell()) or not is_watched[flier.leaf]
+  }
+}
+
+test "a walled garden's air stays still through a gust, with the whirlwind and the blower outside" {
+  // It covers 70 to 82 east and 42 to 54 south, and its walls only touch at their corners.
+  var yard = bare_yard(Plan([
+    fixture(:stonework, 35, 20, 6, 1),
+    fixture(:stonework, 35, 27, 6, 1),
+    fixture(:stonework, 34, 21, 1, 6),
+    fixture(:stonework, 41, 21, 1, 6),
+  ]))
+
+  var nearest_eye: F32 = 1000
+  for _ in 0..8 * 60 {
+    yard.step(Request { at: vec2(79, 50), is_pressed: true })
+    nearest_eye = min(nearest_eye, (yard.gusts.eye() - vec2(76, 48)).max_abs_component())
+  }
+
+  expect 8 < nearest_eye < 10 and wind_at(yard, 75, 57) > 15
+  for row in 42..54 {
+    for column in 70..82 {
+      expect yard.air.wind(grid.patch_of(grid.cell(column, row))) == Wind {}
+    }
+  }
 }
