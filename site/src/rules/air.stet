@@ -26,6 +26,12 @@ pub fn Wind.of(cells_per_second: Vec2) -> Wind {
 // In cells a second.
 pub fn Wind.velocity(self) -> Vec2 { vec2(F32(@east), F32(@south)) * (120.0 / F32(full_flow)) }
 
+// Whether the wind's true speed, with no rounding, is over this many cells a second.
+pub spec fn beats(wind: Wind, speed: Int) -> Bool {
+  (wind.east * wind.east + wind.south * wind.south) * 120 * 120
+    > speed * speed * full_flow * full_flow
+}
+
 // In cells a second. It's worked out without a square root, so it may be an eighth over the true
 // length, and it's rounded down.
 pub fn Wind.speed(self) -> Size {

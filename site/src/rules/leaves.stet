@@ -1,6 +1,6 @@
 // Where every leaf is. Other modules can only move a leaf through these methods, so the rules here
 // hold whatever the wind, the tools or the weather ask for.
-import ./air { Air }
+import ./air { Air, beats }
 import ./flight { Flight, is_low_in }
 import ./grid { Cell, cell_count }
 import ./grip { Dampness }
@@ -141,6 +141,11 @@ pub fn Leaves.lift(edit self, cell: Cell, air: Air, take flight: Flight) -> Bool
       and @stacks[cell] == stack[..stack.size - 1]
       and @aloft.size == old @aloft.size + 1
       and @aloft[@aloft.size - 1].leaf == uppermost
+  }
+
+  // That's so of the true wind too, since the hold of even a dry leaf is more than the rounding.
+  claim if result {
+    beats(air.wind(grid.patch_of(cell)), old @dampness[stack[stack.size - 1]])
   }
 
   claim every other in 0..cell_count { other == cell or @stacks[other] == (old @stacks)[other] }

@@ -1,3 +1,5 @@
+import shading { direction }
+import ./air { Wind }
 import ./helpers { east_wind, heap }
 import ./plan { fixture }
 
@@ -24,6 +26,23 @@ test "a wet leaf takes more wind than a dry one, and a mat of them takes more ag
   heap(edit leaves, spot, count, dampness: i8(dampness))
   expect not lifts(edit leaves, F32(hold))
   expect lifts(edit leaves, F32(hold + 1))
+}
+
+test "a rising wind from any side lifts a leaf soon after it beats its dampness" (angle: u8) {
+  dampness = each(0, 28, 60)
+  var leaves = Leaves(Plan([])), air = Air(leaves.plan)
+  heap(edit leaves, spot, 1, dampness: i8(dampness))
+  patch = grid.patch_of(spot)
+  for speed in 0..100 {
+    for fanned in [patch, patch - 1, patch - grid.patch_columns] {
+      air.fan(fanned, Wind.of(direction(F32(angle)) * F32(speed)))
+    }
+
+    if leaves.lift(spot, air, Flight(grid.center(spot), 0.0, 0)) { break }
+  }
+
+  expect leaves.depth(spot) == 0
+  expect F32(dampness + 7) < air.wind(patch).velocity().length() < F32(dampness + 18)
 }
 
 test "a wet leaf on top keeps the dry ones under it down" {
