@@ -39,6 +39,9 @@ pub fn Wind.speed(self) -> Size {
 
   claim 4 * flow * flow <= 5 * (@east * @east + @south * @south) * 120 * 120
   claim flow + full_flow > max(@east.abs(), @south.abs()) * 120
+  claim every less in 0..=64 {
+    if result > less + 8 { beats(self, less) }
+  }
 
   (longer, shorter) = (max(@east.abs(), @south.abs()), min(@east.abs(), @south.abs()))
   speed = (longer + shorter / 2) * 120 / full_flow

@@ -6,7 +6,8 @@ import ./dice { Dice }
 import ./flight { Flight }
 import ./grid { Cell }
 import ./grip
-import ./leaves { Leaf, Leaves, keeps_pens }
+import ./leaves { Leaf, Leaves, dries_at_most, keeps_pens }
+import ./uniqueness { has_no_leaf_twice }
 
 // A stack can stand this many leaves above its neighbor. Matted leaves hold a steeper slope.
 const dry_slope = 3
@@ -32,18 +33,47 @@ fn surface(leaves: Leaves, cell: Cell) -> F32 { min(F32(leaves.depth(cell)) * 0.
 pub fn peel(edit leaves: Leaves, air: Air, edit dice: Dice) {
   proved require air.plan == leaves.plan
   claim keeps_pens(old leaves, leaves)
+  claim dries_at_most(old leaves, leaves, 1)
 
+  // A leaf is never dried and then lifted in one go.
+  claim every Leaves.lift(lifted, cell, _, _) returned has_lifted {
+    if has_lifted {
+      lifted.aloft.last() is some(flier)
+        and air.wind(grid.patch_of(cell)).speed()
+          > grip.dry_hold + (old leaves.dampness)[flier.leaf]
+    }
+  }
+
+  proof has_no_leaf_twice(leaves)
   for patch in 0..grid.patch_count {
+    invariant dries_at_most(old leaves, leaves, 1)
+    invariant every later in 0..grid.cell_count {
+      if grid.patch_of(later) >= patch { is_untouched(old leaves, leaves, later) }
+    }
+
     speed = air.wind(patch).speed()
     if speed <= grip.dry_hold { continue }
     eagerness = (F32(speed) / 62).powi(4)
-    for cell in grid.cells_of(patch) {
+    cells = grid.cells_of(patch)
+    for k, cell in cells {
+      invariant dries_at_most(old leaves, leaves, 1)
+      invariant every later in 0..grid.cell_count {
+        if grid.patch_of(later) >= patch and not cells[..k].has(later) {
+          is_untouched(old leaves, leaves, later)
+        }
+      }
+
       if not dice.chance(eagerness) { continue }
       leaf = leaves.stacks[cell].last() else continue
       start = Flight(resting_place(leaf, cell), surface(leaves, cell) + 0.5, dice.below(1000))
       if not leaves.lift(cell, air, start) and dice.chance(0.5) { leaves.dampen(leaf, -1) }
     }
   }
+}
+
+spec fn is_untouched(before: Leaves, now: Leaves, cell: Cell) -> Bool {
+  now.stacks[cell] == before.stacks[cell]
+    and every leaf in before.stacks[cell] { now.dampness[leaf] == before.dampness[leaf] }
 }
 
 // A flier lands when it sinks to the ground, or runs into the side of a pile.

@@ -35,6 +35,18 @@ test "wind that goes on long enough dries a wet mat, and peels it off" {
   expect leaves.depth(grid.cell(20, 48)) == 0
 }
 
+test "a wind that's no stronger than a leaf's dampness takes a while to dry it" {
+  var leaves = Leaves(Plan([])), dice = Dice(1), steps = 0
+  heap(edit leaves, grid.cell(20, 48), 1, dampness: 60)
+  air = east_wind(leaves.plan, 60.0)
+  while leaves.aloft.is_empty() and steps < 600 {
+    peel(edit leaves, air, edit dice)
+    steps += 1
+  }
+
+  expect 16 < steps < 100 and leaves.dampness[leaves.aloft[0].leaf] == 44
+}
+
 test "a fence collects a drift" {
   var leaves = Leaves(Plan([fixture(:pickets, 30, 1, 1, 46)]))
   for row in 30..60 { heap(edit leaves, grid.cell(45, row), 3) }

@@ -34,6 +34,9 @@ pub fn center(of: Cell) -> Vec2 { vec2(F32(of % columns) + 0.5, F32(of / columns
 pub fn patch_of(of: Cell) -> Patch { of / columns / 2 * patch_columns + of % columns / 2 }
 
 pub fn cells_of(patch: Patch) -> [Cell; 4] {
+  claim every one in result { patch_of(one) == patch }
+  claim result[0] < result[1] < result[2] < result[3]
+
   first = patch / patch_columns * 2 * columns + patch % patch_columns * 2
   [first, first + 1, first + columns, first + columns + 1]
 }

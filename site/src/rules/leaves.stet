@@ -67,6 +67,8 @@ pub type Leaves {
         or any before in old @aloft { before.leaf == flier.leaf }
     }
   }
+  // Only `dampen` wets or dries a leaf.
+  claim every method except [dampen] { @dampness == old @dampness }
   // No low leaf crosses a wall or a fence.
   claim every method { keeps_pens(old self, self) }
 
@@ -88,6 +90,11 @@ pub spec fn keeps_pens(before: Leaves, after: Leaves) -> Bool {
       if is_pen(before.plan, pen) and is_penned(before, pen, leaf) { is_penned(after, pen, leaf) }
     }
   }
+}
+
+// Whether no leaf has dried by more than this.
+pub spec fn dries_at_most(before: Leaves, after: Leaves, most: Int) -> Bool {
+  every leaf in 0..leaf_count { after.dampness[leaf] >= before.dampness[leaf] - most }
 }
 
 pub fn Leaves.new(take plan: Plan) -> Leaves {
@@ -218,5 +225,8 @@ pub fn Leaves.bag(edit self, cell: Cell) -> ignorable Bool {
 
 // A negative amount dries it.
 pub fn Leaves.dampen(edit self, leaf: Leaf, amount: i8) {
+  claim @dampness[leaf] == (old @dampness[leaf] + amount).clamp(0, grip.sodden)
+  claim every other in 0..leaf_count { other == leaf or @dampness[other] == (old @dampness)[other] }
+
   @dampness[leaf] = (@dampness[leaf] + amount).clamp(0, grip.sodden)
 }

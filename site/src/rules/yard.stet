@@ -1,6 +1,6 @@
 // The whole yard, and one step of its life. Nothing here draws.
 import shading { vec2 }
-import ./air { Air, Wind, is_still }
+import ./air { Air, Wind, beats, is_still }
 import ./bag { Bag }
 import ./blower
 import ./day { Day }
@@ -13,7 +13,7 @@ import ./gardener { Gardener, Request }
 import ./gusts { Gusts }
 import ./grid
 import ./hedgehog { Hedgehog }
-import ./leaves { Leaves, keeps_pens }
+import ./leaves { Leaves, dries_at_most, keeps_pens }
 import ./marks { Marks }
 import ./plan { Plan, is_outside }
 import ./rake
@@ -53,6 +53,17 @@ pub type Yard {
   claim every pub method {
     every Leaves.fly(_, carrying) returned _ { identical(carrying, @air) }
   }
+  // A leaf lifts only if the true wind there beats the dampness that it began the step with.
+  claim every pub method {
+    every Leaves.lift(lifted, cell, _, _) returned has_lifted {
+      if has_lifted {
+        lifted.aloft.last() is some(flier)
+          and beats(@air.wind(grid.patch_of(cell)), (old @leaves.dampness)[flier.leaf])
+      }
+    }
+  }
+  // Nor can it have been dried out just before, since a sodden leaf takes at least 30 steps to dry.
+  claim every pub method { dries_at_most(old @leaves, @leaves, 2) }
   // No low leaf crosses a wall or a fence, whatever the tools, the wind and the hedgehog do.
   claim every pub method { keeps_pens(old @leaves, @leaves) }
   // The leaves aren't swapped for others: the bags keep what they have, and no tree gets any back.
