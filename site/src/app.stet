@@ -6,7 +6,9 @@ import widgets/toasts
 import widgets/tooltips
 import ./readouts { Readouts }
 import ./rules/gardener { Tool }
-import ./session
+import ./session { Autumns, FreshAutumns }
+
+with Autumns = FreshAutumns {}
 
 // The player either holds a tool, or watches the gardener work.
 table Choice | label: Str | tool: Tool? | hint: Str {

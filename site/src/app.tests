@@ -1,11 +1,12 @@
 import shading { Vec2, direction, vec2 }
-import test_tabs { BrowserTab, TestColor, css, open_blank_tab, wait }
+import test_tabs { BrowserTab, TestColor, becomes_true, css, open_blank_tab, wait }
 import ./picture/framing { Framing }
 import ./picture/lanterns
 import ./picture/sacks
 import ./rules/grid
 import ./rules/trees
 import ./rules/yard { Yard }
+import ./session { Opening }
 
 with test_tabs
 
@@ -364,6 +365,71 @@ test "the page says so when there's no GPU" {
   expect test_tabs.open_tab("/").is_visible("This page needs WebGPU.")
 }
 
+// The first autumn has only one leaf left, and the later ones are real.
+type LastLeafFirst {}
+
+const last_leaf = vec2(110, 60)
+
+LastLeafFirst is Autumns {
+  fn opening(self, year: u32) -> Opening {
+    if year == 1 { :last_leaf(grid.cell_at(last_leaf)) } else { :fresh }
+  }
+}
+
+const ending = "Every leaf is in a bag."
+
+fn expect_fresh_autumn(tab: BrowserTab) {
+  expect not tab.is_visible(ending) and number_in(tab.texts(css(".total"))[0]) < 1000
+  for species in trees.Species.all {
+    counts = counts_of(tab, species.name)
+    expect 1590 < counts[0] <= 1600 and counts[1] > 17_000 and counts.sum() == 20_000
+  }
+}
+
+test "bagging the last leaf ends the autumn, and the next one starts afresh"
+    with Autumns = LastLeafFirst {} {
+  set_time_limit(10m)
+  tab = open_yard()
+  tab.click("Bag")
+  point_at(tab, last_leaf)
+  tab.pointer_down()
+  wait(2500ms)
+  expect tab.texts(css(".total")) == ["99,999 of 100,000 bagged"] and not tab.is_visible(ending)
+  expect counts_of(tab, "red_maple") == [0, 1, 19_999]
+
+  tab.pointer_up()
+  wait(3s)
+  expect tab.texts(css(".total")) == ["100,000 of 100,000 bagged"] and tab.is_visible(ending)
+  expect tab.is_visible("It took 0 minutes and 2 seconds.")
+
+  // The click makes a new picture, whose textures are only made if the GPU is drawing.
+  tab.set_gpu_drawing(true)
+  tab.click("Next autumn")
+  tab.set_gpu_drawing(false)
+  wait(500ms)
+  expect_fresh_autumn(tab)
+  expect tab.is_visible("Next gust in 45 s")
+  look(tab)
+  expect count_near(tab, vec2(14, 14), is_red) >= 7
+  expect not is_burlap(color_of(tab, sacks.place_in_lane(0) - vec2(1.4, 0.8)))
+}
+
+test "half a minute after the ending, the next autumn starts only for someone who's watching"
+    with Autumns = LastLeafFirst {} {
+  set_time_limit(10m)
+  is_watching = each(true, false)
+  tab = open_yard()
+  tab.click("Watch")
+  expect becomes_true(10s, () => tab.is_visible(ending))
+  if not is_watching { tab.click("Rake") }
+
+  tab.set_frame_rate(2)
+  wait(29s)
+  expect tab.is_visible(ending)
+  wait(2s)
+  if is_watching { expect_fresh_autumn(tab) } else { expect tab.is_visible(ending) }
+}
+
 // This is too slow to be a test, so slow/whole_autumn.sh runs it.
 fn watch_whole_autumn() {
   tab = open_yard()
@@ -372,14 +438,14 @@ fn watch_whole_autumn() {
   while number_in(tab.texts(css(".total"))[0]) < 99_880 { wait(2s) }
   save_picture(tab, "strays")
 
-  while not tab.is_visible("Every leaf is in a bag.") { wait(2s) }
+  while not tab.is_visible(ending) { wait(2s) }
   expect tab.texts(css(".total")) == ["100,000 of 100,000 bagged"]
   wait(2s)
   save_picture(tab, "tidy")
 
   tab.click("Next autumn")
   wait(500ms)
-  expect not tab.is_visible("Every leaf is in a bag.") and tab.is_visible("Next gust in 45 s")
+  expect not tab.is_visible(ending) and tab.is_visible("Next gust in 45 s")
   expect number_in(tab.texts(css(".total"))[0]) < 1000
 }
 

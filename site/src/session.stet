@@ -9,6 +9,7 @@ import ./picture/framing { Framing }
 import ./picture/picture { Picture }
 import ./report { Report }
 import ./rules/gardener { Request, Tool }
+import ./rules/grid { Cell }
 import ./rules/routine { Routine }
 import ./rules/trees { Species }
 import ./rules/yard { Yard }
@@ -17,6 +18,19 @@ const step_seconds = 1.0 / 60.0
 
 // Each pixel is drawn over many times, so a very fine screen gets fewer than it has.
 const most_pixels = 2_500_000
+
+pub type Opening = fresh | last_leaf(Cell)
+
+// How each autumn begins. It's always fresh for a player, but a test can skip to the last leaf.
+pub port Autumns {
+  opening(year: u32) -> Opening
+}
+
+pub data FreshAutumns {}
+
+pub FreshAutumns is Autumns {
+  fn opening(self, _year: u32) -> Opening { :fresh }
+}
 
 pub var has_gpu: Bool? = none
 pub var latest: Report? = none
@@ -97,7 +111,11 @@ task find_gpu {
 pub fn play(canvas: HTMLCanvasElement) {
   loop {
     this_year = @year
-    var autumn = Yard(this_year)
+    var autumn = match Autumns.opening(this_year) {
+      :fresh => Yard(this_year)
+      :last_leaf(cell) => Yard.nearly_tidy(this_year, cell)
+    }
+
     while @year == this_year {
       await until @has_gpu == true
       await play_on_this_gpu(canvas, edit autumn, this_year)

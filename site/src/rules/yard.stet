@@ -11,7 +11,7 @@ import ./figures
 import ./flight { step_seconds }
 import ./gardener { Gardener, Request }
 import ./gusts { Gusts }
-import ./grid
+import ./grid { Cell }
 import ./hedgehog { Hedgehog }
 import ./leaves { Leaves, dries_at_most, keeps_pens }
 import ./marks { Marks }
@@ -73,13 +73,27 @@ pub type Yard {
   }
 
 pub fn Yard.new(seed: u32) -> Yard {
-  layout = Plan(plan.fixtures())
-  var dice = Dice(seed), fallen = Leaves(layout)
+  var dice = Dice(seed), fallen = Leaves(Plan(plan.fixtures()))
   figures.lay_out(edit fallen)
   trees.drop_early_leaves(edit fallen, edit dice)
   dew.soak(edit fallen, day.mid_morning.dew())
+  Yard.around(fallen, seed, dice)
+}
+
+// A yard whose leaves are all bagged, but for one that lies on this cell of the lawn.
+pub fn Yard.nearly_tidy(seed: u32, stray: Cell) -> Yard {
+  var fallen = Leaves(Plan(plan.fixtures()))
+  for tree in 0..leaves.tree_count {
+    for _ in 0..leaves.leaves_per_tree { trees.drop_on(edit fallen, tree, stray) }
+  }
+
+  while fallen.depth(stray) > 1 { fallen.bag(stray) }
+  Yard.around(fallen, seed, Dice(seed))
+}
+
+fn Yard.around(take fallen: Leaves, seed: u32, dice: Dice) -> Yard {
   Yard {
-    air: Air(layout),
+    air: Air(fallen.plan),
     marks: Marks(fallen),
     leaves: fallen,
     crowns: trees.crowns(),

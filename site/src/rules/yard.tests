@@ -155,16 +155,7 @@ test "wild play in a gust loses no leaf, and carries none out of the yard" (move
 
 // A yard with nothing on the ground yet, where the first gust is getting up.
 fn bare_yard(layout: Plan) -> Yard {
-  fallen = Leaves(layout)
-  Yard {
-    air: Air(layout),
-    marks: Marks(fallen),
-    leaves: fallen,
-    crowns: trees.crowns(),
-    gardener: Gardener(vec2(84, 76), vec2(0, -1)),
-    gusts: Gusts { number: 0, clock: 48 },
-    dice: Dice(1),
-  }
+  Yard { ..Yard.around(Leaves(layout), 0, Dice(1)), gusts: Gusts { number: 0, clock: 48 } }
 }
 
 test "no tool, gust, hedgehog or slump takes a fallen leaf across a wall or a fence" (seed: u32) {
