@@ -1,5 +1,5 @@
 // What the page says about the yard.
-import ./rules/leaves { tree_count }
+import ./rules/leaves { leaves_per_tree, tree_count, tree_of }
 import ./rules/trees { Species }
 import ./rules/yard { Yard }
 
@@ -15,6 +15,21 @@ pub data Report {
 }
 
 pub fn Report.of(autumn: Yard) -> Report {
+  // Each tree's figures are its own, and account for all of its leaves.
+  claim result.trees.size == tree_count
+  claim every tree, count in result.trees {
+    count.species == Species.all[tree]
+      and count.hanging == autumn.leaves.hanging[tree]
+      and count.bagged == autumn.leaves.in_bags.count(leaf => tree_of(leaf) == tree)
+      and count.hanging + count.in_yard + count.bagged == leaves_per_tree
+  }
+
+  claim result.bagged == autumn.leaves.in_bags.size
+
+  // The ending is announced when no leaf is left on a tree or in the yard, and not before.
+  claim (result.tidy_after is not none)
+    == result.trees.all(count => count.hanging == 0 and count.in_yard == 0)
+
   all = autumn.leaves
   Report {
     trees: List.filled_by(tree_count, tree => TreeCount {

@@ -92,6 +92,8 @@ pub fn Air.new(take plan: Plan) -> Air {
 
 // The mean of the flows through a patch's own sides, so nothing is felt from across a wall.
 pub fn Air.wind(self, patch: Patch) -> Wind {
+  claim (2 * result.east - @east[west_of(patch)] - @east[patch]).abs() <= 1
+  claim (2 * result.south - @south[north_of(patch)] - @south[patch]).abs() <= 1
   claim every room: Set<Int> {
     if is_walled_in(@plan, room) and is_still(self, room) and room.has(patch) { result == Wind {} }
   }

@@ -45,6 +45,7 @@ pub type Leaves {
   claim every tree in 0..tree_count {
     @bagged[tree] == @in_bags.count(leaf => tree_of(leaf) == tree)
   }
+  claim @in_bags.size == @bagged.sum()
   // No leaf is ever lost, or in two places at once.
   claim every one in 0..leaf_count {
     (if one % leaves_per_tree < @hanging[one / leaves_per_tree] { 1 } else { 0 })

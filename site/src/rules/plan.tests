@@ -44,3 +44,19 @@ test "a leaf has a way round one corner, but not between two" {
   expect Plan([first]).has_way(from, to) and Plan([second]).has_way(from, to)
   expect not Plan([first, second]).has_way(from, to) and not Plan([first, second]).has_way(to, from)
 }
+
+test "the stonework, the shed and the trunks are solid, and the pickets let air through" {
+  plan = Plan(fixtures())
+  (x, y, ground) = each(
+    (64, 61, Ground.wall),
+    (51, 70, Ground.wall),
+    (101, 15, Ground.wall),
+    (160, 10, Ground.wall),
+    (28, 24, Ground.wall),
+    (129, 80, Ground.fence),
+    (2, 50, Ground.fence),
+    (88, 48, Ground.lawn),
+  )
+
+  expect plan.ground(grid.patch_of(grid.cell(x, y))) == ground
+}

@@ -103,7 +103,22 @@ fn Yard.around(take fallen: Leaves, seed: u32, dice: Dice) -> Yard {
   }
 }
 
-pub fn Yard.is_tidy(self) -> Bool { @leaves.in_bags.size == leaves.leaf_count }
+pub fn Yard.is_tidy(self) -> Bool {
+  claim result == every tree in 0..leaves.tree_count {
+    @leaves.hanging[tree] == 0 and @leaves.in_yard(tree) == 0
+  }
+
+  spec bagged = @leaves.bagged
+  prove bagged == [bagged[0], bagged[1], bagged[2], bagged[3], bagged[4]]
+  prove @leaves.in_bags.size == bagged[0] + bagged[1] + bagged[2] + bagged[3] + bagged[4]
+  prove every tree in 0..leaves.tree_count { @leaves.in_yard(tree) >= 0 }
+  prove every tree in 0..leaves.tree_count {
+    @leaves.hanging[tree] + @leaves.in_yard(tree) + bagged[tree] == leaves.leaves_per_tree
+  }
+
+  prove every tree in 0..leaves.tree_count { bagged[tree] <= leaves.leaves_per_tree }
+  @leaves.in_bags.size == leaves.leaf_count
+}
 
 // Moves the yard on by a sixtieth of a second.
 pub fn Yard.step(edit self, request: Request) {
