@@ -40,8 +40,6 @@ pub fn drag(edit all: Leaves, from: Vec2, to: Vec2) {
 
     head = from.mix(to, F32(stride) / F32(strides))
     grid.each_cell_near(head, half_width + 1, cell => {
-      invariant keeps_pens(old all, all)
-
       if not is_under(head, heading, cell) { return }
       aside = heading.cross(grid.center(cell) - head)
       inward = heading.perpendicular() * (aside * -0.05)

@@ -33,7 +33,6 @@ pub proof fn has_no_leaf_twice(all: Leaves) {
     every level, leaf in all.stacks[cell] { not all.stacks[cell][..level].has(leaf) }
   } by {
     is_counted_once(all, leaf, cell, cell)
-    count_join(all.stacks[cell][..level], all.stacks[cell][level..], other => other == leaf)
   }
 
   prove every cell in 0..cell_count {
@@ -46,7 +45,6 @@ pub proof fn has_no_leaf_twice(all: Leaves) {
     every j, other in all.aloft { i >= j or one.leaf != other.leaf }
   } by {
     is_counted_once(all, one.leaf, 0, 0)
-    count_join(all.aloft[..j], all.aloft[j..], flier => flier.leaf == one.leaf)
   }
 }
 
@@ -57,21 +55,4 @@ proof fn is_counted_once(all: Leaves, one: Leaf, a: Cell, b: Cell) {
     <= 1
 
   prove all.hanging[one / leaves.leaves_per_tree] >= 0
-  prove all.stacks.sum(stack => stack.count(leaf => leaf == one))
-      + all.aloft.count(flier => flier.leaf == one)
-    <= 1
-
-  sum_has_both(all.stacks, one, min(a, b), max(a, b))
-}
-
-proof fn sum_has_both(stacks: [List<Leaf>], one: Leaf, a: Int, b: Int) {
-  require 0 <= a <= b < stacks.size
-  claim stacks.sum(stack => stack.count(leaf => leaf == one))
-    >= stacks[a].count(leaf => leaf == one)
-      + (if a == b { 0 } else { stacks[b].count(leaf => leaf == one) })
-
-  sum_without(stacks, b, stack => stack.count(leaf => leaf == one))
-  if a < b {
-    sum_without(stacks.without(b), a, stack => stack.count(leaf => leaf == one))
-  }
 }

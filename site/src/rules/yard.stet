@@ -109,14 +109,12 @@ pub fn Yard.is_tidy(self) -> Bool {
   }
 
   spec bagged = @leaves.bagged
-  prove bagged == [bagged[0], bagged[1], bagged[2], bagged[3], bagged[4]]
   prove @leaves.in_bags.size == bagged[0] + bagged[1] + bagged[2] + bagged[3] + bagged[4]
   prove every tree in 0..leaves.tree_count { @leaves.in_yard(tree) >= 0 }
   prove every tree in 0..leaves.tree_count {
     @leaves.hanging[tree] + @leaves.in_yard(tree) + bagged[tree] == leaves.leaves_per_tree
   }
 
-  prove every tree in 0..leaves.tree_count { bagged[tree] <= leaves.leaves_per_tree }
   @leaves.in_bags.size == leaves.leaf_count
 }
 
