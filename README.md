@@ -29,38 +29,55 @@ start another autumn. Nothing is saved when the page is closed.
 
 ## The rules that it keeps
 
-These are proved, in [leaves.stet](site/src/rules/leaves.stet) and
-[air.stet](site/src/rules/air.stet). Other code can only change the leaves and the air through those
-two modules, so they hold whatever a tool or the weather does.
+These are proved. Most are claims on the types in [leaves.stet](site/src/rules/leaves.stet),
+[air.stet](site/src/rules/air.stet) and [yard.stet](site/src/rules/yard.stet). The last of those are
+about a whole step of the yard, so they also cover a tool or a kind of weather that's added later.
 
 - **Each tree's 20,000 leaves are all on its branches, in the yard or in a bag.** Every single leaf
   is in exactly one place, and none gets out of a bag or back onto its tree. None lies in a wall or
-  a fence.
+  a fence. The counts that the page is given are the true ones, and it's told of the ending just
+  when no leaf is left on a tree or in the yard.
 - **A leaf lifts only when it's uppermost and the wind beats its dampness.** Nothing else takes a
-  leaf from the ground into the air. The wind is that of the air in the leaf's own patch, and its
-  speed is never counted as more than an eighth over the true one. Raking and bagging take leaves
-  from the top too, but need no wind.
-- **No air blows through a solid wall.** The flow through every side of a wall is always zero. If a
-  space is walled in and its air is still, then it stays still, whatever blows outside. Nor can a
-  gardener on the ground outside poke the blower into it, which is proved in
-  [blower.stet](site/src/rules/blower.stet).
+  leaf from the ground into the air. The wind is that of the yard's own air in the leaf's own patch,
+  at its true speed with no rounding. The dampness is what the leaf began that step with, and no
+  step dries a leaf by more than 2, out of a sodden leaf's 60. Raking and bagging take leaves from
+  the top too, but need no wind.
+- **No air blows through a solid wall.** The flow through every side of a wall is always zero, and
+  the air and the leaves meet the same walls. If a space is walled in and its air is still, then it
+  stays still, whatever the breeze, the gusts and the blower do outside. It can be stirred only if
+  the gardener is in it or on top of a wall, or if the whirlwind's eye has wandered into it.
+- **No low leaf crosses a wall or a fence.** A leaf that's lying or flying lower than the walls
+  never gets out of a part of the lawn that they close in, or into one, even where two only touch
+  at a corner. That holds for the rake, the wind, the hedgehog and a slumping pile. Each slide, and
+  each move of a low flight, goes no farther than a neighboring patch, and keeps to the lawn. Only a
+  leaf that's falling from a tree goes over. The bag is the exception: put down on or against a
+  wall, it takes what's within its reach on both sides.
+
+The last rule relies on one thing that's checked on every call: that a lifted leaf starts its flight
+low, and over its own stack. If it didn't, the page would panic.
+
+The claims about closed-in spaces hold for any plan, though this yard's inner walls close nothing
+in. Air and leaves go round their ends.
 
 These are only tested:
 
 - That the blower always moves air once the gardener has reached a pointer on the lawn, and which
   side of a wall that air comes out on.
-- That the blower can't be poked through a wall which doesn't close a space in, and that neither the
-  rake nor the wind takes a low leaf across a wall or a fence.
-- That the air which lifts the leaves is the air that the blower and the gusts stir.
+- That the blower can't be poked through a wall which doesn't close a space in. The whirlwind goes
+  by the same line of sight.
+- That the blower and the gusts do stir the yard's air, and that it does lift and carry leaves.
+- Where the walls and fences stand, and which of them are solid.
 - How much it takes to lift a leaf: matting, shelter behind piles and fences, dew and drying.
 - How the air turns corners, how leaves fly and piles slump, the gusts, and the hedgehog.
 - Where the grass is pale. It's proved only that one cell's mark grows while it's covered, and never
   while it's bare.
 - That the gardener, left alone, bags every leaf.
-- The picture and the page's figures. The tests open the page on a GPU, and look for leaves on the
-  ground, in the air, on a tree and in the bag, for the gardener, the rake, the bags, the buildings,
-  a lantern, a shadow, a pale shape, the hedgehog, and a nozzle that stops short of a wall. Only the
-  slow script sees the ending.
+- The picture, and how the page shows its figures. The tests open the page on a GPU, and look for
+  leaves on the ground, in the air, on a tree and in the bag, for the gardener, the rake, the bags,
+  the buildings, a lantern, a shadow, a pale shape, the hedgehog, and a nozzle that stops short of a
+  wall.
+- The ending and the start of the next autumn, by the button or for someone who's only watching.
+  Those tests skip to the last leaf, and only the slow script watches the page for a whole autumn.
 
 Some of the picture has only been looked at: night and mist, the streaks of wind, the rings around
 the last leaves, and the meadow. It has only been run on a GPU that's drawn in software, so its
