@@ -140,6 +140,11 @@ pub spec fn is_pen(plan: Plan, pen: Set<Int>) -> Bool {
 pub fn Plan.has_way(self, from: Cell, to: Cell) -> Bool {
   claim if result { @is_lawn(from) and @is_lawn(to) }
   claim if @is_lawn(from) and from == to { result }
+  claim if result {
+    (from % grid.columns / 2 - to % grid.columns / 2).abs() <= 1
+      and (from / grid.columns / 2 - to / grid.columns / 2).abs() <= 1
+  }
+
   claim every pen: Set<Int> {
     if result and is_pen(self, pen) and pen.has(grid.patch_of(from)) { pen.has(grid.patch_of(to)) }
   }
