@@ -1,5 +1,5 @@
 import shading { Vec2 }
-import ./helpers { heap_west_of_slant, is_west_of_slant, leaves_near, slantwise }
+import ./helpers { heap, heap_west_of_slant, is_west_of_slant, leaves_near, slantwise }
 import ./plan { fixture }
 
 fn run_for(edit yard: Yard, seconds: Int) {
@@ -208,4 +208,31 @@ test "a walled garden's air stays still through a gust, with the whirlwind and t
       expect yard.air.wind(grid.patch_of(grid.cell(column, row))) == Wind {}
     }
   }
+}
+
+// The real yard with nothing on the ground. The bag and the hedgehog are shut in the shed.
+fn empty_yard() -> Yard {
+  Yard {
+    ..Yard.around(Leaves(Plan(plan.fixtures())), 0, Dice(1)),
+    bag: Bag { at: plan.shed.center() },
+    hedgehog: Hedgehog { at: plan.shed.center(), angle: 0 },
+  }
+}
+
+fn rake_along(edit yard: Yard, from: Vec2, to: Vec2) {
+  for k in 0..30 {
+    yard.step(Request { at: from.mix(to, min(F32(k) / 20, 1)), tool: :rake, is_pressed: true })
+  }
+
+  yard.step(Request { at: to, tool: :rake })
+}
+
+test "the dry leaves that slip through the rake are caught by the next few strokes" {
+  var yard = empty_yard()
+  grid.each_cell_near(vec2(88, 48), 12, cell => heap(edit yard.leaves, cell, 1))
+  rake_along(edit yard, vec2(72, 48), vec2(104, 48))
+  expect leaves_near(yard.leaves, vec2(88, 48), 7) > 0
+
+  for _ in 0..5 { rake_along(edit yard, vec2(72, 48), vec2(104, 48)) }
+  expect leaves_near(yard.leaves, vec2(88, 48), 7) == 0
 }
