@@ -1,4 +1,5 @@
-import shading { Vec2 }
+import math { tau }
+import shading { Vec2, direction }
 import ./helpers { heap, heap_west_of_slant, is_west_of_slant, leaves_near, slantwise }
 import ./plan { fixture }
 
@@ -235,4 +236,21 @@ test "the dry leaves that slip through the rake are caught by the next few strok
 
   for _ in 0..5 { rake_along(edit yard, vec2(72, 48), vec2(104, 48)) }
   expect leaves_near(yard.leaves, vec2(88, 48), 7) == 0
+}
+
+test "a few strokes from any side clear open lawn of all its leaves, wet or dry" (seed: u32) {
+  set_time_limit(10m)
+  var yard = empty_yard(), dice = Dice(seed)
+  middle = vec2(dice.between(40, 140), dice.between(44, 46))
+  grid.each_cell_near(middle, 7, cell => {
+    heap(edit yard.leaves, cell, 1 + dice.below(3), dampness: i8(dice.below(40)))
+  })
+
+  for _ in 0..12 {
+    if leaves_near(yard.leaves, middle, 6) == 0 { break }
+    way = direction(dice.roll() * tau)
+    rake_along(edit yard, middle - way * 10, middle + way * 10)
+  }
+
+  expect leaves_near(yard.leaves, middle, 6) == 0
 }
