@@ -29,8 +29,9 @@ pub fn ease(all: Leaves, head: Vec2, heading: Vec2) -> F32 {
   max(1 / (1 + (F32(load) / 2500).powi(2)), 0.1)
 }
 
-// Drags the head from one point to another, pushing the leaves ahead of it.
-pub fn drag(edit all: Leaves, from: Vec2, to: Vec2) {
+// Drags the head from one point to another, pushing the leaves ahead of it. `second` is the time
+// on the yard's clock.
+pub fn drag(edit all: Leaves, from: Vec2, to: Vec2, second: u32) {
   claim keeps_pens(old all, all)
 
   heading = (to - from).normalize() else return
@@ -43,7 +44,7 @@ pub fn drag(edit all: Leaves, from: Vec2, to: Vec2) {
       if not is_under(head, heading, cell) { return }
       aside = heading.cross(grid.center(cell) - head)
       inward = heading.perpendicular() * (aside * -0.05)
-      comb(edit all, cell, heading + inward)
+      comb(edit all, cell, heading + inward, second)
     })
   }
 }
@@ -51,12 +52,12 @@ pub fn drag(edit all: Leaves, from: Vec2, to: Vec2) {
 // Moves a stack forward. Each leaf goes a little its own way, so that on the whole they follow the
 // heading and not the grid. None goes over two cells, since a leaf can only slide as far as the
 // next patch.
-fn comb(edit all: Leaves, cell: Cell, heading: Vec2) {
+fn comb(edit all: Leaves, cell: Cell, heading: Vec2, second: u32) {
   claim keeps_pens(old all, all)
 
   for _ in 0..all.depth(cell) {
     leaf = all.stacks[cell].last() else return
-    if slips(all, cell) { return }
+    if slips(all, cell, second) { return }
     wobble = Vec2 { x: random(leaf + cell) - 0.5, y: random(leaf - cell) - 0.5 }
     step = (heading * 1.4 + wobble).map(shading.round)
     to = grid.beside(cell, step.x.to_int_clamped(-2, 2), step.y.to_int_clamped(-2, 2))
@@ -64,8 +65,9 @@ fn comb(edit all: Leaves, cell: Cell, heading: Vec2) {
   }
 }
 
-// Now and then the last leaf slips between the teeth, but only if it's dry.
-fn slips(all: Leaves, cell: Cell) -> Bool {
+// Now and then the last leaf slips between the teeth, but only if it's dry. Its luck lasts for a
+// second, which is long enough for the whole head to pass over, and is gone by a later stroke.
+fn slips(all: Leaves, cell: Cell, second: u32) -> Bool {
   [leaf] = all.stacks[cell] else return false
-  all.dampness[leaf] < grip.wet and random(leaf * 3 + cell) < 0.025
+  all.dampness[leaf] < grip.wet and random(leaf * 3 + cell + Int(second) * grid.cell_count) < 0.025
 }

@@ -4,7 +4,7 @@ import ./plan { Plan, fixture }
 
 fn stroke(edit all: Leaves, from: Vec2, to: Vec2) {
   for k in 0..30 {
-    drag(edit all, from.mix(to, F32(k) / 30), from.mix(to, F32(k + 1) / 30))
+    drag(edit all, from.mix(to, F32(k) / 30), from.mix(to, F32(k + 1) / 30), 0)
   }
 }
 

@@ -152,7 +152,8 @@ fn Yard.work(edit self, request: Request) {
   @gardener.step(request, ease: ease)
   match @gardener.tool {
     :blower => blower.blow(edit @air, @gardener)
-    :rake if before.is_using(:rake) => rake.drag(edit @leaves, before.hand, @gardener.hand)
+    :rake if before.is_using(:rake) =>
+      rake.drag(edit @leaves, before.hand, @gardener.hand, @steps / 60)
     :rake | :bag => {}
   }
 
