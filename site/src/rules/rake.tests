@@ -42,3 +42,13 @@ test "the rake can't drag leaves between walls or fences that only touch at a co
   stroke(edit all, vec2(88, 48) - way * 12, vec2(88, 48) + way * 12)
   expect leaves_beyond_slant(all) == 0
 }
+
+test "a rake that's drawn along the south fence takes the drift with it" {
+  var all = Leaves(Plan(plan.fixtures()))
+  for column in 70..90 {
+    for row in 89..92 { heap(edit all, grid.cell(column, row), 10, dampness: 60) }
+  }
+
+  stroke(edit all, vec2(60, 93), vec2(105, 93))
+  expect leaves_near(all, vec2(107, 91), 8) == 600
+}
