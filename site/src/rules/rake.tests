@@ -1,4 +1,5 @@
 import shading { direction, vec2 }
+import ./dice { Dice }
 import ./helpers { heap, leaves_near, heap_west_of_slant, leaves_beyond_slant, slantwise }
 import ./plan { Plan, fixture }
 
@@ -51,4 +52,26 @@ test "a rake that's drawn along the south fence takes the drift with it" {
 
   stroke(edit all, vec2(60, 93), vec2(105, 93))
   expect leaves_near(all, vec2(107, 91), 8) == 600
+}
+
+test "a stroke along any side of a wall or a fence carries a wet drift to its end" (seed: u32) {
+  var dice = Dice(seed)
+  toward = [vec2(1, 0), vec2(0, 1), vec2(-1, 0), vec2(0, -1)][dice.below(4)]
+  way = toward.perpendicular() * F32(dice.below(2) * 2 - 1)
+  build = plan.Build.all[dice.below(plan.Build.all.size)]
+  wall = if toward.x == 0 { fixture(build, 1, 24, 86, 1) } else { fixture(build, 44, 1, 1, 46) }
+
+  var all = Leaves(Plan([wall]))
+  grid.each_cell_near(wall.center(), 4, cell => {
+    if (grid.center(cell) - wall.center()).dot(toward) < -1 {
+      heap(edit all, cell, 1 + dice.below(20), dampness: 60)
+    }
+  })
+
+  // The middle of the head may be on either side, and may stray toward the wall as it goes.
+  count = leaves_near(all, wall.center(), 4)
+  start = wall.center() - way * 12 + toward * dice.between(-5, 1)
+  end = start + way * 32 + toward * dice.between(0, 3)
+  stroke(edit all, start, end)
+  expect leaves_near(all, end + way * 2, 9) == count
 }
