@@ -60,8 +60,13 @@ fn comb(edit all: Leaves, cell: Cell, heading: Vec2, second: u32) {
     if slips(all, cell, second) { return }
     wobble = Vec2 { x: random(leaf + cell) - 0.5, y: random(leaf - cell) - 0.5 }
     step = (heading * 1.4 + wobble).map(shading.round)
-    to = grid.beside(cell, step.x.to_int_clamped(-2, 2), step.y.to_int_clamped(-2, 2))
-    if not all.slide(cell, to) { return }
+    (east, south) = (step.x.to_int_clamped(-2, 2), step.y.to_int_clamped(-2, 2))
+
+    // A leaf that meets a wall or a fence slides along it, or it would hold up all that's under it.
+    has_moved = all.slide(cell, grid.beside(cell, east, south))
+      or all.slide(cell, grid.beside(cell, east, 0))
+      or all.slide(cell, grid.beside(cell, 0, south))
+    if not has_moved { return }
   }
 }
 
