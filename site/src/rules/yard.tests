@@ -254,3 +254,22 @@ test "enough strokes in any one direction clear open lawn of every leaf, wet or 
 
   expect leaves_near(yard.leaves, middle, 6) == 0
 }
+
+test "a rake that has come to rest takes nothing from the stacks around it" {
+  var yard = Yard(1)
+  end = vec2(140, 40)
+  yard.work(Request { at: end - direction(0.6) * 10, tool: :rake, is_pressed: true })
+  while (yard.gardener.hand - end).length() > 0.01 {
+    yard.work(Request { at: end, tool: :rake, is_pressed: true })
+  }
+
+  before = copy yard.leaves.stacks
+  for _ in 0..60 {
+    yard.work(Request { at: end, tool: :rake, is_pressed: true })
+  }
+
+  grid.each_cell_near(end, 12, cell => {
+    if rake.is_under(end, yard.gardener.heading, cell) { return }
+    expect yard.leaves.depth(cell) >= before[cell].size
+  })
+}
