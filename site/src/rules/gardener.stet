@@ -13,6 +13,9 @@ pub const arms_length: F32 = 11
 // A tool that's in use moves no more than this many cells in a step.
 const longest_stroke: F32 = 2
 
+// The hand stops this near its goal, since rounding would decide which way a smaller move went.
+const close_enough: F32 = 0.01
+
 // `hand` is the place that's being worked on, and `aim` is the direction of it. `heading` is the
 // way that the hand is moving. `effort` rises to 1
 // while the tool is in use. `walked` is the distance so far, which times the legs.
@@ -40,7 +43,10 @@ pub fn Gardener.step(edit self, request: Request, ease: F32 = 1) {
   // A finger that lands somewhere new hasn't swept over the lawn on its way there.
   if not @is_working or request.tool != @tool { @hand = goal }
   gap = goal - @hand
-  @hand += gap.normalize_or_zero() * min(gap.length() * 0.4, longest_stroke * ease)
+  if gap.length() > close_enough {
+    @hand += gap.normalize_or_zero() * min(gap.length() * 0.4, longest_stroke * ease)
+  }
+
   @heading = turned(@heading, if @is_working { gap } else { @aim }, min(gap.length() + 0.1, 0.4))
 
   (@tool, @is_working) = (request.tool, request.is_pressed)
