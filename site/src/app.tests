@@ -242,6 +242,21 @@ test "the 2 key takes up the rake, which leaves a green path behind it" {
   expect is_steel(color_of(tab, vec2(60.5, 52)))
 }
 
+test "a press elsewhere, before the rake has been lifted, doesn't rake the lawn in between" {
+  set_time_limit(10m)
+  tab = open_yard()
+  tab.click("Rake")
+  point_at(tab, vec2(20, 52))
+  tab.pointer_down()
+  wait(400ms)
+  tab.pointer_up()
+  point_at(tab, vec2(70, 52))
+  tab.pointer_down()
+  wait(1500ms)
+  look(tab)
+  expect count_near(tab, vec2(38, 52), is_grass) <= 2
+}
+
 fn number_in(text: Str) -> Int {
   text.cut(' ').0.replace(",", "").to_int() else panic("{text} doesn't start with a number")
 }
