@@ -34,7 +34,9 @@ pub FreshAutumns is Autumns {
 
 pub var has_gpu: Bool? = none
 pub var latest: Report? = none
-pub var request = Request { at: vec2(84, 65) }
+
+// The gardener's own presses are all number 0, so the player's start at 1.
+pub var request = Request { at: vec2(84, 65), press: 1 }
 var pressed_by = 0
 
 // While the player is watching, the gardener works alone.
@@ -52,6 +54,7 @@ pub fn press(event: PointerEvent) {
   if event.button != 0 or @request.is_pressed { return }
   follow(event)
   (@request.is_pressed, @pressed_by) = (true, event.id)
+  @request.press = @request.press +% 1
   take_over()
 }
 

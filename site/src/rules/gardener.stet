@@ -5,8 +5,9 @@ import ./plan
 
 pub type Tool = blower | rake | bag
 
-// What the gardener is being asked to do, and where.
-pub data Request { at: Vec2, tool: Tool = :blower, is_pressed: Bool = false }
+// What the gardener is being asked to do, and where. `press` has a new number whenever a finger
+// lands or somebody else takes over, since there may be no step in between with nothing pressed.
+pub data Request { at: Vec2, tool: Tool = :blower, is_pressed: Bool = false, press: u32 = 0 }
 
 pub const arms_length: F32 = 11
 
@@ -26,6 +27,7 @@ pub data Gardener {
   heading: Vec2,
   tool: Tool = :blower,
   is_working: Bool = false,
+  press: u32 = 0,
   effort: F32 = 0,
   walked: F32 = 0,
 }
@@ -49,7 +51,7 @@ pub fn Gardener.step(edit self, request: Request, ease: F32 = 1) {
 
   @heading = turned(@heading, if @is_working { gap } else { @aim }, min(gap.length() + 0.1, 0.4))
 
-  (@tool, @is_working) = (request.tool, request.is_pressed)
+  (@tool, @is_working, @press) = (request.tool, request.is_pressed, request.press)
   @effort = mix(@effort, if @is_working { 1 } else { 0 }, 0.14)
   @follow_hand()
 }

@@ -120,6 +120,9 @@ pub fn Yard.is_tidy(self) -> Bool {
 
 // Moves the yard on by a sixtieth of a second.
 pub fn Yard.step(edit self, request: Request) {
+  // The rake is only dragged in the course of one press, and never on its way to the next.
+  claim if request.press != old @gardener.press { rake.drag never called }
+
   @work(request)
   @steps = @steps +% 1
   if @steps % 60 == 0 { @pass_second() }
