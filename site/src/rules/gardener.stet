@@ -43,7 +43,7 @@ pub fn Gardener.step(edit self, request: Request, ease: F32 = 1) {
   goal = request.at.max(vec2(-6, -3)).min(grid.extent + vec2(6, 6))
 
   // A finger that lands somewhere new hasn't swept over the lawn on its way there.
-  if not @is_working or request.tool != @tool { @hand = goal }
+  if not @is_working or request.tool != @tool or request.press != @press { @hand = goal }
   gap = goal - @hand
   if gap.length() > close_enough {
     @hand += gap.normalize_or_zero() * min(gap.length() * 0.4, longest_stroke * ease)

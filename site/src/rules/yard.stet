@@ -155,7 +155,7 @@ fn Yard.work(edit self, request: Request) {
   @gardener.step(request, ease: ease)
   match @gardener.tool {
     :blower => blower.blow(edit @air, @gardener)
-    :rake if before.is_using(:rake) =>
+    :rake if before.is_using(:rake) and request.press == before.press =>
       rake.drag(edit @leaves, before.hand, @gardener.hand, @steps / 60)
     :rake | :bag => {}
   }
