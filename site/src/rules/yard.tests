@@ -273,3 +273,26 @@ test "a rake that has come to rest takes nothing from the stacks around it" {
     expect yard.leaves.depth(cell) >= before[cell].size
   })
 }
+
+test "a walled garden's air stays still, though it's right in the whirlwind's way" {
+  // It covers 80 to 96 east and 20 to 76 south.
+  var yard = bare_yard(Plan([
+    fixture(:stonework, 39, 9, 10, 1),
+    fixture(:stonework, 39, 38, 10, 1),
+    fixture(:stonework, 39, 10, 1, 28),
+    fixture(:stonework, 48, 10, 1, 28),
+  ]))
+
+  run_for(edit yard, 3)
+  for y in 20..76 { expect wind_at(yard, 88, F32(y)) == 0 }
+}
+
+test "the whirlwind doesn't go out for a moment where it meets a wall or a trunk" {
+  var yard = Yard { ..empty_yard(), gusts: Gusts { number: u32(each(100..110)), clock: 45 } }
+  for _ in 0..10 * 60 {
+    yard.step(Request { at: yard.gardener.hand })
+    var air = Air(yard.air.plan)
+    yard.gusts.whirl(edit air)
+    expect yard.gusts.strength() < 0.5 or air.east.any(flow => flow != 0)
+  }
+}
