@@ -36,12 +36,10 @@ pub type Yard {
   // The air and the leaves meet the same walls, and those never move.
   claim @air.plan == @leaves.plan
   claim every pub method { @air.plan == old @air.plan }
-  // Still air in a walled room stays still, as long as the gardener and the whirlwind are outside.
+  // Still air in a walled room stays still, as long as the gardener is outside.
   claim every pub method {
     every room: Set<Int> {
-      if is_still(old @air, room)
-          and is_outside(old @air.plan, room, grid.patch_at(@gardener.at))
-          and not room.has(grid.patch_at(@gusts.eye())) {
+      if is_still(old @air, room) and is_outside(old @air.plan, room, grid.patch_at(@gardener.at)) {
         is_still(@air, room)
       }
     }
