@@ -44,8 +44,8 @@ about a whole step of the yard, so they also cover a tool or a kind of weather t
   the top too, but need no wind.
 - **No air blows through a solid wall.** The flow through every side of a wall is always zero, and
   the air and the leaves meet the same walls. If a space is walled in and its air is still, then it
-  stays still, whatever the breeze, the gusts and the blower do outside. It can be stirred only if
-  the gardener is in it or on top of a wall, or if the whirlwind's eye has wandered into it.
+  stays still, whatever the breeze, the gusts, the whirlwind and the blower do. It can be stirred
+  only if the gardener is in it or on top of a wall.
 - **No low leaf crosses a wall or a fence.** A leaf that's lying or flying lower than the walls
   never gets out of a part of the lawn that they close in, or into one, even where two only touch
   at a corner. That holds for the rake, the wind, the hedgehog and a slumping pile. Each slide, and
@@ -64,7 +64,10 @@ These are only tested:
 - That the blower always moves air once the gardener has reached a pointer on the lawn, and which
   side of a wall that air comes out on.
 - That the blower can't be poked through a wall which doesn't close a space in. The whirlwind goes
-  by the same line of sight.
+  by the same line of sight, and has to go round such a wall.
+- What the rake moves, along a fence too. It's proved only that it isn't dragged from one press to
+  the next, given that the page numbers them.
+- Which leaves the bag takes.
 - That the blower and the gusts do stir the yard's air, and that it does lift and carry leaves.
 - Where the walls and fences stand, and which of them are solid.
 - How much it takes to lift a leaf: matting, shelter behind piles and fences, dew and drying.

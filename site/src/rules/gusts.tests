@@ -1,8 +1,9 @@
 import ./plan { Plan, fixture }
 
 fn after(seconds: Int) -> Gusts {
+  open_lawn = Plan([])
   var gusts = Gusts { number: 0 }
-  for _ in 0..seconds * 4 { gusts.step(0.25) }
+  for _ in 0..seconds * 4 { gusts.step(open_lawn, 0.25) }
   gusts
 }
 
@@ -22,7 +23,7 @@ test "the whirlwind turns the air around its eye" {
   }
 
   for offset in [vec2(6, 0), vec2(0, 6), vec2(-6, 0), vec2(0, -6)] {
-    expect offset.cross(air.wind(grid.patch_at(gusts.eye() + offset)).velocity()) > 6 * 25
+    expect offset.cross(air.wind(grid.patch_at(gusts.eye + offset)).velocity()) > 6 * 25
   }
 }
 
@@ -40,13 +41,14 @@ fn is_in_garden(point: Vec2, top: Int) -> Bool {
   80 <= point.x < 92 and F32(top * 2) <= point.y < F32(top * 2 + 12)
 }
 
-test "the whirlwind stirs a walled garden while its eye is inside, and never from outside" {
+test "the whirlwind stirs a walled garden if its eye is put inside, and never from outside" {
   top = each(16..26)
   still = Air(garden_at(40, top))
   var times_inside = 0
   for number in u32(0)..8 {
     for moment in 0..120 {
-      gusts = Gusts { number, clock: 48 + F32(moment) / 30 }
+      var gusts = Gusts { number, clock: 48 + F32(moment) / 30 }
+      gusts.eye = gusts.course()
       var air = copy still
       gusts.whirl(edit air)
 
@@ -57,10 +59,25 @@ test "the whirlwind stirs a walled garden while its eye is inside, and never fro
         }
       })
 
-      expect is_stirred == is_in_garden(gusts.eye(), top)
+      expect is_stirred == is_in_garden(gusts.eye, top)
       if is_stirred { times_inside += 1 }
     }
   }
 
   expect times_inside > 0
+}
+
+test "the whirlwind goes round this yard's walls, and on the whole keeps to its course" {
+  layout = Plan(plan.fixtures())
+  var gusts = Gusts { number: 100 }, moves = 0, moves_on_course = 0
+  while gusts.number < 200 {
+    before = gusts.eye
+    gusts.step(layout, if gusts.seconds_left() > 2 { 1 } else { 1.0 / 60.0 })
+    if gusts.strength() == 0 { continue }
+    expect (gusts.eye - before).length() < 1 and not layout.is_wall(grid.patch_at(gusts.eye))
+    moves += 1
+    if (gusts.eye - gusts.course()).length() < 1 { moves_on_course += 1 }
+  }
+
+  expect 75 < moves_on_course * 100 / moves < 100
 }

@@ -97,6 +97,10 @@ pub spec fn is_outside(plan: Plan, room: Set<Int>, patch: Patch) -> Bool {
   is_walled_in(plan, room) and not room.has(patch) and not plan.is_wall(patch)
 }
 
+pub spec fn is_in_no_room(plan: Plan, patch: Patch) -> Bool {
+  every room: Set<Int> { not (is_walled_in(plan, room) and room.has(patch)) }
+}
+
 // Whether a straight line misses every wall, and doesn't squeeze between two that touch.
 pub fn Plan.is_clear(self, from: Vec2, to: Vec2) -> Bool {
   claim every room: Set<Int> {

@@ -15,7 +15,7 @@ import ./grid { Cell }
 import ./hedgehog { Hedgehog }
 import ./leaves { Leaves, dries_at_most, keeps_pens }
 import ./marks { Marks }
-import ./plan { Plan, is_outside }
+import ./plan { Plan, is_in_no_room, is_outside }
 import ./rake
 import ./trees { Crown }
 
@@ -36,6 +36,8 @@ pub type Yard {
   // The air and the leaves meet the same walls, and those never move.
   claim @air.plan == @leaves.plan
   claim every pub method { @air.plan == old @air.plan }
+  // The whirlwind is never in a walled room.
+  claim is_in_no_room(@air.plan, grid.patch_at(@gusts.eye))
   // Still air in a walled room stays still, as long as the gardener is outside.
   claim every pub method {
     every room: Set<Int> {
@@ -126,7 +128,7 @@ pub fn Yard.step(edit self, request: Request) {
   if @steps % 60 == 0 { @pass_second() }
   @today.step(step_seconds)
   dew.step(edit @leaves, edit @dice, @today.dew())
-  @gusts.step(step_seconds)
+  @gusts.step(@air.plan, step_seconds)
   @gusts.whirl(edit @air)
   @air.step(Wind.of(@gusts.wind()))
   @shake_trees()

@@ -139,7 +139,7 @@ data Move { x: i16, y: i16, tool: gardener.Tool, is_pressed: Bool }
 test "wild play in a gust loses no leaf, and carries none out of the yard" (moves: [Move; 6]) {
   set_time_limit(10m)
   var yard = Yard(1)
-  yard.gusts.clock = 48
+  for _ in 0..48 * 4 { yard.gusts.step(yard.air.plan, 0.25) }
   for move in moves {
     request = Request {
       at: vec2(F32(move.x % 250), F32(move.y % 150)),
@@ -156,7 +156,9 @@ test "wild play in a gust loses no leaf, and carries none out of the yard" (move
 
 // A yard with nothing on the ground yet, where the first gust is getting up.
 fn bare_yard(layout: Plan) -> Yard {
-  Yard { ..Yard.around(Leaves(layout), 0, Dice(1)), gusts: Gusts { number: 0, clock: 48 } }
+  var gusts = Gusts { number: 0 }
+  for _ in 0..48 * 4 { gusts.step(layout, 0.25) }
+  Yard { ..Yard.around(Leaves(layout), 0, Dice(1)), gusts }
 }
 
 test "no tool, gust, hedgehog or slump takes a fallen leaf across a wall or a fence" (seed: u32) {
@@ -200,7 +202,7 @@ test "a walled garden's air stays still through a gust, with the whirlwind and t
   var nearest_eye: F32 = 1000
   for _ in 0..8 * 60 {
     yard.step(Request { at: vec2(79, 50), is_pressed: true })
-    nearest_eye = min(nearest_eye, (yard.gusts.eye() - vec2(76, 48)).max_abs_component())
+    nearest_eye = min(nearest_eye, (yard.gusts.eye - vec2(76, 48)).max_abs_component())
   }
 
   expect 8 < nearest_eye < 10 and wind_at(yard, 75, 57) > 15
