@@ -92,8 +92,10 @@ pub fn solid_pallor(prints: gpu.Buffer<u32>, at: Vec2) -> F32 {
     }
   }
 
-  smoothstep(1000, 1700, seconds) * (0.72 + noise(at * 0.8) * 0.28)
+  solidity(seconds) * (0.72 + noise(at * 0.8) * 0.28)
 }
+
+fn solidity(seconds_covered: F32) -> F32 { smoothstep(1000, 1700, seconds_covered) }
 
 // Asters grow in drifts in the meadow, on two grids at odd angles that hide each other's rows.
 fn in_flower(meadow: Rgb, at: Vec2, wildness: F32) -> Rgb {
