@@ -4,7 +4,10 @@ import ./figures
 import ./grid { Cell, cell_count }
 import ./leaves { Leaf, Leaves, Tree, tree_count }
 
+// Only the figures have lain for the longest time. Other grass stops well short of it, so that they
+// still stand out however long the player takes.
 pub const longest_seconds = 3000
+const blanching_seconds = 1200
 
 // Bare grass gets back one second in this many.
 const recovery_seconds = 3
@@ -21,6 +24,12 @@ pub type Marks {
   figure_cells: List<List<Cell>>,
   seconds: u32 = 0,
 } where cells.size == cell_count and figure_cells.size == tree_count
+  // No grass catches up with the figures.
+  claim every pub method {
+    every cell in 0..cell_count {
+      @cells[cell].covered <= max((old @cells)[cell].covered, blanching_seconds)
+    }
+  }
 
 // A deeper stack must have begun longer ago, and the figures are the oldest of all.
 pub fn Marks.new(fallen: Leaves) -> Marks {
