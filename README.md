@@ -72,8 +72,8 @@ These are only tested:
 - Where the walls and fences stand, and which of them are solid.
 - How much it takes to lift a leaf: matting, shelter behind piles and fences, dew and drying.
 - How the air turns corners, how leaves fly and piles slump, the gusts, and the hedgehog.
-- Where the grass is pale. It's proved only that one cell's mark grows while it's covered, and never
-  while it's bare.
+- Where the grass is pale. It's proved only that one cell's mark grows while it's covered, up to a
+  limit, and never while it's bare. That the giant leaves stand out above that limit is tested.
 - That the gardener, left alone, bags every leaf.
 - The picture, and how the page shows its figures. The tests open the page on a GPU, and look for
   leaves on the ground, in the air, on a tree and in the bag, for the gardener, the rake, the bags,

@@ -65,12 +65,14 @@ pub fn Marks.tick(edit self, fallen: Leaves) {
 fn Mark.later(self, bottom: Leaf?, recovers: Bool) -> Mark {
   // Grass only gets paler under a leaf, and only gets greener in the open.
   claim if bottom is none { result.covered <= @covered }
-  claim if bottom is not none { result.covered == min(@covered + 1, longest_seconds) }
+  claim if bottom is not none {
+    result.covered == @covered + (if @covered < blanching_seconds { 1 } else { 0 })
+  }
 
   leaf = bottom
     else return Mark { ..self, covered: max(@covered - (if recovers { 1 } else { 0 }), 0) }
   Mark {
-    covered: min(@covered + 1, longest_seconds),
+    covered: max(@covered, min(@covered + 1, blanching_seconds)),
     print: if @covered == 0 { leaf } else { @print },
   }
 }
