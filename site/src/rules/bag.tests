@@ -2,7 +2,7 @@ import ./drifts
 import ./flight { Flight }
 import ./gardener { Request }
 import ./helpers { east_wind, heap, leaves_near }
-import ./plan { Plan }
+import ./plan { Plan, fixture }
 
 fn run_for_a_second(edit open: Bag, edit all: Leaves, request: Request) {
   var dice = Dice(1), holder = Gardener(vec2(80, 80), vec2(0, -1))
@@ -53,4 +53,11 @@ test "leaves that are blown at the bag's edge are caught" {
   }
 
   expect all.in_bags.size * 10 > count * 9
+}
+
+test "a bag that stands clear of a wall doesn't catch a leaf that's flying beyond it" {
+  var all = Leaves(Plan([fixture(:stonework, 30, 1, 1, 46)])), open = Bag { at: vec2(53.9, 50) }
+  all.shed(0, leaf => Flight(vec2(62.2, 50), 2, leaf))
+  run_for_a_second(edit open, edit all, Request { at: vec2(80, 70) })
+  expect all.in_bags.is_empty()
 }
