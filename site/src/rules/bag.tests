@@ -61,3 +61,24 @@ test "a bag that stands clear of a wall doesn't catch a leaf that's flying beyon
   run_for_a_second(edit open, edit all, Request { at: vec2(80, 70) })
   expect all.in_bags.is_empty()
 }
+
+test "by a wall or a fence, the bag catches the fliers on its own side alone" (seed: u32) {
+  var dice = Dice(seed)
+  toward = [vec2(1, 0), vec2(0, 1), vec2(-1, 0), vec2(0, -1)][dice.below(4)]
+  build = plan.Build.all[dice.below(plan.Build.all.size)]
+  wall = if toward.x == 0 { fixture(build, 1, 24, 86, 1) } else { fixture(build, 44, 1, 1, 46) }
+  open = Bag { at: wall.center() - toward * dice.between(5.1, 9) }
+
+  // The first tree's leaves are on the bag's side, and the second's are beyond the wall.
+  var all = Leaves(Plan([wall]))
+  for _ in 0..500 {
+    at = open.at + dice.scatter(6)
+    beyond = (at - wall.center()).dot(toward)
+    if beyond.abs() < 1.01 or (at - open.at).length() > 8.4 { continue }
+    all.shed(if beyond < 0 { 0 } else { 1 }, leaf => Flight(at, 2, leaf))
+  }
+
+  open.swallow(edit all, edit dice)
+  expect all.bagged[0] > 0 and all.in_yard(0) == 0
+  expect all.bagged[1] == 0
+}
