@@ -50,8 +50,9 @@ about a whole step of the yard, so they also cover a tool or a kind of weather t
   never gets out of a part of the lawn that they close in, or into one, even where two only touch
   at a corner. That holds for the rake, the wind, the hedgehog and a slumping pile. Each slide, and
   each move of a low flight, goes no farther than a neighboring patch, and keeps to the lawn. Only a
-  leaf that's falling from a tree goes over. The bag is the exception: put down on or against a
-  wall, it takes what's within its reach on both sides.
+  leaf that's falling from a tree goes over. The bag is the exception: no claim says where a leaf
+  can be bagged from. Put down across a wall, it takes what's under it and close by, on both sides.
+  That it catches no leaf through a wall is only tested.
 
 The last rule relies on one thing that's checked on every call: that a lifted leaf starts its flight
 low, and over its own stack. If it didn't, the page would panic.

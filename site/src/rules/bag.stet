@@ -35,10 +35,19 @@ pub fn Bag.step(edit self, edit all: Leaves, edit dice: Dice, holder: Gardener) 
   if @raised == 0 { @swallow(edit all, edit dice) }
 }
 
+// A leaf that's outside the rim needs open lawn all the way there.
+fn Bag.catches(self, all: Leaves, flying_at: Vec2) -> Bool {
+  offset = flying_at - @at
+  if offset.length() >= catching_radius { return false }
+  rim = @at + offset.normalize_or_zero() * radius
+  offset.length() <= radius
+    or grid.crossings(flying_at, rim).all(crossing => all.plan.ground(crossing.patch) == :lawn)
+}
+
 fn Bag.swallow(self, edit all: Leaves, edit dice: Dice) {
   for slot in reverse 0..all.aloft.size {
     (at, height) = (all.aloft[slot].flight.at, all.aloft[slot].flight.height)
-    if height < flight.wall_height and (at - @at).length() < catching_radius {
+    if height < flight.wall_height and @catches(all, at) {
       all.land(slot)
       all.bag(grid.cell_at(at))
     }
