@@ -376,6 +376,19 @@ test "the picture comes back after the GPU is lost, with the work that was done"
   expect count_near(tab, vec2(38, 52), is_grass) >= 7 and count_near(tab, vec2(14, 14), is_red) >= 7
 }
 
+test "the keyboard alone can carry the bag to the sweetgum's leaves" {
+  set_time_limit(10m)
+  tab = open_yard()
+  tab.press("3")
+  tab.key_down("right")
+  tab.key_down("space")
+  wait(1500ms)
+  tab.key_up("right")
+  tab.key_up("space")
+  wait(1s)
+  expect counts_of(tab, "sweetgum")[2] > 300
+}
+
 test "the page says so when there's no GPU" {
   expect test_tabs.open_tab("/").is_visible("This page needs WebGPU.")
 }
