@@ -389,6 +389,19 @@ test "the keyboard alone can carry the bag to the sweetgum's leaves" {
   expect counts_of(tab, "sweetgum")[2] > 300
 }
 
+test "the keyboard can get to the yard, and to every button and tip" {
+  set_time_limit(10m)
+  tab = open_yard()
+  wait(200ms)
+  var reached = Set<Text>()
+  for _ in 0..tab.count(css("canvas, button, [data-tip]")) {
+    tab.press("tab")
+    if tab.count(css(":focus")) == 1 { reached.add(tab.name_of(css(":focus"))) }
+  }
+
+  expect reached.size == tab.count(css("canvas, button, [data-tip]"))
+}
+
 test "the page says so when there's no GPU" {
   expect test_tabs.open_tab("/").is_visible("This page needs WebGPU.")
 }
