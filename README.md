@@ -7,7 +7,8 @@ together, and each night's dew glues the bottom layers down again. About once a 
 through with a whirlwind in it. Under it all, the grass has gone pale where leaves lay longest, and
 five giant leaf shapes are waiting to be uncovered. Mind the hedgehog.
 
-The gardener follows the pointer. Choose with the buttons, or the keys 1 to 4:
+The gardener follows the pointer, or the arrow keys, and holding Space is the same as a press.
+Choose with the buttons, or the keys 1 to 4:
 
 - **Blower.** Hold to blow, and sweep from side to side. Wet leaves hang on until the air dries them.
   From on top of a wall or a trunk, it blows the side that's faced, and along a wall, the nearer

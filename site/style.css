@@ -12,6 +12,8 @@ canvas { position: fixed; inset: 0; width: 100%; height: 100%; touch-action: non
 .toolbar button { pointer-events: auto; }
 .toolbar [aria-pressed="true"] { background: var(--primary); color: var(--primary-foreground); }
 .hint { margin: 0; max-width: 15rem; font-size: 0.8rem; line-height: 1.25; text-align: end; text-shadow: 0 1px 3px black, 0 0 8px black; }
+canvas:not(:focus-visible) ~ .toolbar .keys { display: none; }
+canvas:focus-visible { outline-offset: -3px; }
 
 .readouts { position: fixed; inset: 0 0 auto; display: flex; flex-wrap: wrap; gap: 0.2rem 1.5rem; align-items: center; padding: 0.45rem 1rem 0.8rem; font-size: 0.85rem; font-variant-numeric: tabular-nums; text-shadow: 0 1px 3px black; background: linear-gradient(#0009, transparent); pointer-events: none; }
 .readouts h1 { margin: 0 auto 0 0; font-size: 1.25rem; font-weight: normal; font-style: italic; }

@@ -34,16 +34,24 @@ view Page() {
 
   <main
     class="dark"
-    on.keydown={if @keys.press(event, commands) is some(choice) { choose(choice) }}
+    on.keydown={
+      if @keys.press(event, commands) is some(choice) { choose(choice) }
+      if session.hold_arrow(event) { Window.focus("yard") }
+    }
+    on.keyup={session.release_key(event)}
   >
     <canvas
-      role="img"
+      id="yard"
+      role="application"
+      tabindex="0"
       aria-label="A fenced yard under five trees, full of red and yellow leaves"
       on.mount={await session.play(element)}
       on.pointerdown={session.press(event)}
       on.pointermove={session.follow(event)}
       on.pointerup={session.let_go(event)}
       on.pointercancel={session.let_go(event)}
+      on.keydown.space={session.hold_space()}
+      on.blur={session.release_keys()}
     ></canvas>
     if session.has_gpu == false {
       <p class="notice">"This page needs WebGPU."</p>
@@ -59,6 +67,7 @@ view Page() {
 
 view Toolbar() {
   <footer class="toolbar">
+    <p class="hint keys">"Move with the arrow keys, and hold Space to work."</p>
     <p class="hint">{@chosen.hint}</p>
     <div class="segmented" role="group" aria-label="Tool">
       for choice in Choice.all {

@@ -27,6 +27,7 @@ view TreeBar(count: TreeCount) {
 
   <li
     class="tree-{count.species.name}"
+    tabindex="0"
     data-tip={summary}
     aria-label="{count.species.title}: {summary}"
   >

@@ -3,7 +3,7 @@
 import browser
 import gpu
 import graphics
-import shading { vec2 }
+import shading { Vec2, vec2 }
 import widgets/toasts
 import ./picture/framing { Framing }
 import ./picture/picture { Picture }
@@ -18,6 +18,18 @@ const step_seconds = 1.0 / 60.0
 
 // Each pixel is drawn over many times, so a very fine screen gets fewer than it has.
 const most_pixels = 2_500_000
+
+// In cells a second.
+const arrow_speed: F32 = 45
+
+table Arrow | code: Str | x: F32 | y: F32 {
+  left | "ArrowLeft" | -1.0 | 0.0
+  right | "ArrowRight" | 1.0 | 0.0
+  up | "ArrowUp" | 0.0 | -1.0
+  down | "ArrowDown" | 0.0 | 1.0
+}
+
+type Presser = pointer(Int) | space_bar
 
 pub type Opening = fresh | last_leaf(Cell)
 
@@ -37,7 +49,8 @@ pub var latest: Report? = none
 
 // The gardener's own presses are all number 0, so the player's start at 1.
 pub var request = Request { at: vec2(84, 65), press: 1 }
-var pressed_by = 0
+var pressed_by = Presser.space_bar
+var held_arrows: List<Arrow> = []
 
 // While the player is watching, the gardener works alone.
 pub var is_watching = false
@@ -53,19 +66,59 @@ var gpus_lost = 0
 pub fn press(event: PointerEvent) {
   if event.button != 0 or @request.is_pressed { return }
   follow(event)
-  (@request.is_pressed, @pressed_by) = (true, event.id)
+  begin_press(:pointer(event.id))
+}
+
+fn begin_press(presser: Presser) {
+  (@request.is_pressed, @pressed_by) = (true, presser)
   @request.press = @request.press +% 1
   take_over()
 }
 
 pub fn follow(event: PointerEvent) {
-  if @request.is_pressed and event.id != @pressed_by { return }
+  if @request.is_pressed and @pressed_by != Presser.pointer(event.id) { return }
   (width, height) = (F32(max(event.width, 1.0)), F32(max(event.height, 1.0)))
   @request.at = Framing(width, height).point_at(vec2(F32(event.x) / width, F32(event.y) / height))
 }
 
 pub fn let_go(event: PointerEvent) {
-  if event.id == @pressed_by { @request.is_pressed = false }
+  if @pressed_by == Presser.pointer(event.id) { @request.is_pressed = false }
+}
+
+// Returns whether the key was an arrow. With Alt, Ctrl or Meta, it's left to the browser.
+pub fn hold_arrow(event: KeyEvent) -> Bool {
+  if event.alt or event.ctrl or event.meta { return false }
+  arrow = Arrow.all.first_where(one => one.code == event.key) else return false
+  if not @held_arrows.has(arrow) { @held_arrows.push(arrow) }
+  take_over()
+  true
+}
+
+pub fn hold_space() {
+  if not @request.is_pressed { begin_press(:space_bar) }
+}
+
+pub fn release_key(event: KeyEvent) {
+  @held_arrows.retain(arrow => arrow.code != event.key)
+  if event.key == " " and @pressed_by == :space_bar { @request.is_pressed = false }
+}
+
+// A key that's let go in another window is never reported.
+pub fn release_keys() {
+  @held_arrows.clear()
+  if @pressed_by == :space_bar { @request.is_pressed = false }
+}
+
+// The arrows go by the screen, so they turn with the yard.
+fn steer() {
+  if @held_arrows.is_empty() { return }
+  var way = Vec2.zero()
+  for arrow in @held_arrows { way += vec2(arrow.x, arrow.y) }
+  (width, height) = Window.size()
+  framing = Framing(F32(max(width, 1)), F32(max(height, 1)))
+  heading = (framing.unturn(way) - framing.unturn(Vec2.zero())).normalize_or_zero()
+  moved = @request.at + heading * (arrow_speed * F32(step_seconds))
+  @request.at = moved.max(Vec2.zero()).min(grid.extent)
 }
 
 pub fn choose(tool: Tool) {
@@ -139,6 +192,7 @@ fn play_on_this_gpu(canvas: HTMLCanvasElement, edit autumn: Yard, this_year: u32
     last_frame = now
     unspent += seconds
     while unspent >= step_seconds {
+      steer()
       if not @is_watching { alone = Routine(autumn) }
       autumn.step(if @is_watching { alone.next_request(autumn) } else { @request })
       unspent -= step_seconds
