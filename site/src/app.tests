@@ -3,6 +3,7 @@ import test_tabs { BrowserTab, TestColor, becomes_true, css, open_blank_tab, wai
 import ./picture/framing { Framing }
 import ./picture/lanterns
 import ./picture/sacks
+import ./rules/flight
 import ./rules/grid
 import ./rules/trees
 import ./rules/yard { Yard }
@@ -353,6 +354,24 @@ test "on a phone the yard is turned, the controls fit, and a second finger is ig
 
   look(tab)
   expect is_stone(tab.color_at(css("canvas"), 345.0, 660.0))
+}
+
+fn expect_lawn_uncovered(tab: BrowserTab, across: Int, down: Int) {
+  tab.resize(across, down)
+  framing = Framing(F32(across), F32(down))
+  for part in [css(".segmented"), css(".trees")] {
+    box = tab.bounding_box(part)
+    for y in [box.y, box.y + box.height] {
+      expect not flight.is_inside_boundary(framing.point_at(vec2(0.5, F32(y) / F32(down))))
+    }
+  }
+}
+
+test "on a small phone, the buttons and the trees' bars don't cover the lawn" {
+  set_time_limit(10m)
+  tab = open_yard()
+  wait(200ms)
+  expect_lawn_uncovered(tab, 375, 553)
 }
 
 test "the page counts down to the gust" {
