@@ -374,6 +374,15 @@ test "on a small phone, the buttons and the trees' bars don't cover the lawn" {
   expect_lawn_uncovered(tab, 375, 553)
 }
 
+test "the controls keep off the lawn in a window of any shape" {
+  set_time_limit(10m)
+  tab = open_yard()
+  wait(200ms)
+  for across in [320, 390, 667, 740, 1000, 1366] {
+    for down in [300, 480, 667, 1024, 1400] { expect_lawn_uncovered(tab, across, down) }
+  }
+}
+
 test "the page counts down to the gust" {
   set_time_limit(10m)
   tab = open_yard()
