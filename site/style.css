@@ -15,12 +15,12 @@ canvas { position: fixed; inset: 0; width: 100%; height: 100%; touch-action: non
 canvas:not(:focus-visible) ~ .toolbar .keys { display: none; }
 canvas:focus-visible { outline-offset: -3px; }
 
-.readouts { position: fixed; inset: 0 0 auto; display: flex; flex-wrap: wrap; gap: 0.2rem 1.5rem; align-items: center; padding: 0.45rem 1rem 0.8rem; font-size: 0.85rem; font-variant-numeric: tabular-nums; text-shadow: 0 1px 3px black; background: linear-gradient(#0009, transparent); pointer-events: none; }
+.readouts { position: fixed; inset: 0 0 auto; display: flex; white-space: nowrap; gap: 0.2rem 1.5rem; align-items: center; padding: 0.45rem 1rem 0.8rem; font-size: 0.85rem; font-variant-numeric: tabular-nums; text-shadow: 0 1px 3px black; background: linear-gradient(#0009, transparent); pointer-events: none; }
 .readouts h1 { margin: 0 auto 0 0; font-size: 1.25rem; font-weight: normal; font-style: italic; }
 .readouts p { margin: 0; }
 .total { min-width: 11rem; text-align: end; }
 
-.trees { display: flex; gap: 0.6rem; margin: 0; padding: 0; list-style: none; font-size: 0.7rem; pointer-events: auto; }
+.trees { display: flex; gap: 0.6rem; min-width: 0; margin: 0; padding: 0; list-style: none; font-size: 0.7rem; pointer-events: auto; }
 .trees li { width: 4.2rem; margin: 0; }
 .tree-red_maple { --leaf: #e0391e; }
 .tree-ginkgo { --leaf: #f8d22e; }
@@ -48,6 +48,8 @@ canvas:focus-visible { outline-offset: -3px; }
 }
 
 @media (max-width: 46rem) {
+  .readouts { flex-wrap: wrap; font-size: min(0.85rem, 3.7vw); }
+  .gust, .total { min-width: 0; }
   .trees { order: 1; width: 100%; }
   .trees li { flex: 1; }
   .toolbar { inset-inline: 0.5rem; justify-content: center; }

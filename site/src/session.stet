@@ -200,7 +200,8 @@ fn play_on_this_gpu(canvas: HTMLCanvasElement, edit autumn: Yard, this_year: u32
 
     publish(Report.of(autumn))
     graphics.resize_to_display(canvas, most_pixels: most_pixels)
-    shown.draw(canvas, autumn, F32(seconds))
+    (width, height) = Window.size()
+    shown.draw(canvas, Framing(F32(max(width, 1)), F32(max(height, 1))), autumn, F32(seconds))
   }
 }
 

@@ -6,12 +6,26 @@ import ../rules/grid
 const needed = vec2(178, 113)
 const middle = vec2(grid.extent.x / 2, 51)
 
+// How far the lawn reaches from that middle.
+const lawn_reach = vec2(84, 47)
+
 pub data Framing { camera: Camera2d, is_turned: Bool }
 
+// The size is in CSS pixels.
 pub fn Framing.new(width: F32, height: F32) -> Framing {
   aspect = max(width, height) / max(min(width, height), 1)
-  size = vec2(aspect, 1) * max(needed.y, needed.x / aspect)
-  Framing { camera: Camera2d { top_left: middle - size * 0.5, size }, is_turned: height > width }
+  is_turned = height > width
+  free_share = max(1 - 2 * controls_height(width, is_turned) / max(height, 1), 0.5)
+  clear_of_controls =
+    (if is_turned { lawn_reach.x / aspect } else { lawn_reach.y }) * 2 / free_share
+  size = vec2(aspect, 1) * max(max(needed.y, needed.x / aspect), clear_of_controls)
+  Framing { camera: Camera2d { top_left: middle - size * 0.5, size }, is_turned }
+}
+
+// The pixels that style.css needs at the top and the bottom of the window. In a wide one, the
+// readouts fit on one line and the buttons lie over the lane.
+fn controls_height(width: F32, is_turned: Bool) -> F32 {
+  if width > 736 and not is_turned { 40 } else { 52 }
 }
 
 // The place in the camera's picture for a place in the window. Both run from (0, 0) to (1, 1).

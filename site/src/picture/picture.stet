@@ -53,14 +53,13 @@ pub fn Picture.new(yard: Yard) -> Picture {
 }
 
 // `seconds` is how long it's been since the last frame.
-pub fn Picture.draw(edit self, canvas: HTMLCanvasElement, yard: Yard, seconds: F32) {
+pub fn Picture.draw(edit self, canvas: HTMLCanvasElement, view: Framing, yard: Yard, seconds: F32) {
   @time += seconds
   @foliage.follow(yard.leaves, yard.bag, seconds)
   @sacks.step(yard.leaves, yard.bag, seconds)
   @wisps.step(yard.air, yard.gardener, seconds)
 
   var frame = g.Frame.new(canvas)
-  view = Framing(F32(frame.width), F32(frame.height))
   (width, height) = (max(frame.width, frame.height), min(frame.width, frame.height))
   scene = @scene(yard, view.camera.size.x / F32(width))
   shade = Shadows(
