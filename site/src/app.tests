@@ -392,6 +392,21 @@ test "the page counts down to the gust" {
   expect tab.is_visible("Next gust in 42 s")
 }
 
+// The first gust blows down the length of the yard.
+fn expect_arrow_along_yard(tab: BrowserTab, across: Int, down: Int) {
+  tab.resize(across, down)
+  framing = Framing(F32(across), F32(down))
+  box = tab.bounding_box(css(".gust path"))
+  expect (box.height > box.width) == framing.is_turned
+}
+
+test "the gust's arrow lies along the wind in a square window" {
+  set_time_limit(10m)
+  tab = open_yard()
+  wait(200ms)
+  expect_arrow_along_yard(tab, 600, 600)
+}
+
 test "the picture comes back after the GPU is lost, with the work that was done" {
   set_time_limit(10m)
   tab = open_yard()
