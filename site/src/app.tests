@@ -400,11 +400,13 @@ fn expect_arrow_along_yard(tab: BrowserTab, across: Int, down: Int) {
   expect (box.height > box.width) == framing.is_turned
 }
 
-test "the gust's arrow lies along the wind in a square window" {
+test "the gust's arrow lies along the wind in a wide, a tall or a square window" {
   set_time_limit(10m)
   tab = open_yard()
   wait(200ms)
-  expect_arrow_along_yard(tab, 600, 600)
+  for across in [390, 600, 601, 1200] {
+    for down in [390, 600, 601, 1200] { expect_arrow_along_yard(tab, across, down) }
+  }
 }
 
 test "the picture comes back after the GPU is lost, with the work that was done" {
