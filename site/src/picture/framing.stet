@@ -1,4 +1,5 @@
 // Fits the yard to the window. In a tall window it's turned on its side, to fill it better.
+// A square counts as tall, as it does for the styles that turn the wind's arrow.
 import shading { Camera2d, Vec2, vec2 }
 import ../rules/grid
 
@@ -14,7 +15,7 @@ pub data Framing { camera: Camera2d, is_turned: Bool }
 // The size is in CSS pixels.
 pub fn Framing.new(width: F32, height: F32) -> Framing {
   aspect = max(width, height) / max(min(width, height), 1)
-  is_turned = height > width
+  is_turned = height >= width
   free_share = max(1 - 2 * controls_height(width, is_turned) / max(height, 1), 0.5)
   clear_of_controls =
     (if is_turned { lawn_reach.x / aspect } else { lawn_reach.y }) * 2 / free_share
