@@ -28,6 +28,14 @@ start another autumn. Nothing is saved when the page is closed.
     stet test                 # runs the tests, which take a few minutes
     slow/whole_autumn.sh      # watches the page through to its ending
 
+## Open questions
+
+- The spec has the player gather everything "before the next gust". Here a gust comes every 56
+  seconds, and the trees take over five minutes to drop their last leaves, so gusts are setbacks and
+  not a deadline. Should there be one long calm instead?
+- Should an autumn be saved, or the page ask before it's closed? A reload loses all the work.
+- Should a bag that's put down across a wall take leaves from both sides, as it does, or just one?
+
 ## The rules that it keeps
 
 These are proved. Most are claims on the types in [leaves.stet](site/src/rules/leaves.stet),
@@ -81,6 +89,7 @@ These are only tested:
   leaves on the ground, in the air, on a tree and in the bag, for the gardener, the rake, the bags,
   the buildings, a lantern, a shadow, a pale shape, the hedgehog, and a nozzle that stops short of a
   wall.
+- The keyboard, and that the buttons and the trees' bars keep off the lawn, at the usual text size.
 - The ending and the start of the next autumn, by the button or for someone who's only watching.
   Those tests skip to the last leaf, and only the slow script watches the page for a whole autumn.
 
