@@ -22,11 +22,11 @@ const most_pixels = 2_500_000
 // In cells a second.
 const arrow_speed: F32 = 45
 
-table Arrow | code: Str | x: F32 | y: F32 {
-  left | "ArrowLeft" | -1.0 | 0.0
-  right | "ArrowRight" | 1.0 | 0.0
-  up | "ArrowUp" | 0.0 | -1.0
-  down | "ArrowDown" | 0.0 | 1.0
+table Arrow | code: Str    | x: F32 | y: F32 {
+  left      | "ArrowLeft"  | -1.0   | 0.0
+  right     | "ArrowRight" | 1.0    | 0.0
+  up        | "ArrowUp"    | 0.0    | -1.0
+  down      | "ArrowDown"  | 0.0    | 1.0
 }
 
 type Presser = pointer(Int) | space_bar
