@@ -82,3 +82,44 @@ test "by a wall or a fence, the bag catches the fliers on its own side alone" (s
   expect all.bagged[0] > 0 and all.in_yard(0) == 0
   expect all.bagged[1] == 0
 }
+
+// The real yard, with 10 leaves on each of these cells and no others on the ground.
+fn yard_with_heaps(cells: [(Int, Int)]) -> Leaves {
+  var all = Leaves(Plan(plan.fixtures()))
+  for (column, row) in cells { heap(edit all, grid.cell(column, row), 10) }
+  all
+}
+
+fn depths(all: Leaves, cells: [(Int, Int)]) -> List<Int> {
+  cells.map(((column, row)) => Int(all.depth(grid.cell(column, row))))
+}
+
+fn leave_for_two_seconds(edit open: Bag, edit all: Leaves) {
+  for _ in 0..2 {
+    run_for_a_second(edit open, edit all, Request { at: vec2(80, 70) })
+  }
+}
+
+test "south of the long wall, the bag takes no leaf from the north, lying or flying" {
+  cells = [(64, 65), (64, 58), (64, 70)]
+  var all = yard_with_heaps(cells), open = Bag { at: vec2(64, 63) }
+  all.shed(1, leaf => Flight(vec2(64, 66), 2, leaf))
+  all.shed(2, leaf => Flight(vec2(64, 58), 2, leaf))
+  leave_for_two_seconds(edit open, edit all)
+  expect depths(all, cells) == [0, 10, 10]
+  expect all.bagged == [10, 1, 0, 0, 0] and all.aloft.size == 1
+}
+
+test "the bag takes no leaf from beyond the inner fence" {
+  cells = [(124, 78), (130, 78)]
+  var all = yard_with_heaps(cells), open = Bag { at: vec2(126, 78) }
+  leave_for_two_seconds(edit open, edit all)
+  expect depths(all, cells) == [0, 10] and all.in_bags.size == 10
+}
+
+test "the bag reaches past the long wall's end, but not round its corner" {
+  cells = [(80, 58), (76, 59)]
+  var all = yard_with_heaps(cells), open = Bag { at: vec2(80, 63) }
+  leave_for_two_seconds(edit open, edit all)
+  expect depths(all, cells) == [0, 10] and all.in_bags.size == 10
+}
