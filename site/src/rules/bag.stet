@@ -5,7 +5,7 @@ import ./dice { Dice }
 import ./flight
 import ./gardener { Gardener }
 import ./grid
-import ./leaves { Leaves, keeps_pens, leaf_count }
+import ./leaves { Leaf, Leaves, keeps_pens, leaf_count }
 
 pub const capacity = 4000
 pub const most_bags = leaf_count / capacity
@@ -22,8 +22,33 @@ pub fn full_bags(all: Leaves) -> Size { all.in_bags.size / capacity }
 
 pub fn in_open_bag(all: Leaves) -> Size { all.in_bags.size % capacity }
 
+// Whether each leaf that has been bagged since `before` was then within reach of this bag, which is
+// on the ground.
+pub spec fn takes_only_in_reach(open: Bag, before: Leaves, after: Leaves) -> Bool {
+  every k in before.in_bags.size..after.in_bags.size {
+    open.raised == 0 and is_in_reach(open.at, before, after.in_bags[k])
+  }
+}
+
+// Whether a leaf is lying within 6 cells of a point, or flying low within 8.5, with nothing but
+// lawn between them.
+spec fn is_in_reach(middle: Vec2, all: Leaves, leaf: Leaf) -> Bool {
+  (any cell in 0..grid.cell_count {
+    all.stacks[cell].has(leaf)
+      and (grid.center(cell) - middle).length() <= 6
+      and all.plan.is_all_lawn(middle, grid.center(cell))
+  })
+    or any flier in all.aloft {
+      flier.leaf == leaf
+        and not flier.flight.is_above_walls()
+        and (flier.flight.at - middle).length() <= 8.5
+        and all.plan.is_all_lawn(middle, flier.flight.at)
+    }
+}
+
 pub fn Bag.step(edit self, edit all: Leaves, edit dice: Dice, holder: Gardener) {
   claim keeps_pens(old all, all)
+  claim takes_only_in_reach(self, old all, all)
 
   if holder.is_using(:bag) {
     @raised = min(@raised + 0.15, 1)

@@ -123,3 +123,56 @@ test "the bag reaches past the long wall's end, but not round its corner" {
   leave_for_two_seconds(edit open, edit all)
   expect depths(all, cells) == [0, 10] and all.in_bags.size == 10
 }
+
+// Whether a line touches any of the yard's fixtures, once each has been grown by `margin` all
+// round. It goes by their rectangles, and not by the patches that the bag goes by.
+fn meets_a_fixture(from: Vec2, to: Vec2, margin: F32) -> Bool {
+  half = (to - from) * 0.5
+  plan.fixtures().any(built => {
+    (gap, room) = (from + half - built.center(), built.size() * 0.5 + vec2(margin, margin))
+    gap.x.abs() <= room.x + half.x.abs()
+      and gap.y.abs() <= room.y + half.y.abs()
+      and half.cross(gap).abs() <= room.x * half.y.abs() + room.y * half.x.abs()
+  })
+}
+
+// A leaf that's on the very edge of the bag's reach or sight may go either way.
+fn expect_bagged_if_in_sight(is_bagged: Bool, middle: Vec2, at: Vec2, reach: F32) {
+  distance = (at - middle).length()
+  if distance > reach + 0.001 or meets_a_fixture(middle, at, -0.001) { expect not is_bagged }
+  if distance < reach - 0.001 and not meets_a_fixture(middle, at, 0.001) { expect is_bagged }
+}
+
+// A point that's on a fixture or close by it, and as often as not near one of its corners.
+fn point_near(built: plan.Fixture, edit dice: Dice) -> Vec2 {
+  share = vec2(dice.between(-1, 1).clamp(-0.5, 0.5), dice.between(-1, 1).clamp(-0.5, 0.5))
+  built.center() + built.size() * share + dice.scatter(2)
+}
+
+test "by any fixture, the bag takes just the leaves that are in reach and in sight" (seed: u32) {
+  var dice = Dice(seed)
+  for built in plan.fixtures() {
+    var all = yard_with_heaps([]), open = Bag { at: Vec2.zero() }
+    while not all.plan.is_lawn(grid.cell_at(open.at)) { open.at = point_near(built, edit dice) }
+    grid.each_cell_near(open.at, 10, cell => {
+      if all.plan.is_lawn(cell) { heap(edit all, cell, 1) }
+    })
+
+    for _ in 0..100 {
+      at = open.at + dice.scatter(5)
+      if flight.is_inside_boundary(at) { all.shed(1, leaf => Flight(at, 2, leaf)) }
+    }
+
+    before = copy all
+    run_for_a_second(edit open, edit all, Request { at: vec2(80, 70) })
+    for cell, stack in before.stacks {
+      for leaf in stack {
+        expect_bagged_if_in_sight(all.in_bags.has(leaf), open.at, grid.center(cell), 6)
+      }
+    }
+
+    for flier in before.aloft {
+      expect_bagged_if_in_sight(all.in_bags.has(flier.leaf), open.at, flier.flight.at, 8.5)
+    }
+  }
+}

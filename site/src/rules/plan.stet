@@ -139,6 +139,28 @@ pub spec fn is_pen(plan: Plan, pen: Set<Int>) -> Bool {
   }
 }
 
+// Whether a straight line is all lawn, and doesn't squeeze between two things that touch.
+pub fn Plan.is_all_lawn(self, from: Vec2, to: Vec2) -> Bool {
+  claim result == every crossing in grid.crossings(from, to) { @grounds[crossing.patch] == :lawn }
+  claim if result { @is_lawn(grid.cell_at(from)) and @is_lawn(grid.cell_at(to)) }
+
+  // So it never leads out of a pen.
+  claim every pen: Set<Int> {
+    if result and is_pen(self, pen) and pen.has(grid.patch_at(from)) { pen.has(grid.patch_at(to)) }
+  }
+
+  path = grid.crossings(from, to)
+  for k, crossing in path {
+    invariant every pen: Set<Int> {
+      if k > 0 and is_pen(self, pen) and pen.has(path[0].patch) { pen.has(path[k - 1].patch) }
+    }
+
+    if @grounds[crossing.patch] != :lawn { return false }
+  }
+
+  true
+}
+
 // Whether a leaf can get from one cell to another in one move, without leaving the lawn. It goes no
 // farther than a neighboring patch, and to a diagonal one only if there's lawn to go round by.
 pub fn Plan.has_way(self, from: Cell, to: Cell) -> Bool {
