@@ -16,7 +16,7 @@ Choose with the buttons, or the keys 1 to 4:
   short at the yard's outer fence too. From behind the shed, the air comes round the nearest corner.
 - **Rake.** Drag to push leaves along, wet or dry. A big load is slow.
 - **Bag.** Press to carry it, and let go to put it down. It takes whatever is raked or blown into it,
-  and each full one goes out to the lane.
+  but nothing from behind a wall, a fence, a trunk or the shed. Each full one goes out to the lane.
 - **Watch.** The gardener does the whole yard alone, in about eleven minutes. That also begins if a
   visitor does nothing for the first few seconds.
 
@@ -34,7 +34,6 @@ start another autumn. Nothing is saved when the page is closed.
   seconds, and the trees take over five minutes to drop their last leaves, so gusts are setbacks and
   not a deadline. Should there be one long calm instead?
 - Should an autumn be saved, or the page ask before it's closed? A reload loses all the work.
-- Should a bag that's put down across a wall take leaves from both sides, as it does, or just one?
 
 ## The rules that it keeps
 
@@ -59,11 +58,12 @@ about a whole step of the yard, so they also cover a tool or a kind of weather t
   never gets out of a part of the lawn that they close in, or into one, even where two only touch
   at a corner. That holds for the rake, the wind, the hedgehog and a slumping pile. Each slide, and
   each move of a low flight, goes no farther than a neighboring patch, and keeps to the lawn. Only a
-  leaf that's falling from a tree goes over. The bag is the exception: no claim says where a leaf
-  can be bagged from. Put down across a wall, it takes what's under it and close by, on both sides.
-  That it catches no leaf through a wall is only tested.
+  leaf that's falling from a tree goes over.
+- **The bag only takes a leaf that's within its reach, while it's on the ground, with nothing but
+  lawn between them.** It reaches 6 cells from its middle for a lying leaf, which counts as being in
+  the middle of its cell, and 8.5 for one that's flying low.
 
-The last rule relies on one thing that's checked on every call: that a lifted leaf starts its flight
+The rule on low leaves relies on one thing that's checked on every call: that a lifted leaf starts its flight
 low, and over its own stack. If it didn't, the page would panic.
 
 The claims about closed-in spaces hold for any plan, though this yard's inner walls close nothing
@@ -77,7 +77,8 @@ These are only tested:
   by the same line of sight, and has to go round such a wall.
 - What the rake moves, along a fence too. It's proved only that it isn't dragged from one press to
   the next, given that the page numbers them.
-- Which leaves the bag takes.
+- That the bag does take all that it can reach, and that the patches which it finds between itself
+  and a leaf are those on the straight line. It's proved that they join the two, and are all lawn.
 - That the blower and the gusts do stir the yard's air, and that it does lift and carry leaves.
 - Where the walls and fences stand, and which of them are solid.
 - How much it takes to lift a leaf: matting, shelter behind piles and fences, dew and drying.

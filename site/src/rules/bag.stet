@@ -60,19 +60,19 @@ pub fn Bag.step(edit self, edit all: Leaves, edit dice: Dice, holder: Gardener) 
   if @raised == 0 { @swallow(edit all, edit dice) }
 }
 
-// A leaf that's outside the rim needs open lawn all the way there.
-fn Bag.catches(self, all: Leaves, flying_at: Vec2) -> Bool {
-  offset = flying_at - @at
-  if offset.length() >= catching_radius { return false }
-  rim = @at + offset.normalize_or_zero() * radius
-  offset.length() <= radius
-    or grid.crossings(flying_at, rim).all(crossing => all.plan.ground(crossing.patch) == :lawn)
-}
-
 fn Bag.swallow(self, edit all: Leaves, edit dice: Dice) {
+  proved require @raised == 0
+  claim takes_only_in_reach(self, old all, all)
+
   for slot in reverse 0..all.aloft.size {
+    invariant takes_only_in_reach(self, old all, all) and lies_as_before(old all, all)
+    invariant slot <= all.aloft.size
+    invariant every k in 0..slot { identical(all.aloft[k], (old all.aloft)[k]) }
+
     (at, height) = (all.aloft[slot].flight.at, all.aloft[slot].flight.height)
-    if height < flight.wall_height and @catches(all, at) {
+    if height < flight.wall_height
+        and (at - @at).length() < catching_radius
+        and all.plan.is_all_lawn(@at, at) {
       all.land(slot)
       all.bag(grid.cell_at(at))
     }
@@ -80,8 +80,20 @@ fn Bag.swallow(self, edit all: Leaves, edit dice: Dice) {
 
   // A deep stack goes in faster.
   grid.each_cell_near(@at, radius, cell => {
+    invariant takes_only_in_reach(self, old all, all) and lies_as_before(old all, all)
+
+    if all.depth(cell) == 0 or not all.plan.is_all_lawn(@at, grid.center(cell)) { return }
     for _ in 0..=all.depth(cell) / 12 {
+      invariant takes_only_in_reach(self, old all, all) and lies_as_before(old all, all)
+
       if dice.chance(0.4) { all.bag(cell) }
     }
   })
+}
+
+// Whether each leaf that's on the ground is where it was.
+spec fn lies_as_before(before: Leaves, now: Leaves) -> Bool {
+  identical(now.plan, before.plan) and every cell in 0..grid.cell_count {
+    every leaf in now.stacks[cell] { before.stacks[cell].has(leaf) }
+  }
 }
