@@ -176,3 +176,22 @@ test "by any fixture, the bag takes just the leaves that are in reach and in sig
     }
   }
 }
+
+fn carry_to(edit open: Bag, edit all: Leaves, place: Vec2) {
+  run_for_a_second(edit open, edit all, Request { at: place, tool: :bag, is_pressed: true })
+}
+
+test "a bag that's let go on the long wall slides off to the nearer side, and works from there" {
+  cells = [(64, 63), (64, 58)]
+  var all = yard_with_heaps(cells), open = Bag { at: vec2(89, 85) }
+  carry_to(edit open, edit all, vec2(64, 61.5))
+  leave_for_two_seconds(edit open, edit all)
+  expect (open.at - vec2(64, 62)).length() < 0.1 and depths(all, cells) == [0, 10]
+}
+
+test "a bag that's let go on the shed slides off its roof, and works from there" {
+  var all = yard_with_heaps([(162, 21)]), open = Bag { at: vec2(89, 85) }
+  carry_to(edit open, edit all, vec2(162, 10))
+  leave_for_two_seconds(edit open, edit all)
+  expect (open.at - vec2(162, 20)).length() < 0.1 and all.in_bags.size == 10
+}
