@@ -6,6 +6,7 @@ import ./flight
 import ./gardener { Gardener }
 import ./grid
 import ./leaves { Leaf, Leaves, keeps_pens, leaf_count }
+import ./plan { has_lawn }
 
 pub const capacity = 4000
 pub const most_bags = leaf_count / capacity
@@ -15,7 +16,7 @@ pub const radius: F32 = 6
 const catching_radius: F32 = 8.5
 
 // `raised` goes from 0 on the ground to 1 in the gardener's hands.
-pub data Bag { at: Vec2, raised: F32 = 0 }
+pub data Bag { at: Vec2, raised: F32 = 0 } where 0 <= raised <= 1
 
 // These come from the leaves' own record, so the bags can't disagree with it.
 pub fn full_bags(all: Leaves) -> Size { all.in_bags.size / capacity }
@@ -49,6 +50,10 @@ spec fn is_in_reach(middle: Vec2, all: Leaves, leaf: Leaf) -> Bool {
 pub fn Bag.step(edit self, edit all: Leaves, edit dice: Dice, holder: Gardener) {
   claim keeps_pens(old all, all)
   claim takes_only_in_reach(self, old all, all)
+
+  // A bag that's let go keeps sinking until it's down, and then it's on the lawn.
+  claim holder.is_using(:bag) or @raised == 0 or @raised <= old @raised - 0.06
+  claim if @raised == 0 and has_lawn(all.plan) { all.plan.is_lawn(grid.cell_at(@at)) }
 
   if holder.is_using(:bag) {
     @raised = min(@raised + 0.15, 1)

@@ -195,3 +195,24 @@ test "a bag that's let go on the shed slides off its roof, and works from there"
   leave_for_two_seconds(edit open, edit all)
   expect (open.at - vec2(162, 20)).length() < 0.1 and all.in_bags.size == 10
 }
+
+test "the bag is carried over anything, and comes to rest on the nearest lawn" (seed: u32) {
+  var dice = Dice(seed), all = yard_with_heaps([]), open = Bag { at: vec2(89, 85) }
+  for built in plan.fixtures() {
+    place = point_near(built, edit dice).max(vec2(7, 7)).min(grid.extent - vec2(7, 7))
+    carry_to(edit open, edit all, place)
+    expect (open.at - place).length() < 0.001
+
+    let_go_at = open.at
+    leave_for_two_seconds(edit open, edit all)
+    expect open.raised == 0 and all.plan.is_lawn(grid.cell_at(open.at))
+    if all.plan.is_lawn(grid.cell_at(let_go_at)) { expect open.at == let_go_at }
+
+    // No part of any cell of the lawn was nearer.
+    slid = (open.at - let_go_at).length()
+    grid.each_cell_near(let_go_at, slid + 1, cell => {
+      gap = ((grid.center(cell) - let_go_at).abs() - vec2(0.5, 0.5)).max(Vec2.zero())
+      expect not all.plan.is_lawn(cell) or gap.length() > slid - 0.02
+    })
+  }
+}

@@ -79,6 +79,10 @@ pub fn Plan.is_open_yard(self, patch: Patch) -> Bool { @grounds[patch] is :lawn 
 
 pub fn Plan.is_lawn(self, cell: Cell) -> Bool { @grounds[grid.patch_of(cell)] == :lawn }
 
+pub spec fn has_lawn(plan: Plan) -> Bool {
+  any patch in 0..patch_count { plan.ground(patch) == :lawn }
+}
+
 // A room is any set of patches that has nothing but walls around it.
 pub spec fn is_walled_in(plan: Plan, room: Set<Int>) -> Bool {
   every patch in 0..patch_count {
