@@ -16,7 +16,8 @@ Choose with the buttons, or the keys 1 to 4:
   short at the yard's outer fence too. From behind the shed, the air comes round the nearest corner.
 - **Rake.** Drag to push leaves along, wet or dry. A big load is slow.
 - **Bag.** Press to carry it, and let go to put it down. It takes whatever is raked or blown into it,
-  but nothing from behind a wall, a fence, a trunk or the shed. Each full one goes out to the lane.
+  but nothing from behind a wall, a fence, a trunk or the shed. If it's let go on one of those, it
+  slides to the nearest lawn. Each full one goes out to the lane.
 - **Watch.** The gardener does the whole yard alone, in about eleven minutes. That also begins if a
   visitor does nothing for the first few seconds.
 
@@ -62,6 +63,7 @@ about a whole step of the yard, so they also cover a tool or a kind of weather t
 - **The bag only takes a leaf that's within its reach, while it's on the ground, with nothing but
   lawn between them.** It reaches 6 cells from its middle for a lying leaf, which counts as being in
   the middle of its cell, and 8.5 for one that's flying low.
+- **A bag that has been put down comes to rest with its middle on the lawn.**
 
 The rule on low leaves relies on one thing that's checked on every call: that a lifted leaf starts its flight
 low, and over its own stack. If it didn't, the page would panic.
@@ -79,6 +81,7 @@ These are only tested:
   the next, given that the page numbers them.
 - That the bag does take all that it can reach, and that the patches which it finds between itself
   and a leaf are those on the straight line. It's proved that they join the two, and are all lawn.
+- That the lawn which the bag slides to is the nearest, and that it can be carried over anything.
 - That the blower and the gusts do stir the yard's air, and that it does lift and carry leaves.
 - Where the walls and fences stand, and which of them are solid.
 - How much it takes to lift a leaf: matting, shelter behind piles and fences, dew and drying.

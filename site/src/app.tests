@@ -293,6 +293,24 @@ test "leaves that are bagged are counted for their tree, and a full bag goes out
   expect not is_burlap(color_of(tab, sacks.place_in_lane(1) - vec2(1.4, 0.8)))
 }
 
+test "a bag that's let go on the shed is drawn on the lawn south of it, and takes the leaves there" {
+  set_time_limit(10m)
+  tab = open_yard()
+  tab.click("Bag")
+  point_at(tab, vec2(162, 10))
+  tab.pointer_down()
+  wait(1s)
+  look(tab)
+  expect is_burlap(color_of(tab, vec2(162, 3.6))) and not is_burlap(color_of(tab, vec2(162, 25.6)))
+  before = number_in(tab.texts(css(".total"))[0])
+
+  tab.pointer_up()
+  wait(1s)
+  look(tab)
+  expect is_burlap(color_of(tab, vec2(162, 25.6))) and not is_burlap(color_of(tab, vec2(162, 3.6)))
+  expect number_in(tab.texts(css(".total"))[0]) > before
+}
+
 test "raking over a figure uncovers its pale shape, and the page says so" {
   set_time_limit(10m)
   tab = open_yard()

@@ -6,7 +6,7 @@ import ./flight
 import ./gardener { Gardener }
 import ./grid
 import ./leaves { Leaf, Leaves, keeps_pens, leaf_count }
-import ./plan { has_lawn }
+import ./plan { Plan, has_lawn }
 
 pub const capacity = 4000
 pub const most_bags = leaf_count / capacity
@@ -59,10 +59,20 @@ pub fn Bag.step(edit self, edit all: Leaves, edit dice: Dice, holder: Gardener) 
     @raised = min(@raised + 0.15, 1)
     @at = @at.mix(holder.hand.max(vec2(7, 7)).min(grid.extent - vec2(7, 7)), 0.25)
   } else {
-    @raised = max(@raised - 0.06, 0)
+    @sink(all.plan)
   }
 
   if @raised == 0 { @swallow(edit all, edit dice) }
+}
+
+// If it's over anything else, it slides to the nearest lawn on its way down.
+fn Bag.sink(edit self, layout: Plan) {
+  lower = max(@raised - 0.06, 0)
+  if not layout.is_lawn(grid.cell_at(@at)) and layout.nearest_lawn(@at) is some(lawn) {
+    @at = if lower == 0 { lawn } else { lawn.mix(@at, lower / @raised) }
+  }
+
+  @raised = lower
 }
 
 fn Bag.swallow(self, edit all: Leaves, edit dice: Dice) {

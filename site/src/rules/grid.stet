@@ -43,6 +43,22 @@ pub fn cells_of(patch: Patch) -> [Cell; 4] {
 
 pub fn patch_at(point: Vec2) -> Patch { patch_of(cell_at(point)) }
 
+// The point of a patch that's nearest to another, or just inside it if that's on its edge.
+pub fn nearest_in(patch: Patch, point: Vec2) -> Vec2 {
+  claim patch_at(result) == patch
+
+  vec2(nearest_along(patch % patch_columns, point.x), nearest_along(patch / patch_columns, point.y))
+}
+
+// The same along one axis, for the patch that has this many before it.
+fn nearest_along(before: Int, place: F32) -> F32 {
+  require 0 <= before < patch_columns
+  claim result.to_int_clamped() / 2 == before and result > 0
+
+  (low, high) = (F32(before * 2) + 0.01, F32(before * 2) + 1.99)
+  if place > high { high } else if place > low { place } else { low }
+}
+
 // The outermost ring of patches is the countryside, where the weather comes from.
 pub fn is_rim(patch: Patch) -> Bool {
   patch < patch_columns

@@ -83,6 +83,20 @@ pub spec fn has_lawn(plan: Plan) -> Bool {
   any patch in 0..patch_count { plan.ground(patch) == :lawn }
 }
 
+pub fn Plan.nearest_lawn(self, point: Vec2) -> Vec2? {
+  claim if result is some(nearest) { @is_lawn(grid.cell_at(nearest)) } else { not has_lawn(self) }
+
+  var best: Vec2? = none
+  for patch in 0..patch_count {
+    if @grounds[patch] != :lawn { continue }
+    near = grid.nearest_in(patch, point)
+    if best is some(other) and (other - point).length() <= (near - point).length() { continue }
+    best = near
+  }
+
+  best
+}
+
 // A room is any set of patches that has nothing but walls around it.
 pub spec fn is_walled_in(plan: Plan, room: Set<Int>) -> Bool {
   every patch in 0..patch_count {

@@ -213,11 +213,11 @@ test "a walled garden's air stays still through a gust, with the whirlwind and t
   }
 }
 
-// The real yard with nothing on the ground. The bag and the hedgehog are shut in the shed.
+// The real yard with nothing on the ground. The bag is by the shed, and the hedgehog is shut in it.
 fn empty_yard() -> Yard {
   Yard {
     ..Yard.around(Leaves(Plan(plan.fixtures())), 0, Dice(1)),
-    bag: Bag { at: plan.shed.center() },
+    bag: Bag { at: vec2(162, 21) },
     hedgehog: Hedgehog { at: plan.shed.center(), angle: 0 },
   }
 }
