@@ -298,3 +298,12 @@ test "the whirlwind doesn't go out for a moment where it meets a wall or a trunk
     expect yard.gusts.strength() < 0.5 or air.east.any(flow => flow != 0)
   }
 }
+
+test "no leaf is bagged from under an idle gardener who's far from the bag" {
+  var yard = Yard.around(Leaves(Plan(plan.fixtures())), 0, Dice(1))
+  yard.gardener = Gardener(vec2(110, 50), vec2(0, -1))
+  grid.each_cell_near(vec2(110, 50), 3, cell => heap(edit yard.leaves, cell, 5, dampness: 60))
+  run_for(edit yard, 5)
+  expect yard.bag.at == vec2(89, 85) and yard.gardener.at == vec2(110, 50)
+  expect yard.leaves.in_bags.size == 0
+}
