@@ -60,9 +60,10 @@ about a whole step of the yard, so they also cover a tool or a kind of weather t
   at a corner. That holds for the rake, the wind, the hedgehog and a slumping pile. Each slide, and
   each move of a low flight, goes no farther than a neighboring patch, and keeps to the lawn. Only a
   leaf that's falling from a tree goes over.
-- **The bag only takes a leaf that's within its reach, while it's on the ground, with nothing but
-  lawn between them.** It reaches 6 cells from its middle for a lying leaf, which counts as being in
-  the middle of its cell, and 8.5 for one that's flying low.
+- **No leaf is bagged unless it's within reach of the bag on the ground, with nothing but lawn
+  between them.** That goes by where the leaf was as the step began. The bag reaches 6 cells from its
+  middle for a lying leaf, which counts as being in the middle of its cell, and 8.5 for one that's
+  flying low.
 - **A bag that has been put down comes to rest with its middle on the lawn.**
 
 The rule on low leaves relies on one thing that's checked on every call: that a lifted leaf starts its flight

@@ -1,7 +1,7 @@
 // The whole yard, and one step of its life. Nothing here draws.
 import shading { vec2 }
 import ./air { Air, Wind, beats, is_still }
-import ./bag { Bag }
+import ./bag { Bag, takes_only_in_reach }
 import ./blower
 import ./day { Day }
 import ./dew
@@ -15,7 +15,7 @@ import ./grid { Cell }
 import ./hedgehog { Hedgehog }
 import ./leaves { Leaves, dries_at_most, keeps_pens }
 import ./marks { Marks }
-import ./plan { Plan, is_in_no_room, is_outside }
+import ./plan { Plan, has_lawn, is_in_no_room, is_outside }
 import ./rake
 import ./trees { Crown }
 
@@ -66,6 +66,8 @@ pub type Yard {
   claim every pub method { dries_at_most(old @leaves, @leaves, 2) }
   // No low leaf crosses a wall or a fence, whatever the tools, the wind and the hedgehog do.
   claim every pub method { keeps_pens(old @leaves, @leaves) }
+  // No tool or weather bags a leaf, unless it began the step within reach of the bag on the ground.
+  claim every pub method { takes_only_in_reach(@bag, old @leaves, @leaves) }
   // The leaves aren't swapped for others: the bags keep what they have, and no tree gets any back.
   claim every pub method { (old @leaves.in_bags).is_prefix_of(@leaves.in_bags) }
   claim every pub method {
@@ -123,6 +125,12 @@ pub fn Yard.step(edit self, request: Request) {
   // The rake is only dragged in the course of one press, and never on its way to the next.
   claim if request.press != old @gardener.press { rake.drag never called }
 
+  // A bag that isn't being carried sinks until it's down, and then it's on the lawn.
+  claim @gardener.is_using(:bag) or @bag.raised == 0 or @bag.raised <= old @bag.raised - 0.06
+  claim if @bag.raised == 0 and has_lawn(@leaves.plan) {
+    @leaves.plan.is_lawn(grid.cell_at(@bag.at))
+  }
+
   @work(request)
   @steps = @steps +% 1
   if @steps % 60 == 0 { @pass_second() }
@@ -153,14 +161,15 @@ fn Yard.work(edit self, request: Request) {
   before = @gardener
   ease = if before.is_using(:rake) { rake.ease(@leaves, before.hand, before.heading) } else { 1 }
   @gardener.step(request, ease: ease)
+
+  // The bag goes first, so what it takes is judged by where the leaves were last seen.
+  @bag.step(edit @leaves, edit @dice, @gardener)
   match @gardener.tool {
     :blower => blower.blow(edit @air, @gardener)
     :rake if before.is_using(:rake) and request.press == before.press =>
       rake.drag(edit @leaves, before.hand, @gardener.hand, @steps / 60)
     :rake | :bag => {}
   }
-
-  @bag.step(edit @leaves, edit @dice, @gardener)
 }
 
 fn Yard.shake_trees(edit self) {
