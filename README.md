@@ -18,7 +18,7 @@ Choose with the buttons, or the keys 1 to 4:
 - **Bag.** Press to carry it, and let go to put it down. It takes whatever is raked or blown into it,
   but nothing from behind a wall, a fence, a trunk or the shed. If it's let go on one of those, it
   slides to the nearest lawn. Each full one goes out to the lane.
-- **Watch.** The gardener does the whole yard alone, in about eleven minutes. That also begins if a
+- **Watch.** The gardener does the whole yard alone, in eight to ten minutes. That also begins if a
   visitor does nothing for the first few seconds.
 
 There's no way to lose. A gust only undoes some of the work, and once every leaf is bagged you can

@@ -132,6 +132,7 @@ data Line { way: Vec2, length: F32 = 0, count: Int = 0, dry: Int = 0 }
 // Counts the leaves that a rake would meet between the bag and the first thing that's in the way.
 fn look_along(all: Leaves, mouth: Vec2, way: Vec2) -> Line {
   var line = Line { way }
+  if not all.plan.is_all_lawn(mouth, mouth + way * 7) { return line }
   for distance in 7..=longest_sweep {
     middle = mouth + way * F32(distance)
     if not all.plan.is_lawn(grid.cell_at(middle)) { break }
