@@ -534,6 +534,31 @@ test "half a minute after the ending, the next autumn starts only for someone wh
   if is_watching { expect_fresh_autumn(tab) } else { expect tab.is_visible(ending) }
 }
 
+// The tab agrees to leave, so this ends the autumn that was in it.
+fn asks_before(tab: BrowserTab, leave: fn()) -> Bool {
+  asked = tab.browser_messages().count(message => message == "Leave site?")
+  leave()
+  tab.browser_messages().count(message => message == "Leave site?") > asked
+}
+
+fn asks_before_reload(tab: BrowserTab) -> Bool { asks_before(tab, () => tab.reload()) }
+
+fn press_in_yard(tab: BrowserTab, point: Vec2) {
+  point_at(tab, point)
+  tab.pointer_down()
+  wait(400ms)
+  tab.pointer_up()
+}
+
+test "the browser asks before a reload after one press in the yard, even if Watch is chosen" {
+  set_time_limit(10m)
+  tab = open_yard()
+  press_in_yard(tab, vec2(84, 60))
+  tab.click("Watch")
+  wait(1s)
+  expect asks_before_reload(tab)
+}
+
 // This is too slow to be a test, so slow/whole_autumn.sh runs it.
 fn watch_whole_autumn() {
   tab = open_yard()
