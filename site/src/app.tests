@@ -559,6 +559,91 @@ test "the browser asks before a reload after one press in the yard, even if Watc
   expect asks_before_reload(tab)
 }
 
+table Visit     | is_work: Bool {
+  idle          | false
+  all_but_press | false
+  pointer       | true
+  space_bar     | true
+  gpu_lost      | true
+}
+
+fn make_visit(tab: BrowserTab, visit: Visit) {
+  match visit {
+    :idle => wait(10s)
+    :all_but_press => {
+      point_at(tab, vec2(84, 60))
+      tab.press("right")
+      tab.press_in("Rake", "space")
+      tab.click("Watch")
+    }
+
+    :pointer => press_in_yard(tab, vec2(84, 60))
+    :space_bar => {
+      tab.press_in(css("canvas"), "space")
+      tab.click("Watch")
+    }
+
+    :gpu_lost => {
+      press_in_yard(tab, vec2(84, 60))
+      tab.lose_gpu(missing_for: 1m)
+    }
+  }
+
+  wait(500ms)
+}
+
+test "the browser asks before the page is left just if the player has pressed in the yard" {
+  set_time_limit(10m)
+  visit = each(Visit.all)
+  tab = open_yard()
+  make_visit(tab, visit)
+  expect asks_before(tab, () => tab.visit("/")) == visit.is_work
+}
+
+test "the browser doesn't ask when there's no GPU, and so no autumn to lose" {
+  tab = test_tabs.open_tab("/")
+  tab.click(css("canvas"))
+  expect not asks_before_reload(tab)
+}
+
+table Stage       | asks: Bool {
+  last_leaf_left  | true
+  ending          | false
+  press_at_ending | false
+  next_autumn     | false
+  press_in_next   | true
+}
+
+// Plays on from the last leaf as far as this stage.
+fn play_until(tab: BrowserTab, stage: Stage) {
+  tab.click("Bag")
+  press_in_yard(tab, vec2(84, 80))
+  if stage == :last_leaf_left { return }
+
+  press_in_yard(tab, last_leaf)
+  expect becomes_true(3s, () => tab.is_visible(ending))
+  if stage == :ending { return }
+
+  press_in_yard(tab, vec2(20, 80))
+  if stage == :press_at_ending { return }
+
+  tab.click("Next autumn")
+  wait(500ms)
+  expect_fresh_autumn(tab)
+  if stage == :next_autumn { return }
+
+  press_in_yard(tab, vec2(84, 60))
+}
+
+test "the browser stops asking at the ending, until there's a press in the next autumn"
+    with Autumns = LastLeafFirst {} {
+  set_time_limit(10m)
+  stage = each(Stage.all)
+  tab = open_yard()
+  play_until(tab, stage)
+  expect asks_before_reload(tab) == stage.asks
+}
+
 // This is too slow to be a test, so slow/whole_autumn.sh runs it.
 fn watch_whole_autumn() {
   tab = open_yard()
