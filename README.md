@@ -22,7 +22,11 @@ Choose with the buttons, or the keys 1 to 4:
   visitor does nothing for the first few seconds.
 
 There's no way to lose. A gust only undoes some of the work, and once every leaf is bagged you can
-start another autumn. Nothing is saved when the page is closed.
+start another autumn.
+
+An autumn isn't saved, so the browser asks before the page is reloaded, closed or left. It asks from
+the player's first press in the yard that autumn, by pointer or by Space, until every leaf is bagged.
+Someone who has only watched is never asked. A phone may not ask at all.
 
     stet run                  # serves it at http://127.0.0.1:8080
     stet prove                # proves the claims
@@ -34,7 +38,6 @@ start another autumn. Nothing is saved when the page is closed.
 - The spec has the player gather everything "before the next gust". Here a gust comes every 56
   seconds, and the trees take over five minutes to drop their last leaves, so gusts are setbacks and
   not a deadline. Should there be one long calm instead?
-- Should an autumn be saved, or the page ask before it's closed? A reload loses all the work.
 
 ## The rules that it keeps
 
@@ -97,6 +100,8 @@ These are only tested:
 - The keyboard, and that the buttons and the trees' bars keep off the lawn, at the usual text size.
 - The ending and the start of the next autumn, by the button or for someone who's only watching.
   Those tests skip to the last leaf, and only the slow script watches the page for a whole autumn.
+- When the browser asks before the page is reloaded or left. A test's tab always agrees to go, so
+  closing it, and that the autumn goes on for someone who stays, were only tried once, in Chromium.
 
 Some of the picture has only been looked at: night and mist, the streaks of wind, the rings around
 the last leaves, and the meadow. It has only been run on a GPU that's drawn in software, so its

@@ -3,6 +3,7 @@
 import browser
 import gpu
 import graphics
+import router
 import shading { Vec2, vec2 }
 import widgets/toasts
 import ./picture/framing { Framing }
@@ -55,6 +56,7 @@ var held_arrows: List<Arrow> = []
 // While the player is watching, the gardener works alone.
 pub var is_watching = false
 var has_played = false
+var has_pressed_this_autumn = false
 
 // Each year's leaves fall differently.
 var year: u32 = 1
@@ -72,6 +74,7 @@ pub fn press(event: PointerEvent) {
 fn begin_press(presser: Presser) {
   (@request.is_pressed, @pressed_by) = (true, presser)
   @request.press = @request.press +% 1
+  @has_pressed_this_autumn = true
   take_over()
 }
 
@@ -130,7 +133,14 @@ fn take_over() { (@is_watching, @has_played) = (false, true) }
 
 pub fn watch() { @is_watching = true }
 
-pub fn next_autumn() { (@year, @latest) = (@year +% 1, none) }
+pub fn next_autumn() { (@year, @latest, @has_pressed_this_autumn) = (@year +% 1, none, false) }
+
+// An autumn isn't saved, so leaving partway through would throw the player's work away.
+task guard_work {
+  run while @has_pressed_this_autumn and @latest is some(report) and report.tidy_after is none
+
+  await router.ask_before_leaving("Leave the yard? This autumn won't be saved.")
+}
 
 // Somebody who's only watching needn't press anything to see another year.
 task go_on_alone {
