@@ -13,7 +13,8 @@ Choose with the buttons, or the keys 1 to 4:
 - **Blower.** Hold to blow, and sweep from side to side. Wet leaves hang on until the air dries them.
   From on top of a wall or a trunk, it blows the side that's faced, and along a wall, the nearer
   side. Close up to one, the nozzle is held short and the air spreads along the near side. It's held
-  short at the yard's outer fence too. From behind the shed, the air comes round the nearest corner.
+  short at the yard's outer fence too. From behind the shed, the air comes round the nearest corner,
+  though it may stir nothing if the pointer is off the lawn there.
 - **Rake.** Drag to push leaves along, wet or dry. A big load is slow.
 - **Bag.** Press to carry it, and let go to put it down. It takes whatever is raked or blown into it,
   but nothing from behind a wall, a fence, a trunk or the shed. If it's let go on one of those, it
@@ -21,8 +22,8 @@ Choose with the buttons, or the keys 1 to 4:
 - **Watch.** The gardener does the whole yard alone, in eight to ten minutes. That also begins if a
   visitor does nothing for the first few seconds.
 
-There's no way to lose. A gust only undoes some of the work, and once every leaf is bagged you can
-start another autumn.
+There's no way to lose. A gust is a setback and not a deadline: whatever isn't bagged by then may be
+scattered again. Once every leaf is bagged, you can start another autumn.
 
 An autumn isn't saved, so the browser asks before the page is reloaded, closed or left. It asks from
 the player's first press in the yard that autumn, by pointer or by Space, until every leaf is bagged.
@@ -32,12 +33,6 @@ Someone who has only watched is never asked. A phone may not ask at all.
     stet prove                # proves the claims
     stet test                 # runs the tests, which take a few minutes
     slow/whole_autumn.sh      # watches the page through to its ending
-
-## Open questions
-
-- The spec has the player gather everything "before the next gust". Here a gust comes every 56
-  seconds, and the trees take over five minutes to drop their last leaves, so gusts are setbacks and
-  not a deadline. Should there be one long calm instead?
 
 ## The rules that it keeps
 
@@ -92,7 +87,7 @@ These are only tested:
 - How the air turns corners, how leaves fly and piles slump, the gusts, and the hedgehog.
 - Where the grass is pale. It's proved only that one cell's mark grows while it's covered, up to a
   limit, and never while it's bare. That the giant leaves stand out above that limit is tested.
-- That the gardener, left alone, bags every leaf.
+- That the gardener, left alone, bags every leaf, and gets a last one from round any corner.
 - The picture, and how the page shows its figures. The tests open the page on a GPU, and look for
   leaves on the ground, in the air, on a tree and in the bag, for the gardener, the rake, the bags,
   the buildings, a lantern, a shadow, a pale shape, the hedgehog, and a nozzle that stops short of a
