@@ -133,7 +133,9 @@ fn take_over() { (@is_watching, @has_played) = (false, true) }
 
 pub fn watch() { @is_watching = true }
 
-pub fn next_autumn() { (@year, @latest, @has_pressed_this_autumn) = (@year +% 1, none, false) }
+pub fn next_autumn() {
+  (@year, @latest, @has_pressed_this_autumn) = (@year +% 1, none, false)
+}
 
 // An autumn isn't saved, so leaving partway through would throw the player's work away.
 task guard_work {
