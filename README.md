@@ -62,10 +62,11 @@ about a whole step of the yard, so they also cover a tool or a kind of weather t
   between them.** That goes by where the leaf was as the step began. The bag reaches 6 cells from its
   middle for a lying leaf, which counts as being in the middle of its cell, and 8.5 for one that's
   flying low.
-- **A bag that has been put down comes to rest with its middle on the lawn.**
+- **A bag that has been put down comes to rest with its middle on the lawn.** Nothing moves it from
+  there until it's picked up.
 
-The rule on low leaves relies on one thing that's checked on every call: that a lifted leaf starts its flight
-low, and over its own stack. If it didn't, the page would panic.
+The rule on low leaves relies on one thing that's checked on every call: that a lifted leaf starts
+its flight low, and over its own stack. If it didn't, the page would panic.
 
 The claims about closed-in spaces hold for any plan, though this yard's inner walls close nothing
 in. Air and leaves go round their ends.

@@ -51,9 +51,12 @@ pub fn Bag.step(edit self, edit all: Leaves, edit dice: Dice, holder: Gardener) 
   claim keeps_pens(old all, all)
   claim takes_only_in_reach(self, old all, all)
 
-  // A bag that's let go keeps sinking until it's down, and then it's on the lawn.
+  // A bag that's let go keeps sinking until it's down, and then it's on the lawn, and stays put.
   claim holder.is_using(:bag) or @raised == 0 or @raised <= old @raised - 0.06
   claim if @raised == 0 and has_lawn(all.plan) { all.plan.is_lawn(grid.cell_at(@at)) }
+  claim if not holder.is_using(:bag) and all.plan.is_lawn(grid.cell_at(old @at)) {
+    identical(@at, old @at)
+  }
 
   if holder.is_using(:bag) {
     @raised = min(@raised + 0.15, 1)
@@ -65,7 +68,7 @@ pub fn Bag.step(edit self, edit all: Leaves, edit dice: Dice, holder: Gardener) 
   if @raised == 0 { @swallow(edit all, edit dice) }
 }
 
-// If it's over anything else, it slides to the nearest lawn on its way down.
+// If it's over a wall or the like, it slides to the nearest lawn on its way down.
 fn Bag.sink(edit self, layout: Plan) {
   lower = max(@raised - 0.06, 0)
   if not layout.is_lawn(grid.cell_at(@at)) and layout.nearest_lawn(@at) is some(lawn) {

@@ -125,10 +125,14 @@ pub fn Yard.step(edit self, request: Request) {
   // The rake is only dragged in the course of one press, and never on its way to the next.
   claim if request.press != old @gardener.press { rake.drag never called }
 
-  // A bag that isn't being carried sinks until it's down, and then it's on the lawn.
+  // A bag that isn't being carried sinks until it's down, and then it's on the lawn, and stays put.
   claim @gardener.is_using(:bag) or @bag.raised == 0 or @bag.raised <= old @bag.raised - 0.06
   claim if @bag.raised == 0 and has_lawn(@leaves.plan) {
     @leaves.plan.is_lawn(grid.cell_at(@bag.at))
+  }
+
+  claim if not @gardener.is_using(:bag) and @leaves.plan.is_lawn(grid.cell_at(old @bag.at)) {
+    identical(@bag.at, old @bag.at)
   }
 
   @work(request)
