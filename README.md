@@ -8,7 +8,7 @@ through with a whirlwind in it. Under it all, the grass has gone pale where leav
 five giant leaf shapes are waiting to be uncovered. Mind the hedgehog.
 
 The gardener follows the pointer, or the arrow keys, and holding Space is the same as a press.
-Choose with the buttons, or the keys 1 to 4:
+Choose with the buttons, or the keys 1 to 5:
 
 - **Blower.** Hold to blow, and sweep from side to side. Wet leaves hang on until the air dries them.
   From on top of a wall or a trunk, it blows the side that's faced, and along a wall, the nearer
@@ -16,11 +16,26 @@ Choose with the buttons, or the keys 1 to 4:
   short at the yard's outer fence too. From behind the shed, the air comes round the nearest corner,
   though it may stir nothing if the pointer is off the lawn there.
 - **Rake.** Drag to push leaves along, wet or dry. A big load is slow.
-- **Bag.** Press to carry it, and let go to put it down. It takes whatever is raked or blown into it,
-  but nothing from behind a wall, a fence, a trunk or the shed. If it's let go on one of those, it
-  slides to the nearest lawn. Each full one goes out to the lane.
-- **Watch.** The gardener does the whole yard alone, in eight to ten minutes. That also begins if a
-  visitor does nothing for the first few seconds.
+- **Bag.** Press to carry it, and let go to put it down. It has to be fed: leaves that are raked or
+  blown into its reach, or fall or slump there, go in at once. Those that were already lying there,
+  and haven't moved since, go in at 100 a second in all, which is quick enough for a few strays. It
+  takes nothing from behind a wall, a fence, a board, a trunk or the shed. If it's let go on one of
+  those, it slides to the nearest lawn. Each full one goes out to the lane.
+- **Watch.** The gardener takes up any boards, and then does the whole yard alone, in eight to ten
+  minutes. That also begins if a visitor does nothing for the first few seconds.
+- **Boards.** There are four, for funnels, windbreaks and pens, and each autumn begins with none up.
+  Drag to mark a straight line of up to 30 cells, and let go to stand a board on it. An outline
+  shows the line, and whether it would be refused. A drag that's cancelled, or ended by another
+  choice, does nothing. One of under 4 cells is a tap, which takes up the nearest board within 3
+  cells of where it began.
+
+A standing board is a solid wall to the air, the leaves, the tools and the hedgehog, though the
+gardener steps over it. A whirlwind that's boarded in dies away, and so does one that has a board
+put on its eye. A board stands only on the lawn, and meets whatever else is on its line with no gap.
+Where two cross, the place is solid until both are taken up. Leaves that lie or fly low where it
+goes up are pushed to the nearest lawn beside it, along its length if need be. It's refused if none
+is spare, if none of it is on the lawn, if it would stand on the hedgehog or the middle of the bag,
+or if leaves under it have nowhere to go. The page then says why, and nothing changes.
 
 There's no way to lose. A gust is a setback and not a deadline: whatever isn't bagged by then may be
 scattered again. Once every leaf is bagged, you can start another autumn.
