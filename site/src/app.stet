@@ -14,7 +14,7 @@ with Autumns = FreshAutumns {}
 table Choice | label: Str | tool: Tool? | hint: Str {
   blower     | "Blower"   | Tool.blower | "Hold to blow, and sweep from side to side. Wet leaves hang on."
   rake       | "Rake"     | Tool.rake   | "Drag to push leaves along. It shifts the wet ones too."
-  bag        | "Bag"      | Tool.bag    | "Press to carry the bag. Put it down by a pile, and herd the leaves in."
+  bag        | "Bag"      | Tool.bag    | "Press to carry the bag. Herd leaves in: those it's put on go in slowly."
   watch      | "Watch"    | none        | "The gardener is working alone. Press in the yard to take over."
 }
 

@@ -272,12 +272,13 @@ test "leaves that are bagged are counted for their tree, and a full bag goes out
   set_time_limit(10m)
   tab = open_yard()
   tab.click("Bag")
-  for place in [vec2(150, 84), vec2(164, 84), vec2(164, 70), vec2(140, 78)] {
-    point_at(tab, place)
-    tab.pointer_down()
-    wait(400ms)
-    tab.pointer_up()
+  expect tab.is_visible("Press to carry the bag. Herd leaves in: those it's put on go in slowly.")
+  press_in_yard(tab, vec2(140, 78))
+  tab.click("Rake")
+  for y in [F32(86), 74] {
+    drag(tab, vec2(170, y), vec2(143, 78))
     wait(1500ms)
+    tab.pointer_up()
   }
 
   total = tab.texts(css(".total"))[0]
@@ -334,6 +335,7 @@ test "the gardener starts alone for an idle visitor, and stops when the yard is 
   expect tab.attribute("Blower", "aria-pressed") == "true"
   wait(6s)
   expect tab.is_visible("The gardener is working alone. Press in the yard to take over.")
+  wait(3s)
   expect number_in(tab.texts(css(".total"))[0]) > 1000
 
   point_at(tab, vec2(84, 60))
@@ -367,7 +369,7 @@ test "on a phone the yard is turned, the controls fit, and a second finger is ig
   tab.finger_move(css("canvas"), 92.0, 662.0, finger: 2)
   wait(600ms)
   tab.finger_up()
-  wait(1500ms)
+  wait(4s)
   expect counts_of(tab, "red_maple")[2] > 300 and counts_of(tab, "sweetgum")[2] < 50
 
   look(tab)
@@ -448,7 +450,7 @@ test "the keyboard alone can carry the bag to the sweetgum's leaves" {
   wait(1500ms)
   tab.key_up("right")
   tab.key_up("space")
-  wait(1s)
+  wait(4s)
   expect counts_of(tab, "sweetgum")[2] > 300
 }
 

@@ -1,10 +1,11 @@
-// The open bag, which swallows whatever is raked or blown into its mouth. Each time it fills, it's
-// tied up and put out in the lane, and an empty one takes its place.
+// The open bag, which swallows whatever is raked or blown into its mouth, but only nibbles at the
+// leaves that it was put down on. Each time it fills, it's tied up and put out in the lane, and an
+// empty one takes its place.
 import shading { Vec2, vec2 }
 import ./dice { Dice }
 import ./flight
 import ./gardener { Gardener }
-import ./grid
+import ./grid { Cell }
 import ./leaves { Leaf, Leaves, keeps_pens, leaf_count }
 import ./plan { Plan, has_lawn }
 
@@ -15,8 +16,16 @@ pub const radius: F32 = 6
 // A jet fans its leaves out, so the bag also catches those that fly close by its rim.
 const catching_radius: F32 = 8.5
 
-// `raised` goes from 0 on the ground to 1 in the gardener's hands.
-pub data Bag { at: Vec2, raised: F32 = 0 } where 0 <= raised <= 1
+const nibbles_per_second = 100
+const steps_per_second = 60
+
+// For each cell around the bag, the bottom of the stack that has lain there since it was put down.
+type Unmoved = Map<Cell, List<Leaf>>
+
+// `raised` goes from 0 on the ground to 1 in the gardener's hands. `unmoved` is none until the bag
+// is down. `appetite` is the part of a nibble that's left over from the last step, in sixtieths.
+pub data Bag { at: Vec2, raised: F32 = 0, unmoved: Unmoved? = none, appetite: Int = 0 }
+  where 0 <= raised <= 1 and 0 <= appetite < steps_per_second
 
 // These come from the leaves' own record, so the bags can't disagree with it.
 pub fn full_bags(all: Leaves) -> Size { all.in_bags.size / capacity }
@@ -65,7 +74,30 @@ pub fn Bag.step(edit self, edit all: Leaves, edit dice: Dice, holder: Gardener) 
     @sink(all.plan)
   }
 
-  if @raised == 0 { @swallow(edit all, edit dice) }
+  if @raised == 0 {
+    @note_unmoved(all)
+    @swallow(edit all, edit dice)
+  } else {
+    @unmoved = none
+  }
+}
+
+// Leaves only come and go at the top of a stack, so those that haven't moved are all at its bottom.
+fn Bag.note_unmoved(edit self, all: Leaves) {
+  if edit @unmoved is some(unmoved) {
+    for cell, edit bottom in unmoved {
+      bottom.truncate(all.stacks[cell].common_prefix(bottom).size)
+    }
+  } else {
+    var found = Unmoved()
+    grid.each_cell_near(@at, radius, cell => found[cell] = all.stacks[cell])
+    @unmoved = found
+  }
+}
+
+// How many leaves at the top of a stack have come there since the bag was put down.
+fn Bag.newcomers(self, all: Leaves, cell: Cell) -> Int {
+  all.depth(cell) - (@unmoved?.get(cell)?.size else 0)
 }
 
 // If it's over a wall or the like, it slides to the nearest lawn on its way down.
@@ -78,7 +110,7 @@ fn Bag.sink(edit self, layout: Plan) {
   @raised = lower
 }
 
-fn Bag.swallow(self, edit all: Leaves, edit dice: Dice) {
+fn Bag.swallow(edit self, edit all: Leaves, edit dice: Dice) {
   proved require @raised == 0
   claim takes_only_in_reach(self, old all, all)
 
@@ -97,6 +129,7 @@ fn Bag.swallow(self, edit all: Leaves, edit dice: Dice) {
   }
 
   // A deep stack goes in faster.
+  var stale = List<Cell>()
   grid.each_cell_near(@at, radius, cell => {
     invariant takes_only_in_reach(self, old all, all) and lies_as_before(old all, all)
 
@@ -104,9 +137,21 @@ fn Bag.swallow(self, edit all: Leaves, edit dice: Dice) {
     for _ in 0..=all.depth(cell) / 12 {
       invariant takes_only_in_reach(self, old all, all) and lies_as_before(old all, all)
 
-      if dice.chance(0.4) { all.bag(cell) }
+      if @newcomers(all, cell) > 0 and dice.chance(0.4) { all.bag(cell) }
     }
+
+    if @newcomers(all, cell) == 0 { stale.push(cell) }
   })
+
+  // The deepest are nibbled first, so that no hole is dug for the rest of a pile to slump into.
+  appetite = @appetite + nibbles_per_second
+  for _ in 0..appetite / steps_per_second {
+    invariant takes_only_in_reach(self, old all, all) and lies_as_before(old all, all)
+
+    if stale.max_by(cell => all.depth(cell)) is some(deepest) { all.bag(deepest) }
+  }
+
+  @appetite = appetite % steps_per_second
 }
 
 // Whether each leaf that's on the ground is where it was.

@@ -67,7 +67,7 @@ test "by a wall or a fence, the bag catches the fliers on its own side alone" (s
   toward = [vec2(1, 0), vec2(0, 1), vec2(-1, 0), vec2(0, -1)][dice.below(4)]
   build = plan.Build.all[dice.below(plan.Build.all.size)]
   wall = if toward.x == 0 { fixture(build, 1, 24, 86, 1) } else { fixture(build, 44, 1, 1, 46) }
-  open = Bag { at: wall.center() - toward * dice.between(5.1, 9) }
+  var open = Bag { at: wall.center() - toward * dice.between(5.1, 9) }
 
   // The first tree's leaves are on the bag's side, and the second's are beyond the wall.
   var all = Leaves(Plan([wall]))
@@ -164,7 +164,7 @@ test "by any fixture, the bag takes just the leaves that are in reach and in sig
     }
 
     before = copy all
-    run_for_a_second(edit open, edit all, Request { at: vec2(80, 70) })
+    leave_for_two_seconds(edit open, edit all)
     for cell, stack in before.stacks {
       for leaf in stack {
         expect_bagged_if_in_sight(all.in_bags.has(leaf), open.at, grid.center(cell), 6)
@@ -215,4 +215,82 @@ test "the bag is carried over anything, and comes to rest on the nearest lawn" (
       expect not all.plan.is_lawn(cell) or gap.length() > slid - 0.02
     })
   }
+}
+
+// Sodden leaves lie 3 deep all round the middle of the yard, and 336 are in reach of it.
+fn sodden_carpet() -> Leaves {
+  var all = yard_with_heaps([])
+  grid.each_cell_near(vec2(88, 48), 12, cell => heap(edit all, cell, 3, dampness: 60))
+  all
+}
+
+// Carries the bag to the middle of the yard, and stops at the step in which it touches the ground.
+fn put_down_in_middle(edit all: Leaves) -> Bag {
+  var open = Bag { at: vec2(89, 85) }, dice = Dice(1)
+  carry_to(edit open, edit all, vec2(88, 48))
+  while open.raised > 0 {
+    open.step(edit all, edit dice, Gardener(vec2(80, 80), vec2(0, -1)))
+  }
+
+  open
+}
+
+fn leave_for(edit open: Bag, edit all: Leaves, steps: Int) {
+  var dice = Dice(2)
+  for _ in 0..steps {
+    open.step(edit all, edit dice, Gardener(vec2(80, 80), vec2(0, -1)))
+  }
+}
+
+test "the leaves that the bag is put down on go in at 100 a second" {
+  var all = sodden_carpet(), open = put_down_in_middle(edit all)
+  leave_for(edit open, edit all, 59)
+  expect all.in_bags.size == 100
+  leave_for(edit open, edit all, 2 * 60)
+  expect all.in_bags.size == 300
+  leave_for(edit open, edit all, 2 * 60)
+  expect all.in_bags.size == 336 and leaves_near(all, vec2(88, 48), 6) == 0
+}
+
+test "20 strays all go in within a second, whether they're scattered or in one stack" {
+  spacing = each(0, 1, 2)
+  var all = yard_with_heaps([])
+  for k in 0..20 {
+    heap(edit all, grid.cell(84 + k % 5 * spacing, 45 + k / 5 * spacing), 1)
+  }
+
+  var open = put_down_in_middle(edit all)
+  leave_for(edit open, edit all, 59)
+  expect all.in_bags.size == 20
+}
+
+test "a leaf that has moved goes in at once, even if it was in reach all along" {
+  var all = yard_with_heaps([])
+  heap(edit all, grid.cell(88, 48), 600)
+  var open = put_down_in_middle(edit all)
+
+  // The stack ends up as deep as it was, but its top 300 leaves are in another order.
+  for (from, to) in [(88, 89), (89, 90), (90, 88)] {
+    for _ in 0..300 { all.slide(grid.cell(from, 48), grid.cell(to, 48)) }
+  }
+
+  leave_for(edit open, edit all, 30)
+  expect 300 < all.in_bags.size <= 352
+}
+
+test "leaves that came while the bag was down are slow again once it's been moved" {
+  var all = yard_with_heaps([]), open = put_down_in_middle(edit all)
+  heap(edit all, grid.cell(88, 48), 600)
+  carry_to(edit open, edit all, vec2(88, 48))
+  leave_for(edit open, edit all, 60)
+  expect 50 < all.in_bags.size < 100
+}
+
+test "a bag with nothing to take doesn't save up its appetite" {
+  var all = yard_with_heaps([]), open = put_down_in_middle(edit all)
+  leave_for(edit open, edit all, 600)
+  heap(edit all, grid.cell(110, 48), 600)
+  carry_to(edit open, edit all, vec2(110, 48))
+  leave_for(edit open, edit all, 60)
+  expect 50 < all.in_bags.size < 100
 }

@@ -307,3 +307,57 @@ test "no leaf is bagged from under an idle gardener who's far from the bag" {
   expect yard.bag.at == vec2(89, 85) and yard.gardener.at == vec2(110, 50)
   expect yard.leaves.in_bags.size == 0
 }
+
+// How many steps it takes to rake 1,000 of the second tree's leaves into a bag that has just been
+// put down on this depth of the first tree's, and how many of those are then left in its reach.
+fn rake_in_load(depth: Int) -> (Int, Int) {
+  var yard = Yard { ..empty_yard(), bag: Bag { at: vec2(110, 48) } }
+  grid.each_cell_near(yard.bag.at, 6, cell => heap(edit yard.leaves, cell, depth, dampness: 60))
+  for k in 0..50 {
+    heap(edit yard.leaves, grid.cell(96 + k % 5, 43 + k / 5), 20, dampness: 60, tree: 1)
+  }
+
+  var steps = 0
+  while yard.leaves.bagged[1] < 990 and steps < 600 {
+    at = vec2(min(90 + F32(steps) / 2, 108), 48)
+    yard.step(Request { at, tool: :rake, is_pressed: true })
+    steps += 1
+  }
+
+  (steps, depth * 112 - yard.leaves.bagged[0])
+}
+
+test "a load that's raked in goes at full speed, though the bag is at work on leaves under it" {
+  (on_grass, _) = rake_in_load(0)
+  (on_leaves, left) = rake_in_load(3)
+
+  // A bag that took every leaf at full speed needed 93 steps on grass, and 92 on leaves.
+  expect on_grass <= 93 and on_leaves <= 92 and left > 0
+}
+
+fn deepest_spot(yard: Yard) -> Vec2 {
+  var deepest = grid.cell(0, 0)
+  for cell in 0..grid.cell_count {
+    if yard.leaves.depth(cell) > yard.leaves.depth(deepest) { deepest = cell }
+  }
+
+  grid.center(deepest)
+}
+
+// Each move takes a second and a half, of which the bag is held for this many steps.
+fn bagged_by_hopping(held_steps: Int) -> Int {
+  var yard = Yard(1)
+  for press in u32(1)..=40 {
+    at = deepest_spot(yard)
+    for k in 0..90 {
+      yard.step(Request { at, tool: :bag, is_pressed: k < held_steps, press })
+    }
+  }
+
+  yard.leaves.in_bags.size
+}
+
+test "putting the bag down on the deepest spot, over and over, bags under 15,000 in a minute" {
+  set_time_limit(10m)
+  expect 2000 < bagged_by_hopping(each(15, 30)) < 15_000
+}
