@@ -70,6 +70,21 @@ pub fn Plan.new(built: [Fixture]) -> Plan {
   }
 }
 
+// The same plan with a wall on each of these patches that's lawn.
+pub fn Plan.walled(self, patches: [Patch]) -> Plan {
+  claim every patch in 0..patch_count {
+    result.ground(patch)
+      == if @ground(patch) == :lawn and patches.has(patch) { :wall } else { @ground(patch) }
+  }
+
+  var grounds = @grounds
+  for patch in patches {
+    if grounds[patch] == :lawn { grounds[patch] = :wall }
+  }
+
+  Plan { grounds }
+}
+
 pub fn Plan.ground(self, patch: Patch) -> Ground { @grounds[patch] }
 
 pub fn Plan.is_wall(self, patch: Patch) -> Bool { @grounds[patch] == :wall }
