@@ -90,6 +90,28 @@ pub fn Air.new(take plan: Plan) -> Air {
   }
 }
 
+// Changes where the walls are. The air that's in a new one is gone, and the flow into it stops.
+pub fn Air.replan(edit self, take plan: Plan) {
+  claim identical(@plan, plan)
+  claim every room: Set<Int> {
+    if is_still(old self, room) { is_still(self, room) }
+  }
+
+  east = List.filled_by(patch_count, patch => {
+    if is_open(plan, patch, east_of(patch)) { @east[patch] } else { Flow(0) }
+  })
+
+  south = List.filled_by(patch_count, patch => {
+    if is_open(plan, patch, south_of(patch)) { @south[patch] } else { Flow(0) }
+  })
+
+  pressure = List.filled_by(patch_count, patch => {
+    if plan.is_wall(patch) { Pressure(0) } else { @pressure[patch] }
+  })
+
+  self = Air { plan, east, south, pressure }
+}
+
 // The mean of the flows through a patch's own sides, so nothing is felt from across a wall.
 pub fn Air.wind(self, patch: Patch) -> Wind {
   claim (2 * result.east - @east[west_of(patch)] - @east[patch]).abs() <= 1

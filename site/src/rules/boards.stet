@@ -37,6 +37,14 @@ pub fn Drag.board(self) -> Board? {
   if (@to - @from).length() < shortest_board { none } else { Board(@from, @to) }
 }
 
+pub table Refusal | reason: Str {
+  none_spare      | "No board is spare. Tap one to take it up."
+  off_lawn        | "A board has to stand on the lawn."
+  on_hedgehog     | "The hedgehog is in the way."
+  on_bag          | "The bag is in the way."
+  leaves_trapped  | "The leaves there have nowhere to go."
+}
+
 // `site` is the yard's own plan, with no boards in it.
 pub type Boards { pub readonly site: Plan, pub readonly standing: List<Board> = [] }
   where standing.size <= board_count

@@ -2,7 +2,7 @@
 import shading { Vec2, direction, mix, noise, vec2 }
 import ./air { Air }
 import ./flight { step_seconds }
-import ./grid
+import ./grid { Patch }
 import ./leaves { Leaves, keeps_pens }
 
 // In cells a second.
@@ -11,8 +11,16 @@ const frightening_wind = 24
 
 const hiding_seconds: F32 = 3
 
+// In cells.
+const body_radius: F32 = 2
+
 // `fright` is the seconds until it dares to move again, and `curl` goes to 1 as it rolls up.
 pub data Hedgehog { at: Vec2, angle: F32, clock: F32 = 0, fright: F32 = 0, curl: F32 = 0 }
+
+// Whether any of its body is over a patch.
+pub fn Hedgehog.is_on(self, patch: Patch) -> Bool {
+  patch == grid.patch_at(@at) or (grid.nearest_in(patch, @at) - @at).length() < body_radius
+}
 
 // `tool_at` is where the gardener is working, if anywhere.
 pub fn Hedgehog.step(edit self, edit all: Leaves, air: Air, tool_at: Vec2?) {

@@ -4,7 +4,7 @@ import ./air { Air, beats }
 import ./flight { Flight, is_low_in }
 import ./grid { Cell, cell_count }
 import ./grip { Dampness }
-import ./plan { Plan, is_pen }
+import ./plan { Plan, are_joined, is_pen }
 
 pub const tree_count = 5
 pub const leaves_per_tree = 20_000
@@ -208,6 +208,29 @@ pub fn Leaves.slide(edit self, from: Cell, to: Cell) -> ignorable Bool {
   leaf = @stacks[from].pop() else return false
   @stacks[to].push(leaf)
   true
+}
+
+// Pushes a whole stack along the ground, onto another.
+pub fn Leaves.push_stack(edit self, from: Cell, to: Cell) {
+  proved require from != to and @plan.is_lawn(to) and are_joined(@plan, from, to)
+  claim @stacks[from].is_empty() and @stacks[to] == old @stacks[to] + old @stacks[from]
+
+  pushed = replace(edit @stacks[from], [])
+  @stacks[to].extend(pushed)
+}
+
+// Moves a flier sideways, just far enough to be over the same patch as a cell.
+pub fn Leaves.nudge(edit self, slot: Size, to: Cell) {
+  proved require slot < @aloft.size and are_joined(@plan, @aloft[slot].flight.cell(), to)
+
+  @aloft[slot].flight.at = grid.nearest_in(grid.patch_of(to), @aloft[slot].flight.at)
+}
+
+// Changes where the walls are. No leaf can be lying under a new one.
+pub fn Leaves.replan(edit self, take plan: Plan) {
+  proved require every cell in 0..cell_count { plan.is_lawn(cell) or @stacks[cell].is_empty() }
+
+  @plan = plan
 }
 
 // Puts the top leaf of a stack in the bag. Returns whether there was one.

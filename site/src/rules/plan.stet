@@ -172,6 +172,13 @@ pub spec fn is_pen(plan: Plan, pen: Set<Int>) -> Bool {
   }
 }
 
+// Whether a leaf could get from one cell to the other without leaving any pen.
+pub spec fn are_joined(plan: Plan, from: Cell, to: Cell) -> Bool {
+  every pen: Set<Int> {
+    if is_pen(plan, pen) and pen.has(grid.patch_of(from)) { pen.has(grid.patch_of(to)) }
+  }
+}
+
 // Whether a straight line is all lawn, and doesn't squeeze between two things that touch.
 pub fn Plan.is_all_lawn(self, from: Vec2, to: Vec2) -> Bool {
   claim result == every crossing in grid.crossings(from, to) { @grounds[crossing.patch] == :lawn }

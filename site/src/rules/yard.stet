@@ -1,8 +1,10 @@
 // The whole yard, and one step of its life. Nothing here draws.
-import shading { vec2 }
+import shading { Vec2, vec2 }
 import ./air { Air, Wind, beats, is_still }
 import ./bag { Bag, takes_only_in_reach }
 import ./blower
+import ./boards { Board, Boards, Refusal, is_plan_of }
+import ./clearing
 import ./day { Day }
 import ./dew
 import ./dice { Dice }
@@ -22,6 +24,7 @@ import ./trees { Crown }
 pub type Yard {
   pub readonly air: Air,
   pub readonly leaves: Leaves,
+  pub readonly boards: Boards,
   pub readonly crowns: List<Crown>,
   pub readonly gardener: Gardener,
   pub readonly bag: Bag = Bag { at: vec2(89, 85) },
@@ -33,9 +36,14 @@ pub type Yard {
   steps: u32 = 0,
   dice: Dice,
 }
-  // The air and the leaves meet the same walls, and those never move.
+  // The air and the leaves meet the same walls, which are the yard's own and the standing boards.
   claim @air.plan == @leaves.plan
-  claim every pub method { @air.plan == old @air.plan }
+  claim is_plan_of(@boards, @leaves.plan)
+  // The yard's own never move, and nothing moves a board but putting it up or taking it up.
+  claim every pub method { @boards.site == old @boards.site }
+  claim every pub method except [put_up, take_up] {
+    @air.plan == old @air.plan and identical(@boards, old @boards)
+  }
   // The whirlwind is never in a walled room.
   claim is_in_no_room(@air.plan, grid.patch_at(@gusts.eye))
   // Still air in a walled room stays still, as long as the gardener is outside.
@@ -96,6 +104,7 @@ pub fn Yard.nearly_tidy(seed: u32, stray: Cell) -> Yard {
 fn Yard.around(take fallen: Leaves, seed: u32, dice: Dice) -> Yard {
   Yard {
     air: Air(fallen.plan),
+    boards: Boards(fallen.plan),
     marks: Marks(fallen),
     leaves: fallen,
     crowns: trees.crowns(),
@@ -118,6 +127,34 @@ pub fn Yard.is_tidy(self) -> Bool {
   }
 
   @leaves.in_bags.size == leaves.leaf_count
+}
+
+// Why a board can't go up now, if it can't.
+pub fn Yard.refusal(self, board: Board) -> Refusal? {
+  footing = @boards.footing(board)
+  if @boards.spare() == 0 { return :none_spare }
+  if footing.is_empty() { return :off_lawn }
+  if footing.any(patch => @hedgehog.is_on(patch)) { return :on_hedgehog }
+  if footing.has(grid.patch_at(@bag.at)) { return :on_bag }
+  if not clearing.has_room(@leaves, @leaves.plan.walled(board.patches)) { return :leaves_trapped }
+  none
+}
+
+// Stands a board, or says why not.
+pub fn Yard.put_up(edit self, take board: Board) -> Refusal? {
+  if @refusal(board) is some(refusal) { return refusal }
+  clearing.make_room(edit @leaves, @leaves.plan.walled(board.patches))
+  @air.replan(@leaves.plan)
+  @boards.add(board)
+  none
+}
+
+// Takes up the board that a tap at this point would, if there is one.
+pub fn Yard.take_up(edit self, point: Vec2) {
+  number = @boards.tapped(point) else return
+  @boards.remove(number)
+  @leaves.replan(@boards.plan())
+  @air.replan(@leaves.plan)
 }
 
 // Moves the yard on by a sixtieth of a second.

@@ -1,5 +1,7 @@
 import math { tau }
 import shading { Vec2, direction }
+import ./boards { Drag }
+import ./flight { Flight }
 import ./helpers { heap, heap_west_of_slant, is_west_of_slant, leaves_near, slantwise }
 import ./plan { fixture }
 
@@ -360,4 +362,174 @@ fn bagged_by_hopping(held_steps: Int) -> Int {
 test "putting the bag down on the deepest spot, over and over, bags under 15,000 in a minute" {
   set_time_limit(10m)
   expect 2000 < bagged_by_hopping(each(15, 30)) < 15_000
+}
+
+fn stand(edit yard: Yard, from: Vec2, to: Vec2) { expect yard.put_up(Board(from, to)) is none }
+
+fn is_solid(yard: Yard, x: F32, y: F32) -> Bool { yard.air.plan.is_wall(grid.patch_at(vec2(x, y))) }
+
+test "a board against a wall pushes the leaves under it to the lawn on its own side" {
+  var yard = empty_yard()
+  for column in 54..76 {
+    for row in 54..60 {
+      heap(edit yard.leaves, grid.cell(column, row), 3, dampness: 60, tree: column % 5)
+    }
+  }
+
+  before = copy yard.leaves
+  stand(edit yard, vec2(57, 59), vec2(73, 59))
+  for cell, stack in yard.leaves.stacks {
+    at = grid.center(cell)
+    is_under = 56 < at.x < 74 and 58 < at.y < 60
+    expect stack.is_empty() == (is_under or not (54 < at.x < 76 and 54 < at.y < 60))
+  }
+
+  expect lying(yard) == 396 and yard.leaves.aloft.is_empty() and yard.leaves.in_bags.is_empty()
+  expect yard.leaves.dampness == before.dampness and yard.leaves.hanging == before.hanging
+  expect every tree in 0..leaves.tree_count { yard.leaves.in_yard(tree) == before.in_yard(tree) }
+}
+
+test "on open lawn, leaves that lie or fly low under a board go to its nearer side" {
+  var yard = empty_yard()
+  heap(edit yard.leaves, grid.cell(100, 50), 2)
+  heap(edit yard.leaves, grid.cell(100, 51), 3)
+  for (y, height) in [(F32(50.4), F32(2)), (51.6, 5), (51, 9)] {
+    yard.leaves.shed(1, leaf => Flight(vec2(95, y), height, leaf))
+  }
+
+  stand(edit yard, vec2(85, 51), vec2(115, 51))
+  expect yard.leaves.depth(grid.cell(100, 49)) == 2 and yard.leaves.depth(grid.cell(100, 52)) == 3
+  expect yard.leaves.aloft.map(flier => (flier.flight.cell(), flier.flight.height))
+    == [(grid.cell(95, 49), F32(2)), (grid.cell(95, 52), F32(5)), (grid.cell(95, 51), F32(9))]
+}
+
+test "a long drag stands a board of 30 cells, and a tap close to it takes it up" {
+  var yard = empty_yard()
+  board = Drag { from: vec2(85, 51), to: vec2(145, 51) }.board() else panic("it's no tap")
+  expect yard.put_up(board) is none and yard.boards.spare() == 3
+  expect is_solid(yard, 115, 51) and not is_solid(yard, 116, 51)
+
+  yard.take_up(vec2(100, 58))
+  expect yard.boards.spare() == 3 and is_solid(yard, 100, 51)
+  yard.take_up(vec2(100, 53))
+  expect yard.boards.spare() == 4 and not is_solid(yard, 100, 51)
+}
+
+fn expect_refused(edit yard: Yard, from: Vec2, to: Vec2, why: Refusal) {
+  before = copy yard
+  expect yard.put_up(Board(from, to)) == why
+  expect yard == before
+}
+
+test "a board is refused on the shed, the hedgehog or the bag, or if it's the fifth" {
+  var yard = Yard(1)
+  expect_refused(edit yard, vec2(155, 10), vec2(170, 10), :off_lawn)
+  expect_refused(edit yard, vec2(20, 100), vec2(40, 104), :off_lawn)
+  expect_refused(edit yard, vec2(70, 68), vec2(84, 68), :on_hedgehog)
+  expect_refused(edit yard, vec2(79, 64), vec2(79, 74), :on_hedgehog)
+  expect_refused(edit yard, vec2(80, 85), vec2(98, 85), :on_bag)
+
+  // These only pass close by them.
+  for y in [F32(65), 71, 83, 87] { stand(edit yard, vec2(70, y), vec2(98, y)) }
+  expect_refused(edit yard, vec2(85, 51), vec2(115, 51), :none_spare)
+}
+
+// Boards make a slot along the long wall's north face, which is open at its east end.
+fn yard_with_slot() -> Yard {
+  var yard = empty_yard()
+  stand(edit yard, vec2(57, 57), vec2(73, 57))
+  stand(edit yard, vec2(57, 55), vec2(57, 61))
+  yard
+}
+
+test "leaves that are hemmed in on both sides of a board are pushed out at its end" {
+  var yard = yard_with_slot()
+  heap(edit yard.leaves, grid.cell(60, 58), 4)
+  stand(edit yard, vec2(59, 59), vec2(71, 59))
+  expect yard.leaves.depth(grid.cell(72, 58)) == 4
+}
+
+test "a board that would fill a closed slot is refused if a leaf lies or flies low in it" {
+  height = each<F32?>(none, 0, 3, 9)
+  var yard = yard_with_slot()
+  stand(edit yard, vec2(73, 55), vec2(73, 61))
+  if height is some(up) { yard.leaves.shed(0, leaf => Flight(vec2(65, 59), up, leaf)) }
+  drifts.settle(edit yard.leaves)
+  if height is some(up) and up < 5 {
+    expect_refused(edit yard, vec2(59, 59), vec2(71, 59), :leaves_trapped)
+  } else {
+    stand(edit yard, vec2(59, 59), vec2(71, 59))
+  }
+}
+
+test "boards that cross a wall and each other leave those whole when they're taken up" {
+  var yard = empty_yard()
+  stand(edit yard, vec2(65, 51), vec2(65, 71))
+  stand(edit yard, vec2(57, 55), vec2(73, 55))
+  yard.take_up(vec2(65, 69))
+  expect not is_solid(yard, 65, 69) and not is_solid(yard, 65, 53)
+  for x in 56..74 {
+    expect is_solid(yard, F32(x), 55) and is_solid(yard, F32(x), 61)
+  }
+
+  yard.take_up(vec2(65, 55))
+  expect yard.air.plan == Plan(plan.fixtures()) and yard.leaves.plan == yard.air.plan
+}
+
+// The cells that a leaf could be slid to from this one, by way of those that the board then covers.
+fn cells_beside_board(before: Plan, after: Plan, start: Cell) -> Set<Cell> {
+  var found = Set<Cell>(), waiting: List<Cell> = [start]
+  while waiting.pop() is some(cell) {
+    if found.has(cell) or not before.is_lawn(cell) { continue }
+    found.add(cell)
+    if after.is_lawn(cell) { continue }
+    for (east, south) in [(1, 0), (0, 1), (-1, 0), (0, -1)] {
+      waiting.push(grid.beside(cell, east, south))
+    }
+  }
+
+  found
+}
+
+test "boards that crowd round a fixture only push leaves from under them to beside them" (
+  seed: u32,
+) {
+  set_time_limit(10m)
+  var dice = Dice(seed), yard = empty_yard()
+  middle = [vec2(52, 60), vec2(28, 24), vec2(129, 90), vec2(150, 6)][dice.below(4)]
+  grid.each_cell_near(middle, 12, cell => {
+    if yard.leaves.plan.is_lawn(cell) { heap(edit yard.leaves, cell, 1) }
+  })
+
+  for _ in 0..7 {
+    before = copy yard.leaves
+    if dice.chance(0.25) {
+      yard.take_up(middle + dice.scatter(4))
+    } else {
+      _ = yard.put_up(Board(middle + dice.scatter(5), middle + dice.scatter(5)))
+    }
+
+    expect lying(yard) == before.stacks.sum(stack => stack.size)
+    for cell, stack in before.stacks {
+      leaf = stack.first() else continue
+      expect cells_beside_board(before.plan, yard.leaves.plan, cell).any(other => {
+        yard.leaves.plan.is_lawn(other) and yard.leaves.stacks[other].has(leaf)
+      })
+    }
+  }
+
+  while yard.boards.nearest(middle) is some(spot) { yard.take_up(spot.at) }
+  expect yard.leaves.plan == Plan(plan.fixtures())
+}
+
+test "a board keeps the bag from the leaves behind it, until it's taken up" {
+  var yard = Yard { ..empty_yard(), bag: Bag { at: vec2(88, 48), raised: 1 } }
+  stand(edit yard, vec2(91, 41), vec2(91, 57))
+  heap(edit yard.leaves, grid.cell(92, 48), 3)
+  run_for(edit yard, 2)
+  expect yard.leaves.depth(grid.cell(92, 48)) == 3 and yard.leaves.in_bags.is_empty()
+
+  yard.take_up(vec2(91, 48))
+  run_for(edit yard, 1)
+  expect yard.leaves.depth(grid.cell(92, 48)) == 0 and yard.leaves.bagged[0] == 3
 }
