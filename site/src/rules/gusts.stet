@@ -17,15 +17,16 @@ const eye_speed: F32 = 30
 const whirl_radius: F32 = 9
 
 // `number` counts the gusts, and decides what each is like. `clock` starts again after each. `eye`
-// is the middle of the whirlwind, which starts out in the countryside.
-pub data Gusts { number: u32, clock: F32 = 0, eye: Vec2 = Vec2.zero() }
+// is the middle of the whirlwind, which starts out in the countryside. If it `has_died`, there's no
+// other until the next gust.
+pub data Gusts { number: u32, clock: F32 = 0, eye: Vec2 = Vec2.zero(), has_died: Bool = false }
 
 pub fn Gusts.step(edit self, plan: Plan, seconds: F32) {
   // The whirlwind never gets into a walled room.
   claim if is_in_no_room(plan, grid.patch_at(old @eye)) { is_in_no_room(plan, grid.patch_at(@eye)) }
 
   @clock += seconds
-  if @clock >= calm_seconds + gust_seconds { (@number, @clock) = (@number +% 1, 0) }
+  if @clock >= calm_seconds + gust_seconds { (@number, @clock, @has_died) = (@number +% 1, 0, false) }
 
   // Between gusts it can come in from any side.
   course = @course()
@@ -37,6 +38,15 @@ pub fn Gusts.step(edit self, plan: Plan, seconds: F32) {
     next = @eye + move
     if plan.is_clear(@eye, next) { @eye = next }
   }
+}
+
+// A whirlwind that's cut off from the wind outside stops driving the air, whose spin then runs down.
+// One that hasn't begun yet will come from somewhere else.
+pub fn Gusts.die_if_shut_in(edit self, plan: Plan) {
+  claim is_in_no_room(plan, grid.patch_at(@eye))
+
+  if plan.is_open_to_country(grid.patch_at(@eye)) { return }
+  (@eye, @has_died) = (Vec2.zero(), @seconds_left() == 0)
 }
 
 fn is_in_sight_of_country(plan: Plan, point: Vec2) -> Bool {
@@ -91,7 +101,7 @@ pub fn Gusts.whirl(self, edit air: Air) {
     }
   }
 
-  if @strength() < 0.3 { return }
+  if @has_died or @strength() < 0.3 { return }
   grid.each_cell_near(@eye, whirl_radius, cell => {
     point = grid.center(cell)
     patch = grid.patch_at(point)

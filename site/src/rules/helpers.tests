@@ -1,10 +1,12 @@
 // Scenes that the tests of several modules set up.
 import shading { Vec2, vec2 }
 import ./air { Air, Wind }
+import ./boards { Board }
 import ./flight { Flight }
 import ./grid { Cell }
 import ./leaves { Leaves, Tree }
 import ./plan { Build, Plan, fixture }
+import ./yard { Yard }
 
 // Drops leaves from a tree straight onto a cell.
 pub fn heap(edit leaves: Leaves, cell: Cell, count: Int, dampness: i8 = 0, tree: Tree = 0) {
@@ -56,4 +58,12 @@ pub fn leaves_beyond_slant(leaves: Leaves) -> Int {
   }
 
   count
+}
+
+pub fn stand(edit yard: Yard, from: Vec2, to: Vec2) { expect yard.put_up(Board(from, to)) is none }
+
+// All four boards close in the middle of the yard.
+pub fn board_in_diamond(edit yard: Yard) {
+  corners = [vec2(88, 34), vec2(102, 48), vec2(88, 62), vec2(74, 48)]
+  for k in 0..4 { stand(edit yard, corners[k], corners[(k + 1) % 4]) }
 }

@@ -134,6 +134,24 @@ pub spec fn is_in_no_room(plan: Plan, patch: Patch) -> Bool {
   every room: Set<Int> { not (is_walled_in(plan, room) and room.has(patch)) }
 }
 
+// Whether air could get to a patch from the countryside, by any way round the walls.
+pub fn Plan.is_open_to_country(self, goal: Patch) -> Bool {
+  claim if result { is_in_no_room(self, goal) }
+
+  var is_seen = List.filled(patch_count, false), waiting: List<Patch> = [0]
+  while waiting.pop() is some(patch) {
+    if patch == goal { return true }
+    for stride in [1, -1, patch_columns, -patch_columns] {
+      next = Patch.of(patch + stride) else continue
+      if is_seen[next] or @is_wall(next) { continue }
+      is_seen[next] = true
+      waiting.push(next)
+    }
+  }
+
+  false
+}
+
 // Whether a straight line misses every wall, and doesn't squeeze between two that touch.
 pub fn Plan.is_clear(self, from: Vec2, to: Vec2) -> Bool {
   claim every room: Set<Int> {

@@ -146,6 +146,7 @@ pub fn Yard.put_up(edit self, take board: Board) -> Refusal? {
   clearing.make_room(edit @leaves, @leaves.plan.walled(board.patches))
   @air.replan(@leaves.plan)
   @boards.add(board)
+  @gusts.die_if_shut_in(@air.plan)
   none
 }
 

@@ -2,7 +2,9 @@ import math { tau }
 import shading { Vec2, direction }
 import ./boards { Drag }
 import ./flight { Flight }
-import ./helpers { heap, heap_west_of_slant, is_west_of_slant, leaves_near, slantwise }
+import ./helpers {
+  board_in_diamond, heap, heap_west_of_slant, is_west_of_slant, leaves_near, slantwise, stand,
+}
 import ./plan { fixture }
 
 fn run_for(edit yard: Yard, seconds: Int) {
@@ -364,8 +366,6 @@ test "putting the bag down on the deepest spot, over and over, bags under 15,000
   expect 2000 < bagged_by_hopping(each(15, 30)) < 15_000
 }
 
-fn stand(edit yard: Yard, from: Vec2, to: Vec2) { expect yard.put_up(Board(from, to)) is none }
-
 fn is_solid(yard: Yard, x: F32, y: F32) -> Bool { yard.air.plan.is_wall(grid.patch_at(vec2(x, y))) }
 
 test "a board against a wall pushes the leaves under it to the lawn on its own side" {
@@ -532,4 +532,144 @@ test "a board keeps the bag from the leaves behind it, until it's taken up" {
   yard.take_up(vec2(91, 48))
   run_for(edit yard, 1)
   expect yard.leaves.depth(grid.cell(92, 48)) == 0 and yard.leaves.bagged[0] == 3
+}
+
+// The first year's first gust comes at once, before the damp has risen into the pile.
+fn leaves_left_by_gust(has_board: Bool) -> Int {
+  var yard = Yard { ..empty_yard(), gusts: Gusts { ..Yard(1).gusts, clock: 45 } }
+  grid.each_cell_near(vec2(88, 48), 7, cell => heap(edit yard.leaves, cell, 12))
+  expect lying(yard) == 1872
+  if has_board { stand(edit yard, vec2(77, 37), vec2(77, 59)) }
+  first_fallen = Int(yard.leaves.hanging[0])
+  run_for(edit yard, 11)
+
+  var left = 0
+  grid.each_cell_near(vec2(88, 48), 12, cell => {
+    left += yard.leaves.stacks[cell].count(leaf => first_fallen <= leaf < 20_000)
+  })
+
+  left
+}
+
+test "a board shields a pile from the first gust, which would scatter it" {
+  set_time_limit(10m)
+  expect leaves_left_by_gust(true) >= 1500
+  expect leaves_left_by_gust(false) < 10
+}
+
+fn is_in_diamond(point: Vec2) -> Bool { (point.x - 88).abs() + (point.y - 48).abs() < 14 }
+
+// The first tree's leaves lie in a diamond of boards and the second's outside it. No others fall.
+fn yard_with_diamond() -> Yard {
+  var yard = empty_yard()
+  board_in_diamond(edit yard)
+  grid.each_cell_near(vec2(88, 48), 5, cell => heap(edit yard.leaves, cell, 3))
+  grid.each_cell_near(vec2(88, 48), 22, cell => {
+    if yard.leaves.plan.is_lawn(cell) and not is_in_diamond(grid.center(cell)) {
+      heap(edit yard.leaves, cell, 3, tree: 1)
+    }
+  })
+
+  for tree in 0..leaves.tree_count {
+    while yard.leaves.hanging[tree] > 0 {
+      heap(edit yard.leaves, grid.cell(10, 10), 1, tree: tree)
+      yard.leaves.bag(grid.cell(10, 10))
+    }
+  }
+
+  yard
+}
+
+fn expect_each_on_its_side(yard: Yard) {
+  for cell, stack in yard.leaves.stacks {
+    expect stack.all(leaf => (leaves.tree_of(leaf) == 0) == is_in_diamond(grid.center(cell)))
+  }
+
+  expect yard.leaves.aloft.all(flier => not is_in_diamond(grid.center(flier.flight.cell())))
+}
+
+test "a diamond of boards keeps out a whole gust and the blower, until one is taken up" {
+  set_time_limit(10m)
+  var yard = yard_with_diamond()
+  yard.gusts = Gusts { number: 100, clock: 45 }
+  yard.gardener = Gardener(vec2(100, 60), vec2(-1, -1).normalize_or_zero())
+  blowing = Request { at: vec2(93, 53), is_pressed: true }
+  before = copy yard.leaves.stacks
+  for _ in 0..12 * 60 {
+    yard.step(blowing)
+    expect_each_on_its_side(yard)
+    grid.each_cell_near(vec2(88, 48), 14, cell => {
+      if not is_in_diamond(grid.center(cell)) { return }
+      expect yard.air.wind(grid.patch_of(cell)) == Wind {}
+      expect yard.leaves.stacks[cell] == before[cell]
+    })
+  }
+
+  expect yard.leaves.stacks != before
+  yard.take_up(vec2(95, 55))
+  for _ in 0..120 { yard.step(blowing) }
+  expect leaves_near(yard.leaves, vec2(88, 48), 5) < 100
+}
+
+test "raking across a board takes no leaf through it, in or out" {
+  var yard = yard_with_diamond()
+  way = direction(F32(each(0..8)) * tau / 8)
+  rake_along(edit yard, vec2(88, 48) - way * 20, vec2(88, 48) + way * 20)
+  expect leaves_near(yard.leaves, vec2(88, 48), 3) < 10
+  expect_each_on_its_side(yard)
+}
+
+test "a board that goes up in a gale stops the air at once" {
+  var yard = bare_yard(Plan([]))
+  run_for(edit yard, 2)
+  expect wind_at(yard, 131, 31) > 10
+  stand(edit yard, vec2(131, 21), vec2(131, 41))
+  expect wind_at(yard, 131, 31) == 0
+}
+
+// Stands boards on this many sides of a square around the whirlwind.
+fn box_in_eye(edit yard: Yard, sides: Int) {
+  eye = yard.gusts.eye
+  corners = [vec2(-11, -11), vec2(11, -11), vec2(11, 11), vec2(-11, 11)]
+  for k in 0..sides {
+    stand(edit yard, eye + corners[k], eye + corners[(k + 1) % 4])
+  }
+}
+
+fn is_whirling(yard: Yard) -> Bool {
+  var air = Air(yard.air.plan)
+  yard.gusts.whirl(edit air)
+  air.east.any(flow => flow != 0)
+}
+
+test "a whirlwind that's boarded in dies away, and the next gust has one of its own" {
+  set_time_limit(10m)
+  sides = each(3, 4)
+  var yard = bare_yard(Plan([]))
+  yard.hedgehog.at = vec2(10, 10)
+  run_for(edit yard, 1)
+  eye = yard.gusts.eye
+  expect wind_at(yard, eye.x + 6, eye.y) > 15
+  box_in_eye(edit yard, sides)
+  run_for(edit yard, 3)
+  expect is_whirling(yard) == (sides == 3)
+  if sides == 4 {
+    grid.each_cell_near(eye, 10, cell => { expect yard.air.wind(grid.patch_of(cell)).speed() < 3 })
+  }
+
+  for _ in 0..54 * 60 { yard.gusts.step(yard.air.plan, step_seconds) }
+  expect is_whirling(yard)
+}
+
+test "a gust still has its whirlwind if the place that it starts from was boarded in before it" {
+  var yard = Yard.around(Leaves(Plan([])), 0, Dice(1))
+  run_for(edit yard, 1)
+  start = yard.gusts.eye
+  box_in_eye(edit yard, 4)
+  for _ in 0..49 * 60 {
+    yard.gusts.step(yard.air.plan, step_seconds)
+    expect (yard.gusts.eye - start).max_abs_component() > 11
+  }
+
+  expect is_whirling(yard)
 }
