@@ -66,13 +66,21 @@ pub fn Flight.step(edit self, air: Air, heaviness: F32, seed: Int) {
   sinking = if @is_above_walls() { 3 + whim * 2 } else { 5 + heaviness * 4 }
   climb = if @height > highest_hop { -sinking } else { updraft - sinking }
   @height = min(@height + climb * step_seconds, max(@height, wall_height))
-  if @height < wall_height + 0.1 and not air.plan.is_lawn(@cell()) { @skid() }
+  if @height < wall_height + 0.1 and not air.plan.is_lawn(@cell()) { @skid(air.plan) }
 }
 
 // A leaf that comes down on a wall or a roof slides toward the middle of the yard until it's off.
-fn Flight.skid(edit self) {
+// If there's a board on the middle itself, the leaf makes for the lawn that's nearest to that.
+fn Flight.skid(edit self, plan: Plan) {
+  middle = grid.extent * 0.5
+  goal = if plan.is_lawn(grid.cell_at(middle)) {
+    middle
+  } else {
+    plan.nearest_lawn(middle) else middle
+  }
+
   @height = wall_height + 0.1
-  @velocity += (grid.extent * 0.5 - @at).normalize_or_zero()
+  @velocity += (goal - @at).normalize_or_zero()
 }
 
 // Each axis is tried by itself, so that a leaf slides along whatever stops it.

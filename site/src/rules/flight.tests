@@ -1,5 +1,7 @@
 import shading { vec2 }
 import ./air { Wind }
+import ./boards { Board }
+import ./dice { Dice }
 import ./plan { Plan, fixture }
 
 test "the wind carries a dry leaf farther than a wet one" {
@@ -49,4 +51,37 @@ test "a leaf that falls on a wall flutters off it" (seed: u8) {
   }
 
   expect flight.height <= 0 and air.plan.is_lawn(grid.cell_at(flight.at))
+}
+
+fn lands_within_five_seconds(layout: Plan, at: Vec2, seed: Int) -> Bool {
+  air = Air(layout)
+  var flight = Flight(at, 5.2, seed)
+  for _ in 0..300 {
+    if flight.height > 0 { flight.step(air, 0.0, seed) }
+  }
+
+  flight.height <= 0 and layout.is_lawn(flight.cell())
+}
+
+test "a leaf that comes down on boards in the very middle of the yard is soon on the lawn" (
+  seed: u16,
+) {
+  var layout = Plan(plan.fixtures())
+  for y in [F32(48), 47, 51, 45][..each(1..=4)] {
+    layout = layout.walled(Board(vec2(77, y), vec2(99, y)).patches)
+  }
+
+  expect lands_within_five_seconds(layout, vec2(88, 48), seed)
+}
+
+test "a leaf gets off boards that cross near the middle of the yard at any slant" (seed: u32) {
+  var dice = Dice(seed), layout = Plan(plan.fixtures())
+  for _ in 0..=dice.below(4) {
+    (middle, half) = (vec2(88, 48) + dice.scatter(1), direction(dice.roll() * tau) * 15)
+    layout = layout.walled(Board(middle - half, middle + half).patches)
+  }
+
+  for leaf in 0..20 {
+    expect lands_within_five_seconds(layout, vec2(88, 48) + dice.scatter(5), leaf)
+  }
 }

@@ -4,6 +4,7 @@ import ./air { Air }
 import ./flight { step_seconds }
 import ./grid { Patch }
 import ./leaves { Leaves, keeps_pens }
+import ./plan { are_joined }
 
 // In cells a second.
 const trotting_speed: F32 = 4.5
@@ -25,6 +26,9 @@ pub fn Hedgehog.is_on(self, patch: Patch) -> Bool {
 // `tool_at` is where the gardener is working, if anywhere.
 pub fn Hedgehog.step(edit self, edit all: Leaves, air: Air, tool_at: Vec2?) {
   claim keeps_pens(old all, all)
+
+  // It never gets out of a pen.
+  claim are_joined(all.plan, grid.cell_at(old @at), grid.cell_at(@at))
 
   wind = air.wind(grid.patch_at(@at))
   is_tool_near = tool_at is some(point) and (point - @at).length() < 9
@@ -55,14 +59,9 @@ fn Hedgehog.forage(edit self, edit all: Leaves) {
 // It keeps a little way from walls and fences, which would hide it.
 fn Hedgehog.has_room(self, all: Leaves, ahead: Vec2) -> Bool {
   left = ahead.perpendicular()
-  whiskers = [
-    ahead * (trotting_speed * step_seconds),
-    ahead * 2,
-    ahead * 4,
-    (ahead + left) * 3,
-    (ahead - left) * 3,
-  ]
-  whiskers.all(offset => all.plan.is_lawn(grid.cell_at(@at + offset)))
+  whiskers = [ahead * 2, ahead * 4, (ahead + left) * 3, (ahead - left) * 3]
+  all.plan.has_way(grid.cell_at(@at), grid.cell_at(@at + ahead * (trotting_speed * step_seconds)))
+    and whiskers.all(offset => all.plan.is_lawn(grid.cell_at(@at + offset)))
 }
 
 // The leaves in its way are pushed to either side, which leaves a furrow.

@@ -1,3 +1,5 @@
+import ./boards { Board }
+import ./dice { Dice }
 import ./helpers {
   east_wind, heap, leaves_near, heap_west_of_slant, leaves_beyond_slant, slantwise,
 }
@@ -47,4 +49,36 @@ test "the hedgehog shoulders no leaf through a wall or a fence, even at a corner
   }
 
   expect leaves_beyond_slant(all) == 0 and all.stacks != before
+}
+
+test "the hedgehog stays in a pen of boards, and goes on roaming there" (seed: u32) {
+  var dice = Dice(seed), layout = Plan([])
+  corner = direction(dice.roll() * 7) * 20
+  corners = [corner, corner.perpendicular(), corner * -1.0, corner.perpendicular() * -1.0]
+  for k in 0..4 {
+    board = Board(vec2(88, 48) + corners[k], vec2(88, 48) + corners[(k + 1) % 4])
+    layout = layout.walled(board.patches)
+  }
+
+  var all = Leaves(layout), hog = Hedgehog { at: vec2(88, 48), angle: dice.roll() * 7 }
+  var visited = Set<Int>()
+  for _ in 0..60 * 60 {
+    hog.forage(edit all)
+    offset = hog.at - vec2(88, 48)
+    expect offset.dot(corner).abs() + offset.cross(corner).abs() < 400
+    visited.add(grid.cell_at(hog.at))
+  }
+
+  expect visited.size > 20
+}
+
+test "the hedgehog can't squeeze between two boards that only touch at a corner" {
+  layout = Plan([])
+    .walled(Board(vec2(70, 47), vec2(87, 47)).patches)
+    .walled(Board(vec2(89, 49), vec2(106, 49)).patches)
+  var all = Leaves(layout), hog = Hedgehog { at: vec2(87.99, 48.01), angle: -1.1 }
+  for _ in 0..600 {
+    hog.forage(edit all)
+    expect hog.at.y > 48 or not (70 < hog.at.x < 106)
+  }
 }
