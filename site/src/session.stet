@@ -206,7 +206,7 @@ fn play_on_this_gpu(canvas: HTMLCanvasElement, edit autumn: Yard, this_year: u32
     while unspent >= step_seconds {
       steer()
       if not @is_watching { alone = Routine(autumn) }
-      autumn.step(if @is_watching { alone.next_request(autumn) } else { @request })
+      if @is_watching { alone.step(edit autumn) } else { autumn.step(@request) }
       unspent -= step_seconds
     }
 

@@ -55,6 +55,7 @@ fn paint_gardener(person: Gardener, share: F32, point: Vec2, light: Light) -> Pa
       stroke(vec2(at.x, at.y.abs()), vec2(3, 0.9), vec2(3 + person.effort * 2, 1.6), 0.22),
       gloves,
     )
+    :boards => paint_mallet(edit paint, at - vec2(person.effort * 0.8, 0))
   }
 
   paint_body(edit paint, at, share, sun)
@@ -77,6 +78,14 @@ fn paint_blower(edit paint: Paint, at: Vec2, share: F32, sun: Vec2) {
   paint.cover(tube, srgb(0x30343a) * (1 + smoothstep(-0.3, -0.55, tube) * 2))
   paint.cover(max(tube - 0.1, tip - 0.5 - at.x), srgb(0xe8f0f0))
   paint.cover(motor, srgb(0x20b8b0) * (0.85 + (at - vec2(2.6 * share, 0.7)).dot(sun) * 0.25))
+}
+
+fn paint_mallet(edit paint: Paint, at: Vec2) {
+  (handle, head) =
+    (stroke(at, vec2(2, 0), vec2(5, 0), 0.3), shapes.box(at - vec2(5.4, 0), vec2(0.75, 1.4), 0.25))
+  paint.darken(min(handle, head), 0.6)
+  paint.cover(handle, srgb(0xe0b878))
+  paint.cover(head, srgb(0x9ed8e0))
 }
 
 fn paint_rake(edit paint: Paint, person: Gardener, point: Vec2) {
@@ -132,7 +141,7 @@ fn shadow(person: Gardener, share: F32, point: Vec2, light: Light) -> F32 {
       (handle, head) = rake_parts(person, point - light.shadow * (2.5 - person.effort * 2))
       min(handle, head)
     }
-    :bag => body
+    :bag | :boards => body
   }
 
   smoothstep(0.4, -0.4, min(min(body, hat), tool))

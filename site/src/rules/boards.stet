@@ -80,9 +80,7 @@ pub spec fn is_plan_of(all: Boards, layout: Plan) -> Bool {
 pub fn Boards.plan(self) -> Plan {
   claim is_plan_of(self, result)
 
-  var layout = @site
-  for board in @standing { layout = layout.walled(board.patches) }
-  layout
+  @site.walled(@standing.flat_map(board => board.patches))
 }
 
 // The patches that a board stands on, or would. Another board may be on them too.

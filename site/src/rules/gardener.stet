@@ -3,7 +3,7 @@ import shading { Vec2, direction, mix, vec2 }
 import ./grid
 import ./plan
 
-pub type Tool = blower | rake | bag
+pub type Tool = blower | rake | bag | boards
 
 // What the gardener is being asked to do, and where. `press` has a new number whenever a finger
 // lands or somebody else takes over, since there may be no step in between with nothing pressed.

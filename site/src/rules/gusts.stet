@@ -26,7 +26,9 @@ pub fn Gusts.step(edit self, plan: Plan, seconds: F32) {
   claim if is_in_no_room(plan, grid.patch_at(old @eye)) { is_in_no_room(plan, grid.patch_at(@eye)) }
 
   @clock += seconds
-  if @clock >= calm_seconds + gust_seconds { (@number, @clock, @has_died) = (@number +% 1, 0, false) }
+  if @clock >= calm_seconds + gust_seconds {
+    (@number, @clock, @has_died) = (@number +% 1, 0, false)
+  }
 
   // Between gusts it can come in from any side.
   course = @course()
@@ -40,8 +42,8 @@ pub fn Gusts.step(edit self, plan: Plan, seconds: F32) {
   }
 }
 
-// A whirlwind that's cut off from the wind outside stops driving the air, whose spin then runs down.
-// One that hasn't begun yet will come from somewhere else.
+// A whirlwind that's cut off from the wind outside stops driving the air, whose spin then runs
+// down. One that hasn't begun yet will come from somewhere else.
 pub fn Gusts.die_if_shut_in(edit self, plan: Plan) {
   claim is_in_no_room(plan, grid.patch_at(@eye))
 

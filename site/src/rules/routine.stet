@@ -1,5 +1,6 @@
-// How the gardener tidies the yard when nobody is steering: put the bag down among the most leaves,
-// and then sweep toward it from all around. It asks for things just as a player's pointer does.
+// How the gardener tidies the yard when nobody is steering: take up any boards, put the bag down
+// among the most leaves, and then sweep toward it from all around. It asks for things just as a
+// player's pointer does.
 import math { tau }
 import shading { Vec2, direction, vec2 }
 import ./flight { step_seconds }
@@ -13,9 +14,9 @@ import ./yard { Yard }
 const walking_speed: F32 = 55
 
 table working_speed(tool: Tool) -> F32 {
-  :blower => 9
-  :rake   => 30
-  :bag    => 60
+  :blower         => 9
+  :rake           => 30
+  :bag or :boards => 60
 }
 
 // The bag is left this long to take what it has been put down on.
@@ -38,7 +39,17 @@ pub type Routine {
 
 pub fn Routine.new(autumn: Yard) -> Routine { Routine { at: autumn.gardener.hand } }
 
-pub fn Routine.next_request(edit self, autumn: Yard) -> Request {
+// Moves the yard on by one step, with the gardener working alone.
+pub fn Routine.step(edit self, edit autumn: Yard) {
+  if autumn.boards.nearest(@at) is some(board) {
+    if @move_toward(board.at, walking_speed) { autumn.take_up(board.at) }
+    autumn.step(Request { at: @at, tool: :boards })
+  } else {
+    autumn.step(@next_request(autumn))
+  }
+}
+
+fn Routine.next_request(edit self, autumn: Yard) -> Request {
   @rest = max(@rest - step_seconds, 0)
   if @stroke is none and @rest == 0 { (@stroke, @rest) = (@choose_stroke(autumn), 1) }
   stroke = @stroke else return Request { at: @at, tool: autumn.gardener.tool }

@@ -1,4 +1,6 @@
-import ./helpers { heap }
+import ./boards { Board }
+import ./dice { Dice }
+import ./helpers { board_in_diamond, heap }
 import ./leaves { leaf_count }
 import ./plan { Plan }
 
@@ -6,9 +8,8 @@ test "left alone, the gardener uses every tool, finds every figure and bags ever
   set_time_limit(10m)
   var autumn = Yard(1), alone = Routine(autumn), used = Set<Tool>()
   for _ in 0..15 * 60 * 60 {
-    request = alone.next_request(autumn)
-    if request.is_pressed { used.add(request.tool) }
-    autumn.step(request)
+    alone.step(edit autumn)
+    if autumn.gardener.is_working { used.add(autumn.gardener.tool) }
     if autumn.is_tidy() { break }
   }
 
@@ -17,7 +18,7 @@ test "left alone, the gardener uses every tool, finds every figure and bags ever
 
   // The clock stops when the work is done.
   worked = autumn.seconds_worked
-  for _ in 0..120 { autumn.step(alone.next_request(autumn)) }
+  for _ in 0..120 { alone.step(edit autumn) }
   expect autumn.seconds_worked == worked > 300
 }
 
@@ -28,10 +29,10 @@ test "the gardener doesn't sweep leaves toward a bag that's just behind a wall" 
   expect look_along(all, vec2(64, y), vec2(0, -1)).count == count
 }
 
-fn is_bagged_in_time(stray: grid.Cell) -> Bool {
-  var autumn = Yard.nearly_tidy(1, stray), alone = Routine(autumn)
-  for _ in 0..15 * 60 {
-    autumn.step(alone.next_request(autumn))
+fn is_tidied_within(take autumn: Yard, seconds: Int) -> Bool {
+  var alone = Routine(autumn)
+  for _ in 0..seconds * 60 {
+    alone.step(edit autumn)
     if autumn.is_tidy() { return true }
   }
 
@@ -44,8 +45,35 @@ test "the gardener gets a last leaf from round any corner of any fixture" {
   for built in plan.fixtures() {
     for corner in [vec2(-0.5, -0.5), vec2(0.5, -0.5), vec2(-0.5, 0.5), vec2(0.5, 0.5)] {
       grid.each_cell_near(built.center() + built.size() * corner, 1, stray => {
-        expect not layout.is_lawn(stray) or is_bagged_in_time(stray)
+        expect not layout.is_lawn(stray) or is_tidied_within(Yard.nearly_tidy(1, stray), 15)
       })
     }
   }
+}
+
+test "the gardener takes up a diamond of boards first, and is done within eleven minutes" {
+  set_time_limit(10m)
+  var autumn = Yard(1)
+  board_in_diamond(edit autumn)
+  var alone = Routine(autumn)
+  for _ in 0..11 * 60 * 60 {
+    alone.step(edit autumn)
+    expect autumn.boards.spare() == 4 or not autumn.gardener.is_working
+    if autumn.is_tidy() { break }
+  }
+
+  expect autumn.is_tidy() and autumn.leaves.plan == Plan(plan.fixtures())
+}
+
+test "the gardener gets a last leaf whatever boards were up, near it or far off" (seed: u32) {
+  set_time_limit(10m)
+  var dice = Dice(seed)
+  stray = [vec2(4.5, 4.5), vec2(52.5, 62.5), vec2(149.5, 4.5), vec2(130.5, 91.5)][dice.below(4)]
+  var autumn = Yard.nearly_tidy(1, grid.cell_at(stray))
+  while autumn.boards.spare() > 0 {
+    middle = if dice.chance(0.5) { stray } else { vec2(dice.roll(), dice.roll()) * grid.extent }
+    _ = autumn.put_up(Board(middle + dice.scatter(4), middle + dice.scatter(12)))
+  }
+
+  expect is_tidied_within(autumn, 30)
 }

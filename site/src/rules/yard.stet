@@ -210,7 +210,7 @@ fn Yard.work(edit self, request: Request) {
     :blower => blower.blow(edit @air, @gardener)
     :rake if before.is_using(:rake) and request.press == before.press =>
       rake.drag(edit @leaves, before.hand, @gardener.hand, @steps / 60)
-    :rake | :bag => {}
+    :rake | :bag | :boards => {}
   }
 }
 
