@@ -11,6 +11,7 @@ canvas { position: fixed; inset: 0; width: 100%; height: 100%; touch-action: non
 .toolbar { position: fixed; inset: auto 1rem 0.6rem auto; display: flex; flex-wrap: wrap; gap: 0.3rem 0.6rem; justify-content: end; align-items: center; pointer-events: none; }
 .toolbar button { pointer-events: auto; }
 .toolbar [aria-pressed="true"] { background: var(--primary); color: var(--primary-foreground); }
+.spare { min-width: 1.15em; border-radius: 0.6em; font-size: 0.8em; line-height: 1.15; font-weight: 600; text-align: center; color: #10222c; background: #9ed8e0; }
 .hint { margin: 0; max-width: 15rem; font-size: 0.8rem; line-height: 1.25; text-align: end; text-shadow: 0 1px 3px black, 0 0 8px black; }
 canvas:not(:focus-visible) ~ .toolbar .keys { display: none; }
 canvas:focus-visible { outline-offset: -3px; }

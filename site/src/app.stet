@@ -5,6 +5,7 @@ import widgets/shortcuts { Command }
 import widgets/toasts
 import widgets/tooltips
 import ./readouts { Readouts }
+import ./rules/boards { board_count }
 import ./rules/gardener { Tool }
 import ./session { Autumns, FreshAutumns }
 
@@ -16,6 +17,7 @@ table Choice | label: Str | tool: Tool? | hint: Str {
   rake       | "Rake"     | Tool.rake   | "Drag to push leaves along. It shifts the wet ones too."
   bag        | "Bag"      | Tool.bag    | "Press to carry the bag. Herd leaves in: those it's put on go in slowly."
   watch      | "Watch"    | none        | "The gardener is working alone. Press in the yard to take over."
+  boards     | "Boards"   | Tool.boards | "Drag to stand a board. Tap one to take it up."
 }
 
 const commands =
@@ -35,7 +37,12 @@ view Page() {
   <main
     class="dark"
     on.keydown={
-      if @keys.press(event, commands) is some(choice) { choose(choice) }
+      if @keys.press(event, commands) is some(choice) {
+        choose(choice)
+
+        // A board begins where Space goes down, which the yard only hears if it has the focus.
+        if choice == :boards { Window.focus("yard") }
+      }
       if session.hold_arrow(event) { Window.focus("yard") }
     }
     on.keyup={session.release_key(event)}
@@ -49,8 +56,9 @@ view Page() {
       on.pointerdown={session.press(event)}
       on.pointermove={session.follow(event)}
       on.pointerup={session.let_go(event)}
-      on.pointercancel={session.let_go(event)}
+      on.pointercancel={session.lose_pointer(event)}
       on.keydown.space={session.hold_space()}
+      on.keydown.escape={session.cancel_drag()}
       on.blur={session.release_keys()}
     ></canvas>
     if session.has_gpu == false {
@@ -66,9 +74,14 @@ view Page() {
 }
 
 view Toolbar() {
+  live spare = session.latest?.spare_boards else board_count
+
   <footer class="toolbar">
     <p class="hint keys">"Move with the arrow keys, and hold Space to work."</p>
-    <p class="hint">{@chosen.hint}</p>
+    <p class="hint">
+      {@chosen.hint}
+      if @chosen == :boards { " You have {@spare} spare." }
+    </p>
     <div class="segmented" role="group" aria-label="Tool">
       for choice in Choice.all {
         <button
@@ -82,8 +95,10 @@ view Toolbar() {
             :rake => <Icon name={icons.brush_cleaning}/>
             :bag => <Icon name={icons.shopping_bag}/>
             :watch => <Icon name={icons.coffee}/>
+            :boards => <Icon name={icons.fence}/>
           }
           {choice.label}
+          if choice == :boards { <span class="spare" aria-hidden="true">"{@spare}"</span> }
         </button>
       }
     </div>

@@ -18,12 +18,16 @@ const height = 500
 // only draws when a test asks to `look`.
 fn open_yard() -> BrowserTab {
   tab = open_blank_tab()
+  open_yard_in(tab)
+  tab
+}
+
+fn open_yard_in(tab: BrowserTab) {
   tab.add_gpu()
   tab.resize(width, height)
   tab.set_frame_rate(15)
   tab.visit("/")
   tab.set_gpu_drawing(false)
-  tab
 }
 
 fn look(tab: BrowserTab) {
@@ -646,9 +650,150 @@ test "the browser stops asking at the ending, until there's a press in the next 
   expect asks_before_reload(tab) == stage.asks
 }
 
+fn spare_boards(tab: BrowserTab) -> Int {
+  wait(134ms)
+  number_in(tab.texts(css(".spare"))[0])
+}
+
+// Presses and lets go with no frame in between.
+fn flick(tab: BrowserTab, from: Vec2, to: Vec2) {
+  point_at(tab, from)
+  tab.pointer_down()
+  point_at(tab, to)
+  tab.pointer_up()
+}
+
+test "a drag stands a board, a tap close by takes it up, and the page counts the spare ones" {
+  set_time_limit(10m)
+  tab = open_yard()
+  tab.click("Boards")
+  expect spare_boards(tab) == 4
+  flick(tab, vec2(85, 51), vec2(145, 51))
+  expect spare_boards(tab) == 3
+  expect tab.is_visible("Drag to stand a board. Tap one to take it up. You have 3 spare.")
+
+  for miss in [vec2(100, 58), vec2(122, 51)] { flick(tab, miss, miss) }
+  expect spare_boards(tab) == 3
+  flick(tab, vec2(100, 53), vec2(100, 53))
+  expect spare_boards(tab) == 4 and tab.count(css(".toast")) == 0
+}
+
+fn expect_refused(tab: BrowserTab, from: Vec2, to: Vec2, reason: Str) {
+  before = spare_boards(tab)
+  expect not tab.is_visible(reason)
+  flick(tab, from, to)
+  expect spare_boards(tab) == before and tab.is_visible(reason)
+}
+
+test "the page says why a board is refused" {
+  set_time_limit(10m)
+  tab = open_yard()
+  tab.click("Boards")
+  expect_refused(tab, vec2(70, 69), vec2(84, 69), "The hedgehog is in the way.")
+  expect_refused(tab, vec2(155, 10), vec2(170, 10), "A board has to stand on the lawn.")
+  expect_refused(tab, vec2(80, 85), vec2(98, 85), "The bag is in the way.")
+
+  // These shut in a few leaves against the long wall.
+  flick(tab, vec2(57, 57), vec2(73, 57))
+  for x in [F32(57), 73] { flick(tab, vec2(x, 55), vec2(x, 61)) }
+  expect_refused(tab, vec2(59, 59), vec2(71, 59), "The leaves there have nowhere to go.")
+
+  flick(tab, vec2(20, 41), vec2(40, 41))
+  expect spare_boards(tab) == 0
+  expect_refused(tab, vec2(20, 51), vec2(40, 51), "No board is spare. Tap one to take it up.")
+}
+
+table Interruption | leaves_spare: Int {
+  same_choice      | 3
+  rake             | 4
+  rake_and_back    | 4
+  watch            | 4
+  escape           | 4
+  lost_touch       | 4
+}
+
+test "a drag that's cancelled, or ended by another choice, stands no board" {
+  set_time_limit(10m)
+  tab = open_blank_tab()
+  tab.add_touch_screen()
+  open_yard_in(tab)
+  for interruption in Interruption.all.reversed() {
+    tab.press("5")
+    ((x, y), (far_x, far_y)) = (on_screen(vec2(85, 41)), on_screen(vec2(105, 41)))
+    tab.finger_down(css("canvas"), x, y)
+    tab.finger_move(css("canvas"), far_x, far_y)
+    match interruption {
+      :same_choice => tab.press("5")
+      :rake => tab.press("2")
+      :rake_and_back => for key in ["2", "5"] { tab.press(key) }
+      :watch => tab.press("4")
+      :escape => tab.press("escape")
+      :lost_touch => tab.cancel_touch()
+    }
+
+    if interruption != :lost_touch { tab.finger_up() }
+    tab.press("1")
+    expect spare_boards(tab) == interruption.leaves_spare
+  }
+}
+
+// Holds Space, and goes about 18 cells east from where the gardener's hand is.
+fn drag_by_keyboard(tab: BrowserTab) {
+  tab.press("5")
+  tab.key_down("space")
+  tab.key_down("right")
+  wait(400ms)
+  tab.key_up("right")
+}
+
+test "the keyboard alone stands a board, and then the browser asks before the page is left" {
+  set_time_limit(10m)
+  tab = open_yard()
+  drag_by_keyboard(tab)
+  tab.key_up("space")
+  expect spare_boards(tab) == 3
+  expect asks_before_reload(tab)
+}
+
+test "a drag by the keyboard stands no board if the yard loses the focus" {
+  set_time_limit(10m)
+  tab = open_yard()
+  drag_by_keyboard(tab)
+  tab.focus(css(".tree-oak"))
+  tab.key_up("space")
+  expect spare_boards(tab) == 4
+}
+
+fn board_in_diamond(tab: BrowserTab) {
+  tab.click("Boards")
+  corners = [vec2(88, 34), vec2(102, 48), vec2(88, 62), vec2(74, 48)]
+  for k in 0..4 { flick(tab, corners[k], corners[(k + 1) % 4]) }
+  expect spare_boards(tab) == 0
+}
+
+test "on Watch, the gardener takes up the boards" {
+  set_time_limit(10m)
+  tab = open_yard()
+  board_in_diamond(tab)
+  tab.click("Watch")
+  expect becomes_true(3s, () => tab.texts(css(".spare")) == ["4"])
+}
+
+test "the next autumn begins with four boards spare" with Autumns = LastLeafFirst {} {
+  set_time_limit(10m)
+  tab = open_yard()
+  board_in_diamond(tab)
+  play_until(tab, :ending)
+  expect spare_boards(tab) == 0
+  tab.click("Next autumn")
+  wait(500ms)
+  expect spare_boards(tab) == 4
+}
+
 // This is too slow to be a test, so slow/whole_autumn.sh runs it.
 fn watch_whole_autumn() {
   tab = open_yard()
+  board_in_diamond(tab)
   tab.click("Watch")
   wait(1s)
   while number_in(tab.texts(css(".total"))[0]) < 99_880 { wait(2s) }
@@ -656,13 +801,14 @@ fn watch_whole_autumn() {
 
   while not tab.is_visible(ending) { wait(2s) }
   expect tab.texts(css(".total")) == ["100,000 of 100,000 bagged"]
+  expect number_in(tab.texts(css(".ending p"))[0].replace("It took ", "")) < 11
   wait(2s)
   save_picture(tab, "tidy")
 
   tab.click("Next autumn")
   wait(500ms)
   expect not tab.is_visible(ending) and tab.is_visible("Next gust in 45 s")
-  expect number_in(tab.texts(css(".total"))[0]) < 1000
+  expect number_in(tab.texts(css(".total"))[0]) < 1000 and spare_boards(tab) == 4
 }
 
 fn save_picture(tab: BrowserTab, name: Str) {

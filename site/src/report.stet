@@ -8,6 +8,7 @@ pub data TreeCount { key species: Species, hanging: Int, in_yard: Int, bagged: I
 pub data Report {
   trees: List<TreeCount>,
   bagged: Int,
+  spare_boards: Int,
   seconds_to_gust: Int,
   gust_degrees: F32,
   found: List<Species>,
@@ -25,6 +26,7 @@ pub fn Report.of(autumn: Yard) -> Report {
   }
 
   claim result.bagged == autumn.leaves.in_bags.size
+  claim result.spare_boards + autumn.boards.standing.size == 4
 
   // The ending is announced when no leaf is left on a tree or in the yard, and not before.
   claim (result.tidy_after is not none)
@@ -39,6 +41,7 @@ pub fn Report.of(autumn: Yard) -> Report {
       bagged: all.bagged[tree],
     }),
     bagged: all.in_bags.size,
+    spare_boards: autumn.boards.spare(),
     seconds_to_gust: autumn.gusts.seconds_left().ceil().to_int_clamped(),
     gust_degrees: autumn.gusts.angle().to_degrees().round(),
     found: autumn.marks.found.map(tree => Species.all[tree]),

@@ -9,6 +9,7 @@ import widgets/toasts
 import ./picture/framing { Framing }
 import ./picture/picture { Picture }
 import ./report { Report }
+import ./rules/boards { Drag }
 import ./rules/gardener { Request, Tool }
 import ./rules/grid { Cell }
 import ./rules/routine { Routine }
@@ -53,6 +54,11 @@ pub var request = Request { at: vec2(84, 65), press: 1 }
 var pressed_by = Presser.space_bar
 var held_arrows: List<Arrow> = []
 
+// A drag with the boards may begin and end between two frames, so it waits here for the next.
+var drag_start: Vec2? = none
+var finished_drags: List<Drag> = []
+live drag = @drag_start.map(from => Drag { from, to: @request.at })
+
 // While the player is watching, the gardener works alone.
 pub var is_watching = false
 var has_played = false
@@ -75,8 +81,18 @@ fn begin_press(presser: Presser) {
   (@request.is_pressed, @pressed_by) = (true, presser)
   @request.press = @request.press +% 1
   @has_pressed_this_autumn = true
+  if @request.tool == :boards { @drag_start = @request.at }
   take_over()
 }
+
+fn end_press() {
+  if @drag is some(finished) { @finished_drags.push(finished) }
+  cancel_press()
+}
+
+fn cancel_press() { (@request.is_pressed, @drag_start) = (false, none) }
+
+pub fn cancel_drag() { @drag_start = none }
 
 pub fn follow(event: PointerEvent) {
   if @request.is_pressed and @pressed_by != Presser.pointer(event.id) { return }
@@ -85,7 +101,11 @@ pub fn follow(event: PointerEvent) {
 }
 
 pub fn let_go(event: PointerEvent) {
-  if @pressed_by == Presser.pointer(event.id) { @request.is_pressed = false }
+  if @pressed_by == Presser.pointer(event.id) { end_press() }
+}
+
+pub fn lose_pointer(event: PointerEvent) {
+  if @pressed_by == Presser.pointer(event.id) { cancel_press() }
 }
 
 // Returns whether the key was an arrow. With Alt, Ctrl or Meta, it's left to the browser.
@@ -103,13 +123,13 @@ pub fn hold_space() {
 
 pub fn release_key(event: KeyEvent) {
   @held_arrows.retain(arrow => arrow.code != event.key)
-  if event.key == " " and @pressed_by == :space_bar { @request.is_pressed = false }
+  if event.key == " " and @pressed_by == :space_bar { end_press() }
 }
 
 // A key that's let go in another window is never reported.
 pub fn release_keys() {
   @held_arrows.clear()
-  if @pressed_by == :space_bar { @request.is_pressed = false }
+  if @pressed_by == :space_bar { cancel_press() }
 }
 
 // The arrows go by the screen, so they turn with the yard.
@@ -125,16 +145,21 @@ fn steer() {
 }
 
 pub fn choose(tool: Tool) {
+  if tool != @request.tool { cancel_drag() }
   @request.tool = tool
   take_over()
 }
 
 fn take_over() { (@is_watching, @has_played) = (false, true) }
 
-pub fn watch() { @is_watching = true }
+pub fn watch() {
+  cancel_drag()
+  @is_watching = true
+}
 
 pub fn next_autumn() {
   (@year, @latest, @has_pressed_this_autumn) = (@year +% 1, none, false)
+  (@drag_start, @finished_drags) = (none, [])
 }
 
 // An autumn isn't saved, so leaving partway through would throw the player's work away.
@@ -199,6 +224,9 @@ fn play_on_this_gpu(canvas: HTMLCanvasElement, edit autumn: Yard, this_year: u32
     now = await Window.next_frame()
     if @gpus_lost != lost_before or @year != this_year { return }
 
+    for finished in @finished_drags { carry_out(finished, edit autumn) }
+    @finished_drags.clear()
+
     // Steps are all the same length. A hidden tab gets no frames, so the gap is limited.
     seconds = min((now - last_frame) / 1000.0, 4.0 * step_seconds)
     last_frame = now
@@ -214,6 +242,14 @@ fn play_on_this_gpu(canvas: HTMLCanvasElement, edit autumn: Yard, this_year: u32
     graphics.resize_to_display(canvas, most_pixels: most_pixels)
     (width, height) = Window.size()
     shown.draw(canvas, Framing(F32(max(width, 1)), F32(max(height, 1))), autumn, F32(seconds))
+  }
+}
+
+fn carry_out(finished: Drag, edit autumn: Yard) {
+  if finished.board() is some(board) {
+    if autumn.put_up(board) is some(refusal) { toasts.show(refusal.reason, kind: :warning, duration: 3s) }
+  } else {
+    autumn.take_up(finished.from)
   }
 }
 
