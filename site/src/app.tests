@@ -83,6 +83,8 @@ fn is_straw(color: TestColor) -> Bool { color.r > color.g > color.b > 110 }
 
 fn is_blue(color: TestColor) -> Bool { color.b > color.g > color.r + 20 }
 
+fn is_board(color: TestColor) -> Bool { color.b > color.g > color.r + 30 and color.b > 150 }
+
 fn is_steel(color: TestColor) -> Bool { min(color.g, color.b) > color.r + 15 > 130 }
 
 fn is_burlap(color: TestColor) -> Bool {
@@ -746,12 +748,14 @@ fn drag_by_keyboard(tab: BrowserTab) {
   tab.key_up("right")
 }
 
-test "the keyboard alone stands a board, and then the browser asks before the page is left" {
+test "the keyboard alone stands a board, which is drawn, and the browser asks before the page is left" {
   set_time_limit(10m)
   tab = open_yard()
   drag_by_keyboard(tab)
   tab.key_up("space")
   expect spare_boards(tab) == 3
+  look(tab)
+  expect is_board(color_of(tab, vec2(87, 64.5))) and not is_board(color_of(tab, vec2(108, 64.5)))
   expect asks_before_reload(tab)
 }
 
@@ -762,6 +766,45 @@ test "a drag by the keyboard stands no board if the yard loses the focus" {
   tab.focus(css(".tree-oak"))
   tab.key_up("space")
   expect spare_boards(tab) == 4
+}
+
+// How many of twelve points in a row, going east from this one, have a color that passes.
+fn count_along(tab: BrowserTab, from: Vec2, passes: fn(TestColor) -> Bool) -> Int {
+  List.filled_by(12, k => color_of(tab, from + vec2(F32(k), 0))).count(passes)
+}
+
+test "a board shows under a tree, and is gone once it's taken up" {
+  set_time_limit(10m)
+  tab = open_yard()
+  tab.click("Boards")
+  flick(tab, vec2(14, 15), vec2(42, 15))
+  point_at(tab, vec2(84, 60))
+  wait(500ms)
+  look(tab)
+  expect count_along(tab, vec2(22, 14.5), is_board) >= 11
+
+  flick(tab, vec2(28, 15), vec2(28, 15))
+  wait(134ms)
+  look(tab)
+  expect count_along(tab, vec2(22, 14.5), is_board) == 0
+}
+
+fn is_black(color: TestColor) -> Bool { max(max(color.r, color.g), color.b) < 30 }
+
+test "a board's outline is blue while it's marked out, and striped if it would be refused" {
+  set_time_limit(10m)
+  tab = open_yard()
+  tab.click("Boards")
+  point_at(tab, vec2(60, 85))
+  tab.pointer_down()
+  point_at(tab, vec2(80, 85))
+  look(tab)
+  expect count_along(tab, vec2(62, 85), color => color.b > 150) == 12
+
+  point_at(tab, vec2(98, 85))
+  look(tab)
+  expect count_along(tab, vec2(62, 85), is_red) >= 3
+    and count_along(tab, vec2(62, 85), is_black) >= 3
 }
 
 fn board_in_diamond(tab: BrowserTab) {

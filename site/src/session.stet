@@ -241,13 +241,21 @@ fn play_on_this_gpu(canvas: HTMLCanvasElement, edit autumn: Yard, this_year: u32
     publish(Report.of(autumn))
     graphics.resize_to_display(canvas, most_pixels: most_pixels)
     (width, height) = Window.size()
-    shown.draw(canvas, Framing(F32(max(width, 1)), F32(max(height, 1))), autumn, F32(seconds))
+    shown.draw(
+      canvas,
+      Framing(F32(max(width, 1)), F32(max(height, 1))),
+      autumn,
+      @drag,
+      F32(seconds),
+    )
   }
 }
 
 fn carry_out(finished: Drag, edit autumn: Yard) {
   if finished.board() is some(board) {
-    if autumn.put_up(board) is some(refusal) { toasts.show(refusal.reason, kind: :warning, duration: 3s) }
+    if autumn.put_up(board) is some(refusal) {
+      toasts.show(refusal.reason, kind: :warning, duration: 3s)
+    }
   } else {
     autumn.take_up(finished.from)
   }

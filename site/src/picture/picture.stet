@@ -3,6 +3,7 @@ import browser
 import gpu
 import graphics as g
 import shading { Rgb, Vec2, vec2 }
+import ../rules/boards { Drag }
 import ../rules/grid
 import ../rules/plan { Fixture }
 import ../rules/trees { Limb }
@@ -14,6 +15,7 @@ import ./lanterns
 import ./lawn
 import ./light { Light }
 import ./person
+import ./planks { Plank }
 import ./roster
 import ./sacks { Sack, Sacks }
 import ./shadows { Shadows }
@@ -38,6 +40,7 @@ data Scene {
   light: Light,
   tops: Treetops,
   sacks: gpu.Buffer<Sack>,
+  planks: gpu.Buffer<Plank>,
   flying: gpu.Buffer<u32>,
   hanging: gpu.Buffer<u32>,
 }
@@ -52,8 +55,15 @@ pub fn Picture.new(yard: Yard) -> Picture {
   }
 }
 
-// `seconds` is how long it's been since the last frame.
-pub fn Picture.draw(edit self, canvas: HTMLCanvasElement, view: Framing, yard: Yard, seconds: F32) {
+// `drag` is a board that's being marked out. `seconds` is how long it's been since the last frame.
+pub fn Picture.draw(
+  edit self,
+  canvas: HTMLCanvasElement,
+  view: Framing,
+  yard: Yard,
+  drag: Drag?,
+  seconds: F32,
+) {
   @time += seconds
   @foliage.follow(yard.leaves, yard.bag, seconds)
   @sacks.step(yard.leaves, yard.bag, seconds)
@@ -76,6 +86,7 @@ pub fn Picture.draw(edit self, canvas: HTMLCanvasElement, view: Framing, yard: Y
     @draw_ground(edit pass, yard, scene, shade)
     @draw_standing(edit pass, yard, scene, shade)
     @draw_overhead(edit pass, yard, scene)
+    if drag is some(marking) { planks.draw_outline(edit pass, marking, yard, scene.light) }
   })
 
   daylight = scene.light
@@ -93,8 +104,10 @@ fn Picture.scene(self, yard: Yard, pixel: F32) -> Scene {
       wind: yard.gusts.wind(),
       hand: yard.gardener.hand,
       bag: yard.bag.at,
+      boards: treetops.openings(yard.boards),
     },
     sacks: gpu.Buffer.of(@sacks.list(yard.leaves, yard.bag)),
+    planks: gpu.Buffer.of(planks.standing(yard.boards)),
     flying: gpu.Buffer.of(roster.flying(yard.leaves)),
     hanging: gpu.Buffer.of(roster.hanging(yard.leaves)),
   }
@@ -102,6 +115,7 @@ fn Picture.scene(self, yard: Yard, pixel: F32) -> Scene {
 
 fn Picture.cast_shadows(self, edit pass: g.RenderPass, yard: Yard, scene: Scene) {
   buildings.cast(edit pass, @fixtures, scene.light)
+  planks.cast(edit pass, scene.planks, scene.light)
   sacks.cast(edit pass, scene.sacks, scene.light)
   person.cast(edit pass, yard.gardener, yard.air.plan, scene.light)
   scene.tops.cast(edit pass, @limbs, scene.light)
@@ -129,6 +143,7 @@ fn Picture.draw_ground(self, edit pass: g.RenderPass, yard: Yard, scene: Scene, 
 fn Picture.draw_standing(self, edit pass: g.RenderPass, yard: Yard, scene: Scene, shade: Shadows) {
   (daylight, tops) = (scene.light, scene.tops)
   spines.draw(edit pass, yard.hedgehog, shade)
+  planks.draw(edit pass, scene.planks, shade)
   buildings.draw(edit pass, @fixtures, shade)
   lanterns.draw(edit pass, daylight)
   sacks.draw(edit pass, scene.sacks, shade)

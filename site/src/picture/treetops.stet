@@ -2,15 +2,25 @@
 import gpu
 import graphics as g
 import shading { Quad, Vec2, noise, smoothstep, srgb, vec2 }
+import ../rules/boards { Boards, board_count }
 import ../rules/leaves { Tree }
 import ../rules/trees { Limb }
 import ./light { Light }
+import ./planks { Plank }
 import ./shadows
 import ./shapes { Paint }
+import ../rules/plan
 
-// `wind` is the breeze, in cells a second. The treetops are see-through around `hand` and `bag`, so
-// that they don't hide the work.
-pub data Treetops { time: F32, wind: Vec2, hand: Vec2, bag: Vec2 }
+// `wind` is the breeze, in cells a second. The treetops are see-through around `hand`, `bag` and
+// `boards`, so that they don't hide the work.
+pub data Treetops { time: F32, wind: Vec2, hand: Vec2, bag: Vec2, boards: [Plank; board_count] }
+
+// A spare board's is far out of sight.
+pub fn openings(all: Boards) -> [Plank; board_count] {
+  var lines = [Plank { from: vec2(-99, -99), to: vec2(-99, -99) }; board_count]
+  for number, board in all.standing { lines[number] = planks.whole(all, board) }
+  lines
+}
 
 // Where a point is pushed to, at this height. The trunks stand still, and the twigs move most.
 pub fn Treetops.swayed(self, point: Vec2, height: F32) -> Vec2 {
@@ -20,7 +30,18 @@ pub fn Treetops.swayed(self, point: Vec2, height: F32) -> Vec2 {
 }
 
 pub fn Treetops.opacity(self, point: Vec2) -> F32 {
-  0.1 + 0.9 * smoothstep(13, 28, min((point - @hand).length(), (point - @bag).length() + 8))
+  from_work = min((point - @hand).length(), (point - @bag).length() + 8)
+  (0.1 + 0.9 * smoothstep(13, 28, from_work)) * @clear_of_boards(point)
+}
+
+// From 0 right over a board to 1 well away from them all.
+fn Treetops.clear_of_boards(self, point: Vec2) -> F32 {
+  var nearest: F32 = 99
+  for board in @boards {
+    nearest = min(nearest, shapes.stroke(point, board.from, board.to, 0))
+  }
+
+  smoothstep(2.5, 5, nearest)
 }
 
 // A crown is a dome, so the leaves on its sunny side are brighter.
@@ -36,7 +57,8 @@ pub fn Treetops.draw(self, edit pass: g.RenderPass, limbs: gpu.Buffer<Limb>, lig
     limb => quad(@bend(limb)),
     (pixel, limb) => {
       at = pixel.position_2d()
-      paint_limb(@bend(limb), at, light).under(light.falling(at, 0.8)) * (0.4 + @opacity(at) * 0.6)
+      showing = 0.15 + @clear_of_boards(at) * 0.25 + @opacity(at) * 0.6
+      paint_limb(@bend(limb), at, light).under(light.falling(at, 0.8)) * showing
     },
   )
 }
@@ -83,8 +105,18 @@ fn paint_limb(limb: Limb, at: Vec2, light: Light) -> Paint {
   paint
 }
 
-test "the treetops open over the hand and the bag, and nowhere else" {
-  tops = Treetops { time: 0, wind: Vec2.zero(), hand: vec2(30, 20), bag: vec2(150, 70) }
+test "the treetops open over the hand, the bag and a board, and nowhere else" {
+  var all = Boards(plan.Plan([]))
+  all.add(boards.Board(vec2(115, 21), vec2(135, 21)))
+  tops = Treetops {
+    time: 0,
+    wind: Vec2.zero(),
+    hand: vec2(30, 20),
+    bag: vec2(150, 70),
+    boards: openings(all),
+  }
+
+  expect tops.opacity(vec2(120, 23)) == 0 and tops.opacity(vec2(120, 27)) == 1
   expect tops.opacity(vec2(35, 20)) < 0.2 and tops.opacity(vec2(150, 74)) < 0.2
   expect tops.opacity(vec2(76, 22)) == 1
 }
