@@ -318,6 +318,23 @@ test "a bag that's let go on the shed is drawn on the lawn south of it, and take
   expect number_in(tab.texts(css(".total"))[0]) > before
 }
 
+test "a bag that has slid off the long wall is drawn only on the side that it takes from" {
+  set_time_limit(10m)
+  tab = open_yard()
+  tab.click("Bag")
+  look(tab)
+  grass_beyond = count_near(tab, vec2(68, 57.5), is_grass)
+  point_at(tab, vec2(68, 61.6))
+  tab.pointer_down()
+  wait(1s)
+  tab.pointer_up()
+  wait(1s)
+  look(tab)
+  expect is_burlap(color_of(tab, vec2(68, 67.6))) and is_burlap(color_of(tab, vec2(70, 62.7)))
+  expect count_near(tab, vec2(68, 60.7), is_stone) >= 5
+  expect count_near(tab, vec2(68, 57.5), is_grass) == grass_beyond > 0
+}
+
 test "raking over a figure uncovers its pale shape, and the page says so" {
   set_time_limit(10m)
   tab = open_yard()

@@ -8,6 +8,7 @@ import ../rules/grid
 import ../rules/grip { Dampness }
 import ../rules/leaves { Leaf, Leaves, leaf_count }
 import ../rules/marks { Marks }
+import ./mouth { Mouth }
 
 // Leaves that are deeper in a stack than this can't be seen.
 const visible_depth = 7
@@ -58,9 +59,11 @@ pub fn places(all: Leaves, open: Bag) -> List<u32> {
   }
 
   spread = 1.5 + F32(bag.in_open_bag(all)) / F32(bag.capacity) * (bag.radius - 3.2)
+  room = Mouth.of(all.plan, open)
+  heart = room.heart()
   for leaf in top_of_bag(all) {
     offset = direction(random(leaf) * tau) * (random(leaf + 1).sqrt() * spread)
-    words[leaf] = pack(open.at + offset, 0, 0)
+    words[leaf] = pack(open.at + room.squash(heart, offset), 0, 0)
   }
 
   words
