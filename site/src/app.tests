@@ -137,6 +137,26 @@ test "most of the birch's boughs are hidden by its leaves" {
   expect 0 < boughs_showing(tab) < 20
 }
 
+fn brightness(tab: BrowserTab, points: [Vec2]) -> Int {
+  points.map(point => color_of(tab, point)).sum(color => color.r + color.g + color.b)
+}
+
+test "each crown is far brighter than the leaves just past its edge, even on its sunny side" {
+  set_time_limit(10m)
+  tab = open_yard()
+  wait(200ms)
+  look(tab)
+  for tree, crown in trees.crowns() {
+    // These are the outermost leaves toward the north-east, where the crown throws no shadow.
+    perches = List.filled_by(1600, k => crown.perch(tree * 20_000 + k))
+    ways = List.filled_by(12, k => direction(F32(k) * -0.13))
+    edge = ways.filter_map(way => perches.max_by(perch => perch.dot(way)))
+    on_crown = List.filled_by(12, k => edge[k] - ways[k] * 1.5)
+    beyond = List.filled_by(12, k => edge[k] + ways[k] * 2.2)
+    expect brightness(tab, on_crown) * 10 > brightness(tab, beyond) * 14
+  }
+}
+
 // A lantern is drawn over the leaves on the ground, and under those in the air.
 fn leaves_over_lantern(tab: BrowserTab) -> Int {
   List

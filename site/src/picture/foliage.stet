@@ -16,6 +16,9 @@ import ./roster
 import ./shadows
 import ./treetops { Treetops }
 
+const gloom_spacing = 12
+const gloom_radius: F32 = 7
+
 // There's a pose for every leaf, and they stay on the GPU.
 pub type Foliage { atlas: g.Texture, poses: gpu.Buffer<Pose> }
 
@@ -93,6 +96,25 @@ pub fn Foliage.cast(
       (camera.project(at), atlas.uv(leaf, local))
     },
     (pixel, uv, _) => shadows.high(pixel.sample(@atlas, uv).b * 0.9),
+  )
+}
+
+// Darkens the ground under the leaves that are hanging, and a little way out all round, so that a
+// crown stands out from what has fallen from it. A sample of them is enough to give its shape.
+pub fn Foliage.cast_gloom(self, edit pass: g.RenderPass, hanging: gpu.Buffer<u32>, tops: Treetops) {
+  camera = pass.camera
+  pass.draw(
+    :triangles,
+    hanging.size * quads.corners_each,
+    1,
+    :max,
+    (number, _) => {
+      leaf = roster.leaf_of(try hanging.items().get(number / quads.corners_each))
+      if leaf % gloom_spacing != 0 { return none }
+      (at, local) = (@poses.items()[leaf].at, quads.corner(number))
+      (camera.project(at + local * gloom_radius), (local, tops.opacity(at)))
+    },
+    (_, corner, _) => shadows.gloom(smoothstep(1, 0.35, corner.0.length()) * corner.1),
   )
 }
 

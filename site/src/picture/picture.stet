@@ -120,6 +120,7 @@ fn Picture.cast_shadows(self, edit pass: g.RenderPass, yard: Yard, scene: Scene)
   person.cast(edit pass, yard.gardener, yard.air.plan, scene.light)
   scene.tops.cast(edit pass, @limbs, scene.light)
   @foliage.cast(edit pass, scene.hanging, scene.light, scene.tops)
+  @foliage.cast_gloom(edit pass, scene.hanging, scene.tops)
   @foliage.cast(edit pass, scene.flying, scene.light, scene.tops)
 }
 

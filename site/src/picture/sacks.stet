@@ -14,7 +14,14 @@ const burlap = srgb(0xc8a878)
 const toss_seconds: F32 = 1.3
 
 // `fill` runs from 0 to 1, at which the sack is tied.
-pub data Sack { at: Vec2, radius: F32, height: F32, fill: F32, seed: F32 = 0, room: Mouth = Mouth {} }
+pub data Sack {
+  at: Vec2,
+  radius: F32,
+  height: F32,
+  fill: F32,
+  seed: F32 = 0,
+  room: Mouth = Mouth {},
+}
 
 data Toss { from: Vec2, progress: F32 = 0 }
 
@@ -87,7 +94,9 @@ pub fn cast(edit pass: g.RenderPass, sacks: gpu.Buffer<Sack>, light: Light) {
 fn Sack.quad(self) -> Quad { Quad.square(@at, @radius + 2) }
 
 // A tied sack keeps its shape.
-fn Sack.past_room(self, offset: Vec2) -> F32 { if @fill < 1 { @room.outside(offset) } else { -99 } }
+fn Sack.past_room(self, offset: Vec2) -> F32 {
+  if @fill < 1 { @room.outside(offset) } else { -99 }
+}
 
 fn Sack.paint(self, point: Vec2, light: Light) -> Paint {
   var paint = Paint { pixel: light.pixel }

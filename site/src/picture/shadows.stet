@@ -8,12 +8,15 @@ import ../rules/leaves { Leaves }
 import ./light { Light }
 
 // In `map`, red is the shadow of low things, which only falls on the ground, and green is that of
-// high ones, which falls on everything. `relief` has a pixel for each cell, with its depth in red.
+// high ones, which falls on everything. Blue is the gloom under a crown, which keeps off the sky's
+// light too. `relief` has a pixel for each cell, with its depth in red.
 pub data Shadows { light: Light, camera: Camera2d, map: g.Texture, relief: g.Texture }
 
 pub fn low(darkness: F32) -> Rgba { rgba(darkness, 0, 0, 0) }
 
 pub fn high(darkness: F32) -> Rgba { rgba(0, darkness, 0, 0) }
+
+pub fn gloom(darkness: F32) -> Rgba { rgba(0, 0, darkness, 0) }
 
 // `cast` draws the shadows of solid things, with the blend :max.
 pub fn Shadows.new(
@@ -72,5 +75,6 @@ pub fn Shadows.on_ground(self, point: Vec2) -> Rgb {
   behind_pile = smoothstep(3, 12, @depth(point - @light.shadow * 5) - depth)
   facing = 1 + (slope * 0.22).tanh() * (if slope > 0 { 0.5 } else { 0.85 })
   open = (1 - saturate(cast.r)) * (1 - cast.g) * (1 - behind_pile * 0.7)
-  @light.falling(point, open * facing) * (0.94 + smoothstep(4, 40, depth) * 0.2 - cast.g * 0.2)
+  brightness = (0.94 + smoothstep(4, 40, depth) * 0.2 - cast.g * 0.2) * (1 - cast.b * 0.72)
+  @light.falling(point, open * facing) * brightness
 }
