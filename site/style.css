@@ -8,12 +8,14 @@ canvas { position: fixed; inset: 0; width: 100%; height: 100%; touch-action: non
 .notice { position: fixed; margin: 1rem; }
 
 /* Only the buttons take the pointer, so that the yard can be worked right up to the edge. */
-.toolbar { position: fixed; inset: auto 1rem 0.6rem auto; display: flex; flex-wrap: wrap; gap: 0.3rem 0.6rem; justify-content: end; align-items: center; pointer-events: none; }
+.toolbar { position: fixed; inset: auto 1rem 0.6rem; display: flex; gap: 0.3rem 0.6rem; justify-content: end; align-items: center; pointer-events: none; }
+.toolbar .segmented { flex: none; }
 .toolbar button { pointer-events: auto; }
 .toolbar [aria-pressed="true"] { background: var(--primary); color: var(--primary-foreground); }
 .spare { min-width: 1.15em; border-radius: 0.6em; font-size: 0.8em; line-height: 1.15; font-weight: 600; text-align: center; color: #10222c; background: #9ed8e0; }
-.hint { margin: 0; max-width: 15rem; font-size: 0.8rem; line-height: 1.25; text-align: end; text-shadow: 0 1px 3px black, 0 0 8px black; }
+.hint { margin: 0; max-width: 18rem; padding: 0.15rem 0.6rem; border-radius: 0.5rem; font-size: 0.8rem; line-height: 1.25; text-align: center; background: #201a12dd; }
 canvas:not(:focus-visible) ~ .toolbar .keys { display: none; }
+canvas:focus-visible ~ .toolbar .hint { max-width: 28rem; }
 canvas:focus-visible { outline-offset: -3px; }
 
 .readouts { position: fixed; inset: 0 0 auto; display: flex; white-space: nowrap; gap: 0.2rem 1.5rem; align-items: center; padding: 0.45rem 1rem 0.8rem; font-size: 0.85rem; font-variant-numeric: tabular-nums; text-shadow: 0 1px 3px black; background: linear-gradient(#0009, transparent); pointer-events: none; }
@@ -45,7 +47,8 @@ canvas:focus-visible { outline-offset: -3px; }
 @media (max-width: 62rem) {
   .readouts { gap: 0.2rem 0.8rem; justify-content: space-between; padding-top: 0.2rem; }
   .readouts h1 { display: none; }
-  .hint { max-width: 12rem; font-size: 0.7rem; }
+  .hint { font-size: 0.7rem; }
+  .toolbar button { gap: 0.25rem; padding-inline: 0.4rem; font-size: min(0.8rem, 3.5vw); }
 }
 
 @media (max-width: 46rem) {
@@ -54,7 +57,12 @@ canvas:focus-visible { outline-offset: -3px; }
   .trees { order: 1; width: 100%; }
   .trees li { flex: 1; }
   .toolbar { inset-inline: 0.5rem; justify-content: center; }
-  .hint { max-width: none; width: 100%; text-align: center; }
+}
+
+@media (max-width: 640px) {
+  .toolbar { flex-direction: column; inset: auto 0.25rem 0.3rem; gap: 0.2rem; }
+  .toolbar button { padding-inline: 1.2vw; }
+  .hint { max-width: none; }
   .toasts { --toasts-inset: auto 1rem 5.5rem auto; }
 }
 

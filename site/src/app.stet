@@ -15,7 +15,7 @@ with Autumns = FreshAutumns {}
 table Choice | label: Str | tool: Tool? | hint: Str {
   blower     | "Blower"   | Tool.blower | "Hold to blow, and sweep from side to side. Wet leaves hang on."
   rake       | "Rake"     | Tool.rake   | "Drag to push leaves along. It shifts the wet ones too."
-  bag        | "Bag"      | Tool.bag    | "Press to carry the bag. Herd leaves in: those it's put on go in slowly."
+  bag        | "Bag"      | Tool.bag    | "Press to carry the bag. It takes strays at once, but a pile is slow unless herded in."
   watch      | "Watch"    | none        | "The gardener is working alone. Press in the yard to take over."
   boards     | "Boards"   | Tool.boards | "Drag to stand a board. Tap one to take it up."
 }
@@ -77,10 +77,12 @@ view Toolbar() {
   live spare = session.latest?.spare_boards else board_count
 
   <footer class="toolbar">
-    <p class="hint keys">"Move with the arrow keys, and hold Space to work."</p>
     <p class="hint">
-      {@chosen.hint}
-      if @chosen == :boards { " You have {@spare} spare." }
+      <span class="keys">"Move with the arrow keys, and hold Space to work. "</span>
+      <span>
+        {@chosen.hint}
+        if @chosen == :boards { " You have {@spare} spare." }
+      </span>
     </p>
     <div class="segmented" role="group" aria-label="Tool">
       for choice in Choice.all {

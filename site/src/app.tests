@@ -298,7 +298,9 @@ test "leaves that are bagged are counted for their tree, and a full bag goes out
   set_time_limit(10m)
   tab = open_yard()
   tab.click("Bag")
-  expect tab.is_visible("Press to carry the bag. Herd leaves in: those it's put on go in slowly.")
+  expect tab.is_visible(
+    "Press to carry the bag. It takes strays at once, but a pile is slow unless herded in."
+  )
   press_in_yard(tab, vec2(140, 78))
   tab.click("Rake")
   for y in [F32(86), 74] {
@@ -422,7 +424,7 @@ test "on a phone the yard is turned, the controls fit, and a second finger is ig
 fn expect_lawn_uncovered(tab: BrowserTab, across: Int, down: Int) {
   tab.resize(across, down)
   framing = Framing(F32(across), F32(down))
-  for part in [css(".segmented"), css(".trees")] {
+  for part in [css(".segmented"), css(".hint"), css(".trees")] {
     box = tab.bounding_box(part)
     for y in [box.y, box.y + box.height] {
       expect not flight.is_inside_boundary(framing.point_at(vec2(0.5, F32(y) / F32(down))))
@@ -441,8 +443,27 @@ test "the controls keep off the lawn in a window of any shape" {
   set_time_limit(10m)
   tab = open_yard()
   wait(200ms)
-  for across in [320, 390, 667, 740, 1000, 1366] {
+
+  // The bag's hint is the longest.
+  tab.click("Bag")
+  for across in [320, 390, 640, 641, 667, 740, 1000, 1366] {
     for down in [300, 480, 667, 1024, 1400] { expect_lawn_uncovered(tab, across, down) }
+  }
+}
+
+test "each hint and all five buttons fit a phone that's 360 pixels wide" {
+  set_time_limit(10m)
+  tab = open_yard()
+  tab.resize(360, 640)
+  wait(200ms)
+  for choice in Choice.all {
+    tab.click(choice.label)
+    expect_lawn_uncovered(tab, 360, 640)
+    for part in [css(".segmented"), css(".hint")] { expect not tab.overflows_horizontally(part) }
+    for box in Choice.all.map(one => tab.bounding_box(one.label))
+        + [tab.bounding_box(css(".hint"))] {
+      expect box.x >= 0.0 and box.x + box.width <= 360.0 and box.y + box.height <= 640.0
+    }
   }
 }
 

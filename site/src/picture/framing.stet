@@ -16,17 +16,25 @@ pub data Framing { camera: Camera2d, is_turned: Bool }
 pub fn Framing.new(width: F32, height: F32) -> Framing {
   aspect = max(width, height) / max(min(width, height), 1)
   is_turned = height >= width
-  free_share = max(1 - 2 * controls_height(width, is_turned) / max(height, 1), 0.5)
+  top = min(controls_height(width, is_turned) / max(height, 1), 0.25)
+  bottom = top + min(hint_height(width) / max(height, 1), 0.15)
+  free_share = 1 - top - bottom
   clear_of_controls =
     (if is_turned { lawn_reach.x / aspect } else { lawn_reach.y }) * 2 / free_share
   size = vec2(aspect, 1) * max(max(needed.y, needed.x / aspect), clear_of_controls)
-  Framing { camera: Camera2d { top_left: middle - size * 0.5, size }, is_turned }
+  lift = (if is_turned { vec2(size.x, 0) } else { vec2(0, size.y) }) * ((bottom - top) / 2)
+  Framing { camera: Camera2d { top_left: middle + lift - size * 0.5, size }, is_turned }
 }
 
 // The pixels that style.css needs at the top and the bottom of the window. In a wide one, the
 // readouts fit on one line and the buttons lie over the lane.
 fn controls_height(width: F32, is_turned: Bool) -> F32 {
   if width > 736 and not is_turned { 40 } else { 52 }
+}
+
+// In a narrow window, the hint is above the buttons and not beside them.
+fn hint_height(width: F32) -> F32 {
+  if width <= 640 { 24 } else { 0 }
 }
 
 // The place in the camera's picture for a place in the window. Both run from (0, 0) to (1, 1).
