@@ -44,9 +44,7 @@ pub spec fn takes_only_in_reach(open: Bag, before: Leaves, after: Leaves) -> Boo
 // lawn between them.
 spec fn is_in_reach(middle: Vec2, all: Leaves, leaf: Leaf) -> Bool {
   (any cell in 0..grid.cell_count {
-    all.stacks[cell].has(leaf)
-      and (grid.center(cell) - middle).length() <= 6
-      and all.plan.is_all_lawn(middle, grid.center(cell))
+    all.stacks[cell].has(leaf) and is_cell_in_reach(middle, all.plan, cell)
   })
     or any flier in all.aloft {
       flier.leaf == leaf
@@ -54,6 +52,10 @@ spec fn is_in_reach(middle: Vec2, all: Leaves, leaf: Leaf) -> Bool {
         and (flier.flight.at - middle).length() <= 8.5
         and all.plan.is_all_lawn(middle, flier.flight.at)
     }
+}
+
+spec fn is_cell_in_reach(middle: Vec2, layout: Plan, cell: Cell) -> Bool {
+  (grid.center(cell) - middle).length() <= 6 and layout.is_all_lawn(middle, grid.center(cell))
 }
 
 pub fn Bag.step(edit self, edit all: Leaves, edit dice: Dice, holder: Gardener) {
@@ -132,6 +134,7 @@ fn Bag.swallow(edit self, edit all: Leaves, edit dice: Dice) {
   var stale = List<Cell>()
   grid.each_cell_near(@at, radius, cell => {
     invariant takes_only_in_reach(self, old all, all) and lies_as_before(old all, all)
+    invariant every one in stale { is_cell_in_reach(@at, (old all.plan), one) }
 
     if all.depth(cell) == 0 or not all.plan.is_all_lawn(@at, grid.center(cell)) { return }
     for _ in 0..=all.depth(cell) / 12 {

@@ -1,6 +1,6 @@
 // Makes room for a board, by pushing the leaves out from under it.
 import ./grid { Cell, cell_count }
-import ./leaves { Flier, Leaves }
+import ./leaves { Flier, Leaves, keeps_pens, only_shifts }
 import ./plan { Plan, are_joined }
 
 const sides: [(Int, Int); 4] = [(0, -1), (0, 1), (-1, 0), (1, 0)]
@@ -8,7 +8,9 @@ const sides: [(Int, Int); 4] = [(0, -1), (0, 1), (-1, 0), (1, 0)]
 // The nearest cell that will still be lawn, going only over what's lawn now. That's usually at the
 // board's side, but a leaf in a tight corner is pushed along its length.
 fn way_out(now: Plan, next: Plan, start: Cell) -> Cell? {
-  claim if result is some(exit) { next.is_lawn(exit) and are_joined(now, start, exit) }
+  claim if result is some(exit) {
+    now.is_lawn(exit) and next.is_lawn(exit) and are_joined(now, start, exit)
+  }
 
   var reached: List<Cell> = [start], done = 0
   while done < reached.size {
@@ -46,6 +48,11 @@ pub fn has_room(all: Leaves, next: Plan) -> Bool {
 // Pushes aside the leaves that would be in a wall of the next plan, and then changes to it.
 pub fn make_room(edit all: Leaves, take next: Plan) {
   proved require has_room(all, next)
+  claim identical(all.plan, next)
+  claim keeps_pens(old all, all) and only_shifts(old all, all)
+  claim every cell in 0..cell_count {
+    if next.is_lawn(cell) { (old all.stacks)[cell].is_prefix_of(all.stacks[cell]) }
+  }
 
   for cell in 0..cell_count {
     if all.depth(cell) == 0 or next.is_lawn(cell) { continue }
@@ -53,6 +60,17 @@ pub fn make_room(edit all: Leaves, take next: Plan) {
   }
 
   for slot in 0..all.aloft.size {
+    invariant all.aloft.size == (old all.aloft).size
+    invariant every k, flier in old all.aloft {
+      if k < slot and is_in_the_way(flier, next) {
+        all.aloft[k].leaf == flier.leaf
+          and identical(all.aloft[k].flight.height, flier.flight.height)
+          and next.is_lawn(all.aloft[k].flight.cell())
+      } else {
+        identical(all.aloft[k], flier)
+      }
+    }
+
     if not is_in_the_way(all.aloft[slot], next) { continue }
     exit = way_out(all.plan, next, all.aloft[slot].flight.cell())
     all.nudge(slot, exit else panic("there's room for each flier"))

@@ -25,7 +25,7 @@ pub fn Flight.cell(self) -> Cell { grid.cell_at(@at) }
 
 pub fn Flight.is_above_walls(self) -> Bool { @height > wall_height }
 
-spec fn is_low_over_lawn(flight: Flight, plan: Plan) -> Bool {
+pub spec fn is_low_over_lawn(flight: Flight, plan: Plan) -> Bool {
   not flight.is_above_walls() and plan.is_lawn(flight.cell())
 }
 

@@ -1,7 +1,7 @@
 // Where every leaf is. Other modules can only move a leaf through these methods, so the rules here
 // hold whatever the wind, the tools or the weather ask for.
 import ./air { Air, beats }
-import ./flight { Flight, is_low_in }
+import ./flight { Flight, is_low_in, is_low_over_lawn }
 import ./grid { Cell, cell_count }
 import ./grip { Dampness }
 import ./plan { Plan, are_joined, is_pen }
@@ -96,6 +96,22 @@ pub spec fn keeps_pens(before: Leaves, after: Leaves) -> Bool {
 // Whether no leaf has dried by more than this.
 pub spec fn dries_at_most(before: Leaves, after: Leaves, most: Int) -> Bool {
   every leaf in 0..leaf_count { after.dampness[leaf] >= before.dampness[leaf] - most }
+}
+
+// Whether leaves have only been moved sideways: none has been dropped, lifted, landed, bagged or
+// dried, and none that was flying low over the lawn is now in a wall.
+pub spec fn only_shifts(before: Leaves, after: Leaves) -> Bool {
+  after.hanging == before.hanging
+    and after.in_bags == before.in_bags
+    and after.dampness == before.dampness
+    and after.aloft.size == before.aloft.size
+    and every slot, flier in before.aloft {
+      after.aloft[slot].leaf == flier.leaf
+        and identical(after.aloft[slot].flight.height, flier.flight.height)
+        and if is_low_over_lawn(flier.flight, before.plan) {
+          is_low_over_lawn(after.aloft[slot].flight, after.plan)
+        }
+    }
 }
 
 pub fn Leaves.new(take plan: Plan) -> Leaves {
@@ -222,6 +238,7 @@ pub fn Leaves.push_stack(edit self, from: Cell, to: Cell) {
 // Moves a flier sideways, just far enough to be over the same patch as a cell.
 pub fn Leaves.nudge(edit self, slot: Size, to: Cell) {
   proved require slot < @aloft.size and are_joined(@plan, @aloft[slot].flight.cell(), to)
+  claim grid.patch_of(@aloft[slot].flight.cell()) == grid.patch_of(to)
 
   @aloft[slot].flight.at = grid.nearest_in(grid.patch_of(to), @aloft[slot].flight.at)
 }

@@ -140,8 +140,12 @@ pub fn Plan.is_open_to_country(self, goal: Patch) -> Bool {
 
   var is_seen = List.filled(patch_count, false), waiting: List<Patch> = [0]
   while waiting.pop() is some(patch) {
+    invariant every one in waiting { not @is_wall(one) and is_in_no_room(self, one) }
+
     if patch == goal { return true }
     for stride in [1, -1, patch_columns, -patch_columns] {
+      invariant every one in waiting { not @is_wall(one) and is_in_no_room(self, one) }
+
       next = Patch.of(patch + stride) else continue
       if is_seen[next] or @is_wall(next) { continue }
       is_seen[next] = true

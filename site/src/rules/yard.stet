@@ -15,7 +15,7 @@ import ./gardener { Gardener, Request }
 import ./gusts { Gusts }
 import ./grid { Cell }
 import ./hedgehog { Hedgehog }
-import ./leaves { Leaves, dries_at_most, keeps_pens }
+import ./leaves { Leaves, dries_at_most, keeps_pens, only_shifts }
 import ./marks { Marks }
 import ./plan { Plan, has_lawn, is_in_no_room, is_outside }
 import ./rake
@@ -72,8 +72,26 @@ pub type Yard {
   }
   // Nor can it have been dried out just before, since a sodden leaf takes at least 30 steps to dry.
   claim every pub method { dries_at_most(old @leaves, @leaves, 2) }
-  // No low leaf crosses a wall or a fence, whatever the tools, the wind and the hedgehog do.
+  // No low leaf crosses a wall, a fence or a board, whatever the tools, the wind and the hedgehog
+  // do.
   claim every pub method { keeps_pens(old @leaves, @leaves) }
+  // Putting a board up or taking it up never lifts, bags or dries a leaf, and disturbs none that
+  // lies on the lawn that's left.
+  claim every pub method except [step] {
+    only_shifts(old @leaves, @leaves) and every cell in 0..grid.cell_count {
+      if @leaves.plan.is_lawn(cell) {
+        (old @leaves.stacks)[cell].is_prefix_of(@leaves.stacks[cell])
+      }
+    }
+  }
+  // Nor does it move the bag or the hedgehog, or leave either one in a wall.
+  claim every pub method except [step] {
+    identical(@bag, old @bag)
+      and identical(@hedgehog, old @hedgehog)
+      and every at in [@bag.at, @hedgehog.at] {
+        if (old @leaves.plan).is_lawn(grid.cell_at(at)) { @leaves.plan.is_lawn(grid.cell_at(at)) }
+      }
+  }
   // No tool or weather bags a leaf, unless it began the step within reach of the bag on the ground.
   claim every pub method { takes_only_in_reach(@bag, old @leaves, @leaves) }
   // The leaves aren't swapped for others: the bags keep what they have, and no tree gets any back.
@@ -142,6 +160,13 @@ pub fn Yard.refusal(self, board: Board) -> Refusal? {
 
 // Stands a board, or says why not.
 pub fn Yard.put_up(edit self, take board: Board) -> Refusal? {
+  claim result == (old self).refusal(board)
+  claim if result is none {
+    identical(@boards.standing, old @boards.standing + [board])
+  } else {
+    identical(self, old self)
+  }
+
   if @refusal(board) is some(refusal) { return refusal }
   clearing.make_room(edit @leaves, @leaves.plan.walled(board.patches))
   @air.replan(@leaves.plan)
@@ -152,6 +177,9 @@ pub fn Yard.put_up(edit self, take board: Board) -> Refusal? {
 
 // Takes up the board that a tap at this point would, if there is one.
 pub fn Yard.take_up(edit self, point: Vec2) {
+  claim identical(@leaves.stacks, old @leaves.stacks)
+    and identical(@leaves.aloft, old @leaves.aloft)
+
   number = @boards.tapped(point) else return
   @boards.remove(number)
   @leaves.replan(@boards.plan())
