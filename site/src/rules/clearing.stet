@@ -74,6 +74,7 @@ pub fn make_room(edit all: Leaves, take next: Plan) {
     if not is_in_the_way(all.aloft[slot], next) { continue }
     exit = way_out(all.plan, next, all.aloft[slot].flight.cell())
     all.nudge(slot, exit else panic("there's room for each flier"))
+    prove next.is_lawn(all.aloft[slot].flight.cell())
   }
 
   all.replan(next)

@@ -17,7 +17,7 @@ import ./grid { Cell }
 import ./hedgehog { Hedgehog }
 import ./leaves { Leaves, dries_at_most, keeps_pens, only_shifts }
 import ./marks { Marks }
-import ./plan { Plan, has_lawn, is_in_no_room, is_outside }
+import ./plan { Plan, has_lawn, is_in_no_room, is_outside, is_walled_in }
 import ./rake
 import ./trees { Crown }
 
@@ -184,6 +184,11 @@ pub fn Yard.take_up(edit self, point: Vec2) {
   @boards.remove(number)
   @leaves.replan(@boards.plan())
   @air.replan(@leaves.plan)
+
+  // No wall is new, so the whirlwind can't have been shut in.
+  prove every room: Set<Int> {
+    if is_walled_in(@air.plan, room) { is_walled_in(old @air.plan, room) }
+  }
 }
 
 // Moves the yard on by a sixtieth of a second.
