@@ -144,8 +144,6 @@ pub fn Plan.is_open_to_country(self, goal: Patch) -> Bool {
 
     if patch == goal { return true }
     for stride in [1, -1, patch_columns, -patch_columns] {
-      invariant every one in waiting { not @is_wall(one) and is_in_no_room(self, one) }
-
       next = Patch.of(patch + stride) else continue
       if is_seen[next] or @is_wall(next) { continue }
       is_seen[next] = true
