@@ -673,3 +673,38 @@ test "a gust still has its whirlwind if the place that it starts from was boarde
 
   expect is_whirling(yard)
 }
+
+// How many in a hundred of a dry pile's leaves are bagged by blowing at it from 36 cells off.
+fn share_blown_in(has_funnel: Bool) -> Int {
+  var yard = Yard { ..empty_yard(), bag: Bag { at: vec2(124, 46) } }
+  grid.each_cell_near(vec2(88, 46), 5, cell => heap(edit yard.leaves, cell, 8))
+  count = lying(yard)
+  if has_funnel {
+    stand(edit yard, vec2(96, 36), vec2(124, 40))
+    stand(edit yard, vec2(96, 56), vec2(124, 52))
+  }
+
+  yard.gardener = Gardener(vec2(70, 46), vec2(1, 0))
+  for k in 0..10 * 60 {
+    at = vec2(81 + F32(k) / 30, 46 + (F32(k) * 0.09).sin() * 3.5)
+    yard.step(Request { at, is_pressed: true })
+  }
+
+  yard.leaves.bagged[0] * 100 / count
+}
+
+test "from 36 cells off, over half of a pile is blown into the bag, but only through a funnel" {
+  set_time_limit(10m)
+  expect share_blown_in(false) < 50 < share_blown_in(true)
+}
+
+test "a board pushes aside a stack of all 100,000 leaves" {
+  set_time_limit(10m)
+  var yard = empty_yard()
+  for tree in 0..leaves.tree_count {
+    heap(edit yard.leaves, grid.cell(100, 50), 20_000, tree: tree)
+  }
+
+  stand(edit yard, vec2(85, 51), vec2(115, 51))
+  expect yard.leaves.depth(grid.cell(100, 49)) == leaves.leaf_count
+}
