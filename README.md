@@ -20,22 +20,25 @@ Choose with the buttons, or the keys 1 to 5:
   blown into its reach, or fall or slump there, go in at once. Those that were already lying there,
   and haven't moved since, go in at 100 a second in all, which is quick enough for a few strays. It
   takes nothing from behind a wall, a fence, a board, a trunk or the shed. If it's let go on one of
-  those, it slides to the nearest lawn. Each full one goes out to the lane.
+  those, it slides to the nearest lawn, and is drawn squashed against it on the side that it takes
+  from. Each full one goes out to the lane.
 - **Watch.** The gardener takes up any boards, and then does the whole yard alone, in eight to ten
   minutes. That also begins if a visitor does nothing for the first few seconds.
 - **Boards.** There are four, for funnels, windbreaks and pens, and each autumn begins with none up.
   Drag to mark a straight line of up to 30 cells, and let go to stand a board on it. An outline
-  shows the line, and whether it would be refused. A drag that's cancelled, or ended by another
-  choice, does nothing. One of under 4 cells is a tap, which takes up the nearest board within 3
-  cells of where it began.
+  shows the line, and whether it would be refused. A drag does nothing if it's ended by another
+  choice or cancelled, as it is by Escape. One of under 4 cells is a tap, which takes up the nearest
+  board within 3 cells of where it began. The button shows how many are spare.
 
 A standing board is a solid wall to the air, the leaves, the tools and the hedgehog, though the
 gardener steps over it. A whirlwind that's boarded in dies away, and so does one that has a board
 put on its eye. A board stands only on the lawn, and meets whatever else is on its line with no gap.
-Where two cross, the place is solid until both are taken up. Leaves that lie or fly low where it
-goes up are pushed to the nearest lawn beside it, along its length if need be. It's refused if none
-is spare, if none of it is on the lawn, if it would stand on the hedgehog or the middle of the bag,
-or if leaves under it have nowhere to go. The page then says why, and nothing changes.
+A fence there still lets air through. Where two boards cross or overlap, the place is solid until
+both are taken up. Leaves that lie or fly low where one goes up are pushed to the nearest lawn beside
+it, along its length if need be. To the bag, those have moved, but leaves that a board only hid from
+it haven't. A board is refused if none is spare, if none of it is on the lawn, if it would stand on
+the hedgehog or the middle of the bag, or if leaves under it have nowhere to go. The page then says
+why, and nothing changes.
 
 There's no way to lose. A gust is a setback and not a deadline: whatever isn't bagged by then may be
 scattered again. Once every leaf is bagged, you can start another autumn.
@@ -56,23 +59,31 @@ These are proved. Most are claims on the types in [leaves.stet](site/src/rules/l
 about a whole step of the yard, so they also cover a tool or a kind of weather that's added later.
 
 - **Each tree's 20,000 leaves are all on its branches, in the yard or in a bag.** Every single leaf
-  is in exactly one place, and none gets out of a bag or back onto its tree. None lies in a wall or
-  a fence. The counts that the page is given are the true ones, and it's told of the ending just
-  when no leaf is left on a tree or in the yard.
+  is in exactly one place, and none gets out of a bag or back onto its tree. None lies in a wall, a
+  fence or a board. The counts that the page is given are the true ones, and it's told of the ending
+  just when no leaf is left on a tree or in the yard.
 - **A leaf lifts only when it's uppermost and the wind beats its dampness.** Nothing else takes a
   leaf from the ground into the air. The wind is that of the yard's own air in the leaf's own patch,
   at its true speed with no rounding. The dampness is what the leaf began that step with, and no
   step dries a leaf by more than 2, out of a sodden leaf's 60. Raking and bagging take leaves from
   the top too, but need no wind.
+- **A standing board is a wall, and the yard's own walls and fences never change.** The walls that
+  the air and the leaves meet are always the yard's own, and the lawn under each standing board. A
+  board is on an unbroken row of patches from one of its ends to the other. So each rule here about
+  walls holds for boards too. There are never more than four.
 - **No air blows through a solid wall.** The flow through every side of a wall is always zero, and
   the air and the leaves meet the same walls. If a space is walled in and its air is still, then it
   stays still, whatever the breeze, the gusts, the whirlwind and the blower do. It can be stirred
   only if the gardener is in it or on top of a wall.
 - **No low leaf crosses a wall or a fence.** A leaf that's lying or flying lower than the walls
   never gets out of a part of the lawn that they close in, or into one, even where two only touch
-  at a corner. That holds for the rake, the wind, the hedgehog and a slumping pile. Each slide, and
-  each move of a low flight, goes no farther than a neighboring patch, and keeps to the lawn. Only a
-  leaf that's falling from a tree goes over.
+  at a corner. That holds for the rake, the wind, the hedgehog, a slumping pile and a board that's
+  going up. Each slide, and each move of a low flight, goes no farther than a neighboring patch, and
+  keeps to the lawn. Only a leaf that's falling from a tree goes over. The hedgehog can't walk out of
+  such a place either.
+- **Putting a board up or taking it up never loses, lifts, bags, wets or dries a leaf.** No lying
+  leaf moves but those under the new board, and no low one is left in it. It never stands on the
+  middle of the bag or of the hedgehog. A board that's refused changes nothing.
 - **No leaf is bagged unless it's within reach of the bag on the ground, with nothing but lawn
   between them.** That goes by where the leaf was as the step began. The bag reaches 6 cells from its
   middle for a lying leaf, which counts as being in the middle of its cell, and 8.5 for one that's
@@ -80,14 +91,22 @@ about a whole step of the yard, so they also cover a tool or a kind of weather t
 - **A bag that has been put down comes to rest with its middle on the lawn.** Nothing moves it from
   there until it's picked up.
 
-The rule on low leaves relies on one thing that's checked on every call: that a lifted leaf starts
-its flight low, and over its own stack. If it didn't, the page would panic.
+The rules on low leaves and on boards rely on two things that are checked on every call: that a
+lifted leaf starts its flight low and over its own stack, and that each leaf under a board that
+wasn't refused has somewhere to go. If either failed, the page would panic.
 
-The claims about closed-in spaces hold for any plan, though this yard's inner walls close nothing
-in. Air and leaves go round their ends.
+The claims about closed-in spaces hold for any plan. This yard's inner walls close nothing in by
+themselves, but boards can. Air and leaves go round the ends of any that don't.
 
 These are only tested:
 
+- What a drag or a tap does, when a board is refused and why, and that its patches are those on the
+  straight line. That the leaves under it go to the lawn beside it, and never across a wall or a
+  board which doesn't close a space in.
+- That a boarded-in whirlwind dies away, and no other does. It's proved only that its eye is never
+  in a walled-in space.
+- That a leaf which comes down on a board gets off it, and what a windbreak or a funnel is worth.
+- How fast the bag takes leaves, and which of them count as having moved.
 - That the blower always moves air once the gardener has reached a pointer on the lawn, and which
   side of a wall that air comes out on.
 - That the blower can't be poked through a wall which doesn't close a space in. The whirlwind goes
@@ -103,21 +122,23 @@ These are only tested:
 - How the air turns corners, how leaves fly and piles slump, the gusts, and the hedgehog.
 - Where the grass is pale. It's proved only that one cell's mark grows while it's covered, up to a
   limit, and never while it's bare. That the giant leaves stand out above that limit is tested.
-- That the gardener, left alone, bags every leaf, and gets a last one from round any corner.
+- That the gardener, left alone, takes up the boards and bags every leaf, and gets a last one from
+  round any corner.
 - The picture, and how the page shows its figures. The tests open the page on a GPU, and look for
   leaves on the ground, in the air, on a tree and in the bag, for the gardener, the rake, the bags,
-  the buildings, a lantern, a shadow, a pale shape, the hedgehog, and a nozzle that stops short of a
-  wall.
-- The keyboard, and that the buttons and the trees' bars keep off the lawn, at the usual text size.
+  the buildings, a lantern, a shadow, a pale shape, the hedgehog, a nozzle that stops short of a
+  wall, a board under a tree, its outline, a bag against a wall, and the edges of the crowns.
+- The keyboard, and that the buttons, the hint and the trees' bars keep off the lawn, at the usual
+  text size. The extra line of hint for someone who's using the keyboard may overlap it.
 - The ending and the start of the next autumn, by the button or for someone who's only watching.
   Those tests skip to the last leaf, and only the slow script watches the page for a whole autumn.
 - When the browser asks before the page is reloaded or left. A test's tab always agrees to go, so
   closing it, and that the autumn goes on for someone who stays, were only tried once, in Chromium.
 
-Some of the picture has only been looked at: night and mist, the streaks of wind, the rings around
-the last leaves, and the meadow. It has only been run on a GPU that's drawn in software, so its
-frame rate on a real one isn't known. Stepping the yard and listing its leaves takes about 3 ms of
-JavaScript a frame.
+Some of the picture has only been looked at: night and mist, boards by night, the streaks of wind,
+the rings around the last leaves, and the meadow. It has only been run on a GPU that's drawn in
+software, so its frame rate on a real one isn't known. Stepping the yard and listing its leaves
+takes about 3 ms of JavaScript a frame.
 
 ## The code
 
