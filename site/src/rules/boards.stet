@@ -54,7 +54,7 @@ pub fn Boards.new(take site: Plan) -> Boards { Boards { site } }
 pub fn Boards.spare(self) -> Size { board_count - @standing.size }
 
 pub fn Boards.add(edit self, take board: Board) {
-  require @standing.size < board_count
+  proved require @standing.size < board_count
 
   @standing.push(board)
 }
