@@ -41,6 +41,8 @@ canvas:focus-visible { outline-offset: -3px; }
 .toasts { --toasts-inset: auto 1rem 4rem auto; }
 
 .ending { position: fixed; inset: 11% 0 auto; width: fit-content; margin: 0 auto; padding: 1rem 2rem 1.2rem; border-radius: 0.8rem; text-align: center; background: #201a12dd; }
+/* In a small window the hint lies over the full bags in the lane, which should all show at the end. */
+.ending ~ .toolbar .hint { visibility: hidden; }
 .ending h2 { margin: 0; font-weight: normal; font-style: italic; }
 .ending p { margin: 0.3rem 0 0.8rem; }
 

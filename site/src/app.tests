@@ -565,12 +565,12 @@ test "bagging the last leaf ends the autumn, and the next one starts afresh"
   tab.pointer_down()
   wait(2500ms)
   expect tab.texts(css(".total")) == ["99,999 of 100,000 bagged"] and not tab.is_visible(ending)
-  expect counts_of(tab, "red_maple") == [0, 1, 19_999]
+  expect counts_of(tab, "red_maple") == [0, 1, 19_999] and tab.is_visible(css(".hint"))
 
   tab.pointer_up()
   wait(3s)
   expect tab.texts(css(".total")) == ["100,000 of 100,000 bagged"] and tab.is_visible(ending)
-  expect tab.is_visible("It took 0 minutes and 2 seconds.")
+  expect tab.is_visible("It took 0 minutes and 2 seconds.") and not tab.is_visible(css(".hint"))
 
   // The click makes a new picture, whose textures are only made if the GPU is drawing.
   tab.set_gpu_drawing(true)
