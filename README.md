@@ -8,7 +8,7 @@ through with a whirlwind in it. Under it all, the grass has gone pale where leav
 five giant leaf shapes are waiting to be uncovered. Mind the hedgehog.
 
 The gardener follows the pointer, or the arrow keys, and holding Space is the same as a press.
-Choose with the buttons, or the keys 1 to 5:
+Choose with the buttons, or the keys 1 to 6:
 
 - **Blower.** Hold to blow, and sweep from side to side. Wet leaves hang on until the air dries them.
   From on top of a wall or a trunk, it blows the side that's faced, and along a wall, the nearer
@@ -29,6 +29,11 @@ Choose with the buttons, or the keys 1 to 5:
   shows the line, and whether it would be refused. A drag does nothing if it's ended by another
   choice or cancelled, as it is by Escape. One of under 4 cells is a tap, which takes up the nearest
   board within 3 cells of where it began. The button shows how many are spare.
+- **Jump.** Press, and the gardener leaps to that spot, over anything between, and lands half a second
+  later. One press is one jump, however long it's held, and a press in mid-air does nothing. A jump
+  that has begun always lands, and no tool works until it has. It's refused if the spot isn't on the
+  lawn, or is within 6 cells of the middle of the bag or of the hedgehog. The page then says why, and
+  nothing changes. On Watch, the gardener starts no jump.
 
 A standing board is a solid wall to the air, the leaves, the tools and the hedgehog, though the
 gardener steps over it. A whirlwind that's boarded in dies away, and so does one that has a board
@@ -39,6 +44,12 @@ it, along its length if need be. To the bag, those have moved, but leaves that a
 it haven't. A board is refused if none is spare, if none of it is on the lawn, if it would stand on
 the hedgehog or the middle of the bag, or if leaves under it have nowhere to go. The page then says
 why, and nothing changes.
+
+A landing makes a puff of air, and the leaves that lie within 6 cells burst up and outward on it, and
+flutter down all around. At least a fifth of them take off, or 250 if that's fewer, and any that fly
+into the bag's reach go in. The hedgehog curls up if it's within 9 cells. Like any wind, the puff has
+to beat a leaf's dampness, and doesn't go through a wall or a board. Where that leaves fewer than a
+fifth to take off, those two rules win.
 
 There's no way to lose. A gust is a setback and not a deadline: whatever isn't bagged by then may be
 scattered again. Once every leaf is bagged, you can start another autumn.
