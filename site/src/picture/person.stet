@@ -56,6 +56,7 @@ fn paint_gardener(person: Gardener, share: F32, point: Vec2, light: Light) -> Pa
       gloves,
     )
     :boards => paint_mallet(edit paint, at - vec2(person.effort * 0.8, 0))
+    :jump => {}
   }
 
   paint_body(edit paint, at, share, sun)
@@ -141,7 +142,7 @@ fn shadow(person: Gardener, share: F32, point: Vec2, light: Light) -> F32 {
       (handle, head) = rake_parts(person, point - light.shadow * (2.5 - person.effort * 2))
       min(handle, head)
     }
-    :bag | :boards => body
+    :bag | :boards | :jump => body
   }
 
   smoothstep(0.4, -0.4, min(min(body, hat), tool))

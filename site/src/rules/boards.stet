@@ -38,6 +38,7 @@ pub fn Drag.board(self) -> Board? {
 }
 
 pub table Refusal | reason: Str {
+  in_mid_air      | "The gardener has to land first."
   none_spare      | "No board is spare. Tap one to take it up."
   off_lawn        | "A board has to stand on the lawn."
   on_hedgehog     | "The hedgehog is in the way."

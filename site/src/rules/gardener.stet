@@ -3,7 +3,7 @@ import shading { Vec2, direction, mix, vec2 }
 import ./grid
 import ./plan
 
-pub type Tool = blower | rake | bag | boards
+pub type Tool = blower | rake | bag | boards | jump
 
 // What the gardener is being asked to do, and where. `press` has a new number whenever a finger
 // lands or somebody else takes over, since there may be no step in between with nothing pressed.
@@ -17,9 +17,20 @@ const longest_stroke: F32 = 2
 // The hand stops this near its goal, since rounding would decide which way a smaller move went.
 const close_enough: F32 = 0.01
 
+// A leap takes half a second, and the gardener then crouches on the spot for a quarter.
+pub const leap_steps = 30
+const crouch_steps = 15
+
+// `steps` is how many have passed since it began.
+pub data Leap { from: Vec2, to: Vec2, steps: Int = 0 } where 0 <= steps < leap_steps
+
+// From 0 on leaving the ground to 1 on landing.
+pub fn Leap.progress(self) -> F32 { F32(@steps) / F32(leap_steps) }
+
 // `hand` is the place that's being worked on, and `aim` is the direction of it. `heading` is the
 // way that the hand is moving. `effort` rises to 1
-// while the tool is in use. `walked` is the distance so far, which times the legs.
+// while the tool is in use. `walked` is the distance so far, which times the legs. `crouch`
+// is 1 on landing, and falls to 0 as the gardener gets up.
 pub data Gardener {
   at: Vec2,
   hand: Vec2,
@@ -30,6 +41,8 @@ pub data Gardener {
   press: u32 = 0,
   effort: F32 = 0,
   walked: F32 = 0,
+  leap: Leap? = none,
+  crouch: F32 = 0,
 }
 
 pub fn Gardener.new(at: Vec2, aim: Vec2) -> Gardener {
@@ -37,6 +50,14 @@ pub fn Gardener.new(at: Vec2, aim: Vec2) -> Gardener {
 }
 
 pub fn Gardener.is_using(self, tool: Tool) -> Bool { @is_working and @tool == tool }
+
+pub fn Gardener.is_in_mid_air(self) -> Bool { @leap is not none }
+
+// Drops whatever is in hand, and leaves the ground.
+pub fn Gardener.take_off(edit self, spot: Vec2) {
+  @leap = Leap { from: @at, to: spot }
+  (@tool, @is_working, @effort, @crouch) = (:jump, false, 0, 0)
+}
 
 // `ease` is the share of its top speed that the hand can reach.
 pub fn Gardener.step(edit self, request: Request, ease: F32 = 1) {
@@ -51,9 +72,27 @@ pub fn Gardener.step(edit self, request: Request, ease: F32 = 1) {
 
   @heading = turned(@heading, if @is_working { gap } else { @aim }, min(gap.length() + 0.1, 0.4))
 
-  (@tool, @is_working, @press) = (request.tool, request.is_pressed, request.press)
+  @press = request.press
+  if @leap is some(leap) {
+    @fly(leap)
+    return
+  }
+
+  // A jump is begun by `take_off`, so there's no work in holding it down.
+  (@tool, @is_working) = (request.tool, request.is_pressed and request.tool != :jump)
   @effort = mix(@effort, if @is_working { 1 } else { 0 }, 0.14)
+  @crouch = max(@crouch - 1 / F32(crouch_steps), 0)
   @follow_hand()
+}
+
+fn Gardener.fly(edit self, leap: Leap) {
+  @aim = turned(@aim, leap.to - leap.from, 0.3)
+  if leap.steps + 1 == leap_steps {
+    (@at, @leap, @crouch) = (leap.to, none, 1)
+  } else {
+    next = Leap { ..leap, steps: leap.steps + 1 }
+    (@at, @leap) = (leap.from.mix(leap.to, next.progress()), next)
+  }
 }
 
 // While the hand is within reach, the gardener only turns, so a small movement sweeps the tool from
@@ -63,6 +102,7 @@ fn Gardener.follow_hand(edit self) {
   if offset.length() < 1 { return }
   wanted = offset.normalize_or_zero()
   @aim = turned(@aim, wanted, 0.3)
+  if @crouch > 0 { return }
   stride = min(max(offset.length() - arms_length, 0) * 0.2, 3)
   @at = outside_shed(@at + wanted * stride)
   @walked += min(stride, 0.5)

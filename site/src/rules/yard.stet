@@ -15,6 +15,7 @@ import ./gardener { Gardener, Request }
 import ./gusts { Gusts }
 import ./grid { Cell }
 import ./hedgehog { Hedgehog }
+import ./jump
 import ./leaves { Leaves, dries_at_most, keeps_pens, only_shifts }
 import ./marks { Marks }
 import ./plan { Plan, has_lawn, is_in_no_room, is_outside, is_walled_in }
@@ -150,6 +151,7 @@ pub fn Yard.is_tidy(self) -> Bool {
 // Why a board can't go up now, if it can't.
 pub fn Yard.refusal(self, board: Board) -> Refusal? {
   footing = @boards.footing(board)
+  if @gardener.is_in_mid_air() { return :in_mid_air }
   if @boards.spare() == 0 { return :none_spare }
   if footing.is_empty() { return :off_lawn }
   if footing.any(patch => @hedgehog.is_on(patch)) { return :on_hedgehog }
@@ -180,6 +182,7 @@ pub fn Yard.take_up(edit self, point: Vec2) {
   claim identical(@leaves.stacks, old @leaves.stacks)
     and identical(@leaves.aloft, old @leaves.aloft)
 
+  if @gardener.is_in_mid_air() { return }
   number = @boards.tapped(point) else return
   @boards.remove(number)
   @leaves.replan(@boards.plan())
@@ -189,6 +192,16 @@ pub fn Yard.take_up(edit self, point: Vec2) {
   prove every room: Set<Int> {
     if is_walled_in(@air.plan, room) { is_walled_in(old @air.plan, room) }
   }
+}
+
+// Has the gardener leap to a spot, or says why not. In mid-air it does nothing, and says nothing.
+pub fn Yard.jump_to(edit self, spot: Vec2) -> jump.Refusal? {
+  if @gardener.is_in_mid_air() { return none }
+  if not @leaves.plan.is_lawn(grid.cell_at(spot)) { return :off_lawn }
+  if (spot - @bag.at).length() <= jump.reach { return :by_bag }
+  if (spot - @hedgehog.at).length() <= jump.reach { return :by_hedgehog }
+  @gardener.take_off(spot)
+  none
 }
 
 // Moves the yard on by a sixtieth of a second.
@@ -243,7 +256,7 @@ fn Yard.work(edit self, request: Request) {
     :blower => blower.blow(edit @air, @gardener)
     :rake if before.is_using(:rake) and request.press == before.press =>
       rake.drag(edit @leaves, before.hand, @gardener.hand, @steps / 60)
-    :rake | :bag | :boards => {}
+    :rake | :bag | :boards | :jump => {}
   }
 }
 

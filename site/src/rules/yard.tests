@@ -708,3 +708,127 @@ test "a board pushes aside a stack of all 100,000 leaves" {
   stand(edit yard, vec2(85, 51), vec2(115, 51))
   expect yard.leaves.depth(grid.cell(100, 49)) == leaves.leaf_count
 }
+
+const landing = vec2(88, 48)
+
+// The pointer rests at `at`, with Jump chosen.
+fn wait_steps(edit yard: Yard, steps: Int, at: Vec2 = landing) {
+  for _ in 0..steps { yard.step(Request { at, tool: :jump }) }
+}
+
+fn jump_and_land(edit yard: Yard, at: Vec2) {
+  expect yard.jump_to(at) is none
+  wait_steps(edit yard, 30, at: at)
+  expect yard.gardener.at == at and not yard.gardener.is_in_mid_air()
+}
+
+test "a jump takes half a second, and a second one only begins after the landing" {
+  var yard = empty_yard()
+  expect yard.jump_to(landing) is none
+  wait_steps(edit yard, 15)
+  expect yard.gardener.at == vec2(86, 62)
+
+  before = copy yard
+  for other in [vec2(110, 48), vec2(160, 10)] {
+    expect yard.jump_to(other) is none and yard == before
+  }
+
+  wait_steps(edit yard, 14, at: vec2(110, 48))
+  expect yard.gardener.is_in_mid_air()
+  wait_steps(edit yard, 1, at: vec2(110, 48))
+  expect yard.gardener.at == landing and not yard.gardener.is_in_mid_air()
+  jump_and_land(edit yard, vec2(110, 48))
+}
+
+test "a jump goes over a board, which stays as it was" {
+  var yard = empty_yard()
+  stand(edit yard, vec2(100, 38), vec2(100, 58))
+  yard.gardener = Gardener(vec2(90, 48), vec2(1, 0))
+  before = copy yard
+  jump_and_land(edit yard, vec2(112, 48))
+  wait_steps(edit yard, 60)
+  expect yard.boards == before.boards and yard.boards.spare() == 3
+  expect yard.air.plan == before.air.plan and yard.bag.at == before.bag.at
+}
+
+test "a jump goes over the shed, and lands closer to it than the gardener would walk" {
+  var yard = empty_yard()
+  yard.gardener = Gardener(vec2(171, 24), vec2(0, -1))
+  expect yard.jump_to(vec2(149, 6)) is none
+  wait_steps(edit yard, 15)
+  expect yard.gardener.at == vec2(160, 15)
+  wait_steps(edit yard, 15)
+  expect yard.gardener.at == vec2(149, 6)
+}
+
+test "the gardener crouches where the jump lands, and then walks on" {
+  var yard = empty_yard()
+  jump_and_land(edit yard, landing)
+  wait_steps(edit yard, 12, at: vec2(20, 48))
+  expect yard.gardener.at == landing and yard.gardener.crouch > 0
+  wait_steps(edit yard, 60, at: vec2(20, 48))
+  expect yard.gardener.at.x < 32 and yard.gardener.crouch == 0
+}
+
+test "a jump is refused off the lawn, or by the bag or the hedgehog, and that changes nothing" {
+  set_time_limit(10m)
+  (at, why) = each<(Vec2, jump.Refusal)>(
+    (vec2(100, 48), :off_lawn),
+    (vec2(64, 61), :off_lawn),
+    (vec2(160, 10), :off_lawn),
+    (vec2(129, 80), :off_lawn),
+    (vec2(-20, 300), :off_lawn),
+    (vec2(89, 81), :by_bag),
+    (vec2(89, 79), :by_bag),
+    (vec2(80, 68), :by_hedgehog),
+    (vec2(83, 68), :by_hedgehog),
+  )
+
+  var pressed = Yard(1)
+  stand(edit pressed, vec2(100, 38), vec2(100, 58))
+  var untouched = copy pressed
+  expect pressed.jump_to(at) == why
+
+  // Nor does holding the press down, which would frighten the hedgehog if it were a tool.
+  for _ in 0..40 { pressed.step(Request { at, tool: :jump, is_pressed: true }) }
+  wait_steps(edit untouched, 40, at: at)
+  expect pressed == untouched and pressed.hedgehog.fright == 0
+}
+
+test "a jump just over 6 cells from the bag or the hedgehog goes ahead" {
+  var yard = Yard(1)
+  jump_and_land(edit yard, each(vec2(89, 78.9), vec2(83.1, 68)))
+}
+
+test "no tool works in mid-air, even one that was in use, and each works again after the landing" {
+  tool = each(gardener.Tool.blower, :rake, :bag)
+  var working = Yard(1)
+  for _ in 0..20 {
+    working.step(Request { at: vec2(84, 50), tool, is_pressed: true })
+  }
+
+  expect working.jump_to(vec2(110, 48)) is none
+  var idle = copy working
+  for k in 0..30 {
+    at = vec2(84 - F32(k), 50)
+    working.step(Request { at, tool, is_pressed: true })
+    idle.step(Request { at, tool: :jump })
+  }
+
+  expect working == idle and working.gardener.at == vec2(110, 48)
+  working.step(Request { at: vec2(54, 50), tool, is_pressed: true })
+  expect working.gardener.is_using(tool)
+}
+
+test "no board goes up or comes down in mid-air" {
+  var yard = empty_yard()
+  stand(edit yard, vec2(100, 38), vec2(100, 58))
+  expect yard.jump_to(landing) is none
+  expect_refused(edit yard, vec2(80, 48), vec2(96, 48), :in_mid_air)
+  yard.take_up(vec2(100, 48))
+  expect yard.boards.spare() == 3
+
+  wait_steps(edit yard, 30)
+  yard.take_up(vec2(100, 48))
+  expect yard.boards.spare() == 4
+}
