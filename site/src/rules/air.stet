@@ -126,6 +126,10 @@ pub fn Air.wind(self, patch: Patch) -> Wind {
   }
 }
 
+pub fn Air.is_stirring(self, patch: Patch) -> Bool {
+  @east[patch] != 0 or @south[patch] != 0 or @pressure[patch] != 0
+}
+
 // Brings the air that leaves a patch halfway to this wind, as a fan there would.
 pub fn Air.fan(edit self, patch: Patch, wind: Wind) {
   claim @plan == old @plan
@@ -137,6 +141,23 @@ pub fn Air.fan(edit self, patch: Patch, wind: Wind) {
 
   if is_open(@plan, patch, east_of(patch)) { @east[patch] = (@east[patch] + wind.east) / 2 }
   if is_open(@plan, patch, south_of(patch)) { @south[patch] = (@south[patch] + wind.south) / 2 }
+}
+
+// Sets the air going through a patch at this wind all at once, by each of its sides that's open.
+pub fn Air.blast(edit self, patch: Patch, wind: Wind) {
+  for side in [west_of(patch), patch] {
+    if is_open(@plan, side, east_of(side)) { @east[side] = wind.east }
+  }
+
+  for side in [north_of(patch), patch] {
+    if is_open(@plan, side, south_of(side)) { @south[side] = wind.south }
+  }
+}
+
+// Halves the flow through each side of a patch.
+pub fn Air.slacken(edit self, patch: Patch) {
+  for side in [west_of(patch), patch] { @east[side] /= 2 }
+  for side in [north_of(patch), patch] { @south[side] /= 2 }
 }
 
 // Forces air in from above, as a blower does. Without it, a jet would suck in all that's behind it.

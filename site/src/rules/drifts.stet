@@ -26,7 +26,7 @@ pub fn offset_in_cell(leaf: Leaf) -> Vec2 {
 pub fn resting_place(leaf: Leaf, cell: Cell) -> Vec2 { grid.center(cell) + offset_in_cell(leaf) }
 
 // How high the top of a stack is, in cells. Deep piles pack down.
-fn surface(leaves: Leaves, cell: Cell) -> F32 { min(F32(leaves.depth(cell)) * 0.1, 3.4) }
+pub fn surface(leaves: Leaves, cell: Cell) -> F32 { min(F32(leaves.depth(cell)) * 0.1, 3.4) }
 
 // The harder the air blows on a stack, the more often it has a try at the top leaf. A leaf that
 // holds on is dried a little, so a patient blower gets it in the end.

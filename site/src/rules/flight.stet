@@ -14,8 +14,9 @@ const highest_hop: F32 = 4
 // A leaf goes no more than this many cells each way in a step, so it can't skip a patch.
 const longest_stride: F32 = 2
 
-// `flutter` is the angle that the leaf has reached in its swing from side to side.
-pub data Flight { at: Vec2, height: F32, velocity: Vec2 = Vec2.zero(), flutter: F32 }
+// `flutter` is the angle that the leaf has reached in its swing from side to side. `loft` is what's
+// left of the upward speed of one that was thrown.
+pub data Flight { at: Vec2, height: F32, velocity: Vec2 = Vec2.zero(), flutter: F32, loft: F32 = 0 }
 
 pub fn Flight.new(at: Vec2, height: F32, seed: Int) -> Flight {
   Flight { at, height, flutter: random(seed) * tau }
@@ -64,7 +65,8 @@ pub fn Flight.step(edit self, air: Air, heaviness: F32, seed: Int) {
   // The wind holds a leaf up in fits and starts, so it skips along.
   updraft = smoothstep(14, 60, speed) * (9 + @flutter.sin() * 9) * (1 - heaviness * 0.6)
   sinking = if @is_above_walls() { 3 + whim * 2 } else { 5 + heaviness * 4 }
-  climb = if @height > highest_hop { -sinking } else { updraft - sinking }
+  climb = if @height > highest_hop { -sinking } else { updraft + @loft - sinking }
+  @loft *= 0.97
   @height = min(@height + climb * step_seconds, max(@height, wall_height))
   if @height < wall_height + 0.1 and not air.plan.is_lawn(@cell()) { @skid(air.plan) }
 }

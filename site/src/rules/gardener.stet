@@ -19,7 +19,7 @@ const close_enough: F32 = 0.01
 
 // A leap takes half a second, and the gardener then crouches on the spot for a quarter.
 pub const leap_steps = 30
-const crouch_steps = 15
+pub const crouch_steps = 15
 
 // `steps` is how many have passed since it began.
 pub data Leap { from: Vec2, to: Vec2, steps: Int = 0 } where 0 <= steps < leap_steps
@@ -30,7 +30,7 @@ pub fn Leap.progress(self) -> F32 { F32(@steps) / F32(leap_steps) }
 // `hand` is the place that's being worked on, and `aim` is the direction of it. `heading` is the
 // way that the hand is moving. `effort` rises to 1
 // while the tool is in use. `walked` is the distance so far, which times the legs. `crouch`
-// is 1 on landing, and falls to 0 as the gardener gets up.
+// counts down the steps that it takes to get up from a landing.
 pub data Gardener {
   at: Vec2,
   hand: Vec2,
@@ -42,7 +42,7 @@ pub data Gardener {
   effort: F32 = 0,
   walked: F32 = 0,
   leap: Leap? = none,
-  crouch: F32 = 0,
+  crouch: Size = 0,
 }
 
 pub fn Gardener.new(at: Vec2, aim: Vec2) -> Gardener {
@@ -53,10 +53,12 @@ pub fn Gardener.is_using(self, tool: Tool) -> Bool { @is_working and @tool == to
 
 pub fn Gardener.is_in_mid_air(self) -> Bool { @leap is not none }
 
+pub fn Gardener.has_just_landed(self) -> Bool { @crouch == crouch_steps }
+
 // Drops whatever is in hand, and leaves the ground.
 pub fn Gardener.take_off(edit self, spot: Vec2) {
   @leap = Leap { from: @at, to: spot }
-  (@tool, @is_working, @effort, @crouch) = (:jump, false, 0, 0)
+  (@tool, @is_working, @effort) = (:jump, false, 0)
 }
 
 // `ease` is the share of its top speed that the hand can reach.
@@ -72,7 +74,7 @@ pub fn Gardener.step(edit self, request: Request, ease: F32 = 1) {
 
   @heading = turned(@heading, if @is_working { gap } else { @aim }, min(gap.length() + 0.1, 0.4))
 
-  @press = request.press
+  (@press, @crouch) = (request.press, max(@crouch - 1, 0))
   if @leap is some(leap) {
     @fly(leap)
     return
@@ -81,14 +83,13 @@ pub fn Gardener.step(edit self, request: Request, ease: F32 = 1) {
   // A jump is begun by `take_off`, so there's no work in holding it down.
   (@tool, @is_working) = (request.tool, request.is_pressed and request.tool != :jump)
   @effort = mix(@effort, if @is_working { 1 } else { 0 }, 0.14)
-  @crouch = max(@crouch - 1 / F32(crouch_steps), 0)
   @follow_hand()
 }
 
 fn Gardener.fly(edit self, leap: Leap) {
   @aim = turned(@aim, leap.to - leap.from, 0.3)
   if leap.steps + 1 == leap_steps {
-    (@at, @leap, @crouch) = (leap.to, none, 1)
+    (@at, @leap, @crouch) = (leap.to, none, crouch_steps)
   } else {
     next = Leap { ..leap, steps: leap.steps + 1 }
     (@at, @leap) = (leap.from.mix(leap.to, next.progress()), next)

@@ -23,6 +23,8 @@ pub fn Hedgehog.is_on(self, patch: Patch) -> Bool {
   patch == grid.patch_at(@at) or (grid.nearest_in(patch, @at) - @at).length() < body_radius
 }
 
+pub fn Hedgehog.startle(edit self) { @fright = hiding_seconds }
+
 // `tool_at` is where the gardener is working, if anywhere.
 pub fn Hedgehog.step(edit self, edit all: Leaves, air: Air, tool_at: Vec2?) {
   claim keeps_pens(old all, all)

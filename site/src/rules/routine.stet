@@ -14,9 +14,9 @@ import ./yard { Yard }
 const walking_speed: F32 = 55
 
 table working_speed(tool: Tool) -> F32 {
-  :blower         => 9
-  :rake           => 30
-  else => 60
+  :blower => 9
+  :rake   => 30
+  else    => 60
 }
 
 // The bag is left this long to take what it has been put down on.

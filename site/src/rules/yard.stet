@@ -15,7 +15,7 @@ import ./gardener { Gardener, Request }
 import ./gusts { Gusts }
 import ./grid { Cell }
 import ./hedgehog { Hedgehog }
-import ./jump
+import ./jump { Burst }
 import ./leaves { Leaves, dries_at_most, keeps_pens, only_shifts }
 import ./marks { Marks }
 import ./plan { Plan, has_lawn, is_in_no_room, is_outside, is_walled_in }
@@ -34,6 +34,7 @@ pub type Yard {
   pub readonly today: Day = day.mid_morning,
   pub readonly marks: Marks,
   pub readonly seconds_worked: u32 = 0,
+  burst: Burst? = none,
   steps: u32 = 0,
   dice: Dice,
 }
@@ -219,6 +220,7 @@ pub fn Yard.step(edit self, request: Request) {
     identical(@bag.at, old @bag.at)
   }
 
+  if @burst is some(burst) { burst.slacken(edit @air) }
   @work(request)
   @steps = @steps +% 1
   if @steps % 60 == 0 { @pass_second() }
@@ -227,6 +229,7 @@ pub fn Yard.step(edit self, request: Request) {
   @gusts.step(@air.plan, step_seconds)
   @gusts.whirl(edit @air)
   @air.step(Wind.of(@gusts.wind()))
+  @burst_leaves()
   @shake_trees()
   @hedgehog.step(edit @leaves, @air, if @gardener.is_working { @gardener.hand } else { none })
   drifts.peel(edit @leaves, @air, edit @dice)
@@ -257,6 +260,21 @@ fn Yard.work(edit self, request: Request) {
     :rake if before.is_using(:rake) and request.press == before.press =>
       rake.drag(edit @leaves, before.hand, @gardener.hand, @steps / 60)
     :rake | :bag | :boards | :jump => {}
+  }
+}
+
+// Begins a burst if the gardener has just landed, or goes on with one.
+fn Yard.burst_leaves(edit self) {
+  if @gardener.has_just_landed() {
+    @burst = Burst(@leaves, @gardener.at)
+    if (@gardener.at - @hedgehog.at).length() <= jump.startling_reach { @hedgehog.startle() }
+  } else if @burst is some(burst) and not burst.goes_on(@air) {
+    @burst = none
+  }
+
+  if edit @burst is some(burst) {
+    burst.puff(edit @air, edit @dice)
+    burst.throw(edit @leaves, @air, edit @dice)
   }
 }
 

@@ -6,6 +6,7 @@ import ./helpers {
   board_in_diamond, heap, heap_west_of_slant, is_west_of_slant, leaves_near, slantwise, stand,
 }
 import ./plan { fixture }
+import ./grip
 
 fn run_for(edit yard: Yard, seconds: Int) {
   for _ in 0..seconds * 60 { yard.step(Request { at: yard.gardener.hand }) }
@@ -151,6 +152,7 @@ test "wild play in a gust loses no leaf, and carries none out of the yard" (move
       is_pressed: move.is_pressed,
     }
 
+    if move.tool == :jump and move.is_pressed { _ = yard.jump_to(request.at) }
     for _ in 0..8 { yard.step(request) }
   }
 
@@ -831,4 +833,226 @@ test "no board goes up or comes down in mid-air" {
   wait_steps(edit yard, 30)
   yard.take_up(vec2(100, 48))
   expect yard.boards.spare() == 4
+}
+
+fn lying_near(yard: Yard, point: Vec2, radius: F32) -> Set<Int> {
+  var found = Set<Int>()
+  grid.each_cell_near(point, radius, cell => {
+    for leaf in yard.leaves.stacks[cell] { found.add(leaf) }
+  })
+
+  found
+}
+
+// Waits, and counts how many of these leaves are seen in the air meanwhile.
+fn take_offs(edit yard: Yard, watched: Set<Int>, steps: Int, at: Vec2 = landing) -> Int {
+  var seen = Set<Int>()
+  for _ in 0..steps {
+    wait_steps(edit yard, 1, at: at)
+    for flier in yard.leaves.aloft {
+      if watched.has(flier.leaf) { seen.add(flier.leaf) }
+    }
+  }
+
+  seen.size
+}
+
+fn yard_with_pile(depth: Int, dampness: i8 = 0) -> Yard {
+  var yard = Yard { ..empty_yard(), gardener: Gardener(vec2(88, 59), vec2(0, -1)) }
+  grid.each_cell_near(landing, 6, cell => heap(edit yard.leaves, cell, depth, dampness: dampness))
+  yard
+}
+
+// Where each of these leaves lies, from the landing.
+fn offsets_of(yard: Yard, watched: Set<Int>) -> List<Vec2> {
+  var offsets = List<Vec2>()
+  for cell, stack in yard.leaves.stacks {
+    for leaf in stack {
+      if watched.has(leaf) { offsets.push(grid.center(cell) - landing) }
+    }
+  }
+
+  offsets
+}
+
+test "a pile bursts on landing and comes down all around, and leaves far off aren't moved" {
+  set_time_limit(10m)
+  var yard = Yard { ..yard_with_pile(12, dampness: each(0, 60)), dice: Dice(u32(each(1..=4))) }
+  heap(edit yard.leaves, grid.cell(118, 48), 3)
+  (pile, strays) = (lying_near(yard, landing, 6), copy yard.leaves.stacks[grid.cell(118, 48)])
+  expect pile.size == 1344 and yard.jump_to(landing) is none
+  expect take_offs(edit yard, pile, 29) == 0
+  expect take_offs(edit yard, pile, 1) >= 250 and yard.gardener.at == landing
+
+  for _ in 0..5 * 60 {
+    wait_steps(edit yard, 1)
+    expect yard.leaves.stacks[grid.cell(118, 48)].common_prefix(strays).size == 3
+    expect wind_at(yard, 108, 48) <= grip.dry_hold
+  }
+
+  offsets = offsets_of(yard, pile)
+  expect offsets.count(offset => offset.length() > 6) >= 200
+  expect offsets.count(offset => offset.length() <= 30) >= 1300
+
+  // The pile slumps a little way by itself, so these have gone well beyond that.
+  for k in 0..8 {
+    expect offsets.count(offset => offset.dot(direction(F32(k) * tau / 8)) > 10) > 10
+  }
+}
+
+test "a thin layer bursts upward, and some of it flies into a bag nearby" {
+  var yard = Yard { ..yard_with_pile(3), bag: Bag { at: vec2(102, 48) } }
+  pile = lying_near(yard, landing, 6)
+  jump_and_land(edit yard, landing)
+  expect yard.leaves.aloft.all(flier => not pile.has(flier.leaf) or flier.flight.height < 2)
+  expect pile.size == 336 and take_offs(edit yard, pile, 20) >= 67
+  expect yard.leaves.aloft.count(flier => pile.has(flier.leaf) and flier.flight.height > 3) > 67
+
+  wait_steps(edit yard, 5 * 60)
+  expect yard.leaves.in_bags.any(leaf => pile.has(leaf)) and yard.bag.at == vec2(102, 48)
+  expect times_seen(yard.leaves).all(count => count == 1)
+}
+
+// Jumps, and expects enough of the leaves that lie in reach at the landing to take off in a second.
+// A second jump begins at once, and is still in the air when they've been counted.
+fn expect_burst(edit yard: Yard, at: Vec2) {
+  expect yard.jump_to(at) is none
+  wait_steps(edit yard, 29, at: at)
+  pile = lying_near(yard, at, 6)
+  wait_steps(edit yard, 1, at: at)
+  var watched = Set<Int>(), first = 0
+  flying = Set.of(yard.leaves.aloft.map(flier => Int(flier.leaf)))
+  for leaf in pile {
+    if flying.has(leaf) { first += 1 } else { watched.add(leaf) }
+  }
+
+  expect yard.jump_to(vec2(110, 10)) is none
+  expect first + take_offs(edit yard, watched, 29) >= min(pile.size / 5, 250)
+}
+
+test "a fifth of the leaves burst, even sodden ones in one cell right under the gardener" {
+  (east, south) = (each(0..4), each(0..4))
+  var yard = empty_yard()
+  heap(edit yard.leaves, grid.cell(88, 48), 7, dampness: 60)
+  expect_burst(edit yard, vec2(87.5 + F32(east) * 0.5, 47.5 + F32(south) * 0.5))
+}
+
+test "a fifth of any pile bursts, wet or dry, in the open or against a wall, fence or trunk" (
+  seed: u32,
+) {
+  set_time_limit(10m)
+  var dice = Dice(seed), yard = empty_yard()
+  places = [landing, vec2(64, 58), vec2(54, 64), vec2(6, 6), vec2(129, 66), vec2(24, 24)]
+  middle = places[dice.below(places.size)]
+  at = yard.leaves.plan.nearest_lawn(middle + dice.scatter(1)) else panic("there's a lawn")
+  dampest = [0, 30, 60][dice.below(3)]
+  for _ in 0..=dice.below(3) {
+    (depth, dampness) = (1 + dice.below(30), i8(dampest - dice.below(dampest / 2 + 1)))
+    grid.each_cell_near(at + dice.scatter(2), dice.between(1, 8), cell => {
+      if yard.leaves.plan.is_lawn(cell) and yard.leaves.plan.is_clear(at, grid.center(cell)) {
+        heap(edit yard.leaves, cell, depth, dampness: dampness)
+      }
+    })
+  }
+
+  expect_burst(edit yard, at)
+}
+
+test "a wet pile against a wall bursts, though its peak is in the first puff's calm spot" {
+  var yard = empty_yard()
+  grid.each_cell_near(vec2(64, 60), 5, cell => {
+    if grid.center(cell).y < 60 { heap(edit yard.leaves, cell, 85, dampness: 54) }
+  })
+
+  expect_burst(edit yard, vec2(F32(each(62..67)), 59.9))
+}
+
+test "a fifth of the dry leaves burst in any nook of boards that has room for a wind" (seed: u32) {
+  set_time_limit(10m)
+  var dice = Dice(seed), yard = empty_yard()
+  for _ in 0..4 {
+    _ = yard.put_up(Board(landing + dice.scatter(6), landing + dice.scatter(6)))
+  }
+
+  layout = copy yard.leaves.plan
+  at = layout.nearest_lawn(landing) else panic("there's a lawn")
+  grid.each_cell_near(at, 4, cell => {
+    if layout.is_all_lawn(at, grid.center(cell)) { heap(edit yard.leaves, cell, dice.below(9)) }
+  })
+
+  sides = [vec2(2, 0), vec2(-2, 0), vec2(0, 2), vec2(0, -2)]
+  if sides.any(side => layout.is_lawn(grid.cell_at(at + side))) { expect_burst(edit yard, at) }
+}
+
+test "the puff gets through a fence and round a trunk, to the leaves behind them" {
+  (at, cell) = each((vec2(126, 80), grid.cell(130, 80)), (vec2(25.5, 24), grid.cell(30, 24)))
+  var yard = empty_yard()
+  heap(edit yard.leaves, cell, 5)
+  expect_burst(edit yard, at)
+}
+
+test "a landing stirs no leaf behind the long wall" {
+  var yard = empty_yard()
+  for column in 60..68 { heap(edit yard.leaves, grid.cell(column, 62), 3) }
+  behind = lying_near(yard, vec2(64, 59), 6)
+  expect behind.size == 24 and yard.jump_to(vec2(64, 59)) is none
+  expect take_offs(edit yard, behind, 90, at: vec2(64, 59)) == 0
+}
+
+test "a landing just outside a diamond of boards leaves its air still, and one inside stays inside" {
+  var yard = yard_with_diamond()
+  penned = lying_near(yard, landing, 5)
+  jump_and_land(edit yard, vec2(97, 57))
+  for _ in 0..30 {
+    grid.each_cell_near(landing, 14, cell => {
+      expect not is_in_diamond(grid.center(cell)) or yard.air.wind(grid.patch_of(cell)) == Wind {}
+    })
+
+    wait_steps(edit yard, 1)
+  }
+
+  expect yard.jump_to(landing) is none and take_offs(edit yard, penned, 5 * 60) > 200
+  expect_each_on_its_side(yard)
+}
+
+test "in a pen that's too small for any wind, a landing lifts nothing" {
+  var yard = yard_with_slot()
+  stand(edit yard, vec2(61, 55), vec2(61, 61))
+  heap(edit yard.leaves, grid.cell(58, 58), 10)
+  penned = lying_near(yard, vec2(59, 59), 6)
+  expect yard.jump_to(vec2(59, 59)) is none
+  expect take_offs(edit yard, penned, 90, at: vec2(59, 59)) == 0
+}
+
+test "the hedgehog curls up if a landing is within 9 cells, even behind a wall" {
+  (hedgehog_at, curls) = each((vec2(64, 64), true), (vec2(64, 67), true), (vec2(64, 67.1), false))
+  var yard = empty_yard()
+  expect yard.jump_to(vec2(64, 58)) is none
+  wait_steps(edit yard, 29)
+  yard.hedgehog.at = hedgehog_at
+  wait_steps(edit yard, 60)
+  expect (yard.hedgehog.curl > 0.99) == curls
+}
+
+test "a jump 7 cells from the hedgehog makes it curl up, but only on landing" {
+  var yard = Yard(1)
+  expect yard.jump_to(vec2(84, 68)) is none
+  wait_steps(edit yard, 29)
+  expect yard.hedgehog.curl == 0
+  wait_steps(edit yard, 60)
+  expect yard.hedgehog.curl > 0.99
+}
+
+test "a jump bursts a pile of all 100,000 leaves, and loses none" {
+  set_time_limit(10m)
+  var yard = empty_yard()
+  expect yard.jump_to(landing) is none
+  wait_steps(edit yard, 29)
+  for tree in 0..leaves.tree_count {
+    heap(edit yard.leaves, grid.cell(92, 51), yard.leaves.hanging[tree], tree: tree)
+  }
+
+  wait_steps(edit yard, 1)
+  expect yard.leaves.aloft.size == leaves.leaf_count
+  expect times_seen(yard.leaves).all(count => count == 1)
 }
