@@ -59,11 +59,13 @@ canvas:focus-visible { outline-offset: -3px; }
   .trees { order: 1; width: 100%; }
   .trees li { flex: 1; }
   .toolbar { inset-inline: 0.5rem; justify-content: center; }
+  /* Only the chosen button shows its name, but a screen reader still gets them all. */
+  .toolbar [aria-pressed="false"] .name { position: absolute; width: 1px; height: 1px; overflow: hidden; clip-path: inset(50%); }
+  .toolbar button { min-width: 2.75rem; }
 }
 
 @media (max-width: 640px) {
   .toolbar { flex-direction: column; inset: auto 0.25rem 0.3rem; gap: 0.2rem; }
-  .toolbar button { padding-inline: 1.2vw; }
   .hint { max-width: none; }
   .toasts { --toasts-inset: auto 1rem 5.5rem auto; }
 }

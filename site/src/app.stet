@@ -18,6 +18,7 @@ table Choice | label: Str | tool: Tool? | hint: Str {
   bag        | "Bag"      | Tool.bag    | "Press to carry the bag. It takes strays at once, but a pile is slow unless herded in."
   watch      | "Watch"    | none        | "The gardener is working alone. Press in the yard to take over."
   boards     | "Boards"   | Tool.boards | "Drag to stand a board. Tap one to take it up."
+  jump       | "Jump"     | Tool.jump   | "Press on a pile to leap in, and send it flying."
 }
 
 const commands =
@@ -40,8 +41,8 @@ view Page() {
       if @keys.press(event, commands) is some(choice) {
         choose(choice)
 
-        // A board begins where Space goes down, which the yard only hears if it has the focus.
-        if choice == :boards { Window.focus("yard") }
+        // A board or a jump begins as Space goes down, which the yard only hears with the focus.
+        if choice is :boards | :jump { Window.focus("yard") }
       }
       if session.hold_arrow(event) { Window.focus("yard") }
     }
@@ -78,7 +79,10 @@ view Toolbar() {
 
   <footer class="toolbar">
     <p class="hint">
-      <span class="keys">"Move with the arrow keys, and hold Space to work. "</span>
+      <span class="keys">
+        "Move with the arrow keys, and "
+        if @chosen == :jump { "press Space to jump. " } else { "hold Space to work. " }
+      </span>
       <span>
         {@chosen.hint}
         if @chosen == :boards { " You have {@spare} spare." }
@@ -98,8 +102,9 @@ view Toolbar() {
             :bag => <Icon name={icons.shopping_bag}/>
             :watch => <Icon name={icons.coffee}/>
             :boards => <Icon name={icons.fence}/>
+            :jump => <Icon name={icons.rabbit}/>
           }
-          {choice.label}
+          <span class="name">{choice.label}</span>
           if choice == :boards { <span class="spare" aria-hidden="true">"{@spare}"</span> }
         </button>
       }

@@ -451,7 +451,7 @@ test "the controls keep off the lawn in a window of any shape" {
   }
 }
 
-test "each hint and all five buttons fit a phone that's 360 pixels wide" {
+test "each hint and all six buttons fit a phone that's 360 pixels wide" {
   set_time_limit(10m)
   tab = open_yard()
   tab.resize(360, 640)
@@ -917,4 +917,128 @@ fn save_picture(tab: BrowserTab, name: Str) {
   wait(134ms)
   tab.screenshot(name)
   tab.set_gpu_drawing(false)
+}
+
+const landing = vec2(88, 48)
+
+fn is_gardener_at(tab: BrowserTab, point: Vec2) -> Bool {
+  look(tab)
+  is_straw(color_of(tab, point))
+    and List
+      .filled_by(16, k => point + direction(F32(k) * 0.39) * 2.6)
+      .any(near => is_blue(color_of(tab, near)))
+}
+
+// The gardener has walked up to (88, 59), and the pointer is on the landing.
+fn open_yard_to_jump() -> BrowserTab {
+  tab = open_yard()
+  tab.click("Jump")
+  point_at(tab, landing)
+  wait(600ms)
+  tab
+}
+
+test "a press that's held is one jump, though the pointer moves on" {
+  set_time_limit(10m)
+  tab = open_yard_to_jump()
+  expect tab.is_visible("Press on a pile to leap in, and send it flying.")
+  tab.pointer_down()
+  wait(200ms)
+  point_at(tab, landing + vec2(9, 0))
+  wait(5s)
+  expect is_gardener_at(tab, landing)
+}
+
+test "a press in mid-air does nothing, even if it's held, and one after the landing jumps again" {
+  set_time_limit(10m)
+  tab = open_yard_to_jump()
+  flick(tab, landing, landing)
+  wait(250ms)
+  point_at(tab, vec2(110, 48))
+  tab.pointer_down()
+  point_at(tab, landing)
+  wait(1500ms)
+  tab.pointer_up()
+  expect is_gardener_at(tab, landing) and tab.count(css(".toast")) == 0
+
+  flick(tab, vec2(110, 48), vec2(110, 48))
+  wait(600ms)
+  expect is_gardener_at(tab, vec2(110, 48))
+}
+
+test "a jump lands and bursts the leaves, though Rake or Watch is chosen in mid-air" {
+  set_time_limit(10m)
+  tab = open_yard_to_jump()
+  look(tab)
+  expect count_near(tab, landing + vec2(2, -1), is_bare) == 0
+  flick(tab, landing, landing)
+  wait(200ms)
+  tab.press(each("2", "4"))
+  wait(400ms)
+  expect is_gardener_at(tab, landing)
+
+  // The pale ginkgo figure lies under the leaves here, and shows through those that are flying.
+  tab.press("1")
+  point_at(tab, vec2(120, 48))
+  wait(600ms)
+  look(tab)
+  expect count_near(tab, landing + vec2(2, -1), is_bare) >= 3
+}
+
+test "the page says why a jump is refused, and the gardener stays on the ground" {
+  set_time_limit(10m)
+  tab = open_yard()
+  tab.click("Boards")
+  flick(tab, vec2(100.2, 38), vec2(100.2, 58))
+  tab.click("Jump")
+  tab.set_frame_rate(2)
+  refusals: List<(Vec2, Str)> = [
+    (vec2(80, 68), "That's too close to the hedgehog."),
+    (vec2(100.2, 48), "A jump has to land on the lawn."),
+    (vec2(64, 61), "A jump has to land on the lawn."),
+    (vec2(160, 10), "A jump has to land on the lawn."),
+    (vec2(89, 81), "That's too close to the bag."),
+  ]
+
+  for (at, reason) in refusals {
+    expect becomes_true(5s, () => not tab.is_visible(reason))
+    flick(tab, at, vec2(84, 70))
+    wait(1s)
+    expect tab.is_visible(reason)
+  }
+
+  tab.set_frame_rate(15)
+  wait(600ms)
+  expect spare_boards(tab) == 3 and is_gardener_at(tab, vec2(84, 76))
+}
+
+test "a board that's let go in mid-air is refused, but one from just before the jump stands" {
+  set_time_limit(10m)
+  tab = open_yard()
+  tab.press("5")
+  flick(tab, vec2(101, 38), vec2(101, 58))
+  tab.press("6")
+  flick(tab, landing, landing)
+  tab.press("5")
+  flick(tab, vec2(80, 48), vec2(96, 48))
+  expect spare_boards(tab) == 3 and tab.is_visible("The gardener has to land first.")
+}
+
+test "the keyboard alone jumps, the browser then asks, and on a phone nothing covers the lawn" {
+  set_time_limit(10m)
+  tab = open_yard()
+  wait(200ms)
+  tab.press("6")
+  tab.press("space")
+  wait(600ms)
+  expect is_gardener_at(tab, vec2(84, 65))
+
+  expect_lawn_uncovered(tab, 360, 740)
+  expect tab.is_visible("Move with the arrow keys, and press Space to jump.")
+  expect tab.is_visible("Press on a pile to leap in, and send it flying.")
+  for box in Choice.all.map(one => tab.bounding_box(one.label)) {
+    expect box.x >= 0.0 and box.x + box.width <= 360.0 and box.width >= 44.0
+  }
+
+  expect asks_before_reload(tab)
 }

@@ -31,6 +31,8 @@ table Arrow | code: Str    | x: F32 | y: F32 {
   down      | "ArrowDown"  | 0.0    | 1.0
 }
 
+type Deed = drag(Drag) | jump(Vec2)
+
 type Presser = pointer(Int) | space_bar
 
 pub type Opening = fresh | last_leaf(Cell)
@@ -54,9 +56,10 @@ pub var request = Request { at: vec2(84, 65), press: 1 }
 var pressed_by = Presser.space_bar
 var held_arrows: List<Arrow> = []
 
-// A drag with the boards may begin and end between two frames, so it waits here for the next.
+// A drag with the boards, or a press to jump, may begin and end between two frames, so it waits
+// here for the next.
+var deeds: List<Deed> = []
 var drag_start: Vec2? = none
-var finished_drags: List<Drag> = []
 live drag = @drag_start.map(from => Drag { from, to: @request.at })
 
 // While the player is watching, the gardener works alone.
@@ -82,11 +85,12 @@ fn begin_press(presser: Presser) {
   @request.press = @request.press +% 1
   @has_pressed_this_autumn = true
   if @request.tool == :boards { @drag_start = @request.at }
+  if @request.tool == :jump { @deeds.push(:jump(@request.at)) }
   take_over()
 }
 
 fn end_press() {
-  if @drag is some(finished) { @finished_drags.push(finished) }
+  if @drag is some(finished) { @deeds.push(:drag(finished)) }
   cancel_press()
 }
 
@@ -159,7 +163,7 @@ pub fn watch() {
 
 pub fn next_autumn() {
   (@year, @latest, @has_pressed_this_autumn) = (@year +% 1, none, false)
-  (@drag_start, @finished_drags) = (none, [])
+  (@drag_start, @deeds) = (none, [])
 }
 
 // An autumn isn't saved, so leaving partway through would throw the player's work away.
@@ -224,8 +228,8 @@ fn play_on_this_gpu(canvas: HTMLCanvasElement, edit autumn: Yard, this_year: u32
     now = await Window.next_frame()
     if @gpus_lost != lost_before or @year != this_year { return }
 
-    for finished in @finished_drags { carry_out(finished, edit autumn) }
-    @finished_drags.clear()
+    for deed in @deeds { carry_out(deed, edit autumn) }
+    @deeds.clear()
 
     // Steps are all the same length. A hidden tab gets no frames, so the gap is limited.
     seconds = min((now - last_frame) / 1000.0, 4.0 * step_seconds)
@@ -251,15 +255,18 @@ fn play_on_this_gpu(canvas: HTMLCanvasElement, edit autumn: Yard, this_year: u32
   }
 }
 
-fn carry_out(finished: Drag, edit autumn: Yard) {
-  if finished.board() is some(board) {
-    if autumn.put_up(board) is some(refusal) {
-      toasts.show(refusal.reason, kind: :warning, duration: 3s)
+fn carry_out(deed: Deed, edit autumn: Yard) {
+  match deed {
+    :jump(spot) => if autumn.jump_to(spot) is some(refusal) { say_why(refusal.reason) }
+    :drag(finished) => if finished.board() is some(board) {
+      if autumn.put_up(board) is some(refusal) { say_why(refusal.reason) }
+    } else {
+      autumn.take_up(finished.from)
     }
-  } else {
-    autumn.take_up(finished.from)
   }
 }
+
+fn say_why(reason: Str) { toasts.show(reason, kind: :warning, duration: 3s) }
 
 fn publish(now: Report) {
   for k in (@latest?.found.size else 0)..now.found.size {

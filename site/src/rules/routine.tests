@@ -10,6 +10,7 @@ test "left alone, the gardener uses every tool, finds every figure and bags ever
   for _ in 0..15 * 60 * 60 {
     alone.step(edit autumn)
     if autumn.gardener.is_working { used.add(autumn.gardener.tool) }
+    expect not autumn.gardener.is_in_mid_air()
     if autumn.is_tidy() { break }
   }
 
@@ -76,4 +77,18 @@ test "the gardener gets a last leaf whatever boards were up, near it or far off"
   }
 
   expect is_tidied_within(autumn, 30)
+}
+
+test "left alone in mid-air, the gardener lands and bursts the pile before taking up a board" {
+  var autumn = Yard(1)
+  expect autumn.put_up(Board(vec2(101, 38), vec2(101, 58))) is none
+  expect autumn.jump_to(vec2(88, 48)) is none
+  var alone = Routine(autumn)
+  for _ in 0..29 { alone.step(edit autumn) }
+  expect autumn.boards.spare() == 3 and autumn.leaves.aloft.size < 20
+
+  alone.step(edit autumn)
+  expect autumn.gardener.at == vec2(88, 48) and autumn.leaves.aloft.size > 250
+  for _ in 0..60 { alone.step(edit autumn) }
+  expect autumn.boards.spare() == 4
 }
