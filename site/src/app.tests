@@ -1042,3 +1042,30 @@ test "the keyboard alone jumps, the browser then asks, and on a phone nothing co
 
   expect asks_before_reload(tab)
 }
+
+test "the gardener is drawn large and clear of the shadow in mid-air, and crouching on landing" {
+  set_time_limit(10m)
+  tab = open_yard()
+  wait(200ms)
+  tab.press("6")
+  look(tab)
+  (underfoot, far_off) = ([vec2(79.6, 75.2), vec2(79.8, 76.2)], [vec2(76.5, 81.5), vec2(75.5, 83)])
+  (lit_underfoot, lit_far_off) = (brightness(tab, underfoot), brightness(tab, far_off))
+
+  // The leap is from (84, 76) to (84, 65), with both arms flung wide.
+  tab.press("space")
+  wait(200ms)
+  look(tab)
+  expect is_straw(color_of(tab, vec2(86.6, 70.1)))
+  expect [vec2(78, 70.1), vec2(90, 70.1)].all(elbow => is_blue(color_of(tab, elbow)))
+  expect brightness(tab, far_off) * 4 < lit_far_off * 3
+  expect brightness(tab, underfoot) * 10 > lit_underfoot * 9
+
+  // The back is rounded, and then straightens.
+  wait(200ms)
+  look(tab)
+  expect is_blue(color_of(tab, vec2(84, 67.8)))
+  wait(400ms)
+  look(tab)
+  expect is_straw(color_of(tab, vec2(84, 66.6))) and not is_blue(color_of(tab, vec2(84, 67.8)))
+}

@@ -1,9 +1,9 @@
 // Draws the gardener from above: a straw hat, a blue coat, and the tool in hand.
 import gpu
 import graphics as g
-import shading { Quad, Vec2, fract, smoothstep, srgb, vec2 }
+import shading { Quad, Vec2, fract, mix, smoothstep, srgb, vec2 }
 import ../rules/blower
-import ../rules/gardener { Gardener }
+import ../rules/gardener { Gardener, crouch_steps }
 import ../rules/plan { Plan }
 import ../rules/rake
 import ./light { Light }
@@ -13,19 +13,39 @@ import ./shapes { Paint, stroke }
 const coat = srgb(0x2a6aa8)
 const gloves = srgb(0xf0e2c4)
 
+// In cells. It's enough to part the gardener from even the short shadow of noon.
+const leap_height: F32 = 14
+
+// `share` is how far the tool reaches. `rise` goes from 0 on the ground to 1 at the top of a leap,
+// and `crouch` from 1 on landing to 0 when upright.
+data Stance { share: F32, rise: F32, crouch: F32 }
+
+fn Stance.of(worker: Gardener, plan: Plan) -> Stance {
+  progress = worker.leap?.progress() else 0
+  Stance {
+    share: foreshortening(worker, plan),
+    rise: 4 * progress * (1 - progress),
+    crouch: smoothstep(0, 0.6, F32(worker.crouch) / F32(crouch_steps)),
+  }
+}
+
 pub fn draw(edit pass: g.RenderPass, worker: Gardener, plan: Plan, shade: Shadows) {
-  share = foreshortening(worker, plan)
+  stance = Stance.of(worker, plan)
   pass.draw_quads(gpu.Buffer.of([worker]), :premultiplied, quad, (pixel, person) => {
     at = pixel.position_2d()
-    paint_gardener(person, share, at, shade.light).under(shade.on_top(at))
+    paint_gardener(person, stance, at, shade.light).under(shade.on_top(at))
   })
 }
 
 pub fn cast(edit pass: g.RenderPass, worker: Gardener, plan: Plan, light: Light) {
-  share = foreshortening(worker, plan)
-  pass.draw_quads(gpu.Buffer.of([worker]), :max, quad, (pixel, person) => {
-    shadows.low(shadow(person, share, pixel.position_2d(), light))
-  })
+  stance = Stance.of(worker, plan)
+  thrown = light.shadow * (stance.rise * leap_height)
+  pass.draw_quads(
+    gpu.Buffer.of([worker]),
+    :max,
+    person => Quad.stroke(person.at + thrown, person.hand + thrown, 16),
+    (pixel, person) => shadows.low(shadow(person, stance, pixel.position_2d() - thrown, light)),
+  )
 }
 
 // Close to a wall the blower is tipped down, so it and the arms only reach this share of the way.
@@ -36,18 +56,19 @@ fn foreshortening(worker: Gardener, plan: Plan) -> F32 {
 
 fn quad(person: Gardener) -> Quad { Quad.stroke(person.at, person.hand, 16) }
 
-fn paint_gardener(person: Gardener, share: F32, point: Vec2, light: Light) -> Paint {
-  // From here on, x is ahead of the gardener and y is to the right.
+fn paint_gardener(person: Gardener, stance: Stance, point: Vec2, light: Light) -> Paint {
+  // From here on, x is ahead of the gardener and y is to the right. What's higher looks larger.
+  size = 1 + stance.rise * 0.6
   unturn = vec2(person.aim.x, -person.aim.y)
-  (at, sun) = ((point - person.at).rotate(unturn), light.toward_sun().rotate(unturn))
-  var paint = Paint { pixel: light.pixel }
-  paint.darken(shapes.stroke(at, vec2(0, -1.6), vec2(0, 1.6), 1.9), 1.6)
-  paint_boots(edit paint, at, person.walked)
+  (at, sun) = ((point - person.at).rotate(unturn) / size, light.toward_sun().rotate(unturn))
+  var paint = Paint { pixel: light.pixel / size }
+  paint.darken(shapes.stroke(at, vec2(0, -1.6), vec2(0, 1.6), 1.9 - stance.rise * 3), 1.6)
+  paint_legs(edit paint, at, person.walked, stance)
   match person.tool {
     :blower => paint_blower(
       edit paint,
       at + vec2(0, (light.time * 70).sin() * person.effort * 0.05),
-      share,
+      stance.share,
       sun,
     )
     :rake => paint_rake(edit paint, person, point)
@@ -59,16 +80,29 @@ fn paint_gardener(person: Gardener, share: F32, point: Vec2, light: Light) -> Pa
     :jump => {}
   }
 
-  paint_body(edit paint, at, share, sun)
+  (elbow, glove) = if person.tool == :jump { empty_hands(stance) } else { holding(stance.share) }
+  paint_body(edit paint, at, elbow, glove, stance.crouch, sun)
   paint
 }
 
-fn paint_boots(edit paint: Paint, at: Vec2, walked: F32) {
-  swing = (walked * 0.6).sin() * at.y.sign() * 1.9
-  paint.cover(
-    stroke(vec2(at.x, at.y.abs()), vec2(swing, 1.1), vec2(swing + 1, 1.2), 0.72),
-    srgb(0x23361f),
-  )
+// They swing in a walk, trail behind in a leap, and stick out at the knees in a crouch.
+fn paint_legs(edit paint: Paint, at: Vec2, walked: F32, stance: Stance) {
+  side = vec2(at.x, at.y.abs())
+  swing = mix((walked * 0.6).sin() * at.y.sign() * 1.9, -4, stance.rise) * (1 - stance.crouch)
+  heel = vec2(swing, 1.1)
+  bend = vec2(2.6, 2.4) * stance.crouch + vec2(-3, 1.1) * stance.rise
+  paint.cover(stroke(side, heel, heel + vec2(1, 0.1), 0.72), srgb(0x23361f))
+  paint.cover(stroke(side, Vec2.zero(), bend, 0.85), srgb(0x5a4630))
+}
+
+// Where the right elbow and glove are.
+fn holding(share: F32) -> (Vec2, Vec2) { (vec2(1.6 * share, 2.2), vec2(3 * share, 0.9)) }
+
+// The arms hang down, and are flung wide in a leap, and put to the ground in a crouch.
+fn empty_hands(stance: Stance) -> (Vec2, Vec2) {
+  flung = stance.rise.sqrt()
+  elbow = vec2(0, 2.7).mix(vec2(0, 3.8), flung).mix(vec2(1, 3.7), stance.crouch)
+  (elbow, vec2(1.3, 3).mix(vec2(1, 5.4), flung).mix(vec2(3.2, 4.2), stance.crouch))
 }
 
 fn paint_blower(edit paint: Paint, at: Vec2, share: F32, sun: Vec2) {
@@ -110,15 +144,20 @@ fn rake_parts(person: Gardener, point: Vec2) -> (F32, F32) {
   (stroke(point, person.at, socket, 0.34), min(min(bar, teeth), brace))
 }
 
-fn paint_body(edit paint: Paint, at: Vec2, share: F32, sun: Vec2) {
+fn paint_body(edit paint: Paint, at: Vec2, elbow: Vec2, glove: Vec2, crouch: F32, sun: Vec2) {
   side = vec2(at.x, at.y.abs())
   cloth = coat * (0.9 + at.dot(sun) * 0.12)
-  elbow = vec2(1.6 * share, 2.2)
-  paint.cover((side - vec2(3 * share, 0.9)).length() - 0.58, gloves)
+  paint.cover((side - glove).length() - 0.58, gloves)
   paint.cover(stroke(side, vec2(0, 2.3), elbow, 0.8), cloth * 0.8)
-  paint.cover(stroke(side, elbow, vec2(2.4 * share, 1.4), 0.66), cloth * 0.9)
+  paint.cover(stroke(side, elbow, elbow.mix(glove, 0.6), 0.66), cloth * 0.9)
   paint.cover(stroke(at, vec2(-0.4, -1.7), vec2(-0.4, 1.7), 1.45), cloth)
 
+  // A crouch bows the head and rounds the back.
+  paint.cover((at + vec2(crouch * 1.3, 0)).length() - 2.3 * crouch, cloth)
+  paint_hat(edit paint, (at - vec2(crouch, 0)) * (1 + crouch * 0.15), sun)
+}
+
+fn paint_hat(edit paint: Paint, at: Vec2, sun: Vec2) {
   from_crown = at.length()
   straw = srgb(0xf2dca0) * (0.92 + (from_crown * 16).sin() * 0.07)
   paint.darken(from_crown - 2, 0.5)
@@ -131,10 +170,11 @@ fn paint_body(edit paint: Paint, at: Vec2, share: F32, sun: Vec2) {
 }
 
 // How dark the gardener's shadow is at a point, from 0 to 1.
-fn shadow(person: Gardener, share: F32, point: Vec2, light: Light) -> F32 {
+fn shadow(person: Gardener, stance: Stance, point: Vec2, light: Light) -> F32 {
   at = point - person.at
-  body = stroke(at, Vec2.zero(), light.shadow * 5, 1.7)
-  hat = (at - light.shadow * 7).length() - 2
+  (share, stature) = (stance.share, light.shadow * (1 - stance.crouch * 0.55))
+  body = stroke(at, Vec2.zero(), stature * 5, 1.7)
+  hat = (at - stature * 7).length() - 2
   tool = match person.tool {
     :blower =>
       stroke(at - light.shadow * 2, Vec2.zero(), person.aim * (blower.nozzle_length * share), 0.5)
@@ -142,7 +182,11 @@ fn shadow(person: Gardener, share: F32, point: Vec2, light: Light) -> F32 {
       (handle, head) = rake_parts(person, point - light.shadow * (2.5 - person.effort * 2))
       min(handle, head)
     }
-    :bag | :boards | :jump => body
+    :bag | :boards => body
+    :jump => {
+      span = person.aim.perpendicular() * empty_hands(stance).1.y
+      stroke(at - stature * 4, -span, span, 0.6)
+    }
   }
 
   smoothstep(0.4, -0.4, min(min(body, hat), tool))
