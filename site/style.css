@@ -58,10 +58,10 @@ canvas:focus-visible { outline-offset: -3px; }
   .gust, .total { min-width: 0; }
   .trees { order: 1; width: 100%; }
   .trees li { flex: 1; }
-  .toolbar { inset-inline: 0.5rem; justify-content: center; }
+  .toolbar { inset-inline: 0.5rem; }
   /* Only the chosen button shows its name, but a screen reader still gets them all. */
   .toolbar [aria-pressed="false"] .name { position: absolute; width: 1px; height: 1px; overflow: hidden; clip-path: inset(50%); }
-  .toolbar button { min-width: 2.75rem; }
+  .toolbar button { flex: none; min-width: 2.75rem; }
 }
 
 @media (max-width: 640px) {

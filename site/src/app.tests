@@ -459,7 +459,13 @@ test "each hint and all six buttons fit a phone that's 360 pixels wide" {
   for choice in Choice.all {
     tab.click(choice.label)
     expect_lawn_uncovered(tab, 360, 640)
-    for part in [css(".segmented"), css(".hint")] { expect not tab.overflows_horizontally(part) }
+    for part in [css(".segmented"), css(".hint"), css("[aria-pressed=true]")] {
+      expect not tab.overflows_horizontally(part)
+    }
+
+    (button, name) =
+      (tab.bounding_box(choice.label), tab.bounding_box(css("[aria-pressed=true] .name")))
+    expect name.width > 15.0 and name.x + name.width < button.x + button.width - 3.0
     for box in Choice.all.map(one => tab.bounding_box(one.label))
         + [tab.bounding_box(css(".hint"))] {
       expect box.x >= 0.0 and box.x + box.width <= 360.0 and box.y + box.height <= 640.0
