@@ -3,7 +3,7 @@
 // it out again, which is what turns a jet around a corner and leaves an eddy behind a wall.
 import shading { Vec2, vec2 }
 import ./grid { Patch, patch_columns, patch_count, patch_rows }
-import ./plan { Ground, Plan, is_walled_in }
+import ./plan { Ground, Plan, is_outside, is_walled_in }
 
 // A flow of `full_flow` crosses one patch in each step, which is 120 cells a second.
 pub const full_flow = 4096
@@ -145,6 +145,11 @@ pub fn Air.fan(edit self, patch: Patch, wind: Wind) {
 
 // Sets the air going through a patch at this wind all at once, by each of its sides that's open.
 pub fn Air.blast(edit self, patch: Patch, wind: Wind) {
+  claim @plan == old @plan
+  claim every room: Set<Int> {
+    if is_outside(@plan, room, patch) and is_still(old self, room) { is_still(self, room) }
+  }
+
   for side in [west_of(patch), patch] {
     if is_open(@plan, side, east_of(side)) { @east[side] = wind.east }
   }
@@ -156,6 +161,11 @@ pub fn Air.blast(edit self, patch: Patch, wind: Wind) {
 
 // Halves the flow through each side of a patch.
 pub fn Air.slacken(edit self, patch: Patch) {
+  claim @plan == old @plan
+  claim every room: Set<Int> {
+    if is_still(old self, room) { is_still(self, room) }
+  }
+
   for side in [west_of(patch), patch] { @east[side] /= 2 }
   for side in [north_of(patch), patch] { @south[side] /= 2 }
 }

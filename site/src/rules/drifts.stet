@@ -1,7 +1,7 @@
 // What leaves do when they're left alone: the air peels them off their stacks, they land again
 // downwind, and piles that grow too steep slump.
 import shading { Vec2, random, vec2 }
-import ./air { Air }
+import ./air { Air, Wind, beats }
 import ./dice { Dice }
 import ./flight { Flight }
 import ./grid { Cell }
@@ -44,6 +44,12 @@ pub fn peel(edit leaves: Leaves, air: Air, edit dice: Dice) {
     }
   }
 
+  claim every Leaves.lift(lifted, cell, _, _) returned has_lifted {
+    if has_lifted {
+      was_beaten(old leaves, lifted, air.wind(grid.patch_of(cell)))
+    }
+  }
+
   proof has_no_leaf_twice(leaves)
   for patch in 0..grid.patch_count {
     invariant dries_at_most(old leaves, leaves, 1)
@@ -69,6 +75,13 @@ pub fn peel(edit leaves: Leaves, air: Air, edit dice: Dice) {
       if not leaves.lift(cell, air, start) and dice.chance(0.5) { leaves.dampen(leaf, -1) }
     }
   }
+}
+
+// Whether a wind beats the dampness that the leaf which was last lifted had before, and would still
+// if that had been 1 more, as it may have been earlier in the step.
+pub spec fn was_beaten(before: Leaves, lifted: Leaves, wind: Wind) -> Bool {
+  lifted.aloft.last() is some(flier)
+    and every dampness in 0..=before.dampness[flier.leaf] + 1 { beats(wind, dampness) }
 }
 
 spec fn is_untouched(before: Leaves, now: Leaves, cell: Cell) -> Bool {

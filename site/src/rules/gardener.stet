@@ -61,8 +61,23 @@ pub fn Gardener.take_off(edit self, spot: Vec2) {
   (@tool, @is_working, @effort) = (:jump, false, 0)
 }
 
+// Whether no leap has begun, and any that was under way is a step farther on, with no change of
+// tool. It ends on its spot in its thirtieth step.
+pub spec fn follows_leap(before: Gardener, after: Gardener) -> Bool {
+  leap = before.leap else return after.leap is none
+  after.tool == before.tool
+    and after.is_working == before.is_working
+    and if after.leap is some(next) {
+      next.steps == leap.steps + 1 < 30 and identical(next.to, leap.to)
+    } else {
+      leap.steps + 1 == 30 and identical(after.at, leap.to)
+    }
+}
+
 // `ease` is the share of its top speed that the hand can reach.
 pub fn Gardener.step(edit self, request: Request, ease: F32 = 1) {
+  claim follows_leap(old self, self) and @press == request.press
+
   goal = request.at.max(vec2(-6, -3)).min(grid.extent + vec2(6, 6))
 
   // A finger that lands somewhere new hasn't swept over the lawn on its way there.

@@ -1,14 +1,14 @@
 // A jump into the leaves. Only air can lift a leaf, so a landing makes a sharp puff of it, and the
 // leaves burst up on that.
 import shading { Vec2, mix, vec2 }
-import ./air { Air, Wind, full_flow }
+import ./air { Air, Wind, full_flow, is_still }
 import ./dice { Dice }
 import ./drifts
 import ./flight { Flight }
 import ./grid { Cell, Patch, patch_columns }
 import ./grip
-import ./leaves { Leaves }
-import ./plan { Plan }
+import ./leaves { Leaves, keeps_pens }
+import ./plan { Plan, is_outside, is_walled_in }
 import ./gardener
 
 // In cells. Leaves burst within this of a landing. The bag and the hedgehog have to be beyond it.
@@ -46,6 +46,18 @@ pub fn Burst.goes_on(self, air: Air) -> Bool {
 
 // Drives the air outward as fast as it can go, which beats even a sodden mat of leaves.
 pub fn Burst.puff(edit self, edit air: Air, edit dice: Dice) {
+  spec before = old air
+
+  // It can't stir a walled room unless the landing was in there.
+  claim air.plan == before.plan
+  claim every room: Set<Int> {
+    if is_walled_in(before.plan, room)
+        and not room.has(grid.patch_at(@at))
+        and is_still(before, room) {
+      is_still(air, room)
+    }
+  }
+
   middle = @at + dice.scatter(F32(min(@puffs, 2)))
   @puffs += 1
   for patch in patches_reached(air.plan, @at) {
@@ -60,6 +72,11 @@ fn flat_out(way: F32) -> air.Flow {
 
 // A puff is mostly spent after one step, or it would ripple through the leaves of half the yard.
 pub fn Burst.slacken(self, edit air: Air) {
+  claim air.plan == (old air).plan
+  claim every room: Set<Int> {
+    if is_still(old air, room) { is_still(air, room) }
+  }
+
   for patch in patches_reached(air.plan, @at) { air.slacken(patch) }
 }
 
@@ -67,6 +84,13 @@ pub fn Burst.slacken(self, edit air: Air) {
 // is tried again once the higher ones that sheltered it have gone.
 pub fn Burst.throw(edit self, edit all: Leaves, air: Air, edit dice: Dice) {
   proved require air.plan == all.plan
+  claim keeps_pens(old all, all) and only_lifts(old all, all)
+  claim every Leaves.lift(lifted, cell, lifting, _) returned has_lifted {
+    identical(lifting, air)
+      and if has_lifted {
+        drifts.was_beaten(old all, lifted, air.wind(grid.patch_of(cell)))
+      }
+  }
 
   cells = cells_reached(air.plan, @at)
   deepest = cells.max_by(cell => all.depth(cell)) else return
@@ -78,6 +102,14 @@ pub fn Burst.throw(edit self, edit all: Leaves, air: Air, edit dice: Dice) {
       if all.lift(cell, air, @thrown(start, all.dampness[leaf], edit dice)) { @owed -= 1 }
     }
   }
+}
+
+// Whether no wall has changed, and no leaf has been dropped, bagged, wetted or dried.
+pub spec fn only_lifts(before: Leaves, after: Leaves) -> Bool {
+  identical(after.plan, before.plan)
+    and after.hanging == before.hanging
+    and after.in_bags == before.in_bags
+    and after.dampness == before.dampness
 }
 
 fn Burst.thrown(self, start: Flight, dampness: grip.Dampness, edit dice: Dice) -> Flight {
@@ -92,6 +124,12 @@ fn Burst.thrown(self, start: Flight, dampness: grip.Dampness, edit dice: Dice) -
 
 // A puff goes through a fence, and round a corner that's in reach, but never through a wall.
 fn patches_reached(layout: Plan, at: Vec2) -> List<Patch> {
+  claim every room: Set<Int> {
+    if is_walled_in(layout, room) and not room.has(grid.patch_at(at)) {
+      every patch in result { is_outside(layout, room, patch) }
+    }
+  }
+
   if not layout.is_open_yard(grid.patch_at(at)) { return [] }
   var reached: List<Patch> = [grid.patch_at(at)], done = 0
   while done < reached.size {

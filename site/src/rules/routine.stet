@@ -41,6 +41,9 @@ pub fn Routine.new(autumn: Yard) -> Routine { Routine { at: autumn.gardener.hand
 
 // Moves the yard on by one step, with the gardener working alone.
 pub fn Routine.step(edit self, edit autumn: Yard) {
+  // The gardener starts no jump.
+  claim if autumn.gardener.is_in_mid_air() { (old autumn).gardener.is_in_mid_air() }
+
   if autumn.boards.nearest(@at) is some(board) {
     if @move_toward(board.at, walking_speed) { autumn.take_up(board.at) }
     autumn.step(Request { at: @at, tool: :boards })

@@ -11,7 +11,7 @@ import ./dice { Dice }
 import ./drifts
 import ./figures
 import ./flight { step_seconds }
-import ./gardener { Gardener, Request }
+import ./gardener { Gardener, Request, follows_leap }
 import ./gusts { Gusts }
 import ./grid { Cell }
 import ./hedgehog { Hedgehog }
@@ -96,6 +96,19 @@ pub type Yard {
   }
   // No tool or weather bags a leaf, unless it began the step within reach of the bag on the ground.
   claim every pub method { takes_only_in_reach(@bag, old @leaves, @leaves) }
+  // A jump comes down on the lawn, and the gardener's hands are empty until it has.
+  claim if @gardener.leap is some(leap) {
+    @leaves.plan.is_lawn(grid.cell_at(leap.to))
+      and @gardener.tool == :jump
+      and not @gardener.is_working
+  }
+  // Only `jump_to` begins a jump, and nothing but time can change the yard during one.
+  claim every pub method except [jump_to] {
+    if @gardener.is_in_mid_air() { old @gardener.is_in_mid_air() }
+  }
+  claim every pub method except [step] {
+    if old @gardener.is_in_mid_air() { identical(self, old self) }
+  }
   // The leaves aren't swapped for others: the bags keep what they have, and no tree gets any back.
   claim every pub method { (old @leaves.in_bags).is_prefix_of(@leaves.in_bags) }
   claim every pub method {
@@ -197,6 +210,16 @@ pub fn Yard.take_up(edit self, point: Vec2) {
 
 // Has the gardener leap to a spot, or says why not. In mid-air it does nothing, and says nothing.
 pub fn Yard.jump_to(edit self, spot: Vec2) -> jump.Refusal? {
+  spec may_land = (old @leaves.plan).is_lawn(grid.cell_at(spot))
+    and not ((spot - old @bag.at).length() <= 6 or (spot - old @hedgehog.at).length() <= 6)
+
+  claim (result is none) == (may_land or old @gardener.is_in_mid_air())
+  claim if result is not none { identical(self, old self) }
+  claim identical(self, Yard { ..old self, gardener: @gardener })
+  claim if may_land and not old @gardener.is_in_mid_air() {
+    @gardener.leap is some(leap) and leap.steps == 0 and identical(leap.to, spot)
+  }
+
   if @gardener.is_in_mid_air() { return none }
   if not @leaves.plan.is_lawn(grid.cell_at(spot)) { return :off_lawn }
   if (spot - @bag.at).length() <= jump.reach { return :by_bag }
@@ -209,6 +232,12 @@ pub fn Yard.jump_to(edit self, spot: Vec2) -> jump.Refusal? {
 pub fn Yard.step(edit self, request: Request) {
   // The rake is only dragged in the course of one press, and never on its way to the next.
   claim if request.press != old @gardener.press { rake.drag never called }
+
+  // A jump lands on time whatever is asked for meanwhile, and no tool works until it has.
+  claim follows_leap(old @gardener, @gardener)
+  claim if old @gardener.is_in_mid_air() {
+    rake.drag never called and blower.blow never called and not @gardener.is_using(:bag)
+  }
 
   // A bag that isn't being carried sinks until it's down, and then it's on the lawn, and stays put.
   claim @gardener.is_using(:bag) or @bag.raised == 0 or @bag.raised <= old @bag.raised - 0.06
@@ -247,7 +276,7 @@ fn Yard.pass_second(edit self) {
 }
 
 fn Yard.work(edit self, request: Request) {
-  claim keeps_pens(old @leaves, @leaves)
+  claim keeps_pens(old @leaves, @leaves) and follows_leap(old @gardener, @gardener)
 
   before = @gardener
   ease = if before.is_using(:rake) { rake.ease(@leaves, before.hand, before.heading) } else { 1 }
@@ -265,6 +294,24 @@ fn Yard.work(edit self, request: Request) {
 
 // Begins a burst if the gardener has just landed, or goes on with one.
 fn Yard.burst_leaves(edit self) {
+  // A burst moves no board and no bag.
+  claim identical(@boards, old @boards) and identical(@bag, old @bag)
+  claim identical(@gardener, old @gardener) and identical(@gusts, old @gusts)
+  claim keeps_pens(old @leaves, @leaves) and jump.only_lifts(old @leaves, @leaves)
+  claim @air.plan == old @air.plan
+  claim every room: Set<Int> {
+    if is_still(old @air, room) and is_outside(old @air.plan, room, grid.patch_at(@gardener.at)) {
+      is_still(@air, room)
+    }
+  }
+
+  claim every Leaves.lift(lifted, cell, lifting, _) returned has_lifted {
+    identical(lifting, @air)
+      and if has_lifted {
+        drifts.was_beaten(old @leaves, lifted, @air.wind(grid.patch_of(cell)))
+      }
+  }
+
   if @gardener.has_just_landed() {
     @burst = Burst(@leaves, @gardener.at)
     if (@gardener.at - @hedgehog.at).length() <= jump.startling_reach { @hedgehog.startle() }
