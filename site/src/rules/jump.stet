@@ -118,7 +118,7 @@ fn Burst.thrown(self, start: Flight, dampness: grip.Dampness, edit dice: Dice) -
   Flight {
     ..start,
     velocity: way * (outward_speed * dice.roll() * lightness),
-    loft: upward_speed * dice.between(0.3, 1) * lightness,
+    loft: upward_speed * dice.between(0.3, 1),
   }
 }
 

@@ -1056,3 +1056,13 @@ test "a jump bursts a pile of all 100,000 leaves, and loses none" {
   expect yard.leaves.aloft.size == leaves.leaf_count
   expect times_seen(yard.leaves).all(count => count == 1)
 }
+
+test "sodden leaves go up too, and are down again within three seconds" {
+  var yard = yard_with_pile(2, dampness: 60)
+  pile = lying_near(yard, landing, 6)
+  jump_and_land(edit yard, landing)
+  wait_steps(edit yard, 20)
+  expect yard.leaves.aloft.count(flier => pile.has(flier.leaf) and flier.flight.height > 2) > 44
+  wait_steps(edit yard, 160)
+  expect not yard.leaves.aloft.any(flier => pile.has(flier.leaf))
+}
