@@ -46,10 +46,17 @@ the hedgehog or the middle of the bag, or if leaves under it have nowhere to go.
 why, and nothing changes.
 
 A landing makes a puff of air, and the leaves that lie within 6 cells burst up and outward on it, and
-flutter down all around. At least a fifth of them take off, or 250 if that's fewer, and any that fly
-into the bag's reach go in. The hedgehog curls up if it's within 9 cells. Like any wind, the puff has
-to beat a leaf's dampness, and doesn't go through a wall or a board. Where that leaves fewer than a
-fifth to take off, those two rules win.
+flutter down all around. Within a second, at least a fifth of them have taken off, or 250 if that's
+fewer, and usually nearly all. Any that fly into the bag's reach go in. The hedgehog curls up if it's
+within 9 cells. The gardener crouches on the spot for a quarter of a second, but can already work or
+jump again. A tool that's held down in mid-air starts on landing, and a board's drag or tap that's
+let go there puts nothing up and takes nothing up.
+
+The puff is a wind like any other: it has to beat a leaf's dampness, and doesn't go through a wall
+or a board. **Those two rules outrank the fifth.** It's strong enough for sodden leaves, and it gets
+through a fence, and round a corner within the 6 cells. But leaves that are behind a wall stay where
+they are. So do any in a pen of 2 cells by 2, where no air can move, and very wet ones may in a tight
+corner, where it can't get up to speed.
 
 There's no way to lose. A gust is a setback and not a deadline: whatever isn't bagged by then may be
 scattered again. Once every leaf is bagged, you can start another autumn.
@@ -74,18 +81,18 @@ about a whole step of the yard, so they also cover a tool or a kind of weather t
   fence or a board. The counts that the page is given are the true ones, and it's told of the ending
   just when no leaf is left on a tree or in the yard.
 - **A leaf lifts only when it's uppermost and the wind beats its dampness.** Nothing else takes a
-  leaf from the ground into the air. The wind is that of the yard's own air in the leaf's own patch,
-  at its true speed with no rounding. The dampness is what the leaf began that step with, and no
-  step dries a leaf by more than 2, out of a sodden leaf's 60. Raking and bagging take leaves from
-  the top too, but need no wind.
+  leaf from the ground into the air, not even a jump. The wind is that of the yard's own air in the
+  leaf's own patch, at its true speed with no rounding. The dampness is what the leaf began that
+  step with, and no step dries a leaf by more than 2, out of a sodden leaf's 60. Raking and bagging
+  take leaves from the top too, but need no wind.
 - **A standing board is a wall, and the yard's own walls and fences never change.** The walls that
   the air and the leaves meet are always the yard's own, and the lawn under each standing board. A
   board is on an unbroken row of patches from one of its ends to the other. So each rule here about
   walls holds for boards too. There are never more than four.
 - **No air blows through a solid wall.** The flow through every side of a wall is always zero, and
   the air and the leaves meet the same walls. If a space is walled in and its air is still, then it
-  stays still, whatever the breeze, the gusts, the whirlwind and the blower do. It can be stirred
-  only if the gardener is in it or on top of a wall.
+  stays still, whatever the breeze, the gusts, the whirlwind, the blower and a landing do. It can be
+  stirred only if the gardener is in it or on top of a wall.
 - **No low leaf crosses a wall or a fence.** A leaf that's lying or flying lower than the walls
   never gets out of a part of the lawn that they close in, or into one, even where two only touch
   at a corner. That holds for the rake, the wind, the hedgehog, a slumping pile and a board that's
@@ -101,6 +108,14 @@ about a whole step of the yard, so they also cover a tool or a kind of weather t
   flying low.
 - **A bag that has been put down comes to rest with its middle on the lawn.** Nothing moves it from
   there until it's picked up.
+- **A jump never loses a leaf or makes one, and never moves a board or the bag.** The rules above
+  hold through the leap and the burst.
+- **A refused jump changes nothing in the yard, and nor does one that's asked for in mid-air.** From
+  the ground, it's refused just if the spot isn't on the lawn, or is within 6 cells of the middle of
+  the bag or of the hedgehog.
+- **A jump that has begun lands on its spot, which is lawn, after 30 steps of the yard.** Until then
+  the blower doesn't blow, the rake isn't dragged, the bag isn't carried, and no board is put up or
+  taken up. A gardener who's working alone starts no jump.
 
 The rules on low leaves and on boards rely on two things that are checked on every call: that a
 lifted leaf starts its flight low and over its own stack, and that each leaf under a board that
@@ -117,6 +132,10 @@ These are only tested:
 - That a boarded-in whirlwind dies away, and no other does. It's proved only that its eye is never
   in a walled-in space.
 - That a leaf which comes down on a board gets off it, and what a windbreak or a funnel is worth.
+- How many leaves a landing throws up, where they come down, and that those far off aren't stirred.
+  That its puff doesn't cross a wall which closes nothing in, and that the hedgehog curls up.
+- That one press on the page is one jump, that holding a refused one down stirs nothing, and which
+  reason the page gives.
 - How fast the bag takes leaves, and which of them count as having moved.
 - That the blower always moves air once the gardener has reached a pointer on the lawn, and which
   side of a wall that air comes out on.
@@ -138,7 +157,8 @@ These are only tested:
 - The picture, and how the page shows its figures. The tests open the page on a GPU, and look for
   leaves on the ground, in the air, on a tree and in the bag, for the gardener, the rake, the bags,
   the buildings, a lantern, a shadow, a pale shape, the hedgehog, a nozzle that stops short of a
-  wall, a board under a tree, its outline, a bag against a wall, and the edges of the crowns.
+  wall, a board under a tree, its outline, a bag against a wall, the edges of the crowns, and the
+  gardener in mid-air and crouching.
 - The keyboard, and that the buttons, the hint and the trees' bars keep off the lawn, at the usual
   text size. The extra line of hint for someone who's using the keyboard may overlap it.
 - The ending and the start of the next autumn, by the button or for someone who's only watching.
@@ -149,7 +169,8 @@ These are only tested:
 Some of the picture has only been looked at: night and mist, boards by night, the streaks of wind,
 the rings around the last leaves, and the meadow. It has only been run on a GPU that's drawn in
 software, so its frame rate on a real one isn't known. Stepping the yard and listing its leaves
-takes about 3 ms of JavaScript a frame.
+takes about 3 ms of JavaScript a frame. A jump into a pile of every leaf throws up some 11,000,
+which adds roughly 10 ms until they're down.
 
 ## The code
 
