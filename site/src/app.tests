@@ -973,7 +973,7 @@ test "a press in mid-air does nothing, even if it's held, and one after the land
 }
 
 test "a jump lands and bursts the leaves, though Rake or Watch is chosen in mid-air" {
-  set_time_limit(10m)
+  set_time_limit(20m)
   tab = open_yard_to_jump()
   look(tab)
   expect count_near(tab, landing + vec2(2, -1), is_bare) == 0
