@@ -75,24 +75,25 @@ Someone who has only watched is never asked. A phone may not ask at all.
 These are proved. Most are claims on the types in [leaves.stet](site/src/rules/leaves.stet),
 [air.stet](site/src/rules/air.stet) and [yard.stet](site/src/rules/yard.stet). The last of those are
 about a whole step of the yard, so they also cover a tool or a kind of weather that's added later.
+A *step* is a sixtieth of a second. The air and the walls are kept in *patches*, of 2 cells by 2.
 
 - **Each tree's 20,000 leaves are all on its branches, in the yard or in a bag.** Every single leaf
   is in exactly one place, and none gets out of a bag or back onto its tree. None lies in a wall, a
   fence or a board. The counts that the page is given are the true ones, and it's told of the ending
   just when no leaf is left on a tree or in the yard.
 - **A leaf lifts only when it's uppermost and the wind beats its dampness.** Nothing else takes a
-  leaf from the ground into the air, not even a jump. The wind is that of the yard's own air in the
-  leaf's own patch, at its true speed with no rounding. The dampness is what the leaf began that
-  step with, and no step dries a leaf by more than 2, out of a sodden leaf's 60. Raking and bagging
-  take leaves from the top too, but need no wind.
+  leaf from the ground into the air, not even a jump. The wind is the yard's own, in the leaf's
+  patch, in cells a second. The dampness runs from 0 to a sodden 60, and is what the leaf began that
+  step with. No step dries a leaf by more than 2. Raking and bagging take leaves from the top too,
+  but need no wind.
 - **A standing board is a wall, and the yard's own walls and fences never change.** The walls that
   the air and the leaves meet are always the yard's own, and the lawn under each standing board. A
   board is on an unbroken row of patches from one of its ends to the other. So each rule here about
   walls holds for boards too. There are never more than four.
-- **No air blows through a solid wall.** The flow through every side of a wall is always zero, and
-  the air and the leaves meet the same walls. If a space is walled in and its air is still, then it
-  stays still, whatever the breeze, the gusts, the whirlwind, the blower and a landing do. It can be
-  stirred only if the gardener is in it or on top of a wall.
+- **No air blows through a solid wall.** The flow through every side of a wall is always zero. A
+  walled-in space whose air is perfectly still stays so, unless the gardener is in it or on top of a
+  wall. But a pen that's built in play traps a trace of the breeze, so it's hardly ever perfectly
+  still. It isn't proved that such a pen stays calm, or that stirred air settles.
 - **No low leaf crosses a wall or a fence.** A leaf that's lying or flying lower than the walls
   never gets out of a part of the lawn that they close in, or into one, even where two only touch
   at a corner. That holds for the rake, the wind, the hedgehog, a slumping pile and a board that's
@@ -101,7 +102,9 @@ about a whole step of the yard, so they also cover a tool or a kind of weather t
   such a place either.
 - **Putting a board up or taking it up never loses, lifts, bags, wets or dries a leaf.** No lying
   leaf moves but those under the new board, and no low one is left in it. It never stands on the
-  middle of the bag or of the hedgehog. A board that's refused changes nothing.
+  middle of the bag or of the hedgehog. A board that's refused changes nothing. That's all about the
+  moment of the change, and not what the air does next. Today, opening a pen that has been blown in
+  lets out a gale, which does lift leaves ([REVIEWS.md](REVIEWS.md)).
 - **No leaf is bagged unless it's within reach of the bag on the ground, with nothing but lawn
   between them.** That goes by where the leaf was as the step began. The bag reaches 6 cells from its
   middle for a lying leaf, which counts as being in the middle of its cell, and 8.5 for one that's
@@ -113,9 +116,9 @@ about a whole step of the yard, so they also cover a tool or a kind of weather t
 - **A refused jump changes nothing in the yard, and nor does one that's asked for in mid-air.** From
   the ground, it's refused just if the spot isn't on the lawn, or is within 6 cells of the middle of
   the bag or of the hedgehog.
-- **A jump that has begun lands on its spot, which is lawn, after 30 steps of the yard.** Until then
-  the blower doesn't blow, the rake isn't dragged, the bag isn't carried, and no board is put up or
-  taken up. A gardener who's working alone starts no jump.
+- **A jump that has begun lands on its spot, which is lawn, half a second (30 steps) later.** Until
+  then the blower doesn't blow, the rake isn't dragged, the bag isn't carried, and no board is put up
+  or taken up. A gardener who's working alone starts no jump.
 
 The rules on low leaves and on boards rely on two things that are checked on every call: that a
 lifted leaf starts its flight low and over its own stack, and that each leaf under a board that
