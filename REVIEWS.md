@@ -46,7 +46,7 @@ the same steps on the rules.
   time, that lets presses through?
 - **A jump can burst less than the ticket's fifth.** README.md says so, and puts the rules on walls
   and dampness first. Is that what you want?
-  - It happens in ordinary play beside a stone wall, in 5 of 1,400 jumps at random spots. One to
+  - It happens in ordinary play beside a stone wall, in 5 of 1,400 presses at random spots. A jump to
     (72.9, 62.01), as the autumn begins, threw up 15 of the 138 leaves within 6 cells.
   - A jump to (64, 59) threw up none of 186 that lay just behind the long wall.
   - In a pen of 2 cells by 2, none of 32 dry leaves took off. In one of 4 by 2, none of 64 did at a
@@ -63,7 +63,8 @@ the same steps on the rules.
   on and off the lawn. None panicked, and Watch then bagged all 100,000 leaves in each.
 - Watch alone in years 1 to 8, which took 8:11 to 8:42 and found all five shapes. A last leaf on each
   of the 782 cells that touch a wall, a fence, a trunk or the shed.
-- The other 1,395 of those jumps, half by day and half in the night's dew, which all burst enough.
+- The rest of those 1,400 presses, half by day and half in the night's dew. Each one that wasn't
+  refused burst enough leaves.
 - Pictures of a jump by night, under a tree, and on a phone that's on its side.
 
 No real phone or GPU was tried.
