@@ -68,3 +68,67 @@ the same steps on the rules.
 - Pictures of a jump by night, under a tree, and on a phone that's on its side.
 
 No real phone or GPU was tried.
+
+## 2027-01-09, at 9759f08 (a second look, at the same code)
+
+This looked where the review above didn't: boards that meet, the keys and the pointer used together,
+long sessions, and the browser itself. Places and counts are as they are there, and each bug was
+seen on a fresh page in Chromium. The two bugs above are still open.
+
+### Bugs, worst first
+
+**3. The gardener ignores the pointer while Space is held, so a board that's being drawn takes one up.**
+
+- **Input.** Choose Boards, and drag a board from (88, 40) to (88, 56). (a) Point at (90, 48), hold
+  Space, move the mouse to (112, 48), and let Space go. (b) Then press 2, point at (20, 52), hold
+  Space, and move the mouse to (62, 52).
+- **Right answer.** In (a), a second board stands against the first, and two are spare. In (b), the
+  rake clears a path. Both happen if the mouse's button is held in place of Space. README.md says
+  that the gardener follows the pointer, and that "holding Space is the same as a press".
+- **What it did.** In (a), no board went up, **the first one was taken up**, and four were spare. In
+  (b), the gardener and the rake stood still, and nothing was raked.
+- This isn't bug 2, since here Space is heard, and the arrow keys do steer.
+
+**4. The blower goes dead where two boards meet at a narrow angle.**
+
+- **Input.** Stand a V of two boards, from (83, 51) to (105, 33) and from (83, 51) to (105, 45).
+  Choose Blower, point at (89, 75), and let the gardener stop. Point at (90, 38), which is open lawn.
+  The gardener stops on a board, facing north. Hold for 3 seconds.
+- **Right answer.** It blows. README.md says that from on top of a wall it blows the side that's
+  faced, and that it "always moves air once the gardener has reached a pointer on the lawn". The
+  ticket on the blower (42b40b7) made that a must, "wherever the gardener has come from".
+- **What it did.** Nothing stirred, no blower was drawn, and the wind was no faster than with the
+  button up. It stayed dead with the pointer moved on to (90, 35). At (90, 30) it blows, and some
+  6,500 leaves take off.
+- It also leads to bug 1, with no pen built. Choose Boards, wait 10 seconds, and tap (101, 35). About
+  280 leaves take off, against none without the blowing.
+- Of some 130,000 random stances close to boards, it was dead or too weak to lift a leaf in 3 with
+  one board, 125 with two and 740 with up to four. With no board, it was in none.
+
+### For the owner to decide
+
+- **A corner can look shut and be open.** Stand boards from (71, 35) to (87, 46.5), from (90.5, 46.5)
+  to (99, 29), and from there back to (71, 35). At the south corner their dark outlines touch, but
+  the rules have a gap of 2 cells. One stroke of the rake took about 600 of the pen's 2,000 leaves
+  through it. With the second board begun at (89, 46.5), it took none. Should boards that are drawn
+  touching hold?
+- **A player with only a keyboard can't see where a jump will land,** or where a board's tap will
+  fall. The arrows move a point up to 11 cells from the gardener, and nothing marks it.
+- **On a phone, the ending covers some of what was uncovered.** At 360 by 640 it lies over about a
+  quarter of the lawn, with most of the maple's pale shape. Only starting the next autumn removes it.
+
+### Tried, with nothing found
+
+- Watch alone in years 9 to 69, which took 7:52 to 9:42 and found all five shapes. Two whole autumns
+  in a row on a phone-sized page, with no error, and a heap of 11 MB at both endings.
+- Three yards left idle for 60 to 90 minutes, and three raked into one pile of 50,000 to 70,000
+  leaves. The hedgehog never stuck in the idle ones, and Watch then finished all six.
+- Hopping the bag to the deepest spot with presses of 1 to 70 steps. The best bagged 10,422 in a
+  minute, under the ticket's 15,000.
+- 40,000 leaves dropped over boards that cross in the middle of the yard. Each was off within 3 seconds.
+- A drag that's let go over a button, cancelled by Escape, or held while the right button is pressed
+  or the phone is turned. A number key with Shift, as on a French keyboard.
+- A crash of Chromium's GPU process, after which the autumn went on. After a second, Chromium
+  withheld WebGPU, and the page said that it needs it.
+
+No real phone or GPU was tried, and no browser but Chromium.
