@@ -844,17 +844,21 @@ fn lying_near(yard: Yard, point: Vec2, radius: F32) -> Set<Int> {
   found
 }
 
-// Waits, and counts how many of these leaves are seen in the air meanwhile.
-fn take_offs(edit yard: Yard, watched: Set<Int>, steps: Int, at: Vec2 = landing) -> Int {
+// Counts how many of these leaves are seen in the air while a request is kept up.
+fn take_offs_during(edit yard: Yard, watched: Set<Int>, steps: Int, request: Request) -> Int {
   var seen = Set<Int>()
   for _ in 0..steps {
-    wait_steps(edit yard, 1, at: at)
+    yard.step(request)
     for flier in yard.leaves.aloft {
       if watched.has(flier.leaf) { seen.add(flier.leaf) }
     }
   }
 
   seen.size
+}
+
+fn take_offs(edit yard: Yard, watched: Set<Int>, steps: Int, at: Vec2 = landing) -> Int {
+  take_offs_during(edit yard, watched, steps, Request { at, tool: :jump })
 }
 
 fn yard_with_pile(depth: Int, dampness: i8 = 0) -> Yard {
@@ -1065,4 +1069,61 @@ test "sodden leaves go up too, and are down again within three seconds" {
   expect yard.leaves.aloft.count(flier => pile.has(flier.leaf) and flier.flight.height > 2) > 44
   wait_steps(edit yard, 160)
   expect not yard.leaves.aloft.any(flier => pile.has(flier.leaf))
+}
+
+fn lying_where(yard: Yard, suits: fn(Vec2) -> Bool) -> Set<Int> {
+  var found = Set<Int>()
+  for cell, stack in yard.leaves.stacks {
+    if not suits(grid.center(cell)) { continue }
+    for leaf in stack { found.add(leaf) }
+  }
+
+  found
+}
+
+// Taps a board, and expects it to come up and no leaf to take off in the next five seconds.
+fn expect_calm_opening(edit yard: Yard, tap: Vec2) {
+  spare = yard.boards.spare()
+  yard.take_up(tap)
+  expect yard.boards.spare() == spare + 1
+  all = lying_where(yard, _ => true)
+  expect take_offs_during(edit yard, all, 5 * 60, Request { at: tap, tool: :boards }) == 0
+}
+
+const blowing_in_pen = Request { at: vec2(88, 44), is_pressed: true }
+
+fn walk_into_pen(edit yard: Yard) {
+  for _ in 0..60 { yard.step(Request { at: blowing_in_pen.at }) }
+}
+
+test "the blower lifts the leaves in a pen, and none outside it" {
+  var yard = Yard(1)
+  board_in_diamond(edit yard)
+  walk_into_pen(edit yard)
+  var twin = copy yard
+  inside = lying_where(yard, is_in_diamond)
+  outside = lying_where(yard, point => not is_in_diamond(point))
+  expect take_offs_during(edit yard, inside, 120, blowing_in_pen) >= 500
+  expect take_offs_during(edit twin, outside, 120, blowing_in_pen) == 0
+}
+
+test "a diamond that was blown in five seconds ago lifts no leaf when it's opened" {
+  set_time_limit(10m)
+  var yard = Yard(1)
+  board_in_diamond(edit yard)
+  walk_into_pen(edit yard)
+  for _ in 0..each(15, 2 * 60, 20 * 60) { yard.step(blowing_in_pen) }
+  run_for(edit yard, 5)
+  expect_calm_opening(edit yard, vec2(95, 55))
+}
+
+test "a square that was blown in for 20 seconds lifts no leaf when it's opened" {
+  set_time_limit(10m)
+  var yard = Yard(1)
+  corners = [vec2(79, 37), vec2(99, 37), vec2(99, 57), vec2(79, 57)]
+  for k in 0..4 { stand(edit yard, corners[k], corners[(k + 1) % 4]) }
+  walk_into_pen(edit yard)
+  for _ in 0..20 * 60 { yard.step(blowing_in_pen) }
+  run_for(edit yard, 5)
+  expect_calm_opening(edit yard, vec2(99, 47))
 }
