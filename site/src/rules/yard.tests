@@ -1127,3 +1127,68 @@ test "a square that was blown in for 20 seconds lifts no leaf when it's opened" 
   run_for(edit yard, 5)
   expect_calm_opening(edit yard, vec2(99, 47))
 }
+
+// Boards stand around a place. One may be refused or fall short, so it may be a pen that leaks.
+fn stand_around(edit yard: Yard, edit dice: Dice, middle: Vec2) {
+  (sides, radius, turn) = (3 + dice.below(2), dice.between(3, 21), dice.roll() * tau)
+  corners =
+    List.filled_by(sides, k => middle + direction(turn + F32(k) * tau / F32(sides)) * radius)
+  gap = if dice.chance(0.5) { dice.between(2, 10) } else { 0 }
+  for k in 0..sides {
+    (from, to) = (corners[k], corners[(k + 1) % sides])
+    shortfall = (to - from).normalize_or_zero() * (if k == 0 { gap } else { 0 })
+    _ = yard.put_up(Board(from, to - shortfall))
+  }
+}
+
+type Stirring = blower | jumps | gust
+
+// Stands boards around the gardener, and returns once the air there has last been stirred.
+fn stir_in_pen(edit yard: Yard, edit dice: Dice, stirring: Stirring) {
+  (middle, hand) = (yard.gardener.at, yard.gardener.hand)
+  if stirring == :gust { yard.gusts.clock = 45 }
+  run_for(edit yard, 1 + dice.below(7))
+  stand_around(edit yard, edit dice, middle)
+  match stirring {
+    :blower => for _ in 0..15 + dice.below(300) {
+      yard.step(Request { at: hand, is_pressed: true })
+    }
+    :jumps => for _ in 0..3 {
+      _ = yard.jump_to(middle)
+      wait_steps(edit yard, 30, at: middle)
+    }
+    :gust => while yard.gusts.seconds_left() == 0 { yard.step(Request { at: hand }) }
+  }
+}
+
+// The fastest wind anywhere, while the air is left to a breeze for two seconds.
+fn fastest_wind(edit air: Air, breeze: Wind) -> Int {
+  var fastest = 0
+  for _ in 0..2 * 60 {
+    air.step(breeze)
+    for patch in 0..grid.patch_count { fastest = max(fastest, air.wind(patch).speed()) }
+  }
+
+  fastest
+}
+
+test "five seconds after any stirring, opening any pen leaves no more wind than the breeze makes" (
+  seed: u32,
+  stirring: Stirring,
+) {
+  set_time_limit(10m)
+  var dice = Dice(seed), yard = Yard { ..empty_yard(), gusts: Gusts { number: seed } }
+  place = vec2(dice.between(15, 160), dice.between(15, 80))
+  middle = yard.leaves.plan.nearest_lawn(place) else panic("there's a lawn")
+  yard.gardener = Gardener(middle, direction(dice.roll() * tau))
+  stir_in_pen(edit yard, edit dice, stirring)
+  run_for(edit yard, 5)
+  if yard.boards.nearest(middle + dice.scatter(20)) is some(board) { yard.take_up(board.at) }
+
+  // The breeze is squeezed round corners, so this finds what it comes to among the same walls. It
+  // swings a little, and speeds are rounded down.
+  breeze = Wind.of(yard.gusts.wind())
+  var unstirred = Air(yard.air.plan)
+  for _ in 0..3 * 60 { unstirred.step(breeze) }
+  expect fastest_wind(edit yard.air, breeze) <= fastest_wind(edit unstirred, breeze) + 3
+}
