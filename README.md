@@ -45,6 +45,10 @@ it haven't. A board is refused if none is spare, if none of it is on the lawn, i
 the hedgehog or the middle of the bag, or if leaves under it have nowhere to go. The page then says
 why, and nothing changes.
 
+A pen has no roof, so air that's blown into one escapes upward, and dies down as it does on the open
+lawn. Five seconds after the blower, a jump or a gust last stirred the air, taking up a board lets in
+no more than the day's breeze.
+
 A landing makes a puff of air, and the leaves that lie within 6 cells burst up and outward on it, and
 flutter down all around. Within a second, at least a fifth of them have taken off, or 250 if that's
 fewer, and usually nearly all. Any that fly into the bag's reach go in. The hedgehog curls up if it's
@@ -93,7 +97,7 @@ A *step* is a sixtieth of a second. The air and the walls are kept in *patches*,
 - **No air blows through a solid wall.** The flow through every side of a wall is always zero. A
   walled-in space whose air is perfectly still stays so, unless the gardener is in it or on top of a
   wall. But a pen that's built in play traps a trace of the breeze, so it's hardly ever perfectly
-  still. It isn't proved that such a pen stays calm, or that stirred air settles.
+  still. That such a pen stays calm, and that stirred air dies down, are only tested.
 - **No low leaf crosses a wall or a fence.** A leaf that's lying or flying lower than the walls
   never gets out of a part of the lawn that they close in, or into one, even where two only touch
   at a corner. That holds for the rake, the wind, the hedgehog, a slumping pile and a board that's
@@ -103,8 +107,7 @@ A *step* is a sixtieth of a second. The air and the walls are kept in *patches*,
 - **Putting a board up or taking it up never loses, lifts, bags, wets or dries a leaf.** No lying
   leaf moves but those under the new board, and no low one is left in it. It never stands on the
   middle of the bag or of the hedgehog. A board that's refused changes nothing. That's all about the
-  moment of the change, and not what the air does next. Today, opening a pen that has been blown in
-  lets out a gale, which does lift leaves ([REVIEWS.md](REVIEWS.md)).
+  moment of the change, and not what the air does next.
 - **No leaf is bagged unless it's within reach of the bag on the ground, with nothing but lawn
   between them.** That goes by where the leaf was as the step began. The bag reaches 6 cells from its
   middle for a lying leaf, which counts as being in the middle of its cell, and 8.5 for one that's
@@ -132,6 +135,7 @@ These are only tested:
 - What a drag or a tap does, when a board is refused and why, and that its patches are those on the
   straight line. That the leaves under it go to the lawn beside it, and never across a wall or a
   board which doesn't close a space in.
+- That stirred air dies down in a pen, with or without a gap, so that opening one lifts no leaf.
 - That a boarded-in whirlwind dies away, and no other does. It's proved only that its eye is never
   in a walled-in space.
 - That a leaf which comes down on a board gets off it, and what a windbreak or a funnel is worth.

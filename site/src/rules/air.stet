@@ -190,6 +190,7 @@ pub fn Air.step(edit self, breeze: Wind) {
   }
 
   @drift()
+  @vent(breeze)
   for _ in 0..rounds_per_step { @relieve(breeze) }
 }
 
@@ -237,6 +238,21 @@ fn blend(from: Flow, to: Flow, share: Flow) -> Flow {
 // Fast air loses a larger share, which keeps a jet from crossing the whole yard.
 fn slowed(flow: Flow, ground: Ground) -> Flow {
   if ground == :fence { flow * 5 / 8 } else { flow * (254 - flow.abs() / 400) / 256 }
+}
+
+// The yard has no roof, so pressure that the weather doesn't account for escapes upward. Otherwise
+// a pen would store all that was pumped in. It only ever falls toward 0, so it lets no weather in.
+fn Air.vent(edit self, breeze: Wind) {
+  claim @plan == old @plan
+  claim every room: Set<Int> {
+    if is_still(old self, room) { is_still(self, room) }
+  }
+
+  @pressure = List.filled_by(patch_count, patch => {
+    weather = country_pressure(patch, breeze)
+    kept = @pressure[patch].clamp(min(weather, 0), max(weather, 0))
+    Pressure(kept + (@pressure[patch] - kept) * 31 / 32)
+  })
 }
 
 // One round in which crowding raises the pressure, and the pressure pushes on the air.
