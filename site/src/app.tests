@@ -1075,3 +1075,87 @@ test "the gardener is drawn large and clear of the shadow in mid-air, and crouch
   look(tab)
   expect is_straw(color_of(tab, vec2(84, 66.6))) and not is_blue(color_of(tab, vec2(84, 67.8)))
 }
+
+fn hold_space(tab: BrowserTab, meanwhile: fn()) {
+  tab.key_down("space")
+  meanwhile()
+  tab.key_up("space")
+}
+
+fn is_chosen(tab: BrowserTab, choice: Choice) -> Bool {
+  tab.attribute(choice.label, "aria-pressed") == "true"
+}
+
+test "Space jumps after a click on Jump" {
+  set_time_limit(10m)
+  tab = open_yard()
+  tab.click("Jump")
+  point_at(tab, vec2(100, 40))
+  tab.press("space")
+  wait(600ms)
+  expect is_gardener_at(tab, vec2(100, 40)) and asks_before_reload(tab)
+}
+
+test "Space works the rake after the 2 key on a fresh page" {
+  set_time_limit(10m)
+  tab = open_yard()
+  point_at(tab, vec2(100, 40))
+  tab.press("2")
+  hold_space(tab, () => {
+    tab.key_down("left")
+    wait(600ms)
+    tab.key_up("left")
+    wait(600ms)
+  })
+
+  look(tab)
+  expect count_near(tab, vec2(91, 40), is_bare) >= 7 and asks_before_reload(tab)
+}
+
+test "Space that's held before any arrow carries the bag" {
+  set_time_limit(10m)
+  tab = open_yard()
+  tab.press("3")
+  hold_space(tab, () => {
+    tab.key_down("right")
+    wait(1500ms)
+    tab.key_up("right")
+  })
+
+  wait(4s)
+  expect counts_of(tab, "sweetgum")[2] > 300 and asks_before_reload(tab)
+}
+
+test "Space blows after a click on Watch and the 1 key, and doesn't choose Watch again" {
+  set_time_limit(10m)
+  tab = open_yard()
+  tab.click("Watch")
+  tab.press("1")
+  point_at(tab, vec2(100, 50))
+  wait(600ms)
+  look(tab)
+  bare = count_near(tab, vec2(100, 50), is_bare)
+
+  hold_space(tab, () => wait(500ms))
+  wait(1s)
+  look(tab)
+  expect is_chosen(tab, :blower) and count_near(tab, vec2(100, 50), is_bare) >= bare + 3
+}
+
+fn tab_to(tab: BrowserTab, target: Str) {
+  for _ in 0..30 {
+    tab.press("tab")
+    if tab.is_focused(target) { return }
+  }
+
+  panic("Tab never gets to {target}")
+}
+
+test "Space presses a button that was moved to with Tab, and isn't a press in the yard" {
+  set_time_limit(10m)
+  tab = open_yard()
+  wait(200ms)
+  tab_to(tab, "Rake")
+  hold_space(tab, () => wait(200ms))
+  expect is_chosen(tab, :rake) and tab.is_focused("Rake") and not asks_before_reload(tab)
+}
