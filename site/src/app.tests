@@ -1159,3 +1159,56 @@ test "Space presses a button that was moved to with Tab, and isn't a press in th
   hold_space(tab, () => wait(200ms))
   expect is_chosen(tab, :rake) and tab.is_focused("Rake") and not asks_before_reload(tab)
 }
+
+type Move =
+  | click(Choice)
+  | tap(Choice)
+  | number(Choice)
+  | tab_to_bar
+  | click_bar
+  | arrow
+  | point
+  | tap_yard
+
+fn make_move(tab: BrowserTab, move: Move) {
+  match move {
+    :click(choice) => tab.click(choice.label)
+    :tap(choice) => tab.tap(choice.label)
+    :number(choice) => tab.press("{Int(choice) + 1}")
+    :tab_to_bar => tab_to(tab, css(".tree-oak"))
+    :click_bar => tab.click(css(".tree-oak"))
+    :arrow => tab.press("up")
+    :point => for x in [F32(100), 101] { point_at(tab, vec2(x, 40)) }
+    :tap_yard => tab.tap(css("canvas"))
+  }
+}
+
+// The buttons are clicked without moving the focus. So a press in the yard takes over from Watch
+// with the rake, where a press on a button chooses that button.
+fn choice_after_space(tab: BrowserTab, key: Str = "space") -> Choice? {
+  for label in ["Rake", "Watch"] { tab.fire_event(label, "click") }
+  tab.press(key)
+  Choice.all.first_where(choice => is_chosen(tab, choice))
+}
+
+test "whatever was done last, Space is a press in the yard, unless that was to Tab to a button" {
+  set_time_limit(10m)
+  tab = open_blank_tab()
+  tab.add_touch_screen()
+  open_yard_in(tab)
+  wait(200ms)
+  expect choice_after_space(tab) == :rake
+  expect choice_after_space(tab, key: "shift+space") == :rake
+
+  var moves: List<Move> = [:tab_to_bar, :click_bar, :arrow, :point, :tap_yard]
+  for choice in Choice.all { moves += [:click(choice), :tap(choice), :number(choice)] }
+  for move in moves {
+    make_move(tab, move)
+    expect (move, choice_after_space(tab)) == (move, some(:rake))
+
+    tab_to(tab, "Boards")
+    for _ in 0..2 { expect choice_after_space(tab) == :boards }
+    make_move(tab, move)
+    expect (move, choice_after_space(tab)) == (move, some(:rake))
+  }
+}
