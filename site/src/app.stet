@@ -32,6 +32,15 @@ fn choose(choice: Choice) {
   if choice.tool is some(tool) { session.choose(tool) } else { session.watch() }
 }
 
+// A button that has the focus has Space to itself.
+fn is_on_button() -> Bool { not Window.find("button:focus", "").is_empty() }
+
+// So any use of the pointer hands the focus back. A tap only moves it after `pointerup`, and a
+// finger that's held down sends no `mouseup`.
+fn leave_button() {
+  if is_on_button() { Window.focus("yard") }
+}
+
 view Page() {
   var keys = shortcuts.Listener()
 
@@ -40,13 +49,15 @@ view Page() {
     on.keydown={
       if @keys.press(event, commands) is some(choice) {
         choose(choice)
-
-        // A board or a jump begins as Space goes down, which the yard only hears with the focus.
-        if choice is :boards | :jump { Window.focus("yard") }
+        Window.focus("yard")
       }
       if session.hold_arrow(event) { Window.focus("yard") }
+      if not is_on_button() and session.hold_space(event) { Window.focus("yard") }
     }
     on.keyup={session.release_key(event)}
+    on.pointermove={leave_button()}
+    on.pointerup={leave_button()}
+    on.mouseup={leave_button()}
   >
     <canvas
       id="yard"
@@ -58,7 +69,6 @@ view Page() {
       on.pointermove={session.follow(event)}
       on.pointerup={session.let_go(event)}
       on.pointercancel={session.lose_pointer(event)}
-      on.keydown.space={session.hold_space()}
       on.keydown.escape={session.cancel_drag()}
       on.blur={session.release_keys()}
     ></canvas>

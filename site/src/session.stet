@@ -114,16 +114,21 @@ pub fn lose_pointer(event: PointerEvent) {
 
 // Returns whether the key was an arrow. With Alt, Ctrl or Meta, it's left to the browser.
 pub fn hold_arrow(event: KeyEvent) -> Bool {
-  if event.alt or event.ctrl or event.meta { return false }
+  if is_for_browser(event) { return false }
   arrow = Arrow.all.first_where(one => one.code == event.key) else return false
   if not @held_arrows.has(arrow) { @held_arrows.push(arrow) }
   take_over()
   true
 }
 
-pub fn hold_space() {
-  if not @request.is_pressed { begin_press(:space_bar) }
+// The same for Space. A key that's held down repeats, but that's still one press.
+pub fn hold_space(event: KeyEvent) -> Bool {
+  if event.key != " " or is_for_browser(event) { return false }
+  if not @request.is_pressed and not event.repeat { begin_press(:space_bar) }
+  true
 }
+
+fn is_for_browser(event: KeyEvent) -> Bool { event.alt or event.ctrl or event.meta }
 
 pub fn release_key(event: KeyEvent) {
   @held_arrows.retain(arrow => arrow.code != event.key)
