@@ -1212,3 +1212,24 @@ test "whatever was done last, Space is a press in the yard, unless that was to T
     expect (move, choice_after_space(tab)) == (move, some(:rake))
   }
 }
+
+test "the mouse steers while Space is held, to draw a board beside another and to rake" {
+  set_time_limit(10m)
+  tab = open_yard()
+  tab.press("5")
+  flick(tab, vec2(88, 40), vec2(88, 56))
+  point_at(tab, vec2(90, 48))
+  hold_space(tab, () => point_at(tab, vec2(112, 48)))
+  expect spare_boards(tab) == 2
+
+  tab.press("2")
+  point_at(tab, vec2(20, 52))
+  hold_space(tab, () => {
+    wait(400ms)
+    point_at(tab, vec2(62, 52))
+    wait(2s)
+  })
+
+  look(tab)
+  expect [F32(32), 38, 50].all(x => count_near(tab, vec2(x, 52), is_bare) >= 7)
+}
