@@ -3,6 +3,7 @@ import test_tabs { BrowserTab, TestColor, becomes_true, css, open_blank_tab, wai
 import ./picture/framing { Framing }
 import ./picture/lanterns
 import ./picture/sacks
+import ./rules/dice { Dice }
 import ./rules/flight
 import ./rules/grid
 import ./rules/trees
@@ -1232,4 +1233,85 @@ test "the mouse steers while Space is held, to draw a board beside another and t
 
   look(tab)
   expect [F32(32), 38, 50].all(x => count_near(tab, vec2(x, 52), is_bare) >= 7)
+}
+
+type Presser = mouse | space
+
+fn set_down(tab: BrowserTab, presser: Presser, is_down: Bool) {
+  match presser {
+    :mouse => if is_down { tab.pointer_down() } else { tab.pointer_up() }
+    :space => if is_down { tab.key_down("space") } else { tab.key_up("space") }
+  }
+}
+
+// What may happen in the middle of a press.
+type Meanwhile =
+  | mouse_moves
+  | arrow
+  | other_presser
+  | other_presser_on_button
+  | finger
+  | over_button
+
+fn go_on_with_press(tab: BrowserTab, presser: Presser, what: Meanwhile, edit dice: Dice) {
+  other = if presser == :mouse { Presser.space } else { :mouse }
+  place = vec2(dice.between(20, 140), dice.between(20, 56))
+  match what {
+    :mouse_moves => point_at(tab, place)
+    :arrow => {
+      tab.key_down("left")
+      wait(134ms)
+      tab.key_up("left")
+    }
+
+    :other_presser => for is_down in [true, false] { set_down(tab, other, is_down) }
+    :other_presser_on_button => {
+      tab.hover(css("[aria-pressed=true]"))
+      for is_down in [true, false] { set_down(tab, other, is_down) }
+    }
+
+    :finger => {
+      (x, y) = on_screen(place)
+      tab.finger_down(css("canvas"), x, y)
+      tab.finger_move(css("canvas"), x + 30.0, y)
+      tab.finger_up()
+    }
+
+    :over_button => tab.hover("Watch")
+  }
+
+  wait(134ms)
+}
+
+// Makes one long press with each tool, and returns the page's figures and which places are bare.
+fn outcome_of_presses(presser: Presser) -> (List<Int>, List<Bool>) {
+  tab = open_blank_tab(browser: presser.name)
+  tab.add_touch_screen()
+  open_yard_in(tab)
+  var dice = Dice(1), figures = List<Int>()
+  for choice in Choice.all.filter(one => one != :watch) {
+    tab.click(choice.label)
+    point_at(tab, vec2(dice.between(20, 140), 36))
+    set_down(tab, presser, true)
+    for what in Meanwhile.all + Meanwhile.all[..3] {
+      go_on_with_press(tab, presser, what, edit dice)
+    }
+
+    set_down(tab, presser, false)
+    figures.push(spare_boards(tab))
+    for species in trees.Species.all { figures += counts_of(tab, species.name) }
+  }
+
+  look(tab)
+  places = List.filled_by(100, k => vec2(F32(20 + k % 20 * 6), F32(30 + k / 20 * 7)))
+  bare = places.map(place => is_bare(color_of(tab, place)))
+  tab.close()
+  (figures, bare)
+}
+
+test "with every tool, holding Space does just what holding the mouse's button does" {
+  set_time_limit(20m)
+  by_mouse = outcome_of_presses(:mouse)
+  expect by_mouse.0.has(3) and by_mouse.1.has(true)
+  expect outcome_of_presses(:space) == by_mouse
 }
