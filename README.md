@@ -9,7 +9,9 @@ five giant leaf shapes are waiting to be uncovered. Mind the hedgehog.
 
 The gardener follows the pointer, or the arrow keys, and holding Space is the same as a press. Only
 someone who has moved to a button with Tab presses that button with Space, until they use a number
-key or an arrow, or move or press the pointer. Choose with the buttons, or the keys 1 to 6:
+key or an arrow, or move or press the pointer. While Space is held, the mouse and the arrows both
+steer. A press ends only when whatever began it is let go, and a finger that lands meanwhile is
+ignored. Choose with the buttons, or the keys 1 to 6:
 
 - **Blower.** Hold to blow, and sweep from side to side. Wet leaves hang on until the air dries them.
   From on top of a wall or a trunk, it blows the side that's faced, and along a wall, the nearer

@@ -55,7 +55,16 @@ view Page() {
       if not is_on_button() and session.hold_space(event) { Window.focus("yard") }
     }
     on.keyup={session.release_key(event)}
-    on.pointermove={leave_button()}
+    on.pointermove={
+      leave_button()
+
+      // The yard keeps the mouse while its button is down, even over a control. So must Space.
+      if session.is_space_held { session.follow(event) }
+    }
+    on.mousedown={
+      // Losing the focus would end Space's press.
+      if session.is_space_held { event.prevent_default() }
+    }
     on.pointerup={leave_button()}
     on.mouseup={leave_button()}
   >

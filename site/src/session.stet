@@ -35,6 +35,14 @@ type Deed = drag(Drag) | jump(Vec2)
 
 type Presser = pointer(Int) | space_bar
 
+// Space stands in for the mouse's button, so a finger can't take the tool from it either.
+fn Presser.is_steered_by(self, event: PointerEvent) -> Bool {
+  match self {
+    :pointer(id) => event.id == id
+    :space_bar => not event.touch
+  }
+}
+
 pub type Opening = fresh | last_leaf(Cell)
 
 // How each autumn begins. It's always fresh for a player, but a test can skip to the last leaf.
@@ -54,6 +62,7 @@ pub var latest: Report? = none
 // The gardener's own presses are all number 0, so the player's start at 1.
 pub var request = Request { at: vec2(84, 65), press: 1 }
 var pressed_by = Presser.space_bar
+pub live is_space_held = @request.is_pressed and @pressed_by == :space_bar
 var held_arrows: List<Arrow> = []
 
 // A drag with the boards, or a press to jump, may begin and end between two frames, so it waits
@@ -99,10 +108,17 @@ fn cancel_press() { (@request.is_pressed, @drag_start) = (false, none) }
 pub fn cancel_drag() { @drag_start = none }
 
 pub fn follow(event: PointerEvent) {
-  if @request.is_pressed and @pressed_by != Presser.pointer(event.id) { return }
-  (width, height) = (F32(max(event.width, 1.0)), F32(max(event.height, 1.0)))
-  @request.at = Framing(width, height).point_at(vec2(F32(event.x) / width, F32(event.y) / height))
+  if @request.is_pressed and not @pressed_by.is_steered_by(event) { return }
+  pixel = vec2(F32(event.client_x), F32(event.client_y))
+  @request.at = window_framing().point_at(pixel / window_size())
 }
+
+fn window_size() -> Vec2 {
+  (width, height) = Window.size()
+  vec2(F32(max(width, 1)), F32(max(height, 1)))
+}
+
+fn window_framing() -> Framing { Framing(window_size().x, window_size().y) }
 
 pub fn let_go(event: PointerEvent) {
   if @pressed_by == Presser.pointer(event.id) { end_press() }
@@ -146,8 +162,7 @@ fn steer() {
   if @held_arrows.is_empty() { return }
   var way = Vec2.zero()
   for arrow in @held_arrows { way += vec2(arrow.x, arrow.y) }
-  (width, height) = Window.size()
-  framing = Framing(F32(max(width, 1)), F32(max(height, 1)))
+  framing = window_framing()
   heading = (framing.unturn(way) - framing.unturn(Vec2.zero())).normalize_or_zero()
   moved = @request.at + heading * (arrow_speed * F32(step_seconds))
   @request.at = moved.max(Vec2.zero()).min(grid.extent)
@@ -249,14 +264,7 @@ fn play_on_this_gpu(canvas: HTMLCanvasElement, edit autumn: Yard, this_year: u32
 
     publish(Report.of(autumn))
     graphics.resize_to_display(canvas, most_pixels: most_pixels)
-    (width, height) = Window.size()
-    shown.draw(
-      canvas,
-      Framing(F32(max(width, 1)), F32(max(height, 1))),
-      autumn,
-      @drag,
-      F32(seconds),
-    )
+    shown.draw(canvas, window_framing(), autumn, @drag, F32(seconds))
   }
 }
 
