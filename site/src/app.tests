@@ -1315,3 +1315,38 @@ test "with every tool, holding Space does just what holding the mouse's button d
   expect by_mouse.0.has(3) and by_mouse.1.has(true)
   expect outcome_of_presses(:space) == by_mouse
 }
+
+fn is_teal(color: TestColor) -> Bool { min(color.g, color.b) > color.r * 2 and color.g > color.b }
+
+// Whether the blower's motor shows anywhere near this point.
+fn is_blower_near(tab: BrowserTab, point: Vec2) -> Bool {
+  List
+    .filled_by(48, k => point + direction(F32(k) * 0.39) * (2.3 + F32(k / 16) * 0.6))
+    .any(near => is_teal(color_of(tab, near)))
+}
+
+test "in the crook of a narrow V the blower is drawn, and clears the lawn beyond" {
+  set_time_limit(10m)
+  tab = open_yard()
+  tab.click("Boards")
+  for y in [F32(33), 45] { flick(tab, vec2(83, 51), vec2(105, y)) }
+  tab.click("Blower")
+  for place in [vec2(102, 76), vec2(91, 36)] {
+    point_at(tab, place)
+    wait(1s)
+  }
+
+  look(tab)
+  expect is_straw(color_of(tab, vec2(91, 47))) and is_blower_near(tab, vec2(91, 47))
+  expect count_near(tab, vec2(90, 34), is_bare) <= 2
+
+  tab.pointer_down()
+  wait(3s)
+  look(tab)
+  expect is_straw(color_of(tab, vec2(91, 44.5))) and is_blower_near(tab, vec2(91, 45))
+
+  tab.pointer_up()
+  wait(1s)
+  look(tab)
+  expect count_near(tab, vec2(90, 34), is_bare) >= 7
+}

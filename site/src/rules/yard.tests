@@ -1192,3 +1192,19 @@ test "five seconds after any stirring, opening any pen leaves no more wind than 
   for _ in 0..3 * 60 { unstirred.step(breeze) }
   expect fastest_wind(edit yard.air, breeze) <= fastest_wind(edit unstirred, breeze) + 3
 }
+
+// The boards meet at (83, 51), and this is whether a point is north of both.
+fn is_north_of_v(point: Vec2) -> Bool { point.y < 51 - (point.x - 83).clamp(0, 22) * 18 / 22 }
+
+test "from the crook of a narrow V, the blower blows the open lawn that's pointed at" {
+  set_time_limit(10m)
+  (at, pointer) = each((vec2(91, 49), vec2(91, 38)), (vec2(91, 47), vec2(91, 36)))
+  var yard = Yard { ..Yard(1), gardener: Gardener(at, vec2(0, -1)) }
+  for y in [F32(33), 45] { stand(edit yard, vec2(83, 51), vec2(105, y)) }
+  north = lying_where(yard, is_north_of_v)
+  blowing = Request { at: pointer, is_pressed: true }
+  expect take_offs_during(edit yard, north, 3 * 60, blowing) >= 250
+
+  run_for(edit yard, 10)
+  expect_calm_opening(edit yard, vec2(101, 35))
+}
