@@ -1350,3 +1350,19 @@ test "in the crook of a narrow V the blower is drawn, and clears the lawn beyond
   look(tab)
   expect count_near(tab, vec2(90, 34), is_bare) >= 7
 }
+
+test "the blower is drawn however close the gardener is to a wall" {
+  set_time_limit(10m)
+  tab = open_yard()
+  for place in [vec2(53, 76), vec2(64, 60)] {
+    point_at(tab, place)
+    wait(1s)
+  }
+
+  for y in [F32(68), 67, 66, 65, 64, 62.5] {
+    point_at(tab, vec2(64, y - 11))
+    wait(400ms)
+    look(tab)
+    expect is_straw(color_of(tab, vec2(63.4, y))) and is_blower_near(tab, vec2(64, y))
+  }
+}
