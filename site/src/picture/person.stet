@@ -16,6 +16,9 @@ const gloves = srgb(0xf0e2c4)
 // In cells. It's enough to part the gardener from even the short shadow of noon.
 const leap_height: F32 = 14
 
+// A blower that reached any less of the way would be hidden under the hat.
+const least_share: F32 = 0.5
+
 // `share` is how far the tool reaches. `rise` goes from 0 on the ground to 1 at the top of a leap,
 // and `crouch` from 1 on landing to 0 when upright.
 data Stance { share: F32, rise: F32, crouch: F32 }
@@ -64,13 +67,10 @@ fn paint_gardener(person: Gardener, stance: Stance, point: Vec2, light: Light) -
   var paint = Paint { pixel: light.pixel / size }
   paint.darken(shapes.stroke(at, vec2(0, -1.6), vec2(0, 1.6), 1.9 - stance.rise * 3), 1.6)
   paint_legs(edit paint, at, person.walked, stance)
+  (shaken, is_raised) =
+    (at + vec2(0, (light.time * 70).sin() * person.effort * 0.05), stance.share < least_share)
   match person.tool {
-    :blower => paint_blower(
-      edit paint,
-      at + vec2(0, (light.time * 70).sin() * person.effort * 0.05),
-      stance.share,
-      sun,
-    )
+    :blower => if not is_raised { paint_blower(edit paint, shaken, stance.share, sun) }
     :rake => paint_rake(edit paint, person, point)
     :bag => paint.cover(
       stroke(vec2(at.x, at.y.abs()), vec2(3, 0.9), vec2(3 + person.effort * 2, 1.6), 0.22),
@@ -82,6 +82,10 @@ fn paint_gardener(person: Gardener, stance: Stance, point: Vec2, light: Light) -
 
   (elbow, glove) = if person.tool == :jump { empty_hands(stance) } else { holding(stance.share) }
   paint_body(edit paint, at, elbow, glove, stance.crouch, sun)
+  if is_raised {
+    paint_blower(edit paint, shouldered(shaken, stance.share), least_share, sun)
+  }
+
   paint
 }
 
@@ -103,6 +107,12 @@ fn empty_hands(stance: Stance) -> (Vec2, Vec2) {
   flung = stance.rise.sqrt()
   elbow = vec2(0, 2.7).mix(vec2(0, 3.8), flung).mix(vec2(1, 3.7), stance.crouch)
   (elbow, vec2(1.3, 3).mix(vec2(1, 5.4), flung).mix(vec2(3.2, 4.2), stance.crouch))
+}
+
+// With no room in front, the blower is pulled back over the right shoulder.
+fn shouldered(at: Vec2, share: F32) -> Vec2 {
+  at
+    + vec2((least_share - share) * blower.nozzle_length, smoothstep(least_share, 0.3, share) * -2.2)
 }
 
 fn paint_blower(edit paint: Paint, at: Vec2, share: F32, sun: Vec2) {
