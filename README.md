@@ -18,6 +18,12 @@ ignored. Choose with the buttons, or the keys 1 to 6:
   side. Close up to one, the nozzle is held short and the air spreads along the near side. It's held
   short at the yard's outer fence too. From behind the shed, the air comes round the nearest corner,
   though it may stir nothing if the pointer is off the lawn there.
+
+  A scrap of lawn that's caught between boards isn't the side that's faced, unless the pointer is in
+  it. There, or wherever the jet would be too cramped to lift a dry leaf, the gardener moves up to 8
+  cells, and goes back when it's let go. That never takes the air from the ground outside a pen into
+  it. **The limit:** a scrap of under 24 cells, such as 4 by 4, is too tight for its air. With the
+  pointer in one, it may blow the lawn nearby, or do nothing.
 - **Rake.** Drag to push leaves along, wet or dry. A big load is slow.
 - **Bag.** Press to carry it, and let go to put it down. It has to be fed: leaves that are raked or
   blown into its reach, or fall or slump there, go in at once. Those that were already lying there,
@@ -99,7 +105,7 @@ A *step* is a sixtieth of a second. The air and the walls are kept in *patches*,
   walls holds for boards too. There are never more than four.
 - **No air blows through a solid wall.** The flow through every side of a wall is always zero. A
   walled-in space whose air is perfectly still stays so, unless the gardener is in it or on top of a
-  wall. But a pen that's built in play traps a trace of the breeze, so it's hardly ever perfectly
+  wall. Stepping aside to blow is no way round that. But a pen that's built in play traps a trace of the breeze, so it's hardly ever perfectly
   still. That such a pen stays calm, and that stirred air dies down, are only tested.
 - **No low leaf crosses a wall or a fence.** A leaf that's lying or flying lower than the walls
   never gets out of a part of the lawn that they close in, or into one, even where two only touch
@@ -147,8 +153,9 @@ These are only tested:
 - That one press on the page is one jump, that holding a refused one down stirs nothing, and which
   reason the page gives.
 - How fast the bag takes leaves, and which of them count as having moved.
-- That the blower always moves air once the gardener has reached a pointer on the lawn, and which
-  side of a wall that air comes out on.
+- That the blower blows hard enough to lift dry leaves once the gardener has reached a pointer on the
+  lawn, however the boards stand, and which side of a wall that air comes out on. Where the gardener
+  steps to goes by a rule of thumb, which was only tried on boards that were drawn at random.
 - That the blower can't be poked through a wall which doesn't close a space in. The whirlwind goes
   by the same line of sight, and has to go round such a wall.
 - What the rake moves, along a fence too. It's proved only that it isn't dragged from one press to
@@ -167,7 +174,7 @@ These are only tested:
 - The picture, and how the page shows its figures. The tests open the page on a GPU, and look for
   leaves on the ground, in the air, on a tree and in the bag, for the gardener, the rake, the bags,
   the buildings, a lantern, a shadow, a pale shape, the hedgehog, a nozzle that stops short of a
-  wall, a board under a tree, its outline, a bag against a wall, the edges of the crowns, and the
+  wall, a blower that shows however close that is, a gardener who has stepped onto a board, a board under a tree, its outline, a bag against a wall, the edges of the crowns, and the
   gardener in mid-air and crouching.
 - The keyboard, and that the buttons, the hint and the trees' bars keep off the lawn, at the usual
   text size. The extra line of hint for someone who's using the keyboard may overlap it.

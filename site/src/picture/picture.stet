@@ -4,8 +4,10 @@ import gpu
 import graphics as g
 import shading { Rgb, Vec2, vec2 }
 import ../rules/boards { Drag }
+import ../rules/gardener { Gardener }
 import ../rules/grid
 import ../rules/plan { Fixture }
+import ../rules/sidestep
 import ../rules/trees { Limb }
 import ../rules/yard { Yard }
 import ./buildings
@@ -32,12 +34,14 @@ pub type Picture {
   limbs: gpu.Buffer<Limb>,
   sacks: Sacks,
   wisps: Wisps = Wisps(),
+  stepped: Vec2 = Vec2.zero(),
   time: F32 = 0,
 }
 
 // What one frame's passes share.
 data Scene {
   light: Light,
+  worker: Gardener,
   tops: Treetops,
   sacks: gpu.Buffer<Sack>,
   planks: gpu.Buffer<Plank>,
@@ -67,7 +71,11 @@ pub fn Picture.draw(
   @time += seconds
   @foliage.follow(yard.leaves, yard.bag, seconds)
   @sacks.step(yard.leaves, yard.bag, seconds)
-  @wisps.step(yard.air, yard.gardener, seconds)
+
+  // A gardener who steps aside to blow glides there and back.
+  blowing = sidestep.to_blow(yard.air.plan, yard.gardener)
+  @stepped = @stepped.mix(blowing.at - yard.gardener.at, 1 - (seconds * -22).exp())
+  @wisps.step(yard.air, blowing, seconds)
 
   var frame = g.Frame.new(canvas)
   (width, height) = (max(frame.width, frame.height), min(frame.width, frame.height))
@@ -99,6 +107,7 @@ pub fn Picture.draw(
 fn Picture.scene(self, yard: Yard, pixel: F32) -> Scene {
   Scene {
     light: Light(yard.today, yard.gardener.hand, @time, pixel),
+    worker: Gardener { ..yard.gardener, at: yard.gardener.at + @stepped },
     tops: Treetops {
       time: @time,
       wind: yard.gusts.wind(),
@@ -117,7 +126,7 @@ fn Picture.cast_shadows(self, edit pass: g.RenderPass, yard: Yard, scene: Scene)
   buildings.cast(edit pass, @fixtures, scene.light)
   planks.cast(edit pass, scene.planks, scene.light)
   sacks.cast(edit pass, scene.sacks, scene.light)
-  person.cast(edit pass, yard.gardener, yard.air.plan, scene.light)
+  person.cast(edit pass, scene.worker, yard.air.plan, scene.light)
   scene.tops.cast(edit pass, @limbs, scene.light)
   @foliage.cast(edit pass, scene.hanging, scene.light, scene.tops)
   @foliage.cast_gloom(edit pass, scene.hanging, scene.tops)
@@ -154,7 +163,7 @@ fn Picture.draw_standing(self, edit pass: g.RenderPass, yard: Yard, scene: Scene
   // The gardener wades through the flying leaves, and isn't lost under them.
   @wisps.draw(edit pass, daylight.sky + daylight.sun)
   @foliage.draw(edit pass, scene.flying, daylight, tops, at => daylight.falling(at, 1.25))
-  person.draw(edit pass, yard.gardener, yard.air.plan, shade)
+  person.draw(edit pass, scene.worker, yard.air.plan, shade)
 }
 
 fn Picture.draw_overhead(self, edit pass: g.RenderPass, yard: Yard, scene: Scene) {

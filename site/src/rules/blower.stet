@@ -2,8 +2,8 @@
 import shading { Vec2 }
 import ./air { Air, Wind, is_still }
 import ./gardener { Gardener, arms_length }
-import ./grid { Crossing }
-import ./plan { Plan, is_outside }
+import ./grid { Cell, Crossing }
+import ./plan { Plan, is_outside, is_walled_in }
 
 pub const nozzle_length: F32 = 6.5
 
@@ -22,7 +22,7 @@ const intake = 1700
 
 // The jet is part of a cone, which starts a nozzle's length from its `apex`. It only reaches the
 // air that's in sight of `source`.
-pub type Jet { apex: Vec2, aim: Vec2, source: Vec2 }
+pub type Jet { apex: Vec2, aim: Vec2, pub readonly source: Vec2 }
 
 pub fn Jet.mouth(self) -> Vec2 { @apex + @aim * nozzle_length }
 
@@ -89,8 +89,28 @@ fn look_ahead(plan: Plan, holder: Gardener) -> (Crossing?, F32) {
   (opening, nozzle_length)
 }
 
-// The jet widens as it leaves the nozzle. A patch is skipped if there's a wall between it and the
-// jet's source, so the nozzle can't be poked through one.
+// The cells that the jet stirs. It widens as it leaves the nozzle. A cell is skipped if there's a
+// wall between it and the jet's source, so the nozzle can't be poked through one.
+pub fn Jet.cells(self, plan: Plan) -> List<Cell> {
+  claim every cell in result { plan.is_clear(@source, grid.center(cell)) }
+
+  var cells = List<Cell>()
+  grid.each_cell_near(@mouth() + @aim * 2, 4.5, cell => {
+    offset = grid.center(cell) - @apex
+    (ahead, aside) = (offset.dot(@aim), offset.cross(@aim).abs())
+    if ahead < nozzle_length - 1 or aside > ahead * 0.3 { return }
+    if plan.is_clear(@source, grid.center(cell)) { cells.push(cell) }
+  })
+
+  cells
+}
+
+pub spec fn blows_into(plan: Plan, holder: Gardener, room: Set<Int>) -> Bool {
+  Jet.of(plan, holder) is some(jet) and room.has(grid.patch_at(jet.source))
+}
+
+pub fn is_blowing(holder: Gardener) -> Bool { holder.tool == :blower and holder.effort >= 0.2 }
+
 pub fn blow(edit air: Air, holder: Gardener) {
   spec before = old air
   spec feet = grid.patch_at(holder.at)
@@ -101,16 +121,21 @@ pub fn blow(edit air: Air, holder: Gardener) {
     if is_outside(before.plan, room, feet) and is_still(before, room) { is_still(air, room) }
   }
 
-  if holder.effort < 0.2 { return }
+  // Nor can one on a wall, unless the jet comes down on that side.
+  claim every room: Set<Int> {
+    if is_walled_in(before.plan, room)
+        and not blows_into(before.plan, holder, room)
+        and is_still(before, room) {
+      is_still(air, room)
+    }
+  }
+
+  if not is_blowing(holder) { return }
   jet = Jet.of(air.plan, holder) else return
-  grid.each_cell_near(jet.mouth() + holder.aim * 2, 4.5, cell => {
+  for cell in jet.cells(air.plan) {
     point = grid.center(cell)
-    (patch, offset) = (grid.patch_at(point), point - jet.apex)
-    (ahead, aside) = (offset.dot(holder.aim), offset.cross(holder.aim).abs())
-    if ahead < nozzle_length - 1 or aside > ahead * 0.3 { return }
-    if not air.plan.is_clear(jet.source, point) { return }
-    heading = offset.normalize_or_zero()
+    (patch, heading) = (grid.patch_at(point), (point - jet.apex).normalize_or_zero())
     air.fan(patch, Wind.of(heading * (jet_speed * holder.effort)))
     air.pump(patch, (holder.effort * F32(intake)).to_int_clamped(0, intake))
-  })
+  }
 }

@@ -55,6 +55,10 @@ pub fn Gardener.is_in_mid_air(self) -> Bool { @leap is not none }
 
 pub fn Gardener.has_just_landed(self) -> Bool { @crouch == crouch_steps }
 
+pub fn Gardener.moved_by(self, step: Vec2) -> Gardener {
+  Gardener { ..self, at: outside_shed(@at + step) }
+}
+
 // Drops whatever is in hand, and leaves the ground.
 pub fn Gardener.take_off(edit self, spot: Vec2) {
   @leap = Leap { from: @at, to: spot }

@@ -20,6 +20,7 @@ import ./leaves { Leaves, dries_at_most, keeps_pens, only_shifts }
 import ./marks { Marks }
 import ./plan { Plan, has_lawn, is_in_no_room, is_outside, is_walled_in }
 import ./rake
+import ./sidestep
 import ./trees { Crown }
 
 pub type Yard {
@@ -285,7 +286,7 @@ fn Yard.work(edit self, request: Request) {
   // The bag goes first, so what it takes is judged by where the leaves were last seen.
   @bag.step(edit @leaves, edit @dice, @gardener)
   match @gardener.tool {
-    :blower => blower.blow(edit @air, @gardener)
+    :blower => blower.blow(edit @air, sidestep.to_blow(@air.plan, @gardener))
     :rake if before.is_using(:rake) and request.press == before.press =>
       rake.drag(edit @leaves, before.hand, @gardener.hand, @steps / 60)
     :rake | :bag | :boards | :jump => {}
