@@ -1,5 +1,5 @@
 import shading { Vec2, direction, vec2 }
-import test_tabs { BrowserTab, TestColor, becomes_true, css, open_blank_tab, wait }
+import test_tabs { BoundingBox, BrowserTab, TestColor, becomes_true, css, open_blank_tab, wait }
 import ./picture/framing { Framing }
 import ./picture/lanterns
 import ./picture/sacks
@@ -1365,4 +1365,65 @@ test "the blower is drawn however close the gardener is to a wall" {
     look(tab)
     expect is_straw(color_of(tab, vec2(63.4, y))) and is_blower_near(tab, vec2(64, y))
   }
+}
+
+const off_lawn = "A jump has to land on the lawn."
+const by_bag = "That's too close to the bag."
+
+fn notices(tab: BrowserTab) -> List<Text> {
+  tab.texts(css("[aria-live] .toast")).map(text => text.replace("×", "").trim())
+}
+
+fn tap_on_phone(tab: BrowserTab, point: Vec2) {
+  camera = Framing(360, 740).camera
+  turned = (point - camera.top_left) / camera.size
+  tab.finger_down(css("canvas"), F64(1 - turned.y) * 360.0, F64(turned.x) * 740.0)
+  tab.finger_up()
+}
+
+test "on a phone, one refusal shows at a time, and goes though the mouse rests on it" {
+  set_time_limit(10m)
+  tab = open_blank_tab()
+  tab.add_touch_screen()
+  open_yard_in(tab)
+  tab.resize(360, 740)
+  tab.tap("Jump")
+
+  // Each is a new element, which is what has a screen reader say the same words again.
+  var announced = Set<Text?>()
+  for _ in 0..6 {
+    tap_on_phone(tab, vec2(160, 10))
+    wait(250ms)
+    expect notices(tab) == [off_lawn]
+    announced.add(tab.attribute(css(".toast [id]"), "id"))
+  }
+
+  expect announced.size == 6
+
+  tap_on_phone(tab, vec2(89, 81))
+  wait(134ms)
+  expect notices(tab) == [by_bag]
+
+  box = tab.bounding_box(css(".toast"))
+  tab.point_at(css("canvas"), box.x + box.width / 2.0, box.y + box.height / 2.0)
+  wait(2700ms)
+  expect notices(tab) == [by_bag]
+  wait(400ms)
+  expect notices(tab) == []
+}
+
+test "a press where a refusal lies reaches the yard" {
+  set_time_limit(10m)
+  tab = open_yard()
+  tab.click("Jump")
+  flick(tab, vec2(160, 10), vec2(160, 10))
+  wait(500ms)
+  (x, y) = on_screen(vec2(140, 88))
+  expect tab.bounding_box(css(".toast")).overlaps(BoundingBox { x, y, width: 1.0, height: 1.0 })
+
+  flick(tab, vec2(140, 88), vec2(140, 88))
+  wait(600ms)
+  point_at(tab, vec2(140, 86))
+  wait(2s)
+  expect is_gardener_at(tab, vec2(140, 88))
 }
