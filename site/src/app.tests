@@ -1427,3 +1427,43 @@ test "a press where a refusal lies reaches the yard" {
   wait(2s)
   expect is_gardener_at(tab, vec2(140, 88))
 }
+
+// `point_at` fails if anything but the yard would get the pointer there.
+fn expect_yard_under_notices(tab: BrowserTab) {
+  for box in tab.bounding_boxes(css(".toasts, .toasts *")) {
+    if box.width == 0.0 { continue }
+    for across in [0.05, 0.5, 0.95] {
+      for down in [0.1, 0.5, 0.9] {
+        tab.point_at(css("canvas"), box.x + box.width * across, box.y + box.height * down)
+      }
+    }
+  }
+}
+
+test "no part of any notice takes the pointer, and a refusal replaces only a refusal" {
+  set_time_limit(10m)
+  tab = open_yard()
+  tab.click("Rake")
+  for y in [F32(36), 46, 56] {
+    drag(tab, vec2(72, y), vec2(118, y))
+    tab.pointer_up()
+  }
+
+  uncovered = "You've uncovered a pale ginkgo leaf. That's 1 of 5."
+  expect becomes_true(2s, () => notices(tab) == [uncovered])
+  expect_yard_under_notices(tab)
+
+  refusals: List<(Choice, Vec2, Vec2, Str)> = [
+    (:jump, vec2(160, 10), vec2(160, 10), off_lawn),
+    (:boards, vec2(155, 10), vec2(170, 10), "A board has to stand on the lawn."),
+    (:jump, vec2(89, 81), vec2(89, 81), by_bag),
+  ]
+
+  for (choice, from, to, reason) in refusals {
+    tab.click(choice.label)
+    flick(tab, from, to)
+    wait(134ms)
+    expect notices(tab) == [reason, uncovered]
+    expect_yard_under_notices(tab)
+  }
+}
