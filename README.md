@@ -71,6 +71,9 @@ through a fence, and round a corner within the 6 cells. But leaves that are behi
 they are. So do any in a pen of 2 cells by 2, where no air can move, and very wet ones may in a tight
 corner, where it can't get up to speed.
 
+One refusal shows at a time. A new one replaces the last, and goes three seconds later. The pointer
+goes through every notice to the yard, and a screen reader announces each one.
+
 There's no way to lose. A gust is a setback and not a deadline: whatever isn't bagged by then may be
 scattered again. Once every leaf is bagged, you can start another autumn.
 
@@ -176,6 +179,9 @@ These are only tested:
   the buildings, a lantern, a shadow, a pale shape, the hedgehog, a nozzle that stops short of a
   wall, a blower that shows however close that is, a gardener who has stepped onto a board, a board under a tree, its outline, a bag against a wall, the edges of the crowns, and the
   gardener in mid-air and crouching.
+- That holding Space does just what the mouse's button does, and when it presses a button instead.
+- That one refusal shows at a time, and that no notice takes the pointer. Each is a new element in a
+  live region, but no real screen reader was tried.
 - The keyboard, and that the buttons, the hint and the trees' bars keep off the lawn, at the usual
   text size. The extra line of hint for someone who's using the keyboard may overlap it.
 - The ending and the start of the next autumn, by the button or for someone who's only watching.
@@ -198,7 +204,8 @@ It's all in site/src.
   shape is cut out by a shader.
 - session.stet runs the two, and app.stet and readouts.stet are the controls and figures.
 
-The page uses Stet's look, icons, shortcuts, tooltips and toasts. It leaves out widgets/dialog for
+The page uses Stet's look, icons, shortcuts, tooltips and toasts, though its styles hide a toast's
+buttons. It leaves out widgets/dialog for
 the ending, since a modal one would shut the player out of the yard that they've just tidied. It
 leaves out extra/zoomable and extra/gestures, since a drag here works a tool, and the whole yard
 always fits the window.

@@ -39,6 +39,9 @@ canvas:focus-visible { outline-offset: -3px; }
 .gust.soon { color: #ffc44e; font-weight: 600; }
 
 .toasts { --toasts-inset: auto 1rem 4rem auto; }
+/* A notice lies over the lawn, so the pointer goes through it, and it has nothing to press. */
+.toasts, .toasts * { pointer-events: none; }
+.toast button { display: none; }
 
 .ending { position: fixed; inset: 11% 0 auto; width: fit-content; margin: 0 auto; padding: 1rem 2rem 1.2rem; border-radius: 0.8rem; text-align: center; background: #201a12dd; }
 /* In a small window the hint lies over the full bags in the lane, which should all show at the end. */

@@ -279,7 +279,13 @@ fn carry_out(deed: Deed, edit autumn: Yard) {
   }
 }
 
-fn say_why(reason: Str) { toasts.show(reason, kind: :warning, duration: 3s) }
+// Only a toast with a button goes when its caller is stopped, as the last refusal has to. The
+// styles hide the button.
+action say_why(reason: Text) {
+  restart if running
+
+  _ = await toasts.show_with_button(reason, "", kind: :warning, duration: 3s)
+}
 
 fn publish(now: Report) {
   for k in (@latest?.found.size else 0)..now.found.size {
