@@ -1467,3 +1467,18 @@ test "no part of any notice takes the pointer, and a refusal replaces only a ref
     expect_yard_under_notices(tab)
   }
 }
+
+test "Space is one press however long its key repeats" {
+  set_time_limit(10m)
+  tab = open_yard()
+  wait(200ms)
+  point_at(tab, vec2(100, 40))
+
+  // It goes down during the mouse's press, so it has begun none of its own.
+  tab.pointer_down()
+  tab.key_down("space")
+  tab.pointer_up()
+  tab.press("4")
+  tab.key_repeat("space")
+  expect is_chosen(tab, :watch)
+}
