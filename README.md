@@ -20,10 +20,11 @@ ignored. Choose with the buttons, or the keys 1 to 6:
   though it may stir nothing if the pointer is off the lawn there.
 
   A scrap of lawn that's caught between boards isn't the side that's faced, unless the pointer is in
-  it. There, or wherever the jet would be too cramped to lift a dry leaf, the gardener moves up to 8
-  cells, and goes back when it's let go. That never takes the air from the ground outside a pen into
-  it. **The limit:** a scrap of under 24 cells, such as 4 by 4, is too tight for its air. With the
-  pointer in one, it may blow the lawn nearby, or do nothing.
+  it. There, or wherever the jet would be too cramped to lift a dry leaf, as it is right up against
+  the outer fence, the gardener moves up to 8 cells while blowing, and then goes back. That never
+  takes the air from the ground outside a pen into it. **The limit:** a piece of lawn that's cut off
+  and has under 24 cells, such as 4 by 4, is too tight for the blower. With the pointer in one, it
+  may blow the lawn nearby, or do nothing.
 - **Rake.** Drag to push leaves along, wet or dry. A big load is slow.
 - **Bag.** Press to carry it, and let go to put it down. It has to be fed: leaves that are raked or
   blown into its reach, or fall or slump there, go in at once. Those that were already lying there,
@@ -108,8 +109,9 @@ A *step* is a sixtieth of a second. The air and the walls are kept in *patches*,
   walls holds for boards too. There are never more than four.
 - **No air blows through a solid wall.** The flow through every side of a wall is always zero. A
   walled-in space whose air is perfectly still stays so, unless the gardener is in it or on top of a
-  wall. Stepping aside to blow is no way round that. But a pen that's built in play traps a trace of the breeze, so it's hardly ever perfectly
-  still. That such a pen stays calm, and that stirred air dies down, are only tested.
+  wall. That goes by where the gardener stood before any step to make room for the blower. But a pen
+  that's built in play traps a trace of the breeze, so it's hardly ever perfectly still. That such a
+  pen stays calm, and that stirred air dies down, are only tested.
 - **No low leaf crosses a wall or a fence.** A leaf that's lying or flying lower than the walls
   never gets out of a part of the lawn that they close in, or into one, even where two only touch
   at a corner. That holds for the rake, the wind, the hedgehog, a slumping pile and a board that's
@@ -177,8 +179,9 @@ These are only tested:
 - The picture, and how the page shows its figures. The tests open the page on a GPU, and look for
   leaves on the ground, in the air, on a tree and in the bag, for the gardener, the rake, the bags,
   the buildings, a lantern, a shadow, a pale shape, the hedgehog, a nozzle that stops short of a
-  wall, a blower that shows however close that is, a gardener who has stepped onto a board, a board under a tree, its outline, a bag against a wall, the edges of the crowns, and the
-  gardener in mid-air and crouching.
+  wall, a blower that shows however close that is, a gardener who has stepped onto a board, a board
+  under a tree, its outline, a bag against a wall, the edges of the crowns, and the gardener in
+  mid-air and crouching.
 - That holding Space does just what the mouse's button does, and when it presses a button instead.
 - That one refusal shows at a time, and that no notice takes the pointer. Each is a new element in a
   live region, but no real screen reader was tried.
@@ -205,7 +208,6 @@ It's all in site/src.
 - session.stet runs the two, and app.stet and readouts.stet are the controls and figures.
 
 The page uses Stet's look, icons, shortcuts, tooltips and toasts, though its styles hide a toast's
-buttons. It leaves out widgets/dialog for
-the ending, since a modal one would shut the player out of the yard that they've just tidied. It
-leaves out extra/zoomable and extra/gestures, since a drag here works a tool, and the whole yard
-always fits the window.
+buttons. It leaves out widgets/dialog for the ending, since a modal one would shut the player out of
+the yard that they've just tidied. It leaves out extra/zoomable and extra/gestures, since a drag here
+works a tool, and the whole yard always fits the window.

@@ -1,5 +1,8 @@
 # Reviews
 
+Bugs 1 to 4 below have been fixed, and so have the refusals that covered the lawn. The owner has
+decided that the rest stays as it is.
+
 ## 2027-01-09, at 5fdaacf (after the jump)
 
 Places are in cells east and south of the yard's north-west corner. Each case starts from a fresh
