@@ -196,7 +196,8 @@ Some of the picture has only been looked at: night and mist, boards by night, th
 the rings around the last leaves, and the meadow. It has only been run on a GPU that's drawn in
 software, so its frame rate on a real one isn't known. Stepping the yard and listing its leaves
 takes about 3 ms of JavaScript a frame. A jump into a pile of every leaf throws up some 11,000,
-which adds roughly 10 ms until they're down.
+which adds roughly 10 ms until they're down. Finding where to stand in a crook beside a pen can add
+about as much, for as long as the blower is held there.
 
 ## The code
 
