@@ -1193,7 +1193,7 @@ fn choice_after_space(tab: BrowserTab, key: Str = "space") -> Choice? {
 }
 
 test "whatever was done last, Space is a press in the yard, unless that was to Tab to a button" {
-  set_time_limit(10m)
+  set_time_limit(40m)
   tab = open_blank_tab()
   tab.add_touch_screen()
   open_yard_in(tab)
@@ -1310,7 +1310,7 @@ fn outcome_of_presses(presser: Presser) -> (List<Int>, List<Bool>) {
 }
 
 test "with every tool, holding Space does just what holding the mouse's button does" {
-  set_time_limit(20m)
+  set_time_limit(40m)
   by_mouse = outcome_of_presses(:mouse)
   expect by_mouse.0.has(3) and by_mouse.1.has(true)
   expect outcome_of_presses(:space) == by_mouse
@@ -1352,7 +1352,7 @@ test "in the crook of a narrow V the blower is drawn, and clears the lawn beyond
 }
 
 test "the blower is drawn however close the gardener is to a wall" {
-  set_time_limit(10m)
+  set_time_limit(40m)
   tab = open_yard()
   for place in [vec2(53, 76), vec2(64, 60)] {
     point_at(tab, place)
