@@ -84,7 +84,7 @@ Someone who has only watched is never asked. A phone may not ask at all.
 
     stet run                  # serves it at http://127.0.0.1:8080
     stet prove                # proves the claims
-    stet test                 # runs the tests, which take a few minutes
+    stet test                 # runs the tests, which take about 20 minutes
     slow/whole_autumn.sh      # watches the page through to its ending
 
 ## The rules that it keeps
