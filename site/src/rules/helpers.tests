@@ -3,6 +3,7 @@ import shading { Vec2, vec2 }
 import ./air { Air, Wind }
 import ./boards { Board }
 import ./flight { Flight }
+import ./gardener { Request }
 import ./grid { Cell }
 import ./leaves { Leaves, Tree }
 import ./plan { Build, Plan, fixture }
@@ -66,4 +67,9 @@ pub fn stand(edit yard: Yard, from: Vec2, to: Vec2) { expect yard.put_up(Board(f
 pub fn board_in_diamond(edit yard: Yard) {
   corners = [vec2(88, 34), vec2(102, 48), vec2(88, 62), vec2(74, 48)]
   for k in 0..4 { stand(edit yard, corners[k], corners[(k + 1) % 4]) }
+}
+
+// Keeps up one request for this many steps. With none, the pointer rests where the hand is.
+pub fn run_steps(edit yard: Yard, steps: Int, request: Request? = none) {
+  for _ in 0..steps { yard.step(request else Request { at: yard.gardener.hand }) }
 }

@@ -3,14 +3,11 @@ import shading { Vec2, direction }
 import ./boards { Drag }
 import ./flight { Flight }
 import ./helpers {
-  board_in_diamond, heap, heap_west_of_slant, is_west_of_slant, leaves_near, slantwise, stand,
+  board_in_diamond, heap, heap_west_of_slant, is_west_of_slant, leaves_near, run_steps, slantwise,
+  stand,
 }
 import ./plan { fixture }
 import ./grip
-
-fn run_for(edit yard: Yard, seconds: Int) {
-  for _ in 0..seconds * 60 { yard.step(Request { at: yard.gardener.hand }) }
-}
 
 fn lying(yard: Yard) -> Int { yard.leaves.stacks.sum(stack => stack.size) }
 
@@ -30,17 +27,17 @@ test "the yard starts with most of its leaves down, and each tree's lie thickest
 
 test "the last leaves come down a few at a time" {
   var yard = Yard(1)
-  run_for(edit yard, 8)
+  run_steps(edit yard, 8 * 60)
   expect yard.leaves.hanging.all(count => 1500 < count < 1600)
   expect lying(yard) > 92_000 and yard.leaves.aloft.size > 0
 }
 
 test "the blower clears the grass ahead of it, and leaves what's behind the gardener" {
   var yard = Yard(1)
-  for _ in 0..60 { yard.step(Request { at: vec2(84, 44) }) }
+  run_steps(edit yard, 60, Request { at: vec2(84, 44) })
   (ahead, behind) =
     (leaves_near(yard.leaves, vec2(84, 42), 3), leaves_near(yard.leaves, vec2(90, 62), 5))
-  for _ in 0..120 { yard.step(Request { at: vec2(84, 44), is_pressed: true }) }
+  run_steps(edit yard, 120, Request { at: vec2(84, 44), is_pressed: true })
   expect ahead > 50 and leaves_near(yard.leaves, vec2(84, 42), 3) < 3
   expect behind > 50 and leaves_near(yard.leaves, vec2(90, 62), 5) >= behind
 }
@@ -49,7 +46,7 @@ test "the blower clears the grass ahead of it, and leaves what's behind the gard
 fn after_blowing(at: Vec2, aim: Vec2) -> Yard {
   var yard = Yard(1)
   yard.gardener = Gardener(at, aim)
-  for _ in 0..60 { yard.step(Request { at: at + aim * 10, is_pressed: true }) }
+  run_steps(edit yard, 60, Request { at: at + aim * 10, is_pressed: true })
   yard
 }
 
@@ -78,9 +75,7 @@ test "the rake only moves leaves while it's held down, and not on its way to a n
   var yard = Yard(1)
   before = leaves_near(yard.leaves, vec2(38, 54), 3)
   for x in 10..50 { yard.step(Request { at: vec2(F32(x), 54), tool: :rake }) }
-  for _ in 0..30 {
-    yard.step(Request { at: vec2(10, 54), tool: :rake, is_pressed: true })
-  }
+  run_steps(edit yard, 30, Request { at: vec2(10, 54), tool: :rake, is_pressed: true })
 
   expect leaves_near(yard.leaves, vec2(38, 54), 3) * 10 > before * 9 > 500
 
@@ -95,9 +90,7 @@ test "a deep load slows the rake, which is quick over bare grass" {
   (y, is_slowed) = each((F32(12), true), (F32(101), false))
   var yard = Yard(1)
   yard.step(Request { at: vec2(5, y), tool: :rake, is_pressed: true })
-  for _ in 0..60 {
-    yard.step(Request { at: vec2(170, y), tool: :rake, is_pressed: true })
-  }
+  run_steps(edit yard, 60, Request { at: vec2(170, y), tool: :rake, is_pressed: true })
 
   expect (yard.gardener.hand.x < 90) == is_slowed
 }
@@ -105,9 +98,7 @@ test "a deep load slows the rake, which is quick over bare grass" {
 test "a deep load stays ahead of the rake" {
   var yard = Yard(1)
   yard.step(Request { at: vec2(10, 50), tool: :rake, is_pressed: true })
-  for _ in 0..360 {
-    yard.step(Request { at: vec2(80, 50), tool: :rake, is_pressed: true })
-  }
+  run_steps(edit yard, 360, Request { at: vec2(80, 50), tool: :rake, is_pressed: true })
 
   expect leaves_near(yard.leaves, vec2(70, 50), 5) < 15
   expect leaves_near(yard.leaves, vec2(84, 50), 7) > 2000
@@ -116,10 +107,10 @@ test "a deep load stays ahead of the rake" {
 test "a gust fills the air with leaves and strips the trees faster, and the calm does neither" {
   var yard = Yard(1)
   yard.gusts.clock = 40
-  run_for(edit yard, 5)
+  run_steps(edit yard, 5 * 60)
   expect yard.leaves.aloft.size < 100 and yard.leaves.hanging.sum() > 7900
 
-  run_for(edit yard, 5)
+  run_steps(edit yard, 5 * 60)
   expect yard.leaves.aloft.size > 3000 and yard.leaves.hanging.sum() < 7600
 }
 
@@ -153,24 +144,27 @@ test "wild play in a gust loses no leaf, and carries none out of the yard" (move
     }
 
     if move.tool == :jump and move.is_pressed { _ = yard.jump_to(request.at) }
-    for _ in 0..8 { yard.step(request) }
+    run_steps(edit yard, 8, request)
   }
 
   expect times_seen(yard.leaves).all(count => count == 1)
   expect yard.leaves.aloft.all(flier => flight.is_inside_boundary(flier.flight.at))
 }
 
-// A yard with nothing on the ground yet, where the first gust is getting up.
-fn bare_yard(layout: Plan) -> Yard {
-  var gusts = Gusts { number: 0 }
-  for _ in 0..48 * 4 { gusts.step(layout, 0.25) }
-  Yard { ..Yard.around(Leaves(layout), 0, Dice(1)), gusts }
+// A yard with nothing on the ground yet, and most of a minute to go before the first gust.
+fn calm_yard(layout: Plan) -> Yard { Yard.around(Leaves(layout), 0, Dice(1)) }
+
+// The same, but the first gust is getting up.
+fn gusty_yard(layout: Plan) -> Yard {
+  var yard = calm_yard(layout)
+  for _ in 0..48 * 4 { yard.gusts.step(layout, 0.25) }
+  yard
 }
 
 test "no tool, gust, hedgehog or slump takes a fallen leaf across a wall or a fence" (seed: u32) {
   set_time_limit(10m)
   var dice = Dice(seed)
-  var yard = bare_yard(slantwise(if dice.chance(0.5) { :stonework } else { :pickets }))
+  var yard = gusty_yard(slantwise(if dice.chance(0.5) { :stonework } else { :pickets }))
   heap_west_of_slant(edit yard.leaves, 30)
   yard.hedgehog.at = vec2(82, 52)
   (start, first_fallen) = (copy yard.leaves.stacks, Int(yard.leaves.hanging[0]))
@@ -183,7 +177,7 @@ test "no tool, gust, hedgehog or slump takes a fallen leaf across a wall or a fe
       is_pressed: dice.chance(0.8),
     }
 
-    for _ in 0..15 { yard.step(request) }
+    run_steps(edit yard, 15, request)
   }
 
   expect yard.leaves.stacks != start
@@ -198,7 +192,7 @@ test "no tool, gust, hedgehog or slump takes a fallen leaf across a wall or a fe
 
 test "a walled garden's air stays still through a gust, with the whirlwind and the blower outside" {
   // It covers 70 to 82 east and 42 to 54 south, and its walls only touch at their corners.
-  var yard = bare_yard(Plan([
+  var yard = gusty_yard(Plan([
     fixture(:stonework, 35, 20, 6, 1),
     fixture(:stonework, 35, 27, 6, 1),
     fixture(:stonework, 34, 21, 1, 6),
@@ -219,10 +213,10 @@ test "a walled garden's air stays still through a gust, with the whirlwind and t
   }
 }
 
-// The real yard with nothing on the ground. The bag is by the shed, and the hedgehog is shut in it.
+// The real yard, calm and empty. The bag is by the shed, and the hedgehog is shut in it.
 fn empty_yard() -> Yard {
   Yard {
-    ..Yard.around(Leaves(Plan(plan.fixtures())), 0, Dice(1)),
+    ..calm_yard(Plan(plan.fixtures())),
     bag: Bag { at: vec2(162, 21) },
     hedgehog: Hedgehog { at: plan.shed.center(), angle: 0 },
   }
@@ -284,14 +278,14 @@ test "a rake that has come to rest takes nothing from the stacks around it" {
 
 test "a walled garden's air stays still, though it's right in the whirlwind's way" {
   // It covers 80 to 96 east and 20 to 76 south.
-  var yard = bare_yard(Plan([
+  var yard = gusty_yard(Plan([
     fixture(:stonework, 39, 9, 10, 1),
     fixture(:stonework, 39, 38, 10, 1),
     fixture(:stonework, 39, 10, 1, 28),
     fixture(:stonework, 48, 10, 1, 28),
   ]))
 
-  run_for(edit yard, 3)
+  run_steps(edit yard, 3 * 60)
   for y in 20..76 { expect wind_at(yard, 88, F32(y)) == 0 }
 }
 
@@ -306,10 +300,10 @@ test "the whirlwind doesn't go out for a moment where it meets a wall or a trunk
 }
 
 test "no leaf is bagged from under an idle gardener who's far from the bag" {
-  var yard = Yard.around(Leaves(Plan(plan.fixtures())), 0, Dice(1))
+  var yard = calm_yard(Plan(plan.fixtures()))
   yard.gardener = Gardener(vec2(110, 50), vec2(0, -1))
   grid.each_cell_near(vec2(110, 50), 3, cell => heap(edit yard.leaves, cell, 5, dampness: 60))
-  run_for(edit yard, 5)
+  run_steps(edit yard, 5 * 60)
   expect yard.bag.at == vec2(89, 85) and yard.gardener.at == vec2(110, 50)
   expect yard.leaves.in_bags.size == 0
 }
@@ -528,11 +522,11 @@ test "a board keeps the bag from the leaves behind it, until it's taken up" {
   var yard = Yard { ..empty_yard(), bag: Bag { at: vec2(88, 48), raised: 1 } }
   stand(edit yard, vec2(91, 41), vec2(91, 57))
   heap(edit yard.leaves, grid.cell(92, 48), 3)
-  run_for(edit yard, 2)
+  run_steps(edit yard, 2 * 60)
   expect yard.leaves.depth(grid.cell(92, 48)) == 3 and yard.leaves.in_bags.is_empty()
 
   yard.take_up(vec2(91, 48))
-  run_for(edit yard, 1)
+  run_steps(edit yard, 60)
   expect yard.leaves.depth(grid.cell(92, 48)) == 0 and yard.leaves.bagged[0] == 3
 }
 
@@ -543,7 +537,7 @@ fn leaves_left_by_gust(has_board: Bool) -> Int {
   expect lying(yard) == 1872
   if has_board { stand(edit yard, vec2(77, 37), vec2(77, 59)) }
   first_fallen = Int(yard.leaves.hanging[0])
-  run_for(edit yard, 11)
+  run_steps(edit yard, 11 * 60)
 
   var left = 0
   grid.each_cell_near(vec2(88, 48), 12, cell => {
@@ -609,7 +603,7 @@ test "a diamond of boards keeps out a whole gust and the blower, until one is ta
 
   expect yard.leaves.stacks != before
   yard.take_up(vec2(95, 55))
-  for _ in 0..120 { yard.step(blowing) }
+  run_steps(edit yard, 120, blowing)
   expect leaves_near(yard.leaves, vec2(88, 48), 5) < 100
 }
 
@@ -622,8 +616,8 @@ test "raking across a board takes no leaf through it, in or out" {
 }
 
 test "a board that goes up in a gale stops the air at once" {
-  var yard = bare_yard(Plan([]))
-  run_for(edit yard, 2)
+  var yard = gusty_yard(Plan([]))
+  run_steps(edit yard, 2 * 60)
   expect wind_at(yard, 131, 31) > 10
   stand(edit yard, vec2(131, 21), vec2(131, 41))
   expect wind_at(yard, 131, 31) == 0
@@ -647,13 +641,13 @@ fn is_whirling(yard: Yard) -> Bool {
 test "a whirlwind that's boarded in dies away, and the next gust has one of its own" {
   set_time_limit(10m)
   sides = each(3, 4)
-  var yard = bare_yard(Plan([]))
+  var yard = gusty_yard(Plan([]))
   yard.hedgehog.at = vec2(10, 10)
-  run_for(edit yard, 1)
+  run_steps(edit yard, 60)
   eye = yard.gusts.eye
   expect wind_at(yard, eye.x + 6, eye.y) > 15
   box_in_eye(edit yard, sides)
-  run_for(edit yard, 3)
+  run_steps(edit yard, 3 * 60)
   expect is_whirling(yard) == (sides == 3)
   if sides == 4 {
     grid.each_cell_near(eye, 10, cell => { expect yard.air.wind(grid.patch_of(cell)).speed() < 3 })
@@ -664,8 +658,8 @@ test "a whirlwind that's boarded in dies away, and the next gust has one of its 
 }
 
 test "a gust still has its whirlwind if the place that it starts from was boarded in before it" {
-  var yard = Yard.around(Leaves(Plan([])), 0, Dice(1))
-  run_for(edit yard, 1)
+  var yard = calm_yard(Plan([]))
+  run_steps(edit yard, 60)
   start = yard.gusts.eye
   box_in_eye(edit yard, 4)
   for _ in 0..49 * 60 {
@@ -713,21 +707,19 @@ test "a board pushes aside a stack of all 100,000 leaves" {
 
 const landing = vec2(88, 48)
 
-// The pointer rests at `at`, with Jump chosen.
-fn wait_steps(edit yard: Yard, steps: Int, at: Vec2 = landing) {
-  for _ in 0..steps { yard.step(Request { at, tool: :jump }) }
-}
+// The pointer rests here, with Jump chosen.
+fn aiming_at(at: Vec2) -> Request { Request { at, tool: :jump } }
 
 fn jump_and_land(edit yard: Yard, at: Vec2) {
   expect yard.jump_to(at) is none
-  wait_steps(edit yard, 30, at: at)
+  run_steps(edit yard, 30, aiming_at(at))
   expect yard.gardener.at == at and not yard.gardener.is_in_mid_air()
 }
 
 test "a jump takes half a second, and a second one only begins after the landing" {
   var yard = empty_yard()
   expect yard.jump_to(landing) is none
-  wait_steps(edit yard, 15)
+  run_steps(edit yard, 15, aiming_at(landing))
   expect yard.gardener.at == vec2(86, 62)
 
   before = copy yard
@@ -735,9 +727,9 @@ test "a jump takes half a second, and a second one only begins after the landing
     expect yard.jump_to(other) is none and yard == before
   }
 
-  wait_steps(edit yard, 14, at: vec2(110, 48))
+  run_steps(edit yard, 14, aiming_at(vec2(110, 48)))
   expect yard.gardener.is_in_mid_air()
-  wait_steps(edit yard, 1, at: vec2(110, 48))
+  run_steps(edit yard, 1, aiming_at(vec2(110, 48)))
   expect yard.gardener.at == landing and not yard.gardener.is_in_mid_air()
   jump_and_land(edit yard, vec2(110, 48))
 }
@@ -748,7 +740,7 @@ test "a jump goes over a board, which stays as it was" {
   yard.gardener = Gardener(vec2(90, 48), vec2(1, 0))
   before = copy yard
   jump_and_land(edit yard, vec2(112, 48))
-  wait_steps(edit yard, 60)
+  run_steps(edit yard, 60, aiming_at(landing))
   expect yard.boards == before.boards and yard.boards.spare() == 3
   expect yard.air.plan == before.air.plan and yard.bag.at == before.bag.at
 }
@@ -757,18 +749,18 @@ test "a jump goes over the shed, and lands closer to it than the gardener would 
   var yard = empty_yard()
   yard.gardener = Gardener(vec2(171, 24), vec2(0, -1))
   expect yard.jump_to(vec2(149, 6)) is none
-  wait_steps(edit yard, 15)
+  run_steps(edit yard, 15, aiming_at(landing))
   expect yard.gardener.at == vec2(160, 15)
-  wait_steps(edit yard, 15)
+  run_steps(edit yard, 15, aiming_at(landing))
   expect yard.gardener.at == vec2(149, 6)
 }
 
 test "the gardener crouches where the jump lands, and then walks on" {
   var yard = empty_yard()
   jump_and_land(edit yard, landing)
-  wait_steps(edit yard, 12, at: vec2(20, 48))
+  run_steps(edit yard, 12, aiming_at(vec2(20, 48)))
   expect yard.gardener.at == landing and yard.gardener.crouch > 0
-  wait_steps(edit yard, 60, at: vec2(20, 48))
+  run_steps(edit yard, 60, aiming_at(vec2(20, 48)))
   expect yard.gardener.at.x < 32 and yard.gardener.crouch == 0
 }
 
@@ -792,8 +784,8 @@ test "a jump is refused off the lawn, or by the bag or the hedgehog, and that ch
   expect pressed.jump_to(at) == why
 
   // Nor does holding the press down, which would frighten the hedgehog if it were a tool.
-  for _ in 0..40 { pressed.step(Request { at, tool: :jump, is_pressed: true }) }
-  wait_steps(edit untouched, 40, at: at)
+  run_steps(edit pressed, 40, Request { at, tool: :jump, is_pressed: true })
+  run_steps(edit untouched, 40, aiming_at(at))
   expect pressed == untouched and pressed.hedgehog.fright == 0
 }
 
@@ -805,9 +797,7 @@ test "a jump just over 6 cells from the bag or the hedgehog goes ahead" {
 test "no tool works in mid-air, even one that was in use, and each works again after the landing" {
   tool = each(gardener.Tool.blower, :rake, :bag)
   var working = Yard(1)
-  for _ in 0..20 {
-    working.step(Request { at: vec2(84, 50), tool, is_pressed: true })
-  }
+  run_steps(edit working, 20, Request { at: vec2(84, 50), tool, is_pressed: true })
 
   expect working.jump_to(vec2(110, 48)) is none
   var idle = copy working
@@ -830,7 +820,7 @@ test "no board goes up or comes down in mid-air" {
   yard.take_up(vec2(100, 48))
   expect yard.boards.spare() == 3
 
-  wait_steps(edit yard, 30)
+  run_steps(edit yard, 30, aiming_at(landing))
   yard.take_up(vec2(100, 48))
   expect yard.boards.spare() == 4
 }
@@ -889,7 +879,7 @@ test "a pile bursts on landing and comes down all around, and leaves far off are
   expect take_offs(edit yard, pile, 1) >= 250 and yard.gardener.at == landing
 
   for _ in 0..5 * 60 {
-    wait_steps(edit yard, 1)
+    run_steps(edit yard, 1, aiming_at(landing))
     expect yard.leaves.stacks[grid.cell(118, 48)].common_prefix(strays).size == 3
     expect wind_at(yard, 108, 48) <= grip.dry_hold
   }
@@ -912,7 +902,7 @@ test "a thin layer bursts upward, and some of it flies into a bag nearby" {
   expect pile.size == 336 and take_offs(edit yard, pile, 20) >= 67
   expect yard.leaves.aloft.count(flier => pile.has(flier.leaf) and flier.flight.height > 3) > 67
 
-  wait_steps(edit yard, 5 * 60)
+  run_steps(edit yard, 5 * 60, aiming_at(landing))
   expect yard.leaves.in_bags.any(leaf => pile.has(leaf)) and yard.bag.at == vec2(102, 48)
   expect times_seen(yard.leaves).all(count => count == 1)
 }
@@ -921,9 +911,9 @@ test "a thin layer bursts upward, and some of it flies into a bag nearby" {
 // A second jump begins at once, and is still in the air when they've been counted.
 fn expect_burst(edit yard: Yard, at: Vec2) {
   expect yard.jump_to(at) is none
-  wait_steps(edit yard, 29, at: at)
+  run_steps(edit yard, 29, aiming_at(at))
   pile = lying_near(yard, at, 6)
-  wait_steps(edit yard, 1, at: at)
+  run_steps(edit yard, 1, aiming_at(at))
   var watched = Set<Int>(), first = 0
   flying = Set.of(yard.leaves.aloft.map(flier => Int(flier.leaf)))
   for leaf in pile {
@@ -1012,7 +1002,7 @@ test "a landing just outside a diamond of boards leaves its air still, and one i
       expect not is_in_diamond(grid.center(cell)) or yard.air.wind(grid.patch_of(cell)) == Wind {}
     })
 
-    wait_steps(edit yard, 1)
+    run_steps(edit yard, 1, aiming_at(landing))
   }
 
   expect yard.jump_to(landing) is none and take_offs(edit yard, penned, 5 * 60) > 200
@@ -1032,18 +1022,18 @@ test "the hedgehog curls up if a landing is within 9 cells, even behind a wall" 
   (hedgehog_at, curls) = each((vec2(64, 64), true), (vec2(64, 67), true), (vec2(64, 67.1), false))
   var yard = empty_yard()
   expect yard.jump_to(vec2(64, 58)) is none
-  wait_steps(edit yard, 29)
+  run_steps(edit yard, 29, aiming_at(landing))
   yard.hedgehog.at = hedgehog_at
-  wait_steps(edit yard, 60)
+  run_steps(edit yard, 60, aiming_at(landing))
   expect (yard.hedgehog.curl > 0.99) == curls
 }
 
 test "a jump 7 cells from the hedgehog makes it curl up, but only on landing" {
   var yard = Yard(1)
   expect yard.jump_to(vec2(84, 68)) is none
-  wait_steps(edit yard, 29)
+  run_steps(edit yard, 29, aiming_at(landing))
   expect yard.hedgehog.curl == 0
-  wait_steps(edit yard, 60)
+  run_steps(edit yard, 60, aiming_at(landing))
   expect yard.hedgehog.curl > 0.99
 }
 
@@ -1051,12 +1041,12 @@ test "a jump bursts a pile of all 100,000 leaves, and loses none" {
   set_time_limit(10m)
   var yard = empty_yard()
   expect yard.jump_to(landing) is none
-  wait_steps(edit yard, 29)
+  run_steps(edit yard, 29, aiming_at(landing))
   for tree in 0..leaves.tree_count {
     heap(edit yard.leaves, grid.cell(92, 51), yard.leaves.hanging[tree], tree: tree)
   }
 
-  wait_steps(edit yard, 1)
+  run_steps(edit yard, 1, aiming_at(landing))
   expect yard.leaves.aloft.size == leaves.leaf_count
   expect times_seen(yard.leaves).all(count => count == 1)
 }
@@ -1065,9 +1055,9 @@ test "sodden leaves go up too, and are down again within three seconds" {
   var yard = yard_with_pile(2, dampness: 60)
   pile = lying_near(yard, landing, 6)
   jump_and_land(edit yard, landing)
-  wait_steps(edit yard, 20)
+  run_steps(edit yard, 20, aiming_at(landing))
   expect yard.leaves.aloft.count(flier => pile.has(flier.leaf) and flier.flight.height > 2) > 44
-  wait_steps(edit yard, 160)
+  run_steps(edit yard, 160, aiming_at(landing))
   expect not yard.leaves.aloft.any(flier => pile.has(flier.leaf))
 }
 
@@ -1092,14 +1082,10 @@ fn expect_calm_opening(edit yard: Yard, tap: Vec2) {
 
 const blowing_in_pen = Request { at: vec2(88, 44), is_pressed: true }
 
-fn walk_into_pen(edit yard: Yard) {
-  for _ in 0..60 { yard.step(Request { at: blowing_in_pen.at }) }
-}
-
 test "the blower lifts the leaves in a pen, and none outside it" {
   var yard = Yard(1)
   board_in_diamond(edit yard)
-  walk_into_pen(edit yard)
+  run_steps(edit yard, 60, Request { at: blowing_in_pen.at })
   var twin = copy yard
   inside = lying_where(yard, is_in_diamond)
   outside = lying_where(yard, point => not is_in_diamond(point))
@@ -1111,9 +1097,9 @@ test "a diamond that was blown in five seconds ago lifts no leaf when it's opene
   set_time_limit(10m)
   var yard = Yard(1)
   board_in_diamond(edit yard)
-  walk_into_pen(edit yard)
-  for _ in 0..each(15, 2 * 60, 20 * 60) { yard.step(blowing_in_pen) }
-  run_for(edit yard, 5)
+  run_steps(edit yard, 60, Request { at: blowing_in_pen.at })
+  run_steps(edit yard, each(15, 2 * 60, 20 * 60), blowing_in_pen)
+  run_steps(edit yard, 5 * 60)
   expect_calm_opening(edit yard, vec2(95, 55))
 }
 
@@ -1122,9 +1108,9 @@ test "a square that was blown in for 20 seconds lifts no leaf when it's opened" 
   var yard = Yard(1)
   corners = [vec2(79, 37), vec2(99, 37), vec2(99, 57), vec2(79, 57)]
   for k in 0..4 { stand(edit yard, corners[k], corners[(k + 1) % 4]) }
-  walk_into_pen(edit yard)
-  for _ in 0..20 * 60 { yard.step(blowing_in_pen) }
-  run_for(edit yard, 5)
+  run_steps(edit yard, 60, Request { at: blowing_in_pen.at })
+  run_steps(edit yard, 20 * 60, blowing_in_pen)
+  run_steps(edit yard, 5 * 60)
   expect_calm_opening(edit yard, vec2(99, 47))
 }
 
@@ -1147,15 +1133,13 @@ type Stirring = blower | jumps | gust
 fn stir_in_pen(edit yard: Yard, edit dice: Dice, stirring: Stirring) {
   (middle, hand) = (yard.gardener.at, yard.gardener.hand)
   if stirring == :gust { yard.gusts.clock = 45 }
-  run_for(edit yard, 1 + dice.below(7))
+  run_steps(edit yard, (1 + dice.below(7)) * 60)
   stand_around(edit yard, edit dice, middle)
   match stirring {
-    :blower => for _ in 0..15 + dice.below(300) {
-      yard.step(Request { at: hand, is_pressed: true })
-    }
+    :blower => run_steps(edit yard, 15 + dice.below(300), Request { at: hand, is_pressed: true })
     :jumps => for _ in 0..3 {
       _ = yard.jump_to(middle)
-      wait_steps(edit yard, 30, at: middle)
+      run_steps(edit yard, 30, aiming_at(middle))
     }
     :gust => while yard.gusts.seconds_left() == 0 { yard.step(Request { at: hand }) }
   }
@@ -1182,7 +1166,7 @@ test "five seconds after any stirring, opening any pen leaves no more wind than 
   middle = yard.leaves.plan.nearest_lawn(place) else panic("there's a lawn")
   yard.gardener = Gardener(middle, direction(dice.roll() * tau))
   stir_in_pen(edit yard, edit dice, stirring)
-  run_for(edit yard, 5)
+  run_steps(edit yard, 5 * 60)
   if yard.boards.nearest(middle + dice.scatter(20)) is some(board) { yard.take_up(board.at) }
 
   // The breeze is squeezed round corners, so this finds what it comes to among the same walls. It
@@ -1205,7 +1189,7 @@ test "from the crook of a narrow V, the blower blows the open lawn that's pointe
   blowing = Request { at: pointer, is_pressed: true }
   expect take_offs_during(edit yard, north, 3 * 60, blowing) >= 250
 
-  run_for(edit yard, 10)
+  run_steps(edit yard, 10 * 60)
   expect_calm_opening(edit yard, vec2(101, 35))
 }
 
@@ -1214,7 +1198,7 @@ test "from the crook of a narrow V, the blower blows the open lawn that's pointe
 fn wind_from_blowing(take yard: Yard, from: Vec2, pointer: Vec2, suits: fn(Vec2) -> Bool) -> Int {
   yard.gardener = Gardener(from, vec2(0, 1))
   for _ in 0..90 { yard.gardener.step(Request { at: pointer }) }
-  for _ in 0..30 { yard.step(Request { at: pointer, is_pressed: true }) }
+  run_steps(edit yard, 30, Request { at: pointer, is_pressed: true })
   var fastest = 0
   grid.each_cell_near(pointer, 30, cell => {
     if yard.leaves.plan.is_lawn(cell) and suits(grid.center(cell)) {
