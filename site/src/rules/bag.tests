@@ -4,12 +4,19 @@ import ./gardener { Request }
 import ./helpers { east_wind, heap, leaves_near }
 import ./plan { Plan, fixture }
 
-fn run_for_a_second(edit open: Bag, edit all: Leaves, request: Request) {
+const left_alone = Request { at: vec2(80, 70) }
+
+// Steps the bag and a gardener, and nothing else in the yard.
+fn run_bag(edit open: Bag, edit all: Leaves, steps: Int, request: Request = left_alone) {
   var dice = Dice(1), holder = Gardener(vec2(80, 80), vec2(0, -1))
-  for _ in 0..60 {
+  for _ in 0..steps {
     holder.step(request)
     open.step(edit all, edit dice, holder)
   }
+}
+
+fn carry_to(edit open: Bag, edit all: Leaves, place: Vec2) {
+  run_bag(edit open, edit all, 60, Request { at: place, tool: :bag, is_pressed: true })
 }
 
 test "the bag takes what's in its mouth, on the ground or in the air, and nothing else" {
@@ -18,17 +25,17 @@ test "the bag takes what's in its mouth, on the ground or in the air, and nothin
   heap(edit all, grid.cell(57, 50), 5)
   all.shed(1, leaf => Flight(vec2(49, 49), 3, leaf))
   all.shed(2, leaf => Flight(vec2(49, 49), 12, leaf))
-  run_for_a_second(edit open, edit all, Request { at: vec2(80, 70) })
+  run_bag(edit open, edit all, 60)
   expect all.bagged == [8, 1, 0, 0, 0] and all.depth(grid.cell(57, 50)) == 5
 }
 
 test "the bag takes nothing while it's carried, and starts again where it's put down" {
   var all = Leaves(Plan([])), open = Bag { at: vec2(50, 50) }
   grid.each_cell_near(vec2(100, 30), 3, cell => heap(edit all, cell, 2))
-  run_for_a_second(edit open, edit all, Request { at: vec2(100, 30), tool: :bag, is_pressed: true })
+  carry_to(edit open, edit all, vec2(100, 30))
   expect all.in_bags.is_empty() and (open.at - vec2(100, 30)).length() < 0.1
 
-  run_for_a_second(edit open, edit all, Request { at: vec2(20, 20), tool: :bag })
+  run_bag(edit open, edit all, 60, Request { at: vec2(20, 20), tool: :bag })
   expect all.in_bags.size == 64 and leaves_near(all, vec2(100, 30), 3) == 0
 }
 
@@ -58,7 +65,7 @@ test "leaves that are blown at the bag's edge are caught" {
 test "a bag that stands clear of a wall doesn't catch a leaf that's flying beyond it" {
   var all = Leaves(Plan([fixture(:stonework, 30, 1, 1, 46)])), open = Bag { at: vec2(53.9, 50) }
   all.shed(0, leaf => Flight(vec2(62.2, 50), 2, leaf))
-  run_for_a_second(edit open, edit all, Request { at: vec2(80, 70) })
+  run_bag(edit open, edit all, 60)
   expect all.in_bags.is_empty()
 }
 
@@ -94,18 +101,12 @@ fn depths(all: Leaves, cells: [(Int, Int)]) -> List<Int> {
   cells.map(((column, row)) => Int(all.depth(grid.cell(column, row))))
 }
 
-fn leave_for_two_seconds(edit open: Bag, edit all: Leaves) {
-  for _ in 0..2 {
-    run_for_a_second(edit open, edit all, Request { at: vec2(80, 70) })
-  }
-}
-
 test "south of the long wall, the bag takes no leaf from the north, lying or flying" {
   cells = [(64, 65), (64, 58), (64, 70)]
   var all = yard_with_heaps(cells), open = Bag { at: vec2(64, 63) }
   all.shed(1, leaf => Flight(vec2(64, 66), 2, leaf))
   all.shed(2, leaf => Flight(vec2(64, 58), 2, leaf))
-  leave_for_two_seconds(edit open, edit all)
+  run_bag(edit open, edit all, 2 * 60)
   expect depths(all, cells) == [0, 10, 10]
   expect all.bagged == [10, 1, 0, 0, 0] and all.aloft.size == 1
 }
@@ -113,14 +114,14 @@ test "south of the long wall, the bag takes no leaf from the north, lying or fly
 test "the bag takes no leaf from beyond the inner fence" {
   cells = [(124, 78), (130, 78)]
   var all = yard_with_heaps(cells), open = Bag { at: vec2(126, 78) }
-  leave_for_two_seconds(edit open, edit all)
+  run_bag(edit open, edit all, 2 * 60)
   expect depths(all, cells) == [0, 10] and all.in_bags.size == 10
 }
 
 test "the bag reaches past the long wall's end, but not round its corner" {
   cells = [(80, 58), (76, 59)]
   var all = yard_with_heaps(cells), open = Bag { at: vec2(80, 63) }
-  leave_for_two_seconds(edit open, edit all)
+  run_bag(edit open, edit all, 2 * 60)
   expect depths(all, cells) == [0, 10] and all.in_bags.size == 10
 }
 
@@ -164,7 +165,7 @@ test "by any fixture, the bag takes just the leaves that are in reach and in sig
     }
 
     before = copy all
-    leave_for_two_seconds(edit open, edit all)
+    run_bag(edit open, edit all, 2 * 60)
     for cell, stack in before.stacks {
       for leaf in stack {
         expect_bagged_if_in_sight(all.in_bags.has(leaf), open.at, grid.center(cell), 6)
@@ -177,22 +178,18 @@ test "by any fixture, the bag takes just the leaves that are in reach and in sig
   }
 }
 
-fn carry_to(edit open: Bag, edit all: Leaves, place: Vec2) {
-  run_for_a_second(edit open, edit all, Request { at: place, tool: :bag, is_pressed: true })
-}
-
 test "a bag that's let go on the long wall slides off to the nearer side, and works from there" {
   cells = [(64, 63), (64, 58)]
   var all = yard_with_heaps(cells), open = Bag { at: vec2(89, 85) }
   carry_to(edit open, edit all, vec2(64, 61.5))
-  leave_for_two_seconds(edit open, edit all)
+  run_bag(edit open, edit all, 2 * 60)
   expect (open.at - vec2(64, 62)).length() < 0.1 and depths(all, cells) == [0, 10]
 }
 
 test "a bag that's let go on the shed slides off its roof, and works from there" {
   var all = yard_with_heaps([(162, 21)]), open = Bag { at: vec2(89, 85) }
   carry_to(edit open, edit all, vec2(162, 10))
-  leave_for_two_seconds(edit open, edit all)
+  run_bag(edit open, edit all, 2 * 60)
   expect (open.at - vec2(162, 20)).length() < 0.1 and all.in_bags.size == 10
 }
 
@@ -204,7 +201,7 @@ test "the bag is carried over anything, and comes to rest on the nearest lawn" (
     expect (open.at - place).length() < 0.001
 
     let_go_at = open.at
-    leave_for_two_seconds(edit open, edit all)
+    run_bag(edit open, edit all, 2 * 60)
     expect open.raised == 0 and all.plan.is_lawn(grid.cell_at(open.at))
     if all.plan.is_lawn(grid.cell_at(let_go_at)) { expect open.at == let_go_at }
 
@@ -226,29 +223,19 @@ fn sodden_carpet() -> Leaves {
 
 // Carries the bag to the middle of the yard, and stops at the step in which it touches the ground.
 fn put_down_in_middle(edit all: Leaves) -> Bag {
-  var open = Bag { at: vec2(89, 85) }, dice = Dice(1)
+  var open = Bag { at: vec2(89, 85) }
   carry_to(edit open, edit all, vec2(88, 48))
-  while open.raised > 0 {
-    open.step(edit all, edit dice, Gardener(vec2(80, 80), vec2(0, -1)))
-  }
-
+  while open.raised > 0 { run_bag(edit open, edit all, 1) }
   open
-}
-
-fn leave_for(edit open: Bag, edit all: Leaves, steps: Int) {
-  var dice = Dice(2)
-  for _ in 0..steps {
-    open.step(edit all, edit dice, Gardener(vec2(80, 80), vec2(0, -1)))
-  }
 }
 
 test "the leaves that the bag is put down on go in at 100 a second" {
   var all = sodden_carpet(), open = put_down_in_middle(edit all)
-  leave_for(edit open, edit all, 59)
+  run_bag(edit open, edit all, 59)
   expect all.in_bags.size == 100
-  leave_for(edit open, edit all, 2 * 60)
+  run_bag(edit open, edit all, 2 * 60)
   expect all.in_bags.size == 300
-  leave_for(edit open, edit all, 2 * 60)
+  run_bag(edit open, edit all, 2 * 60)
   expect all.in_bags.size == 336 and leaves_near(all, vec2(88, 48), 6) == 0
 }
 
@@ -260,7 +247,7 @@ test "20 strays all go in within a second, whether they're scattered or in one s
   }
 
   var open = put_down_in_middle(edit all)
-  leave_for(edit open, edit all, 59)
+  run_bag(edit open, edit all, 59)
   expect all.in_bags.size == 20
 }
 
@@ -274,7 +261,7 @@ test "a leaf that has moved goes in at once, even if it was in reach all along" 
     for _ in 0..300 { all.slide(grid.cell(from, 48), grid.cell(to, 48)) }
   }
 
-  leave_for(edit open, edit all, 30)
+  run_bag(edit open, edit all, 30)
   expect 300 < all.in_bags.size <= 352
 }
 
@@ -282,15 +269,15 @@ test "leaves that came while the bag was down are slow again once it's been move
   var all = yard_with_heaps([]), open = put_down_in_middle(edit all)
   heap(edit all, grid.cell(88, 48), 600)
   carry_to(edit open, edit all, vec2(88, 48))
-  leave_for(edit open, edit all, 60)
+  run_bag(edit open, edit all, 60)
   expect 50 < all.in_bags.size < 100
 }
 
 test "a bag with nothing to take doesn't save up its appetite" {
   var all = yard_with_heaps([]), open = put_down_in_middle(edit all)
-  leave_for(edit open, edit all, 600)
+  run_bag(edit open, edit all, 600)
   heap(edit all, grid.cell(110, 48), 600)
   carry_to(edit open, edit all, vec2(110, 48))
-  leave_for(edit open, edit all, 60)
+  run_bag(edit open, edit all, 60)
   expect 50 < all.in_bags.size < 100
 }

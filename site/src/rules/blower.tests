@@ -4,17 +4,19 @@ import ./dice { Dice }
 import ./gardener { Request }
 import ./plan { Plan, fixture }
 
-fn blow_for_a_second(edit air: Air, at: Vec2, aim: Vec2) {
-  for _ in 0..60 {
-    blow(edit air, Gardener { ..Gardener(at, aim), effort: 1 })
+// The air once the blower has been held at full power for this many steps.
+fn after_holding(take air: Air, holder: Gardener, steps: Int) -> Air {
+  for _ in 0..steps {
+    blow(edit air, Gardener { ..holder, effort: 1 })
     air.step(Wind {})
   }
+
+  air
 }
 
 test "the jet goes the way that the gardener faces, whichever that is" {
   aim = direction(F32(each(0..7)) * 0.9)
-  var air = Air(Plan([]))
-  blow_for_a_second(edit air, vec2(88, 48), aim)
+  air = after_holding(Air(Plan([])), Gardener(vec2(88, 48), aim), 60)
   expect air.wind(grid.patch_at(vec2(88, 48) + aim * 25)).velocity().dot(aim) > 40
   expect air.wind(grid.patch_at(vec2(88, 48) - aim * 15)).speed() < 15
 }
@@ -30,28 +32,23 @@ fn walled_garden() -> Plan {
 }
 
 test "no air gets into a walled garden, however close to it the blower is held" {
-  var air = Air(walled_garden())
-
-  blow_for_a_second(
-    edit air,
-    vec2(each(F32(52), 55, 58, 59, 59.99), 47),
-    direction(F32(each(-1, 0, 1)) * 0.6),
-  )
+  holder =
+    Gardener(vec2(each(F32(52), 55, 58, 59, 59.99), 47), direction(F32(each(-1, 0, 1)) * 0.6))
+  air = after_holding(Air(walled_garden()), holder, 60)
   grid.each_cell_near(vec2(68, 48), 6, cell => { expect air.wind(grid.patch_of(cell)) == Wind {} })
 }
 
 test "from on top of a garden's wall, the blower blows into it and not behind" {
-  var air = Air(walled_garden())
-  blow_for_a_second(edit air, vec2(F32(each(60, 61)), 47), direction(F32(each(-1, 0, 1)) * 0.6))
+  holder = Gardener(vec2(F32(each(60, 61)), 47), direction(F32(each(-1, 0, 1)) * 0.6))
+  air = after_holding(Air(walled_garden()), holder, 60)
   expect air.wind(grid.patch_at(vec2(69, 47))).speed() > 15
   expect air.wind(grid.patch_at(vec2(57, 47))) == Wind {}
 }
 
 test "facing along a wall from on top of it, the air falls on one side" {
-  var air = Air(Plan([fixture(:stonework, 20, 24, 49, 1)]))
   at = vec2(88, each(F32(48), 48.5, 49, 49.5, 49.99))
   aim = vec2(F32(each(-1, 1)), 0)
-  blow_for_a_second(edit air, at, aim)
+  air = after_holding(Air(Plan([fixture(:stonework, 20, 24, 49, 1)])), Gardener(at, aim), 60)
   sides = [F32(47), 51].map(y => air.wind(grid.patch_at(vec2(88 + aim.x * 12, y))).speed())
   expect max(sides[0], sides[1]) >= 60 and min(sides[0], sides[1]) < 15
 }
@@ -73,9 +70,8 @@ fn is_garden_still(air: Air) -> Bool {
 }
 
 test "the blower can't be poked between two walls that meet at a corner" {
-  var air = Air(garden_without_posts())
-  blow_for_a_second(edit air, vec2(58, 38), vec2(1, 1).normalize_or_zero())
-  expect is_garden_still(air)
+  holder = Gardener(vec2(58, 38), vec2(1, 1).normalize_or_zero())
+  expect is_garden_still(after_holding(Air(garden_without_posts()), holder, 60))
 }
 
 test "a walled garden stays still, wherever outside it the gardener stands and faces" (seed: u32) {
@@ -92,15 +88,6 @@ test "a walled garden stays still, wherever outside it the gardener stands and f
 }
 
 fn still_yard() -> Air { Air(Plan(plan.fixtures())) }
-
-fn after_holding(take air: Air, holder: Gardener, steps: Int) -> Air {
-  for _ in 0..steps {
-    blow(edit air, Gardener { ..holder, effort: 1 })
-    air.step(Wind {})
-  }
-
-  air
-}
 
 fn moves_air(still: Air, holder: Gardener) -> Bool {
   air = after_holding(still, holder, 1)
@@ -178,12 +165,9 @@ test "from the bend of the long wall, the jet isn't caught by the grass in its i
 }
 
 test "from on top of one wall, the blower can't be poked through another" {
-  var air = Air(Plan([fixture(:stonework, 28, 20, 1, 8), fixture(:stonework, 30, 1, 1, 46)]))
-  blow_for_a_second(
-    edit air,
-    vec2(each(F32(56.1), 57, 57.9), 47),
-    direction(F32(each(-1, 0, 1)) * 0.6),
-  )
+  holder = Gardener(vec2(each(F32(56.1), 57, 57.9), 47), direction(F32(each(-1, 0, 1)) * 0.6))
+  walls = [fixture(:stonework, 28, 20, 1, 8), fixture(:stonework, 30, 1, 1, 46)]
+  air = after_holding(Air(Plan(walls)), holder, 60)
   expect air.wind(grid.patch_at(vec2(59, 43))).speed() > 15
   expect air.wind(grid.patch_at(vec2(65, 47))).speed() < 15
 }
