@@ -6,6 +6,7 @@ import ./picture/sacks
 import ./rules/dice { Dice }
 import ./rules/flight
 import ./rules/grid
+import ./rules/helpers { diamond, sides_of }
 import ./rules/trees
 import ./rules/yard { Yard }
 import ./session { Opening }
@@ -874,8 +875,7 @@ test "a board's outline is blue while it's marked out, and striped if it would b
 
 fn board_in_diamond(tab: BrowserTab) {
   tab.click("Boards")
-  corners = [vec2(88, 34), vec2(102, 48), vec2(88, 62), vec2(74, 48)]
-  for k in 0..4 { flick(tab, corners[k], corners[(k + 1) % 4]) }
+  for (from, to) in sides_of(diamond) { flick(tab, from, to) }
   expect spare_boards(tab) == 0
 }
 

@@ -1,3 +1,4 @@
+import ./helpers { walled_garden }
 import ./plan { Fixture, fixture }
 
 fn air_among(built: [Fixture]) -> Air { Air(Plan(built)) }
@@ -50,13 +51,7 @@ test "a breeze crosses the lawn, is slowed by a fence, and leaves a lee behind a
 
 test "the air in a walled garden stays still through a gale, unless a gap is left" {
   has_gap = each(false, true)
-  var air = air_among([
-    fixture(:stonework, 30, 20, 8, 1),
-    fixture(:stonework, 30, 27, 8, 1),
-    fixture(:stonework, 30, 20, 1, 8),
-    fixture(:stonework, 37, 20, 1, if has_gap { 5 } else { 8 }),
-  ])
-
+  var air = Air(walled_garden(31, 21, has_posts: true, gap: if has_gap { 2 } else { 0 }))
   for _ in 0..60 { air.step(Wind.of(vec2(60.0, 20.0))) }
   fan_from(edit air, 55.0, 48.0)
   expect (air.wind(grid.patch_at(vec2(71.0, 51.0))) == Wind {}) == not has_gap

@@ -2,6 +2,7 @@ import math { tau }
 import shading { direction, vec2 }
 import ./dice { Dice }
 import ./gardener { Request }
+import ./helpers { walled_garden }
 import ./plan { Plan, fixture }
 
 // The air once the blower has been held at full power for this many steps.
@@ -21,26 +22,25 @@ test "the jet goes the way that the gardener faces, whichever that is" {
   expect air.wind(grid.patch_at(vec2(88, 48) - aim * 15)).speed() < 15
 }
 
-// Its west wall covers 60 to 62 east.
-fn walled_garden() -> Plan {
-  Plan([
-    fixture(:stonework, 30, 20, 8, 1),
-    fixture(:stonework, 30, 27, 8, 1),
-    fixture(:stonework, 30, 20, 1, 8),
-    fixture(:stonework, 37, 20, 1, 8),
-  ])
+// It covers 62 to 74 east and 42 to 54 south.
+fn garden(has_posts: Bool = false) -> Plan { walled_garden(31, 21, has_posts: has_posts) }
+
+fn is_garden_still(air: Air) -> Bool {
+  every row in 42..54 {
+    every column in 62..74 { air.wind(grid.patch_of(grid.cell(column, row))) == Wind {} }
+  }
 }
 
 test "no air gets into a walled garden, however close to it the blower is held" {
   holder =
     Gardener(vec2(each(F32(52), 55, 58, 59, 59.99), 47), direction(F32(each(-1, 0, 1)) * 0.6))
-  air = after_holding(Air(walled_garden()), holder, 60)
+  air = after_holding(Air(garden(has_posts: true)), holder, 60)
   grid.each_cell_near(vec2(68, 48), 6, cell => { expect air.wind(grid.patch_of(cell)) == Wind {} })
 }
 
 test "from on top of a garden's wall, the blower blows into it and not behind" {
   holder = Gardener(vec2(F32(each(60, 61)), 47), direction(F32(each(-1, 0, 1)) * 0.6))
-  air = after_holding(Air(walled_garden()), holder, 60)
+  air = after_holding(Air(garden(has_posts: true)), holder, 60)
   expect air.wind(grid.patch_at(vec2(69, 47))).speed() > 15
   expect air.wind(grid.patch_at(vec2(57, 47))) == Wind {}
 }
@@ -53,29 +53,13 @@ test "facing along a wall from on top of it, the air falls on one side" {
   expect max(sides[0], sides[1]) >= 60 and min(sides[0], sides[1]) < 15
 }
 
-// It covers 62 to 74 east and 42 to 54 south. Its walls only touch at their corners.
-fn garden_without_posts() -> Plan {
-  Plan([
-    fixture(:stonework, 31, 20, 6, 1),
-    fixture(:stonework, 31, 27, 6, 1),
-    fixture(:stonework, 30, 21, 1, 6),
-    fixture(:stonework, 37, 21, 1, 6),
-  ])
-}
-
-fn is_garden_still(air: Air) -> Bool {
-  every row in 42..54 {
-    every column in 62..74 { air.wind(grid.patch_of(grid.cell(column, row))) == Wind {} }
-  }
-}
-
 test "the blower can't be poked between two walls that meet at a corner" {
   holder = Gardener(vec2(58, 38), vec2(1, 1).normalize_or_zero())
-  expect is_garden_still(after_holding(Air(garden_without_posts()), holder, 60))
+  expect is_garden_still(after_holding(Air(garden()), holder, 60))
 }
 
 test "a walled garden stays still, wherever outside it the gardener stands and faces" (seed: u32) {
-  var air = Air(garden_without_posts()), dice = Dice(seed)
+  var air = Air(garden()), dice = Dice(seed)
   for _ in 0..2000 {
     at = vec2(dice.between(46, 90), dice.between(26, 70))
     is_inside = 62 <= at.x < 74 and 42 <= at.y < 54

@@ -1,4 +1,5 @@
-import ./plan { Plan, fixture }
+import ./helpers { walled_garden }
+import ./plan { Plan }
 
 fn after(seconds: Int) -> Gusts {
   open_lawn = Plan([])
@@ -27,23 +28,13 @@ test "the whirlwind turns the air around its eye" {
   }
 }
 
-// It's six patches each way inside, and its walls only touch at their corners.
-fn garden_at(left: Int, top: Int) -> Plan {
-  Plan([
-    fixture(:stonework, u8(left), u8(top - 1), 6, 1),
-    fixture(:stonework, u8(left), u8(top + 6), 6, 1),
-    fixture(:stonework, u8(left - 1), u8(top), 1, 6),
-    fixture(:stonework, u8(left + 6), u8(top), 1, 6),
-  ])
-}
-
 fn is_in_garden(point: Vec2, top: Int) -> Bool {
   80 <= point.x < 92 and F32(top * 2) <= point.y < F32(top * 2 + 12)
 }
 
 test "the whirlwind stirs a walled garden if its eye is put inside, and never from outside" {
   top = each(16..26)
-  still = Air(garden_at(40, top))
+  still = Air(walled_garden(40, u8(top)))
   var times_inside = 0
   for number in u32(0)..8 {
     for moment in 0..120 {

@@ -1,7 +1,7 @@
 import ./boards { Board }
 import ./dice { Dice }
 import ./helpers {
-  east_wind, heap, leaves_near, heap_west_of_slant, leaves_beyond_slant, slantwise,
+  east_wind, heap, leaves_near, heap_west_of_slant, leaves_beyond_slant, sides_of, slantwise,
 }
 import ./plan { Plan }
 
@@ -55,9 +55,8 @@ test "the hedgehog stays in a pen of boards, and goes on roaming there" (seed: u
   var dice = Dice(seed), layout = Plan([])
   corner = direction(dice.roll() * 7) * 20
   corners = [corner, corner.perpendicular(), corner * -1.0, corner.perpendicular() * -1.0]
-  for k in 0..4 {
-    board = Board(vec2(88, 48) + corners[k], vec2(88, 48) + corners[(k + 1) % 4])
-    layout = layout.walled(board.patches)
+  for (from, to) in sides_of(corners) {
+    layout = layout.walled(Board(vec2(88, 48) + from, vec2(88, 48) + to).patches)
   }
 
   var all = Leaves(layout), hog = Hedgehog { at: vec2(88, 48), angle: dice.roll() * 7 }

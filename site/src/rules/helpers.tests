@@ -61,13 +61,38 @@ pub fn leaves_beyond_slant(leaves: Leaves) -> Int {
   count
 }
 
+// Stone walls round a rectangle of patches. They only touch at their corners, unless it
+// `has_posts`. The east wall stops `gap` patches short at its south end.
+pub fn walled_garden(
+  left: u8,
+  top: u8,
+  width: u8 = 6,
+  height: u8 = 6,
+  has_posts: Bool = false,
+  gap: u8 = 0,
+) -> Plan {
+  post: u8 = if has_posts { 1 } else { 0 }
+  Plan([
+    fixture(:stonework, left - post, top - 1, width + post * 2, 1),
+    fixture(:stonework, left - post, top + height, width + post * 2, 1),
+    fixture(:stonework, left - 1, top, 1, height),
+    fixture(:stonework, left + width, top, 1, height - gap),
+  ])
+}
+
 pub fn stand(edit yard: Yard, from: Vec2, to: Vec2) { expect yard.put_up(Board(from, to)) is none }
 
-// All four boards close in the middle of the yard.
-pub fn board_in_diamond(edit yard: Yard) {
-  corners = [vec2(88, 34), vec2(102, 48), vec2(88, 62), vec2(74, 48)]
-  for k in 0..4 { stand(edit yard, corners[k], corners[(k + 1) % 4]) }
+// From each corner to the next, and from the last back to the first.
+pub fn sides_of(corners: [Vec2]) -> List<(Vec2, Vec2)> {
+  List.filled_by(corners.size, k => (corners[k], corners[(k + 1) % corners.size]))
 }
+
+pub fn stand_round(edit yard: Yard, corners: [Vec2]) {
+  for (from, to) in sides_of(corners) { stand(edit yard, from, to) }
+}
+
+// The corners of a pen in the middle of the yard, which takes all four boards.
+pub const diamond = [vec2(88, 34), vec2(102, 48), vec2(88, 62), vec2(74, 48)]
 
 // Keeps up one request for this many steps. With none, the pointer rests where the hand is.
 pub fn run_steps(edit yard: Yard, steps: Int, request: Request? = none) {

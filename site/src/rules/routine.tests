@@ -1,6 +1,6 @@
 import ./boards { Board }
 import ./dice { Dice }
-import ./helpers { board_in_diamond, heap }
+import ./helpers { diamond, heap, stand_round }
 import ./leaves { leaf_count }
 import ./plan { Plan }
 
@@ -55,7 +55,7 @@ test "the gardener gets a last leaf from round any corner of any fixture" {
 test "the gardener takes up a diamond of boards first, and is done within eleven minutes" {
   set_time_limit(10m)
   var autumn = Yard(1)
-  board_in_diamond(edit autumn)
+  stand_round(edit autumn, diamond)
   var alone = Routine(autumn)
   for _ in 0..11 * 60 * 60 {
     alone.step(edit autumn)

@@ -3,10 +3,9 @@ import shading { Vec2, direction }
 import ./boards { Drag }
 import ./flight { Flight }
 import ./helpers {
-  board_in_diamond, heap, heap_west_of_slant, is_west_of_slant, leaves_near, run_steps, slantwise,
-  stand,
+  diamond, sides_of, stand_round, walled_garden, heap, heap_west_of_slant, is_west_of_slant,
+  leaves_near, run_steps, slantwise, stand,
 }
-import ./plan { fixture }
 import ./grip
 
 fn lying(yard: Yard) -> Int { yard.leaves.stacks.sum(stack => stack.size) }
@@ -192,13 +191,7 @@ test "no tool, gust, hedgehog or slump takes a fallen leaf across a wall or a fe
 
 test "a walled garden's air stays still through a gust, with the whirlwind and the blower outside" {
   // It covers 70 to 82 east and 42 to 54 south, and its walls only touch at their corners.
-  var yard = gusty_yard(Plan([
-    fixture(:stonework, 35, 20, 6, 1),
-    fixture(:stonework, 35, 27, 6, 1),
-    fixture(:stonework, 34, 21, 1, 6),
-    fixture(:stonework, 41, 21, 1, 6),
-  ]))
-
+  var yard = gusty_yard(walled_garden(35, 21))
   var nearest_eye: F32 = 1000
   for _ in 0..8 * 60 {
     yard.step(Request { at: vec2(79, 50), is_pressed: true })
@@ -278,13 +271,7 @@ test "a rake that has come to rest takes nothing from the stacks around it" {
 
 test "a walled garden's air stays still, though it's right in the whirlwind's way" {
   // It covers 80 to 96 east and 20 to 76 south.
-  var yard = gusty_yard(Plan([
-    fixture(:stonework, 39, 9, 10, 1),
-    fixture(:stonework, 39, 38, 10, 1),
-    fixture(:stonework, 39, 10, 1, 28),
-    fixture(:stonework, 48, 10, 1, 28),
-  ]))
-
+  var yard = gusty_yard(walled_garden(40, 10, width: 8, height: 28, has_posts: true))
   run_steps(edit yard, 3 * 60)
   for y in 20..76 { expect wind_at(yard, 88, F32(y)) == 0 }
 }
@@ -558,7 +545,7 @@ fn is_in_diamond(point: Vec2) -> Bool { (point.x - 88).abs() + (point.y - 48).ab
 // The first tree's leaves lie in a diamond of boards and the second's outside it. No others fall.
 fn yard_with_diamond() -> Yard {
   var yard = empty_yard()
-  board_in_diamond(edit yard)
+  stand_round(edit yard, diamond)
   grid.each_cell_near(vec2(88, 48), 5, cell => heap(edit yard.leaves, cell, 3))
   grid.each_cell_near(vec2(88, 48), 22, cell => {
     if yard.leaves.plan.is_lawn(cell) and not is_in_diamond(grid.center(cell)) {
@@ -627,9 +614,7 @@ test "a board that goes up in a gale stops the air at once" {
 fn box_in_eye(edit yard: Yard, sides: Int) {
   eye = yard.gusts.eye
   corners = [vec2(-11, -11), vec2(11, -11), vec2(11, 11), vec2(-11, 11)]
-  for k in 0..sides {
-    stand(edit yard, eye + corners[k], eye + corners[(k + 1) % 4])
-  }
+  for (from, to) in sides_of(corners)[..sides] { stand(edit yard, eye + from, eye + to) }
 }
 
 fn is_whirling(yard: Yard) -> Bool {
@@ -1084,7 +1069,7 @@ const blowing_in_pen = Request { at: vec2(88, 44), is_pressed: true }
 
 test "the blower lifts the leaves in a pen, and none outside it" {
   var yard = Yard(1)
-  board_in_diamond(edit yard)
+  stand_round(edit yard, diamond)
   run_steps(edit yard, 60, Request { at: blowing_in_pen.at })
   var twin = copy yard
   inside = lying_where(yard, is_in_diamond)
@@ -1096,7 +1081,7 @@ test "the blower lifts the leaves in a pen, and none outside it" {
 test "a diamond that was blown in five seconds ago lifts no leaf when it's opened" {
   set_time_limit(10m)
   var yard = Yard(1)
-  board_in_diamond(edit yard)
+  stand_round(edit yard, diamond)
   run_steps(edit yard, 60, Request { at: blowing_in_pen.at })
   run_steps(edit yard, each(15, 2 * 60, 20 * 60), blowing_in_pen)
   run_steps(edit yard, 5 * 60)
@@ -1106,8 +1091,7 @@ test "a diamond that was blown in five seconds ago lifts no leaf when it's opene
 test "a square that was blown in for 20 seconds lifts no leaf when it's opened" {
   set_time_limit(10m)
   var yard = Yard(1)
-  corners = [vec2(79, 37), vec2(99, 37), vec2(99, 57), vec2(79, 57)]
-  for k in 0..4 { stand(edit yard, corners[k], corners[(k + 1) % 4]) }
+  stand_round(edit yard, [vec2(79, 37), vec2(99, 37), vec2(99, 57), vec2(79, 57)])
   run_steps(edit yard, 60, Request { at: blowing_in_pen.at })
   run_steps(edit yard, 20 * 60, blowing_in_pen)
   run_steps(edit yard, 5 * 60)
@@ -1120,8 +1104,7 @@ fn stand_around(edit yard: Yard, edit dice: Dice, middle: Vec2) {
   corners =
     List.filled_by(sides, k => middle + direction(turn + F32(k) * tau / F32(sides)) * radius)
   gap = if dice.chance(0.5) { dice.between(2, 10) } else { 0 }
-  for k in 0..sides {
-    (from, to) = (corners[k], corners[(k + 1) % sides])
+  for k, (from, to) in sides_of(corners) {
     shortfall = (to - from).normalize_or_zero() * (if k == 0 { gap } else { 0 })
     _ = yard.put_up(Board(from, to - shortfall))
   }
@@ -1249,8 +1232,7 @@ test "from in or on any narrow V, the blower blows the side that's pointed at" (
 
 test "the blower works inside a pen of 4 cells by 6, from in it or from its boards" (seed: u32) {
   var dice = Dice(seed), yard = empty_yard()
-  corners = [vec2(99, 39), vec2(105, 39), vec2(105, 47), vec2(99, 47)]
-  for k in 0..4 { stand(edit yard, corners[k], corners[(k + 1) % 4]) }
+  stand_round(edit yard, [vec2(99, 39), vec2(105, 39), vec2(105, 47), vec2(99, 47)])
   from = vec2(dice.between(98, 106), dice.between(38, 48))
   pointer = vec2(dice.between(100, 104), dice.between(40, 46))
   wind = wind_from_blowing(yard, from, pointer, place => 100 < place.x < 104 and 40 < place.y < 46)
