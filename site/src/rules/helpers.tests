@@ -1,13 +1,13 @@
-// Scenes that the tests of several modules set up.
+// What the tests of several modules set up and measure. The empty yards are in yard.tests.
 import shading { Vec2, vec2 }
 import ./air { Air, Wind }
-import ./boards { Board }
+import ./boards { Board, Refusal }
 import ./flight { Flight }
 import ./gardener { Request }
 import ./grid { Cell }
 import ./leaves { Leaves, Tree }
 import ./plan { Build, Plan, fixture }
-import ./yard { Yard }
+import ./yard { Yard, empty_yard }
 
 // Drops leaves from a tree straight onto a cell.
 pub fn heap(edit leaves: Leaves, cell: Cell, count: Int, dampness: i8 = 0, tree: Tree = 0) {
@@ -97,4 +97,70 @@ pub const diamond = [vec2(88, 34), vec2(102, 48), vec2(88, 62), vec2(74, 48)]
 // Keeps up one request for this many steps. With none, the pointer rests where the hand is.
 pub fn run_steps(edit yard: Yard, steps: Int, request: Request? = none) {
   for _ in 0..steps { yard.step(request else Request { at: yard.gardener.hand }) }
+}
+
+pub fn lying(yard: Yard) -> Int { yard.leaves.stacks.sum(stack => stack.size) }
+
+pub fn lying_near(yard: Yard, point: Vec2, radius: F32) -> Set<Int> {
+  var found = Set<Int>()
+  grid.each_cell_near(point, radius, cell => {
+    for leaf in yard.leaves.stacks[cell] { found.add(leaf) }
+  })
+
+  found
+}
+
+pub fn lying_where(yard: Yard, suits: fn(Vec2) -> Bool) -> Set<Int> {
+  var found = Set<Int>()
+  for cell, stack in yard.leaves.stacks {
+    if not suits(grid.center(cell)) { continue }
+    for leaf in stack { found.add(leaf) }
+  }
+
+  found
+}
+
+pub fn wind_at(yard: Yard, x: F32, y: F32) -> Int { yard.air.wind(grid.patch_at(vec2(x, y))).speed() }
+
+// Counts the leaves one at a time, without trusting the yard's own totals.
+pub fn times_seen(all: Leaves) -> List<Int> {
+  var seen = List.filled(leaves.leaf_count, 0)
+  for tree, count in all.hanging {
+    for k in 0..count { seen[tree * leaves.leaves_per_tree + k] += 1 }
+  }
+
+  for stack in all.stacks {
+    for leaf in stack { seen[leaf] += 1 }
+  }
+
+  for flier in all.aloft { seen[flier.leaf] += 1 }
+  for leaf in all.in_bags { seen[leaf] += 1 }
+  seen
+}
+
+// Counts how many of these leaves are seen in the air while a request is kept up.
+pub fn take_offs_during(edit yard: Yard, watched: Set<Int>, steps: Int, request: Request) -> Int {
+  var seen = Set<Int>()
+  for _ in 0..steps {
+    yard.step(request)
+    for flier in yard.leaves.aloft {
+      if watched.has(flier.leaf) { seen.add(flier.leaf) }
+    }
+  }
+
+  seen.size
+}
+
+pub fn expect_refused(edit yard: Yard, from: Vec2, to: Vec2, why: Refusal) {
+  before = copy yard
+  expect yard.put_up(Board(from, to)) == why
+  expect yard == before
+}
+
+// Boards make a slot along the long wall's north face, which is open at its east end.
+pub fn yard_with_slot() -> Yard {
+  var yard = empty_yard()
+  stand(edit yard, vec2(57, 57), vec2(73, 57))
+  stand(edit yard, vec2(57, 55), vec2(57, 61))
+  yard
 }

@@ -3,12 +3,46 @@ import shading { Vec2, direction }
 import ./boards { Drag }
 import ./flight { Flight }
 import ./helpers {
-  diamond, sides_of, stand_round, walled_garden, heap, heap_west_of_slant, is_west_of_slant,
-  leaves_near, run_steps, slantwise, stand,
+  expect_refused, lying, lying_near, lying_where, take_offs_during, times_seen, wind_at,
+  yard_with_slot, diamond, sides_of, stand_round, walled_garden, heap, heap_west_of_slant,
+  is_west_of_slant, leaves_near, run_steps, slantwise, stand,
 }
 import ./grip
 
-fn lying(yard: Yard) -> Int { yard.leaves.stacks.sum(stack => stack.size) }
+// A yard with nothing on the ground yet, and most of a minute to go before the first gust.
+pub fn calm_yard(layout: Plan) -> Yard { Yard.around(Leaves(layout), 0, Dice(1)) }
+
+// The same, but the first gust is getting up.
+pub fn gusty_yard(layout: Plan) -> Yard {
+  var yard = calm_yard(layout)
+  for _ in 0..48 * 4 { yard.gusts.step(layout, 0.25) }
+  yard
+}
+
+// The real yard, calm and empty. The bag is by the shed, and the hedgehog is shut in it.
+pub fn empty_yard() -> Yard {
+  Yard {
+    ..calm_yard(Plan(plan.fixtures())),
+    bag: Bag { at: vec2(162, 21) },
+    hedgehog: Hedgehog { at: plan.shed.center(), angle: 0 },
+  }
+}
+
+// Only this file may change a yard's parts, so it lends them to the tests of the other modules.
+pub fn leaves_of(yard: Yard) -> edit Leaves { yard.leaves }
+
+pub fn gardener_of(yard: Yard) -> edit Gardener { yard.gardener }
+
+pub fn bag_of(yard: Yard) -> edit Bag { yard.bag }
+
+pub fn hedgehog_of(yard: Yard) -> edit Hedgehog { yard.hedgehog }
+
+pub fn gusts_of(yard: Yard) -> edit Gusts { yard.gusts }
+
+pub fn dice_of(yard: Yard) -> edit Dice { yard.dice }
+
+// The tool's part of a step, with no wind or slumping after it.
+pub fn work_only(edit yard: Yard, request: Request) { yard.work(request) }
 
 test "the yard starts with most of its leaves down, and each tree's lie thickest around it" {
   yard = Yard(1)
@@ -44,12 +78,10 @@ test "the blower clears the grass ahead of it, and leaves what's behind the gard
 // A first autumn in which the blower has been held for a second, with the pointer 10 cells ahead.
 fn after_blowing(at: Vec2, aim: Vec2) -> Yard {
   var yard = Yard(1)
-  yard.gardener = Gardener(at, aim)
+  gardener_of(edit yard) = Gardener(at, aim)
   run_steps(edit yard, 60, Request { at: at + aim * 10, is_pressed: true })
   yard
 }
-
-fn wind_at(yard: Yard, x: F32, y: F32) -> Int { yard.air.wind(grid.patch_at(vec2(x, y))).speed() }
 
 test "from on top of the long wall, the blower blows the lawn ahead and not behind" {
   yard = after_blowing(vec2(64, 61), vec2(0, -1))
@@ -105,7 +137,7 @@ test "a deep load stays ahead of the rake" {
 
 test "a gust fills the air with leaves and strips the trees faster, and the calm does neither" {
   var yard = Yard(1)
-  yard.gusts.clock = 40
+  gusts_of(edit yard).clock = 40
   run_steps(edit yard, 5 * 60)
   expect yard.leaves.aloft.size < 100 and yard.leaves.hanging.sum() > 7900
 
@@ -113,28 +145,12 @@ test "a gust fills the air with leaves and strips the trees faster, and the calm
   expect yard.leaves.aloft.size > 3000 and yard.leaves.hanging.sum() < 7600
 }
 
-// Counts the leaves one at a time, without trusting the yard's own totals.
-fn times_seen(all: Leaves) -> List<Int> {
-  var seen = List.filled(leaves.leaf_count, 0)
-  for tree, count in all.hanging {
-    for k in 0..count { seen[tree * leaves.leaves_per_tree + k] += 1 }
-  }
-
-  for stack in all.stacks {
-    for leaf in stack { seen[leaf] += 1 }
-  }
-
-  for flier in all.aloft { seen[flier.leaf] += 1 }
-  for leaf in all.in_bags { seen[leaf] += 1 }
-  seen
-}
-
 data Move { x: i16, y: i16, tool: gardener.Tool, is_pressed: Bool }
 
 test "wild play in a gust loses no leaf, and carries none out of the yard" (moves: [Move; 6]) {
   set_time_limit(10m)
   var yard = Yard(1)
-  for _ in 0..48 * 4 { yard.gusts.step(yard.air.plan, 0.25) }
+  for _ in 0..48 * 4 { gusts_of(edit yard).step(yard.air.plan, 0.25) }
   for move in moves {
     request = Request {
       at: vec2(F32(move.x % 250), F32(move.y % 150)),
@@ -150,22 +166,12 @@ test "wild play in a gust loses no leaf, and carries none out of the yard" (move
   expect yard.leaves.aloft.all(flier => flight.is_inside_boundary(flier.flight.at))
 }
 
-// A yard with nothing on the ground yet, and most of a minute to go before the first gust.
-fn calm_yard(layout: Plan) -> Yard { Yard.around(Leaves(layout), 0, Dice(1)) }
-
-// The same, but the first gust is getting up.
-fn gusty_yard(layout: Plan) -> Yard {
-  var yard = calm_yard(layout)
-  for _ in 0..48 * 4 { yard.gusts.step(layout, 0.25) }
-  yard
-}
-
 test "no tool, gust, hedgehog or slump takes a fallen leaf across a wall or a fence" (seed: u32) {
   set_time_limit(10m)
   var dice = Dice(seed)
   var yard = gusty_yard(slantwise(if dice.chance(0.5) { :stonework } else { :pickets }))
-  heap_west_of_slant(edit yard.leaves, 30)
-  yard.hedgehog.at = vec2(82, 52)
+  heap_west_of_slant(edit leaves_of(edit yard), 30)
+  hedgehog_of(edit yard).at = vec2(82, 52)
   (start, first_fallen) = (copy yard.leaves.stacks, Int(yard.leaves.hanging[0]))
   is_watched = List.filled_by(leaves.leaf_count, leaf => first_fallen <= leaf < 20_000)
 
@@ -206,15 +212,6 @@ test "a walled garden's air stays still through a gust, with the whirlwind and t
   }
 }
 
-// The real yard, calm and empty. The bag is by the shed, and the hedgehog is shut in it.
-fn empty_yard() -> Yard {
-  Yard {
-    ..calm_yard(Plan(plan.fixtures())),
-    bag: Bag { at: vec2(162, 21) },
-    hedgehog: Hedgehog { at: plan.shed.center(), angle: 0 },
-  }
-}
-
 fn rake_along(edit yard: Yard, from: Vec2, to: Vec2) {
   for k in 0..30 {
     yard.step(Request { at: from.mix(to, min(F32(k) / 20, 1)), tool: :rake, is_pressed: true })
@@ -225,7 +222,7 @@ fn rake_along(edit yard: Yard, from: Vec2, to: Vec2) {
 
 test "the dry leaves that slip through the rake are caught by the next few strokes" {
   var yard = empty_yard()
-  grid.each_cell_near(vec2(88, 48), 12, cell => heap(edit yard.leaves, cell, 1))
+  grid.each_cell_near(vec2(88, 48), 12, cell => heap(edit leaves_of(edit yard), cell, 1))
   rake_along(edit yard, vec2(72, 48), vec2(104, 48))
   expect leaves_near(yard.leaves, vec2(88, 48), 7) > 0
 
@@ -238,7 +235,7 @@ test "enough strokes in any one direction clear open lawn of every leaf, wet or 
   var yard = empty_yard(), dice = Dice(seed)
   middle = vec2(dice.between(40, 140), dice.between(44, 46))
   grid.each_cell_near(middle, 7, cell => {
-    heap(edit yard.leaves, cell, 1 + dice.below(3), dampness: i8(dice.below(40)))
+    heap(edit leaves_of(edit yard), cell, 1 + dice.below(3), dampness: i8(dice.below(40)))
   })
 
   way = direction(dice.roll() * tau)
@@ -253,14 +250,14 @@ test "enough strokes in any one direction clear open lawn of every leaf, wet or 
 test "a rake that has come to rest takes nothing from the stacks around it" {
   var yard = Yard(1)
   end = vec2(140, 40)
-  yard.work(Request { at: end - direction(0.6) * 10, tool: :rake, is_pressed: true })
+  work_only(edit yard, Request { at: end - direction(0.6) * 10, tool: :rake, is_pressed: true })
   while (yard.gardener.hand - end).length() > 0.01 {
-    yard.work(Request { at: end, tool: :rake, is_pressed: true })
+    work_only(edit yard, Request { at: end, tool: :rake, is_pressed: true })
   }
 
   before = copy yard.leaves.stacks
   for _ in 0..60 {
-    yard.work(Request { at: end, tool: :rake, is_pressed: true })
+    work_only(edit yard, Request { at: end, tool: :rake, is_pressed: true })
   }
 
   grid.each_cell_near(end, 12, cell => {
@@ -277,7 +274,8 @@ test "a walled garden's air stays still, though it's right in the whirlwind's wa
 }
 
 test "the whirlwind doesn't go out for a moment where it meets a wall or a trunk" {
-  var yard = Yard { ..empty_yard(), gusts: Gusts { number: u32(each(100..110)), clock: 45 } }
+  var yard = empty_yard()
+  gusts_of(edit yard) = Gusts { number: u32(each(100..110)), clock: 45 }
   for _ in 0..10 * 60 {
     yard.step(Request { at: yard.gardener.hand })
     var air = Air(yard.air.plan)
@@ -288,8 +286,12 @@ test "the whirlwind doesn't go out for a moment where it meets a wall or a trunk
 
 test "no leaf is bagged from under an idle gardener who's far from the bag" {
   var yard = calm_yard(Plan(plan.fixtures()))
-  yard.gardener = Gardener(vec2(110, 50), vec2(0, -1))
-  grid.each_cell_near(vec2(110, 50), 3, cell => heap(edit yard.leaves, cell, 5, dampness: 60))
+  gardener_of(edit yard) = Gardener(vec2(110, 50), vec2(0, -1))
+  grid.each_cell_near(
+    vec2(110, 50),
+    3,
+    cell => heap(edit leaves_of(edit yard), cell, 5, dampness: 60),
+  )
   run_steps(edit yard, 5 * 60)
   expect yard.bag.at == vec2(89, 85) and yard.gardener.at == vec2(110, 50)
   expect yard.leaves.in_bags.size == 0
@@ -298,10 +300,12 @@ test "no leaf is bagged from under an idle gardener who's far from the bag" {
 // How many steps it takes to rake 1,000 of the second tree's leaves into a bag that has just been
 // put down on this depth of the first tree's, and how many of those are then left in its reach.
 fn rake_in_load(depth: Int) -> (Int, Int) {
-  var yard = Yard { ..empty_yard(), bag: Bag { at: vec2(110, 48) } }
-  grid.each_cell_near(yard.bag.at, 6, cell => heap(edit yard.leaves, cell, depth, dampness: 60))
+  var yard = empty_yard()
+  middle = vec2(110, 48)
+  bag_of(edit yard) = Bag { at: middle }
+  grid.each_cell_near(middle, 6, cell => heap(edit leaves_of(edit yard), cell, depth, dampness: 60))
   for k in 0..50 {
-    heap(edit yard.leaves, grid.cell(96 + k % 5, 43 + k / 5), 20, dampness: 60, tree: 1)
+    heap(edit leaves_of(edit yard), grid.cell(96 + k % 5, 43 + k / 5), 20, dampness: 60, tree: 1)
   }
 
   var steps = 0
@@ -355,7 +359,7 @@ test "a board against a wall pushes the leaves under it to the lawn on its own s
   var yard = empty_yard()
   for column in 54..76 {
     for row in 54..60 {
-      heap(edit yard.leaves, grid.cell(column, row), 3, dampness: 60, tree: column % 5)
+      heap(edit leaves_of(edit yard), grid.cell(column, row), 3, dampness: 60, tree: column % 5)
     }
   }
 
@@ -374,10 +378,10 @@ test "a board against a wall pushes the leaves under it to the lawn on its own s
 
 test "on open lawn, leaves that lie or fly low under a board go to its nearer side" {
   var yard = empty_yard()
-  heap(edit yard.leaves, grid.cell(100, 50), 2)
-  heap(edit yard.leaves, grid.cell(100, 51), 3)
+  heap(edit leaves_of(edit yard), grid.cell(100, 50), 2)
+  heap(edit leaves_of(edit yard), grid.cell(100, 51), 3)
   for (y, height) in [(F32(50.4), F32(2)), (51.6, 5), (51, 9)] {
-    yard.leaves.shed(1, leaf => Flight(vec2(95, y), height, leaf))
+    leaves_of(edit yard).shed(1, leaf => Flight(vec2(95, y), height, leaf))
   }
 
   stand(edit yard, vec2(85, 51), vec2(115, 51))
@@ -398,12 +402,6 @@ test "a long drag stands a board of 30 cells, and a tap close to it takes it up"
   expect yard.boards.spare() == 4 and not is_solid(yard, 100, 51)
 }
 
-fn expect_refused(edit yard: Yard, from: Vec2, to: Vec2, why: Refusal) {
-  before = copy yard
-  expect yard.put_up(Board(from, to)) == why
-  expect yard == before
-}
-
 test "a board is refused on the shed, the hedgehog or the bag, or if it's the fifth" {
   var yard = Yard(1)
   expect_refused(edit yard, vec2(155, 10), vec2(170, 10), :off_lawn)
@@ -417,17 +415,9 @@ test "a board is refused on the shed, the hedgehog or the bag, or if it's the fi
   expect_refused(edit yard, vec2(85, 51), vec2(115, 51), :none_spare)
 }
 
-// Boards make a slot along the long wall's north face, which is open at its east end.
-fn yard_with_slot() -> Yard {
-  var yard = empty_yard()
-  stand(edit yard, vec2(57, 57), vec2(73, 57))
-  stand(edit yard, vec2(57, 55), vec2(57, 61))
-  yard
-}
-
 test "leaves that are hemmed in on both sides of a board are pushed out at its end" {
   var yard = yard_with_slot()
-  heap(edit yard.leaves, grid.cell(60, 58), 4)
+  heap(edit leaves_of(edit yard), grid.cell(60, 58), 4)
   stand(edit yard, vec2(59, 59), vec2(71, 59))
   expect yard.leaves.depth(grid.cell(72, 58)) == 4
 }
@@ -436,8 +426,11 @@ test "a board that would fill a closed slot is refused if a leaf lies or flies l
   height = each<F32?>(none, 0, 3, 9)
   var yard = yard_with_slot()
   stand(edit yard, vec2(73, 55), vec2(73, 61))
-  if height is some(up) { yard.leaves.shed(0, leaf => Flight(vec2(65, 59), up, leaf)) }
-  drifts.settle(edit yard.leaves)
+  if height is some(up) {
+    leaves_of(edit yard).shed(0, leaf => Flight(vec2(65, 59), up, leaf))
+  }
+
+  drifts.settle(edit leaves_of(edit yard))
   if height is some(up) and up < 5 {
     expect_refused(edit yard, vec2(59, 59), vec2(71, 59), :leaves_trapped)
   } else {
@@ -481,7 +474,7 @@ test "boards that crowd round a fixture only push leaves from under them to besi
   var dice = Dice(seed), yard = empty_yard()
   middle = [vec2(52, 60), vec2(28, 24), vec2(129, 90), vec2(150, 6)][dice.below(4)]
   grid.each_cell_near(middle, 12, cell => {
-    if yard.leaves.plan.is_lawn(cell) { heap(edit yard.leaves, cell, 1) }
+    if yard.leaves.plan.is_lawn(cell) { heap(edit leaves_of(edit yard), cell, 1) }
   })
 
   for _ in 0..7 {
@@ -506,9 +499,10 @@ test "boards that crowd round a fixture only push leaves from under them to besi
 }
 
 test "a board keeps the bag from the leaves behind it, until it's taken up" {
-  var yard = Yard { ..empty_yard(), bag: Bag { at: vec2(88, 48), raised: 1 } }
+  var yard = empty_yard()
+  bag_of(edit yard) = Bag { at: vec2(88, 48), raised: 1 }
   stand(edit yard, vec2(91, 41), vec2(91, 57))
-  heap(edit yard.leaves, grid.cell(92, 48), 3)
+  heap(edit leaves_of(edit yard), grid.cell(92, 48), 3)
   run_steps(edit yard, 2 * 60)
   expect yard.leaves.depth(grid.cell(92, 48)) == 3 and yard.leaves.in_bags.is_empty()
 
@@ -519,8 +513,9 @@ test "a board keeps the bag from the leaves behind it, until it's taken up" {
 
 // The first year's first gust comes at once, before the damp has risen into the pile.
 fn leaves_left_by_gust(has_board: Bool) -> Int {
-  var yard = Yard { ..empty_yard(), gusts: Gusts { ..Yard(1).gusts, clock: 45 } }
-  grid.each_cell_near(vec2(88, 48), 7, cell => heap(edit yard.leaves, cell, 12))
+  var yard = empty_yard()
+  gusts_of(edit yard) = Gusts { ..Yard(1).gusts, clock: 45 }
+  grid.each_cell_near(vec2(88, 48), 7, cell => heap(edit leaves_of(edit yard), cell, 12))
   expect lying(yard) == 1872
   if has_board { stand(edit yard, vec2(77, 37), vec2(77, 59)) }
   first_fallen = Int(yard.leaves.hanging[0])
@@ -546,17 +541,17 @@ fn is_in_diamond(point: Vec2) -> Bool { (point.x - 88).abs() + (point.y - 48).ab
 fn yard_with_diamond() -> Yard {
   var yard = empty_yard()
   stand_round(edit yard, diamond)
-  grid.each_cell_near(vec2(88, 48), 5, cell => heap(edit yard.leaves, cell, 3))
+  grid.each_cell_near(vec2(88, 48), 5, cell => heap(edit leaves_of(edit yard), cell, 3))
   grid.each_cell_near(vec2(88, 48), 22, cell => {
     if yard.leaves.plan.is_lawn(cell) and not is_in_diamond(grid.center(cell)) {
-      heap(edit yard.leaves, cell, 3, tree: 1)
+      heap(edit leaves_of(edit yard), cell, 3, tree: 1)
     }
   })
 
   for tree in 0..leaves.tree_count {
     while yard.leaves.hanging[tree] > 0 {
-      heap(edit yard.leaves, grid.cell(10, 10), 1, tree: tree)
-      yard.leaves.bag(grid.cell(10, 10))
+      heap(edit leaves_of(edit yard), grid.cell(10, 10), 1, tree: tree)
+      leaves_of(edit yard).bag(grid.cell(10, 10))
     }
   }
 
@@ -574,8 +569,8 @@ fn expect_each_on_its_side(yard: Yard) {
 test "a diamond of boards keeps out a whole gust and the blower, until one is taken up" {
   set_time_limit(10m)
   var yard = yard_with_diamond()
-  yard.gusts = Gusts { number: 100, clock: 45 }
-  yard.gardener = Gardener(vec2(100, 60), vec2(-1, -1).normalize_or_zero())
+  gusts_of(edit yard) = Gusts { number: 100, clock: 45 }
+  gardener_of(edit yard) = Gardener(vec2(100, 60), vec2(-1, -1).normalize_or_zero())
   blowing = Request { at: vec2(93, 53), is_pressed: true }
   before = copy yard.leaves.stacks
   for _ in 0..12 * 60 {
@@ -627,7 +622,7 @@ test "a whirlwind that's boarded in dies away, and the next gust has one of its 
   set_time_limit(10m)
   sides = each(3, 4)
   var yard = gusty_yard(Plan([]))
-  yard.hedgehog.at = vec2(10, 10)
+  hedgehog_of(edit yard).at = vec2(10, 10)
   run_steps(edit yard, 60)
   eye = yard.gusts.eye
   expect wind_at(yard, eye.x + 6, eye.y) > 15
@@ -638,7 +633,7 @@ test "a whirlwind that's boarded in dies away, and the next gust has one of its 
     grid.each_cell_near(eye, 10, cell => { expect yard.air.wind(grid.patch_of(cell)).speed() < 3 })
   }
 
-  for _ in 0..54 * 60 { yard.gusts.step(yard.air.plan, step_seconds) }
+  for _ in 0..54 * 60 { gusts_of(edit yard).step(yard.air.plan, step_seconds) }
   expect is_whirling(yard)
 }
 
@@ -648,7 +643,7 @@ test "a gust still has its whirlwind if the place that it starts from was boarde
   start = yard.gusts.eye
   box_in_eye(edit yard, 4)
   for _ in 0..49 * 60 {
-    yard.gusts.step(yard.air.plan, step_seconds)
+    gusts_of(edit yard).step(yard.air.plan, step_seconds)
     expect (yard.gusts.eye - start).max_abs_component() > 11
   }
 
@@ -657,15 +652,16 @@ test "a gust still has its whirlwind if the place that it starts from was boarde
 
 // How many in a hundred of a dry pile's leaves are bagged by blowing at it from 36 cells off.
 fn share_blown_in(has_funnel: Bool) -> Int {
-  var yard = Yard { ..empty_yard(), bag: Bag { at: vec2(124, 46) } }
-  grid.each_cell_near(vec2(88, 46), 5, cell => heap(edit yard.leaves, cell, 8))
+  var yard = empty_yard()
+  bag_of(edit yard) = Bag { at: vec2(124, 46) }
+  grid.each_cell_near(vec2(88, 46), 5, cell => heap(edit leaves_of(edit yard), cell, 8))
   count = lying(yard)
   if has_funnel {
     stand(edit yard, vec2(96, 36), vec2(124, 40))
     stand(edit yard, vec2(96, 56), vec2(124, 52))
   }
 
-  yard.gardener = Gardener(vec2(70, 46), vec2(1, 0))
+  gardener_of(edit yard) = Gardener(vec2(70, 46), vec2(1, 0))
   for k in 0..10 * 60 {
     at = vec2(81 + F32(k) / 30, 46 + (F32(k) * 0.09).sin() * 3.5)
     yard.step(Request { at, is_pressed: true })
@@ -683,7 +679,7 @@ test "a board pushes aside a stack of all 100,000 leaves" {
   set_time_limit(10m)
   var yard = empty_yard()
   for tree in 0..leaves.tree_count {
-    heap(edit yard.leaves, grid.cell(100, 50), 20_000, tree: tree)
+    heap(edit leaves_of(edit yard), grid.cell(100, 50), 20_000, tree: tree)
   }
 
   stand(edit yard, vec2(85, 51), vec2(115, 51))
@@ -722,7 +718,7 @@ test "a jump takes half a second, and a second one only begins after the landing
 test "a jump goes over a board, which stays as it was" {
   var yard = empty_yard()
   stand(edit yard, vec2(100, 38), vec2(100, 58))
-  yard.gardener = Gardener(vec2(90, 48), vec2(1, 0))
+  gardener_of(edit yard) = Gardener(vec2(90, 48), vec2(1, 0))
   before = copy yard
   jump_and_land(edit yard, vec2(112, 48))
   run_steps(edit yard, 60, aiming_at(landing))
@@ -732,7 +728,7 @@ test "a jump goes over a board, which stays as it was" {
 
 test "a jump goes over the shed, and lands closer to it than the gardener would walk" {
   var yard = empty_yard()
-  yard.gardener = Gardener(vec2(171, 24), vec2(0, -1))
+  gardener_of(edit yard) = Gardener(vec2(171, 24), vec2(0, -1))
   expect yard.jump_to(vec2(149, 6)) is none
   run_steps(edit yard, 15, aiming_at(landing))
   expect yard.gardener.at == vec2(160, 15)
@@ -810,35 +806,18 @@ test "no board goes up or comes down in mid-air" {
   expect yard.boards.spare() == 4
 }
 
-fn lying_near(yard: Yard, point: Vec2, radius: F32) -> Set<Int> {
-  var found = Set<Int>()
-  grid.each_cell_near(point, radius, cell => {
-    for leaf in yard.leaves.stacks[cell] { found.add(leaf) }
-  })
-
-  found
-}
-
-// Counts how many of these leaves are seen in the air while a request is kept up.
-fn take_offs_during(edit yard: Yard, watched: Set<Int>, steps: Int, request: Request) -> Int {
-  var seen = Set<Int>()
-  for _ in 0..steps {
-    yard.step(request)
-    for flier in yard.leaves.aloft {
-      if watched.has(flier.leaf) { seen.add(flier.leaf) }
-    }
-  }
-
-  seen.size
-}
-
 fn take_offs(edit yard: Yard, watched: Set<Int>, steps: Int, at: Vec2 = landing) -> Int {
   take_offs_during(edit yard, watched, steps, Request { at, tool: :jump })
 }
 
 fn yard_with_pile(depth: Int, dampness: i8 = 0) -> Yard {
-  var yard = Yard { ..empty_yard(), gardener: Gardener(vec2(88, 59), vec2(0, -1)) }
-  grid.each_cell_near(landing, 6, cell => heap(edit yard.leaves, cell, depth, dampness: dampness))
+  var yard = empty_yard()
+  gardener_of(edit yard) = Gardener(vec2(88, 59), vec2(0, -1))
+  grid.each_cell_near(
+    landing,
+    6,
+    cell => heap(edit leaves_of(edit yard), cell, depth, dampness: dampness),
+  )
   yard
 }
 
@@ -856,8 +835,9 @@ fn offsets_of(yard: Yard, watched: Set<Int>) -> List<Vec2> {
 
 test "a pile bursts on landing and comes down all around, and leaves far off aren't moved" {
   set_time_limit(10m)
-  var yard = Yard { ..yard_with_pile(12, dampness: each(0, 60)), dice: Dice(u32(each(1..=4))) }
-  heap(edit yard.leaves, grid.cell(118, 48), 3)
+  var yard = yard_with_pile(12, dampness: each(0, 60))
+  dice_of(edit yard) = Dice(u32(each(1..=4)))
+  heap(edit leaves_of(edit yard), grid.cell(118, 48), 3)
   (pile, strays) = (lying_near(yard, landing, 6), copy yard.leaves.stacks[grid.cell(118, 48)])
   expect pile.size == 1344 and yard.jump_to(landing) is none
   expect take_offs(edit yard, pile, 29) == 0
@@ -880,7 +860,8 @@ test "a pile bursts on landing and comes down all around, and leaves far off are
 }
 
 test "a thin layer bursts upward, and some of it flies into a bag nearby" {
-  var yard = Yard { ..yard_with_pile(3), bag: Bag { at: vec2(102, 48) } }
+  var yard = yard_with_pile(3)
+  bag_of(edit yard) = Bag { at: vec2(102, 48) }
   pile = lying_near(yard, landing, 6)
   jump_and_land(edit yard, landing)
   expect yard.leaves.aloft.all(flier => not pile.has(flier.leaf) or flier.flight.height < 2)
@@ -912,7 +893,7 @@ fn expect_burst(edit yard: Yard, at: Vec2) {
 test "a fifth of the leaves burst, even sodden ones in one cell right under the gardener" {
   (east, south) = (each(0..4), each(0..4))
   var yard = empty_yard()
-  heap(edit yard.leaves, grid.cell(88, 48), 7, dampness: 60)
+  heap(edit leaves_of(edit yard), grid.cell(88, 48), 7, dampness: 60)
   expect_burst(edit yard, vec2(87.5 + F32(east) * 0.5, 47.5 + F32(south) * 0.5))
 }
 
@@ -929,7 +910,7 @@ test "a fifth of any pile bursts, wet or dry, in the open or against a wall, fen
     (depth, dampness) = (1 + dice.below(30), i8(dampest - dice.below(dampest / 2 + 1)))
     grid.each_cell_near(at + dice.scatter(2), dice.between(1, 8), cell => {
       if yard.leaves.plan.is_lawn(cell) and yard.leaves.plan.is_clear(at, grid.center(cell)) {
-        heap(edit yard.leaves, cell, depth, dampness: dampness)
+        heap(edit leaves_of(edit yard), cell, depth, dampness: dampness)
       }
     })
   }
@@ -940,7 +921,7 @@ test "a fifth of any pile bursts, wet or dry, in the open or against a wall, fen
 test "a wet pile against a wall bursts, though its peak is in the first puff's calm spot" {
   var yard = empty_yard()
   grid.each_cell_near(vec2(64, 60), 5, cell => {
-    if grid.center(cell).y < 60 { heap(edit yard.leaves, cell, 85, dampness: 54) }
+    if grid.center(cell).y < 60 { heap(edit leaves_of(edit yard), cell, 85, dampness: 54) }
   })
 
   expect_burst(edit yard, vec2(F32(each(62..67)), 59.9))
@@ -956,7 +937,9 @@ test "a fifth of the dry leaves burst in any nook of boards that has room for a 
   layout = copy yard.leaves.plan
   at = layout.nearest_lawn(landing) else panic("there's a lawn")
   grid.each_cell_near(at, 4, cell => {
-    if layout.is_all_lawn(at, grid.center(cell)) { heap(edit yard.leaves, cell, dice.below(9)) }
+    if layout.is_all_lawn(at, grid.center(cell)) {
+      heap(edit leaves_of(edit yard), cell, dice.below(9))
+    }
   })
 
   sides = [vec2(2, 0), vec2(-2, 0), vec2(0, 2), vec2(0, -2)]
@@ -966,13 +949,13 @@ test "a fifth of the dry leaves burst in any nook of boards that has room for a 
 test "the puff gets through a fence and round a trunk, to the leaves behind them" {
   (at, cell) = each((vec2(126, 80), grid.cell(130, 80)), (vec2(25.5, 24), grid.cell(30, 24)))
   var yard = empty_yard()
-  heap(edit yard.leaves, cell, 5)
+  heap(edit leaves_of(edit yard), cell, 5)
   expect_burst(edit yard, at)
 }
 
 test "a landing stirs no leaf behind the long wall" {
   var yard = empty_yard()
-  for column in 60..68 { heap(edit yard.leaves, grid.cell(column, 62), 3) }
+  for column in 60..68 { heap(edit leaves_of(edit yard), grid.cell(column, 62), 3) }
   behind = lying_near(yard, vec2(64, 59), 6)
   expect behind.size == 24 and yard.jump_to(vec2(64, 59)) is none
   expect take_offs(edit yard, behind, 90, at: vec2(64, 59)) == 0
@@ -997,7 +980,7 @@ test "a landing just outside a diamond of boards leaves its air still, and one i
 test "in a pen that's too small for any wind, a landing lifts nothing" {
   var yard = yard_with_slot()
   stand(edit yard, vec2(61, 55), vec2(61, 61))
-  heap(edit yard.leaves, grid.cell(58, 58), 10)
+  heap(edit leaves_of(edit yard), grid.cell(58, 58), 10)
   penned = lying_near(yard, vec2(59, 59), 6)
   expect yard.jump_to(vec2(59, 59)) is none
   expect take_offs(edit yard, penned, 90, at: vec2(59, 59)) == 0
@@ -1008,7 +991,7 @@ test "the hedgehog curls up if a landing is within 9 cells, even behind a wall" 
   var yard = empty_yard()
   expect yard.jump_to(vec2(64, 58)) is none
   run_steps(edit yard, 29, aiming_at(landing))
-  yard.hedgehog.at = hedgehog_at
+  hedgehog_of(edit yard).at = hedgehog_at
   run_steps(edit yard, 60, aiming_at(landing))
   expect (yard.hedgehog.curl > 0.99) == curls
 }
@@ -1028,7 +1011,7 @@ test "a jump bursts a pile of all 100,000 leaves, and loses none" {
   expect yard.jump_to(landing) is none
   run_steps(edit yard, 29, aiming_at(landing))
   for tree in 0..leaves.tree_count {
-    heap(edit yard.leaves, grid.cell(92, 51), yard.leaves.hanging[tree], tree: tree)
+    heap(edit leaves_of(edit yard), grid.cell(92, 51), yard.leaves.hanging[tree], tree: tree)
   }
 
   run_steps(edit yard, 1, aiming_at(landing))
@@ -1044,16 +1027,6 @@ test "sodden leaves go up too, and are down again within three seconds" {
   expect yard.leaves.aloft.count(flier => pile.has(flier.leaf) and flier.flight.height > 2) > 44
   run_steps(edit yard, 160, aiming_at(landing))
   expect not yard.leaves.aloft.any(flier => pile.has(flier.leaf))
-}
-
-fn lying_where(yard: Yard, suits: fn(Vec2) -> Bool) -> Set<Int> {
-  var found = Set<Int>()
-  for cell, stack in yard.leaves.stacks {
-    if not suits(grid.center(cell)) { continue }
-    for leaf in stack { found.add(leaf) }
-  }
-
-  found
 }
 
 // Taps a board, and expects it to come up and no leaf to take off in the next five seconds.
@@ -1115,7 +1088,7 @@ type Stirring = blower | jumps | gust
 // Stands boards around the gardener, and returns once the air there has last been stirred.
 fn stir_in_pen(edit yard: Yard, edit dice: Dice, stirring: Stirring) {
   (middle, hand) = (yard.gardener.at, yard.gardener.hand)
-  if stirring == :gust { yard.gusts.clock = 45 }
+  if stirring == :gust { gusts_of(edit yard).clock = 45 }
   run_steps(edit yard, (1 + dice.below(7)) * 60)
   stand_around(edit yard, edit dice, middle)
   match stirring {
@@ -1144,10 +1117,11 @@ test "five seconds after any stirring, opening any pen leaves no more wind than 
   stirring: Stirring,
 ) {
   set_time_limit(10m)
-  var dice = Dice(seed), yard = Yard { ..empty_yard(), gusts: Gusts { number: seed } }
+  var dice = Dice(seed), yard = empty_yard()
+  gusts_of(edit yard) = Gusts { number: seed }
   place = vec2(dice.between(15, 160), dice.between(15, 80))
   middle = yard.leaves.plan.nearest_lawn(place) else panic("there's a lawn")
-  yard.gardener = Gardener(middle, direction(dice.roll() * tau))
+  gardener_of(edit yard) = Gardener(middle, direction(dice.roll() * tau))
   stir_in_pen(edit yard, edit dice, stirring)
   run_steps(edit yard, 5 * 60)
   if yard.boards.nearest(middle + dice.scatter(20)) is some(board) { yard.take_up(board.at) }
@@ -1155,9 +1129,9 @@ test "five seconds after any stirring, opening any pen leaves no more wind than 
   // The breeze is squeezed round corners, so this finds what it comes to among the same walls. It
   // swings a little, and speeds are rounded down.
   breeze = Wind.of(yard.gusts.wind())
-  var unstirred = Air(yard.air.plan)
+  var stirred = copy yard.air, unstirred = Air(yard.air.plan)
   for _ in 0..3 * 60 { unstirred.step(breeze) }
-  expect fastest_wind(edit yard.air, breeze) <= fastest_wind(edit unstirred, breeze) + 3
+  expect fastest_wind(edit stirred, breeze) <= fastest_wind(edit unstirred, breeze) + 3
 }
 
 // The boards meet at (83, 51), and this is whether a point is north of both.
@@ -1166,7 +1140,8 @@ fn is_north_of_v(point: Vec2) -> Bool { point.y < 51 - (point.x - 83).clamp(0, 2
 test "from the crook of a narrow V, the blower blows the open lawn that's pointed at" {
   set_time_limit(10m)
   (at, pointer) = each((vec2(91, 49), vec2(91, 38)), (vec2(91, 47), vec2(91, 36)))
-  var yard = Yard { ..Yard(1), gardener: Gardener(at, vec2(0, -1)) }
+  var yard = Yard(1)
+  gardener_of(edit yard) = Gardener(at, vec2(0, -1))
   for y in [F32(33), 45] { stand(edit yard, vec2(83, 51), vec2(105, y)) }
   north = lying_where(yard, is_north_of_v)
   blowing = Request { at: pointer, is_pressed: true }
@@ -1179,8 +1154,8 @@ test "from the crook of a narrow V, the blower blows the open lawn that's pointe
 // The fastest wind on the lawn that suits, after the gardener has come to the pointer and blown for
 // half a second.
 fn wind_from_blowing(take yard: Yard, from: Vec2, pointer: Vec2, suits: fn(Vec2) -> Bool) -> Int {
-  yard.gardener = Gardener(from, vec2(0, 1))
-  for _ in 0..90 { yard.gardener.step(Request { at: pointer }) }
+  gardener_of(edit yard) = Gardener(from, vec2(0, 1))
+  for _ in 0..90 { gardener_of(edit yard).step(Request { at: pointer }) }
   run_steps(edit yard, 30, Request { at: pointer, is_pressed: true })
   var fastest = 0
   grid.each_cell_near(pointer, 30, cell => {
