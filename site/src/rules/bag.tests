@@ -1,8 +1,9 @@
 import ./drifts
 import ./flight { Flight }
 import ./gardener { Request }
-import ./helpers { east_wind, heap, leaves_near }
-import ./plan { Plan, fixture }
+import ./helpers { east_wind, heap, leaves_near, run_steps, stand }
+import ./plan { fixture }
+import ./yard { Yard, bag_of, calm_yard, empty_yard, gardener_of, leaves_of }
 
 const left_alone = Request { at: vec2(80, 70) }
 
@@ -91,7 +92,7 @@ test "by a wall or a fence, the bag catches the fliers on its own side alone" (s
 }
 
 // The real yard, with 10 leaves on each of these cells and no others on the ground.
-fn yard_with_heaps(cells: [(Int, Int)]) -> Leaves {
+fn lawn_with_heaps(cells: [(Int, Int)]) -> Leaves {
   var all = Leaves(Plan(plan.fixtures()))
   for (column, row) in cells { heap(edit all, grid.cell(column, row), 10) }
   all
@@ -103,7 +104,7 @@ fn depths(all: Leaves, cells: [(Int, Int)]) -> List<Int> {
 
 test "south of the long wall, the bag takes no leaf from the north, lying or flying" {
   cells = [(64, 65), (64, 58), (64, 70)]
-  var all = yard_with_heaps(cells), open = Bag { at: vec2(64, 63) }
+  var all = lawn_with_heaps(cells), open = Bag { at: vec2(64, 63) }
   all.shed(1, leaf => Flight(vec2(64, 66), 2, leaf))
   all.shed(2, leaf => Flight(vec2(64, 58), 2, leaf))
   run_bag(edit open, edit all, 2 * 60)
@@ -113,14 +114,14 @@ test "south of the long wall, the bag takes no leaf from the north, lying or fly
 
 test "the bag takes no leaf from beyond the inner fence" {
   cells = [(124, 78), (130, 78)]
-  var all = yard_with_heaps(cells), open = Bag { at: vec2(126, 78) }
+  var all = lawn_with_heaps(cells), open = Bag { at: vec2(126, 78) }
   run_bag(edit open, edit all, 2 * 60)
   expect depths(all, cells) == [0, 10] and all.in_bags.size == 10
 }
 
 test "the bag reaches past the long wall's end, but not round its corner" {
   cells = [(80, 58), (76, 59)]
-  var all = yard_with_heaps(cells), open = Bag { at: vec2(80, 63) }
+  var all = lawn_with_heaps(cells), open = Bag { at: vec2(80, 63) }
   run_bag(edit open, edit all, 2 * 60)
   expect depths(all, cells) == [0, 10] and all.in_bags.size == 10
 }
@@ -153,7 +154,7 @@ fn point_near(built: plan.Fixture, edit dice: Dice) -> Vec2 {
 test "by any fixture, the bag takes just the leaves that are in reach and in sight" (seed: u32) {
   var dice = Dice(seed)
   for built in plan.fixtures() {
-    var all = yard_with_heaps([]), open = Bag { at: Vec2.zero() }
+    var all = lawn_with_heaps([]), open = Bag { at: Vec2.zero() }
     while not all.plan.is_lawn(grid.cell_at(open.at)) { open.at = point_near(built, edit dice) }
     grid.each_cell_near(open.at, 10, cell => {
       if all.plan.is_lawn(cell) { heap(edit all, cell, 1) }
@@ -180,21 +181,21 @@ test "by any fixture, the bag takes just the leaves that are in reach and in sig
 
 test "a bag that's let go on the long wall slides off to the nearer side, and works from there" {
   cells = [(64, 63), (64, 58)]
-  var all = yard_with_heaps(cells), open = Bag { at: vec2(89, 85) }
+  var all = lawn_with_heaps(cells), open = Bag { at: vec2(89, 85) }
   carry_to(edit open, edit all, vec2(64, 61.5))
   run_bag(edit open, edit all, 2 * 60)
   expect (open.at - vec2(64, 62)).length() < 0.1 and depths(all, cells) == [0, 10]
 }
 
 test "a bag that's let go on the shed slides off its roof, and works from there" {
-  var all = yard_with_heaps([(162, 21)]), open = Bag { at: vec2(89, 85) }
+  var all = lawn_with_heaps([(162, 21)]), open = Bag { at: vec2(89, 85) }
   carry_to(edit open, edit all, vec2(162, 10))
   run_bag(edit open, edit all, 2 * 60)
   expect (open.at - vec2(162, 20)).length() < 0.1 and all.in_bags.size == 10
 }
 
 test "the bag is carried over anything, and comes to rest on the nearest lawn" (seed: u32) {
-  var dice = Dice(seed), all = yard_with_heaps([]), open = Bag { at: vec2(89, 85) }
+  var dice = Dice(seed), all = lawn_with_heaps([]), open = Bag { at: vec2(89, 85) }
   for built in plan.fixtures() {
     place = point_near(built, edit dice).max(vec2(7, 7)).min(grid.extent - vec2(7, 7))
     carry_to(edit open, edit all, place)
@@ -216,7 +217,7 @@ test "the bag is carried over anything, and comes to rest on the nearest lawn" (
 
 // Sodden leaves lie 3 deep all round the middle of the yard, and 336 are in reach of it.
 fn sodden_carpet() -> Leaves {
-  var all = yard_with_heaps([])
+  var all = lawn_with_heaps([])
   grid.each_cell_near(vec2(88, 48), 12, cell => heap(edit all, cell, 3, dampness: 60))
   all
 }
@@ -241,7 +242,7 @@ test "the leaves that the bag is put down on go in at 100 a second" {
 
 test "20 strays all go in within a second, whether they're scattered or in one stack" {
   spacing = each(0, 1, 2)
-  var all = yard_with_heaps([])
+  var all = lawn_with_heaps([])
   for k in 0..20 {
     heap(edit all, grid.cell(84 + k % 5 * spacing, 45 + k / 5 * spacing), 1)
   }
@@ -252,7 +253,7 @@ test "20 strays all go in within a second, whether they're scattered or in one s
 }
 
 test "a leaf that has moved goes in at once, even if it was in reach all along" {
-  var all = yard_with_heaps([])
+  var all = lawn_with_heaps([])
   heap(edit all, grid.cell(88, 48), 600)
   var open = put_down_in_middle(edit all)
 
@@ -266,7 +267,7 @@ test "a leaf that has moved goes in at once, even if it was in reach all along" 
 }
 
 test "leaves that came while the bag was down are slow again once it's been moved" {
-  var all = yard_with_heaps([]), open = put_down_in_middle(edit all)
+  var all = lawn_with_heaps([]), open = put_down_in_middle(edit all)
   heap(edit all, grid.cell(88, 48), 600)
   carry_to(edit open, edit all, vec2(88, 48))
   run_bag(edit open, edit all, 60)
@@ -274,10 +275,92 @@ test "leaves that came while the bag was down are slow again once it's been move
 }
 
 test "a bag with nothing to take doesn't save up its appetite" {
-  var all = yard_with_heaps([]), open = put_down_in_middle(edit all)
+  var all = lawn_with_heaps([]), open = put_down_in_middle(edit all)
   run_bag(edit open, edit all, 600)
   heap(edit all, grid.cell(110, 48), 600)
   carry_to(edit open, edit all, vec2(110, 48))
   run_bag(edit open, edit all, 60)
   expect 50 < all.in_bags.size < 100
+}
+
+test "no leaf is bagged from under an idle gardener who's far from the bag" {
+  var yard = calm_yard(Plan(plan.fixtures()))
+  gardener_of(edit yard) = Gardener(vec2(110, 50), vec2(0, -1))
+  grid.each_cell_near(
+    vec2(110, 50),
+    3,
+    cell => heap(edit leaves_of(edit yard), cell, 5, dampness: 60),
+  )
+  run_steps(edit yard, 5 * 60)
+  expect yard.bag.at == vec2(89, 85) and yard.gardener.at == vec2(110, 50)
+  expect yard.leaves.in_bags.size == 0
+}
+
+// How many steps it takes to rake 1,000 of the second tree's leaves into a bag that has just been
+// put down on this depth of the first tree's, and how many of those are then left in its reach.
+fn rake_in_load(depth: Int) -> (Int, Int) {
+  var yard = empty_yard()
+  middle = vec2(110, 48)
+  bag_of(edit yard) = Bag { at: middle }
+  grid.each_cell_near(middle, 6, cell => heap(edit leaves_of(edit yard), cell, depth, dampness: 60))
+  for k in 0..50 {
+    heap(edit leaves_of(edit yard), grid.cell(96 + k % 5, 43 + k / 5), 20, dampness: 60, tree: 1)
+  }
+
+  var steps = 0
+  while yard.leaves.bagged[1] < 990 and steps < 600 {
+    at = vec2(min(90 + F32(steps) / 2, 108), 48)
+    yard.step(Request { at, tool: :rake, is_pressed: true })
+    steps += 1
+  }
+
+  (steps, depth * 112 - yard.leaves.bagged[0])
+}
+
+test "a load that's raked in goes at full speed, though the bag is at work on leaves under it" {
+  (on_grass, _) = rake_in_load(0)
+  (on_leaves, left) = rake_in_load(3)
+
+  // A bag that took every leaf at full speed needed 93 steps on grass, and 92 on leaves.
+  expect on_grass <= 93 and on_leaves <= 92 and left > 0
+}
+
+fn deepest_spot(yard: Yard) -> Vec2 {
+  var deepest = grid.cell(0, 0)
+  for cell in 0..grid.cell_count {
+    if yard.leaves.depth(cell) > yard.leaves.depth(deepest) { deepest = cell }
+  }
+
+  grid.center(deepest)
+}
+
+// Each move takes a second and a half, of which the bag is held for this many steps.
+fn bagged_by_hopping(held_steps: Int) -> Int {
+  var yard = Yard(1)
+  for press in u32(1)..=40 {
+    at = deepest_spot(yard)
+    for k in 0..90 {
+      yard.step(Request { at, tool: :bag, is_pressed: k < held_steps, press })
+    }
+  }
+
+  yard.leaves.in_bags.size
+}
+
+test "putting the bag down on the deepest spot, over and over, bags under 15,000 in a minute" {
+  set_time_limit(10m)
+  expect 2000 < bagged_by_hopping(each(15, 30)) < 15_000
+}
+
+test "a board keeps the bag from the leaves behind it, until it's taken up" {
+  var yard = empty_yard()
+  bag_of(edit yard) = Bag { at: vec2(88, 48), raised: 1 }
+  stand(edit yard, vec2(91, 41), vec2(91, 57))
+  heap(edit leaves_of(edit yard), grid.cell(92, 48), 3)
+  run_steps(edit yard, 2 * 60)
+  expect yard.leaves.depth(grid.cell(92, 48)) == 3 and yard.leaves.in_bags.is_empty()
+
+  yard.take_up(vec2(91, 48))
+  run_steps(edit yard, 60)
+  expect yard.leaves.depth(grid.cell(92, 48)) == 0 and yard.leaves.bagged[0] == 3
 }

@@ -2,8 +2,9 @@ import math { tau }
 import shading { direction, vec2 }
 import ./dice { Dice }
 import ./gardener { Request }
-import ./helpers { walled_garden }
-import ./plan { Plan, fixture }
+import ./helpers { leaves_near, run_steps, walled_garden, wind_at }
+import ./plan { fixture }
+import ./yard { Yard, gardener_of }
 
 // The air once the blower has been held at full power for this many steps.
 fn after_holding(take air: Air, holder: Gardener, steps: Int) -> Air {
@@ -183,4 +184,41 @@ test "the blower moves air when the gardener has come round the back of the shed
   still = still_yard()
   expect still.plan.ground(grid.patch_at(holder.at)) == :countryside
   expect moves_air(still, holder)
+}
+
+test "the blower clears the grass ahead of it, and leaves what's behind the gardener" {
+  var yard = Yard(1)
+  run_steps(edit yard, 60, Request { at: vec2(84, 44) })
+  (ahead, behind) =
+    (leaves_near(yard.leaves, vec2(84, 42), 3), leaves_near(yard.leaves, vec2(90, 62), 5))
+  run_steps(edit yard, 120, Request { at: vec2(84, 44), is_pressed: true })
+  expect ahead > 50 and leaves_near(yard.leaves, vec2(84, 42), 3) < 3
+  expect behind > 50 and leaves_near(yard.leaves, vec2(90, 62), 5) >= behind
+}
+
+// A first autumn in which the blower has been held for a second, with the pointer 10 cells ahead.
+fn yard_after_blowing(at: Vec2, aim: Vec2) -> Yard {
+  var yard = Yard(1)
+  gardener_of(edit yard) = Gardener(at, aim)
+  run_steps(edit yard, 60, Request { at: at + aim * 10, is_pressed: true })
+  yard
+}
+
+test "from on top of the long wall, the blower blows the lawn ahead and not behind" {
+  yard = yard_after_blowing(vec2(64, 61), vec2(0, -1))
+  expect wind_at(yard, 64, 49) >= 60 and wind_at(yard, 64, 65) < 15
+}
+
+test "from on top of a trunk, the blower blows the lawn ahead" {
+  expect wind_at(yard_after_blowing(vec2(28, 24), vec2(1, 0)), 40, 24) >= 60
+}
+
+test "close to the long wall, the blower's air spreads along the near side" {
+  yard = yard_after_blowing(vec2(64, F32(each(63, 64, 66, 67))), vec2(0, -1))
+  expect wind_at(yard, 58, 63) > 15 and wind_at(yard, 70, 63) > 15 and wind_at(yard, 64, 57) < 15
+}
+
+test "a few steps back from the long wall, the blower's air spreads along it" {
+  yard = yard_after_blowing(vec2(64, 76), vec2(0, -1))
+  expect wind_at(yard, 58, 63) > 100 and wind_at(yard, 70, 63) > 100 and wind_at(yard, 64, 57) < 15
 }

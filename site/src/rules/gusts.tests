@@ -1,5 +1,6 @@
-import ./helpers { walled_garden }
-import ./plan { Plan }
+import ./flight { step_seconds }
+import ./helpers { run_steps, sides_of, stand, walled_garden, wind_at }
+import ./yard { Yard, calm_yard, empty_yard, gusts_of, gusty_yard, hedgehog_of }
 
 fn after(seconds: Int) -> Gusts {
   open_lawn = Plan([])
@@ -71,4 +72,68 @@ test "the whirlwind goes round this yard's walls, and on the whole keeps to its 
   }
 
   expect 75 < moves_on_course * 100 / moves < 100
+}
+
+test "a gust fills the air with leaves and strips the trees faster, and the calm does neither" {
+  var yard = Yard(1)
+  gusts_of(edit yard).clock = 40
+  run_steps(edit yard, 5 * 60)
+  expect yard.leaves.aloft.size < 100 and yard.leaves.hanging.sum() > 7900
+
+  run_steps(edit yard, 5 * 60)
+  expect yard.leaves.aloft.size > 3000 and yard.leaves.hanging.sum() < 7600
+}
+
+fn is_whirling(yard: Yard) -> Bool {
+  var air = Air(yard.air.plan)
+  yard.gusts.whirl(edit air)
+  air.east.any(flow => flow != 0)
+}
+
+test "the whirlwind doesn't go out for a moment where it meets a wall or a trunk" {
+  var yard = empty_yard()
+  gusts_of(edit yard) = Gusts { number: u32(each(100..110)), clock: 45 }
+  for _ in 0..10 * 60 {
+    run_steps(edit yard, 1)
+    expect yard.gusts.strength() < 0.5 or is_whirling(yard)
+  }
+}
+
+// Stands boards on this many sides of a square around the whirlwind.
+fn box_in_eye(edit yard: Yard, sides: Int) {
+  eye = yard.gusts.eye
+  corners = [vec2(-11, -11), vec2(11, -11), vec2(11, 11), vec2(-11, 11)]
+  for (from, to) in sides_of(corners)[..sides] { stand(edit yard, eye + from, eye + to) }
+}
+
+test "a whirlwind that's boarded in dies away, and the next gust has one of its own" {
+  set_time_limit(10m)
+  sides = each(3, 4)
+  var yard = gusty_yard(Plan([]))
+  hedgehog_of(edit yard).at = vec2(10, 10)
+  run_steps(edit yard, 60)
+  eye = yard.gusts.eye
+  expect wind_at(yard, eye.x + 6, eye.y) > 15
+  box_in_eye(edit yard, sides)
+  run_steps(edit yard, 3 * 60)
+  expect is_whirling(yard) == (sides == 3)
+  if sides == 4 {
+    grid.each_cell_near(eye, 10, cell => { expect yard.air.wind(grid.patch_of(cell)).speed() < 3 })
+  }
+
+  for _ in 0..54 * 60 { gusts_of(edit yard).step(yard.air.plan, step_seconds) }
+  expect is_whirling(yard)
+}
+
+test "a gust still has its whirlwind if the place that it starts from was boarded in before it" {
+  var yard = calm_yard(Plan([]))
+  run_steps(edit yard, 60)
+  start = yard.gusts.eye
+  box_in_eye(edit yard, 4)
+  for _ in 0..49 * 60 {
+    gusts_of(edit yard).step(yard.air.plan, step_seconds)
+    expect (yard.gusts.eye - start).max_abs_component() > 11
+  }
+
+  expect is_whirling(yard)
 }

@@ -120,7 +120,9 @@ pub fn lying_where(yard: Yard, suits: fn(Vec2) -> Bool) -> Set<Int> {
   found
 }
 
-pub fn wind_at(yard: Yard, x: F32, y: F32) -> Int { yard.air.wind(grid.patch_at(vec2(x, y))).speed() }
+pub fn wind_at(yard: Yard, x: F32, y: F32) -> Int {
+  yard.air.wind(grid.patch_at(vec2(x, y))).speed()
+}
 
 // Counts the leaves one at a time, without trusting the yard's own totals.
 pub fn times_seen(all: Leaves) -> List<Int> {

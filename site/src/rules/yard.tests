@@ -2,7 +2,6 @@ import math { tau }
 import shading { direction }
 import ./boards { Drag }
 import ./flight { Flight }
-import ./grid { cell }
 import ./grip
 import ./helpers {
   diamond, expect_refused, heap, heap_west_of_slant, is_west_of_slant, leaves_near, lying,
@@ -10,6 +9,7 @@ import ./helpers {
   times_seen, walled_garden, wind_at, yard_with_slot,
 }
 import ./jump { aiming_at, jump_and_land, landing, take_offs }
+import ./rake { rake_along }
 
 // A yard with nothing on the ground yet, and most of a minute to go before the first gust.
 pub fn calm_yard(layout: Plan) -> Yard { Yard.around(Leaves(layout), 0, Dice(1)) }
@@ -65,86 +65,6 @@ test "the last leaves come down a few at a time" {
   run_steps(edit yard, 8 * 60)
   expect yard.leaves.hanging.all(count => 1500 < count < 1600)
   expect lying(yard) > 92_000 and yard.leaves.aloft.size > 0
-}
-
-test "the blower clears the grass ahead of it, and leaves what's behind the gardener" {
-  var yard = Yard(1)
-  run_steps(edit yard, 60, Request { at: vec2(84, 44) })
-  (ahead, behind) =
-    (leaves_near(yard.leaves, vec2(84, 42), 3), leaves_near(yard.leaves, vec2(90, 62), 5))
-  run_steps(edit yard, 120, Request { at: vec2(84, 44), is_pressed: true })
-  expect ahead > 50 and leaves_near(yard.leaves, vec2(84, 42), 3) < 3
-  expect behind > 50 and leaves_near(yard.leaves, vec2(90, 62), 5) >= behind
-}
-
-// A first autumn in which the blower has been held for a second, with the pointer 10 cells ahead.
-fn after_blowing(at: Vec2, aim: Vec2) -> Yard {
-  var yard = Yard(1)
-  gardener_of(edit yard) = Gardener(at, aim)
-  run_steps(edit yard, 60, Request { at: at + aim * 10, is_pressed: true })
-  yard
-}
-
-test "from on top of the long wall, the blower blows the lawn ahead and not behind" {
-  yard = after_blowing(vec2(64, 61), vec2(0, -1))
-  expect wind_at(yard, 64, 49) >= 60 and wind_at(yard, 64, 65) < 15
-}
-
-test "from on top of a trunk, the blower blows the lawn ahead" {
-  expect wind_at(after_blowing(vec2(28, 24), vec2(1, 0)), 40, 24) >= 60
-}
-
-test "close to the long wall, the blower's air spreads along the near side" {
-  yard = after_blowing(vec2(64, F32(each(63, 64, 66, 67))), vec2(0, -1))
-  expect wind_at(yard, 58, 63) > 15 and wind_at(yard, 70, 63) > 15 and wind_at(yard, 64, 57) < 15
-}
-
-test "a few steps back from the long wall, the blower's air spreads along it" {
-  yard = after_blowing(vec2(64, 76), vec2(0, -1))
-  expect wind_at(yard, 58, 63) > 100 and wind_at(yard, 70, 63) > 100 and wind_at(yard, 64, 57) < 15
-}
-
-test "the rake only moves leaves while it's held down, and not on its way to a new touch" {
-  var yard = Yard(1)
-  before = leaves_near(yard.leaves, vec2(38, 54), 3)
-  for x in 10..50 { yard.step(Request { at: vec2(F32(x), 54), tool: :rake }) }
-  run_steps(edit yard, 30, Request { at: vec2(10, 54), tool: :rake, is_pressed: true })
-
-  expect leaves_near(yard.leaves, vec2(38, 54), 3) * 10 > before * 9 > 500
-
-  for x in 10..70 {
-    yard.step(Request { at: vec2(F32(x), 54), tool: :rake, is_pressed: true })
-  }
-
-  expect leaves_near(yard.leaves, vec2(38, 54), 3) * 10 < before
-}
-
-test "a deep load slows the rake, which is quick over bare grass" {
-  (y, is_slowed) = each((F32(12), true), (F32(101), false))
-  var yard = Yard(1)
-  yard.step(Request { at: vec2(5, y), tool: :rake, is_pressed: true })
-  run_steps(edit yard, 60, Request { at: vec2(170, y), tool: :rake, is_pressed: true })
-
-  expect (yard.gardener.hand.x < 90) == is_slowed
-}
-
-test "a deep load stays ahead of the rake" {
-  var yard = Yard(1)
-  yard.step(Request { at: vec2(10, 50), tool: :rake, is_pressed: true })
-  run_steps(edit yard, 360, Request { at: vec2(80, 50), tool: :rake, is_pressed: true })
-
-  expect leaves_near(yard.leaves, vec2(70, 50), 5) < 15
-  expect leaves_near(yard.leaves, vec2(84, 50), 7) > 2000
-}
-
-test "a gust fills the air with leaves and strips the trees faster, and the calm does neither" {
-  var yard = Yard(1)
-  gusts_of(edit yard).clock = 40
-  run_steps(edit yard, 5 * 60)
-  expect yard.leaves.aloft.size < 100 and yard.leaves.hanging.sum() > 7900
-
-  run_steps(edit yard, 5 * 60)
-  expect yard.leaves.aloft.size > 3000 and yard.leaves.hanging.sum() < 7600
 }
 
 data Move { x: i16, y: i16, tool: gardener.Tool, is_pressed: Bool }
@@ -214,145 +134,11 @@ test "a walled garden's air stays still through a gust, with the whirlwind and t
   }
 }
 
-fn rake_along(edit yard: Yard, from: Vec2, to: Vec2) {
-  for k in 0..30 {
-    yard.step(Request { at: from.mix(to, min(F32(k) / 20, 1)), tool: :rake, is_pressed: true })
-  }
-
-  yard.step(Request { at: to, tool: :rake })
-}
-
-test "the dry leaves that slip through the rake are caught by the next few strokes" {
-  var yard = empty_yard()
-  grid.each_cell_near(vec2(88, 48), 12, cell => heap(edit leaves_of(edit yard), cell, 1))
-  rake_along(edit yard, vec2(72, 48), vec2(104, 48))
-  expect leaves_near(yard.leaves, vec2(88, 48), 7) > 0
-
-  for _ in 0..5 { rake_along(edit yard, vec2(72, 48), vec2(104, 48)) }
-  expect leaves_near(yard.leaves, vec2(88, 48), 7) == 0
-}
-
-test "enough strokes in any one direction clear open lawn of every leaf, wet or dry" (seed: u32) {
-  set_time_limit(10m)
-  var yard = empty_yard(), dice = Dice(seed)
-  middle = vec2(dice.between(40, 140), dice.between(44, 46))
-  grid.each_cell_near(middle, 7, cell => {
-    heap(edit leaves_of(edit yard), cell, 1 + dice.below(3), dampness: i8(dice.below(40)))
-  })
-
-  way = direction(dice.roll() * tau)
-  for _ in 0..30 {
-    if leaves_near(yard.leaves, middle, 6) == 0 { break }
-    rake_along(edit yard, middle - way * 10, middle + way * 10)
-  }
-
-  expect leaves_near(yard.leaves, middle, 6) == 0
-}
-
-test "a rake that has come to rest takes nothing from the stacks around it" {
-  var yard = Yard(1)
-  end = vec2(140, 40)
-  work_only(edit yard, Request { at: end - direction(0.6) * 10, tool: :rake, is_pressed: true })
-  while (yard.gardener.hand - end).length() > 0.01 {
-    work_only(edit yard, Request { at: end, tool: :rake, is_pressed: true })
-  }
-
-  before = copy yard.leaves.stacks
-  for _ in 0..60 {
-    work_only(edit yard, Request { at: end, tool: :rake, is_pressed: true })
-  }
-
-  grid.each_cell_near(end, 12, cell => {
-    if rake.is_under(end, yard.gardener.heading, cell) { return }
-    expect yard.leaves.depth(cell) >= before[cell].size
-  })
-}
-
 test "a walled garden's air stays still, though it's right in the whirlwind's way" {
   // It covers 80 to 96 east and 20 to 76 south.
   var yard = gusty_yard(walled_garden(40, 10, width: 8, height: 28, has_posts: true))
   run_steps(edit yard, 3 * 60)
   for y in 20..76 { expect wind_at(yard, 88, F32(y)) == 0 }
-}
-
-test "the whirlwind doesn't go out for a moment where it meets a wall or a trunk" {
-  var yard = empty_yard()
-  gusts_of(edit yard) = Gusts { number: u32(each(100..110)), clock: 45 }
-  for _ in 0..10 * 60 {
-    yard.step(Request { at: yard.gardener.hand })
-    var air = Air(yard.air.plan)
-    yard.gusts.whirl(edit air)
-    expect yard.gusts.strength() < 0.5 or air.east.any(flow => flow != 0)
-  }
-}
-
-test "no leaf is bagged from under an idle gardener who's far from the bag" {
-  var yard = calm_yard(Plan(plan.fixtures()))
-  gardener_of(edit yard) = Gardener(vec2(110, 50), vec2(0, -1))
-  grid.each_cell_near(
-    vec2(110, 50),
-    3,
-    cell => heap(edit leaves_of(edit yard), cell, 5, dampness: 60),
-  )
-  run_steps(edit yard, 5 * 60)
-  expect yard.bag.at == vec2(89, 85) and yard.gardener.at == vec2(110, 50)
-  expect yard.leaves.in_bags.size == 0
-}
-
-// How many steps it takes to rake 1,000 of the second tree's leaves into a bag that has just been
-// put down on this depth of the first tree's, and how many of those are then left in its reach.
-fn rake_in_load(depth: Int) -> (Int, Int) {
-  var yard = empty_yard()
-  middle = vec2(110, 48)
-  bag_of(edit yard) = Bag { at: middle }
-  grid.each_cell_near(middle, 6, cell => heap(edit leaves_of(edit yard), cell, depth, dampness: 60))
-  for k in 0..50 {
-    heap(edit leaves_of(edit yard), grid.cell(96 + k % 5, 43 + k / 5), 20, dampness: 60, tree: 1)
-  }
-
-  var steps = 0
-  while yard.leaves.bagged[1] < 990 and steps < 600 {
-    at = vec2(min(90 + F32(steps) / 2, 108), 48)
-    yard.step(Request { at, tool: :rake, is_pressed: true })
-    steps += 1
-  }
-
-  (steps, depth * 112 - yard.leaves.bagged[0])
-}
-
-test "a load that's raked in goes at full speed, though the bag is at work on leaves under it" {
-  (on_grass, _) = rake_in_load(0)
-  (on_leaves, left) = rake_in_load(3)
-
-  // A bag that took every leaf at full speed needed 93 steps on grass, and 92 on leaves.
-  expect on_grass <= 93 and on_leaves <= 92 and left > 0
-}
-
-fn deepest_spot(yard: Yard) -> Vec2 {
-  var deepest = grid.cell(0, 0)
-  for cell in 0..grid.cell_count {
-    if yard.leaves.depth(cell) > yard.leaves.depth(deepest) { deepest = cell }
-  }
-
-  grid.center(deepest)
-}
-
-// Each move takes a second and a half, of which the bag is held for this many steps.
-fn bagged_by_hopping(held_steps: Int) -> Int {
-  var yard = Yard(1)
-  for press in u32(1)..=40 {
-    at = deepest_spot(yard)
-    for k in 0..90 {
-      yard.step(Request { at, tool: :bag, is_pressed: k < held_steps, press })
-    }
-  }
-
-  yard.leaves.in_bags.size
-}
-
-test "putting the bag down on the deepest spot, over and over, bags under 15,000 in a minute" {
-  set_time_limit(10m)
-  expect 2000 < bagged_by_hopping(each(15, 30)) < 15_000
 }
 
 fn is_solid(yard: Yard, x: F32, y: F32) -> Bool { yard.air.plan.is_wall(grid.patch_at(vec2(x, y))) }
@@ -500,19 +286,6 @@ test "boards that crowd round a fixture only push leaves from under them to besi
   expect yard.leaves.plan == Plan(plan.fixtures())
 }
 
-test "a board keeps the bag from the leaves behind it, until it's taken up" {
-  var yard = empty_yard()
-  bag_of(edit yard) = Bag { at: vec2(88, 48), raised: 1 }
-  stand(edit yard, vec2(91, 41), vec2(91, 57))
-  heap(edit leaves_of(edit yard), grid.cell(92, 48), 3)
-  run_steps(edit yard, 2 * 60)
-  expect yard.leaves.depth(grid.cell(92, 48)) == 3 and yard.leaves.in_bags.is_empty()
-
-  yard.take_up(vec2(91, 48))
-  run_steps(edit yard, 60)
-  expect yard.leaves.depth(grid.cell(92, 48)) == 0 and yard.leaves.bagged[0] == 3
-}
-
 // The first year's first gust comes at once, before the damp has risen into the pile.
 fn leaves_left_by_gust(has_board: Bool) -> Int {
   var yard = empty_yard()
@@ -605,51 +378,6 @@ test "a board that goes up in a gale stops the air at once" {
   expect wind_at(yard, 131, 31) > 10
   stand(edit yard, vec2(131, 21), vec2(131, 41))
   expect wind_at(yard, 131, 31) == 0
-}
-
-// Stands boards on this many sides of a square around the whirlwind.
-fn box_in_eye(edit yard: Yard, sides: Int) {
-  eye = yard.gusts.eye
-  corners = [vec2(-11, -11), vec2(11, -11), vec2(11, 11), vec2(-11, 11)]
-  for (from, to) in sides_of(corners)[..sides] { stand(edit yard, eye + from, eye + to) }
-}
-
-fn is_whirling(yard: Yard) -> Bool {
-  var air = Air(yard.air.plan)
-  yard.gusts.whirl(edit air)
-  air.east.any(flow => flow != 0)
-}
-
-test "a whirlwind that's boarded in dies away, and the next gust has one of its own" {
-  set_time_limit(10m)
-  sides = each(3, 4)
-  var yard = gusty_yard(Plan([]))
-  hedgehog_of(edit yard).at = vec2(10, 10)
-  run_steps(edit yard, 60)
-  eye = yard.gusts.eye
-  expect wind_at(yard, eye.x + 6, eye.y) > 15
-  box_in_eye(edit yard, sides)
-  run_steps(edit yard, 3 * 60)
-  expect is_whirling(yard) == (sides == 3)
-  if sides == 4 {
-    grid.each_cell_near(eye, 10, cell => { expect yard.air.wind(grid.patch_of(cell)).speed() < 3 })
-  }
-
-  for _ in 0..54 * 60 { gusts_of(edit yard).step(yard.air.plan, step_seconds) }
-  expect is_whirling(yard)
-}
-
-test "a gust still has its whirlwind if the place that it starts from was boarded in before it" {
-  var yard = calm_yard(Plan([]))
-  run_steps(edit yard, 60)
-  start = yard.gusts.eye
-  box_in_eye(edit yard, 4)
-  for _ in 0..49 * 60 {
-    gusts_of(edit yard).step(yard.air.plan, step_seconds)
-    expect (yard.gusts.eye - start).max_abs_component() > 11
-  }
-
-  expect is_whirling(yard)
 }
 
 // How many in a hundred of a dry pile's leaves are bagged by blowing at it from 36 cells off.
