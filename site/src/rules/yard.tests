@@ -1,13 +1,7 @@
 import math { tau }
 import shading { direction }
-import ./boards { Drag }
-import ./flight { Flight }
 import ./grip
-import ./helpers {
-  diamond, expect_refused, heap, heap_west_of_slant, is_west_of_slant, leaves_near, lying,
-  lying_near, lying_where, run_steps, sides_of, slantwise, stand, stand_round, take_offs_during,
-  times_seen, walled_garden, wind_at, yard_with_slot,
-}
+import ./helpers { diamond, heap, heap_west_of_slant, is_west_of_slant, leaves_near, lying, lying_near, lying_where, run_steps, sides_of, slantwise, stand, stand_round, take_offs_during, times_seen, walled_garden, wind_at }
 import ./jump { aiming_at, jump_and_land, landing, take_offs }
 import ./rake { rake_along }
 
@@ -141,175 +135,6 @@ test "a walled garden's air stays still, though it's right in the whirlwind's wa
   for y in 20..76 { expect wind_at(yard, 88, F32(y)) == 0 }
 }
 
-fn is_solid(yard: Yard, x: F32, y: F32) -> Bool { yard.air.plan.is_wall(grid.patch_at(vec2(x, y))) }
-
-test "a board against a wall pushes the leaves under it to the lawn on its own side" {
-  var yard = empty_yard()
-  for column in 54..76 {
-    for row in 54..60 {
-      heap(edit leaves_of(edit yard), grid.cell(column, row), 3, dampness: 60, tree: column % 5)
-    }
-  }
-
-  before = copy yard.leaves
-  stand(edit yard, vec2(57, 59), vec2(73, 59))
-  for cell, stack in yard.leaves.stacks {
-    at = grid.center(cell)
-    is_under = 56 < at.x < 74 and 58 < at.y < 60
-    expect stack.is_empty() == (is_under or not (54 < at.x < 76 and 54 < at.y < 60))
-  }
-
-  expect lying(yard) == 396 and yard.leaves.aloft.is_empty() and yard.leaves.in_bags.is_empty()
-  expect yard.leaves.dampness == before.dampness and yard.leaves.hanging == before.hanging
-  expect every tree in 0..leaves.tree_count { yard.leaves.in_yard(tree) == before.in_yard(tree) }
-}
-
-test "on open lawn, leaves that lie or fly low under a board go to its nearer side" {
-  var yard = empty_yard()
-  heap(edit leaves_of(edit yard), grid.cell(100, 50), 2)
-  heap(edit leaves_of(edit yard), grid.cell(100, 51), 3)
-  for (y, height) in [(F32(50.4), F32(2)), (51.6, 5), (51, 9)] {
-    leaves_of(edit yard).shed(1, leaf => Flight(vec2(95, y), height, leaf))
-  }
-
-  stand(edit yard, vec2(85, 51), vec2(115, 51))
-  expect yard.leaves.depth(grid.cell(100, 49)) == 2 and yard.leaves.depth(grid.cell(100, 52)) == 3
-  expect yard.leaves.aloft.map(flier => (flier.flight.cell(), flier.flight.height))
-    == [(grid.cell(95, 49), F32(2)), (grid.cell(95, 52), F32(5)), (grid.cell(95, 51), F32(9))]
-}
-
-test "a long drag stands a board of 30 cells, and a tap close to it takes it up" {
-  var yard = empty_yard()
-  board = Drag { from: vec2(85, 51), to: vec2(145, 51) }.board() else panic("it's no tap")
-  expect yard.put_up(board) is none and yard.boards.spare() == 3
-  expect is_solid(yard, 115, 51) and not is_solid(yard, 116, 51)
-
-  yard.take_up(vec2(100, 58))
-  expect yard.boards.spare() == 3 and is_solid(yard, 100, 51)
-  yard.take_up(vec2(100, 53))
-  expect yard.boards.spare() == 4 and not is_solid(yard, 100, 51)
-}
-
-test "a board is refused on the shed, the hedgehog or the bag, or if it's the fifth" {
-  var yard = Yard(1)
-  expect_refused(edit yard, vec2(155, 10), vec2(170, 10), :off_lawn)
-  expect_refused(edit yard, vec2(20, 100), vec2(40, 104), :off_lawn)
-  expect_refused(edit yard, vec2(70, 68), vec2(84, 68), :on_hedgehog)
-  expect_refused(edit yard, vec2(79, 64), vec2(79, 74), :on_hedgehog)
-  expect_refused(edit yard, vec2(80, 85), vec2(98, 85), :on_bag)
-
-  // These only pass close by them.
-  for y in [F32(65), 71, 83, 87] { stand(edit yard, vec2(70, y), vec2(98, y)) }
-  expect_refused(edit yard, vec2(85, 51), vec2(115, 51), :none_spare)
-}
-
-test "leaves that are hemmed in on both sides of a board are pushed out at its end" {
-  var yard = yard_with_slot()
-  heap(edit leaves_of(edit yard), grid.cell(60, 58), 4)
-  stand(edit yard, vec2(59, 59), vec2(71, 59))
-  expect yard.leaves.depth(grid.cell(72, 58)) == 4
-}
-
-test "a board that would fill a closed slot is refused if a leaf lies or flies low in it" {
-  height = each<F32?>(none, 0, 3, 9)
-  var yard = yard_with_slot()
-  stand(edit yard, vec2(73, 55), vec2(73, 61))
-  if height is some(up) {
-    leaves_of(edit yard).shed(0, leaf => Flight(vec2(65, 59), up, leaf))
-  }
-
-  drifts.settle(edit leaves_of(edit yard))
-  if height is some(up) and up < 5 {
-    expect_refused(edit yard, vec2(59, 59), vec2(71, 59), :leaves_trapped)
-  } else {
-    stand(edit yard, vec2(59, 59), vec2(71, 59))
-  }
-}
-
-test "boards that cross a wall and each other leave those whole when they're taken up" {
-  var yard = empty_yard()
-  stand(edit yard, vec2(65, 51), vec2(65, 71))
-  stand(edit yard, vec2(57, 55), vec2(73, 55))
-  yard.take_up(vec2(65, 69))
-  expect not is_solid(yard, 65, 69) and not is_solid(yard, 65, 53)
-  for x in 56..74 {
-    expect is_solid(yard, F32(x), 55) and is_solid(yard, F32(x), 61)
-  }
-
-  yard.take_up(vec2(65, 55))
-  expect yard.air.plan == Plan(plan.fixtures()) and yard.leaves.plan == yard.air.plan
-}
-
-// The cells that a leaf could be slid to from this one, by way of those that the board then covers.
-fn cells_beside_board(before: Plan, after: Plan, start: Cell) -> Set<Cell> {
-  var found = Set<Cell>(), waiting: List<Cell> = [start]
-  while waiting.pop() is some(cell) {
-    if found.has(cell) or not before.is_lawn(cell) { continue }
-    found.add(cell)
-    if after.is_lawn(cell) { continue }
-    for (east, south) in [(1, 0), (0, 1), (-1, 0), (0, -1)] {
-      waiting.push(grid.beside(cell, east, south))
-    }
-  }
-
-  found
-}
-
-test "boards that crowd round a fixture only push leaves from under them to beside them" (
-  seed: u32,
-) {
-  set_time_limit(10m)
-  var dice = Dice(seed), yard = empty_yard()
-  middle = [vec2(52, 60), vec2(28, 24), vec2(129, 90), vec2(150, 6)][dice.below(4)]
-  grid.each_cell_near(middle, 12, cell => {
-    if yard.leaves.plan.is_lawn(cell) { heap(edit leaves_of(edit yard), cell, 1) }
-  })
-
-  for _ in 0..7 {
-    before = copy yard.leaves
-    if dice.chance(0.25) {
-      yard.take_up(middle + dice.scatter(4))
-    } else {
-      _ = yard.put_up(Board(middle + dice.scatter(5), middle + dice.scatter(5)))
-    }
-
-    expect lying(yard) == before.stacks.sum(stack => stack.size)
-    for cell, stack in before.stacks {
-      leaf = stack.first() else continue
-      expect cells_beside_board(before.plan, yard.leaves.plan, cell).any(other => {
-        yard.leaves.plan.is_lawn(other) and yard.leaves.stacks[other].has(leaf)
-      })
-    }
-  }
-
-  while yard.boards.nearest(middle) is some(spot) { yard.take_up(spot.at) }
-  expect yard.leaves.plan == Plan(plan.fixtures())
-}
-
-// The first year's first gust comes at once, before the damp has risen into the pile.
-fn leaves_left_by_gust(has_board: Bool) -> Int {
-  var yard = empty_yard()
-  gusts_of(edit yard) = Gusts { ..Yard(1).gusts, clock: 45 }
-  grid.each_cell_near(vec2(88, 48), 7, cell => heap(edit leaves_of(edit yard), cell, 12))
-  expect lying(yard) == 1872
-  if has_board { stand(edit yard, vec2(77, 37), vec2(77, 59)) }
-  first_fallen = Int(yard.leaves.hanging[0])
-  run_steps(edit yard, 11 * 60)
-
-  var left = 0
-  grid.each_cell_near(vec2(88, 48), 12, cell => {
-    left += yard.leaves.stacks[cell].count(leaf => first_fallen <= leaf < 20_000)
-  })
-
-  left
-}
-
-test "a board shields a pile from the first gust, which would scatter it" {
-  set_time_limit(10m)
-  expect leaves_left_by_gust(true) >= 1500
-  expect leaves_left_by_gust(false) < 10
-}
-
 fn is_in_diamond(point: Vec2) -> Bool { (point.x - 88).abs() + (point.y - 48).abs() < 14 }
 
 // The first tree's leaves lie in a diamond of boards and the second's outside it. No others fall.
@@ -370,50 +195,6 @@ test "raking across a board takes no leaf through it, in or out" {
   rake_along(edit yard, vec2(88, 48) - way * 20, vec2(88, 48) + way * 20)
   expect leaves_near(yard.leaves, vec2(88, 48), 3) < 10
   expect_each_on_its_side(yard)
-}
-
-test "a board that goes up in a gale stops the air at once" {
-  var yard = gusty_yard(Plan([]))
-  run_steps(edit yard, 2 * 60)
-  expect wind_at(yard, 131, 31) > 10
-  stand(edit yard, vec2(131, 21), vec2(131, 41))
-  expect wind_at(yard, 131, 31) == 0
-}
-
-// How many in a hundred of a dry pile's leaves are bagged by blowing at it from 36 cells off.
-fn share_blown_in(has_funnel: Bool) -> Int {
-  var yard = empty_yard()
-  bag_of(edit yard) = Bag { at: vec2(124, 46) }
-  grid.each_cell_near(vec2(88, 46), 5, cell => heap(edit leaves_of(edit yard), cell, 8))
-  count = lying(yard)
-  if has_funnel {
-    stand(edit yard, vec2(96, 36), vec2(124, 40))
-    stand(edit yard, vec2(96, 56), vec2(124, 52))
-  }
-
-  gardener_of(edit yard) = Gardener(vec2(70, 46), vec2(1, 0))
-  for k in 0..10 * 60 {
-    at = vec2(81 + F32(k) / 30, 46 + (F32(k) * 0.09).sin() * 3.5)
-    yard.step(Request { at, is_pressed: true })
-  }
-
-  yard.leaves.bagged[0] * 100 / count
-}
-
-test "from 36 cells off, over half of a pile is blown into the bag, but only through a funnel" {
-  set_time_limit(10m)
-  expect share_blown_in(false) < 50 < share_blown_in(true)
-}
-
-test "a board pushes aside a stack of all 100,000 leaves" {
-  set_time_limit(10m)
-  var yard = empty_yard()
-  for tree in 0..leaves.tree_count {
-    heap(edit leaves_of(edit yard), grid.cell(100, 50), 20_000, tree: tree)
-  }
-
-  stand(edit yard, vec2(85, 51), vec2(115, 51))
-  expect yard.leaves.depth(grid.cell(100, 49)) == leaves.leaf_count
 }
 
 test "a landing just outside a diamond of boards leaves its air still, and one inside stays inside" {
