@@ -13,23 +13,23 @@ import ./session { Opening }
 
 with test_tabs
 
-const width = 800
-const height = 500
+// The size of a window, in CSS pixels.
+data Screen { width: Int, height: Int }
+
+const laptop = Screen { width: 800, height: 500 }
+const phone = Screen { width: 360, height: 740 }
 
 // The GPU is drawn in software, which is slow, so once the page has made its textures, it
 // only draws when a test asks to `look`.
-fn open_yard() -> BrowserTab {
-  tab = open_blank_tab()
-  open_yard_in(tab)
-  tab
-}
-
-fn open_yard_in(tab: BrowserTab) {
+fn open_yard(screen: Screen = laptop, has_touch: Bool = false, browser: Str = "tab") -> BrowserTab {
+  tab = open_blank_tab(browser: browser)
   tab.add_gpu()
-  tab.resize(width, height)
+  if has_touch { tab.add_touch_screen() }
+  tab.resize(screen.width, screen.height)
   tab.set_frame_rate(15)
   tab.visit("/")
   tab.set_gpu_drawing(false)
+  tab
 }
 
 fn look(tab: BrowserTab) {
@@ -38,11 +38,12 @@ fn look(tab: BrowserTab) {
   tab.set_gpu_drawing(false)
 }
 
-// The pixel that shows a point in the yard.
-fn on_screen(point: Vec2) -> (F64, F64) {
-  camera = Framing(F32(width), F32(height)).camera
-  uv = (point - camera.top_left) / camera.size
-  (F64(uv.x) * F64(width), F64(uv.y) * F64(height))
+// The pixel that shows a point in the yard, which lies on its side in a tall window.
+fn on_screen(point: Vec2, screen: Screen = laptop) -> (F64, F64) {
+  camera = Framing(F32(screen.width), F32(screen.height)).camera
+  share = (point - camera.top_left) / camera.size
+  uv = if screen.height >= screen.width { vec2(1 - share.y, share.x) } else { share }
+  (F64(uv.x) * F64(screen.width), F64(uv.y) * F64(screen.height))
 }
 
 fn point_at(tab: BrowserTab, point: Vec2) {
@@ -290,6 +291,8 @@ fn number_in(text: Str) -> Int {
   text.cut(' ').0.replace(",", "").to_int() else panic("{text} doesn't start with a number")
 }
 
+fn total_bagged(tab: BrowserTab) -> Int { number_in(tab.texts(css(".total"))[0]) }
+
 // How many of a tree's leaves the page says are on it, in the yard and bagged.
 fn counts_of(tab: BrowserTab, species: Str) -> List<Int> {
   summary = tab.attribute(css(".tree-{species}"), "data-tip") else panic("each tree has a tip")
@@ -333,13 +336,13 @@ test "a bag that's let go on the shed is drawn on the lawn south of it, and take
   wait(1s)
   look(tab)
   expect is_burlap(color_of(tab, vec2(162, 3.6))) and not is_burlap(color_of(tab, vec2(162, 25.6)))
-  before = number_in(tab.texts(css(".total"))[0])
+  before = total_bagged(tab)
 
   tab.pointer_up()
   wait(1s)
   look(tab)
   expect is_burlap(color_of(tab, vec2(162, 25.6))) and not is_burlap(color_of(tab, vec2(162, 3.6)))
-  expect number_in(tab.texts(css(".total"))[0]) > before
+  expect total_bagged(tab) > before
 }
 
 test "a bag that has slid off the long wall is drawn only on the side that it takes from" {
@@ -383,7 +386,7 @@ test "the gardener starts alone for an idle visitor, and stops when the yard is 
   wait(6s)
   expect tab.is_visible("The gardener is working alone. Press in the yard to take over.")
   wait(3s)
-  expect number_in(tab.texts(css(".total"))[0]) > 1000
+  expect total_bagged(tab) > 1000
 
   point_at(tab, vec2(84, 60))
   tab.pointer_down()
@@ -396,13 +399,7 @@ test "the gardener starts alone for an idle visitor, and stops when the yard is 
 
 test "on a phone the yard is turned, the controls fit, and a second finger is ignored" {
   set_time_limit(10m)
-  tab = open_blank_tab()
-  tab.add_gpu()
-  tab.add_touch_screen()
-  tab.resize(390, 800)
-  tab.set_frame_rate(15)
-  tab.visit("/")
-  tab.set_gpu_drawing(false)
+  tab = open_yard(Screen { width: 390, height: 800 }, has_touch: true)
   wait(200ms)
   for part in [css(".segmented"), css(".trees"), css(".total")] {
     box = tab.bounding_box(part)
@@ -557,7 +554,7 @@ LastLeafFirst is Autumns {
 const ending = "Every leaf is in a bag."
 
 fn expect_fresh_autumn(tab: BrowserTab) {
-  expect not tab.is_visible(ending) and number_in(tab.texts(css(".total"))[0]) < 1000
+  expect not tab.is_visible(ending) and total_bagged(tab) < 1000
   for species in trees.Species.all {
     counts = counts_of(tab, species.name)
     expect 1590 < counts[0] <= 1600 and counts[1] > 17_000 and counts.sum() == 20_000
@@ -782,9 +779,7 @@ table Interruption | leaves_spare: Int {
 
 test "a drag that's cancelled, or ended by another choice, stands no board" {
   set_time_limit(10m)
-  tab = open_blank_tab()
-  tab.add_touch_screen()
-  open_yard_in(tab)
+  tab = open_yard(has_touch: true)
   for interruption in Interruption.all.reversed() {
     tab.press("5")
     ((x, y), (far_x, far_y)) = (on_screen(vec2(85, 41)), on_screen(vec2(105, 41)))
@@ -904,7 +899,7 @@ fn watch_whole_autumn() {
   board_in_diamond(tab)
   tab.click("Watch")
   wait(1s)
-  while number_in(tab.texts(css(".total"))[0]) < 99_880 { wait(2s) }
+  while total_bagged(tab) < 99_880 { wait(2s) }
   save_picture(tab, "strays")
 
   while not tab.is_visible(ending) { wait(2s) }
@@ -916,7 +911,7 @@ fn watch_whole_autumn() {
   tab.click("Next autumn")
   wait(500ms)
   expect not tab.is_visible(ending) and tab.is_visible("Next gust in 45 s")
-  expect number_in(tab.texts(css(".total"))[0]) < 1000 and spare_boards(tab) == 4
+  expect total_bagged(tab) < 1000 and spare_boards(tab) == 4
 }
 
 fn save_picture(tab: BrowserTab, name: Str) {
@@ -1194,9 +1189,7 @@ fn choice_after_space(tab: BrowserTab, key: Str = "space") -> Choice? {
 
 test "whatever was done last, Space is a press in the yard, unless that was to Tab to a button" {
   set_time_limit(40m)
-  tab = open_blank_tab()
-  tab.add_touch_screen()
-  open_yard_in(tab)
+  tab = open_yard(has_touch: true)
   wait(200ms)
   expect choice_after_space(tab) == :rake
   expect choice_after_space(tab, key: "shift+space") == :rake
@@ -1285,9 +1278,7 @@ fn go_on_with_press(tab: BrowserTab, presser: Presser, what: Meanwhile, edit dic
 
 // Makes one long press with each tool, and returns the page's figures and which places are bare.
 fn outcome_of_presses(presser: Presser) -> (List<Int>, List<Bool>) {
-  tab = open_blank_tab(browser: presser.name)
-  tab.add_touch_screen()
-  open_yard_in(tab)
+  tab = open_yard(has_touch: true, browser: presser.name)
   var dice = Dice(1), figures = List<Int>()
   for choice in Choice.all.filter(one => one != :watch) {
     tab.click(choice.label)
@@ -1375,18 +1366,15 @@ fn notices(tab: BrowserTab) -> List<Text> {
 }
 
 fn tap_on_phone(tab: BrowserTab, point: Vec2) {
-  camera = Framing(360, 740).camera
-  turned = (point - camera.top_left) / camera.size
-  tab.finger_down(css("canvas"), F64(1 - turned.y) * 360.0, F64(turned.x) * 740.0)
+  (x, y) = on_screen(point, phone)
+  tab.finger_down(css("canvas"), x, y)
   tab.finger_up()
 }
 
 test "on a phone, one refusal shows at a time, and goes though the mouse rests on it" {
   set_time_limit(10m)
-  tab = open_blank_tab()
-  tab.add_touch_screen()
-  open_yard_in(tab)
-  tab.resize(360, 740)
+  tab = open_yard(has_touch: true)
+  tab.resize(phone.width, phone.height)
   tab.tap("Jump")
 
   // Each is a new element, which is what has a screen reader say the same words again.
