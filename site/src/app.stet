@@ -12,13 +12,13 @@ import ./session { Autumns, FreshAutumns }
 with Autumns = FreshAutumns {}
 
 // The player either holds a tool, or watches the gardener work.
-table Choice | label: Str | tool: Tool? | hint: Str {
-  blower     | "Blower"   | Tool.blower | "Hold to blow, and sweep from side to side. Wet leaves hang on."
-  rake       | "Rake"     | Tool.rake   | "Drag to push leaves along. It shifts the wet ones too."
-  bag        | "Bag"      | Tool.bag    | "Press to carry the bag. It takes strays at once, but a pile is slow unless herded in."
-  watch      | "Watch"    | none        | "The gardener is working alone. Press in the yard to take over."
-  boards     | "Boards"   | Tool.boards | "Drag to stand a board. Tap one to take it up."
-  jump       | "Jump"     | Tool.jump   | "Press on a pile to leap in, and send it flying."
+pub table Choice | label: Str | tool: Tool? | hint: Str {
+  blower         | "Blower"   | Tool.blower | "Hold to blow, and sweep from side to side. Wet leaves hang on."
+  rake           | "Rake"     | Tool.rake   | "Drag to push leaves along. It shifts the wet ones too."
+  bag            | "Bag"      | Tool.bag    | "Press to carry the bag. It takes strays at once, but a pile is slow unless herded in."
+  watch          | "Watch"    | none        | "The gardener is working alone. Press in the yard to take over."
+  boards         | "Boards"   | Tool.boards | "Drag to stand a board. Tap one to take it up."
+  jump           | "Jump"     | Tool.jump   | "Press on a pile to leap in, and send it flying."
 }
 
 const commands =

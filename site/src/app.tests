@@ -1,164 +1,24 @@
 import shading { Vec2, direction, vec2 }
-import test_tabs { BoundingBox, BrowserTab, TestColor, becomes_true, css, open_blank_tab, wait }
+import test_tabs { BoundingBox, BrowserTab, becomes_true, css, wait }
+import ./page_tests/colors {
+  brightness, color_of, count_along, count_near, is_bare, is_black, is_blanched, is_blue, is_board,
+  is_burlap, is_gardener_at, is_grass, is_red, is_steel, is_stone, is_straw, is_teal, is_yellow,
+}
+import ./page_tests/helpers {
+  Screen, asks_before, asks_before_reload, board_in_diamond, counts_of, drag, flick, hold_space,
+  is_chosen, look, number_in, on_screen, open_yard, phone, point_at, press_in_yard, spare_boards,
+  total_bagged,
+}
 import ./picture/framing { Framing }
 import ./picture/lanterns
 import ./picture/sacks
 import ./rules/dice { Dice }
 import ./rules/flight
 import ./rules/grid
-import ./rules/helpers { diamond, sides_of }
 import ./rules/trees
-import ./rules/yard { Yard }
 import ./session { Opening }
 
 with test_tabs
-
-// The size of a window, in CSS pixels.
-data Screen { width: Int, height: Int }
-
-const laptop = Screen { width: 800, height: 500 }
-const phone = Screen { width: 360, height: 740 }
-
-// The GPU is drawn in software, which is slow, so once the page has made its textures, it
-// only draws when a test asks to `look`.
-fn open_yard(screen: Screen = laptop, has_touch: Bool = false, browser: Str = "tab") -> BrowserTab {
-  tab = open_blank_tab(browser: browser)
-  tab.add_gpu()
-  if has_touch { tab.add_touch_screen() }
-  tab.resize(screen.width, screen.height)
-  tab.set_frame_rate(15)
-  tab.visit("/")
-  tab.set_gpu_drawing(false)
-  tab
-}
-
-fn look(tab: BrowserTab) {
-  tab.set_gpu_drawing(true)
-  wait(67ms)
-  tab.set_gpu_drawing(false)
-}
-
-// The pixel that shows a point in the yard, which lies on its side in a tall window.
-fn on_screen(point: Vec2, screen: Screen = laptop) -> (F64, F64) {
-  camera = Framing(F32(screen.width), F32(screen.height)).camera
-  share = (point - camera.top_left) / camera.size
-  uv = if screen.height >= screen.width { vec2(1 - share.y, share.x) } else { share }
-  (F64(uv.x) * F64(screen.width), F64(uv.y) * F64(screen.height))
-}
-
-fn point_at(tab: BrowserTab, point: Vec2) {
-  (x, y) = on_screen(point)
-  tab.point_at(css("canvas"), x, y)
-}
-
-fn color_of(tab: BrowserTab, point: Vec2) -> TestColor {
-  (x, y) = on_screen(point)
-  tab.color_at(css("canvas"), x, y)
-}
-
-// How many of nine points around this one have a color that passes.
-fn count_near(tab: BrowserTab, point: Vec2, passes: fn(TestColor) -> Bool) -> Int {
-  List.filled_by(9, k => color_of(tab, point + vec2(F32(k % 3 - 1), F32(k / 3 - 1)))).count(passes)
-}
-
-// The place nearest the middle of the south lawn that starts with no leaves close to it.
-fn bare_spot() -> Vec2 {
-  fallen = Yard(1).leaves
-  bare = List.filled_by(grid.cell_count, cell => grid.center(cell)).filter(point => {
-    var is_bare = true
-    grid.each_cell_near(point, 3, cell => {
-      if fallen.depth(cell) > 0 or not fallen.plan.is_lawn(cell) { is_bare = false }
-    })
-
-    is_bare
-  })
-
-  bare.min_by(point => (point - vec2(80, 80)).length()) else panic("the lawn has a bare spot")
-}
-
-fn is_grass(color: TestColor) -> Bool { color.g > color.r and color.g > color.b + 15 }
-
-fn is_stone(color: TestColor) -> Bool { color.b * 3 > max(color.r, color.g) * 2 and color.b > 30 }
-
-fn is_white(color: TestColor) -> Bool { is_stone(color) and color.b > 120 }
-
-fn is_straw(color: TestColor) -> Bool { color.r > color.g > color.b > 110 }
-
-fn is_blue(color: TestColor) -> Bool { color.b > color.g > color.r + 20 }
-
-fn is_board(color: TestColor) -> Bool { color.b > color.g > color.r + 30 and color.b > 150 }
-
-fn is_steel(color: TestColor) -> Bool { min(color.g, color.b) > color.r + 15 > 130 }
-
-fn is_burlap(color: TestColor) -> Bool {
-  color.r > color.g > color.b > color.r * 2 / 5 and color.r > color.b + 55
-}
-
-fn is_blanched(color: TestColor) -> Bool { (color.r - color.g).abs() < 20 and color.b > 80 }
-
-fn is_bare(color: TestColor) -> Bool { is_grass(color) or is_blanched(color) }
-
-fn is_brown(color: TestColor) -> Bool { color.r > color.g > color.b > color.r * 2 / 5 }
-
-fn is_orange(color: TestColor) -> Bool { color.r * 3 / 4 > color.g > color.r / 3 > color.b }
-
-fn is_red(color: TestColor) -> Bool { color.r > color.g * 2 and color.r > 80 }
-
-fn is_yellow(color: TestColor) -> Bool { color.r > color.g > color.r * 2 / 3 > color.b }
-
-test "the first screen has red and yellow leaves, grass, trees, buildings and a hedgehog" {
-  set_time_limit(10m)
-  tab = open_yard()
-  wait(200ms)
-  look(tab)
-  expect count_near(tab, vec2(14, 14), is_red) >= 7
-  expect count_near(tab, vec2(78, 30), is_yellow) >= 7
-  expect count_near(tab, bare_spot(), is_grass) == 9
-  expect count_near(tab, vec2(163, 6), is_stone) >= 7
-  expect count_near(tab, vec2(64, 61), is_stone) >= 6
-  expect count_near(tab, vec2(88.7, 93), is_white) >= 2
-  expect count_near(tab, trees.trunk(3), is_white) >= 3
-  expect count_near(tab, Yard(1).hedgehog.at, is_brown) >= 6
-  expect is_orange(color_of(tab, lanterns.places[4] + vec2(1.2, -1)))
-  expect tab.browser_messages() == []
-
-  // The morning sun throws the gardener's shadow to the south-west.
-  expect count_near(tab, vec2(81, 81), color => is_grass(color) and color.g < 90) >= 6
-}
-
-// How many of the birch's forty thinner boughs can be seen.
-fn boughs_showing(tab: BrowserTab) -> Int {
-  boughs = trees.Crown(3).limbs.filter(limb => 0.25 < limb.radius < 0.4)
-  boughs.count(limb => is_white(color_of(tab, limb.from.mix(limb.to, 0.3))))
-}
-
-test "most of the birch's boughs are hidden by its leaves" {
-  set_time_limit(10m)
-  tab = open_yard()
-  wait(200ms)
-  look(tab)
-  expect 0 < boughs_showing(tab) < 20
-}
-
-fn brightness(tab: BrowserTab, points: [Vec2]) -> Int {
-  points.map(point => color_of(tab, point)).sum(color => color.r + color.g + color.b)
-}
-
-test "each crown is far brighter than the leaves just past its edge, even on its sunny side" {
-  set_time_limit(10m)
-  tab = open_yard()
-  wait(200ms)
-  look(tab)
-  for tree, crown in trees.crowns() {
-    // These are the outermost leaves toward the north-east, where the crown throws no shadow.
-    perches = List.filled_by(1600, k => crown.perch(tree * 20_000 + k))
-    ways = List.filled_by(12, k => direction(F32(k) * -0.13))
-    edge = ways.filter_map(way => perches.max_by(perch => perch.dot(way)))
-    on_crown = List.filled_by(12, k => edge[k] - ways[k] * 1.5)
-    beyond = List.filled_by(12, k => edge[k] + ways[k] * 2.2)
-    expect brightness(tab, on_crown) * 10 > brightness(tab, beyond) * 14
-  }
-}
 
 // A lantern is drawn over the leaves on the ground, and under those in the air.
 fn leaves_over_lantern(tab: BrowserTab) -> Int {
@@ -245,19 +105,6 @@ test "the nozzle is drawn short of a wall that the gardener is close to, and not
   expect nozzle_tips(tab, 56.5, 59.3) == 0
 }
 
-// Drags the pointer from one point to another in a second, and leaves it held down.
-fn drag(tab: BrowserTab, from: Vec2, to: Vec2) {
-  point_at(tab, from)
-  wait(400ms)
-  tab.pointer_down()
-  for k in 1..=15 {
-    wait(67ms)
-    point_at(tab, from.mix(to, F32(k) / 15))
-  }
-
-  wait(400ms)
-}
-
 test "the 2 key takes up the rake, which leaves a green path behind it" {
   set_time_limit(10m)
   tab = open_yard()
@@ -285,18 +132,6 @@ test "a press elsewhere, before the rake has been lifted, doesn't rake the lawn 
   wait(1500ms)
   look(tab)
   expect count_near(tab, vec2(38, 52), is_grass) <= 2
-}
-
-fn number_in(text: Str) -> Int {
-  text.cut(' ').0.replace(",", "").to_int() else panic("{text} doesn't start with a number")
-}
-
-fn total_bagged(tab: BrowserTab) -> Int { number_in(tab.texts(css(".total"))[0]) }
-
-// How many of a tree's leaves the page says are on it, in the yard and bagged.
-fn counts_of(tab: BrowserTab, species: Str) -> List<Int> {
-  summary = tab.attribute(css(".tree-{species}"), "data-tip") else panic("each tree has a tip")
-  summary.split_text(", ").list().map(number_in)
 }
 
 test "leaves that are bagged are counted for their tree, and a full bag goes out to the lane" {
@@ -498,18 +333,6 @@ test "the gust's arrow lies along the wind in a wide, a tall or a square window"
   }
 }
 
-test "the picture comes back after the GPU is lost, with the work that was done" {
-  set_time_limit(10m)
-  tab = open_yard()
-  tab.click("Rake")
-  drag(tab, vec2(20, 52), vec2(62, 52))
-  tab.lose_gpu(missing_for: 1s)
-  wait(1900ms)
-  tab.set_gpu_drawing(true)
-  wait(300ms)
-  expect count_near(tab, vec2(38, 52), is_grass) >= 7 and count_near(tab, vec2(14, 14), is_red) >= 7
-}
-
 test "the keyboard alone can carry the bag to the sweetgum's leaves" {
   set_time_limit(10m)
   tab = open_yard()
@@ -534,10 +357,6 @@ test "the keyboard can get to the yard, and to every button and tip" {
   }
 
   expect reached.size == tab.count(css("canvas, button, [data-tip]"))
-}
-
-test "the page says so when there's no GPU" {
-  expect test_tabs.open_tab("/").is_visible("This page needs WebGPU.")
 }
 
 // The first autumn has only one leaf left, and the later ones are real.
@@ -603,22 +422,6 @@ test "half a minute after the ending, the next autumn starts only for someone wh
   expect tab.is_visible(ending)
   wait(2s)
   if is_watching { expect_fresh_autumn(tab) } else { expect tab.is_visible(ending) }
-}
-
-// The tab agrees to leave, so this ends the autumn that was in it.
-fn asks_before(tab: BrowserTab, leave: fn()) -> Bool {
-  asked = tab.browser_messages().count(message => message == "Leave site?")
-  leave()
-  tab.browser_messages().count(message => message == "Leave site?") > asked
-}
-
-fn asks_before_reload(tab: BrowserTab) -> Bool { asks_before(tab, () => tab.reload()) }
-
-fn press_in_yard(tab: BrowserTab, point: Vec2) {
-  point_at(tab, point)
-  tab.pointer_down()
-  wait(400ms)
-  tab.pointer_up()
 }
 
 test "the browser asks before a reload after one press in the yard, even if Watch is chosen" {
@@ -713,19 +516,6 @@ test "the browser stops asking at the ending, until there's a press in the next 
   tab = open_yard()
   play_until(tab, stage)
   expect asks_before_reload(tab) == stage.asks
-}
-
-fn spare_boards(tab: BrowserTab) -> Int {
-  wait(134ms)
-  number_in(tab.texts(css(".spare"))[0])
-}
-
-// Presses and lets go with no frame in between.
-fn flick(tab: BrowserTab, from: Vec2, to: Vec2) {
-  point_at(tab, from)
-  tab.pointer_down()
-  point_at(tab, to)
-  tab.pointer_up()
 }
 
 test "a drag stands a board, a tap close by takes it up, and the page counts the spare ones" {
@@ -829,11 +619,6 @@ test "a drag by the keyboard stands no board if the yard loses the focus" {
   expect spare_boards(tab) == 4
 }
 
-// How many of twelve points in a row, going east from this one, have a color that passes.
-fn count_along(tab: BrowserTab, from: Vec2, passes: fn(TestColor) -> Bool) -> Int {
-  List.filled_by(12, k => color_of(tab, from + vec2(F32(k), 0))).count(passes)
-}
-
 test "a board shows under a tree, and is gone once it's taken up" {
   set_time_limit(10m)
   tab = open_yard()
@@ -850,8 +635,6 @@ test "a board shows under a tree, and is gone once it's taken up" {
   expect count_along(tab, vec2(22, 14.5), is_board) == 0
 }
 
-fn is_black(color: TestColor) -> Bool { max(max(color.r, color.g), color.b) < 30 }
-
 test "a board's outline is blue while it's marked out, and striped if it would be refused" {
   set_time_limit(10m)
   tab = open_yard()
@@ -866,12 +649,6 @@ test "a board's outline is blue while it's marked out, and striped if it would b
   look(tab)
   expect count_along(tab, vec2(62, 85), is_red) >= 3
     and count_along(tab, vec2(62, 85), is_black) >= 3
-}
-
-fn board_in_diamond(tab: BrowserTab) {
-  tab.click("Boards")
-  for (from, to) in sides_of(diamond) { flick(tab, from, to) }
-  expect spare_boards(tab) == 0
 }
 
 test "on Watch, the gardener takes up the boards" {
@@ -922,14 +699,6 @@ fn save_picture(tab: BrowserTab, name: Str) {
 }
 
 const landing = vec2(88, 48)
-
-fn is_gardener_at(tab: BrowserTab, point: Vec2) -> Bool {
-  look(tab)
-  is_straw(color_of(tab, point))
-    and List
-      .filled_by(16, k => point + direction(F32(k) * 0.39) * 2.6)
-      .any(near => is_blue(color_of(tab, near)))
-}
 
 // The gardener has walked up to (88, 59), and the pointer is on the landing.
 fn open_yard_to_jump() -> BrowserTab {
@@ -1070,16 +839,6 @@ test "the gardener is drawn large and clear of the shadow in mid-air, and crouch
   wait(400ms)
   look(tab)
   expect is_straw(color_of(tab, vec2(84, 66.6))) and not is_blue(color_of(tab, vec2(84, 67.8)))
-}
-
-fn hold_space(tab: BrowserTab, meanwhile: fn()) {
-  tab.key_down("space")
-  meanwhile()
-  tab.key_up("space")
-}
-
-fn is_chosen(tab: BrowserTab, choice: Choice) -> Bool {
-  tab.attribute(choice.label, "aria-pressed") == "true"
 }
 
 test "Space jumps after a click on Jump" {
@@ -1306,8 +1065,6 @@ test "with every tool, holding Space does just what holding the mouse's button d
   expect by_mouse.0.has(3) and by_mouse.1.has(true)
   expect outcome_of_presses(:space) == by_mouse
 }
-
-fn is_teal(color: TestColor) -> Bool { min(color.g, color.b) > color.r * 2 and color.g > color.b }
 
 // Whether the blower's motor shows anywhere near this point.
 fn is_blower_near(tab: BrowserTab, point: Vec2) -> Bool {
