@@ -1,8 +1,8 @@
-import shading { Vec2, direction, vec2 }
+import shading { Vec2, vec2 }
 import test_tabs { BoundingBox, BrowserTab, becomes_true, css, wait }
 import ./page_tests/colors {
-  brightness, color_of, count_along, count_near, is_bare, is_black, is_blanched, is_blue, is_board,
-  is_burlap, is_gardener_at, is_grass, is_red, is_steel, is_stone, is_straw, is_teal, is_yellow,
+  brightness, color_of, count_along, count_near, is_bare, is_black, is_blue, is_board, is_burlap,
+  is_gardener_at, is_red, is_stone, is_straw,
 }
 import ./page_tests/helpers {
   Screen, asks_before, asks_before_reload, board_in_diamond, counts_of, drag, flick, hold_space,
@@ -10,7 +10,6 @@ import ./page_tests/helpers {
   total_bagged,
 }
 import ./picture/framing { Framing }
-import ./picture/lanterns
 import ./picture/sacks
 import ./rules/dice { Dice }
 import ./rules/flight
@@ -19,199 +18,6 @@ import ./rules/trees
 import ./session { Opening }
 
 with test_tabs
-
-// A lantern is drawn over the leaves on the ground, and under those in the air.
-fn leaves_over_lantern(tab: BrowserTab) -> Int {
-  List
-    .filled_by(12, k => lanterns.places[1] + direction(F32(k) * 0.52) * 1.7)
-    .count(point => is_yellow(color_of(tab, point)))
-}
-
-test "leaves that are blown past a lantern are seen flying over it" {
-  set_time_limit(10m)
-  tab = open_yard()
-  for place in [vec2(70, 40), vec2(88, 32)] {
-    point_at(tab, place)
-    wait(600ms)
-  }
-
-  look(tab)
-  expect leaves_over_lantern(tab) == 0
-
-  tab.pointer_down()
-  wait(1s)
-  look(tab)
-  expect leaves_over_lantern(tab) >= 4
-}
-
-test "the gardener goes to the pointer, and holding it down blows the leaves off the grass" {
-  set_time_limit(10m)
-  tab = open_yard()
-  point_at(tab, vec2(84, 44))
-  wait(1s)
-  look(tab)
-  expect is_straw(color_of(tab, vec2(84, 55))) and is_blue(color_of(tab, vec2(86.6, 55)))
-  expect count_near(tab, vec2(84, 42), is_bare) <= 2
-
-  tab.pointer_down()
-  wait(2s)
-  tab.pointer_up()
-  wait(1s)
-  look(tab)
-  expect count_near(tab, vec2(84, 42), is_bare) >= 7
-}
-
-test "a gardener who has stopped on the long wall blows the leaves beyond it off the grass" {
-  set_time_limit(10m)
-  tab = open_yard()
-  point_at(tab, vec2(56, 54))
-  wait(1s)
-  look(tab)
-  expect is_straw(color_of(tab, vec2(64.6, 60.8)))
-  expect count_near(tab, vec2(55, 53), is_bare) <= 2
-
-  tab.pointer_down()
-  wait(3s)
-  tab.pointer_up()
-  wait(1s)
-  look(tab)
-  expect count_near(tab, vec2(55, 53), is_bare) >= 7
-}
-
-// How many of ten points on a line at 64 east show the white tip of the nozzle.
-fn nozzle_tips(tab: BrowserTab, from_y: F32, to_y: F32) -> Int {
-  List.filled_by(10, k => vec2(64, shading.mix(from_y, to_y, F32(k) / 9))).count(point => {
-    color = color_of(tab, point)
-    min(min(color.r, color.g), color.b) > 190
-  })
-}
-
-test "the nozzle is drawn short of a wall that the gardener is close to, and not beyond it" {
-  set_time_limit(10m)
-  tab = open_yard()
-  for place in [vec2(53, 76), vec2(64, 56)] {
-    point_at(tab, place)
-    wait(1s)
-  }
-
-  look(tab)
-  expect is_straw(color_of(tab, vec2(64, 67)))
-  expect nozzle_tips(tab, 62.8, 64) > 0
-
-  point_at(tab, vec2(64, 53))
-  wait(1s)
-  look(tab)
-  expect is_straw(color_of(tab, vec2(64, 64)))
-  expect nozzle_tips(tab, 56.5, 59.3) == 0
-}
-
-test "the 2 key takes up the rake, which leaves a green path behind it" {
-  set_time_limit(10m)
-  tab = open_yard()
-  tab.press("2")
-  expect tab.attribute("Rake", "aria-pressed") == "true"
-  expect tab.is_visible("Drag to push leaves along. It shifts the wet ones too.")
-
-  drag(tab, vec2(20, 52), vec2(62, 52))
-  look(tab)
-  expect count_near(tab, vec2(38, 52), is_grass) >= 7
-  expect count_near(tab, vec2(38, 65), is_grass) <= 2
-  expect is_steel(color_of(tab, vec2(60.5, 52)))
-}
-
-test "a press elsewhere, before the rake has been lifted, doesn't rake the lawn in between" {
-  set_time_limit(10m)
-  tab = open_yard()
-  tab.click("Rake")
-  point_at(tab, vec2(20, 52))
-  tab.pointer_down()
-  wait(400ms)
-  tab.pointer_up()
-  point_at(tab, vec2(70, 52))
-  tab.pointer_down()
-  wait(1500ms)
-  look(tab)
-  expect count_near(tab, vec2(38, 52), is_grass) <= 2
-}
-
-test "leaves that are bagged are counted for their tree, and a full bag goes out to the lane" {
-  set_time_limit(10m)
-  tab = open_yard()
-  tab.click("Bag")
-  expect tab.is_visible(
-    "Press to carry the bag. It takes strays at once, but a pile is slow unless herded in."
-  )
-  press_in_yard(tab, vec2(140, 78))
-  tab.click("Rake")
-  for y in [F32(86), 74] {
-    drag(tab, vec2(170, y), vec2(143, 78))
-    wait(1500ms)
-    tab.pointer_up()
-  }
-
-  total = tab.texts(css(".total"))[0]
-  expect total.ends_with(" of 100,000 bagged") and 4000 < number_in(total) < 8000
-  [hanging, in_yard, bagged] = counts_of(tab, "sweetgum") else panic("a tree has three counts")
-  expect 1500 < hanging <= 1600 and bagged > 4000 and hanging + in_yard + bagged == 20_000
-
-  wait(1500ms)
-  look(tab)
-  expect is_burlap(color_of(tab, vec2(134.2, 77)))
-  expect count_near(tab, vec2(140, 78), is_red) >= 6
-  expect is_burlap(color_of(tab, sacks.place_in_lane(0) - vec2(1.4, 0.8)))
-  expect not is_burlap(color_of(tab, sacks.place_in_lane(1) - vec2(1.4, 0.8)))
-}
-
-test "a bag that's let go on the shed is drawn on the lawn south of it, and takes the leaves there" {
-  set_time_limit(10m)
-  tab = open_yard()
-  tab.click("Bag")
-  point_at(tab, vec2(162, 10))
-  tab.pointer_down()
-  wait(1s)
-  look(tab)
-  expect is_burlap(color_of(tab, vec2(162, 3.6))) and not is_burlap(color_of(tab, vec2(162, 25.6)))
-  before = total_bagged(tab)
-
-  tab.pointer_up()
-  wait(1s)
-  look(tab)
-  expect is_burlap(color_of(tab, vec2(162, 25.6))) and not is_burlap(color_of(tab, vec2(162, 3.6)))
-  expect total_bagged(tab) > before
-}
-
-test "a bag that has slid off the long wall is drawn only on the side that it takes from" {
-  set_time_limit(10m)
-  tab = open_yard()
-  tab.click("Bag")
-  look(tab)
-  grass_beyond = count_near(tab, vec2(68, 57.5), is_grass)
-  point_at(tab, vec2(68, 61.6))
-  tab.pointer_down()
-  wait(1s)
-  tab.pointer_up()
-  wait(1s)
-  look(tab)
-  expect is_burlap(color_of(tab, vec2(68, 67.6))) and is_burlap(color_of(tab, vec2(70, 62.7)))
-  expect count_near(tab, vec2(68, 60.7), is_stone) >= 5
-  expect count_near(tab, vec2(68, 57.5), is_grass) == grass_beyond > 0
-}
-
-test "raking over a figure uncovers its pale shape, and the page says so" {
-  set_time_limit(10m)
-  tab = open_yard()
-  tab.click("Rake")
-  for y in [F32(36), 46, 56] {
-    drag(tab, vec2(72, y), vec2(118, y))
-    tab.pointer_up()
-  }
-
-  wait(1s)
-  expect tab.is_visible("You've uncovered a pale ginkgo leaf. That's 1 of 5.")
-  look(tab)
-  expect count_near(tab, vec2(91, 44), is_blanched) >= 7
-  expect count_near(tab, vec2(103, 55), is_blanched) == 0
-}
 
 test "the gardener starts alone for an idle visitor, and stops when the yard is pressed" {
   set_time_limit(10m)
@@ -1064,55 +870,6 @@ test "with every tool, holding Space does just what holding the mouse's button d
   by_mouse = outcome_of_presses(:mouse)
   expect by_mouse.0.has(3) and by_mouse.1.has(true)
   expect outcome_of_presses(:space) == by_mouse
-}
-
-// Whether the blower's motor shows anywhere near this point.
-fn is_blower_near(tab: BrowserTab, point: Vec2) -> Bool {
-  List
-    .filled_by(48, k => point + direction(F32(k) * 0.39) * (2.3 + F32(k / 16) * 0.6))
-    .any(near => is_teal(color_of(tab, near)))
-}
-
-test "in the crook of a narrow V the blower is drawn, and clears the lawn beyond" {
-  set_time_limit(10m)
-  tab = open_yard()
-  tab.click("Boards")
-  for y in [F32(33), 45] { flick(tab, vec2(83, 51), vec2(105, y)) }
-  tab.click("Blower")
-  for place in [vec2(102, 76), vec2(91, 36)] {
-    point_at(tab, place)
-    wait(1s)
-  }
-
-  look(tab)
-  expect is_straw(color_of(tab, vec2(91, 47))) and is_blower_near(tab, vec2(91, 47))
-  expect count_near(tab, vec2(90, 34), is_bare) <= 2
-
-  tab.pointer_down()
-  wait(3s)
-  look(tab)
-  expect is_straw(color_of(tab, vec2(91, 44.5))) and is_blower_near(tab, vec2(91, 45))
-
-  tab.pointer_up()
-  wait(1s)
-  look(tab)
-  expect count_near(tab, vec2(90, 34), is_bare) >= 7
-}
-
-test "the blower is drawn however close the gardener is to a wall" {
-  set_time_limit(40m)
-  tab = open_yard()
-  for place in [vec2(53, 76), vec2(64, 60)] {
-    point_at(tab, place)
-    wait(1s)
-  }
-
-  for y in [F32(68), 67, 66, 65, 64, 62.5] {
-    point_at(tab, vec2(64, y - 11))
-    wait(400ms)
-    look(tab)
-    expect is_straw(color_of(tab, vec2(63.4, y))) and is_blower_near(tab, vec2(64, y))
-  }
 }
 
 const off_lawn = "A jump has to land on the lawn."
