@@ -4,6 +4,6 @@
 # leaves and the tidy yard.
 set -eu
 cd "$(dirname "$0")/.."
-report=$(stet eval site/src/app.stet --for 30m 'watch_whole_autumn()')
+report=$(stet eval site/src/page_tests/autumns.tests --for 30m 'watch_whole_autumn()')
 echo "$report"
 echo "$report" | grep -q '^watch_whole_autumn() => ok'

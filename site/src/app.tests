@@ -1,143 +1,18 @@
 import shading { Vec2, vec2 }
 import test_tabs { BoundingBox, BrowserTab, becomes_true, css, wait }
 import ./page_tests/colors {
-  brightness, color_of, count_along, count_near, is_bare, is_black, is_blue, is_board, is_burlap,
-  is_gardener_at, is_red, is_stone, is_straw,
+  brightness, color_of, count_along, count_near, is_bare, is_black, is_blue, is_board,
+  is_gardener_at, is_red, is_straw,
 }
 import ./page_tests/helpers {
-  Screen, asks_before, asks_before_reload, board_in_diamond, counts_of, drag, flick, hold_space,
-  is_chosen, look, number_in, on_screen, open_yard, phone, point_at, press_in_yard, spare_boards,
-  total_bagged,
+  asks_before_reload, board_in_diamond, counts_of, drag, flick, hold_space, is_chosen, look,
+  on_screen, open_yard, phone, point_at, spare_boards,
 }
-import ./picture/framing { Framing }
-import ./picture/sacks
+import ./page_tests/layout { expect_lawn_uncovered }
 import ./rules/dice { Dice }
-import ./rules/flight
-import ./rules/grid
 import ./rules/trees
-import ./session { Opening }
 
 with test_tabs
-
-test "the gardener starts alone for an idle visitor, and stops when the yard is pressed" {
-  set_time_limit(10m)
-  tab = open_yard()
-  wait(3s)
-  expect tab.attribute("Blower", "aria-pressed") == "true"
-  wait(6s)
-  expect tab.is_visible("The gardener is working alone. Press in the yard to take over.")
-  wait(3s)
-  expect total_bagged(tab) > 1000
-
-  point_at(tab, vec2(84, 60))
-  tab.pointer_down()
-  tab.pointer_up()
-  wait(5s)
-  expect tab.attribute("Blower", "aria-pressed") == "true"
-  tab.press("4")
-  expect tab.attribute("Watch", "aria-pressed") == "true"
-}
-
-test "on a phone the yard is turned, the controls fit, and a second finger is ignored" {
-  set_time_limit(10m)
-  tab = open_yard(Screen { width: 390, height: 800 }, has_touch: true)
-  wait(200ms)
-  for part in [css(".segmented"), css(".trees"), css(".total")] {
-    box = tab.bounding_box(part)
-    expect box.x >= 0.0 and box.x + box.width <= 390.0 and box.y + box.height <= 800.0
-  }
-
-  // The first finger takes the bag to the maple's corner, and the second is by the sweetgum.
-  tab.tap("Bag")
-  tab.finger_down(css("canvas"), 330.0, 150.0)
-  tab.finger_down(css("canvas"), 90.0, 660.0, finger: 2)
-  tab.finger_move(css("canvas"), 92.0, 662.0, finger: 2)
-  wait(600ms)
-  tab.finger_up()
-  wait(4s)
-  expect counts_of(tab, "red_maple")[2] > 300 and counts_of(tab, "sweetgum")[2] < 50
-
-  look(tab)
-  expect is_stone(tab.color_at(css("canvas"), 345.0, 660.0))
-}
-
-fn expect_lawn_uncovered(tab: BrowserTab, across: Int, down: Int) {
-  tab.resize(across, down)
-  framing = Framing(F32(across), F32(down))
-  for part in [css(".segmented"), css(".hint"), css(".trees")] {
-    box = tab.bounding_box(part)
-    for y in [box.y, box.y + box.height] {
-      expect not flight.is_inside_boundary(framing.point_at(vec2(0.5, F32(y) / F32(down))))
-    }
-  }
-}
-
-test "on a small phone, the buttons and the trees' bars don't cover the lawn" {
-  set_time_limit(10m)
-  tab = open_yard()
-  wait(200ms)
-  expect_lawn_uncovered(tab, 375, 553)
-}
-
-test "the controls keep off the lawn in a window of any shape" {
-  set_time_limit(10m)
-  tab = open_yard()
-  wait(200ms)
-
-  // The bag's hint is the longest.
-  tab.click("Bag")
-  for across in [320, 390, 640, 641, 667, 740, 1000, 1366] {
-    for down in [300, 480, 667, 1024, 1400] { expect_lawn_uncovered(tab, across, down) }
-  }
-}
-
-test "each hint and all six buttons fit a phone that's 360 pixels wide" {
-  set_time_limit(10m)
-  tab = open_yard()
-  tab.resize(360, 640)
-  wait(200ms)
-  for choice in Choice.all {
-    tab.click(choice.label)
-    expect_lawn_uncovered(tab, 360, 640)
-    for part in [css(".segmented"), css(".hint"), css("[aria-pressed=true]")] {
-      expect not tab.overflows_horizontally(part)
-    }
-
-    (button, name) =
-      (tab.bounding_box(choice.label), tab.bounding_box(css("[aria-pressed=true] .name")))
-    expect name.width > 15.0 and name.x + name.width < button.x + button.width - 3.0
-    for box in Choice.all.map(one => tab.bounding_box(one.label))
-        + [tab.bounding_box(css(".hint"))] {
-      expect box.x >= 0.0 and box.x + box.width <= 360.0 and box.y + box.height <= 640.0
-    }
-  }
-}
-
-test "the page counts down to the gust" {
-  set_time_limit(10m)
-  tab = open_yard()
-  wait(500ms)
-  expect tab.is_visible("Next gust in 45 s")
-  wait(3s)
-  expect tab.is_visible("Next gust in 42 s")
-}
-
-// The first gust blows down the length of the yard.
-fn expect_arrow_along_yard(tab: BrowserTab, across: Int, down: Int) {
-  tab.resize(across, down)
-  framing = Framing(F32(across), F32(down))
-  box = tab.bounding_box(css(".gust path"))
-  expect (box.height > box.width) == framing.is_turned
-}
-
-test "the gust's arrow lies along the wind in a wide, a tall or a square window" {
-  set_time_limit(10m)
-  tab = open_yard()
-  wait(200ms)
-  for across in [390, 600, 601, 1200] {
-    for down in [390, 600, 601, 1200] { expect_arrow_along_yard(tab, across, down) }
-  }
-}
 
 test "the keyboard alone can carry the bag to the sweetgum's leaves" {
   set_time_limit(10m)
@@ -163,165 +38,6 @@ test "the keyboard can get to the yard, and to every button and tip" {
   }
 
   expect reached.size == tab.count(css("canvas, button, [data-tip]"))
-}
-
-// The first autumn has only one leaf left, and the later ones are real.
-type LastLeafFirst {}
-
-const last_leaf = vec2(110, 60)
-
-LastLeafFirst is Autumns {
-  fn opening(self, year: u32) -> Opening {
-    if year == 1 { :last_leaf(grid.cell_at(last_leaf)) } else { :fresh }
-  }
-}
-
-const ending = "Every leaf is in a bag."
-
-fn expect_fresh_autumn(tab: BrowserTab) {
-  expect not tab.is_visible(ending) and total_bagged(tab) < 1000
-  for species in trees.Species.all {
-    counts = counts_of(tab, species.name)
-    expect 1590 < counts[0] <= 1600 and counts[1] > 17_000 and counts.sum() == 20_000
-  }
-}
-
-test "bagging the last leaf ends the autumn, and the next one starts afresh"
-    with Autumns = LastLeafFirst {} {
-  set_time_limit(10m)
-  tab = open_yard()
-  tab.click("Bag")
-  point_at(tab, last_leaf)
-  tab.pointer_down()
-  wait(2500ms)
-  expect tab.texts(css(".total")) == ["99,999 of 100,000 bagged"] and not tab.is_visible(ending)
-  expect counts_of(tab, "red_maple") == [0, 1, 19_999] and tab.is_visible(css(".hint"))
-
-  tab.pointer_up()
-  wait(3s)
-  expect tab.texts(css(".total")) == ["100,000 of 100,000 bagged"] and tab.is_visible(ending)
-  expect tab.is_visible("It took 0 minutes and 2 seconds.") and not tab.is_visible(css(".hint"))
-
-  // The click makes a new picture, whose textures are only made if the GPU is drawing.
-  tab.set_gpu_drawing(true)
-  tab.click("Next autumn")
-  tab.set_gpu_drawing(false)
-  wait(500ms)
-  expect_fresh_autumn(tab)
-  expect tab.is_visible("Next gust in 45 s")
-  look(tab)
-  expect count_near(tab, vec2(14, 14), is_red) >= 7
-  expect not is_burlap(color_of(tab, sacks.place_in_lane(0) - vec2(1.4, 0.8)))
-}
-
-test "half a minute after the ending, the next autumn starts only for someone who's watching"
-    with Autumns = LastLeafFirst {} {
-  set_time_limit(10m)
-  is_watching = each(true, false)
-  tab = open_yard()
-  tab.click("Watch")
-  expect becomes_true(10s, () => tab.is_visible(ending))
-  if not is_watching { tab.click("Rake") }
-
-  tab.set_frame_rate(2)
-  wait(29s)
-  expect tab.is_visible(ending)
-  wait(2s)
-  if is_watching { expect_fresh_autumn(tab) } else { expect tab.is_visible(ending) }
-}
-
-test "the browser asks before a reload after one press in the yard, even if Watch is chosen" {
-  set_time_limit(10m)
-  tab = open_yard()
-  press_in_yard(tab, vec2(84, 60))
-  tab.click("Watch")
-  wait(1s)
-  expect asks_before_reload(tab)
-}
-
-table Visit     | is_work: Bool {
-  idle          | false
-  all_but_press | false
-  pointer       | true
-  space_bar     | true
-  gpu_lost      | true
-}
-
-fn make_visit(tab: BrowserTab, visit: Visit) {
-  match visit {
-    :idle => wait(10s)
-    :all_but_press => {
-      point_at(tab, vec2(84, 60))
-      tab.press("right")
-      tab.press_in("Rake", "space")
-      tab.click("Watch")
-    }
-
-    :pointer => press_in_yard(tab, vec2(84, 60))
-    :space_bar => {
-      tab.press_in(css("canvas"), "space")
-      tab.click("Watch")
-    }
-
-    :gpu_lost => {
-      press_in_yard(tab, vec2(84, 60))
-      tab.lose_gpu(missing_for: 1m)
-    }
-  }
-
-  wait(500ms)
-}
-
-test "the browser asks before the page is left just if the player has pressed in the yard" {
-  set_time_limit(10m)
-  visit = each(Visit.all)
-  tab = open_yard()
-  make_visit(tab, visit)
-  expect asks_before(tab, () => tab.visit("/")) == visit.is_work
-}
-
-test "the browser doesn't ask when there's no GPU, and so no autumn to lose" {
-  tab = test_tabs.open_tab("/")
-  tab.click(css("canvas"))
-  expect not asks_before_reload(tab)
-}
-
-table Stage       | asks: Bool {
-  last_leaf_left  | true
-  ending          | false
-  press_at_ending | false
-  next_autumn     | false
-  press_in_next   | true
-}
-
-// Plays on from the last leaf as far as this stage.
-fn play_until(tab: BrowserTab, stage: Stage) {
-  tab.click("Bag")
-  press_in_yard(tab, vec2(84, 80))
-  if stage == :last_leaf_left { return }
-
-  press_in_yard(tab, last_leaf)
-  expect becomes_true(3s, () => tab.is_visible(ending))
-  if stage == :ending { return }
-
-  press_in_yard(tab, vec2(20, 80))
-  if stage == :press_at_ending { return }
-
-  tab.click("Next autumn")
-  wait(500ms)
-  expect_fresh_autumn(tab)
-  if stage == :next_autumn { return }
-
-  press_in_yard(tab, vec2(84, 60))
-}
-
-test "the browser stops asking at the ending, until there's a press in the next autumn"
-    with Autumns = LastLeafFirst {} {
-  set_time_limit(10m)
-  stage = each(Stage.all)
-  tab = open_yard()
-  play_until(tab, stage)
-  expect asks_before_reload(tab) == stage.asks
 }
 
 test "a drag stands a board, a tap close by takes it up, and the page counts the spare ones" {
@@ -463,45 +179,6 @@ test "on Watch, the gardener takes up the boards" {
   board_in_diamond(tab)
   tab.click("Watch")
   expect becomes_true(3s, () => tab.texts(css(".spare")) == ["4"])
-}
-
-test "the next autumn begins with four boards spare" with Autumns = LastLeafFirst {} {
-  set_time_limit(10m)
-  tab = open_yard()
-  board_in_diamond(tab)
-  play_until(tab, :ending)
-  expect spare_boards(tab) == 0
-  tab.click("Next autumn")
-  wait(500ms)
-  expect spare_boards(tab) == 4
-}
-
-// This is too slow to be a test, so slow/whole_autumn.sh runs it.
-fn watch_whole_autumn() {
-  tab = open_yard()
-  board_in_diamond(tab)
-  tab.click("Watch")
-  wait(1s)
-  while total_bagged(tab) < 99_880 { wait(2s) }
-  save_picture(tab, "strays")
-
-  while not tab.is_visible(ending) { wait(2s) }
-  expect tab.texts(css(".total")) == ["100,000 of 100,000 bagged"]
-  expect number_in(tab.texts(css(".ending p"))[0].replace("It took ", "")) < 11
-  wait(2s)
-  save_picture(tab, "tidy")
-
-  tab.click("Next autumn")
-  wait(500ms)
-  expect not tab.is_visible(ending) and tab.is_visible("Next gust in 45 s")
-  expect total_bagged(tab) < 1000 and spare_boards(tab) == 4
-}
-
-fn save_picture(tab: BrowserTab, name: Str) {
-  tab.set_gpu_drawing(true)
-  wait(134ms)
-  tab.screenshot(name)
-  tab.set_gpu_drawing(false)
 }
 
 const landing = vec2(88, 48)
