@@ -3,7 +3,9 @@ import shading { vec2 }
 import test_tabs { BrowserTab, css, wait }
 import ../app { Choice }
 import ./colors { color_of, is_board, is_gardener_at }
-import ./helpers { asks_before_reload, counts_of, look, open_yard, spare_boards }
+import ./helpers {
+  asks_before_reload, counts_of, hold_space, is_chosen, look, open_yard, phone, spare_boards,
+}
 import ./layout { expect_lawn_uncovered }
 
 with test_tabs
@@ -80,4 +82,31 @@ test "the keyboard alone jumps, the browser then asks, and on a phone nothing co
   }
 
   expect asks_before_reload(tab)
+}
+
+test "Space and the arrows are left to the browser while Ctrl or Alt is held" {
+  set_time_limit(10m)
+  tab = open_yard()
+  wait(200ms)
+  for key in ["4", "ctrl+space", "alt+space", "ctrl+right"] {
+    tab.press(key)
+    expect is_chosen(tab, :watch)
+  }
+
+  tab.press("right")
+  expect is_chosen(tab, :blower) and not asks_before_reload(tab)
+}
+
+test "on a phone, where the yard is turned, the down arrow carries the bag east" {
+  set_time_limit(10m)
+  tab = open_yard(phone)
+  tab.press("3")
+  hold_space(tab, () => {
+    tab.key_down("down")
+    wait(1500ms)
+    tab.key_up("down")
+  })
+
+  wait(4s)
+  expect counts_of(tab, "sweetgum")[2] > 300 and counts_of(tab, "birch")[2] < 50
 }

@@ -251,3 +251,43 @@ test "Space is one press however long its key repeats" {
   tab.key_repeat("space")
   expect is_chosen(tab, :watch)
 }
+
+test "a click with the mouse's right button is no press" {
+  set_time_limit(10m)
+  tab = open_yard()
+  wait(200ms)
+  tab.press("4")
+  tab.right_click(css("canvas"))
+  expect is_chosen(tab, :watch) and not asks_before_reload(tab)
+}
+
+test "Escape cancels a drag that Space began, and the next one stands its board" {
+  set_time_limit(10m)
+  tab = open_yard()
+  tab.press("5")
+  point_at(tab, vec2(85, 41))
+  hold_space(tab, () => {
+    point_at(tab, vec2(105, 41))
+    tab.press("escape")
+  })
+
+  expect spare_boards(tab) == 4
+  hold_space(tab, () => point_at(tab, vec2(125, 41)))
+  expect spare_boards(tab) == 3
+}
+
+test "Space that goes down during the mouse's drag neither prolongs it nor begins another" {
+  set_time_limit(10m)
+  tab = open_yard()
+  tab.press("5")
+  point_at(tab, vec2(85, 41))
+  tab.pointer_down()
+  point_at(tab, vec2(105, 41))
+  hold_space(tab, () => {
+    tab.pointer_up()
+    expect spare_boards(tab) == 3
+    point_at(tab, vec2(105, 60))
+  })
+
+  expect spare_boards(tab) == 3
+}

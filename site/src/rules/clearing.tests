@@ -20,6 +20,17 @@ test "on open lawn, leaves that lie or fly low under a board go to its nearer si
     == [(grid.cell(95, 49), F32(2)), (grid.cell(95, 52), F32(5)), (grid.cell(95, 51), F32(9))]
 }
 
+test "a leaf at the end of a board goes to its side, though the lawn past the end is as near" {
+  var yard = empty_yard()
+  places = [(84, 50), (84, 51), (115, 50), (115, 51)].map(((x, y)) => grid.cell(x, y))
+  for cell in places { heap(edit leaves_of(edit yard), cell, 1) }
+  before = places.map(cell => yard.leaves.stacks[cell])
+
+  stand(edit yard, vec2(85, 51), vec2(115, 51))
+  exits = [(84, 49), (84, 52), (115, 49), (115, 52)].map(((x, y)) => grid.cell(x, y))
+  expect exits.map(cell => yard.leaves.stacks[cell]) == before and lying(yard) == 4
+}
+
 test "a board against a wall pushes the leaves under it to the lawn on its own side" {
   var yard = empty_yard()
   for column in 54..76 {

@@ -7,6 +7,16 @@ import ./helpers { lying_where, run_steps, stand, stand_round, take_offs_during 
 import ./pens { expect_calm_opening }
 import ./yard { Yard, empty_yard, gardener_of }
 
+test "right up against the outer fence, the gardener blows from 5 cells back" {
+  var yard = Yard(1)
+  gardener_of(edit yard) = Gardener(vec2(6, 30), vec2(-1, 0))
+  blowing = Request { at: vec2(4.8, 30), is_pressed: true }
+  lying = lying_where(yard, _ => true)
+  expect take_offs_during(edit yard, lying, 2 * 60, blowing) >= 50
+  expect to_blow(yard.air.plan, yard.gardener).at == vec2(11, 30)
+  expect yard.gardener.at == vec2(6, 30)
+}
+
 // The boards meet at (83, 51), and this is whether a point is north of both.
 fn is_north_of_v(point: Vec2) -> Bool { point.y < 51 - (point.x - 83).clamp(0, 22) * 18 / 22 }
 
