@@ -1,7 +1,7 @@
 // Opens the page, works it as a player would, and reads its figures.
 import shading { Vec2, vec2 }
 import test_tabs { BrowserTab, css, open_blank_tab, wait }
-import ../app { Choice }
+import ../controls { Choice }
 import ../picture/framing { Framing }
 import ../rules/helpers { diamond, sides_of }
 

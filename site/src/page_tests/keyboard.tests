@@ -1,7 +1,7 @@
 // Playing by the keyboard alone. Who gets Space is tested in presses.tests.
 import shading { vec2 }
 import test_tabs { BrowserTab, css, wait }
-import ../app { Choice }
+import ../controls { Choice }
 import ./colors { color_of, is_board, is_gardener_at }
 import ./helpers {
   asks_before_reload, counts_of, hold_space, is_chosen, look, open_yard, phone, spare_boards,

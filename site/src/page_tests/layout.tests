@@ -1,7 +1,7 @@
 // How the yard and the controls fit windows of each shape.
 import shading { vec2 }
 import test_tabs { BrowserTab, css, wait }
-import ../app { Choice }
+import ../controls { Choice }
 import ../picture/framing { Framing }
 import ../rules/flight
 import ./colors { is_stone }

@@ -1,7 +1,7 @@
 // Refusals show one at a time, and no notice takes the pointer.
 import shading { Vec2, vec2 }
 import test_tabs { BoundingBox, BrowserTab, becomes_true, css, wait }
-import ../app { Choice }
+import ../controls { Choice }
 import ./colors { is_gardener_at }
 import ./helpers { drag, flick, on_screen, open_yard, phone, point_at }
 

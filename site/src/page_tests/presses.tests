@@ -1,7 +1,7 @@
 // What begins, steers and ends a press, and whether Space goes to the yard or to a button.
 import shading { vec2 }
 import test_tabs { BrowserTab, css, wait }
-import ../app { Choice }
+import ../controls { Choice }
 import ../rules/dice { Dice }
 import ../rules/trees
 import ./colors { color_of, count_near, is_bare, is_gardener_at }
