@@ -4,9 +4,11 @@ import icons { Icon }
 import widgets/toasts
 import widgets/tooltips
 import ./controls { Choice }
+import ./device
 import ./readouts { Readouts }
 import ./rules/boards { board_count }
-import ./session { Autumns, FreshAutumns }
+import ./session
+import ./years { Autumns, FreshAutumns }
 
 with Autumns = FreshAutumns {}
 
@@ -33,11 +35,11 @@ view Page() {
       on.keydown.escape={controls.cancel_drag()}
       on.blur={controls.release_keys()}
     ></canvas>
-    if session.has_gpu == false {
+    if device.has_gpu == false {
       <p class="notice">"This page needs WebGPU."</p>
     } else {
-      if session.latest is some(report) { <Readouts report={report}/> }
-      if session.latest?.tidy_after is some(time) { <Ending time={time}/> }
+      if years.latest is some(report) { <Readouts report={report}/> }
+      if years.latest?.tidy_after is some(time) { <Ending time={time}/> }
       <Toolbar/>
     }
     <toasts.ToastList/>
@@ -46,7 +48,7 @@ view Page() {
 }
 
 view Toolbar() {
-  live spare = session.latest?.spare_boards else board_count
+  live spare = years.latest?.spare_boards else board_count
 
   <footer class="toolbar">
     <p class="hint">
@@ -87,6 +89,6 @@ view Ending(time: Str) {
   <section class="ending" role="status">
     <h2>"Every leaf is in a bag."</h2>
     <p>"It took {time}."</p>
-    <button class="primary" on.click={session.next_autumn()}>"Next autumn"</button>
+    <button class="primary" on.click={years.next_autumn()}>"Next autumn"</button>
   </section>
 }

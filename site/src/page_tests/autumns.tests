@@ -4,7 +4,7 @@ import test_tabs { BrowserTab, becomes_true, css, wait }
 import ../picture/sacks
 import ../rules/grid
 import ../rules/trees
-import ../session { Autumns, Opening }
+import ../years { Autumns, Opening }
 import ./colors { color_of, count_near, is_burlap, is_red }
 import ./helpers {
   board_in_diamond, counts_of, look, number_in, open_yard, point_at, press_in_yard, spare_boards,

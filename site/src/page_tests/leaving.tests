@@ -1,7 +1,7 @@
 // When the browser asks before the page is reloaded or left.
 import shading { vec2 }
 import test_tabs { BrowserTab, css, wait }
-import ../session { Autumns }
+import ../years { Autumns }
 import ./autumns { LastLeafFirst, Stage, play_until }
 import ./helpers { asks_before, asks_before_reload, open_yard, point_at, press_in_yard }
 
