@@ -4,9 +4,9 @@ import browser
 import shading { Vec2, vec2 }
 import widgets/shortcuts { Command }
 import ./rules/boards { Drag }
-import ./rules/flight { step_seconds }
 import ./rules/gardener { Request, Tool }
 import ./rules/grid
+import ./rules/timing { step_seconds }
 import ./viewport
 
 // The player either holds a tool, or watches the gardener work.

@@ -8,11 +8,10 @@ import ./notices
 import ./picture/picture { Picture }
 import ./report { Report }
 import ./rules/routine { Routine }
+import ./rules/timing { precise_step_seconds }
 import ./rules/yard { Yard }
 import ./viewport
 import ./years
-
-const step_seconds = 1.0 / 60.0
 
 // Each pixel is drawn over many times, so a very fine screen gets fewer than it has.
 const most_pixels = 2_500_000
@@ -32,7 +31,7 @@ pub fn play(canvas: HTMLCanvasElement) {
 fn play_on_this_gpu(canvas: HTMLCanvasElement, edit autumn: Yard, this_year: u32) {
   lost_before = device.gpus_lost
   var shown = Picture(autumn), alone = Routine(autumn)
-  var last_frame = await Window.next_frame(), unspent = step_seconds / 4.0
+  var last_frame = await Window.next_frame(), unspent = precise_step_seconds / 4.0
   loop {
     now = await Window.next_frame()
     if device.gpus_lost != lost_before or years.year != this_year { return }
@@ -40,14 +39,14 @@ fn play_on_this_gpu(canvas: HTMLCanvasElement, edit autumn: Yard, this_year: u32
     for deed in controls.take_deeds() { carry_out(deed, edit autumn) }
 
     // Steps are all the same length. A hidden tab gets no frames, so the gap is limited.
-    seconds = min((now - last_frame) / 1000.0, 4.0 * step_seconds)
+    seconds = min((now - last_frame) / 1000.0, 4.0 * precise_step_seconds)
     last_frame = now
     unspent += seconds
-    while unspent >= step_seconds {
+    while unspent >= precise_step_seconds {
       controls.steer()
       if not controls.is_watching { alone = Routine(autumn) }
       if controls.is_watching { alone.step(edit autumn) } else { autumn.step(controls.request) }
-      unspent -= step_seconds
+      unspent -= precise_step_seconds
     }
 
     years.publish(Report.of(autumn))

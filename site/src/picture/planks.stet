@@ -3,7 +3,7 @@ import gpu
 import graphics as g
 import shading { Quad, Rgba, Vec2, fract, noise, smoothstep, srgb, vec2 }
 import ../rules/boards { Board, Boards, Drag }
-import ../rules/grid { Patch }
+import ../rules/grid { Patch, middle_of }
 import ../rules/yard { Yard }
 import ./light { Light }
 import ./shadows { Shadows }
@@ -46,8 +46,6 @@ fn over(board: Board, patches: [Patch]) -> Plank? {
     to: mean + way * ((last - mean).dot(way) + 1),
   }
 }
-
-fn middle_of(patch: Patch) -> Vec2 { grid.center(grid.cells_of(patch)[0]) + vec2(0.5, 0.5) }
 
 // From here on, x runs along the plank from its middle.
 fn Plank.local(self, point: Vec2) -> Vec2 {

@@ -6,18 +6,20 @@ import ./dice { Dice }
 import ./flight
 import ./gardener { Gardener }
 import ./grid { Cell }
-import ./leaves { Leaf, Leaves, keeps_pens, leaf_count }
+import ./leaves { Leaf, Leaves, keeps_pens }
 import ./plan { Plan, has_lawn }
+import ./timing { steps_per_second }
 
 pub const capacity = 4000
-pub const most_bags = leaf_count / capacity
 pub const radius: F32 = 6
 
 // A jet fans its leaves out, so the bag also catches those that fly close by its rim.
 const catching_radius: F32 = 8.5
 
+// Its middle is kept this many cells in from the grid's edge, so that none of it hangs over.
+const margin = vec2(7, 7)
+
 const nibbles_per_second = 100
-const steps_per_second = 60
 
 // For each cell around the bag, the bottom of the stack that has lain there since it was put down.
 type Unmoved = Map<Cell, List<Leaf>>
@@ -26,6 +28,9 @@ type Unmoved = Map<Cell, List<Leaf>>
 // is down. `appetite` is the part of a nibble that's left over from the last step, in sixtieths.
 pub data Bag { at: Vec2, raised: F32 = 0, unmoved: Unmoved? = none, appetite: Int = 0 }
   where 0 <= raised <= 1 and 0 <= appetite < steps_per_second
+
+// The nearest place to a point that the bag can be carried to.
+pub fn within_margin(point: Vec2) -> Vec2 { point.max(margin).min(grid.extent - margin) }
 
 // These come from the leaves' own record, so the bags can't disagree with it.
 pub fn full_bags(all: Leaves) -> Size { all.in_bags.size / capacity }
@@ -71,7 +76,7 @@ pub fn Bag.step(edit self, edit all: Leaves, edit dice: Dice, holder: Gardener) 
 
   if holder.is_using(:bag) {
     @raised = min(@raised + 0.15, 1)
-    @at = @at.mix(holder.hand.max(vec2(7, 7)).min(grid.extent - vec2(7, 7)), 0.25)
+    @at = @at.mix(within_margin(holder.hand), 0.25)
   } else {
     @sink(all.plan)
   }

@@ -4,8 +4,7 @@ import shading { Vec2, direction, random, smoothstep }
 import ./air { Air }
 import ./grid { Cell }
 import ./plan { Plan, is_pen }
-
-pub const step_seconds: F32 = 1.0 / 60.0
+import ./timing { step_seconds }
 
 // Heights are in cells. Only a leaf that's falling from a tree is ever higher than the walls.
 pub const wall_height: F32 = 5

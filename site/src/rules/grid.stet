@@ -43,6 +43,16 @@ pub fn cells_of(patch: Patch) -> [Cell; 4] {
 
 pub fn patch_at(point: Vec2) -> Patch { patch_of(cell_at(point)) }
 
+pub fn middle_of(patch: Patch) -> Vec2 { center(cells_of(patch)[0]) + vec2(0.5, 0.5) }
+
+// Calls `visit` with the patches that are east, west, south and north of one. At an end of a row
+// that wraps round to the next, but both of those are on the rim.
+pub inline fn each_neighbor(patch: Patch, visit: fn(Patch)) {
+  for stride in [1, -1, patch_columns, -patch_columns] {
+    if Patch.of(patch + stride) is some(neighbor) { visit(neighbor) }
+  }
+}
+
 // The point of a patch that's nearest to another, or just inside it if that's on its edge.
 pub fn nearest_in(patch: Patch, point: Vec2) -> Vec2 {
   claim patch_at(result) == patch
@@ -142,4 +152,5 @@ test "each point of a line is in the patch that was last entered" (from: Cell, t
 }
 
 expect patch_of(cell(5, 3)) == patch_columns + 2
+expect middle_of(patch_columns + 2) == vec2(5, 3)
 expect beside(cell(0, 7), -1, 1) == cell(0, 8)

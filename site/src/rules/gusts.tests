@@ -1,5 +1,5 @@
-import ./flight { step_seconds }
 import ./helpers { run_steps, sides_of, stand, walled_garden, wind_at }
+import ./timing { step_seconds }
 import ./yard { Yard, calm_yard, empty_yard, gusts_of, gusty_yard, hedgehog_of }
 
 fn after(seconds: Int) -> Gusts {
@@ -64,7 +64,7 @@ test "the whirlwind goes round this yard's walls, and on the whole keeps to its 
   var gusts = Gusts { number: 100 }, moves = 0, moves_on_course = 0
   while gusts.number < 200 {
     before = gusts.eye
-    gusts.step(layout, if gusts.seconds_left() > 2 { 1 } else { 1.0 / 60.0 })
+    gusts.step(layout, if gusts.seconds_left() > 2 { 1 } else { step_seconds })
     if gusts.strength() == 0 { continue }
     expect (gusts.eye - before).length() < 1 and not layout.is_wall(grid.patch_at(gusts.eye))
     moves += 1

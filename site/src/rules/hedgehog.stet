@@ -1,10 +1,10 @@
 // A hedgehog, which noses its way through the leaves, and rolls into a ball when it's startled.
 import shading { Vec2, direction, mix, noise, vec2 }
 import ./air { Air }
-import ./flight { step_seconds }
 import ./grid { Patch }
 import ./leaves { Leaves, keeps_pens }
 import ./plan { are_joined }
+import ./timing { step_seconds }
 
 // In cells a second.
 const trotting_speed: F32 = 4.5

@@ -1,11 +1,11 @@
 // A jump into the leaves. Only air can lift a leaf, so a landing makes a sharp puff of it, and the
 // leaves burst up on that.
-import shading { Vec2, mix, vec2 }
+import shading { Vec2, mix }
 import ./air { Air, Wind, full_flow, is_still }
 import ./dice { Dice }
 import ./drifts
 import ./flight { Flight }
-import ./grid { Cell, Patch, patch_columns }
+import ./grid { Cell, Patch }
 import ./grip
 import ./leaves { Leaves, keeps_pens }
 import ./plan { Plan, is_outside, is_walled_in }
@@ -61,7 +61,7 @@ pub fn Burst.puff(edit self, edit air: Air, edit dice: Dice) {
   middle = @at + dice.scatter(F32(min(@puffs, 2)))
   @puffs += 1
   for patch in patches_reached(air.plan, @at) {
-    away = grid.center(grid.cells_of(patch)[0]) + vec2(0.5, 0.5) - middle
+    away = grid.middle_of(patch) - middle
     air.blast(patch, Wind { east: flat_out(away.x), south: flat_out(away.y) })
   }
 }
@@ -133,11 +133,11 @@ fn patches_reached(layout: Plan, at: Vec2) -> List<Patch> {
   if not layout.is_open_yard(grid.patch_at(at)) { return [] }
   var reached: List<Patch> = [grid.patch_at(at)], done = 0
   while done < reached.size {
-    for stride in [1, -1, patch_columns, -patch_columns] {
-      next = Patch.of(reached[done] + stride) else continue
-      if not layout.is_open_yard(next) or reached.has(next) { continue }
+    patch = reached[done]
+    grid.each_neighbor(patch, next => {
+      if not layout.is_open_yard(next) or reached.has(next) { return }
       if grid.cells_of(next).any(cell => is_in_reach(at, cell)) { reached.push(next) }
-    }
+    })
 
     done += 1
   }

@@ -1,5 +1,5 @@
 import math { tau }
-import shading { direction }
+import shading { direction, vec2 }
 import ./bag { Bag }
 import ./boards { Board }
 import ./gardener { Gardener, Request }

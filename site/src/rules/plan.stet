@@ -143,12 +143,11 @@ pub fn Plan.is_open_to_country(self, goal: Patch) -> Bool {
     invariant every one in waiting { not @is_wall(one) and is_in_no_room(self, one) }
 
     if patch == goal { return true }
-    for stride in [1, -1, patch_columns, -patch_columns] {
-      next = Patch.of(patch + stride) else continue
-      if is_seen[next] or @is_wall(next) { continue }
+    grid.each_neighbor(patch, next => {
+      if is_seen[next] or @is_wall(next) { return }
       is_seen[next] = true
       waiting.push(next)
-    }
+    })
   }
 
   false

@@ -3,11 +3,12 @@
 // player's pointer does.
 import math { tau }
 import shading { Vec2, direction, vec2 }
-import ./flight { step_seconds }
+import ./bag
 import ./gardener { Request, Tool }
 import ./grid
 import ./grip
 import ./leaves { Leaves }
+import ./timing { step_seconds }
 import ./yard { Yard }
 
 // In cells a second.
@@ -23,6 +24,9 @@ table working_speed(tool: Tool) -> F32 {
 const bagging_seconds: F32 = 0.7
 
 const most_sweeps = 8
+
+// In cells. Leaves that are any nearer to the bag than the shortest sweep are already in its reach.
+const shortest_sweep = 7
 const longest_sweep = 36
 const survey_spacing = 8
 
@@ -107,7 +111,7 @@ fn best_site(all: Leaves, near: Vec2) -> Vec2? {
     }
   }
 
-  (try best).max(vec2(7, 7)).min(grid.extent - vec2(7, 7))
+  bag.within_margin(try best)
 }
 
 // How many leaves lie around a point, and where they're deepest.
@@ -146,8 +150,8 @@ data Line { way: Vec2, length: F32 = 0, count: Int = 0, dry: Int = 0 }
 // Counts the leaves that a rake would meet between the bag and the first thing that's in the way.
 fn look_along(all: Leaves, mouth: Vec2, way: Vec2) -> Line {
   var line = Line { way }
-  if not all.plan.is_all_lawn(mouth, mouth + way * 7) { return line }
-  for distance in 7..=longest_sweep {
+  if not all.plan.is_all_lawn(mouth, mouth + way * F32(shortest_sweep)) { return line }
+  for distance in shortest_sweep..=longest_sweep {
     middle = mouth + way * F32(distance)
     if not all.plan.is_lawn(grid.cell_at(middle)) { break }
     for aside in -5..=5 {

@@ -4,7 +4,7 @@ import math { tau }
 import shading { Vec2, direction }
 import ./blower { Jet, blows_into }
 import ./gardener { Gardener }
-import ./grid { Patch, patch_columns }
+import ./grid { Patch }
 import ./plan { Plan, is_outside }
 
 // In cells.
@@ -76,10 +76,9 @@ fn lawn_around(plan: Plan, patches: [Patch]) -> Int {
   var reached = Set.of(patches)
   for _ in 0..3 {
     for patch in copy reached {
-      for stride in [1, -1, patch_columns, -patch_columns] {
-        next = Patch.of(patch + stride) else continue
+      grid.each_neighbor(patch, next => {
         if plan.is_open_yard(next) { reached.add(next) }
-      }
+      })
     }
   }
 

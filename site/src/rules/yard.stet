@@ -10,7 +10,6 @@ import ./dew
 import ./dice { Dice }
 import ./drifts
 import ./figures
-import ./flight { step_seconds }
 import ./gardener { Gardener, Request, follows_leap }
 import ./gusts { Gusts }
 import ./grid { Cell }
@@ -21,6 +20,7 @@ import ./marks { Marks }
 import ./plan { Plan, has_lawn, is_in_no_room, is_outside, is_walled_in }
 import ./rake
 import ./sidestep
+import ./timing { step_seconds, steps_per_second }
 import ./trees { Crown }
 
 pub type Yard {
@@ -253,7 +253,7 @@ pub fn Yard.step(edit self, request: Request) {
   if @burst is some(burst) { burst.slacken(edit @air) }
   @work(request)
   @steps = @steps +% 1
-  if @steps % 60 == 0 { @pass_second() }
+  if @steps % steps_per_second == 0 { @pass_second() }
   @today.step(step_seconds)
   dew.step(edit @leaves, edit @dice, @today.dew())
   @gusts.step(@air.plan, step_seconds)
@@ -288,7 +288,7 @@ fn Yard.work(edit self, request: Request) {
   match @gardener.tool {
     :blower => blower.blow(edit @air, sidestep.to_blow(@air.plan, @gardener))
     :rake if before.is_using(:rake) and request.press == before.press =>
-      rake.drag(edit @leaves, before.hand, @gardener.hand, @steps / 60)
+      rake.drag(edit @leaves, before.hand, @gardener.hand, @steps / steps_per_second)
     :rake | :bag | :boards | :jump => {}
   }
 }

@@ -1,5 +1,6 @@
 // The empty yards that other tests start from, and the tests of the yard as a whole.
 import ./helpers { heap_west_of_slant, is_west_of_slant, lying, run_steps, slantwise, times_seen }
+import ./flight
 
 // A yard with nothing on the ground yet, and most of a minute to go before the first gust.
 pub fn calm_yard(layout: Plan) -> Yard { Yard.around(Leaves(layout), 0, Dice(1)) }
