@@ -3,7 +3,7 @@ import gpu
 import graphics as g
 import shading { Quad, Vec2, fract, mix, smoothstep, srgb, vec2 }
 import ../rules/blower
-import ../rules/gardener { Gardener, crouch_steps }
+import ../rules/gardener { Gardener, Stance, Tool, crouch_steps }
 import ../rules/plan { Plan }
 import ../rules/rake
 import ./light { Light }
@@ -19,58 +19,78 @@ const leap_height: F32 = 14
 // A blower that reached any less of the way would be hidden under the hat.
 const least_share: F32 = 0.5
 
-// `share` is how far the tool reaches. `rise` goes from 0 on the ground to 1 at the top of a leap,
-// and `crouch` from 1 on landing to 0 when upright.
-data Stance { share: F32, rise: F32, crouch: F32 }
+// The gardener as drawn. `share` is how far the tool reaches. `rise` goes from 0 on the ground to 1
+// at the top of a leap, and `crouch` from 1 on landing to 0 when upright.
+pub type Person {
+  at: Vec2,
+  hand: Vec2,
+  aim: Vec2,
+  heading: Vec2,
+  tool: Tool,
+  effort: F32,
+  walked: F32,
+  share: F32,
+  rise: F32,
+  crouch: F32,
+}
 
-fn Stance.of(worker: Gardener, plan: Plan) -> Stance {
+// `at` is where to draw the gardener, which a sidestep moves.
+pub fn Person.of(worker: Gardener, at: Vec2, plan: Plan) -> Person {
   progress = worker.leap?.progress() else 0
-  Stance {
-    share: foreshortening(worker, plan),
+  Person {
+    at,
+    hand: worker.hand,
+    aim: worker.aim,
+    heading: worker.heading,
+    tool: worker.tool,
+    effort: worker.effort,
+    walked: worker.walked,
+    share: if worker.tool == :blower {
+      foreshortening(plan, Stance { at, aim: worker.aim })
+    } else {
+      1
+    },
     rise: 4 * progress * (1 - progress),
     crouch: smoothstep(0, 0.6, F32(worker.crouch) / F32(crouch_steps)),
   }
 }
 
-pub fn draw(edit pass: g.RenderPass, worker: Gardener, plan: Plan, shade: Shadows) {
-  stance = Stance.of(worker, plan)
+pub fn draw(edit pass: g.RenderPass, worker: Person, shade: Shadows) {
   pass.draw_quads(gpu.Buffer.of([worker]), :premultiplied, quad, (pixel, person) => {
     at = pixel.position_2d()
-    paint_gardener(person, stance, at, shade.light).under(shade.on_top(at))
+    paint_gardener(person, at, shade.light).under(shade.on_top(at))
   })
 }
 
-pub fn cast(edit pass: g.RenderPass, worker: Gardener, plan: Plan, light: Light) {
-  stance = Stance.of(worker, plan)
-  thrown = light.shadow * (stance.rise * leap_height)
+pub fn cast(edit pass: g.RenderPass, worker: Person, light: Light) {
+  thrown = light.shadow * (worker.rise * leap_height)
   pass.draw_quads(
     gpu.Buffer.of([worker]),
     :max,
     person => Quad.stroke(person.at + thrown, person.hand + thrown, 16),
-    (pixel, person) => shadows.low(shadow(person, stance, pixel.position_2d() - thrown, light)),
+    (pixel, person) => shadows.low(shadow(person, pixel.position_2d() - thrown, light)),
   )
 }
 
 // Close to a wall the blower is tipped down, so it and the arms only reach this share of the way.
-fn foreshortening(worker: Gardener, plan: Plan) -> F32 {
-  if worker.tool != :blower { return 1 }
-  max(blower.nozzle_reach(plan, worker), 0) / blower.nozzle_length
+fn foreshortening(plan: Plan, stance: Stance) -> F32 {
+  max(blower.nozzle_reach(plan, stance), 0) / blower.nozzle_length
 }
 
-fn quad(person: Gardener) -> Quad { Quad.stroke(person.at, person.hand, 16) }
+fn quad(person: Person) -> Quad { Quad.stroke(person.at, person.hand, 16) }
 
-fn paint_gardener(person: Gardener, stance: Stance, point: Vec2, light: Light) -> Paint {
+fn paint_gardener(person: Person, point: Vec2, light: Light) -> Paint {
   // From here on, x is ahead of the gardener and y is to the right. What's higher looks larger.
-  size = 1 + stance.rise * 0.6
+  size = 1 + person.rise * 0.6
   unturn = vec2(person.aim.x, -person.aim.y)
   (at, sun) = ((point - person.at).rotate(unturn) / size, light.toward_sun().rotate(unturn))
   var paint = Paint { pixel: light.pixel / size }
-  paint.darken(shapes.stroke(at, vec2(0, -1.6), vec2(0, 1.6), 1.9 - stance.rise * 3), 1.6)
-  paint_legs(edit paint, at, person.walked, stance)
+  paint.darken(shapes.stroke(at, vec2(0, -1.6), vec2(0, 1.6), 1.9 - person.rise * 3), 1.6)
+  paint_legs(edit paint, at, person)
   (shaken, is_raised) =
-    (at + vec2(0, (light.time * 70).sin() * person.effort * 0.05), stance.share < least_share)
+    (at + vec2(0, (light.time * 70).sin() * person.effort * 0.05), person.share < least_share)
   match person.tool {
-    :blower => if not is_raised { paint_blower(edit paint, shaken, stance.share, sun) }
+    :blower => if not is_raised { paint_blower(edit paint, shaken, person.share, sun) }
     :rake => paint_rake(edit paint, person, point)
     :bag => paint.cover(
       stroke(vec2(at.x, at.y.abs()), vec2(3, 0.9), vec2(3 + person.effort * 2, 1.6), 0.22),
@@ -80,21 +100,22 @@ fn paint_gardener(person: Gardener, stance: Stance, point: Vec2, light: Light) -
     :jump => {}
   }
 
-  (elbow, glove) = if person.tool == :jump { empty_hands(stance) } else { holding(stance.share) }
-  paint_body(edit paint, at, elbow, glove, stance.crouch, sun)
+  (elbow, glove) = if person.tool == :jump { empty_hands(person) } else { holding(person.share) }
+  paint_body(edit paint, at, elbow, glove, person.crouch, sun)
   if is_raised {
-    paint_blower(edit paint, shouldered(shaken, stance.share), least_share, sun)
+    paint_blower(edit paint, shouldered(shaken, person.share), least_share, sun)
   }
 
   paint
 }
 
 // They swing in a walk, trail behind in a leap, and stick out at the knees in a crouch.
-fn paint_legs(edit paint: Paint, at: Vec2, walked: F32, stance: Stance) {
+fn paint_legs(edit paint: Paint, at: Vec2, person: Person) {
   side = vec2(at.x, at.y.abs())
-  swing = mix((walked * 0.6).sin() * at.y.sign() * 1.9, -4, stance.rise) * (1 - stance.crouch)
+  swing =
+    mix((person.walked * 0.6).sin() * at.y.sign() * 1.9, -4, person.rise) * (1 - person.crouch)
   heel = vec2(swing, 1.1)
-  bend = vec2(2.6, 2.4) * stance.crouch + vec2(-3, 1.1) * stance.rise
+  bend = vec2(2.6, 2.4) * person.crouch + vec2(-3, 1.1) * person.rise
   paint.cover(stroke(side, heel, heel + vec2(1, 0.1), 0.72), srgb(0x23361f))
   paint.cover(stroke(side, Vec2.zero(), bend, 0.85), srgb(0x5a4630))
 }
@@ -103,10 +124,10 @@ fn paint_legs(edit paint: Paint, at: Vec2, walked: F32, stance: Stance) {
 fn holding(share: F32) -> (Vec2, Vec2) { (vec2(1.6 * share, 2.2), vec2(3 * share, 0.9)) }
 
 // The arms hang down, and are flung wide in a leap, and put to the ground in a crouch.
-fn empty_hands(stance: Stance) -> (Vec2, Vec2) {
-  flung = stance.rise.sqrt()
-  elbow = vec2(0, 2.7).mix(vec2(0, 3.8), flung).mix(vec2(1, 3.7), stance.crouch)
-  (elbow, vec2(1.3, 3).mix(vec2(1, 5.4), flung).mix(vec2(3.2, 4.2), stance.crouch))
+fn empty_hands(person: Person) -> (Vec2, Vec2) {
+  flung = person.rise.sqrt()
+  elbow = vec2(0, 2.7).mix(vec2(0, 3.8), flung).mix(vec2(1, 3.7), person.crouch)
+  (elbow, vec2(1.3, 3).mix(vec2(1, 5.4), flung).mix(vec2(3.2, 4.2), person.crouch))
 }
 
 // With no room in front, the blower is pulled back over the right shoulder.
@@ -133,7 +154,7 @@ fn paint_mallet(edit paint: Paint, at: Vec2) {
   paint.cover(head, srgb(0x9ed8e0))
 }
 
-fn paint_rake(edit paint: Paint, person: Gardener, point: Vec2) {
+fn paint_rake(edit paint: Paint, person: Person, point: Vec2) {
   (handle, head) = rake_parts(person, point)
   paint.darken(min(handle, head), 0.6)
   paint.cover(head, srgb(0x9ed8e0))
@@ -141,7 +162,7 @@ fn paint_rake(edit paint: Paint, person: Gardener, point: Vec2) {
 }
 
 // The distances to the rake's handle and to its head, which swivels to face the way it's going.
-fn rake_parts(person: Gardener, point: Vec2) -> (F32, F32) {
+fn rake_parts(person: Person, point: Vec2) -> (F32, F32) {
   offset = point - person.hand
   (ahead, aside) = (offset.dot(person.heading), offset.cross(person.heading).abs())
   behind_teeth = rake.curve(aside) - ahead
@@ -180,9 +201,9 @@ fn paint_hat(edit paint: Paint, at: Vec2, sun: Vec2) {
 }
 
 // How dark the gardener's shadow is at a point, from 0 to 1.
-fn shadow(person: Gardener, stance: Stance, point: Vec2, light: Light) -> F32 {
+fn shadow(person: Person, point: Vec2, light: Light) -> F32 {
   at = point - person.at
-  (share, stature) = (stance.share, light.shadow * (1 - stance.crouch * 0.55))
+  (share, stature) = (person.share, light.shadow * (1 - person.crouch * 0.55))
   body = stroke(at, Vec2.zero(), stature * 5, 1.7)
   hat = (at - stature * 7).length() - 2
   tool = match person.tool {
@@ -194,7 +215,7 @@ fn shadow(person: Gardener, stance: Stance, point: Vec2, light: Light) -> F32 {
     }
     :bag | :boards => body
     :jump => {
-      span = person.aim.perpendicular() * empty_hands(stance).1.y
+      span = person.aim.perpendicular() * empty_hands(person).1.y
       stroke(at - stature * 4, -span, span, 0.6)
     }
   }

@@ -4,7 +4,6 @@ import gpu
 import graphics as g
 import shading { Rgb, Vec2, vec2 }
 import ../rules/boards { Drag }
-import ../rules/gardener { Gardener }
 import ../rules/grid
 import ../rules/plan { Fixture }
 import ../rules/sidestep
@@ -16,7 +15,7 @@ import ./framing { Framing }
 import ./lanterns
 import ./lawn
 import ./light { Light }
-import ./person
+import ./person { Person }
 import ./planks { Plank }
 import ./roster
 import ./sacks { Sack, Sacks }
@@ -26,7 +25,8 @@ import ./strays
 import ./treetops { Treetops }
 import ./wisps { Wisps }
 
-// What's kept on the GPU from one frame to the next.
+// What's kept from one frame to the next. `glide` is how far the gardener is drawn from their own
+// place.
 pub type Picture {
   grass: g.Texture,
   foliage: Foliage,
@@ -34,14 +34,14 @@ pub type Picture {
   limbs: gpu.Buffer<Limb>,
   sacks: Sacks,
   wisps: Wisps = Wisps(),
-  stepped: Vec2 = Vec2.zero(),
+  glide: Vec2 = Vec2.zero(),
   time: F32 = 0,
 }
 
 // What one frame's passes share.
 data Scene {
   light: Light,
-  worker: Gardener,
+  worker: Person,
   tops: Treetops,
   sacks: gpu.Buffer<Sack>,
   planks: gpu.Buffer<Plank>,
@@ -72,10 +72,10 @@ pub fn Picture.draw(
   @foliage.follow(yard.leaves, yard.bag, seconds)
   @sacks.step(yard.leaves, yard.bag, seconds)
 
-  // A gardener who steps aside to blow glides there and back.
-  blowing = sidestep.to_blow(yard.air.plan, yard.gardener)
-  @stepped = @stepped.mix(blowing.at - yard.gardener.at, 1 - (seconds * -22).exp())
-  @wisps.step(yard.air, blowing, seconds)
+  // A gardener who sidesteps to blow glides there and back.
+  stance = sidestep.stance_to_blow(yard.air.plan, yard.gardener)
+  @glide = @glide.mix(stance.at - yard.gardener.at, 1 - (seconds * -22).exp())
+  @wisps.step(yard.air, yard.gardener, stance, seconds)
 
   var frame = g.Frame.new(canvas)
   (width, height) = (max(frame.width, frame.height), min(frame.width, frame.height))
@@ -85,7 +85,7 @@ pub fn Picture.draw(
     view.camera,
     scene.light,
     yard.leaves,
-    (edit pass) => @cast_shadows(edit pass, yard, scene),
+    (edit pass) => @cast_shadows(edit pass, scene),
   )
   pallor = @draw_pallor(edit frame, yard)
   layers = frame.render_to_texture(width, height, shading.transparent, (edit pass) => {
@@ -107,7 +107,7 @@ pub fn Picture.draw(
 fn Picture.scene(self, yard: Yard, pixel: F32) -> Scene {
   Scene {
     light: Light(yard.today, yard.gardener.hand, @time, pixel),
-    worker: Gardener { ..yard.gardener, at: yard.gardener.at + @stepped },
+    worker: Person.of(yard.gardener, yard.gardener.at + @glide, yard.air.plan),
     tops: Treetops {
       time: @time,
       wind: yard.gusts.wind(),
@@ -122,11 +122,11 @@ fn Picture.scene(self, yard: Yard, pixel: F32) -> Scene {
   }
 }
 
-fn Picture.cast_shadows(self, edit pass: g.RenderPass, yard: Yard, scene: Scene) {
+fn Picture.cast_shadows(self, edit pass: g.RenderPass, scene: Scene) {
   buildings.cast(edit pass, @fixtures, scene.light)
   planks.cast(edit pass, scene.planks, scene.light)
   sacks.cast(edit pass, scene.sacks, scene.light)
-  person.cast(edit pass, scene.worker, yard.air.plan, scene.light)
+  person.cast(edit pass, scene.worker, scene.light)
   scene.tops.cast(edit pass, @limbs, scene.light)
   @foliage.cast(edit pass, scene.hanging, scene.light, scene.tops)
   @foliage.cast_gloom(edit pass, scene.hanging, scene.tops)
@@ -163,7 +163,7 @@ fn Picture.draw_standing(self, edit pass: g.RenderPass, yard: Yard, scene: Scene
   // The gardener wades through the flying leaves, and isn't lost under them.
   @wisps.draw(edit pass, daylight.sky + daylight.sun)
   @foliage.draw(edit pass, scene.flying, daylight, tops, at => daylight.falling(at, 1.25))
-  person.draw(edit pass, scene.worker, yard.air.plan, shade)
+  person.draw(edit pass, scene.worker, shade)
 }
 
 fn Picture.draw_overhead(self, edit pass: g.RenderPass, yard: Yard, scene: Scene) {

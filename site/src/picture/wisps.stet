@@ -5,7 +5,7 @@ import shading { Quad, Rgb, Vec2, smoothstep, vec2 }
 import ../rules/air { Air }
 import ../rules/blower { Jet }
 import ../rules/dice { Dice }
-import ../rules/gardener { Gardener }
+import ../rules/gardener { Gardener, Stance }
 import ../rules/grid
 
 const wisp_count = 360
@@ -25,9 +25,10 @@ pub fn Wisps.new() -> Wisps {
   }
 }
 
-// While the blower runs, about a third of them start at the mouth of its jet.
-pub fn Wisps.step(edit self, air: Air, holder: Gardener, seconds: F32) {
-  jet = if holder.tool == :blower { Jet.of(air.plan, holder) } else { none }
+// While the blower runs, about a third of them start at the mouth of its jet. `stance` is where
+// it's worked from.
+pub fn Wisps.step(edit self, air: Air, holder: Gardener, stance: Stance, seconds: F32) {
+  jet = if holder.tool == :blower { Jet.of(air.plan, stance) } else { none }
   for edit wisp in @all {
     wisp.age += seconds
     if wisp.age > lifetime {

@@ -1,7 +1,7 @@
 // The blower. It only stirs the air in front of its nozzle, and the air does the rest.
 import shading { Vec2 }
 import ./air { Air, Wind, is_still }
-import ./gardener { Gardener, arms_length }
+import ./gardener { Gardener, Stance, arms_length }
 import ./grid { Cell, Crossing }
 import ./plan { Plan, is_outside, is_walled_in }
 
@@ -27,26 +27,26 @@ pub type Jet { apex: Vec2, aim: Vec2, pub readonly source: Vec2 }
 pub fn Jet.mouth(self) -> Vec2 { @apex + @aim * nozzle_length }
 
 // This is none only if the gardener is far out of the yard.
-pub fn Jet.of(plan: Plan, holder: Gardener) -> Jet? {
-  spec feet = grid.patch_at(holder.at)
+pub fn Jet.of(plan: Plan, stance: Stance) -> Jet? {
+  spec feet = grid.patch_at(stance.at)
   claim every room: Set<Int> {
     if result is some(jet) and is_outside(plan, room, feet) {
       not room.has(grid.patch_at(jet.source))
     }
   }
 
-  (opening, reach) = look_ahead(plan, holder)
-  is_on_wall = plan.is_wall(grid.patch_at(holder.at))
+  (opening, reach) = look_ahead(plan, stance)
+  is_on_wall = plan.is_wall(grid.patch_at(stance.at))
   if opening is some(first) {
     // From on top of a wall, the air goes down on the side that's faced.
-    source = if is_on_wall { grid.center(grid.cells_of(first.patch)[0]) } else { holder.at }
-    return Jet { apex: holder.at + holder.aim * (reach - nozzle_length), aim: holder.aim, source }
+    source = if is_on_wall { grid.center(grid.cells_of(first.patch)[0]) } else { stance.at }
+    return Jet { apex: stance.at + stance.aim * (reach - nozzle_length), aim: stance.aim, source }
   }
 
   // The nozzle lies along the top of a wall, or is outside the fence, as it is behind the shed. So
   // the air comes out at the nearest place that it can get to. There's one within arm's length
   // whenever the pointer is on the lawn.
-  nozzle = holder.at + holder.aim * reach
+  nozzle = stance.at + stance.aim * reach
   var outlets = List<Vec2>()
   grid.each_cell_near(nozzle, arms_length + 1, cell => {
     invariant every outlet in outlets {
@@ -61,18 +61,18 @@ pub fn Jet.of(plan: Plan, holder: Gardener) -> Jet? {
   })
 
   source = try outlets.min_by(outlet => (outlet - nozzle).length())
-  Jet { apex: source - holder.aim * nozzle_length, aim: holder.aim, source }
+  Jet { apex: source - stance.aim * nozzle_length, aim: stance.aim, source }
 }
 
 // How far ahead of the gardener the nozzle is held. It's below 0 right up against a wall.
-pub fn nozzle_reach(plan: Plan, holder: Gardener) -> F32 { look_ahead(plan, holder).1 }
+pub fn nozzle_reach(plan: Plan, stance: Stance) -> F32 { look_ahead(plan, stance).1 }
 
 // Where the gardener's aim first meets air that can be stirred, and how far the nozzle can go. A
 // wall stops it, and so does the countryside, unless that's what the gardener is standing on.
-fn look_ahead(plan: Plan, holder: Gardener) -> (Crossing?, F32) {
-  underfoot = plan.ground(grid.patch_at(holder.at))
+fn look_ahead(plan: Plan, stance: Stance) -> (Crossing?, F32) {
+  underfoot = plan.ground(grid.patch_at(stance.at))
   var opening: Crossing? = none
-  for crossing in grid.crossings(holder.at, holder.at + holder.aim * (nozzle_length + clearance)) {
+  for crossing in grid.crossings(stance.at, stance.at + stance.aim * (nozzle_length + clearance)) {
     if plan.is_open_yard(crossing.patch) {
       if opening is none { opening = crossing }
       continue
@@ -105,15 +105,16 @@ pub fn Jet.cells(self, plan: Plan) -> List<Cell> {
   cells
 }
 
-pub spec fn blows_into(plan: Plan, holder: Gardener, room: Set<Int>) -> Bool {
-  Jet.of(plan, holder) is some(jet) and room.has(grid.patch_at(jet.source))
+pub spec fn blows_into(plan: Plan, stance: Stance, room: Set<Int>) -> Bool {
+  Jet.of(plan, stance) is some(jet) and room.has(grid.patch_at(jet.source))
 }
 
 pub fn is_blowing(holder: Gardener) -> Bool { holder.tool == :blower and holder.effort >= 0.2 }
 
-pub fn blow(edit air: Air, holder: Gardener) {
+// `effort` runs from 0 to 1, which is full power.
+pub fn blow(edit air: Air, stance: Stance, effort: F32) {
   spec before = old air
-  spec feet = grid.patch_at(holder.at)
+  spec feet = grid.patch_at(stance.at)
 
   // A gardener who's outside a walled room, and not on top of a wall, can't stir the air in it.
   claim air.plan == before.plan
@@ -124,18 +125,17 @@ pub fn blow(edit air: Air, holder: Gardener) {
   // Nor can one on a wall, unless the jet comes down on that side.
   claim every room: Set<Int> {
     if is_walled_in(before.plan, room)
-        and not blows_into(before.plan, holder, room)
+        and not blows_into(before.plan, stance, room)
         and is_still(before, room) {
       is_still(air, room)
     }
   }
 
-  if not is_blowing(holder) { return }
-  jet = Jet.of(air.plan, holder) else return
+  jet = Jet.of(air.plan, stance) else return
   for cell in jet.cells(air.plan) {
     point = grid.center(cell)
     (patch, heading) = (grid.patch_at(point), (point - jet.apex).normalize_or_zero())
-    air.fan(patch, Wind.of(heading * (jet_speed * holder.effort)))
-    air.pump(patch, (holder.effort * F32(intake)).to_int_clamped(0, intake))
+    air.fan(patch, Wind.of(heading * (jet_speed * effort)))
+    air.pump(patch, (effort * F32(intake)).to_int_clamped(0, intake))
   }
 }

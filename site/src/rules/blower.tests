@@ -7,9 +7,9 @@ import ./plan { fixture }
 import ./yard { Yard, gardener_of }
 
 // The air once the blower has been held at full power for this many steps.
-fn after_holding(take air: Air, holder: Gardener, steps: Int) -> Air {
+fn after_holding(take air: Air, stance: Stance, steps: Int) -> Air {
   for _ in 0..steps {
-    blow(edit air, Gardener { ..holder, effort: 1 })
+    blow(edit air, stance, 1)
     air.step(Wind {})
   }
 
@@ -18,7 +18,7 @@ fn after_holding(take air: Air, holder: Gardener, steps: Int) -> Air {
 
 test "the jet goes the way that the gardener faces, whichever that is" {
   aim = direction(F32(each(0..7)) * 0.9)
-  air = after_holding(Air(Plan([])), Gardener(vec2(88, 48), aim), 60)
+  air = after_holding(Air(Plan([])), Stance { at: vec2(88, 48), aim }, 60)
   expect air.wind(grid.patch_at(vec2(88, 48) + aim * 25)).velocity().dot(aim) > 40
   expect air.wind(grid.patch_at(vec2(88, 48) - aim * 15)).speed() < 15
 }
@@ -33,15 +33,18 @@ fn is_garden_still(air: Air) -> Bool {
 }
 
 test "no air gets into a walled garden, however close to it the blower is held" {
-  holder =
-    Gardener(vec2(each(F32(52), 55, 58, 59, 59.99), 47), direction(F32(each(-1, 0, 1)) * 0.6))
-  air = after_holding(Air(garden(has_posts: true)), holder, 60)
+  stance = Stance {
+    at: vec2(each(F32(52), 55, 58, 59, 59.99), 47),
+    aim: direction(F32(each(-1, 0, 1)) * 0.6),
+  }
+
+  air = after_holding(Air(garden(has_posts: true)), stance, 60)
   grid.each_cell_near(vec2(68, 48), 6, cell => { expect air.wind(grid.patch_of(cell)) == Wind {} })
 }
 
 test "from on top of a garden's wall, the blower blows into it and not behind" {
-  holder = Gardener(vec2(F32(each(60, 61)), 47), direction(F32(each(-1, 0, 1)) * 0.6))
-  air = after_holding(Air(garden(has_posts: true)), holder, 60)
+  stance = Stance { at: vec2(F32(each(60, 61)), 47), aim: direction(F32(each(-1, 0, 1)) * 0.6) }
+  air = after_holding(Air(garden(has_posts: true)), stance, 60)
   expect air.wind(grid.patch_at(vec2(69, 47))).speed() > 15
   expect air.wind(grid.patch_at(vec2(57, 47))) == Wind {}
 }
@@ -49,14 +52,14 @@ test "from on top of a garden's wall, the blower blows into it and not behind" {
 test "facing along a wall from on top of it, the air falls on one side" {
   at = vec2(88, each(F32(48), 48.5, 49, 49.5, 49.99))
   aim = vec2(F32(each(-1, 1)), 0)
-  air = after_holding(Air(Plan([fixture(:stonework, 20, 24, 49, 1)])), Gardener(at, aim), 60)
+  air = after_holding(Air(Plan([fixture(:stonework, 20, 24, 49, 1)])), Stance { at, aim }, 60)
   sides = [F32(47), 51].map(y => air.wind(grid.patch_at(vec2(88 + aim.x * 12, y))).speed())
   expect max(sides[0], sides[1]) >= 60 and min(sides[0], sides[1]) < 15
 }
 
 test "the blower can't be poked between two walls that meet at a corner" {
-  holder = Gardener(vec2(58, 38), vec2(1, 1).normalize_or_zero())
-  expect is_garden_still(after_holding(Air(garden()), holder, 60))
+  stance = Stance { at: vec2(58, 38), aim: vec2(1, 1).normalize_or_zero() }
+  expect is_garden_still(after_holding(Air(garden()), stance, 60))
 }
 
 test "a walled garden stays still, wherever outside it the gardener stands and faces" (seed: u32) {
@@ -65,7 +68,7 @@ test "a walled garden stays still, wherever outside it the gardener stands and f
     at = vec2(dice.between(46, 90), dice.between(26, 70))
     is_inside = 62 <= at.x < 74 and 42 <= at.y < 54
     if is_inside or air.plan.is_wall(grid.patch_at(at)) { continue }
-    blow(edit air, Gardener { ..Gardener(at, direction(dice.roll() * tau)), effort: 1 })
+    blow(edit air, Stance { at, aim: direction(dice.roll() * tau) }, 1)
   }
 
   air.step(Wind {})
@@ -75,7 +78,7 @@ test "a walled garden stays still, wherever outside it the gardener stands and f
 fn still_yard() -> Air { Air(Plan(plan.fixtures())) }
 
 fn moves_air(still: Air, holder: Gardener) -> Bool {
-  air = after_holding(still, holder, 1)
+  air = after_holding(still, holder.stance(), 1)
   any patch in 0..grid.patch_count { air.wind(patch).speed() > 15 }
 }
 
@@ -134,7 +137,7 @@ test "from on top of any wall or trunk, the jet goes to the lawn that's faced" (
     is_on_shed = at.x >= 150 and at.y < 20
     if is_on_shed or not faces_lawn { continue }
 
-    air = after_holding(still, Gardener(at, aim), 30)
+    air = after_holding(still, Stance { at, aim }, 30)
     expect air.wind(grid.patch_at(at + aim * 12)).speed() >= 60
     expect air.wind(grid.patch_at(at - aim * 5)).velocity().dot(aim) > -15
     return
@@ -144,15 +147,19 @@ test "from on top of any wall or trunk, the jet goes to the lawn that's faced" (
 test "from the bend of the long wall, the jet isn't caught by the grass in its inside corner" {
   (at, aim) =
     each((vec2(51.98, 62.24), vec2(0.207, -0.978)), (vec2(52.65, 61.96), vec2(-0.847, 0.532)))
-  air = after_holding(still_yard(), Gardener(at, aim), 30)
+  air = after_holding(still_yard(), Stance { at, aim }, 30)
   expect air.wind(grid.patch_at(at + aim * 12)).speed() >= 60
   expect air.wind(grid.patch_at(vec2(55, 65))).speed() < 15
 }
 
 test "from on top of one wall, the blower can't be poked through another" {
-  holder = Gardener(vec2(each(F32(56.1), 57, 57.9), 47), direction(F32(each(-1, 0, 1)) * 0.6))
+  stance = Stance {
+    at: vec2(each(F32(56.1), 57, 57.9), 47),
+    aim: direction(F32(each(-1, 0, 1)) * 0.6),
+  }
+
   walls = [fixture(:stonework, 28, 20, 1, 8), fixture(:stonework, 30, 1, 1, 46)]
-  air = after_holding(Air(Plan(walls)), holder, 60)
+  air = after_holding(Air(Plan(walls)), stance, 60)
   expect air.wind(grid.patch_at(vec2(59, 43))).speed() > 15
   expect air.wind(grid.patch_at(vec2(65, 47))).speed() < 15
 }
@@ -166,11 +173,12 @@ test "facing a wall from close by, on any side, the air stays on the near side" 
     fixture(:stonework, 44, 10, 1, 29)
   }
 
-  holder = Gardener(
-    wall.center() - toward * dice.between(1.01, 9),
-    toward.rotate(direction(dice.between(-1, 1))),
-  )
-  air = after_holding(Air(Plan([wall])), holder, 30)
+  stance = Stance {
+    at: wall.center() - toward * dice.between(1.01, 9),
+    aim: toward.rotate(direction(dice.between(-1, 1))),
+  }
+
+  air = after_holding(Air(Plan([wall])), stance, 30)
 
   line = List.filled_by(25, k => wall.center() + toward.perpendicular() * F32(k - 12))
   expect line.any(point => air.wind(grid.patch_at(point - toward * 2)).speed() >= 40)

@@ -55,10 +55,6 @@ pub fn Gardener.is_in_mid_air(self) -> Bool { @leap is not none }
 
 pub fn Gardener.has_just_landed(self) -> Bool { @crouch == crouch_steps }
 
-pub fn Gardener.moved_by(self, step: Vec2) -> Gardener {
-  Gardener { ..self, at: outside_shed(@at + step) }
-}
-
 // Drops whatever is in hand, and leaves the ground.
 pub fn Gardener.take_off(edit self, spot: Vec2) {
   @leap = Leap { from: @at, to: spot }
@@ -133,6 +129,15 @@ fn turned(from: Vec2, toward: Vec2, share: F32) -> Vec2 {
   if toward.length() < 0.01 { return from }
   angle = from.cross(toward).atan2(from.dot(toward))
   from.rotate(direction(angle * share)).normalize() else from
+}
+
+// A place to stand, and a way to face.
+pub data Stance { at: Vec2, aim: Vec2 }
+
+pub fn Gardener.stance(self) -> Stance { Stance { at: @at, aim: @aim } }
+
+pub fn Stance.shifted(self, shift: Vec2) -> Stance {
+  Stance { ..self, at: outside_shed(@at + shift) }
 }
 
 // The gardener steps over walls and fences, but has to go around the shed.

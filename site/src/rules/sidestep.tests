@@ -13,7 +13,7 @@ test "right up against the outer fence, the gardener blows from 5 cells back" {
   blowing = Request { at: vec2(4.8, 30), is_pressed: true }
   lying = lying_where(yard, _ => true)
   expect take_offs_during(edit yard, lying, 2 * 60, blowing) >= 50
-  expect to_blow(yard.air.plan, yard.gardener).at == vec2(11, 30)
+  expect stance_to_blow(yard.air.plan, yard.gardener).at == vec2(11, 30)
   expect yard.gardener.at == vec2(6, 30)
 }
 
@@ -111,4 +111,14 @@ test "from a crook outside a pen, the gardener steps back to blow, and the pen s
   expect wind_from_blowing(yard, crook, pointer, place => place.x > 78) > 30
   expect wind_from_blowing(yard, crook, pointer, place => 52 < place.x < 76 and 62 < place.y < 78)
     == 0
+}
+
+test "a square corner of open lawn is the tightest place that isn't a scrap" {
+  var yard = empty_yard()
+  corner = vec2(5, 5)
+  expect spread_from(yard.air.plan, [grid.patch_at(corner)]) == corner_spread
+  expect not is_in_scrap(yard.air.plan, corner)
+
+  stand(edit yard, vec2(11, 3), vec2(11, 15))
+  expect is_in_scrap(yard.air.plan, corner)
 }

@@ -286,10 +286,11 @@ fn Yard.work(edit self, request: Request) {
   // The bag goes first, so what it takes is judged by where the leaves were last seen.
   @bag.step(edit @leaves, edit @dice, @gardener)
   match @gardener.tool {
-    :blower => blower.blow(edit @air, sidestep.to_blow(@air.plan, @gardener))
+    :blower if blower.is_blowing(@gardener) =>
+      blower.blow(edit @air, sidestep.stance_to_blow(@air.plan, @gardener), @gardener.effort)
     :rake if before.is_using(:rake) and request.press == before.press =>
       rake.drag(edit @leaves, before.hand, @gardener.hand, @steps / steps_per_second)
-    :rake | :bag | :boards | :jump => {}
+    :blower | :rake | :bag | :boards | :jump => {}
   }
 }
 
