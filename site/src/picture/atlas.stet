@@ -5,7 +5,7 @@ import ../rules/leaves { Leaf, tree_count, tree_of }
 import ../rules/outlines
 import ../rules/trees { Species }
 
-// A leaf's quad is this much wider than the leaf, to leave room for its shadow.
+// A leaf's quad is this much wider than the leaf, to leave space for its shadow.
 pub const margin: F32 = 1.3
 
 pub fn draw() -> g.Texture {

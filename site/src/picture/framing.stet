@@ -3,7 +3,7 @@
 import shading { Camera2d, Vec2, vec2 }
 import ../rules/grid
 
-// What always has to show: the yard, with room for the readouts above it and the lane below.
+// What always has to show: the yard, with space for the readouts above it and the lane below.
 const needed = vec2(178, 113)
 const middle = vec2(grid.extent.x / 2, 51)
 

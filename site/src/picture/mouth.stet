@@ -1,4 +1,4 @@
-// The room that the open bag has. It's squashed against any wall that's close by, so that it only
+// The shape of the open bag. It's squashed against any wall that's close by, so that it only
 // covers lawn which it can take leaves from.
 import math { tau }
 import shading { Vec2, direction, fract, mix }
@@ -15,7 +15,7 @@ const longest_ray: F32 = 9
 // How far the lawn goes from the bag's middle, in each direction.
 pub data Mouth { rays: [F32; ray_count] = [longest_ray; ray_count] }
 
-// A bag that's in the air has all the room that it needs, and takes its shape on the way down.
+// A bag that's in the air is round, and takes its shape on the way down.
 pub fn Mouth.of(layout: Plan, open: Bag) -> Mouth {
   var mouth = Mouth {}
   if open.raised == 1 { return mouth }
@@ -44,7 +44,7 @@ fn ray_before(offset: Vec2) -> Size {
   (fract(offset.y.atan2(offset.x + 0.0001) / tau) * F32(ray_count)).to_int_clamped(0, ray_count - 1)
 }
 
-// The distance from the edge of the room, which is negative inside it.
+// The distance from the edge of the mouth, which is negative inside it.
 pub fn Mouth.outside(self, offset: Vec2) -> F32 {
   var nearest: F32 = 99
   for k in 0..ray_count {

@@ -130,7 +130,7 @@ fn empty_hands(person: Person) -> (Vec2, Vec2) {
   (elbow, vec2(1.3, 3).mix(vec2(1, 5.4), flung).mix(vec2(3.2, 4.2), person.crouch))
 }
 
-// With no room in front, the blower is pulled back over the right shoulder.
+// With no space in front, the blower is pulled back over the right shoulder.
 fn shouldered(at: Vec2, share: F32) -> Vec2 {
   at
     + vec2((least_share - share) * blower.nozzle_length, smoothstep(least_share, 0.3, share) * -2.2)

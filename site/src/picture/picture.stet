@@ -70,12 +70,12 @@ pub fn Picture.draw(
 ) {
   @time += seconds
   @foliage.follow(yard.leaves, yard.bag, seconds)
-  @sacks.step(yard.leaves, yard.bag, seconds)
+  @sacks.follow(yard.leaves, yard.bag, seconds)
 
   // A gardener who sidesteps to blow glides there and back.
   stance = sidestep.stance_to_blow(yard.air.plan, yard.gardener)
   @glide = @glide.mix(stance.at - yard.gardener.at, 1 - (seconds * -22).exp())
-  @wisps.step(yard.air, yard.gardener, stance, seconds)
+  @wisps.follow(yard.air, yard.gardener, stance, seconds)
 
   var frame = g.Frame.new(canvas)
   (width, height) = (max(frame.width, frame.height), min(frame.width, frame.height))

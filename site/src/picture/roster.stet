@@ -59,11 +59,11 @@ pub fn places(all: Leaves, open: Bag) -> List<u32> {
   }
 
   spread = 1.5 + F32(bag.in_open_bag(all)) / F32(bag.capacity) * (bag.radius - 3.2)
-  room = Mouth.of(all.plan, open)
-  heart = room.heart()
+  mouth = Mouth.of(all.plan, open)
+  heart = mouth.heart()
   for leaf in top_of_bag(all) {
     offset = direction(random(leaf) * tau) * (random(leaf + 1).sqrt() * spread)
-    words[leaf] = pack(open.at + room.squash(heart, offset), 0, 0)
+    words[leaf] = pack(open.at + mouth.squash(heart, offset), 0, 0)
   }
 
   words

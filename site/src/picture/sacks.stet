@@ -20,7 +20,7 @@ pub data Sack {
   height: F32,
   fill: F32,
   seed: F32 = 0,
-  room: Mouth = Mouth {},
+  mouth: Mouth = Mouth {},
 }
 
 data Toss { from: Vec2, progress: F32 = 0 }
@@ -32,7 +32,7 @@ pub fn Sacks.new(all: Leaves) -> Sacks {
   Sacks { tosses: List.filled(bag.full_bags(all), Toss { from: Vec2.zero(), progress: 1 }) }
 }
 
-pub fn Sacks.step(edit self, all: Leaves, open: Bag, seconds: F32) {
+pub fn Sacks.follow(edit self, all: Leaves, open: Bag, seconds: F32) {
   for edit toss in @tosses {
     toss.progress = min(toss.progress + seconds / toss_seconds, 1)
   }
@@ -52,7 +52,7 @@ pub fn Sacks.list(self, all: Leaves, open: Bag) -> List<Sack> {
       radius: bag.radius * (1 + open.raised * 0.12),
       height: 2.5 + open.raised * 4,
       fill: F32(bag.in_open_bag(all)) / F32(bag.capacity),
-      room: Mouth.of(all.plan, open),
+      mouth: Mouth.of(all.plan, open),
     },
   ].list()
 
@@ -94,16 +94,16 @@ pub fn cast(edit pass: g.RenderPass, sacks: gpu.Buffer<Sack>, light: Light) {
 fn Sack.quad(self) -> Quad { Quad.square(@at, @radius + 2) }
 
 // A tied sack keeps its shape.
-fn Sack.past_room(self, offset: Vec2) -> F32 {
-  if @fill < 1 { @room.outside(offset) } else { -99 }
+fn Sack.past_mouth(self, offset: Vec2) -> F32 {
+  if @fill < 1 { @mouth.outside(offset) } else { -99 }
 }
 
 fn Sack.paint(self, point: Vec2, light: Light) -> Paint {
   var paint = Paint { pixel: light.pixel }
-  past_room = @past_room(point - @at)
-  paint.darken(max((point - @at).length() - @radius, past_room), 1.2)
+  past_mouth = @past_mouth(point - @at)
+  paint.darken(max((point - @at).length() - @radius, past_mouth), 1.2)
   if @fill < 1 {
-    @paint_open(edit paint, point - @at, past_room, light.toward_sun())
+    @paint_open(edit paint, point - @at, past_mouth, light.toward_sun())
   } else {
     @paint_tied(edit paint, point - @at, light.toward_sun())
   }
@@ -112,13 +112,13 @@ fn Sack.paint(self, point: Vec2, light: Light) -> Paint {
 }
 
 // A blue band creeps around the rolled rim, to show how full it is.
-fn Sack.paint_open(self, edit paint: Paint, at: Vec2, past_room: F32, sun: Vec2) {
+fn Sack.paint_open(self, edit paint: Paint, at: Vec2, past_mouth: F32, sun: Vec2) {
   angle = at.x.atan2(0.0001 - at.y)
   folds = noise(direction(angle) * 6 + vec2(at.length() * 0.3, 0))
   round = at.length() - @radius + (angle * 4 + 1).cos() * 0.28 + folds * 0.3 - 0.2
-  outside = max(round, past_room + 0.2)
+  outside = max(round, past_mouth + 0.2)
   handles = ((vec2(at.x.abs(), at.y) - vec2(@radius + 0.1, 0)).length() - 1.3).abs() - 0.22
-  paint.cover(max(handles, past_room), srgb(0x2a6aa8))
+  paint.cover(max(handles, past_mouth), srgb(0x2a6aa8))
 
   depth = smoothstep(0, -3.5, outside)
   paint.cover(outside, burlap * max(0.24 + folds * 0.16 - depth * 0.24 - at.dot(sun) * 0.025, 0.02))
@@ -149,5 +149,5 @@ fn Sack.shadow_quad(self, light: Light) -> Quad {
 
 fn Sack.shadow(self, point: Vec2, light: Light) -> F32 {
   offset = point - @at - light.shadow * @height
-  smoothstep(0.6, -0.6, max(offset.length() - @radius * 0.95, @past_room(offset)))
+  smoothstep(0.6, -0.6, max(offset.length() - @radius * 0.95, @past_mouth(offset)))
 }

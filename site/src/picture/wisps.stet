@@ -27,7 +27,7 @@ pub fn Wisps.new() -> Wisps {
 
 // While the blower runs, about a third of them start at the mouth of its jet. `stance` is where
 // it's worked from.
-pub fn Wisps.step(edit self, air: Air, holder: Gardener, stance: Stance, seconds: F32) {
+pub fn Wisps.follow(edit self, air: Air, holder: Gardener, stance: Stance, seconds: F32) {
   jet = if holder.tool == :blower { Jet.of(air.plan, stance) } else { none }
   for edit wisp in @all {
     wisp.age += seconds

@@ -131,10 +131,10 @@ test "the bag reaches past the long wall's end, but not round its corner" {
 fn meets_a_fixture(from: Vec2, to: Vec2, margin: F32) -> Bool {
   half = (to - from) * 0.5
   plan.fixtures().any(built => {
-    (gap, room) = (from + half - built.center(), built.size() * 0.5 + vec2(margin, margin))
-    gap.x.abs() <= room.x + half.x.abs()
-      and gap.y.abs() <= room.y + half.y.abs()
-      and half.cross(gap).abs() <= room.x * half.y.abs() + room.y * half.x.abs()
+    (gap, grown) = (from + half - built.center(), built.size() * 0.5 + vec2(margin, margin))
+    gap.x.abs() <= grown.x + half.x.abs()
+      and gap.y.abs() <= grown.y + half.y.abs()
+      and half.cross(gap).abs() <= grown.x * half.y.abs() + grown.y * half.x.abs()
   })
 }
 

@@ -7,7 +7,7 @@ import ./plan { Plan, is_outside, is_walled_in }
 
 pub const nozzle_length: F32 = 6.5
 
-// The nozzle is held this far back from whatever is in its way, which leaves room for the jet.
+// The nozzle is held this far back from whatever is in its way, which leaves space for the jet.
 const clearance: F32 = 1.5
 
 // Two walls are at least a patch apart, so less grass than this is only the inside of a bend.
@@ -78,8 +78,9 @@ fn look_ahead(plan: Plan, stance: Stance) -> (Crossing?, F32) {
       continue
     }
 
-    has_stepped_off = opening is some(first) and crossing.distance - first.distance > narrowest_gap
-    if has_stepped_off or plan.ground(crossing.patch) != underfoot {
+    has_crossed_grass =
+      opening is some(first) and crossing.distance - first.distance > narrowest_gap
+    if has_crossed_grass or plan.ground(crossing.patch) != underfoot {
       return (opening, crossing.distance - clearance)
     }
 

@@ -109,7 +109,7 @@ test "the blower moves air at each of 3,000 places on the lawn in turn" {
 }
 
 // A long walk always ends at arm's length. These short ones start anywhere that the pointer can
-// lead the gardener, even outside the fence, and end at the lawn's edges, where there's least room.
+// lead the gardener, even outside the fence, and end at the lawn's edges, where it's tightest.
 test "the blower moves air at the lawn's edges, wherever the gardener has come from" (seed: u32) {
   still = still_yard()
   var holder = Gardener(vec2(84, 76), vec2(0, -1)), dice = Dice(seed)
@@ -117,7 +117,7 @@ test "the blower moves air at the lawn's edges, wherever the gardener has come f
     pointer = place_where(edit dice, place => {
       still.plan.is_lawn(grid.cell_at(place))
         and [vec2(2, 2), vec2(-2, 2), vec2(2, -2), vec2(-2, -2)].any(
-          step => not still.plan.is_lawn(grid.cell_at(place + step))
+          way => not still.plan.is_lawn(grid.cell_at(place + way))
         )
     })
 
@@ -226,7 +226,7 @@ test "close to the long wall, the blower's air spreads along the near side" {
   expect wind_at(yard, 58, 63) > 15 and wind_at(yard, 70, 63) > 15 and wind_at(yard, 64, 57) < 15
 }
 
-test "a few steps back from the long wall, the blower's air spreads along it" {
+test "a little way back from the long wall, the blower's air spreads along it" {
   yard = yard_after_blowing(vec2(64, 76), vec2(0, -1))
   expect wind_at(yard, 58, 63) > 100 and wind_at(yard, 70, 63) > 100 and wind_at(yard, 64, 57) < 15
 }

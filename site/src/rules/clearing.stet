@@ -1,4 +1,4 @@
-// Makes room for a board, by pushing the leaves out from under it.
+// Clears the lawn for a board, by pushing the leaves out from under it.
 import ./grid { Cell, cell_count }
 import ./leaves { Flier, Leaves, keeps_pens, only_shifts }
 import ./plan { Plan, are_joined }
@@ -34,7 +34,7 @@ fn is_in_the_way(flier: Flier, next: Plan) -> Bool {
 }
 
 // Whether each leaf that would be in a wall of the next plan has somewhere to go.
-pub fn has_room(all: Leaves, next: Plan) -> Bool {
+pub fn can_clear(all: Leaves, next: Plan) -> Bool {
   for cell in 0..cell_count {
     if all.depth(cell) == 0 or next.is_lawn(cell) { continue }
     if way_out(all.plan, next, cell) is none { return false }
@@ -46,8 +46,8 @@ pub fn has_room(all: Leaves, next: Plan) -> Bool {
 }
 
 // Pushes aside the leaves that would be in a wall of the next plan, and then changes to it.
-pub fn make_room(edit all: Leaves, take next: Plan) {
-  proved require has_room(all, next)
+pub fn clear_for(edit all: Leaves, take next: Plan) {
+  proved require can_clear(all, next)
   claim identical(all.plan, next)
   claim keeps_pens(old all, all) and only_shifts(old all, all)
   claim every cell in 0..cell_count {
@@ -56,7 +56,7 @@ pub fn make_room(edit all: Leaves, take next: Plan) {
 
   for cell in 0..cell_count {
     if all.depth(cell) == 0 or next.is_lawn(cell) { continue }
-    all.push_stack(cell, way_out(all.plan, next, cell) else panic("there's room for each stack"))
+    all.push_stack(cell, way_out(all.plan, next, cell) else panic("each stack has a way out"))
   }
 
   for slot in 0..all.aloft.size {
@@ -73,7 +73,7 @@ pub fn make_room(edit all: Leaves, take next: Plan) {
 
     if not is_in_the_way(all.aloft[slot], next) { continue }
     exit = way_out(all.plan, next, all.aloft[slot].flight.cell())
-    all.nudge(slot, exit else panic("there's room for each flier"))
+    all.nudge(slot, exit else panic("each flier has a way out"))
     prove next.is_lawn(all.aloft[slot].flight.cell())
   }
 

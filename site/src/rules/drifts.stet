@@ -13,10 +13,8 @@ import ./uniqueness { has_no_leaf_twice }
 const dry_slope = 3
 const matted_slope = 7
 
-// The steps to a cell's neighbors. The last four are diagonal.
-const steps: [(Int, Int); 8] = [
-  (1, 0), (0, 1), (-1, 0), (0, -1), (1, 1), (-1, 1), (-1, -1), (1, -1),
-]
+// The ways to a cell's neighbors. The last four are diagonal.
+const ways: [(Int, Int); 8] = [(1, 0), (0, 1), (-1, 0), (0, -1), (1, 1), (-1, 1), (-1, -1), (1, -1)]
 
 // Each leaf has its own place within whatever cell it's in, so that the grid doesn't show.
 pub fn offset_in_cell(leaf: Leaf) -> Vec2 {
@@ -108,7 +106,7 @@ pub fn slump(edit leaves: Leaves, edit dice: Dice, is_barred: fn(Cell) -> Bool) 
   for cell in 0..grid.cell_count {
     if leaves.depth(cell) <= dry_slope { continue }
     way = (way + 3) % 8
-    (east, south) = steps[way]
+    (east, south) = ways[way]
     below = grid.beside(cell, east, south)
     drop = leaves.depth(cell) - leaves.depth(below)
     if drop <= dry_slope or is_barred(below) { continue }

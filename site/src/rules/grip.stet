@@ -64,7 +64,7 @@ fn fence_cover(air: Air, cell: Cell, east: Int, south: Int) -> Size {
   0
 }
 
-// The nearest of the eight steps to a neighboring cell.
+// The nearest of the eight ways to a neighboring cell.
 fn heading(wind: Wind) -> (Int, Int) {
   east = if wind.east.abs() * 2 > wind.south.abs() { wind.east.clamp(-1, 1) } else { 0 }
   south = if wind.south.abs() * 2 > wind.east.abs() { wind.south.clamp(-1, 1) } else { 0 }

@@ -48,7 +48,7 @@ pub fn Hedgehog.step(edit self, edit all: Leaves, air: Air, tool_at: Vec2?) {
 fn Hedgehog.forage(edit self, edit all: Leaves) {
   @clock += step_seconds
   ahead = direction(@angle)
-  if not @has_room(all, ahead) {
+  if not @can_go(all, ahead) {
     @angle += 2.5 * step_seconds
     return
   }
@@ -59,7 +59,7 @@ fn Hedgehog.forage(edit self, edit all: Leaves) {
 }
 
 // It keeps a little way from walls and fences, which would hide it.
-fn Hedgehog.has_room(self, all: Leaves, ahead: Vec2) -> Bool {
+fn Hedgehog.can_go(self, all: Leaves, ahead: Vec2) -> Bool {
   left = ahead.perpendicular()
   whiskers = [ahead * 2, ahead * 4, (ahead + left) * 3, (ahead - left) * 3]
   all.plan.has_way(grid.cell_at(@at), grid.cell_at(@at + ahead * (trotting_speed * step_seconds)))

@@ -250,7 +250,9 @@ test "a wet pile against a wall bursts, though its peak is in the first puff's c
   expect_burst(edit yard, vec2(F32(each(62..67)), 59.9))
 }
 
-test "a fifth of the dry leaves burst in any nook of boards that has room for a wind" (seed: u32) {
+test "a fifth of the dry leaves burst in any nook of boards that is big enough for a wind" (
+  seed: u32,
+) {
   set_time_limit(10m)
   var dice = Dice(seed), yard = empty_yard()
   for _ in 0..4 {

@@ -59,8 +59,8 @@ fn comb(edit all: Leaves, cell: Cell, heading: Vec2, second: u32) {
     leaf = all.stacks[cell].last() else return
     if slips(all, cell, second) { return }
     wobble = Vec2 { x: random(leaf + cell) - 0.5, y: random(leaf - cell) - 0.5 }
-    step = (heading * 1.4 + wobble).map(shading.round)
-    (east, south) = (step.x.to_int_clamped(-2, 2), step.y.to_int_clamped(-2, 2))
+    shift = (heading * 1.4 + wobble).map(shading.round)
+    (east, south) = (shift.x.to_int_clamped(-2, 2), shift.y.to_int_clamped(-2, 2))
 
     // A leaf that meets a wall or a fence slides along it, or it would hold up all that's under it.
     has_moved = all.slide(cell, grid.beside(cell, east, south))

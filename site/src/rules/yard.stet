@@ -171,7 +171,7 @@ pub fn Yard.refusal(self, board: Board) -> Refusal? {
   if footing.is_empty() { return :off_lawn }
   if footing.any(patch => @hedgehog.is_on(patch)) { return :on_hedgehog }
   if footing.has(grid.patch_at(@bag.at)) { return :on_bag }
-  if not clearing.has_room(@leaves, @leaves.plan.walled(board.patches)) { return :leaves_trapped }
+  if not clearing.can_clear(@leaves, @leaves.plan.walled(board.patches)) { return :leaves_trapped }
   none
 }
 
@@ -185,7 +185,7 @@ pub fn Yard.put_up(edit self, take board: Board) -> Refusal? {
   }
 
   if @refusal(board) is some(refusal) { return refusal }
-  clearing.make_room(edit @leaves, @leaves.plan.walled(board.patches))
+  clearing.clear_for(edit @leaves, @leaves.plan.walled(board.patches))
   @air.replan(@leaves.plan)
   @boards.add(board)
   @gusts.die_if_shut_in(@air.plan)
