@@ -18,7 +18,7 @@ const fewest_cells = 6
 // corner of open lawn, so a place that has less is a scrap.
 const corner_spread = 9
 
-// A jet that has more than a corner does is out on the open lawn, and not just in another scrap.
+// A jet that has more than a corner does is taken to be on the open lawn, and not in another scrap.
 const open_spread = corner_spread + 1
 
 // With any less, a jet's air may be too slow to lift a leaf. That's what rules out a pen of 4 cells
