@@ -93,7 +93,7 @@ aside. Leaves that were already lying there, and haven't moved since, go in at 1
 which is quick enough for a few strays. That includes any that a board only hid from the bag.
 
 **Where the bag lands.** If it's let go on a wall or a fence, it slides to the nearest lawn, and is
-drawn squashed against the side that it takes from.
+drawn squashed against that wall or fence, on the side that it takes from.
 
 **Marking out a board.** A board is up to 30 cells long. While you drag, an outline shows its line,
 and whether it would be refused. A drag does nothing if it's ended by another choice or cancelled,
@@ -182,8 +182,8 @@ about a whole step of the yard, so they also cover a tool or a kind of weather t
   middle of the bag or of the hedgehog. A board that's refused changes nothing. That's all about the
   moment of the change, and not what the air does next.
 - **No leaf is bagged unless it's within reach of the bag on the ground, with nothing but lawn
-  between them.** That goes by where the leaf was as the step began, and a lying leaf counts as
-  being in the middle of its cell.
+  between them.** That goes by where the leaf was as the step began. The reach is 6 cells for a
+  lying leaf, which counts as being in the middle of its cell, and 8.5 for one that's flying low.
 - **A bag that has been put down comes to rest with its middle on the lawn.** Nothing moves it from
   there until it's picked up.
 - **A jump that has begun lands on its spot, which is lawn, 30 steps later.** Until then the blower
